@@ -1,0 +1,88 @@
+// The key itself: which holds are still possible after some replies, and what to ask next.
+import ./collection { Hold }
+import ./features { Feature, Question }
+import ./question_order
+
+// Something that the setter says about the hold in his hand.
+pub type Reply = felt(Feature) | cant_tell(Question) | not_this(Hold)
+
+pub fn Reply.question(self) -> Question? {
+  match self {
+    :felt(feature) => feature.question
+    :cant_tell(question) => question
+    :not_this(_) => none
+  }
+}
+
+fn Reply.allows(self, hold: Hold) -> Bool {
+  match self {
+    :felt(feature) => hold.has(feature)
+    :cant_tell(_) => true
+    :not_this(refused) => hold != refused
+  }
+}
+
+pub fn candidates(pool: [Hold], replies: [Reply]) -> List<Hold> {
+  // A hold is ruled out only by a feature that it lacks, or by being refused by name.
+  claim every hold: Hold {
+    result.has(hold)
+      == (pool.has(hold) and not replies.has(:not_this(hold)) and every feature: Feature {
+        if replies.has(:felt(feature)) { hold.has(feature) }
+      })
+  }
+
+  pool.filter(hold => replies.all(reply => reply.allows(hold)))
+}
+
+// This is none once no question is left that could tell the candidates apart.
+pub fn next_question(pool: [Hold], replies: [Reply]) -> Question? {
+  claim if result is some(question) {
+    can_narrow(question, candidates(pool, replies)) and not was_asked(question, replies)
+  } else {
+    every question: Question {
+      was_asked(question, replies) or not can_narrow(question, candidates(pool, replies))
+    }
+  }
+
+  field = candidates(pool, replies)
+  useful = Question.all.filter(
+    question => can_narrow(question, field) and not was_asked(question, replies)
+  )
+  question_order.best(useful, field)
+}
+
+pub fn can_narrow(question: Question, field: [Hold]) -> Bool {
+  claim result == any a in field {
+    any b in field { a.answer(question) != b.answer(question) }
+  }
+
+  first = field.first() else return false
+  field.any(hold => hold.answer(question) != first.answer(question))
+}
+
+fn was_asked(question: Question, replies: [Reply]) -> Bool {
+  replies.any(reply => reply.question() == question)
+}
+
+pub fn questions_asked(replies: [Reply]) -> Int {
+  replies.count(reply => reply.question() is not none)
+}
+
+pub proof fn cant_tell_rules_nothing_out(pool: [Hold], replies: [Reply]) {
+  require replies.last() is some(:cant_tell(_))
+  claim candidates(pool, replies) == candidates(pool, replies[..replies.size - 1])
+
+  earlier = replies[..replies.size - 1]
+  proof filter_same(
+    pool,
+    hold => replies.all(reply => reply.allows(hold)),
+    hold => earlier.all(reply => reply.allows(hold)),
+  )
+}
+
+// No answer is wasted: whichever one is given to the key's question, fewer holds are left.
+pub proof fn every_answer_narrows(pool: [Hold], replies: [Reply], feature: Feature) {
+  require replies.last() == some(Reply.felt(feature))
+  require next_question(pool, replies[..replies.size - 1]) == feature.question
+  claim candidates(pool, replies).size < candidates(pool, replies[..replies.size - 1]).size
+}
