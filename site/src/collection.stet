@@ -1,4 +1,5 @@
 // The gym's invented collection. Each color is shared by two sets, so color alone settles nothing.
+import json { Json }
 import ./features { Feature, Question }
 
 pub type Color = blue | yellow | red | violet | green | timber
@@ -118,6 +119,8 @@ pub table Hold | set: HoldSet | fingers: Feature | thumb: Feature | fixing: Feat
   buoy     | :boatyard  | :four  | :pinch | :bolt   | :slope  | :medium | :round | :solid
   bung     | :boatyard  | :toe   | :open  | :screws | :edge   | :small  | :round | :solid
 }
+
+pub Hold is Json
 
 // The true answer to a question about this hold.
 pub fn Hold.answer(self, question: Question) -> Feature {

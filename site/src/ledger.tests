@@ -1,0 +1,22 @@
+test "undoing an earlier confirmation returns that hold alone, and keeps the rest in order" {
+  var ledger = Ledger([:bagel, :scone, :wren, :pip, :tusk])
+  expect ledger.confirm(:wren, 3) and ledger.confirm(:pip, 2) and ledger.confirm(:bagel, 1)
+  expect ledger.pool() == [:scone, :tusk]
+
+  ledger.undo(:wren)
+  expect ledger.pool() == [:scone, :wren, :tusk]
+  expect ledger.finds.keys() == [:pip, :bagel]
+  expect ledger.tally(Hold.all) == Tally { found: 2, missing: 3, off_the_wall: 5 }
+}
+
+test "a hold can't be confirmed twice, or if it never came off the wall" {
+  var ledger = Ledger([:bagel, :bagel])
+  expect ledger.confirm(:bagel, 2)
+  expect not ledger.confirm(:bagel, 1) and not ledger.confirm(:wren, 1)
+  expect ledger.tally(Hold.all) == Tally { found: 1, missing: 0, off_the_wall: 1 }
+}
+
+test "saved text that wouldn't add up isn't read" {
+  expect json.try_decode<Ledger>(`{"stripped":["wren"],"finds":[["wren",2]]}`) is not none
+  expect json.try_decode<Ledger>(`{"stripped":["wren"],"finds":[["bagel",2]]}`) is none
+}
