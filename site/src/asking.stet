@@ -1,0 +1,38 @@
+// One question, with a button for each answer.
+import ./features { Feature, Question }
+import ./hand
+
+pub view Asking(question: Question) {
+  <section class="spaced">
+    <h2 id="headline" class="headline" tabindex="-1">{question.wording}</h2>
+    <div class="answers">
+      for feature in question.answers() { <Answer feature={feature}/> }
+      <button
+        class="answer unsure plain"
+        aria-label="Can't tell"
+        on.click={hand.reply(:cant_tell(question))}
+      >
+        <strong>"Can't tell"</strong>
+        <small>"Rules nothing out"</small>
+        <span class="leaves">"{hand.candidates.size} left"</span>
+      </button>
+    </div>
+  </section>
+}
+
+// An answer that fits no candidate is still offered, since it may be the truth.
+view Answer(feature: Feature) {
+  live left = hand.candidates.count(hold => hold.has(feature))
+
+  <button
+    class="answer plain"
+    class.unlikely={@left == 0}
+    aria-label={feature.label}
+    aria-describedby="hint-{feature.name}"
+    on.click={hand.reply(:felt(feature))}
+  >
+    <strong>{feature.label}</strong>
+    <small id="hint-{feature.name}">{feature.hint}</small>
+    <span class="leaves">"{@left} left"</span>
+  </button>
+}

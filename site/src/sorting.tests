@@ -1,0 +1,48 @@
+import test_tabs { css, open_tab }
+
+with test_tabs
+
+test "the candidates thin out, and the key ends on the piece, its set and its crate" {
+  tab = open_tab("/")
+  expect tab.texts(css("h2")) == ["How many fingers fit?"]
+  expect tab.count(css(".candidate")) == 52
+  tab.click("Three or four")
+  expect tab.is_visible("20 it could be")
+  tab.click("A pocket")
+  expect tab.texts(css(".candidate")) == ["Kettle", "Bagel", "Mimas", "Yucca"]
+  tab.click("Hollow")
+  expect tab.texts(css(".candidate")) == ["Bagel", "Mimas"]
+  tab.click("Yes")
+  expect tab.texts(css("h2")) == ["It's Bagel."]
+  expect tab.texts(css(".address dd")) == ["Bakery", "3"]
+}
+
+test "each answer says how many holds it leaves" {
+  tab = open_tab("/")
+  expect tab.texts(css(".leaves")) == ["6 left", "16 left", "20 left", "10 left", "52 left"]
+}
+
+test "can't tell moves on to a new question, and keeps every candidate" {
+  tab = open_tab("/")
+  var asked = Set<Text>()
+  for _ in 0..8 {
+    expect asked.add(tab.texts(css("h2"))[0])
+    tab.click("Can't tell")
+    expect tab.count(css(".candidate")) == 52
+  }
+
+  expect tab.texts(css("h2")) == ["It's one of these 52."]
+}
+
+test "replies can be taken back one at a time, from a point, or all at once" {
+  tab = open_tab("/")
+  for label in ["Three or four", "A pocket", "Can't tell"] { tab.click(label) }
+  expect tab.texts(css(".reply")) == ["three or four fingers", "a pocket", "back: can't tell"]
+  tab.click("Back")
+  expect tab.texts(css("h2")) == ["Is the back solid or hollow?"]
+  tab.click("Hollow")
+  tab.click("Change “a pocket”")
+  expect tab.count(css(".candidate")) == 20
+  tab.click("Start again")
+  expect tab.count(css(".candidate")) == 52
+}
