@@ -28,7 +28,7 @@ button { touch-action: manipulation; }
   color: var(--ink);
   font-size: clamp(2.4rem, 6vw, 4.75rem);
   font-weight: 800;
-  letter-spacing: -0.04em;
+  letter-spacing: -0.03em;
   line-height: 1;
   text-wrap: balance;
   outline: none;

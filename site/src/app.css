@@ -11,3 +11,4 @@ header {
 }
 
 h1 { margin: 0; font: italic 400 1.65rem / 1.2 var(--font-serif); }
+main { padding-top: 1rem; }

@@ -1,3 +1,4 @@
+import ./picture { Paints }
 import ./sorting { Sorting }
 
 view Page() {
@@ -6,5 +7,6 @@ view Page() {
       <h1>"Key to Washed Holds"</h1>
     </header>
     <main><Sorting/></main>
+    <Paints/>
   </div>
 }

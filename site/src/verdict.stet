@@ -1,12 +1,16 @@
 // Where the key ends: the piece, its set and its crate.
 import ./collection { Hold }
+import ./picture { Picture }
 
 pub view Verdict(hold: Hold) {
-  <section class="spaced">
-    <h2 id="headline" class="headline" tabindex="-1">"It's {hold.title()}."</h2>
-    <dl class="address">
-      <div><dt class="caption">"Set"</dt><dd>{hold.set.title()}</dd></div>
-      <div><dt class="caption">"Crate"</dt><dd>"{hold.set.crate}"</dd></div>
-    </dl>
+  <section class="verdict">
+    <div class="specimen"><Picture hold={hold}/></div>
+    <div class="spaced">
+      <h2 id="headline" class="headline" tabindex="-1">"It's {hold.title()}."</h2>
+      <dl class="address">
+        <div><dt class="caption">"Set"</dt><dd>{hold.set.title()}</dd></div>
+        <div><dt class="caption">"Crate"</dt><dd>"{hold.set.crate}"</dd></div>
+      </dl>
+    </div>
   </section>
 }

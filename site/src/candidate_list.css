@@ -1,0 +1,15 @@
+section { --tile: min(4.4rem, 20%); padding-top: 0.9rem; border-top: 1px solid var(--rule); font-size: 0.85rem; }
+section.some { --tile: min(5.75rem, 25%); font-size: 1rem; }
+section.few { --tile: min(9.5rem, 33.3%); font-size: 1.2rem; }
+
+ul { display: flex; flex-wrap: wrap; align-items: start; }
+
+li {
+  width: var(--tile);
+  overflow: hidden;
+  text-align: center;
+  white-space: nowrap;
+  transition: width 0.4s 0.15s, opacity 0.2s, visibility 0.55s;
+}
+
+.ruled-out { width: 0; opacity: 0; visibility: hidden; pointer-events: none; }
