@@ -1,4 +1,5 @@
 // One question, with a button for each answer.
+import ./diagram { Diagram }
 import ./features { Feature, Question }
 import ./hand
 
@@ -12,6 +13,7 @@ pub view Asking(question: Question) {
         aria-label="Can't tell"
         on.click={hand.reply(:cant_tell(question))}
       >
+        <Diagram feature={none}/>
         <strong>"Can't tell"</strong>
         <small>"Rules nothing out"</small>
         <span class="leaves">"{hand.candidates.size} left"</span>
@@ -31,6 +33,7 @@ view Answer(feature: Feature) {
     aria-describedby="hint-{feature.name}"
     on.click={hand.reply(:felt(feature))}
   >
+    <Diagram feature={feature}/>
     <strong>{feature.label}</strong>
     <small id="hint-{feature.name}">{feature.hint}</small>
     <span class="leaves">"{@left} left"</span>
