@@ -12,3 +12,5 @@ header {
 
 h1 { margin: 0; font: italic 400 1.65rem / 1.2 var(--font-serif); }
 main { padding-top: 1rem; }
+.total { margin: 0; color: var(--pencil); font-variant-numeric: tabular-nums; }
+.total b { color: var(--ink); font-size: 1.25rem; }

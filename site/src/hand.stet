@@ -1,4 +1,5 @@
 // The state of the one hold that the setter has picked up.
+import ./collection { Hold }
 import ./key { Reply }
 import ./pile
 
@@ -21,6 +22,11 @@ pub fn rewind(count: Int) {
 pub fn back() { rewind(max(@replies.size - 1, 0)) }
 
 pub fn put_down() { rewind(0) }
+
+pub fn confirm(hold: Hold) {
+  pile.confirm(hold, u8(key.questions_asked(@replies)))
+  put_down()
+}
 
 // The button that was pressed has usually gone, and a screen reader should read what came next.
 fn focus_headline() { Window.focus("headline") }

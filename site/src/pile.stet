@@ -1,6 +1,33 @@
-// The state of the pile.
+// The state of the pile, which is saved in the browser and shared by its tabs.
+import storage
+import widgets/toasts
+import ./collection { Hold }
 import ./ledger { Ledger }
 import ./walls { Wall }
 
-pub var ledger = Ledger(Wall.cave.holds())
+live saved = storage.slot("ledger", Ledger(Wall.cave.holds()), on.outside_change: offer_undo.stop())
+
+pub live ledger = @saved.value
 pub live pool = @ledger.pool()
+pub live tally = @ledger.tally(Hold.all)
+
+pub fn confirm(hold: Hold, questions: u8) {
+  if @saved.change(it => it.confirm(hold, questions)) { offer_undo(hold) }
+}
+
+pub fn undo(hold: Hold) {
+  offer_undo.stop()
+  return_to_pool(hold)
+}
+
+fn return_to_pool(hold: Hold) {
+  @saved.change(it => it.undo(hold))
+  toasts.show("{hold.title()} is back in the pile.", duration: 3s)
+}
+
+action offer_undo(hold: Hold) {
+  restart if running
+
+  notice = "{hold.title()} goes in crate {hold.set.crate}."
+  if await toasts.show_with_button(notice, "Undo") { return_to_pool(hold) }
+}

@@ -1,6 +1,7 @@
 // The screen where holds are keyed out, one at a time.
 import icons { Icon }
 import ./asking { Asking }
+import ./button { Button }
 import ./candidate_list { Candidates }
 import ./hand
 import ./key { Reply }
@@ -30,19 +31,19 @@ view Trail() {
     if hand.replies.is_empty() {
       <p class="lede">"Pick a hold off the pile, and let your hands answer."</p>
     } else {
-      <button class="ghost small" on.click={hand.back()}>
+      <Button class="ghost small" on.press={hand.back()}>
         <Icon name={icons.arrow_left}/>"Back"
-      </button>
+      </Button>
       for index, reply in hand.replies key index {
-        <button
+        <Button
           class="reply small"
           aria-label="Change “{describe(reply)}”"
-          on.click={hand.rewind(index)}
+          on.press={hand.rewind(index)}
         >
           {describe(reply)}
-        </button>
+        </Button>
       }
-      <button class="ghost small" on.click={hand.put_down()}>"Start again"</button>
+      <Button class="ghost small" on.press={hand.put_down()}>"Start again"</Button>
     }
   </div>
 }

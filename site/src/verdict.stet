@@ -1,5 +1,8 @@
 // Where the key ends: the piece, its set and its crate.
+import ./button { Button }
 import ./collection { Hold }
+import ./feature_list { FeatureList }
+import ./hand
 import ./picture { Picture }
 
 pub view Verdict(hold: Hold) {
@@ -11,6 +14,11 @@ pub view Verdict(hold: Hold) {
         <div><dt class="caption">"Set"</dt><dd>{hold.set.title()}</dd></div>
         <div><dt class="caption">"Crate"</dt><dd>"{hold.set.crate}"</dd></div>
       </dl>
+      <FeatureList hold={hold}/>
+      <div class="buttons">
+        <Button class="big primary" on.press={hand.confirm(hold)}>"Yes, crate it"</Button>
+        <Button class="big" on.press={hand.reply(:not_this(hold))}>"Not this one"</Button>
+      </div>
     </div>
   </section>
 }

@@ -1,0 +1,49 @@
+import test_tabs { css, open_tab }
+import ./helpers { answer_for, crate, headline, open_pile, total }
+
+with test_tabs
+
+test "a confirmed hold leaves the pool, and stays out after a reload" {
+  tab = open_pile([:bagel, :wren, :pip])
+  crate(tab, :wren)
+  expect tab.is_visible("Wren goes in crate 4.")
+  expect tab.texts(css(".candidate")) == ["Bagel", "Pip"]
+  tab.reload()
+  expect tab.texts(css(".candidate")) == ["Bagel", "Pip"]
+  expect total(tab) == "1 found + 2 missing = 3 off the wall"
+}
+
+test "the toast undoes only the latest confirmation" {
+  tab = open_pile([:bagel, :wren, :pip, :tusk])
+  crate(tab, :wren)
+  crate(tab, :pip)
+  tab.click("Undo")
+  expect tab.texts(css(".candidate")) == ["Bagel", "Pip", "Tusk"]
+  expect total(tab) == "1 found + 3 missing = 4 off the wall"
+}
+
+test "a double click doesn't confirm the last hold too" {
+  tab = open_pile([:bagel, :wren])
+  answer_for(tab, :bagel)
+  tab.double_click("Yes, crate it")
+  expect headline(tab) == "It's Wren."
+  expect total(tab) == "1 found + 1 missing = 2 off the wall"
+}
+
+test "two tabs sort one pile without losing each other's holds" {
+  (first, second) = (open_tab("/"), open_tab("/"))
+  answer_for(first, :bagel)
+  answer_for(second, :titan)
+  first.click("Yes, crate it")
+  second.click("Yes, crate it")
+  expect total(first) == "2 found + 50 missing = 52 off the wall"
+  expect total(second) == total(first)
+}
+
+test "the verdict marks the features that were felt, and lists the rest to check" {
+  tab = open_tab("/")
+  answer_for(tab, :bagel)
+  expect tab.texts(css(".agrees"))
+    == ["three or four fingers", "thumb opposes", "a pocket", "hollow back"]
+  expect tab.texts(css(".unchecked")) == ["a bolt", "medium", "round", "gritty"]
+}
