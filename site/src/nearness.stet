@@ -1,0 +1,35 @@
+// When nothing fits, finds the holds that the setter most likely misjudged.
+import ./collection { Hold }
+import ./features { Feature }
+import ./key { Reply }
+
+// Hands mix these up easily, so such a difference counts for half of any other.
+const easily_confused: List<(Feature, Feature)> = [
+  (:toe, :two), (:two, :four), (:four, :eight), (:pinch, :open), (:bolt, :both), (:lip, :edge),
+  (:edge, :slope), (:small, :medium), (:medium, :large),
+]
+
+// Up to three holds, the nearest first.
+pub fn nearest(pool: [Hold], replies: [Reply]) -> List<Hold> {
+  claim result.size == min(3, pool.count(hold => not replies.has(:not_this(hold))))
+  claim every hold in result { pool.has(hold) and not replies.has(:not_this(hold)) }
+  claim every other in pool {
+    result.has(other)
+      or replies.has(:not_this(other))
+      or every hold in result { distance(hold, replies) <= distance(other, replies) }
+  }
+
+  var holds = pool.filter(hold => not replies.has(:not_this(hold)))
+  holds.sort_by(hold => distance(hold, replies))
+  holds.truncate(3)
+  holds
+}
+
+fn distance(hold: Hold, replies: [Reply]) -> Int {
+  replies.sum(reply => if reply is :felt(felt) { gap(felt, hold.answer(felt.question)) } else { 0 })
+}
+
+fn gap(felt: Feature, actual: Feature) -> Int {
+  if felt == actual { return 0 }
+  if easily_confused.has((felt, actual)) or easily_confused.has((actual, felt)) { 1 } else { 2 }
+}
