@@ -13,3 +13,6 @@ li {
 }
 
 .ruled-out { width: 0; opacity: 0; visibility: hidden; pointer-events: none; }
+li button { display: block; width: 100%; padding: 0; border-radius: 10px; font-size: inherit; text-align: center; outline-offset: -2px; }
+li button:hover { background: var(--sheet); }
+header { display: flex; flex-wrap: wrap; align-items: baseline; justify-content: space-between; gap: 0 1rem; margin-bottom: 0.5rem; }

@@ -1,22 +1,27 @@
 // The holds that are still possible, which thin out beneath the question.
+import ./button { Button }
 import ./hand
 import ./picture { Picture }
-import ./pile
 
 pub view Candidates() {
   live count = hand.candidates.size
 
   <section class.some={@count <= 24} class.few={@count <= 6}>
-    <h3 class="caption">"{@count} it could be"</h3>
+    <header>
+      <h3 class="caption">"{@count} it could be"</h3>
+      <small class="muted">"See it already? Press it."</small>
+    </header>
     <ul class="bare">
       // A hold that's ruled out stays in the list, so that the style sheet can shrink it away.
-      for hold in pile.pool {
+      for hold in hand.pool {
         <li
           class={if hand.candidates.has(hold) { "candidate" } else { "ruled-out" }}
           data-hold={hold.name}
         >
-          <Picture hold={hold}/>
-          <span class="piece-name">{hold.title()}</span>
+          <Button class="plain" on.press={hand.point_at(hold)}>
+            <Picture hold={hold}/>
+            <span class="piece-name">{hold.title()}</span>
+          </Button>
         </li>
       }
     </ul>

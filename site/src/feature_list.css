@@ -2,3 +2,4 @@
 li { display: flex; align-items: center; gap: 0.35rem; }
 .agrees { font-weight: 700; }
 .unchecked { color: var(--pencil); }
+.differs { color: var(--missing); }

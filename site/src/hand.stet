@@ -1,25 +1,56 @@
-// The state of the one hold that the setter has picked up.
+// The state of the one hold that the setter has picked up. Only his steps are stored. The rest
+// follows from them and from the pile, so it stays right when the pile changes partway through.
 import ./collection { Hold }
+import ./features { Question }
 import ./key { Reply }
 import ./pile
 
-pub var replies: List<Reply> = []
+// `widened` opens the search to the whole collection, and `pointed` picks a hold out by eye.
+pub type Step = replied(Reply) | widened | pointed(Hold)
 
-pub live candidates = key.candidates(pile.pool, @replies)
-pub live question = key.next_question(pile.pool, @replies)
+pub type Stage = asking(Question) | identified(Hold) | undecided | nothing_fits | all_found
 
-pub fn reply(given: Reply) {
-  @replies.push(given)
+pub var steps: List<Step> = []
+
+pub live replies =
+  @steps.filter_map(step => if step is :replied(given) { some(given) } else { none })
+
+pub live is_widened = @steps.has(:widened)
+pub live pool = if @is_widened { Hold.all.list() } else { pile.pool }
+pub live candidates = key.candidates(@pool, @replies)
+
+pub live stage: Stage = if @steps.last() is some(:pointed(hold)) {
+  :identified(hold)
+} else if key.next_question(@pool, @replies) is some(question) {
+  :asking(question)
+} else {
+  match @candidates {
+    [] => if @pool.is_empty() { :all_found } else { :nothing_fits }
+    [hold] => :identified(hold)
+    else => :undecided
+  }
+}
+
+pub fn reply(given: Reply) { take_step(:replied(given)) }
+
+pub fn widen() { take_step(:widened) }
+
+pub fn point_at(hold: Hold) { take_step(:pointed(hold)) }
+
+fn take_step(step: Step) {
+  // Going on from a hold that was pointed at means that it was the wrong one.
+  @steps.retain(earlier => earlier is not :pointed(_))
+  @steps.push(step)
   focus_headline()
 }
 
-// Takes back every reply after the first `count`.
+// Takes back every step after the first `count`.
 pub fn rewind(count: Int) {
-  @replies.truncate(count)
+  @steps.truncate(count)
   focus_headline()
 }
 
-pub fn back() { rewind(max(@replies.size - 1, 0)) }
+pub fn back() { rewind(max(@steps.size - 1, 0)) }
 
 pub fn put_down() { rewind(0) }
 

@@ -64,6 +64,10 @@ fn was_asked(question: Question, replies: [Reply]) -> Bool {
   replies.any(reply => reply.question() == question)
 }
 
+pub fn answer_given(question: Question, replies: [Reply]) -> Feature? {
+  question.answers().first_where(feature => replies.has(:felt(feature)))
+}
+
 pub fn questions_asked(replies: [Reply]) -> Int {
   replies.count(reply => reply.question() is not none)
 }

@@ -84,3 +84,18 @@ pub fn Ledger.undo(edit self, hold: Hold) {
 
   @finds.retain((other, _) => other != hold)
 }
+
+// Corrects the list of what came off the wall. A hold that's been found can't be struck off it.
+pub fn Ledger.set_stripped(edit self, hold: Hold, is_stripped: Bool) {
+  claim identical(@finds, old @finds)
+  claim @stripped.has(hold) == (is_stripped or @finds.has(hold))
+  claim every other: Hold {
+    other == hold or @stripped.has(other) == (old @stripped).has(other)
+  }
+
+  if is_stripped {
+    @stripped.add(hold)
+  } else if not @finds.has(hold) {
+    @stripped.swap_remove(hold)
+  }
+}

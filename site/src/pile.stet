@@ -11,8 +11,14 @@ pub live ledger = @saved.value
 pub live pool = @ledger.pool()
 pub live tally = @ledger.tally(Hold.all)
 
+// A stray joins the list of what came off the wall, since there it was in the pile.
 pub fn confirm(hold: Hold, questions: u8) {
-  if @saved.change(it => it.confirm(hold, questions)) { offer_undo(hold) }
+  is_new = @saved.change(it => {
+    it.set_stripped(hold, true)
+    it.confirm(hold, questions)
+  })
+
+  if is_new { offer_undo(hold) }
 }
 
 pub fn undo(hold: Hold) {

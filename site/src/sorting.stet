@@ -3,44 +3,55 @@ import icons { Icon }
 import ./asking { Asking }
 import ./button { Button }
 import ./candidate_list { Candidates }
-import ./hand
-import ./key { Reply }
+import ./hand { Step }
+import ./no_match { NoMatch }
 import ./verdict { Verdict }
 
 pub view Sorting() {
   <div class="spaced">
     <Trail/>
-    if hand.question is some(question) {
-      <Asking key={question} question={question}/>
-    } else if hand.candidates is [hold] {
-      <Verdict hold={hold}/>
-    } else if hand.candidates.is_empty() {
-      <h2 id="headline" class="headline" tabindex="-1">"Nothing in the pile fits."</h2>
-    } else {
-      <h2 id="headline" class="headline" tabindex="-1">
-        "It's one of these {hand.candidates.size}."
-      </h2>
+    match hand.stage {
+      :asking(question) => <Asking key={question} question={question}/>
+      :identified(hold) => <Verdict key={hold} hold={hold}/>
+      :undecided => <Undecided/>
+      :nothing_fits => <NoMatch/>
+      :all_found => <AllFound/>
     }
-    if hand.candidates.size > 1 { <Candidates/> }
+    if hand.stage is :asking(_) | :undecided { <Candidates/> }
+  </div>
+}
+
+view Undecided() {
+  <h2 id="headline" class="headline" tabindex="-1">"It's one of these {hand.candidates.size}."</h2>
+  <p class="lede">
+    "They differ only in what you couldn't tell. Use your eyes, and press the one that you're holding."
+  </p>
+}
+
+view AllFound() {
+  <h2 id="headline" class="headline" tabindex="-1">"Every hold is home."</h2>
+  <p class="lede">"All that came off the wall is back in its crate."</p>
+  <div class="buttons">
+    <Button class="big" on.press={hand.widen()}>"I have one left over"</Button>
   </div>
 }
 
 // What has been said about this hold so far. Pressing a reply goes back to just before it.
 view Trail() {
   <div class="trail">
-    if hand.replies.is_empty() {
+    if hand.steps.is_empty() {
       <p class="lede">"Pick a hold off the pile, and let your hands answer."</p>
     } else {
       <Button class="ghost small" on.press={hand.back()}>
         <Icon name={icons.arrow_left}/>"Back"
       </Button>
-      for index, reply in hand.replies key index {
+      for index, step in hand.steps key index {
         <Button
           class="reply small"
-          aria-label="Change “{describe(reply)}”"
+          aria-label="Change “{describe(step)}”"
           on.press={hand.rewind(index)}
         >
-          {describe(reply)}
+          {describe(step)}
         </Button>
       }
       <Button class="ghost small" on.press={hand.put_down()}>"Start again"</Button>
@@ -48,10 +59,12 @@ view Trail() {
   </div>
 }
 
-fn describe(reply: Reply) -> Text {
-  match reply {
-    :felt(feature) => feature.phrase
-    :cant_tell(question) => "{question.topic.lower_ascii()}: can't tell"
-    :not_this(hold) => "not {hold.title()}"
+fn describe(step: Step) -> Text {
+  match step {
+    :replied(:felt(feature)) => feature.phrase
+    :replied(:cant_tell(question)) => "{question.topic.lower_ascii()}: can't tell"
+    :replied(:not_this(hold)) => "not {hold.title()}"
+    :widened => "whole gym"
+    :pointed(hold) => "looks like {hold.title()}"
   }
 }

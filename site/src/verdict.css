@@ -19,6 +19,8 @@
 .address div:last-child { min-width: 30%; background: var(--ink); color: var(--sheet); --pencil: var(--rule); }
 .address dd { margin: 0; font-size: clamp(2rem, 4vw, 3.25rem); font-weight: 800; letter-spacing: -0.03em; line-height: 1.1; }
 
+.notice { margin: 0; padding: 0.6rem 0.9rem; border-radius: 6px; background: #fbe9b7; }
+
 @media (max-width: 44rem) {
   .verdict { grid-template-columns: minmax(0, 1fr); gap: 1rem; }
   .specimen :global(svg.picture) { max-width: 10rem; }

@@ -4,6 +4,7 @@ import ./collection { Hold }
 import ./feature_list { FeatureList }
 import ./hand
 import ./picture { Picture }
+import ./pile
 
 pub view Verdict(hold: Hold) {
   <section class="verdict">
@@ -15,10 +16,27 @@ pub view Verdict(hold: Hold) {
         <div><dt class="caption">"Crate"</dt><dd>"{hold.set.crate}"</dd></div>
       </dl>
       <FeatureList hold={hold}/>
-      <div class="buttons">
-        <Button class="big primary" on.press={hand.confirm(hold)}>"Yes, crate it"</Button>
-        <Button class="big" on.press={hand.reply(:not_this(hold))}>"Not this one"</Button>
-      </div>
+      <Decision hold={hold}/>
     </div>
   </section>
+}
+
+view Decision(hold: Hold) {
+  live status = pile.ledger.status(hold)
+
+  if @status == :elsewhere {
+    <p class="notice">
+      "{hold.title()} isn't listed as off the wall. Crating it adds it to the list."
+    </p>
+  } else if @status == :found {
+    <p class="notice">
+      "You've already confirmed {hold.title()}. If this is the real one, the hold in crate {hold.set.crate} is something else. Swap them, and key that one out."
+    </p>
+  }
+  <div class="buttons">
+    <Button class="big primary" on.press={hand.confirm(hold)}>
+      if @status == :found { "I've swapped them" } else { "Yes, crate it" }
+    </Button>
+    <Button class="big" on.press={hand.reply(:not_this(hold))}>"Not this one"</Button>
+  </div>
 }

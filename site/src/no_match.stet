@@ -1,0 +1,44 @@
+// What's offered when nothing fits: the nearest holds, and a search beyond the pile.
+import ./button { Button }
+import ./collection { Hold }
+import ./feature_list { Differences }
+import ./hand
+import ./key
+import ./nearness
+import ./picture { Picture }
+
+pub view NoMatch() {
+  live nearest = nearness.nearest(hand.pool, hand.replies)
+  live outside = key.candidates(Hold.all, hand.replies).size
+
+  <section class="spaced">
+    <h2 id="headline" class="headline" tabindex="-1">
+      if hand.is_widened { "Nothing in the gym fits." } else { "Nothing in the pile fits." }
+    </h2>
+    if not @nearest.is_empty() {
+      <p class="lede">"Hands can be fooled. Here's what comes closest."</p>
+      <div class="near-matches">
+        for hold in @nearest { <NearMatch hold={hold}/> }
+      </div>
+    }
+    if @outside > 0 {
+      <div class="beyond">
+        <p class="lede">
+          "It could be a stray from another wall, or one that you've already confirmed. Your answers fit {@outside.with_noun("hold", "holds")} outside the pile."
+        </p>
+        <Button class="big" on.press={hand.widen()}>"Search the whole gym"</Button>
+      </div>
+    }
+  </section>
+}
+
+view NearMatch(hold: Hold) {
+  <Button class="near-match plain" on.press={hand.point_at(hold)}>
+    <Picture hold={hold}/>
+    <span class="about">
+      <span class="piece-name">{hold.title()}</span>
+      <small>"{hold.set.title()}, crate {hold.set.crate}"</small>
+      <Differences hold={hold}/>
+    </span>
+  </Button>
+}
