@@ -1,5 +1,4 @@
 // One question, with a button for each answer.
-import ./button { Button }
 import ./diagram { Diagram }
 import ./features { Feature, Question }
 import ./hand
@@ -9,16 +8,16 @@ pub view Asking(question: Question) {
     <h2 id="headline" class="headline" tabindex="-1">{question.wording}</h2>
     <div class="answers">
       for feature in question.answers() { <Answer feature={feature}/> }
-      <Button
+      <button
         class="answer unsure plain"
         aria-label="Can't tell"
-        on.press={hand.reply(:cant_tell(question))}
+        on.click={hand.reply(:cant_tell(question))}
       >
         <Diagram feature={none}/>
         <strong>"Can't tell"</strong>
         <small>"Rules nothing out"</small>
         <span class="leaves">"{hand.candidates.size} left"</span>
-      </Button>
+      </button>
     </div>
   </section>
 }
@@ -27,16 +26,16 @@ pub view Asking(question: Question) {
 view Answer(feature: Feature) {
   live left = hand.candidates.count(hold => hold.has(feature))
 
-  <Button
+  <button
     class="answer plain"
     class.unlikely={@left == 0}
     aria-label={feature.label}
     aria-describedby="hint-{feature.name}"
-    on.press={hand.reply(:felt(feature))}
+    on.click={hand.reply(:felt(feature))}
   >
     <Diagram feature={feature}/>
     <strong>{feature.label}</strong>
     <small id="hint-{feature.name}">{feature.hint}</small>
     <span class="leaves">"{@left} left"</span>
-  </Button>
+  </button>
 }

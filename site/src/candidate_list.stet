@@ -1,5 +1,4 @@
 // The holds that are still possible, which thin out beneath the question.
-import ./button { Button }
 import ./hand
 import ./picture { Picture }
 
@@ -18,10 +17,10 @@ pub view Candidates() {
           class={if hand.candidates.has(hold) { "candidate" } else { "ruled-out" }}
           data-hold={hold.name}
         >
-          <Button class="plain" on.press={hand.point_at(hold)}>
+          <button class="plain" on.click={hand.point_at(hold)}>
             <Picture hold={hold}/>
             <span class="piece-name">{hold.title()}</span>
-          </Button>
+          </button>
         </li>
       }
     </ul>

@@ -1,5 +1,4 @@
 // What's offered when nothing fits: the nearest holds, and a search beyond the pile.
-import ./button { Button }
 import ./collection { Hold }
 import ./feature_list { Differences }
 import ./hand
@@ -26,19 +25,19 @@ pub view NoMatch() {
         <p class="lede">
           "It could be a stray from another wall, or one that you've already confirmed. Your answers fit {@outside.with_noun("hold", "holds")} outside the pile."
         </p>
-        <Button class="big" on.press={hand.widen()}>"Search the whole gym"</Button>
+        <button class="big" on.click={hand.widen()}>"Search the whole gym"</button>
       </div>
     }
   </section>
 }
 
 view NearMatch(hold: Hold) {
-  <Button class="near-match plain" on.press={hand.point_at(hold)}>
+  <button class="near-match plain" on.click={hand.point_at(hold)}>
     <Picture hold={hold}/>
     <span class="about">
       <span class="piece-name">{hold.title()}</span>
       <small>"{hold.set.title()}, crate {hold.set.crate}"</small>
       <Differences hold={hold}/>
     </span>
-  </Button>
+  </button>
 }

@@ -1,7 +1,6 @@
 // The screen where holds are keyed out, one at a time.
 import icons { Icon }
 import ./asking { Asking }
-import ./button { Button }
 import ./candidate_list { Candidates }
 import ./hand { Step }
 import ./no_match { NoMatch }
@@ -32,7 +31,7 @@ view AllFound() {
   <h2 id="headline" class="headline" tabindex="-1">"Every hold is home."</h2>
   <p class="lede">"All that came off the wall is back in its crate."</p>
   <div class="buttons">
-    <Button class="big" on.press={hand.widen()}>"I have one left over"</Button>
+    <button class="big" on.click={hand.widen()}>"I have one left over"</button>
   </div>
 }
 
@@ -42,19 +41,19 @@ view Trail() {
     if hand.steps.is_empty() {
       <p class="lede">"Pick a hold off the pile, and let your hands answer."</p>
     } else {
-      <Button class="ghost small" on.press={hand.back()}>
+      <button class="ghost small" on.click={hand.back()}>
         <Icon name={icons.arrow_left}/>"Back"
-      </Button>
+      </button>
       for index, step in hand.steps key index {
-        <Button
+        <button
           class="reply small"
           aria-label="Change “{describe(step)}”"
-          on.press={hand.rewind(index)}
+          on.click={hand.rewind(index)}
         >
           {describe(step)}
-        </Button>
+        </button>
       }
-      <Button class="ghost small" on.press={hand.put_down()}>"Start again"</Button>
+      <button class="ghost small" on.click={hand.put_down()}>"Start again"</button>
     }
   </div>
 }

@@ -1,5 +1,4 @@
 // Where the key ends: the piece, its set and its crate.
-import ./button { Button }
 import ./collection { Hold }
 import ./feature_list { FeatureList }
 import ./hand
@@ -34,9 +33,9 @@ view Decision(hold: Hold) {
     </p>
   }
   <div class="buttons">
-    <Button class="big primary" on.press={hand.confirm(hold)}>
+    <button class="big primary" on.click={hand.confirm(hold)}>
       if @status == :found { "I've swapped them" } else { "Yes, crate it" }
-    </Button>
-    <Button class="big" on.press={hand.reply(:not_this(hold))}>"Not this one"</Button>
+    </button>
+    <button class="big" on.click={hand.reply(:not_this(hold))}>"Not this one"</button>
   </div>
 }
