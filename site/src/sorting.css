@@ -1,3 +1,9 @@
 .trail { display: flex; flex-wrap: wrap; align-items: center; gap: 0.4rem; min-height: 2.25rem; }
-.reply { border-color: var(--rule); border-radius: 2rem; background: var(--sheet); box-shadow: none; }
+.reply { border: 1px solid var(--pencil); border-radius: 2rem; background: var(--sheet); box-shadow: none; }
 .reply:hover { text-decoration: line-through; }
+
+.sorting { display: grid; grid-template-columns: minmax(0, 1fr) 17rem; gap: 1.75rem; }
+
+@media (max-width: 64rem) {
+  .sorting { grid-template-columns: minmax(0, 1fr); }
+}

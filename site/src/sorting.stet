@@ -4,9 +4,17 @@ import ./asking { Asking }
 import ./candidate_list { Candidates }
 import ./hand { Step }
 import ./no_match { NoMatch }
+import ./progress { Progress }
 import ./verdict { Verdict }
 
 pub view Sorting() {
+  <div class="sorting">
+    <HoldInHand/>
+    <Progress/>
+  </div>
+}
+
+view HoldInHand() {
   <div class="spaced">
     <Trail/>
     match hand.stage {

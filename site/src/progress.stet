@@ -1,0 +1,78 @@
+// Beside the key: how short it has become, and the holds that are back in their crates.
+import ./collection { Hold }
+import ./picture { Picture }
+import ./pile
+import ./question_order
+
+pub view Progress() {
+  <aside class="spaced" aria-label="Progress">
+    <KeyLength/>
+    <Crated/>
+  </aside>
+}
+
+view KeyLength() {
+  live longest = question_order.longest_route(pile.pool)
+
+  <section>
+    <h3 class="caption">"The key is down to"</h3>
+    <p class="length">{questions(@longest)}</p>
+    <small class="muted">
+      if @longest == 0 {
+        "There's nothing left to tell apart."
+      } else {
+        "at most, if you can answer each. It gets shorter as the pile shrinks."
+      }
+    </small>
+    if not pile.ledger.finds.is_empty() { <Chart/> }
+  </section>
+}
+
+view Chart() {
+  live counts = pile.ledger.finds.values()
+  live tallest = max(Int(@counts.max() else 0), 4)
+
+  <figure>
+    <div class="chart" role="img" aria-label={@counts.map(count => "{count}").join(", ")}>
+      for hold, count in pile.ledger.finds {
+        <span
+          class="bar"
+          title="{hold.title()}: {questions(count)}"
+          style.height="{Int(count) * 100 / @tallest}%"
+        ></span>
+      }
+    </div>
+    <figcaption>"Questions for each hold, first to latest"</figcaption>
+  </figure>
+}
+
+view Crated() {
+  <section>
+    <h3 class="caption">"Crated"</h3>
+    if pile.ledger.finds.is_empty() {
+      <small class="muted">
+        "Nothing yet. Each hold that you confirm is listed here, and can be undone."
+      </small>
+    }
+    <ul class="crated bare" tabindex="-1">
+      for hold in pile.ledger.finds.keys().reversed() { <Find hold={hold}/> }
+    </ul>
+  </section>
+}
+
+view Find(hold: Hold) {
+  count = pile.ledger.finds.get(hold) else return
+
+  <li>
+    <Picture hold={hold}/>
+    <div>
+      <span class="piece-name">{hold.title()}</span>
+      <small class="muted">"Crate {hold.set.crate}, {questions(count)}"</small>
+    </div>
+    <button class="ghost small" aria-label="Undo {hold.title()}" on.click={pile.undo(hold)}>
+      "Undo"
+    </button>
+  </li>
+}
+
+fn questions(count: Int) -> Text { count.with_noun("question", "questions") }
