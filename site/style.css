@@ -26,7 +26,7 @@ button { touch-action: manipulation; }
 .headline {
   margin: 0;
   color: var(--ink);
-  font-size: clamp(2.4rem, 6vw, 4.75rem);
+  font-size: clamp(2.4rem, 5.3vw, 4.6rem);
   font-weight: 800;
   letter-spacing: -0.03em;
   line-height: 1;

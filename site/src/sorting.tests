@@ -39,7 +39,7 @@ test "replies can be taken back one at a time, from a point, or all at once" {
   for label in ["Three or four", "A pocket", "Can't tell"] { tab.click(label) }
   expect tab.texts(css(".reply")) == ["three or four fingers", "a pocket", "back: can't tell"]
   tab.click("Back")
-  expect tab.texts(css("h2")) == ["Is the back solid or hollow?"]
+  expect tab.texts(css("h2")) == ["A solid back, or hollow?"]
   tab.click("Hollow")
   tab.click("Change “a pocket”")
   expect tab.count(css(".candidate")) == 20
