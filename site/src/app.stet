@@ -1,15 +1,34 @@
+import widgets/tabs
 import widgets/toasts
+import ./crates { Crates }
 import ./picture { Paints }
 import ./pile
+import ./screens { Screen }
 import ./sorting { Sorting }
 
 view Page() {
   <div class="page light">
     <header>
       <h1>"Key to Washed Holds"</h1>
+      <tabs.Tabs
+        id="screens"
+        aria-label="Screens"
+        items={Screen.all}
+        selected={screens.current}
+        on.select={screens.select(value)}
+      >
+        view label(screen) { {screen.title} }
+      </tabs.Tabs>
       <Total/>
     </header>
-    <main><Sorting/></main>
+    <main>
+      <tabs.Panel id="screens">
+        match screens.current {
+          :sorting => <Sorting/>
+          :crates => <Crates/>
+        }
+      </tabs.Panel>
+    </main>
     <Paints/>
     <toasts.ToastList/>
   </div>

@@ -1,6 +1,6 @@
 // The record of what came off the wall, and which of those holds have been confirmed.
 import json { Json }
-import ./collection { Hold }
+import ./collection { Hold, HoldSet }
 
 pub type Ledger {
   stripped: Set<Hold>,
@@ -53,6 +53,22 @@ pub fn Ledger.tally(self, holds: [Hold]) -> Tally {
     missing: holds.count(hold => @status(hold) == :missing),
     off_the_wall: holds.count(hold => @stripped.has(hold)),
   }
+}
+
+pub fn Ledger.stripped_sets(self) -> List<HoldSet> {
+  HoldSet.all.filter(set => @stripped.any(hold => hold.set == set))
+}
+
+pub fn Ledger.incomplete_sets(self) -> List<HoldSet> {
+  claim every set: HoldSet {
+    result.has(set) == any hold: Hold {
+      hold.set == set and @stripped.has(hold) and not @finds.has(hold)
+    }
+  }
+
+  prove every set: HoldSet { HoldSet.all.has(set) }
+  missing = @pool()
+  HoldSet.all.filter(set => missing.any(hold => hold.set == set))
 }
 
 // Takes a hold out of the pool. Returns false, and changes nothing, if it wasn't there.

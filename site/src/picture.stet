@@ -4,35 +4,43 @@ import ./features { Feature }
 import ./sketch
 
 // A picture always stands beside the hold's name, so screen readers skip it.
-pub view Picture(hold: Hold) {
+pub view Picture(hold: Hold, is_absent: Bool = false) {
   live shape = sketch.of(hold)
 
   <svg class="picture color-{hold.set.color.name}" viewBox="-56 -52 112 112" aria-hidden="true">
     <g transform="rotate({@shape.tilt.to_fixed(0)}) scale({@shape.scale})">
-      <path class="shadow" d={@shape.rim} transform="translate(2 10)"/>
-      <path class="flank" d={@shape.rim} transform="translate(0 6)"/>
-      <path class="face" d={@shape.rim}/>
-      <path d={@shape.rim} fill="url(#light)"/>
-      <g transform="translate(0 {@shape.grip_y})">
-        <Grip grip={hold.grip} reach={@shape.grip_reach}/>
-      </g>
-      match hold.set.surface {
-        :slick => <path d={@shape.rim} fill="url(#gloss)"/>
-        :wooden => <path d={@shape.rim} fill="url(#grain)"/>
-        else => <path d={@shape.rim} fill="url(#grit)"/>
-      }
-      if hold.has(:hollow) {
-        <path class="hollow" d={@shape.rim} transform="scale(0.9)"/>
-      }
-      if @shape.thumb is some((x, y)) {
-        <ellipse class="thumb" rx="5.5" ry="9" transform="translate({x} {y}) rotate(-32)"/>
-      }
-      if @shape.bolt is some((x, y)) { <circle class="bolt" cx={x} cy={y} r="5.5"/> }
-      for i, screw in @shape.screws key i {
-        <circle class="screw" cx={screw.0} cy={screw.1} r="3"/>
+      if is_absent {
+        <path class="absent" d={@shape.rim}/>
+      } else {
+        <Body hold={hold} shape={@shape}/>
       }
     </g>
   </svg>
+}
+
+view Body(hold: Hold, shape: sketch.Sketch) {
+  <path class="shadow" d={shape.rim} transform="translate(2 10)"/>
+  <path class="flank" d={shape.rim} transform="translate(0 6)"/>
+  <path class="face" d={shape.rim}/>
+  <path d={shape.rim} fill="url(#light)"/>
+  <g transform="translate(0 {shape.grip_y})">
+    <Grip grip={hold.grip} reach={shape.grip_reach}/>
+  </g>
+  match hold.set.surface {
+    :slick => <path d={shape.rim} fill="url(#gloss)"/>
+    :wooden => <path d={shape.rim} fill="url(#grain)"/>
+    else => <path d={shape.rim} fill="url(#grit)"/>
+  }
+  if hold.has(:hollow) {
+    <path class="hollow" d={shape.rim} transform="scale(0.9)"/>
+  }
+  if shape.thumb is some((x, y)) {
+    <ellipse class="thumb" rx="5.5" ry="9" transform="translate({x} {y}) rotate(-32)"/>
+  }
+  if shape.bolt is some((x, y)) { <circle class="bolt" cx={x} cy={y} r="5.5"/> }
+  for i, screw in shape.screws key i {
+    <circle class="screw" cx={screw.0} cy={screw.1} r="3"/>
+  }
 }
 
 // The part that the fingers use, which extends `reach` to each side.

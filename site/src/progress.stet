@@ -3,11 +3,15 @@ import ./collection { Hold }
 import ./picture { Picture }
 import ./pile
 import ./question_order
+import ./screens
 
 pub view Progress() {
   <aside class="spaced" aria-label="Progress">
     <KeyLength/>
     <Crated/>
+    if pile.tally.found > 0 and pile.tally.missing > 0 {
+      <button class="big" on.click={screens.go_to(:crates)}>"The pile has run out"</button>
+    }
   </aside>
 }
 

@@ -5,6 +5,7 @@ import ./candidate_list { Candidates }
 import ./hand { Step }
 import ./no_match { NoMatch }
 import ./progress { Progress }
+import ./screens
 import ./verdict { Verdict }
 
 pub view Sorting() {
@@ -39,6 +40,7 @@ view AllFound() {
   <h2 id="headline" class="headline" tabindex="-1">"Every hold is home."</h2>
   <p class="lede">"All that came off the wall is back in its crate."</p>
   <div class="buttons">
+    <button class="big primary" on.click={screens.go_to(:crates)}>"See the crates"</button>
     <button class="big" on.click={hand.widen()}>"I have one left over"</button>
   </div>
 }

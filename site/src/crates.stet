@@ -1,0 +1,74 @@
+// The screen that the job ends on: each set in its crate, with a gap for each missing piece.
+import icons { Icon }
+import widgets/toasts
+import ./collection { HoldSet }
+import ./picture { Picture }
+import ./pile
+import ./report
+
+pub view Crates() {
+  live incomplete = pile.ledger.incomplete_sets()
+  live complete = pile.ledger.stripped_sets().filter(set => not @incomplete.has(set))
+
+  <div class="spaced screen">
+    <h2 id="headline" class="headline" tabindex="-1">{report.headline(pile.ledger)}</h2>
+    if not @incomplete.is_empty() {
+      <div class="intro">
+        <p class="lede">
+          "An empty outline is a hold that hasn't turned up. If the pile has run out, try the wash tub and under the mats."
+        </p>
+        <button class="big" on.click={copy_note()}>
+          <Icon name={icons.clipboard}/>"Copy the missing list"
+        </button>
+      </div>
+    }
+    <div class="sets">
+      for set in @incomplete + @complete { <Crate set={set}/> }
+    </div>
+  </div>
+}
+
+view Crate(set: HoldSet) {
+  live tally = pile.ledger.tally(set.pieces())
+  live elsewhere = set.pieces().size - @tally.off_the_wall
+
+  <article class="set" data-set={set.name}>
+    <header>
+      <span class="crate-number">"Crate {set.crate}"</span>
+      <h3>{set.title()}</h3>
+      <span class="count">"{@tally.found} of {@tally.off_the_wall} found"</span>
+    </header>
+    <ul class="pieces bare">
+      for hold in set.pieces() {
+        status = pile.ledger.status(hold)
+        if status == :elsewhere { continue }
+        <li data-status={status.name}>
+          <Picture hold={hold} is_absent={status == :missing}/>
+          <span class="piece-name">{hold.title()}</span>
+        </li>
+      }
+    </ul>
+    <footer>
+      if @tally.missing == 0 {
+        <p class="complete"><Icon name={icons.check}/>"Complete"</p>
+      } else {
+        <p class="short">
+          <b>"{@tally.missing} missing: "</b>{report.missing_from(set, pile.ledger)}
+        </p>
+      }
+      if @elsewhere > 0 {
+        <p class="muted">"{@elsewhere} more didn't come off the wall."</p>
+      }
+    </footer>
+  </article>
+}
+
+action copy_note() {
+  skip if running
+
+  if await Clipboard.write(report.note(pile.ledger)) {
+    toasts.show("The list is copied.", kind: :success)
+  } else {
+    toasts.show("This browser wouldn't copy the list.", kind: :error)
+  }
+}

@@ -1,0 +1,16 @@
+// Which of the page's screens is showing.
+
+pub table Screen | title: Str {
+  sorting        | "Sort"
+  crates         | "Crates"
+}
+
+pub var current = Screen.sorting
+
+pub fn select(screen: Screen) { @current = screen }
+
+// This is for a button that leads off its own screen, and so can't keep the focus.
+pub fn go_to(screen: Screen) {
+  select(screen)
+  Window.focus("headline")
+}
