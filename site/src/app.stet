@@ -1,3 +1,4 @@
+import widgets/dialog
 import widgets/tabs
 import widgets/toasts
 import ./crates { Crates }
@@ -5,6 +6,7 @@ import ./picture { Paints }
 import ./pile
 import ./screens { Screen }
 import ./sorting { Sorting }
+import ./stripping { Stripping }
 
 view Page() {
   <div class="page light">
@@ -26,10 +28,12 @@ view Page() {
         match screens.current {
           :sorting => <Sorting/>
           :crates => <Crates/>
+          :stripping => <Stripping/>
         }
       </tabs.Panel>
     </main>
     <Paints/>
+    <dialog.ConfirmDialog/>
     <toasts.ToastList/>
   </div>
 }

@@ -8,7 +8,7 @@ import ./pile
 // `widened` opens the search to the whole collection, and `pointed` picks a hold out by eye.
 pub type Step = replied(Reply) | widened | pointed(Hold)
 
-pub type Stage = asking(Question) | identified(Hold) | undecided | nothing_fits | all_found
+pub type Stage = asking(Question) | identified(Hold) | undecided | nothing_fits | empty_pool
 
 pub var steps: List<Step> = []
 
@@ -25,7 +25,7 @@ pub live stage: Stage = if @steps.last() is some(:pointed(hold)) {
   :asking(question)
 } else {
   match @candidates {
-    [] => if @pool.is_empty() { :all_found } else { :nothing_fits }
+    [] => if @pool.is_empty() { :empty_pool } else { :nothing_fits }
     [hold] => :identified(hold)
     else => :undecided
   }
@@ -34,6 +34,12 @@ pub live stage: Stage = if @steps.last() is some(:pointed(hold)) {
 pub fn reply(given: Reply) { take_step(:replied(given)) }
 
 pub fn widen() { take_step(:widened) }
+
+// The pool may have been emptied from elsewhere, partway through the answers for another hold.
+pub fn pick_up_leftover() {
+  put_down()
+  widen()
+}
 
 pub fn point_at(hold: Hold) { take_step(:pointed(hold)) }
 

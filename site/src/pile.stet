@@ -11,6 +11,15 @@ pub live ledger = @saved.value
 pub live pool = @ledger.pool()
 pub live tally = @ledger.tally(Hold.all)
 
+pub fn start_over(holds: [Hold]) {
+  offer_undo.stop()
+  @saved.set(Ledger(holds))
+}
+
+pub fn set_stripped(holds: [Hold], is_stripped: Bool) {
+  @saved.change(it => for hold in holds { it.set_stripped(hold, is_stripped) })
+}
+
 // A stray joins the list of what came off the wall, since there it was in the pile.
 pub fn confirm(hold: Hold, questions: u8) {
   is_new = @saved.change(it => {

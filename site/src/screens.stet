@@ -3,6 +3,7 @@
 pub table Screen | title: Str {
   sorting        | "Sort"
   crates         | "Crates"
+  stripping      | "Wall"
 }
 
 pub var current = Screen.sorting

@@ -7,6 +7,7 @@ import ./no_match { NoMatch }
 import ./progress { Progress }
 import ./screens
 import ./verdict { Verdict }
+import ./pile
 
 pub view Sorting() {
   <div class="sorting">
@@ -16,14 +17,14 @@ pub view Sorting() {
 }
 
 view HoldInHand() {
-  <div class="spaced">
-    <Trail/>
+  <div class="spaced" class.screen={hand.stage == :empty_pool}>
+    if hand.stage != :empty_pool { <Trail/> }
     match hand.stage {
       :asking(question) => <Asking key={question} question={question}/>
       :identified(hold) => <Verdict key={hold} hold={hold}/>
       :undecided => <Undecided/>
       :nothing_fits => <NoMatch/>
-      :all_found => <AllFound/>
+      :empty_pool => if pile.tally.off_the_wall == 0 { <NoPile/> } else { <AllFound/> }
     }
     if hand.stage is :asking(_) | :undecided { <Candidates/> }
   </div>
@@ -36,12 +37,21 @@ view Undecided() {
   </p>
 }
 
+view NoPile() {
+  <h2 id="headline" class="headline" tabindex="-1">"There's no pile yet."</h2>
+  <div class="buttons">
+    <button class="big primary" on.click={screens.go_to(:stripping)}>
+      "Say what came off the wall"
+    </button>
+  </div>
+}
+
 view AllFound() {
   <h2 id="headline" class="headline" tabindex="-1">"Every hold is home."</h2>
   <p class="lede">"All that came off the wall is back in its crate."</p>
   <div class="buttons">
     <button class="big primary" on.click={screens.go_to(:crates)}>"See the crates"</button>
-    <button class="big" on.click={hand.widen()}>"I have one left over"</button>
+    <button class="big" on.click={hand.pick_up_leftover()}>"I have one left over"</button>
   </div>
 }
 

@@ -1,0 +1,97 @@
+// The screen where the setter says what came off the wall.
+import widgets/dialog
+import ./collection { Hold, HoldSet }
+import ./hand
+import ./picture { Picture }
+import ./pile
+import ./screens
+import ./walls { Wall }
+
+pub view Stripping() {
+  <div class="spaced screen">
+    <h2 id="headline" class="headline" tabindex="-1">"What came off the wall?"</h2>
+    <p class="lede">
+      "Start a new pile from a wall, or tick sets and single holds to correct this one. A crated hold stays ticked until you undo it."
+    </p>
+    <div class="intro">
+      <div class="buttons" role="group" aria-label="Start a new pile">
+        for wall in Wall.all { <NewPile title={wall.title} holds={wall.holds()}/> }
+        <NewPile title="Whole gym" holds={Hold.all}/>
+        <NewPile title="Blank list" holds={[]}/>
+      </div>
+      <button
+        class="big primary"
+        disabled={pile.pool.is_empty()}
+        on.click={screens.go_to(:sorting)}
+      >
+        "Sort {pile.pool.size.with_noun("hold", "holds")}"
+      </button>
+    </div>
+    <div class="sets">
+      for set in HoldSet.all { <SetPicker set={set}/> }
+    </div>
+  </div>
+}
+
+view NewPile(title: Str, holds: [Hold]) {
+  <button class="big" aria-label={title} on.click={start_over(holds.list())}>
+    {title} <small>"{holds.size}"</small>
+  </button>
+}
+
+action start_over(holds: List<Hold>) {
+  skip if running
+
+  if pile.tally.found > 0 {
+    detail = "The record of {pile.tally.found.with_noun("crated hold", "crated holds")}, and of what's missing, will be cleared."
+    if not await dialog.confirm(
+      "Start a new pile?",
+      detail: detail,
+      accept: "Start a new pile",
+      is_destructive: true,
+    ) {
+      return
+    }
+  }
+
+  pile.start_over(holds)
+  hand.put_down()
+}
+
+view SetPicker(set: HoldSet) {
+  live pieces = set.pieces()
+  live tally = pile.ledger.tally(@pieces)
+
+  <article class="set" data-set={set.name}>
+    <header>
+      <span class="crate-number">"Crate {set.crate}"</span>
+      <h3>{set.title()}</h3>
+      <span class="count">"{@tally.off_the_wall} of {@pieces.size}"</span>
+      <input
+        type="checkbox"
+        aria-label="All of {set.title()}"
+        checked={@tally.off_the_wall == @pieces.size}
+        disabled={@tally.found == @pieces.size}
+        on.change={pile.set_stripped(@pieces, checked)}
+      />
+    </header>
+    <div class="pieces">
+      for hold in @pieces { <HoldPicker hold={hold}/> }
+    </div>
+  </article>
+}
+
+view HoldPicker(hold: Hold) {
+  live status = pile.ledger.status(hold)
+
+  <label class.elsewhere={@status == :elsewhere}>
+    <input
+      type="checkbox"
+      checked={@status != :elsewhere}
+      disabled={@status == :found}
+      on.change={pile.set_stripped([hold], checked)}
+    />
+    <Picture hold={hold}/>
+    <span class="piece-name">{hold.title()}</span>
+  </label>
+}

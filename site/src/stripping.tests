@@ -1,0 +1,42 @@
+import test_tabs { css, open_tab }
+import ./helpers { crate, headline, total }
+
+with test_tabs
+
+test "a pile is made of a wall, with sets and single holds added or left out" {
+  tab = open_tab("/")
+  for label in ["Wall", "The Slab", "All of Boatyard", "Macaw", "Horn"] { tab.click(label) }
+  expect tab.texts(css("[data-set=beaks] .count")) == ["5 of 6"]
+  expect not tab.is_checked("All of Beaks") and tab.is_checked("Wren")
+  tab.click("Sort 6 holds")
+  expect tab.texts(css(".candidate")) == ["Horn", "Pelican", "Toucan", "Puffin", "Finch", "Wren"]
+}
+
+test "unticking a set keeps its crated holds in the total" {
+  tab = open_tab("/")
+  crate(tab, :bagel)
+  for label in ["Wall", "All of Bakery"] { tab.click(label) }
+  expect tab.is_checked("Bagel") and tab.is_disabled("Bagel")
+  expect total(tab) == "1 found + 44 missing = 45 off the wall"
+}
+
+test "a new pile asks before it clears any work, and drops the hold in hand" {
+  tab = open_tab("/")
+  crate(tab, :bagel)
+  for label in ["Can't tell", "Wall", "The Prow", "Cancel"] { tab.click(label) }
+  expect total(tab) == "1 found + 51 missing = 52 off the wall"
+  expect tab.is_visible("Undo")
+
+  for label in ["The Prow", "Start a new pile", "Sort 22 holds"] { tab.click(label) }
+  expect total(tab) == "0 found + 22 missing = 22 off the wall"
+  expect tab.count(css(".reply")) == 0 and not tab.is_visible("Undo")
+}
+
+test "with a blank list, no screen claims that the job is done" {
+  tab = open_tab("/")
+  for label in ["Wall", "Blank list", "Crates"] { tab.click(label) }
+  expect headline(tab) == "Nothing came off the wall."
+  tab.click("Sort")
+  tab.click("Say what came off the wall")
+  expect tab.is_disabled("Sort 0 holds")
+}
