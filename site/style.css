@@ -72,6 +72,11 @@ button.big {
   white-space: normal;
 }
 
+@media print {
+  :root { --paper: #fff; }
+  button.big, [role=tablist] { display: none; }
+}
+
 @media (prefers-reduced-motion: reduce) {
   * { animation: none !important; transition: none !important; }
 }

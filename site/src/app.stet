@@ -2,6 +2,7 @@ import widgets/dialog
 import widgets/tabs
 import widgets/toasts
 import ./crates { Crates }
+import ./paper_key { PaperKey }
 import ./picture { Paints }
 import ./pile
 import ./screens { Screen }
@@ -28,6 +29,7 @@ view Page() {
         match screens.current {
           :sorting => <Sorting/>
           :crates => <Crates/>
+          :paper_key => <PaperKey/>
           :stripping => <Stripping/>
         }
       </tabs.Panel>

@@ -3,6 +3,7 @@
 pub table Screen | title: Str {
   sorting        | "Sort"
   crates         | "Crates"
+  paper_key      | "Paper key"
   stripping      | "Wall"
 }
 

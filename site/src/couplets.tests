@@ -1,0 +1,26 @@
+fn follow(couplets: [Couplet], hold: Hold) -> Hold? {
+  var number = 1
+  loop {
+    couplet = try couplets.first_where(it => it.number == number)
+    lead = try couplet.leads.first_where(it => it.feature == hold.answer(couplet.question))
+    match lead.destination {
+      :couplet(next) => number = next
+      :hold(found) => return found
+    }
+  }
+}
+
+expect write_out([]) == [] and write_out([:bagel]) == []
+
+test "the key to the whole gym leads each hold to itself" {
+  couplets = write_out(Hold.all)
+  for hold in Hold.all { expect follow(couplets, hold) == hold }
+}
+
+test "the key to any pile has one ending for each hold, and no idle question" (holds: Set<Hold>) {
+  if holds.size < 2 { return }
+  couplets = write_out(holds.keys())
+  for hold in holds { expect follow(couplets, hold) == hold }
+  expect couplets.sum(it => it.leads.count(lead => lead.destination is :hold(_))) == holds.size
+  expect couplets.all(it => it.leads.size >= 2)
+}
