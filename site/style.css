@@ -72,6 +72,19 @@ button.big {
   white-space: normal;
 }
 
+/* Where there's likely to be a keyboard, a button shows its key. */
+@media not (pointer: coarse) {
+  [aria-keyshortcuts]::after {
+    content: attr(aria-keyshortcuts) / "";
+    width: 1.35rem;
+    border: 1px solid;
+    border-radius: 4px;
+    font: 400 0.75rem / 1.25rem var(--font-sans);
+    text-align: center;
+    opacity: 0.65;
+  }
+}
+
 @media print {
   :root { --paper: #fff; }
   button.big, [role=tablist] { display: none; }

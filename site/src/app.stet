@@ -2,6 +2,7 @@ import widgets/dialog
 import widgets/tabs
 import widgets/toasts
 import ./crates { Crates }
+import ./keyboard
 import ./paper_key { PaperKey }
 import ./picture { Paints }
 import ./pile
@@ -10,7 +11,7 @@ import ./sorting { Sorting }
 import ./stripping { Stripping }
 
 view Page() {
-  <div class="page light">
+  <div class="page light" on.keydown={keyboard.press(event)}>
     <header>
       <h1>"Key to Washed Holds"</h1>
       <tabs.Tabs

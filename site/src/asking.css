@@ -6,7 +6,7 @@ section { animation: arrive 0.25s ease-out; }
 
 .answer {
   display: grid;
-  grid-template: "picture leaves" auto "label label" auto "hint hint" 1fr / 1fr auto;
+  grid-template: "picture key" auto "label label" auto "hint hint" 1fr "leaves leaves" auto / 1fr auto;
   gap: 0.1rem 0.5rem;
   align-items: start;
   padding: 0.8rem 0.9rem;
@@ -23,14 +23,17 @@ section { animation: arrive 0.25s ease-out; }
   .answer:hover { box-shadow: 0 4px 0 var(--ink); }
 }
 
+.answer::after { grid-area: key; }
 .answer.unsure { border-style: dashed; background: none; }
 .answer.unlikely { border-color: var(--rule); background: none; color: var(--pencil); }
 strong { grid-area: label; font-size: 1.35rem; font-weight: 800; letter-spacing: -0.02em; line-height: 1.15; }
 small { grid-area: hint; color: var(--pencil); font-size: 0.85rem; }
-.leaves { grid-area: leaves; color: var(--pencil); font-size: 0.8rem; }
+.leaves { grid-area: leaves; font-size: 0.85rem; font-weight: 700; }
 
 @media (max-width: 44rem) {
   .answers { grid-auto-flow: row; gap: 0.45rem; }
+
+  .answer::after { display: none; }
 
   .answer {
     grid-template: "picture label leaves" auto "picture hint leaves" auto / auto 1fr auto;

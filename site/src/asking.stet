@@ -2,6 +2,7 @@
 import ./diagram { Diagram }
 import ./features { Feature, Question }
 import ./hand
+import ./keyboard
 
 pub view Asking(question: Question) {
   <section class="spaced">
@@ -11,6 +12,7 @@ pub view Asking(question: Question) {
       <button
         class="answer unsure plain"
         aria-label="Can't tell"
+        aria-keyshortcuts="0"
         on.click={hand.reply(:cant_tell(question))}
       >
         <Diagram feature={none}/>
@@ -30,6 +32,7 @@ view Answer(feature: Feature) {
     class="answer plain"
     class.unlikely={@left == 0}
     aria-label={feature.label}
+    aria-keyshortcuts={keyboard.key_for(feature)}
     aria-describedby="hint-{feature.name}"
     on.click={hand.reply(:felt(feature))}
   >

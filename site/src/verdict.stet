@@ -33,9 +33,11 @@ view Decision(hold: Hold) {
     </p>
   }
   <div class="buttons">
-    <button class="big primary" on.click={hand.confirm(hold)}>
+    <button class="big primary" aria-keyshortcuts="Y" on.click={hand.confirm(hold)}>
       if @status == :found { "I've swapped them" } else { "Yes, crate it" }
     </button>
-    <button class="big" on.click={hand.reply(:not_this(hold))}>"Not this one"</button>
+    <button class="big" aria-keyshortcuts="N" on.click={hand.reply(:not_this(hold))}>
+      "Not this one"
+    </button>
   </div>
 }
