@@ -4,6 +4,7 @@ import ./asking { Asking }
 import ./candidate_list { Candidates }
 import ./hand { Step }
 import ./no_match { NoMatch }
+import ./practice { PracticeHold, PracticeOffer }
 import ./progress { Progress }
 import ./screens
 import ./verdict { Verdict }
@@ -18,6 +19,7 @@ pub view Sorting() {
 
 view HoldInHand() {
   <div class="spaced" class.screen={hand.stage == :empty_pool}>
+    <PracticeHold/>
     if hand.stage != :empty_pool { <Trail/> }
     match hand.stage {
       :asking(question) => <Asking key={question} question={question}/>
@@ -60,6 +62,7 @@ view Trail() {
   <div class="trail">
     if hand.steps.is_empty() {
       <p class="lede">"Pick a hold off the pile, and let your hands answer."</p>
+      <PracticeOffer/>
     } else {
       <button class="ghost small" on.click={hand.back()}>
         <Icon name={icons.arrow_left}/>"Back"
