@@ -1,7 +1,7 @@
 @import "stet/look";
 
 /* The page is a field guide: black ink on warm paper, with the color left to the holds. */
-@palette { color: #b5371b; gray: warm; buttons: ink }
+@palette { color: #1c1915; gray: warm; buttons: ink }
 
 :root {
   color-scheme: light;
@@ -43,7 +43,7 @@ button { touch-action: manipulation; }
   text-transform: uppercase;
 }
 
-.lede { max-width: 44rem; margin: 0; font: 1.25rem / 1.4 var(--font-serif); }
+.lede { max-width: 44rem; margin: 0; font: clamp(1.05rem, 2vw, 1.25rem) / 1.4 var(--font-serif); }
 .piece-name { font-family: var(--font-serif); font-style: italic; font-weight: 400; }
 .bare { margin: 0; padding: 0; list-style: none; }
 .bare > li { margin: 0; }
@@ -72,8 +72,10 @@ button.big {
   white-space: normal;
 }
 
+button.big:not(.primary, :hover) { background: var(--sheet); }
+
 /* Where there's likely to be a keyboard, a button shows its key. */
-@media not (pointer: coarse) {
+@media (min-width: 44rem) and (not (pointer: coarse)) {
   [aria-keyshortcuts]::after {
     content: attr(aria-keyshortcuts) / "";
     width: 1.35rem;

@@ -24,6 +24,7 @@ header :global([role=tab]) {
 }
 
 header :global([role=tab][aria-selected=true]) { background: var(--ink); color: var(--sheet); }
+.alert { margin-top: 1rem; }
 .total { margin: 0 0 0 auto; color: var(--pencil); font-variant-numeric: tabular-nums; }
 .total b { color: var(--ink); font-size: 1.25em; }
 main :global([role=tabpanel]) { margin: 0; padding: 1rem 0 0; outline: none; }

@@ -26,6 +26,11 @@ view Page() {
       <Total/>
     </header>
     <main>
+      if pile.is_unreadable {
+        <p class="alert warning" role="alert">
+          "The saved pile couldn't be read, so this is a fresh one from The Cave."
+        </p>
+      }
       <tabs.Panel id="screens">
         match screens.current {
           :sorting => <Sorting/>

@@ -16,3 +16,4 @@ li {
 li button { display: block; width: 100%; padding: 0; border-radius: 10px; font-size: inherit; text-align: center; outline-offset: -2px; }
 li button:hover { background: var(--sheet); }
 header { display: flex; flex-wrap: wrap; align-items: baseline; justify-content: space-between; gap: 0 1rem; margin-bottom: 0.5rem; }
+.legend { margin: 0.9rem 0 0; font-size: 0.8rem; }

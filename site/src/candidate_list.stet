@@ -24,5 +24,8 @@ pub view Candidates() {
         </li>
       }
     </ul>
+    <p class="legend muted">
+      "A dashed line marks a hollow back, a dimple at the side a thumb catch, and a shine a slick patch."
+    </p>
   </section>
 }

@@ -46,7 +46,7 @@ table detail(feature: Feature) -> Str {
 }
 
 table fingers(feature: Feature) -> Str {
-  :toe    => "M24,26h17v-16M24,26q13,-4 13,-16"
+  :toe    => "M22,27l21,-2v-15h-4v13l-8,1q7,-4 8,-10"
   :two    => "M20,11v18M28,9v20"
   :four   => "M13.5,13v16M20.5,8v21M27.5,10v19M34.5,16v13"
   :eight  => "M7,15v14M12.5,10v19M18,13v16M30,13v16M35.5,10v19M41,15v14"

@@ -47,13 +47,13 @@ fn take_step(step: Step) {
   // Going on from a hold that was pointed at means that it was the wrong one.
   @steps.retain(earlier => earlier is not :pointed(_))
   @steps.push(step)
-  focus_headline()
+  show_next()
 }
 
 // Takes back every step after the first `count`.
 pub fn rewind(count: Int) {
   @steps.truncate(count)
-  focus_headline()
+  show_next()
 }
 
 pub fn back() { rewind(max(@steps.size - 1, 0)) }
@@ -66,4 +66,7 @@ pub fn confirm(hold: Hold) {
 }
 
 // The button that was pressed has usually gone, and a screen reader should read what came next.
-fn focus_headline() { Window.focus("headline") }
+fn show_next() {
+  Window.focus("headline")
+  Window.scroll_into_view("trail")
+}

@@ -1,4 +1,4 @@
-// The whole key on one sheet, for a wash bay that's too wet for a phone.
+// The whole key on paper, for a wash bay that's too wet for a phone.
 import icons { Icon }
 import ./couplets { Couplet, Destination }
 import ./picture { Picture }
@@ -13,11 +13,11 @@ pub view PaperKey() {
       <p class="lede">"It takes two holds in the pile to make a question."</p>
     } else {
       <h2 id="headline" class="headline" tabindex="-1">
-        "{pile.pool.size} holds in {@written.size.with_noun("step", "steps")}."
+        "{pile.pool.size} holds, {@written.size.with_noun("fork", "forks")}."
       </h2>
       <div class="intro">
         <p class="lede">
-          "This is the whole key to what's still in the pile, for when your hands are too wet for a screen. Start at 1, and follow the numbers."
+          "This is the whole key to what's still in the pile, for when your hands are too wet for a screen. Start at 1, and follow the numbers. Where you can't tell, try each line."
         </p>
         <button class="big" on.click={Window.print()}>
           <Icon name={icons.printer}/>"Print it"

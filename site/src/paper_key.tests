@@ -3,10 +3,10 @@ import ./helpers { crate, headline, open_pile }
 
 with test_tabs
 
-test "the paper key lists every lead, and loses a step when a hold is crated" {
+test "the paper key lists every lead, and loses a fork when a hold is crated" {
   tab = open_pile([:erratic, :cobble, :kettle, :pebble, :scree])
   tab.click("Paper key")
-  expect headline(tab) == "5 holds in 2 steps."
+  expect headline(tab) == "5 holds, 2 forks."
   expect tab.texts(css(".couplet h3"))
     == ["1. How many fingers fit?", "2. What do your fingers find?"]
   expect tab.texts(css(".lead .label"))
@@ -19,7 +19,7 @@ test "the paper key lists every lead, and loses a step when a hold is crated" {
   tab.click("Sort")
   crate(tab, :kettle)
   tab.click("Paper key")
-  expect headline(tab) == "4 holds in 1 step."
+  expect headline(tab) == "4 holds, 1 fork."
 }
 
 test "one hold needs no key" {

@@ -8,6 +8,7 @@ import ./walls { Wall }
 live saved = storage.slot("ledger", Ledger(Wall.cave.holds()), on.outside_change: offer_undo.stop())
 
 pub live ledger = @saved.value
+pub live is_unreadable = @saved.is_unreadable
 pub live pool = @ledger.pool()
 pub live tally = @ledger.tally(Hold.all)
 

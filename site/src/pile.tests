@@ -47,3 +47,28 @@ test "the verdict marks the features that were felt, and lists the rest to check
     == ["three or four fingers", "thumb opposes", "a pocket", "hollow back"]
   expect tab.texts(css(".unchecked")) == ["a bolt", "medium", "round", "gritty"]
 }
+
+test "a damaged save is reported, and sorting can go on" {
+  tab = open_tab("/")
+  tab.store(:local, "ledger", `{"stripped":[],"finds":[["bagel",2]]}`)
+  tab.reload()
+  expect tab.has_text(css(".alert"), "couldn't be read")
+  crate(tab, :bagel)
+  expect total(tab) == "1 found + 51 missing = 52 off the wall" and tab.count(css(".alert")) == 0
+}
+
+test "sorting goes on when the browser's storage is full" {
+  tab = open_pile([:bagel, :wren, :pip])
+  tab.set_storage_full(true)
+  crate(tab, :wren)
+  crate(tab, :pip)
+  expect total(tab) == "2 found + 1 missing = 3 off the wall"
+}
+
+test "a hold that two tabs have reached is counted once" {
+  (first, second) = (open_tab("/"), open_tab("/"))
+  answer_for(second, :bagel)
+  crate(first, :bagel)
+  expect headline(second) == "Nothing in the pile fits."
+  expect total(second) == "1 found + 51 missing = 52 off the wall"
+}

@@ -8,7 +8,7 @@ figcaption { margin-top: 0.2rem; color: var(--pencil); font-size: 0.75rem; }
 .bar { flex: 0 1 0.8rem; min-height: 2px; background: var(--ink); }
 .bar:last-child { background: #cf6f48; }
 
-.crated { max-height: 22rem; overflow-y: auto; outline: none; }
+.crated { max-height: 20.5rem; overflow-y: auto; outline: none; }
 .crated li { display: grid; grid-template-columns: 2.75rem 1fr auto; align-items: center; gap: 0.4rem; padding-block: 0.2rem; border-bottom: 1px solid var(--rule); line-height: 1.2; }
 .crated .piece-name { font-size: 1.15rem; }
 .crated small { font-size: 0.75rem; }

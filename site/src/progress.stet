@@ -19,7 +19,7 @@ view KeyLength() {
   live longest = question_order.longest_route(pile.pool)
 
   <section>
-    <h3 class="caption">"The key is down to"</h3>
+    <h3 class="caption">"A hold now takes"</h3>
     <p class="length">{questions(@longest)}</p>
     <small class="muted">
       if @longest == 0 {

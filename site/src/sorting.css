@@ -1,4 +1,4 @@
-.trail { display: flex; flex-wrap: wrap; align-items: center; gap: 0.4rem; min-height: 2.25rem; }
+.trail { display: flex; flex-wrap: wrap; align-items: center; gap: 0.4rem; min-height: 2.25rem; scroll-margin-top: 0.75rem; }
 .reply { border: 1px solid var(--pencil); border-radius: 2rem; background: var(--sheet); box-shadow: none; }
 .reply:hover { text-decoration: line-through; }
 

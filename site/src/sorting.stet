@@ -59,9 +59,9 @@ view AllFound() {
 
 // What has been said about this hold so far. Pressing a reply goes back to just before it.
 view Trail() {
-  <div class="trail">
+  <div id="trail" class="trail">
     if hand.steps.is_empty() {
-      <p class="lede">"Pick a hold off the pile, and let your hands answer."</p>
+      <p class="lede">"Which set is this hold from? Pick it up, and let your hands answer."</p>
       <PracticeOffer/>
     } else {
       <button class="ghost small" on.click={hand.back()}>

@@ -1,6 +1,5 @@
 label { position: relative; display: block; padding: 0.5rem 0.2rem 0.2rem; border-radius: 6px; font-size: inherit; cursor: pointer; }
 label:hover { background: var(--paper); }
 label input { position: absolute; top: 0.15rem; left: 0.15rem; z-index: 1; margin: 0; }
-input { --primary: var(--ink); }
 .elsewhere :global(svg) { filter: grayscale(0.7); opacity: 0.35; }
 button small { color: var(--pencil); font-weight: 400; }
