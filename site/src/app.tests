@@ -1,4 +1,6 @@
 import test_tabs { css, open_tab, wait }
+import ./helpers { crate, headline, open_pile, total }
+import ./walls { Wall }
 
 with test_tabs
 
@@ -19,4 +21,34 @@ test "a hold that's picked from far down a phone's screen is brought into view" 
   tab.click("Dowel")
   wait(1s)
   expect tab.bounding_box(css(".specimen")).y >= 0.0
+}
+
+test "a whole wall is sorted but for two lost holds, and the later holds take fewer questions" {
+  set_time_limit(120s)
+  tab = open_tab("/")
+  for hold in Wall.cave.holds() {
+    if hold is not :limpet | :pip { crate(tab, hold) }
+  }
+
+  counts = (tab.attribute(css(".chart"), "aria-label") else "").split_text(", ")
+    .list()
+    .filter_map(it => it.to_int())
+  expect counts.size == 50 and counts.last_items(10).sum() < counts.first_items(10).sum()
+  tab.click("The pile has run out")
+  expect headline(tab) == "2 sets are incomplete."
+  expect tab.texts(css(".short")) == ["1 missing: Limpet", "1 missing: Pip"]
+  expect total(tab) == "50 found + 2 missing = 52 off the wall"
+}
+
+test "after any use at all, the total agrees with the holds that the crates show" {
+  set_time_limit(120s)
+  tab = open_pile([:cobble, :kettle, :bagel])
+  for _ in 0..20 {
+    tab.run_random_steps(15)
+    tab.reload()
+    tab.click("Crates")
+    found = tab.count(css("[data-status=found]"))
+    missing = tab.count(css("[data-status=missing]"))
+    expect total(tab) == "{found} found + {missing} missing = {found + missing} off the wall"
+  }
 }

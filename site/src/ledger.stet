@@ -46,6 +46,7 @@ pub fn Ledger.pool(self) -> List<Hold> {
 // Counts some part of the collection, such as one set. Each figure is counted by itself.
 pub fn Ledger.tally(self, holds: [Hold]) -> Tally {
   claim result.found == holds.count(hold => @finds.has(hold))
+  claim result.missing == holds.count(hold => @stripped.has(hold) and not @finds.has(hold))
   claim result.off_the_wall == holds.count(hold => @status(hold) != :elsewhere)
 
   Tally {
