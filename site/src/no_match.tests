@@ -8,6 +8,7 @@ test "an answer that fits nothing offers the nearest holds, and says how each di
   tab.click("None")
   expect headline(tab) == "Nothing in the pile fits."
   expect tab.texts(css(".near-match .piece-name")) == ["Pebble", "Erratic"]
+  expect tab.texts(css(".near-match small")) == ["Moraine, crate 1", "Moraine, crate 1"]
   expect tab.texts(css(".differs"))
     == ["one or two fingers (you said toe only)", "both hands (you said toe only)"]
   expect tab.has_text(css(".beyond"), "fit 11 holds outside")

@@ -13,3 +13,16 @@ test "each picture shows its own hold's grip, holes, thumb catch and back" with 
     expect (tab.count(css("{tile} .hollow")) == 1) == (hold.back == :hollow)
   }
 }
+
+test "a picture has its set's color and surface" with test_tabs {
+  tab = open_tab("/")
+  expect tab.count(css("[data-hold=bagel] .color-yellow [fill='url(#grit)']")) == 1
+  expect tab.count(css("[data-hold=conch] .color-blue [fill='url(#gloss)']")) == 1
+  expect tab.count(css("[data-hold=dowel] .color-timber [fill='url(#grain)']")) == 1
+}
+
+test "a bigger hold is drawn bigger, and more fingers get a wider grip" {
+  (pebble, cobble, erratic) = (sketch.of(:pebble), sketch.of(:cobble), sketch.of(:erratic))
+  expect pebble.scale < cobble.scale < erratic.scale
+  expect pebble.grip_reach < cobble.grip_reach < erratic.grip_reach
+}

@@ -20,6 +20,8 @@ test "the candidates thin out, and the key ends on the piece, its set and its cr
 test "each answer says how many holds it leaves" {
   tab = open_tab("/")
   expect tab.texts(css(".leaves")) == ["6 left", "16 left", "20 left", "10 left", "52 left"]
+  tab.click("Three or four")
+  expect tab.texts(css(".leaves")) == ["6 left", "5 left", "5 left", "4 left", "20 left"]
 }
 
 test "can't tell moves on to a new question, and keeps every candidate" {
