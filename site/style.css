@@ -47,20 +47,69 @@ button { touch-action: manipulation; }
 .piece-name { font-family: var(--font-serif); font-style: italic; font-weight: 400; }
 .bare { margin: 0; padding: 0; list-style: none; }
 .bare > li { margin: 0; }
-.spaced { display: grid; grid-template-columns: minmax(0, 1fr); gap: 1.25rem; align-content: start; }
+
+.spaced {
+  display: grid;
+  grid-template-columns: minmax(0, 1fr);
+  gap: 1.25rem;
+  align-content: start;
+}
+
 .buttons { display: flex; flex-wrap: wrap; align-items: center; gap: 0.6rem; }
 
 .screen { padding-top: 1.25rem; }
-.intro { display: flex; flex-wrap: wrap; align-items: center; justify-content: space-between; gap: 1rem; }
+
+.intro {
+  display: flex;
+  flex-wrap: wrap;
+  align-items: center;
+  justify-content: space-between;
+  gap: 1rem;
+}
 
 /* A set is drawn as an open crate, with a label on its front. */
-.sets { display: grid; grid-template-columns: repeat(auto-fill, minmax(min(18rem, 100%), 1fr)); gap: 1rem; }
-.set { display: flex; flex-direction: column; overflow: hidden; border: 2px solid var(--ink); border-radius: 10px; background: var(--sheet); break-inside: avoid; }
-.set header { display: flex; align-items: center; gap: 0.6rem; padding-right: 0.7rem; border-bottom: 2px solid var(--ink); white-space: nowrap; }
+.sets {
+  display: grid;
+  grid-template-columns: repeat(auto-fill, minmax(min(18rem, 100%), 1fr));
+  gap: 1rem;
+}
+
+.set {
+  display: flex;
+  flex-direction: column;
+  overflow: hidden;
+  border: 2px solid var(--ink);
+  border-radius: 10px;
+  background: var(--sheet);
+  break-inside: avoid;
+}
+
+.set header {
+  display: flex;
+  align-items: center;
+  gap: 0.6rem;
+  padding-right: 0.7rem;
+  border-bottom: 2px solid var(--ink);
+  white-space: nowrap;
+}
+
 .set h3 { flex: 1; margin: 0; font-size: 1.1rem; font-weight: 800; }
 .set .count { color: var(--pencil); font-size: 0.85rem; }
-.crate-number { padding: 0.65rem 0.7rem; background: var(--ink); color: var(--sheet); font-weight: 700; }
-.set .pieces { display: grid; grid-template-columns: repeat(4, minmax(0, 1fr)); padding: 0.6rem; text-align: center; font-size: 0.9rem; }
+
+.crate-number {
+  padding: 0.65rem 0.7rem;
+  background: var(--ink);
+  color: var(--sheet);
+  font-weight: 700;
+}
+
+.set .pieces {
+  display: grid;
+  grid-template-columns: repeat(4, minmax(0, 1fr));
+  padding: 0.6rem;
+  text-align: center;
+  font-size: 0.9rem;
+}
 
 button.big {
   height: auto;

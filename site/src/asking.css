@@ -26,7 +26,15 @@ section { animation: arrive 0.25s ease-out; }
 .answer::after { grid-area: key; }
 .answer.unsure { border-style: dashed; background: none; }
 .answer.unlikely { border-color: var(--rule); background: none; color: var(--pencil); }
-strong { grid-area: label; font-size: 1.35rem; font-weight: 800; letter-spacing: -0.02em; line-height: 1.15; }
+
+strong {
+  grid-area: label;
+  font-size: 1.35rem;
+  font-weight: 800;
+  letter-spacing: -0.02em;
+  line-height: 1.15;
+}
+
 small { grid-area: hint; color: var(--pencil); font-size: 0.85rem; }
 .leaves { grid-area: leaves; font-size: 0.85rem; font-weight: 700; }
 

@@ -1,4 +1,10 @@
-section { --tile: min(4.4rem, 20%); padding-top: 0.9rem; border-top: 1px solid var(--rule); font-size: 0.85rem; }
+section {
+  --tile: min(4.4rem, 20%);
+  padding-top: 0.9rem;
+  border-top: 1px solid var(--rule);
+  font-size: 0.85rem;
+}
+
 section.some { --tile: min(5.75rem, 25%); font-size: 1rem; }
 section.few { --tile: min(9.5rem, 33.3%); font-size: 1.2rem; }
 
@@ -13,7 +19,26 @@ li {
 }
 
 .ruled-out { width: 0; opacity: 0; visibility: hidden; pointer-events: none; }
-li button { display: block; width: 100%; padding: 0; border-radius: 10px; font-size: inherit; text-align: center; outline-offset: -2px; }
+
+li button {
+  display: block;
+  width: 100%;
+  padding: 0;
+  border-radius: 10px;
+  font-size: inherit;
+  text-align: center;
+  outline-offset: -2px;
+}
+
 li button:hover { background: var(--sheet); }
-header { display: flex; flex-wrap: wrap; align-items: baseline; justify-content: space-between; gap: 0 1rem; margin-bottom: 0.5rem; }
+
+header {
+  display: flex;
+  flex-wrap: wrap;
+  align-items: baseline;
+  justify-content: space-between;
+  gap: 0 1rem;
+  margin-bottom: 0.5rem;
+}
+
 .legend { margin: 0.9rem 0 0; font-size: 0.8rem; }

@@ -1,7 +1,22 @@
-.couplets { columns: 20rem; column-gap: 3rem; column-rule: 1px solid var(--rule); font-family: var(--font-serif); }
+.couplets {
+  columns: 20rem;
+  column-gap: 3rem;
+  column-rule: 1px solid var(--rule);
+  font-family: var(--font-serif);
+}
+
 .couplet { padding-bottom: 1.1rem; break-inside: avoid; }
 h3 { margin: 0 0 0.15rem; font-size: 1em; font-weight: 800; }
-.lead { display: flex; align-items: center; gap: 0.3em; min-height: 1.75em; margin: 0; padding-left: 1em; }
+
+.lead {
+  display: flex;
+  align-items: center;
+  gap: 0.3em;
+  min-height: 1.75em;
+  margin: 0;
+  padding-left: 1em;
+}
+
 .target { text-align: end; line-height: 1.2; }
 .label { display: flex; flex: 1; align-items: baseline; gap: 0.3em; white-space: nowrap; }
 .label::after { content: ""; flex: 1; border-bottom: 1px dotted var(--pencil); }

@@ -25,4 +25,11 @@
 .bolt { fill: #17140f; stroke: #dfe1e3; stroke-width: 3; }
 .screw { fill: #17140f; stroke: var(--lit); stroke-width: 1; }
 .paints { position: absolute; width: 0; height: 0; }
-.absent { fill: none; stroke: currentColor; stroke-width: 1.5; stroke-dasharray: 4 4; vector-effect: non-scaling-stroke; }
+
+.absent {
+  fill: none;
+  stroke: currentColor;
+  stroke-width: 1.5;
+  stroke-dasharray: 4 4;
+  vector-effect: non-scaling-stroke;
+}

@@ -28,6 +28,7 @@ fn most_needed_after(first: Question, questions: [Question], field: [Hold]) -> I
 
 // Whether `limit` of these questions are always enough to learn all that they can tell.
 fn ends_within(limit: Int, questions: [Question], field: [Hold]) -> Bool {
+  // Each question that's worth asking rules out at least one hold.
   if field.size <= limit + 1 { return true }
 
   var is_settled = true

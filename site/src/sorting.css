@@ -1,5 +1,19 @@
-.trail { display: flex; flex-wrap: wrap; align-items: center; gap: 0.4rem; min-height: 2.25rem; scroll-margin-top: 0.75rem; }
-.reply { border: 1px solid var(--pencil); border-radius: 2rem; background: var(--sheet); box-shadow: none; }
+.trail {
+  display: flex;
+  flex-wrap: wrap;
+  align-items: center;
+  gap: 0.4rem;
+  min-height: 2.25rem;
+  scroll-margin-top: 0.75rem;
+}
+
+.reply {
+  border: 1px solid var(--pencil);
+  border-radius: 2rem;
+  background: var(--sheet);
+  box-shadow: none;
+}
+
 .reply:hover { text-decoration: line-through; }
 
 .sorting { display: grid; grid-template-columns: minmax(0, 1fr) 17rem; gap: 1.75rem; }

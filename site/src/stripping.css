@@ -1,4 +1,12 @@
-label { position: relative; display: block; padding: 0.5rem 0.2rem 0.2rem; border-radius: 6px; font-size: inherit; cursor: pointer; }
+label {
+  position: relative;
+  display: block;
+  padding: 0.5rem 0.2rem 0.2rem;
+  border-radius: 6px;
+  font-size: inherit;
+  cursor: pointer;
+}
+
 label:hover { background: var(--paper); }
 label input { position: absolute; top: 0.15rem; left: 0.15rem; z-index: 1; margin: 0; }
 .elsewhere :global(svg) { filter: grayscale(0.7); opacity: 0.35; }

@@ -13,11 +13,32 @@
 
 @keyframes land { from { scale: 0.7; rotate: -12deg; opacity: 0; } }
 
-.address { display: flex; gap: 0; margin: 0; border: 2px solid var(--ink); border-radius: 10px; overflow: hidden; }
+.address {
+  display: flex;
+  gap: 0;
+  margin: 0;
+  border: 2px solid var(--ink);
+  border-radius: 10px;
+  overflow: hidden;
+}
+
 .address div { padding: 0.7rem 1.2rem; }
 .address div:first-child { flex: 1; background: var(--sheet); }
-.address div:last-child { min-width: 30%; background: var(--ink); color: var(--sheet); --pencil: var(--rule); }
-.address dd { margin: 0; font-size: clamp(2rem, 4vw, 3.25rem); font-weight: 800; letter-spacing: -0.03em; line-height: 1.1; }
+
+.address div:last-child {
+  min-width: 30%;
+  background: var(--ink);
+  color: var(--sheet);
+  --pencil: var(--rule);
+}
+
+.address dd {
+  margin: 0;
+  font-size: clamp(2rem, 4vw, 3.25rem);
+  font-weight: 800;
+  letter-spacing: -0.03em;
+  line-height: 1.1;
+}
 
 .notice { margin: 0; padding: 0.6rem 0.9rem; border-radius: 6px; background: #fbe9b7; }
 
