@@ -67,7 +67,6 @@ pub fn Ledger.incomplete_sets(self) -> List<HoldSet> {
     }
   }
 
-  prove every set: HoldSet { HoldSet.all.has(set) }
   missing = @pool()
   HoldSet.all.filter(set => missing.any(hold => hold.set == set))
 }
