@@ -148,3 +148,8 @@ pub fn HoldSet.title(self) -> Text { capitalized(@name) }
 pub fn HoldSet.pieces(self) -> List<Hold> { Hold.all.filter(hold => hold.set == self) }
 
 fn capitalized(word: Str) -> Text { "{word[..1].upper_ascii()}{word[1..]}" }
+
+pub proof fn listed_once(hold: Hold) {
+  claim Hold.all[Int(hold)] == hold
+  claim every index, listed in Hold.all { index == Int(hold) or listed != hold }
+}

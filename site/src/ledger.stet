@@ -71,8 +71,37 @@ pub fn Ledger.incomplete_sets(self) -> List<HoldSet> {
   HoldSet.all.filter(set => missing.any(hold => hold.set == set))
 }
 
+// Records a hold that the setter has confirmed. Returns false if it was crated already.
+// A stray joins the list of what came off the wall, since there it was in the pile.
+pub fn Ledger.crate(edit self, hold: Hold, questions: u8) -> Bool {
+  claim result == (old @status(hold) != :found)
+  claim @status(hold) == :found
+  claim if result { @finds.get(hold) == questions } else { identical(self, old self) }
+  claim if result { @finds.keys() == (old @finds).keys() + [hold] }
+  claim every other: Hold {
+    other == hold
+      or (@status(other) == (old self).status(other)
+        and @finds.get(other) == (old @finds).get(other))
+  }
+
+  // Seen from the pool, the hold goes and nothing else comes or goes.
+  claim every other: Hold {
+    @pool().has(other) == (other != hold and (old self).pool().has(other))
+  }
+
+  // No hold is counted twice, and a stray never passes for one that's missing.
+  spec was = (old self).tally(Hold.all)
+  claim @tally(Hold.all).found == was.found + Int(old @status(hold) != :found)
+  claim @tally(Hold.all).missing == was.missing - Int(old @status(hold) == :missing)
+
+  @set_stripped(hold, true)
+  is_new = @confirm(hold, questions)
+  proof tally_follows_one_hold(old self, self, hold)
+  is_new
+}
+
 // Takes a hold out of the pool. Returns false, and changes nothing, if it wasn't there.
-pub fn Ledger.confirm(edit self, hold: Hold, questions: u8) -> Bool {
+fn Ledger.confirm(edit self, hold: Hold, questions: u8) -> Bool {
   claim result == (old @status(hold) == :missing)
   claim if result { @finds.get(hold) == questions } else { identical(self, old self) }
   claim @stripped == old @stripped
@@ -101,6 +130,19 @@ pub fn Ledger.undo(edit self, hold: Hold) {
   @finds.retain((other, _) => other != hold)
 }
 
+// Undoing straight after confirming leaves no trace, except that a stray stays on the list. This
+// isn't a lemma only because a claim can't make a call that edits.
+pub fn undo_reverses_crating(before: Ledger, hold: Hold, questions: u8) -> Bool {
+  require before.status(hold) != :found
+  claim result
+
+  var after = copy before, listed = copy before.stripped
+  _ = after.crate(hold, questions)
+  after.undo(hold)
+  listed.add(hold)
+  after.finds == before.finds and after.stripped == listed
+}
+
 // Corrects the list of what came off the wall. A hold that's been found can't be struck off it.
 pub fn Ledger.set_stripped(edit self, hold: Hold, is_stripped: Bool) {
   claim identical(@finds, old @finds)
@@ -114,4 +156,22 @@ pub fn Ledger.set_stripped(edit self, hold: Hold, is_stripped: Bool) {
   } else if not @finds.has(hold) {
     @stripped.swap_remove(hold)
   }
+}
+
+proof fn tally_follows_one_hold(before: Ledger, after: Ledger, hold: Hold) {
+  require every other: Hold { other == hold or after.status(other) == before.status(other) }
+  claim after.tally(Hold.all).found - Int(after.status(hold) == :found)
+    == before.tally(Hold.all).found - Int(before.status(hold) == :found)
+  claim after.tally(Hold.all).missing - Int(after.status(hold) == :missing)
+    == before.tally(Hold.all).missing - Int(before.status(hold) == :missing)
+
+  collection.listed_once(hold)
+
+  count_differs_at(Hold.all, Int(hold), it => before.finds.has(it), it => after.finds.has(it))
+  count_differs_at(
+    Hold.all,
+    Int(hold),
+    it => before.stripped.has(it) and not before.finds.has(it),
+    it => after.stripped.has(it) and not after.finds.has(it),
+  )
 }

@@ -20,3 +20,14 @@ test "saved text that wouldn't add up isn't read" {
   expect json.try_decode<Ledger>(`{"stripped":["wren"],"finds":[["wren",2]]}`) is not none
   expect json.try_decode<Ledger>(`{"stripped":["wren"],"finds":[["bagel",2]]}`) is none
 }
+
+test "crating counts a hold from the pile, adds a stray, and ignores a hold that's crated" {
+  var ledger = Ledger([:bagel, :wren])
+  expect ledger.crate(:bagel, 2)
+  expect ledger.tally(Hold.all) == Tally { found: 1, missing: 1, off_the_wall: 2 }
+  expect ledger.crate(:tusk, 5)
+  expect ledger.tally(Hold.all) == Tally { found: 2, missing: 1, off_the_wall: 3 }
+  expect not ledger.crate(:bagel, 4)
+  expect ledger.finds.keys() == [:bagel, :tusk] and ledger.finds.values() == [2, 5]
+  expect ledger.pool() == [:wren]
+}

@@ -21,13 +21,8 @@ pub fn set_stripped(holds: [Hold], is_stripped: Bool) {
   @saved.change(it => for hold in holds { it.set_stripped(hold, is_stripped) })
 }
 
-// A stray joins the list of what came off the wall, since there it was in the pile.
 pub fn confirm(hold: Hold, questions: u8) {
-  is_new = @saved.change(it => {
-    it.set_stripped(hold, true)
-    it.confirm(hold, questions)
-  })
-
+  is_new = @saved.change(it => it.crate(hold, questions))
   if is_new { offer_undo(hold) }
 }
 
