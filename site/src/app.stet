@@ -2,13 +2,47 @@ import widgets/dialog
 import widgets/tabs
 import widgets/toasts
 import ./crates { Crates }
+import ./hand
 import ./keyboard
+import ./ledger { Ledger }
 import ./paper_key { PaperKey }
 import ./picture { Paints }
 import ./pile
+import ./progress
 import ./screens { Screen }
 import ./sorting { Sorting }
 import ./stripping { Stripping }
+import ./verdict
+
+// These claims cover every handler, including any that's added later.
+
+// Crated holds are cleared only after a yes. Short of that, one leaves its crate only by an Undo.
+claim before pile.start_over(_) { dialog.confirm returned true }
+claim never uses Ledger.new except [pile.saved, pile.start_over, Ledger.restart]
+claim never uses Ledger.undo except [pile.return_to_pool]
+claim never uses pile.return_to_pool except [pile.undo, pile.offer_undo]
+claim never uses pile.undo except [progress.Find]
+
+// A hold is crated only from the verdict, by its button or its key.
+claim never uses Ledger.crate except [pile.confirm]
+claim never uses pile.confirm except [hand.confirm]
+claim never uses hand.confirm except [verdict.Decision, keyboard.press]
+
+// The list of what came off the wall is otherwise changed only on the Wall screen.
+claim never uses Ledger.set_stripped except [pile.set_stripped, Ledger.crate]
+claim never uses pile.set_stripped except [stripping.SetPicker]
+claim never uses Ledger.restart except [pile.restart]
+claim never uses pile.restart except [stripping.NewPile]
+claim never uses pile.start_over except [stripping.NewPile]
+
+// Nothing else saves.
+claim never uses Storage.set except [
+  pile.confirm,
+  pile.return_to_pool,
+  pile.set_stripped,
+  pile.restart,
+  pile.start_over,
+]
 
 view Page() {
   <div class="page light" on.keydown={keyboard.press(event)}>

@@ -8,6 +8,10 @@ pub type Ledger {
   pub readonly finds: Map<Hold, u8>,
 }
   claim every hold, _ in @finds { @stripped.has(hold) }
+  // Only undoing loses or alters a confirmation.
+  claim every method except [undo] {
+    every hold, questions in old @finds { @finds.get(hold) == questions }
+  }
 
 pub Ledger is Json
 
@@ -27,6 +31,20 @@ pub fn Ledger.new(stripped: [Hold]) -> Ledger {
   }
 
   Ledger { stripped: Set.of(stripped), finds: Map() }
+}
+
+// Starts a new pile. Returns false, and changes nothing, if that would lose a confirmation.
+pub fn Ledger.restart(edit self, stripped: [Hold]) -> Bool {
+  claim result == (old @finds).is_empty()
+  claim if result {
+    @finds.is_empty() and every hold: Hold { @stripped.has(hold) == stripped.has(hold) }
+  } else {
+    identical(self, old self)
+  }
+
+  if not @finds.is_empty() { return false }
+  self = Ledger(stripped)
+  true
 }
 
 pub fn Ledger.status(self, hold: Hold) -> Status {

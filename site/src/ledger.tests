@@ -31,3 +31,10 @@ test "crating counts a hold from the pile, adds a stray, and ignores a hold that
   expect ledger.finds.keys() == [:bagel, :tusk] and ledger.finds.values() == [2, 5]
   expect ledger.pool() == [:wren]
 }
+
+test "a pile can be restarted only while nothing is crated" {
+  var ledger = Ledger([:bagel])
+  expect ledger.restart([:wren, :pip]) and ledger.pool() == [:wren, :pip]
+  expect ledger.crate(:wren, 1)
+  expect not ledger.restart([:tusk]) and ledger.pool() == [:pip]
+}

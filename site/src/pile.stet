@@ -12,6 +12,11 @@ pub live is_unreadable = @saved.is_unreadable
 pub live pool = @ledger.pool()
 pub live tally = @ledger.tally(Hold.all)
 
+// Starts a new pile unless a hold is crated. It goes by what's saved and not by what's showing,
+// since this tab may not have heard yet of a hold that another has crated.
+pub fn restart(holds: [Hold]) -> Bool { @saved.change(it => it.restart(holds)) }
+
+// Starts a new pile, whatever is crated.
 pub fn start_over(holds: [Hold]) {
   offer_undo.stop()
   @saved.set(Ledger(holds))

@@ -1,4 +1,4 @@
-import test_tabs { css, open_tab }
+import test_tabs { css, open_tab, wait }
 import ./helpers { answer_for, crate, headline, open_pile, total }
 
 with test_tabs
@@ -20,6 +20,32 @@ test "the toast undoes only the latest confirmation" {
   tab.click("Undo")
   expect tab.texts(css(".candidate")) == ["Bagel", "Pip", "Tusk"]
   expect total(tab) == "1 found + 3 missing = 4 off the wall"
+}
+
+test "a toast that's dismissed or runs out undoes nothing" {
+  tab = open_pile([:bagel, :wren, :pip])
+  crate(tab, :wren)
+  tab.click("Dismiss")
+  crate(tab, :pip)
+  expect tab.is_visible("Pip goes in crate 5.")
+  wait(1m)
+  expect not tab.is_visible("Pip goes in crate 5.")
+  expect total(tab) == "2 found + 1 missing = 3 off the wall"
+}
+
+test "a tab that slept keeps the other's holds when it crates, undoes or ticks one" {
+  tab = open_pile([:bagel, :wren, :pip])
+  crate(tab, :bagel)
+  newer = `{"stripped":["bagel","wren","pip"],"finds":[["bagel",1],["wren",1]]}`
+  tab.store(:local, "ledger", newer, is_heard: false)
+  (labels, expected) = each(
+    ("Pip|Yes, crate it", "3 found + 0 missing = 3 off the wall"),
+    ("Undo Bagel", "1 found + 2 missing = 3 off the wall"),
+    ("Wall|Tusk", "2 found + 2 missing = 4 off the wall"),
+    ("Wall|Wren", "2 found + 1 missing = 3 off the wall"),
+  )
+  for label in labels.split('|') { tab.click(label) }
+  expect total(tab) == expected
 }
 
 test "a double click doesn't confirm the last hold too" {

@@ -42,7 +42,7 @@ view NewPile(title: Str, holds: [Hold]) {
 action start_over(holds: List<Hold>) {
   skip if running
 
-  if pile.tally.found > 0 {
+  if not pile.restart(holds) {
     detail = "The record of {pile.tally.found.with_noun("crated hold", "crated holds")}, and of what's missing, will be cleared."
     if not await dialog.confirm(
       "Start a new pile?",
@@ -52,9 +52,10 @@ action start_over(holds: List<Hold>) {
     ) {
       return
     }
+
+    pile.start_over(holds)
   }
 
-  pile.start_over(holds)
   hand.put_down()
 }
 

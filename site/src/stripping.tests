@@ -25,7 +25,7 @@ test "a new pile asks before it clears any work, and drops the hold in hand" {
   crate(tab, :bagel)
   for label in ["Can't tell", "Wall", "The Prow", "Cancel"] { tab.click(label) }
   expect total(tab) == "1 found + 51 missing = 52 off the wall"
-  expect tab.is_visible("Undo")
+  expect tab.is_visible("Undo") and tab.is_visible("Bagel goes in crate 3.")
 
   for label in ["The Prow", "Start a new pile", "Sort 22 holds"] { tab.click(label) }
   expect total(tab) == "0 found + 22 missing = 22 off the wall"
@@ -39,4 +39,35 @@ test "with a blank list, no screen claims that the job is done" {
   tab.click("Sort")
   tab.click("Say what came off the wall")
   expect tab.is_disabled("Sort 0 holds")
+}
+
+test "a new pile asks even if this tab slept while another crated a hold" {
+  tab = open_tab("/")
+  tab.click("Wall")
+  saved = `{"stripped":["bagel","wren"],"finds":[["wren",2]]}`
+  tab.store(:local, "ledger", saved, is_heard: false)
+  tab.click("The Prow")
+  expect tab.stored(:local, "ledger") == saved
+  expect tab.has_text(css("dialog"), "The record of 1 crated hold,")
+  tab.click("Cancel")
+  expect total(tab) == "1 found + 1 missing = 2 off the wall"
+}
+
+test "a new pile asks about crated holds that couldn't be saved, and Escape is a no" {
+  tab = open_tab("/")
+  tab.set_storage_full(true)
+  crate(tab, :bagel)
+  for label in ["Wall", "The Prow"] { tab.click(label) }
+  expect tab.is_visible("Start a new pile?")
+  tab.press("escape")
+  expect not tab.is_visible("Start a new pile?")
+  expect total(tab) == "1 found + 51 missing = 52 off the wall"
+}
+
+test "with nothing crated, a new pile replaces a damaged save and drops the hold in hand" {
+  tab = open_tab("/")
+  tab.store(:local, "ledger", "damaged")
+  expect tab.count(css(".alert")) == 1
+  for label in ["Can't tell", "Wall", "The Prow", "Sort 22 holds"] { tab.click(label) }
+  expect tab.count(css(".alert")) == 0 and tab.count(css(".reply")) == 0
 }
