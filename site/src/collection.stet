@@ -139,17 +139,48 @@ pub fn Hold.answer(self, question: Question) -> Feature {
   }
 }
 
-pub fn Hold.has(self, feature: Feature) -> Bool { @answer(feature.question) == feature }
+pub fn Hold.has(self, feature: Feature) -> Bool {
+  claim result == any question: Question { @answer(question) == feature }
+
+  @answer(feature.question) == feature
+}
 
 pub fn Hold.title(self) -> Text { capitalized(@name) }
 
 pub fn HoldSet.title(self) -> Text { capitalized(@name) }
 
-pub fn HoldSet.pieces(self) -> List<Hold> { Hold.all.filter(hold => hold.set == self) }
+pub fn HoldSet.pieces(self) -> List<Hold> {
+  claim every hold: Hold { result.has(hold) == (hold.set == self) }
+  claim result.all_distinct(it => it)
+
+  proof no_hold_is_repeated()
+  proof filter_repeats_nothing(Hold.all, hold => hold.set == self)
+  Hold.all.filter(hold => hold.set == self)
+}
 
 fn capitalized(word: Str) -> Text { "{word[..1].upper_ascii()}{word[1..]}" }
 
 pub proof fn listed_once(hold: Hold) {
   claim Hold.all[Int(hold)] == hold
   claim every index, listed in Hold.all { index == Int(hold) or listed != hold }
+}
+
+pub proof fn filter_repeats_nothing(holds: [Hold], is_kept: fn(Hold) -> Bool) {
+  require holds.all_distinct(it => it)
+  claim holds.filter(is_kept).all_distinct(it => it)
+}
+
+pub proof fn no_hold_is_repeated() { claim Hold.all.all_distinct(it => it) }
+
+pub proof fn count_in_collection(holds: [Hold], is_listed: fn(Hold) -> Bool) {
+  require holds.all_distinct(it => it)
+  require every hold: Hold { is_listed(hold) == holds.has(hold) }
+  claim Hold.all.count(is_listed) == holds.size
+
+  no_hold_is_repeated()
+  filter_repeats_nothing(Hold.all, is_listed)
+  filter_is(Hold.all, is_listed)
+  prove every hold: Hold { Hold.all.has(hold) }
+  pigeonhole(Hold.all.filter(is_listed), it => it, holds)
+  pigeonhole(holds, it => it, Hold.all.filter(is_listed))
 }

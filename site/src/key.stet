@@ -31,6 +31,10 @@ pub fn candidates(pool: [Hold], replies: [Reply]) -> List<Hold> {
       })
   }
 
+  // They keep the pool's order, and none is listed more often than it is there.
+  claim result == pool.filter(hold => result.has(hold))
+  claim if pool.all_distinct(it => it) { result.all_distinct(it => it) }
+
   pool.filter(hold => replies.all(reply => reply.allows(hold)))
 }
 
@@ -61,6 +65,10 @@ pub fn can_narrow(question: Question, field: [Hold]) -> Bool {
 }
 
 fn was_asked(question: Question, replies: [Reply]) -> Bool {
+  claim result
+    == (replies.has(:cant_tell(question))
+      or any feature: Feature { feature.question == question and replies.has(:felt(feature)) })
+
   replies.any(reply => reply.question() == question)
 }
 

@@ -48,6 +48,9 @@ pub fn Ledger.restart(edit self, stripped: [Hold]) -> Bool {
 }
 
 pub fn Ledger.status(self, hold: Hold) -> Status {
+  claim (result == :found) == @finds.has(hold)
+  claim (result == :elsewhere) == not @stripped.has(hold)
+
   if @finds.has(hold) { :found } else if @stripped.has(hold) { :missing } else { :elsewhere }
 }
 
@@ -57,7 +60,11 @@ pub fn Ledger.pool(self) -> List<Hold> {
     result.has(hold) == (@stripped.has(hold) and not @finds.has(hold))
   }
 
+  claim result.all_distinct(it => it)
+
   prove every hold: Hold { Hold.all.has(hold) }
+  proof collection.no_hold_is_repeated()
+  proof collection.filter_repeats_nothing(Hold.all, hold => @status(hold) == :missing)
   Hold.all.filter(hold => @status(hold) == :missing)
 }
 
@@ -74,7 +81,22 @@ pub fn Ledger.tally(self, holds: [Hold]) -> Tally {
   }
 }
 
+// The page's total agrees with the lists beside it: the crated holds, and those that the key
+// offers.
+pub proof fn total_matches_the_lists(ledger: Ledger) {
+  claim ledger.tally(Hold.all).found == ledger.finds.size
+  claim ledger.tally(Hold.all).missing == ledger.pool().size
+
+  collection.count_in_collection(ledger.finds.keys(), hold => ledger.finds.has(hold))
+}
+
 pub fn Ledger.stripped_sets(self) -> List<HoldSet> {
+  claim every set: HoldSet {
+    result.has(set) == any hold: Hold { hold.set == set and @stripped.has(hold) }
+  }
+
+  claim result.all_distinct(it => it)
+
   HoldSet.all.filter(set => @stripped.any(hold => hold.set == set))
 }
 
@@ -84,6 +106,8 @@ pub fn Ledger.incomplete_sets(self) -> List<HoldSet> {
       hold.set == set and @stripped.has(hold) and not @finds.has(hold)
     }
   }
+
+  claim result.all_distinct(it => it)
 
   missing = @pool()
   HoldSet.all.filter(set => missing.any(hold => hold.set == set))
@@ -134,6 +158,7 @@ fn Ledger.confirm(edit self, hold: Hold, questions: u8) -> Bool {
 
 pub fn Ledger.undo(edit self, hold: Hold) {
   claim not @finds.has(hold)
+  claim @finds.keys() == (old @finds).keys().filter(other => other != hold)
   claim @stripped == old @stripped
   claim every other: Hold {
     other == hold or @finds.get(other) == (old @finds).get(other)

@@ -19,6 +19,11 @@ pub fn nearest(pool: [Hold], replies: [Reply]) -> List<Hold> {
       or every hold in result { distance(hold, replies) <= distance(other, replies) }
   }
 
+  claim if pool.all_distinct(it => it) { result.all_distinct(it => it) }
+  claim every at in 1..result.size {
+    distance(result[at - 1], replies) <= distance(result[at], replies)
+  }
+
   var holds = pool.filter(hold => not replies.has(:not_this(hold)))
   holds.sort_by(hold => distance(hold, replies))
   holds.truncate(3)
@@ -26,6 +31,12 @@ pub fn nearest(pool: [Hold], replies: [Reply]) -> List<Hold> {
 }
 
 fn distance(hold: Hold, replies: [Reply]) -> Int {
+  // A hold that fits every answer is nearer than any that doesn't.
+  claim result >= 0
+  claim (result == 0) == every feature: Feature {
+    if replies.has(:felt(feature)) { hold.has(feature) }
+  }
+
   replies.sum(reply => if reply is :felt(felt) { gap(felt, hold.answer(felt.question)) } else { 0 })
 }
 

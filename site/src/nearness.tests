@@ -10,3 +10,27 @@ test "differences add up, can't tell adds nothing, and a refused hold isn't offe
   expect nearest(pool, replies) == [:waffle, :scree, :pebble]
   expect nearest([], replies) == []
 }
+
+test "holds that are equally near keep the pool's order" {
+  expect nearest([:wren, :erratic, :pip, :scree, :bung], [:felt(:two)]) == [:wren, :pip, :scree]
+}
+
+test "only neighbors on a scale count as an easy slip" {
+  scales: List<List<Feature>> = [
+    [:toe, :two, :four, :eight],
+    [:pinch, :open],
+    [:bolt, :both],
+    [:lip, :edge, :slope],
+    [:small, :medium, :large],
+  ]
+  for felt in Feature.all {
+    for actual in felt.question.answers() {
+      are_neighbors = scales.any(
+        scale => scale.find(felt) is some(a)
+          and scale.find(actual) is some(b)
+          and (a - b).abs() == 1
+      )
+      expect gap(felt, actual) == if felt == actual { 0 } else if are_neighbors { 1 } else { 2 }
+    }
+  }
+}
