@@ -1,35 +1,18 @@
 // The state of the one hold that the setter has picked up. Only his steps are stored. The rest
 // follows from them and from the pile, so it stays right when the pile changes partway through.
 import ./collection { Hold }
-import ./features { Question }
 import ./key { Reply }
 import ./pile
+import ./trail { Step, Trail }
 
-// `widened` opens the search to the whole collection, and `pointed` picks a hold out by eye.
-pub type Step = replied(Reply) | widened | pointed(Hold)
+var trail = Trail()
 
-pub type Stage = asking(Question) | identified(Hold) | undecided | nothing_fits | empty_pool
-
-pub var steps: List<Step> = []
-
-pub live replies =
-  @steps.filter_map(step => if step is :replied(given) { some(given) } else { none })
-
-pub live is_widened = @steps.has(:widened)
-pub live pool = if @is_widened { Hold.all.list() } else { pile.pool }
-pub live candidates = key.candidates(@pool, @replies)
-
-pub live stage: Stage = if @steps.last() is some(:pointed(hold)) {
-  :identified(hold)
-} else if key.next_question(@pool, @replies) is some(question) {
-  :asking(question)
-} else {
-  match @candidates {
-    [] => if @pool.is_empty() { :empty_pool } else { :nothing_fits }
-    [hold] => :identified(hold)
-    else => :undecided
-  }
-}
+pub live steps = @trail.steps
+pub live replies = @trail.replies()
+pub live is_widened = @trail.is_widened()
+pub live pool = @trail.pool(pile.pool)
+pub live candidates = @trail.candidates(pile.pool)
+pub live stage = @trail.stage(pile.pool)
 
 pub fn reply(given: Reply) { take_step(:replied(given)) }
 
@@ -44,19 +27,20 @@ pub fn pick_up_leftover() {
 pub fn point_at(hold: Hold) { take_step(:pointed(hold)) }
 
 fn take_step(step: Step) {
-  // Going on from a hold that was pointed at means that it was the wrong one.
-  @steps.retain(earlier => earlier is not :pointed(_))
-  @steps.push(step)
+  @trail.add(step)
   show_next()
 }
 
 // Takes back every step after the first `count`.
 pub fn rewind(count: Int) {
-  @steps.truncate(count)
+  @trail.rewind(count)
   show_next()
 }
 
-pub fn back() { rewind(max(@steps.size - 1, 0)) }
+pub fn back() {
+  @trail.back()
+  show_next()
+}
 
 pub fn put_down() { rewind(0) }
 

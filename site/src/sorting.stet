@@ -2,11 +2,12 @@
 import icons { Icon }
 import ./asking { Asking }
 import ./candidate_list { Candidates }
-import ./hand { Step }
+import ./hand
 import ./no_match { NoMatch }
 import ./practice { PracticeHold, PracticeOffer }
 import ./progress { Progress }
 import ./screens
+import ./trail { Step }
 import ./verdict { Verdict }
 import ./pile
 

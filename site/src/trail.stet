@@ -1,0 +1,177 @@
+// The steps that the setter has taken with one hold, and where they lead. Each `pile` here is the
+// holds that are still missing, which may change between one step and the next.
+import ./collection { Hold }
+import ./features { Feature, Question }
+import ./key { Reply }
+
+// `widened` opens the search to the whole collection, and `pointed` picks a hold out by eye.
+pub type Step = replied(Reply) | widened | pointed(Hold)
+
+pub type Stage = asking(Question) | identified(Hold) | undecided | nothing_fits | empty_pool
+
+pub type Trail { pub readonly steps: List<Step> }
+  // Only the latest step can point at a hold, so going back never lands on one that was passed
+  // over.
+  claim every at, step in @steps { step is not :pointed(_) or at == @steps.size - 1 }
+
+pub fn Trail.new() -> Trail {
+  claim result.steps.is_empty()
+
+  Trail { steps: [] }
+}
+
+pub fn Trail.replies(self) -> List<Reply> {
+  claim every reply: Reply { result.has(reply) == @steps.has(:replied(reply)) }
+
+  @steps.filter_map(step => if step is :replied(given) { some(given) } else { none })
+}
+
+pub fn Trail.is_widened(self) -> Bool { @steps.has(:widened) }
+
+pub fn Trail.pool(self, pile: [Hold]) -> List<Hold> {
+  claim every hold: Hold { result.has(hold) == (pile.has(hold) or @steps.has(:widened)) }
+  claim if pile.all_distinct(it => it) { result.all_distinct(it => it) }
+
+  prove every hold: Hold { Hold.all.has(hold) }
+  proof collection.no_hold_is_repeated()
+  if @is_widened() { Hold.all.list() } else { pile.list() }
+}
+
+// Nothing that the setter has said is untrue of this hold.
+spec fn fits(hold: Hold, steps: [Step]) -> Bool {
+  not steps.has(:replied(:not_this(hold))) and every feature: Feature {
+    if steps.has(:replied(:felt(feature))) { hold.has(feature) }
+  }
+}
+
+pub fn Trail.candidates(self, pile: [Hold]) -> List<Hold> {
+  claim every hold: Hold {
+    result.has(hold) == ((pile.has(hold) or @steps.has(:widened)) and fits(hold, @steps))
+  }
+
+  claim if pile.all_distinct(it => it) { result.all_distinct(it => it) }
+
+  key.candidates(@pool(pile), @replies())
+}
+
+pub fn Trail.stage(self, pile: [Hold]) -> Stage {
+  spec field = @candidates(pile)
+  claim if @steps.last() is some(:pointed(hold)) {
+    result == :identified(hold)
+  } else {
+    match result {
+      :asking(question) =>
+        key.can_narrow(question, field) and not @steps.has(:replied(:cant_tell(question)))
+      :identified(hold) => field == [hold]
+      :undecided => field.size > 1 and every question: Question {
+        if key.can_narrow(question, field) { @steps.has(:replied(:cant_tell(question))) }
+      }
+      :nothing_fits => field.is_empty() and not @pool(pile).is_empty()
+      :empty_pool => @pool(pile).is_empty()
+    }
+  }
+
+  if @steps.last() is some(:pointed(hold)) { return :identified(hold) }
+  pool = @pool(pile)
+  if key.next_question(pool, @replies()) is some(question) { return :asking(question) }
+  match @candidates(pile) {
+    [] => if pool.is_empty() { :empty_pool } else { :nothing_fits }
+    [hold] => :identified(hold)
+    else => :undecided
+  }
+}
+
+pub fn Trail.add(edit self, step: Step) {
+  claim @steps == (old @steps).filter(earlier => earlier is not :pointed(_)) + [step]
+
+  // Going on from a hold that was pointed at means that it was the wrong one.
+  @steps.retain(earlier => earlier is not :pointed(_))
+  @steps.push(step)
+}
+
+// Takes back every step after the first `count`.
+pub fn Trail.rewind(edit self, count: Size) {
+  claim @steps == (old @steps)[..min(count, old @steps.size)]
+
+  // Going back never rules out a hold of the pile.
+  claim every pile: List<Hold> {
+    every hold in (old self).candidates(pile) { not pile.has(hold) or @candidates(pile).has(hold) }
+  }
+
+  @steps.truncate(count)
+}
+
+pub fn Trail.back(edit self) {
+  claim @steps == (old @steps)[..max(old @steps.size - 1, 0)]
+
+  @rewind(max(@steps.size - 1, 0))
+}
+
+// A claim can't make a call that edits, so the lemmas below use these two.
+fn after(trail: Trail, step: Step) -> Trail {
+  var changed = copy trail
+  changed.add(step)
+  changed
+}
+
+fn after_back(trail: Trail) -> Trail {
+  var changed = copy trail
+  changed.back()
+  changed
+}
+
+pub proof fn each_step_rules_out_just_what_it_should(
+  trail: Trail,
+  step: Step,
+  pile: [Hold],
+  hold: Hold,
+) {
+  spec was_candidate = trail.candidates(pile).has(hold)
+  claim after(trail, step).candidates(pile).has(hold) == match step {
+    :replied(:cant_tell(_)) | :pointed(_) => was_candidate
+    :replied(:felt(feature)) => was_candidate and hold.has(feature)
+    :replied(:not_this(refused)) => was_candidate and hold != refused
+    :widened => was_candidate or fits(hold, trail.steps)
+  }
+}
+
+pub proof fn every_answer_narrows(trail: Trail, feature: Feature, pile: [Hold]) {
+  require trail.stage(pile) == :asking(feature.question)
+  claim after(trail, :replied(:felt(feature))).candidates(pile).size < trail.candidates(pile).size
+
+  next = after(trail, :replied(:felt(feature)))
+  (field, left) = (trail.candidates(pile), next.candidates(pile))
+  prove every hold: Hold { left.has(hold) == (field.has(hold) and hold.has(feature)) } by {
+    each_step_rules_out_just_what_it_should(trail, :replied(:felt(feature)), pile, hold)
+  }
+
+  prove next.pool(pile) == trail.pool(pile)
+  prove any hold in field { not hold.has(feature) }
+  stricter_filter_keeps_fewer(trail.pool(pile), hold => field.has(hold), hold => left.has(hold))
+}
+
+proof fn stricter_filter_keeps_fewer(
+  holds: [Hold],
+  loose: fn(Hold) -> Bool,
+  strict: fn(Hold) -> Bool,
+) {
+  require every hold in holds { loose(hold) or not strict(hold) }
+  require any hold in holds { loose(hold) and not strict(hold) }
+  claim holds.filter(strict).size < holds.filter(loose).size
+}
+
+// If the step went on from a hold that was pointed at, Back takes back the pointing too.
+pub proof fn back_reverses_a_step(trail: Trail, step: Step) {
+  claim after_back(after(trail, step))
+    == if trail.steps.last() is some(:pointed(_)) { after_back(trail) } else { trail }
+}
+
+// The harm to rule out: a setter who says nothing untrue is sent to the wrong crate, or to none.
+pub proof fn truth_never_misleads(trail: Trail, pile: [Hold], held: Hold) {
+  require (pile.has(held) or trail.is_widened()) and fits(held, trail.steps)
+  claim match trail.stage(pile) {
+    :asking(_) | :undecided => trail.candidates(pile).has(held)
+    :identified(named) => named == held or trail.steps.last() == some(Step.pointed(named))
+    :nothing_fits | :empty_pool => false
+  }
+}

@@ -1,0 +1,34 @@
+const pile: List<Hold> = [:cobble, :kettle]
+
+fn trail_of(steps: [Step]) -> Trail {
+  var trail = Trail()
+  for step in steps { trail.add(step) }
+  trail
+}
+
+test "each stage is reached" {
+  expect Trail().stage(pile) == :asking(:grip)
+  expect trail_of([:replied(:felt(:pocket))]).stage(pile) == :identified(:kettle)
+  expect trail_of([:pointed(:cobble)]).stage(pile) == :identified(:cobble)
+  expect trail_of([:replied(:cant_tell(:grip))]).stage(pile) == :undecided
+  expect trail_of([:replied(:felt(:lip))]).stage(pile) == :nothing_fits
+  expect Trail().stage([]) == :empty_pool
+}
+
+test "searching the whole gym keeps the replies, and Back returns to the pile" {
+  var trail = trail_of([
+    :replied(:felt(:wooden)), :replied(:felt(:lip)), :replied(:not_this(:newel)), :widened,
+  ])
+  expect trail.candidates(pile) == [:cleat]
+  trail.back()
+  expect trail.stage(pile) == :nothing_fits
+}
+
+test "Back passes over a hold that was refused, and does nothing at the start" {
+  var trail = trail_of([:pointed(:cobble), :replied(:not_this(:cobble))])
+  expect trail.stage(pile) == :identified(:kettle)
+  for _ in 0..2 {
+    trail.back()
+    expect trail == Trail()
+  }
+}
