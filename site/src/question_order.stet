@@ -3,10 +3,53 @@
 // Always taking the most even split can make the key longer when a hold leaves the pile. So this
 // looks ahead, and takes the question whose longest route to a single hold is the shortest.
 import ./collection { Hold }
-import ./features { Question }
+import ./features { Feature, Question }
+
+part proofs/question_order
+
+spec fn tells_apart(question: Question, field: [Hold]) -> Bool {
+  any a in field {
+    any b in field { a.answer(question) != b.answer(question) }
+  }
+}
+
+spec fn none_helps(questions: [Question], field: [Hold]) -> Bool {
+  every question in questions { not tells_apart(question, field) }
+}
+
+spec fn left_by(question: Question, answer: Feature, field: [Hold]) -> [Hold] {
+  field.filter(hold => hold.answer(question) == answer)
+}
+
+// Some plan of at most `limit` questions settles the field, whatever the answers are.
+spec fn can_settle(limit: Int, questions: [Question], field: [Hold]) -> Bool {
+  none_helps(questions, field)
+    or (limit > 0 and any first in questions {
+      tells_apart(first, field) and every answer: Feature {
+        can_settle(limit - 1, questions, left_by(first, answer, field))
+      }
+    })
+}
+
+spec fn settles_after(first: Question, limit: Int, questions: [Question], field: [Hold]) -> Bool {
+  every answer: Feature { can_settle(limit, questions, left_by(first, answer, field)) }
+}
+
+// How many holds the true answer leaves, added up over each hold that might be in hand.
+spec fn holds_left(question: Question, field: [Hold]) -> Int {
+  field.sum(hold => left_by(question, hold.answer(question), field).size)
+}
 
 pub fn best(questions: [Question], field: [Hold]) -> Question? {
   claim if result is some(question) { questions.has(question) } else { questions.is_empty() }
+
+  // No other question leaves a shorter longest route, or an equal one with a more even split.
+  claim if result is some(chosen) {
+    every other in questions {
+      (most_needed_after(chosen, questions, field), unevenness(chosen, field))
+        <= (most_needed_after(other, questions, field), unevenness(other, field))
+    }
+  }
 
   questions.min_by(
     question => (most_needed_after(question, questions, field), unevenness(question, field))
@@ -16,24 +59,71 @@ pub fn best(questions: [Question], field: [Hold]) -> Question? {
 // The most questions that any hold of the pool takes, if each gets an answer.
 pub fn longest_route(pool: [Hold]) -> Int { most_needed(Question.all, pool) }
 
+pub proof fn longest_route_never_grows(pool: [Hold], fewer: [Hold]) {
+  require every hold in fewer { pool.has(hold) }
+  claim longest_route(fewer) <= longest_route(pool)
+
+  longest = longest_route(pool)
+  plan_carries_over(longest, Question.all, pool, longest, Question.all, fewer)
+}
+
 fn most_needed(questions: [Question], field: [Hold]) -> Int {
+  claim result >= 0 and can_settle(result, questions, field)
+  claim every limit in 0..result { not can_settle(limit, questions, field) }
+
   var limit = 0
-  while not ends_within(limit, questions, field) { limit += 1 }
+  while not ends_within(limit, questions, field) {
+    invariant limit >= 0 and every lower in 0..limit { not can_settle(lower, questions, field) }
+
+    limit += 1
+  }
+
   limit
 }
 
 fn most_needed_after(first: Question, questions: [Question], field: [Hold]) -> Int {
-  split(field, first).map(group => most_needed(questions, group)).max() else 0
+  claim result >= 0 and settles_after(first, result, questions, field)
+  claim every limit in 0..result { not settles_after(first, limit, questions, field) }
+
+  groups = split(field, first)
+  needs = groups.map(group => most_needed(questions, group))
+  most = needs.max() else 0
+  prove every at, group in groups { can_settle(most, questions, group) } by {
+    plan_carries_over(needs[at], questions, group, most, questions, group)
+  }
+
+  prove every limit in 0..=most {
+    settles_after(first, limit, questions, field)
+      == every group in groups { can_settle(limit, questions, group) }
+  } by {
+    groups_stand_for_answers(groups, first, limit, questions, field)
+  }
+
+  most
 }
 
 // Whether `limit` of these questions are always enough to learn all that they can tell.
 fn ends_within(limit: Int, questions: [Question], field: [Hold]) -> Bool {
+  proved require limit >= 0
+  claim result == can_settle(limit, questions, field)
+
   // Each question that's worth asking rules out at least one hold.
-  if field.size <= limit + 1 { return true }
+  if field.size <= limit + 1 {
+    proof small_field_settles(limit, questions, field)
+    return true
+  }
 
   var is_settled = true
-  for question in questions {
+  for at, question in questions {
+    invariant is_settled == none_helps(questions[..at], field)
+    invariant every first in questions[..at] {
+      not (limit > 0
+        and tells_apart(first, field)
+        and settles_after(first, limit - 1, questions, field))
+    }
+
     groups = split(field, question)
+    proof groups_stand_for_answers(groups, question, limit - 1, questions, field)
     if groups.size == 1 { continue }
     if limit == 0 { return false }
     if groups.all(group => ends_within(limit - 1, questions, group)) { return true }
@@ -45,9 +135,26 @@ fn ends_within(limit: Int, questions: [Question], field: [Hold]) -> Bool {
 
 // This is in proportion to the number of holds that an answer leaves, on average.
 fn unevenness(question: Question, field: [Hold]) -> Int {
+  claim result == holds_left(question, field)
+
   split(field, question).sum(group => group.size * group.size)
 }
 
 fn split(field: [Hold], question: Question) -> List<List<Hold>> {
-  field.group_by(hold => hold.answer(question)).values()
+  claim is_split(result, question, field)
+  claim (result.size > 1) == tells_apart(question, field)
+  claim result.sum(group => group.size * group.size) == holds_left(question, field)
+
+  groups = field.group_by(hold => hold.answer(question))
+  proof about_groups(field, question, groups)
+  groups.values()
+}
+
+spec fn is_split(groups: [List<Hold>], question: Question, field: [Hold]) -> Bool {
+  (every group in groups {
+    group.size > 0 and group == left_by(question, group[0].answer(question), field)
+  })
+    and every hold in field {
+      any group in groups { group == left_by(question, hold.answer(question), field) }
+    }
 }

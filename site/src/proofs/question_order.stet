@@ -1,0 +1,135 @@
+part of question_order
+
+// A plan that settles a field also settles any part of it, once its idle questions are skipped.
+proof fn plan_carries_over(
+  limit: Int,
+  questions: [Question],
+  field: [Hold],
+  new_limit: Int,
+  new_questions: [Question],
+  fewer: [Hold],
+) {
+  require can_settle(limit, questions, field) and 0 <= limit <= new_limit
+  require every hold in fewer { field.has(hold) }
+  require every question: Question {
+    if tells_apart(question, fewer) { questions.has(question) == new_questions.has(question) }
+  }
+
+  decreases limit
+  claim can_settle(new_limit, new_questions, fewer)
+
+  if none_helps(new_questions, fewer) { return }
+  prove not none_helps(questions, field)
+  prove every first in questions {
+    if tells_apart(first, field) and settles_after(first, limit - 1, questions, field) {
+      can_settle(new_limit, new_questions, fewer)
+    }
+  } by {
+    if tells_apart(first, fewer) {
+      prove every answer: Feature {
+        can_settle(new_limit - 1, new_questions, left_by(first, answer, fewer))
+      } by {
+        plan_carries_over(
+          limit - 1,
+          questions,
+          left_by(first, answer, field),
+          new_limit - 1,
+          new_questions,
+          left_by(first, answer, fewer),
+        )
+      }
+    } else {
+      plan_carries_over(
+        limit - 1,
+        questions,
+        left_by(first, fewer[0].answer(first), field),
+        new_limit,
+        new_questions,
+        fewer,
+      )
+    }
+  }
+}
+
+proof fn small_field_settles(limit: Int, questions: [Question], field: [Hold]) {
+  require limit >= 0 and field.size <= limit + 1
+  decreases limit
+  claim can_settle(limit, questions, field)
+
+  prove every first in questions {
+    if tells_apart(first, field) {
+      limit > 0 and settles_after(first, limit - 1, questions, field)
+    }
+  } by {
+    prove limit > 0
+    prove every answer: Feature {
+      can_settle(limit - 1, questions, left_by(first, answer, field))
+    } by {
+      prove left_by(first, answer, field).size < field.size
+      small_field_settles(limit - 1, questions, left_by(first, answer, field))
+    }
+  }
+}
+
+// An answer that has no group leaves no holds, and so needs no more questions.
+proof fn groups_stand_for_answers(
+  groups: [List<Hold>],
+  first: Question,
+  limit: Int,
+  questions: [Question],
+  field: [Hold],
+) {
+  require is_split(groups, first, field)
+  claim settles_after(first, limit, questions, field)
+    == every group in groups { can_settle(limit, questions, group) }
+
+  prove every answer: Feature {
+    left_by(first, answer, field).size == 0
+      or any group in groups { group == left_by(first, answer, field) }
+  } by {
+    if left_by(first, answer, field).first() is some(hold) {
+      prove field.has(hold) and hold.answer(first) == answer
+    }
+  }
+}
+
+proof fn about_groups(field: [Hold], question: Question, groups: Map<Feature, List<Hold>>) {
+  require every hold in field { groups.has(hold.answer(question)) }
+  require every answer, group in groups {
+    group.size > 0 and identical(group, left_by(question, answer, field))
+  }
+
+  claim if groups.size > 1 { tells_apart(question, field) }
+  claim groups.values().sum(group => group.size * group.size) == holds_left(question, field)
+
+  entries = groups.entry_list()
+  prove every entry in entries {
+    every hold in entry.value { field.has(hold) and hold.answer(question) == entry.key }
+  }
+
+  if groups.size > 1 {
+    prove entries[0].value[0].answer(question) != entries[1].value[0].answer(question)
+  }
+
+  sum_by_groups(
+    field,
+    hold => hold.answer(question),
+    groups,
+    hold => left_by(question, hold.answer(question), field).size,
+  )
+  prove every entry in entries {
+    entry.value.sum(hold => left_by(question, hold.answer(question), field).size)
+      == entry.value.size * entry.value.size
+  } by {
+    sum_of_equals(
+      entry.value,
+      hold => left_by(question, hold.answer(question), field).size,
+      entry.value.size,
+    )
+  }
+}
+
+proof fn sum_of_equals(holds: [Hold], value_of: fn(Hold) -> Int, value: Int) {
+  require every hold in holds { value_of(hold) == value }
+  claim holds.sum(value_of) == holds.size * value
+}
