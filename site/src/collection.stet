@@ -184,3 +184,7 @@ pub proof fn count_in_collection(holds: [Hold], is_listed: fn(Hold) -> Bool) {
   pigeonhole(Hold.all.filter(is_listed), it => it, holds)
   pigeonhole(holds, it => it, Hold.all.filter(is_listed))
 }
+
+pub proof fn no_two_feel_the_same(a: Hold, b: Hold) {
+  claim a == b or any question: Question { a.answer(question) != b.answer(question) }
+}

@@ -98,3 +98,27 @@ pub proof fn every_answer_narrows(pool: [Hold], replies: [Reply], feature: Featu
   require next_question(pool, replies[..replies.size - 1]) == feature.question
   claim candidates(pool, replies).size < candidates(pool, replies[..replies.size - 1]).size
 }
+
+// The longest route is a promise: if every question gets an answer, each uses up one of it.
+pub proof fn every_answer_shortens_the_route(pool: [Hold], replies: [Reply], feature: Feature) {
+  spec earlier = replies[..replies.size - 1]
+
+  require replies.last() == some(Reply.felt(feature))
+  require next_question(pool, earlier) == feature.question
+  require every reply in earlier { reply is not :cant_tell(_) }
+
+  claim 0
+    <= question_order.longest_route(candidates(pool, replies))
+    < question_order.longest_route(candidates(pool, earlier))
+
+  field = candidates(pool, earlier)
+  useful = Question.all.filter(
+    question => can_narrow(question, field) and not was_asked(question, earlier)
+  )
+  prove every question: Question { Question.all.has(question) }
+  prove every question: Question {
+    not (can_narrow(question, field) and was_asked(question, earlier))
+  }
+
+  question_order.best_shortens_the_route(useful, field, feature, candidates(pool, replies))
+}

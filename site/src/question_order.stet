@@ -7,7 +7,7 @@ import ./features { Feature, Question }
 
 part proofs/question_order
 
-spec fn tells_apart(question: Question, field: [Hold]) -> Bool {
+pub spec fn tells_apart(question: Question, field: [Hold]) -> Bool {
   any a in field {
     any b in field { a.answer(question) != b.answer(question) }
   }
@@ -51,6 +51,17 @@ pub fn best(questions: [Question], field: [Hold]) -> Question? {
     }
   }
 
+  // So a limit that can be met by starting with any of them can be met by starting with this one.
+  claim if result is some(chosen) {
+    every other in questions {
+      every limit: Int {
+        if limit >= 0 and settles_after(other, limit, questions, field) {
+          settles_after(chosen, limit, questions, field)
+        }
+      }
+    }
+  }
+
   questions.min_by(
     question => (most_needed_after(question, questions, field), unevenness(question, field))
   )
@@ -65,6 +76,30 @@ pub proof fn longest_route_never_grows(pool: [Hold], fewer: [Hold]) {
 
   longest = longest_route(pool)
   plan_carries_over(longest, Question.all, pool, longest, Question.all, fewer)
+}
+
+pub proof fn best_shortens_the_route(
+  useful: [Question],
+  field: [Hold],
+  answer: Feature,
+  left: [Hold],
+) {
+  require every question: Question { useful.has(question) == tells_apart(question, field) }
+  require best(useful, field) == answer.question
+  require every hold in left { field.has(hold) and hold.has(answer) }
+  claim longest_route(left) < longest_route(field)
+
+  longest = longest_route(field)
+  best_begins_a_plan(useful, field, answer.question, longest)
+  prove every question: Question { Question.all.has(question) }
+  plan_carries_over(
+    longest - 1,
+    useful,
+    left_by(answer.question, answer, field),
+    longest - 1,
+    Question.all,
+    left,
+  )
 }
 
 fn most_needed(questions: [Question], field: [Hold]) -> Int {
@@ -83,16 +118,24 @@ fn most_needed(questions: [Question], field: [Hold]) -> Int {
 
 fn most_needed_after(first: Question, questions: [Question], field: [Hold]) -> Int {
   claim result >= 0 and settles_after(first, result, questions, field)
-  claim every limit in 0..result { not settles_after(first, limit, questions, field) }
+  claim every limit: Int {
+    limit < 0 or settles_after(first, limit, questions, field) == (limit >= result)
+  }
 
   groups = split(field, first)
   needs = groups.map(group => most_needed(questions, group))
   most = needs.max() else 0
-  prove every at, group in groups { can_settle(most, questions, group) } by {
-    plan_carries_over(needs[at], questions, group, most, questions, group)
+  prove every limit: Int {
+    if limit >= most {
+      every group in groups { can_settle(limit, questions, group) }
+    }
+  } by {
+    prove every at, group in groups { can_settle(limit, questions, group) } by {
+      plan_carries_over(needs[at], questions, group, limit, questions, group)
+    }
   }
 
-  prove every limit in 0..=most {
+  prove every limit: Int {
     settles_after(first, limit, questions, field)
       == every group in groups { can_settle(limit, questions, group) }
   } by {

@@ -71,6 +71,8 @@ pub fn Trail.stage(self, pile: [Hold]) -> Stage {
     }
   }
 
+  claim if result is :asking(question) { key.next_question(@pool(pile), @replies()) == question }
+
   if @steps.last() is some(:pointed(hold)) { return :identified(hold) }
   pool = @pool(pile)
   if key.next_question(pool, @replies()) is some(question) { return :asking(question) }
@@ -174,4 +176,14 @@ pub proof fn truth_never_misleads(trail: Trail, pile: [Hold], held: Hold) {
     :identified(named) => named == held or trail.steps.last() == some(Step.pointed(named))
     :nothing_fits | :empty_pool => false
   }
+}
+
+pub proof fn only_cant_tell_leaves_it_undecided(trail: Trail, pile: [Hold]) {
+  require pile.all_distinct(it => it) and trail.stage(pile) == :undecided
+  claim any question: Question { trail.steps.has(:replied(:cant_tell(question))) }
+
+  field = trail.candidates(pile)
+  prove field[0] != field[1]
+  collection.no_two_feel_the_same(field[0], field[1])
+  prove any question: Question { key.can_narrow(question, field) }
 }

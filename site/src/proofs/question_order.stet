@@ -133,3 +133,16 @@ proof fn sum_of_equals(holds: [Hold], value_of: fn(Hold) -> Int, value: Int) {
   require every hold in holds { value_of(hold) == value }
   claim holds.sum(value_of) == holds.size * value
 }
+
+// Leaving out the idle questions loses no plan, so the best of the rest begins a shortest one.
+proof fn best_begins_a_plan(useful: [Question], field: [Hold], chosen: Question, limit: Int) {
+  require every question: Question { useful.has(question) == tells_apart(question, field) }
+  require best(useful, field) == chosen
+  require limit >= 0 and can_settle(limit, Question.all, field)
+  claim limit > 0 and settles_after(chosen, limit - 1, useful, field)
+
+  prove every question: Question { Question.all.has(question) }
+
+  plan_carries_over(limit, Question.all, field, limit, useful, field)
+  prove not none_helps(useful, field)
+}
