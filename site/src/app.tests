@@ -1,5 +1,6 @@
 import test_tabs { css, open_tab, wait }
 import ./helpers { crate, headline, open_pile, total }
+import ./model { expect_screens_agree }
 import ./walls { Wall }
 
 with test_tabs
@@ -40,11 +41,13 @@ test "a whole wall is sorted but for two lost holds, and the later holds take fe
   expect total(tab) == "50 found + 2 missing = 52 off the wall"
 }
 
-test "after any use at all, the total agrees with the holds that the crates show" {
+test "after any use at all, the total, the question and the candidates agree with the crates" {
   set_time_limit(120s)
   tab = open_pile([:cobble, :kettle, :bagel])
   for _ in 0..20 {
     tab.run_random_steps(15)
+    tab.press("escape")  // The steps may have ended in the dialog.
+    expect_screens_agree(tab)
     tab.reload()
     tab.click("Crates")
     found = tab.count(css("[data-status=found]"))

@@ -1,0 +1,252 @@
+// A plain model of the Sort screen. It shares only the gym's tables with the page, and none of its
+// rules, so that one slip can't change both.
+import random
+import test_tabs { BrowserTab, css, open_tab }
+import ./collection { Hold }
+import ./features { Feature, Question }
+import ./helpers { headline, open_pile, total }
+
+type Remark = felt(Feature) | cant_tell(Question) | refused(Hold) | whole_gym | looks_like(Hold)
+
+fn Remark.caption(self) -> Text {
+  match self {
+    :felt(feature) => feature.phrase
+    :cant_tell(question) => "{question.topic.lower_ascii()}: can't tell"
+    :refused(hold) => "not {hold.title()}"
+    :whole_gym => "whole gym"
+    :looks_like(hold) => "looks like {hold.title()}"
+  }
+}
+
+type Model { pile: List<Hold>, crated: List<Hold> = [], remarks: List<Remark> = [] }
+
+fn Model.searched(self) -> List<Hold> {
+  Hold.all.filter(hold => @pile.has(hold) or @remarks.has(:whole_gym))
+}
+
+fn Model.fitting(self, take holds: List<Hold>) -> List<Hold> {
+  for remark in @remarks {
+    if remark is :felt(feature) {
+      holds.retain(hold => hold.answer(feature.question) == feature)
+    }
+
+    if remark is :refused(refused) { holds.retain(hold => hold != refused) }
+  }
+
+  holds
+}
+
+fn Model.candidates(self) -> List<Hold> { @fitting(@searched()) }
+
+fn Model.verdict(self) -> Hold? {
+  if @remarks.last() is some(:looks_like(hold)) { return hold }
+  [only] = @candidates() else return none
+  only
+}
+
+fn titles(holds: [Hold]) -> List<Text> { holds.map(hold => hold.title()) }
+
+fn question_shown(tab: BrowserTab) -> Question? {
+  shown = headline(tab)
+  Question.all.first_where(question => question.wording == shown)
+}
+
+fn Model.expect_screen(self, tab: BrowserTab) {
+  (found, missing) = (@crated.size, @pile.size)
+  expect total(tab) == "{found} found + {missing} missing = {found + missing} off the wall"
+  expect tab.texts(css(".crated .piece-name")) == titles(@crated.reversed())
+
+  if @verdict() is some(hold) {
+    expect headline(tab) == "It's {hold.title()}."
+    expect tab.texts(css(".address dd")) == [hold.set.title(), "{hold.set.crate}"]
+    expect tab.count(css(".notice")) == Int(not @pile.has(hold))
+  } else if @searched().is_empty() {
+    expect headline(tab) == if found == 0 { "There's no pile yet." } else { "Every hold is home." }
+    return
+  } else if @candidates().is_empty() {
+    @expect_near_matches(tab)
+  } else {
+    @expect_question(tab)
+  }
+
+  expect tab.texts(css(".reply")) == @remarks.map(remark => remark.caption())
+}
+
+fn Model.expect_near_matches(self, tab: BrowserTab) {
+  place = if @remarks.has(:whole_gym) { "gym" } else { "pile" }
+  expect headline(tab) == "Nothing in the {place} fits."
+  offered = tab.texts(css(".near-match .piece-name"))
+  allowed = titles(@searched().filter(hold => not @remarks.has(:refused(hold))))
+  expect offered.size == min(3, allowed.size)
+  expect allowed.count(title => offered.has(title)) == offered.size
+  expect tab.is_visible("Search the whole gym") == not @fitting(Hold.all).is_empty()
+}
+
+// Any question will do that narrows the field and hasn't been passed over.
+fn Model.expect_question(self, tab: BrowserTab) {
+  field = @candidates()
+  expect tab.texts(css(".candidate")) == titles(field)
+  useful = Question.all.filter(
+    question => not @remarks.has(:cant_tell(question))
+      and field.any(hold => hold.answer(question) != field[0].answer(question))
+  )
+  if question_shown(tab) is some(question) {
+    expect useful.has(question)
+    counts = question.answers().map(answer => field.count(hold => hold.answer(question) == answer))
+    expect tab.texts(css(".leaves")) == (counts + [field.size]).map(count => "{count} left")
+  } else {
+    expect useful.is_empty() and headline(tab) == "It's one of these {field.size}."
+  }
+}
+
+// For use that no model has followed: takes the pile from Crates and the remarks from the trail,
+// and expects the rest of the Sort screen to follow from those.
+pub fn expect_screens_agree(tab: BrowserTab) {
+  tab.click("Crates")
+  pile = holds_shown(tab, "[data-status=missing]")
+  found = holds_shown(tab, "[data-status=found]")
+  tab.click("Sort")
+  crated = holds_shown(tab, ".crated .piece-name").reversed()
+  expect titles(crated).sorted() == titles(found).sorted()
+  remarks = tab.texts(css(".reply")).map(caption => remark_for(caption))
+  Model { pile, crated, remarks }.expect_screen(tab)
+}
+
+fn remark_for(caption: Str) -> Remark {
+  var remarks: List<Remark> = [:whole_gym]
+  for feature in Feature.all { remarks.push(:felt(feature)) }
+  for question in Question.all { remarks.push(:cant_tell(question)) }
+  for hold in Hold.all { remarks += [:refused(hold), :looks_like(hold)] }
+  remarks.first_where(remark => remark.caption() == caption) else panic("not a remark")
+}
+
+type Move =
+  | say(Remark)
+  | back
+  | change(Int)
+  | start_again
+  | reload
+  | confirm(Hold)
+  | undo(Hold)
+  | tick(Hold)
+  | leftover
+
+// What the screen offers, in groups by kind, so that a long list of pictures doesn't crowd out the
+// rest.
+fn Model.moves(self, tab: BrowserTab) -> List<List<Move>> {
+  var onward = List<Move>(), backward: List<Move> = [:reload]
+  if question_shown(tab) is some(question) {
+    onward =
+      question.answers().map(answer => Move.say(:felt(answer))) + [:say(:cant_tell(question))]
+  } else if @verdict() is some(hold) {
+    onward = [:confirm(hold), :confirm(hold), :say(:refused(hold))]
+  } else if @searched().is_empty() and not @crated.is_empty() {
+    onward = [:leftover]
+  } else if tab.is_visible("Search the whole gym") {
+    onward = [:say(:whole_gym)]
+  }
+
+  if tab.count(css(".reply")) > 0 {
+    backward += [:back, :back, :start_again]
+    for at in 0..@remarks.size { backward.push(:change(at)) }
+  }
+
+  pictures =
+    holds_shown(tab, ".candidate, .near-match .piece-name").map(hold => Move.say(:looks_like(hold)))
+  corrections = @crated.map(hold => Move.undo(hold))
+    + [Hold.cobble, Hold.kettle].filter(hold => not @crated.has(hold)).map(hold => Move.tick(hold))
+  [onward, onward, onward, backward, pictures, corrections].filter(group => not group.is_empty())
+}
+
+fn holds_shown(tab: BrowserTab, selector: Str) -> List<Hold> {
+  tab.texts(css(selector))
+    .map(title => Hold.from_name(title.lower_ascii()) else panic("not a hold"))
+}
+
+fn Model.play_on_page(self, tab: BrowserTab, move: Move) {
+  match move {
+    :say(:felt(feature)) => tab.click(feature.label)
+    :say(:cant_tell(_)) => tab.click("Can't tell")
+    :say(:refused(_)) => tab.click("Not this one")
+    :say(:whole_gym) => tab.click("Search the whole gym")
+    :say(:looks_like(hold)) => tab.click(css("button .piece-name", text: hold.title()))
+    :back => tab.click("Back")
+    :change(at) => tab.click("Change “{@remarks[at].caption()}”")
+    :start_again => tab.click("Start again")
+    :reload => tab.reload()
+    :confirm(hold) =>
+      tab.click(if @crated.has(hold) { "I've swapped them" } else { "Yes, crate it" })
+    :undo(hold) => tab.click("Undo {hold.title()}")
+    :tick(hold) => for label in ["Wall", hold.title(), "Sort"] { tab.click(label) }
+    :leftover => tab.click("I have one left over")
+  }
+}
+
+fn key_for(move: Move) -> Text? {
+  match move {
+    :say(:felt(feature)) => "{(try feature.question.answers().find(feature)) + 1}"
+    :say(:cant_tell(_)) => "0"
+    :say(:refused(_)) => "n"
+    :confirm(_) => "y"
+    :back => "backspace"
+    else => none
+  }
+}
+
+fn Model.play(edit self, move: Move) {
+  match move {
+    :say(remark) => {
+      if @remarks.last() is some(:looks_like(_)) { _ = @remarks.pop() }
+      @remarks.push(remark)
+    }
+    :back => _ = @remarks.pop()
+    :change(at) => @remarks.truncate(at)
+    :start_again | :reload => @remarks.clear()
+    :leftover => @remarks = [:whole_gym]
+    :confirm(hold) => {
+      @pile.retain(other => other != hold)
+      if not @crated.has(hold) { @crated.push(hold) }
+      @remarks.clear()
+    }
+    :undo(hold) => {
+      @crated.retain(other => other != hold)
+      @pile.push(hold)
+    }
+    :tick(hold) => if @pile.has(hold) {
+      @pile.retain(other => other != hold)
+    } else {
+      @pile.push(hold)
+    }
+  }
+}
+
+// Cobble and Kettle differ in one answer, so "can't tell" often leaves them undecided.
+const piles: List<List<Hold>> = [
+  [:cobble],
+  [:cobble, :kettle],
+  [:erratic, :cobble, :kettle, :horn, :bagel, :scone, :wren, :russet, :pip, :mimas, :tusk, :buoy],
+]
+
+test "two tabs that share a pile each agree with the model, after every move" with test_tabs {
+  set_time_limit(120s)
+  seed = each(0..12)  // A session takes seconds, so a generated seed's 200 would take too long.
+  var rng = random.new(seed)
+  pile = piles[seed % piles.size]
+  tabs = [open_pile(pile), open_tab("/")]
+  var models = [Model { pile }, Model { pile }]
+  for _ in 0..40 {
+    at = Int(rng.below(4) == 0)
+    groups = models[at].moves(tabs[at])
+    group = groups[rng.below(groups.size)]
+    move = group[rng.below(group.size)]
+    if key_for(move) is some(pressed) and rng.below(2) == 0 {
+      tabs[at].press(pressed)
+    } else {
+      models[at].play_on_page(tabs[at], move)
+    }
+
+    models[at].play(move)
+    models[1 - at] = Model { ..models[at], remarks: models[1 - at].remarks }
+    for index, model in models { model.expect_screen(tabs[index]) }
+  }
+}
