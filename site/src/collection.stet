@@ -160,6 +160,8 @@ pub fn HoldSet.pieces(self) -> List<Hold> {
 
 fn capitalized(word: Str) -> Text { "{word[..1].upper_ascii()}{word[1..]}" }
 
+// The rest are lemmas for other modules' proofs.
+
 pub proof fn listed_once(hold: Hold) {
   claim Hold.all[Int(hold)] == hold
   claim every index, listed in Hold.all { index == Int(hold) or listed != hold }
@@ -187,4 +189,14 @@ pub proof fn count_in_collection(holds: [Hold], is_listed: fn(Hold) -> Bool) {
 
 pub proof fn no_two_feel_the_same(a: Hold, b: Hold) {
   claim a == b or any question: Question { a.answer(question) != b.answer(question) }
+}
+
+pub proof fn stricter_filter_keeps_fewer(
+  holds: [Hold],
+  loose: fn(Hold) -> Bool,
+  strict: fn(Hold) -> Bool,
+) {
+  require every hold in holds { loose(hold) or not strict(hold) }
+  require any hold in holds { loose(hold) and not strict(hold) }
+  claim holds.filter(strict).size < holds.filter(loose).size
 }

@@ -97,6 +97,12 @@ pub proof fn every_answer_narrows(pool: [Hold], replies: [Reply], feature: Featu
   require replies.last() == some(Reply.felt(feature))
   require next_question(pool, replies[..replies.size - 1]) == feature.question
   claim candidates(pool, replies).size < candidates(pool, replies[..replies.size - 1]).size
+
+  earlier = replies[..replies.size - 1]
+  (field, left) = (candidates(pool, earlier), candidates(pool, replies))
+  prove every hold in left { field.has(hold) and hold.has(feature) }
+  prove any hold in field { not hold.has(feature) }
+  collection.stricter_filter_keeps_fewer(pool, hold => field.has(hold), hold => left.has(hold))
 }
 
 // The longest route is a promise: if every question gets an answer, each uses up one of it.

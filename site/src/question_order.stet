@@ -68,7 +68,12 @@ pub fn best(questions: [Question], field: [Hold]) -> Question? {
 }
 
 // The most questions that any hold of the pool takes, if each gets an answer.
-pub fn longest_route(pool: [Hold]) -> Int { most_needed(Question.all, pool) }
+pub fn longest_route(pool: [Hold]) -> Int {
+  claim result >= 0 and can_settle(result, Question.all, pool)
+  claim every limit in 0..result { not can_settle(limit, Question.all, pool) }
+
+  most_needed(Question.all, pool)
+}
 
 pub proof fn longest_route_never_grows(pool: [Hold], fewer: [Hold]) {
   require every hold in fewer { pool.has(hold) }

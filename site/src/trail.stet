@@ -149,17 +149,11 @@ pub proof fn every_answer_narrows(trail: Trail, feature: Feature, pile: [Hold]) 
 
   prove next.pool(pile) == trail.pool(pile)
   prove any hold in field { not hold.has(feature) }
-  stricter_filter_keeps_fewer(trail.pool(pile), hold => field.has(hold), hold => left.has(hold))
-}
-
-proof fn stricter_filter_keeps_fewer(
-  holds: [Hold],
-  loose: fn(Hold) -> Bool,
-  strict: fn(Hold) -> Bool,
-) {
-  require every hold in holds { loose(hold) or not strict(hold) }
-  require any hold in holds { loose(hold) and not strict(hold) }
-  claim holds.filter(strict).size < holds.filter(loose).size
+  collection.stricter_filter_keeps_fewer(
+    trail.pool(pile),
+    hold => field.has(hold),
+    hold => left.has(hold),
+  )
 }
 
 // If the step went on from a hold that was pointed at, Back takes back the pointing too.
