@@ -154,7 +154,6 @@ pub fn HoldSet.pieces(self) -> List<Hold> {
   claim result.all_distinct(it => it)
 
   proof no_hold_is_repeated()
-  proof filter_repeats_nothing(Hold.all, hold => hold.set == self)
   Hold.all.filter(hold => hold.set == self)
 }
 
@@ -179,9 +178,7 @@ pub proof fn count_in_collection(holds: [Hold], is_listed: fn(Hold) -> Bool) {
   require every hold: Hold { is_listed(hold) == holds.has(hold) }
   claim Hold.all.count(is_listed) == holds.size
 
-  no_hold_is_repeated()
   filter_repeats_nothing(Hold.all, is_listed)
-  filter_is(Hold.all, is_listed)
   prove every hold: Hold { Hold.all.has(hold) }
   pigeonhole(Hold.all.filter(is_listed), it => it, holds)
   pigeonhole(holds, it => it, Hold.all.filter(is_listed))

@@ -101,6 +101,8 @@ pub proof fn every_answer_narrows(pool: [Hold], replies: [Reply], feature: Featu
   earlier = replies[..replies.size - 1]
   (field, left) = (candidates(pool, earlier), candidates(pool, replies))
   prove every hold in left { field.has(hold) and hold.has(feature) }
+
+  // Two candidates differ on the question, so at least one of them lacks this answer.
   prove any hold in field { not hold.has(feature) }
   collection.stricter_filter_keeps_fewer(pool, hold => field.has(hold), hold => left.has(hold))
 }

@@ -96,7 +96,6 @@ pub proof fn best_shortens_the_route(
 
   longest = longest_route(field)
   best_begins_a_plan(useful, field, answer.question, longest)
-  prove every question: Question { Question.all.has(question) }
   plan_carries_over(
     longest - 1,
     useful,
@@ -112,11 +111,7 @@ fn most_needed(questions: [Question], field: [Hold]) -> Int {
   claim every limit in 0..result { not can_settle(limit, questions, field) }
 
   var limit = 0
-  while not ends_within(limit, questions, field) {
-    invariant limit >= 0 and every lower in 0..limit { not can_settle(lower, questions, field) }
-
-    limit += 1
-  }
+  while not ends_within(limit, questions, field) { limit += 1 }
 
   limit
 }

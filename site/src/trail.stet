@@ -33,7 +33,6 @@ pub fn Trail.pool(self, pile: [Hold]) -> List<Hold> {
   claim if pile.all_distinct(it => it) { result.all_distinct(it => it) }
 
   prove every hold: Hold { Hold.all.has(hold) }
-  proof collection.no_hold_is_repeated()
   if @is_widened() { Hold.all.list() } else { pile.list() }
 }
 
@@ -177,7 +176,5 @@ pub proof fn only_cant_tell_leaves_it_undecided(trail: Trail, pile: [Hold]) {
   claim any question: Question { trail.steps.has(:replied(:cant_tell(question))) }
 
   field = trail.candidates(pile)
-  prove field[0] != field[1]
   collection.no_two_feel_the_same(field[0], field[1])
-  prove any question: Question { key.can_narrow(question, field) }
 }

@@ -61,10 +61,10 @@ proof fn small_field_settles(limit: Int, questions: [Question], field: [Hold]) {
       limit > 0 and settles_after(first, limit - 1, questions, field)
     }
   } by {
-    prove limit > 0
     prove every answer: Feature {
       can_settle(limit - 1, questions, left_by(first, answer, field))
     } by {
+      // Each answer leaves a smaller field, which one question fewer is enough for.
       prove left_by(first, answer, field).size < field.size
       small_field_settles(limit - 1, questions, left_by(first, answer, field))
     }
@@ -82,15 +82,6 @@ proof fn groups_stand_for_answers(
   require is_split(groups, first, field)
   claim settles_after(first, limit, questions, field)
     == every group in groups { can_settle(limit, questions, group) }
-
-  prove every answer: Feature {
-    left_by(first, answer, field).size == 0
-      or any group in groups { group == left_by(first, answer, field) }
-  } by {
-    if left_by(first, answer, field).first() is some(hold) {
-      prove field.has(hold) and hold.answer(first) == answer
-    }
-  }
 }
 
 proof fn about_groups(field: [Hold], question: Question, groups: Map<Feature, List<Hold>>) {
@@ -103,13 +94,6 @@ proof fn about_groups(field: [Hold], question: Question, groups: Map<Feature, Li
   claim groups.values().sum(group => group.size * group.size) == holds_left(question, field)
 
   entries = groups.entry_list()
-  prove every entry in entries {
-    every hold in entry.value { field.has(hold) and hold.answer(question) == entry.key }
-  }
-
-  if groups.size > 1 {
-    prove entries[0].value[0].answer(question) != entries[1].value[0].answer(question)
-  }
 
   sum_by_groups(
     field,
@@ -141,8 +125,5 @@ proof fn best_begins_a_plan(useful: [Question], field: [Hold], chosen: Question,
   require limit >= 0 and can_settle(limit, Question.all, field)
   claim limit > 0 and settles_after(chosen, limit - 1, useful, field)
 
-  prove every question: Question { Question.all.has(question) }
-
   plan_carries_over(limit, Question.all, field, limit, useful, field)
-  prove not none_helps(useful, field)
 }
