@@ -23,28 +23,54 @@ tried only in Chromium.
 
 ## The rules, and what's proved
 
-These are proved of the functions in `key.stet`, `ledger.stet` and `nearness.stet`, for any pile
-and any answers.
+These are proved of the rule functions, for any pile and any steps. They cover the calls that return,
+and don't say that nothing can panic.
 
-- **"Can't tell" never rules a hold out.** It leaves the candidates exactly as they were. A hold in
-  the pile is ruled out only by an answer that's untrue of it, or by "Not this one".
+- **"Can't tell" never rules a hold out.** A hold in the pile is ruled out only by an answer that's
+  untrue of it, or by "Not this one", and never by Back, pressing a picture or "Search the whole gym".
+  Back reverses the latest step, along with a picture that was pressed just before it. (`key`, `trail`)
 - **Every question can narrow the field.** Two candidates differ on it, and any answer to it but
-  "can't tell" leaves fewer. None is asked twice, and the key stops only when no unasked one helps.
-- **Found and missing add up to what came off the wall,** in all and for each set. Correcting that
-  list never drops a found hold. A set is incomplete just when one of its holds came off the wall and
-  hasn't been found.
-- **Confirming takes one hold out of the pool, and undoing returns only that hold.**
-- No hold that's left out of the near matches is closer than one that's offered, unless you refused
-  it. How closeness is scored is only tested.
+  "can't tell" leaves fewer. None is asked twice. Unless you press a picture, the key stops only when
+  no unasked one helps. (`key`, `trail`)
+- **True answers never mislead.** For a hold in the pile, they never end on another hold or on
+  "Nothing fits". No two holds feel the same, so only a "can't tell" can leave you to pick by eye.
+  (`trail`, `collection`)
+- **Found and missing add up to what came off the wall,** in all and for each set. The two totals are
+  the sizes of the crated list and of the pool. Correcting what came off the wall never drops a found
+  hold. A set is incomplete just when one of its holds came off the wall and hasn't been found. (`ledger`)
+- **Confirming changes one hold, and undoing returns only that hold.** One from the pile goes from
+  missing to found, a stray adds one to found and leaves missing alone, and one that's already crated
+  changes nothing. (`ledger`)
+- **The key never gets longer as the pile shrinks.** If you answer every question, a hold takes no
+  more than the longest route, and no order of questions could promise fewer. A particular hold may
+  still take more than the one before it. Between questions with equal routes, the more even split
+  is asked. (`question_order`, `key`)
+- **No hold is listed twice** in the pool, the candidates or the near matches. Near matches come
+  nearest first, and no hold that's left out is closer than one that's offered, unless you refused it.
+  (`ledger`, `key`, `trail`, `nearness`)
+
+The claims in `app.stet` cover every handler, including any that's added later. They rely on Stet's
+experimental model of a page.
+
+- **Crated holds are cleared only after a yes.** It's proved that `pile.start_over` is called only
+  after a yes in a dialog, and that the other way to start a pile refuses if any hold is crated.
+- **Only five functions save the pile,** and the compiler checks what can reach each. Crating comes
+  only from the verdict or the keyboard, undoing only from the Crated list or the toast, and a new or
+  corrected list only from Wall.
 
 These are only tested.
 
-- No two holds feel the same, so true answers always end on the right one, in five questions at most.
-- The most questions that a hold can take never rises as the pile shrinks. A particular hold may
-  still take more than the one before it.
+- All that the page shows, and that its buttons and keys pass the right hold or answer to those
+  functions and save the result. In `model.tests`, two tabs make random moves, and after each one
+  their questions, candidates, verdicts, crated lists and totals are compared with a plain model.
+  Examples cover the other screens, the pictures, the toast, double clicks, storage that's full or
+  damaged, and a tab that has missed another's changes.
+- The whole gym's longest route is five questions. Of two equally good questions, the earlier is asked.
+- How closeness is scored, apart from its being zero just when every answer fits.
 - The paper key leads to each hold exactly once.
-- All that the page shows and does: that its buttons call those functions rightly, its figures and
-  pictures, the keys, saving, two tabs at once, and double clicks.
+
+A browser has no lock on its storage, so if two tabs save within a few milliseconds, one change may be
+lost. No proof or test covers that. A save that can't be read counts as having nothing crated.
 
 The print styles have been looked at on a screen, but not on paper. No screen reader has been tried.
 
@@ -64,12 +90,13 @@ The print styles have been looked at on a screen, but not on paper. No screen re
 
 ## The code
 
-It's all in site/src, with each file's tests and styles beside it.
+It's all in site/src, with each file's tests and styles beside it. The lemmas behind
+`question_order` are in site/src/proofs, and proofs/found has the proofs that Stet saved.
 
 | Part | Files |
 |-|-|
 | The gym | `features`, `collection`, `walls` |
-| Rules, with no vars or views | `key`, `question_order`, `ledger`, `nearness`, `couplets`, `report`, `sketch` |
+| Rules, with no vars or views | `key`, `trail`, `question_order`, `ledger`, `nearness`, `couplets`, `report`, `sketch` |
 | State | `pile`, `hand`, `screens`, `keyboard` |
 | Screens | `app`, `sorting`, `crates`, `paper_key`, `stripping`, and the views that they import |
 
