@@ -71,3 +71,12 @@ test "with nothing crated, a new pile replaces a damaged save and drops the hold
   for label in ["Can't tell", "Wall", "The Prow", "Sort 22 holds"] { tab.click(label) }
   expect tab.count(css(".alert")) == 0 and tab.count(css(".reply")) == 0
 }
+
+test "a new pile asks before it clears a list that was ticked by hand" {
+  tab = open_tab("/")
+  for label in ["Wall", "Blank list", "Tusk", "All of Moons", "The Prow"] { tab.click(label) }
+  expect total(tab) == "0 found + 8 missing = 8 off the wall"
+  expect tab.has_text(css("dialog"), "Your list of 8 holds will be cleared.")
+  tab.click("Start a new pile")
+  expect total(tab) == "0 found + 22 missing = 22 off the wall"
+}
