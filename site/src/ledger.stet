@@ -1,6 +1,7 @@
 // The record of what came off the wall, and which of those holds have been confirmed.
 import json { Json }
 import ./collection { Hold, HoldSet }
+import ./walls { Wall }
 
 pub type Ledger {
   stripped: Set<Hold>,
@@ -40,6 +41,15 @@ pub fn Ledger.restart(edit self, stripped: [Hold]) -> Bool {
     @finds.is_empty() and every hold: Hold { @stripped.has(hold) == stripped.has(hold) }
   } else {
     identical(self, old self)
+  }
+
+  // One press would bring back the list that's replaced: Blank list, Whole gym or a wall.
+  claim if result {
+    (every hold: Hold { not (old @stripped).has(hold) })
+      or (every hold: Hold { (old @stripped).has(hold) })
+      or any wall: Wall {
+        every hold: Hold { (old @stripped).has(hold) == wall.holds().has(hold) }
+      }
   }
 
   if not @finds.is_empty() { return false }
