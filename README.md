@@ -52,8 +52,9 @@ and don't say that nothing can panic.
 The claims in `app.stet` cover every handler, including any that's added later. They rely on Stet's
 experimental model of a page.
 
-- **Crated holds are cleared only after a yes.** It's proved that `pile.start_over` is called only
-  after a yes in a dialog, and that the other way to start a pile refuses if any hold is crated.
+- **Your work is cleared only after a yes.** It's proved that `pile.start_over` is called only after
+  a yes in a dialog. The other way to start a pile refuses if any hold is crated, or if the list
+  isn't just a wall, the whole gym or blank.
 - **Only five functions save the pile,** and the compiler checks what can reach each. Crating comes
   only from the verdict or the keyboard, undoing only from the Crated list or the toast, and a new or
   corrected list only from Wall.

@@ -16,7 +16,7 @@ import ./verdict
 
 // These claims cover every handler, including any that's added later.
 
-// Crated holds are cleared only after a yes. Short of that, one leaves its crate only by an Undo.
+// Work is cleared only after a yes. Short of that, a hold leaves its crate only by an Undo.
 claim before pile.start_over(_) { dialog.confirm returned true }
 claim never uses Ledger.new except [pile.saved, pile.start_over, Ledger.restart]
 claim never uses Ledger.undo except [pile.return_to_pool]

@@ -34,9 +34,22 @@ pub fn Ledger.new(stripped: [Hold]) -> Ledger {
   Ledger { stripped: Set.of(stripped), finds: Map() }
 }
 
-// Starts a new pile. Returns false, and changes nothing, if that would lose a confirmation.
+// Whether the setter has crated a hold, or made a list of his own.
+fn Ledger.has_work(self) -> Bool {
+  is_ready_made = @lists([]) or @lists(Hold.all) or Wall.all.any(wall => @lists(wall.holds()))
+  not @finds.is_empty() or not is_ready_made
+}
+
+fn Ledger.lists(self, holds: [Hold]) -> Bool {
+  claim result == every hold: Hold { @stripped.has(hold) == holds.has(hold) }
+
+  prove every hold: Hold { Hold.all.has(hold) }
+  Hold.all.all(hold => @stripped.has(hold) == holds.has(hold))
+}
+
+// Starts a new pile. Returns false, and changes nothing, if that would lose any work.
 pub fn Ledger.restart(edit self, stripped: [Hold]) -> Bool {
-  claim result == (old @finds).is_empty()
+  claim result == not (old self).has_work()
   claim if result {
     @finds.is_empty() and every hold: Hold { @stripped.has(hold) == stripped.has(hold) }
   } else {
@@ -52,7 +65,7 @@ pub fn Ledger.restart(edit self, stripped: [Hold]) -> Bool {
       }
   }
 
-  if not @finds.is_empty() { return false }
+  if @has_work() { return false }
   self = Ledger(stripped)
   true
 }

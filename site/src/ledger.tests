@@ -32,9 +32,13 @@ test "crating counts a hold from the pile, adds a stray, and ignores a hold that
   expect ledger.pool() == [:wren]
 }
 
-test "a pile can be restarted only while nothing is crated" {
-  var ledger = Ledger([:bagel])
+test "a pile can be restarted only while nothing is crated or ticked by hand" {
+  var ledger = Ledger([])
+  expect ledger.restart(Hold.all) and ledger.restart(Wall.slab.holds())
+  expect ledger.crate(:wren, 1) and not ledger.restart([:tusk])
+  ledger.undo(:wren)
   expect ledger.restart([:wren, :pip]) and ledger.pool() == [:wren, :pip]
+  expect not ledger.restart([:tusk])
   expect ledger.crate(:wren, 1)
   expect not ledger.restart([:tusk]) and ledger.pool() == [:pip]
 }

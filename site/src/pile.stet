@@ -12,7 +12,7 @@ pub live is_unreadable = @saved.is_unreadable
 pub live pool = @ledger.pool()
 pub live tally = @ledger.tally(Hold.all)
 
-// Starts a new pile unless a hold is crated. It goes by what's saved and not by what's showing,
+// Starts a new pile unless that would lose work. It goes by what's saved and not by what's showing,
 // since this tab may not have heard yet of a hold that another has crated.
 pub fn restart(holds: [Hold]) -> Bool { @saved.change(it => it.restart(holds)) }
 

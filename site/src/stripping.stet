@@ -2,6 +2,7 @@
 import widgets/dialog
 import ./collection { Hold, HoldSet }
 import ./hand
+import ./ledger { Tally }
 import ./picture { Picture }
 import ./pile
 import ./screens
@@ -43,10 +44,9 @@ action start_over(holds: List<Hold>) {
   skip if running
 
   if not pile.restart(holds) {
-    detail = "The record of {pile.tally.found.with_noun("crated hold", "crated holds")}, and of what's missing, will be cleared."
     if not await dialog.confirm(
       "Start a new pile?",
-      detail: detail,
+      detail: describe_loss(pile.tally),
       accept: "Start a new pile",
       is_destructive: true,
     ) {
@@ -57,6 +57,14 @@ action start_over(holds: List<Hold>) {
   }
 
   hand.put_down()
+}
+
+fn describe_loss(tally: Tally) -> Text {
+  if tally.found == 0 {
+    "Your list of {tally.missing.with_noun("hold", "holds")} will be cleared."
+  } else {
+    "The record of {tally.found.with_noun("crated hold", "crated holds")}, and of what's missing, will be cleared."
+  }
 }
 
 view SetPicker(set: HoldSet) {
