@@ -80,3 +80,15 @@ test "a new pile asks before it clears a list that was ticked by hand" {
   tab.click("Start a new pile")
   expect total(tab) == "0 found + 22 missing = 22 off the wall"
 }
+
+test "a yes to clearing one crated hold doesn't clear those that were crated since" {
+  (asking, sorting) = (open_tab("/"), open_tab("/"))
+  crate(asking, :bagel)
+  for label in ["Wall", "The Prow"] { asking.click(label) }
+  for hold in [Hold.titan, Hold.pip] { crate(sorting, hold) }
+  asking.click("Start a new pile")
+  expect total(sorting) == "3 found + 49 missing = 52 off the wall"
+  expect asking.has_text(css("dialog"), "The record of 3 crated holds,")
+  asking.click("Start a new pile")
+  expect total(sorting) == "0 found + 22 missing = 22 off the wall"
+}
