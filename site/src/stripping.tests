@@ -92,3 +92,23 @@ test "a yes to clearing one crated hold doesn't clear those that were crated sin
   asking.click("Start a new pile")
   expect total(sorting) == "0 found + 22 missing = 22 off the wall"
 }
+
+test "whatever changes while the dialog is open, it asks again, and a no keeps the pile" {
+  (asking, other) = (open_tab("/"), open_tab("/"))
+  crate(asking, :bagel)
+  for label in ["Wall", "The Prow"] { asking.click(label) }
+  labels = each(
+    "Titan|Yes, crate it",
+    "Undo Bagel|Titan|Yes, crate it",
+    "Wall|Tusk",
+    "Wall|Tusk|Pip",
+    "Wall|The Slab|Start a new pile|Sort|Wren|Yes, crate it",
+  )
+  for label in labels.split('|') { other.click(label) }
+  other.click("Crates")
+  crates = other.texts(css(".set"))
+  asking.click("Start a new pile")
+  expect other.texts(css(".set")) == crates
+  asking.click("Cancel")
+  expect other.texts(css(".set")) == crates
+}
