@@ -53,8 +53,9 @@ The claims in `app.stet` cover every handler, including any that's added later. 
 experimental model of a page.
 
 - **Your work is cleared only after a yes.** It's proved that `pile.start_over` is called only after
-  a yes in a dialog. The other way to start a pile refuses if any hold is crated, or if the list
-  isn't just a wall, the whole gym or blank.
+  a yes in a dialog, and that the ledger then clears only the pile that it's told you agreed to.
+  That this is the pile that the dialog described is only tested. The other way to start a pile
+  refuses if any hold is crated, or if the list isn't just a wall, the whole gym or blank.
 - **Only five functions save the pile,** and the compiler checks what can reach each. Crating comes
   only from the verdict or the keyboard, undoing only from the Crated list or the toast, and a new or
   corrected list only from Wall.

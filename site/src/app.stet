@@ -17,8 +17,9 @@ import ./verdict
 // These claims cover every handler, including any that's added later.
 
 // Work is cleared only after a yes. Short of that, a hold leaves its crate only by an Undo.
-claim before pile.start_over(_) { dialog.confirm returned true }
-claim never uses Ledger.new except [pile.saved, pile.start_over, Ledger.restart]
+claim before pile.start_over(_, _) { dialog.confirm returned true }
+claim never uses Ledger.start_over except [pile.start_over]
+claim never uses Ledger.new except [pile.saved, Ledger.start_over, Ledger.restart]
 claim never uses Ledger.undo except [pile.return_to_pool]
 claim never uses pile.return_to_pool except [pile.undo, pile.offer_undo]
 claim never uses pile.undo except [progress.Find]

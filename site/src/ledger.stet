@@ -9,8 +9,8 @@ pub type Ledger {
   pub readonly finds: Map<Hold, u8>,
 }
   claim every hold, _ in @finds { @stripped.has(hold) }
-  // Only undoing loses or alters a confirmation.
-  claim every method except [undo] {
+  // Only undoing or starting over loses or alters a confirmation.
+  claim every method except [undo, start_over] {
     every hold, questions in old @finds { @finds.get(hold) == questions }
   }
 
@@ -66,6 +66,17 @@ pub fn Ledger.restart(edit self, stripped: [Hold]) -> Bool {
   }
 
   if @has_work() { return false }
+  self = Ledger(stripped)
+  true
+}
+
+// Starts a new pile in place of the one that the setter agreed to lose. Returns false, and changes
+// nothing, if this is no longer that pile.
+pub fn Ledger.start_over(edit self, agreed: Ledger, stripped: [Hold]) -> Bool {
+  claim result == (old self == agreed)
+  claim if result { self == Ledger(stripped) } else { identical(self, old self) }
+
+  if self != agreed { return false }
   self = Ledger(stripped)
   true
 }

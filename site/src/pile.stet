@@ -16,10 +16,10 @@ pub live tally = @ledger.tally(Hold.all)
 // since this tab may not have heard yet of a hold that another has crated.
 pub fn restart(holds: [Hold]) -> Bool { @saved.change(it => it.restart(holds)) }
 
-// Starts a new pile, whatever is crated.
-pub fn start_over(holds: [Hold]) {
+// Starts a new pile, whatever is crated, unless the saved one has changed since it was `agreed` to.
+pub fn start_over(agreed: Ledger, holds: [Hold]) -> Bool {
   offer_undo.stop()
-  @saved.set(Ledger(holds))
+  @saved.change(it => it.start_over(agreed, holds))
 }
 
 pub fn set_stripped(holds: [Hold], is_stripped: Bool) {

@@ -1,5 +1,6 @@
 // The screen where the setter says what came off the wall.
 import widgets/dialog
+import widgets/toasts
 import ./collection { Hold, HoldSet }
 import ./hand
 import ./ledger { Tally }
@@ -44,16 +45,20 @@ action start_over(holds: List<Hold>) {
   skip if running
 
   if not pile.restart(holds) {
+    described = pile.ledger
     if not await dialog.confirm(
       "Start a new pile?",
-      detail: describe_loss(pile.tally),
+      detail: describe_loss(described.tally(Hold.all)),
       accept: "Start a new pile",
       is_destructive: true,
     ) {
       return
     }
 
-    pile.start_over(holds)
+    if not pile.start_over(described, holds) {
+      toasts.show("The pile has changed in another tab, so nothing was cleared.", kind: :warning)
+      return
+    }
   }
 
   hand.put_down()

@@ -88,12 +88,14 @@ test "a yes to clearing one crated hold doesn't clear those that were crated sin
   for hold in [Hold.titan, Hold.pip] { crate(sorting, hold) }
   asking.click("Start a new pile")
   expect total(sorting) == "3 found + 49 missing = 52 off the wall"
+  expect asking.is_visible("The pile has changed in another tab, so nothing was cleared.")
+  asking.click("The Prow")
   expect asking.has_text(css("dialog"), "The record of 3 crated holds,")
   asking.click("Start a new pile")
   expect total(sorting) == "0 found + 22 missing = 22 off the wall"
 }
 
-test "whatever changes while the dialog is open, it asks again, and a no keeps the pile" {
+test "whatever changes while the dialog is open, a yes clears nothing" {
   (asking, other) = (open_tab("/"), open_tab("/"))
   crate(asking, :bagel)
   for label in ["Wall", "The Prow"] { asking.click(label) }
@@ -109,6 +111,15 @@ test "whatever changes while the dialog is open, it asks again, and a no keeps t
   crates = other.texts(css(".set"))
   asking.click("Start a new pile")
   expect other.texts(css(".set")) == crates
-  asking.click("Cancel")
+  for label in ["The Prow", "Cancel"] { asking.click(label) }
   expect other.texts(css(".set")) == crates
+}
+
+test "one yes is enough to clear a pile that couldn't be saved" {
+  tab = open_tab("/")
+  crate(tab, :titan)
+  tab.set_storage_full(true)
+  crate(tab, :bagel)
+  for label in ["Wall", "The Prow", "Start a new pile"] { tab.click(label) }
+  expect total(tab) == "0 found + 22 missing = 22 off the wall"
 }
