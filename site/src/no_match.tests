@@ -55,3 +55,14 @@ test "refusing a hold that was picked by eye goes back to the questions without 
   expect tab.count(css(".candidate")) == 51
   expect total(tab) == "0 found + 52 missing = 52 off the wall"
 }
+
+test "a stray that's confirmed by mistake and undone isn't reported missing" {
+  tab = open_pile([:bagel])
+  crate(tab, :bagel)
+  for label in ["I have one left over", "Tusk", "Yes, crate it"] { tab.click(label) }
+  tab.reload()
+  for label in ["Undo Tusk", "Crates"] { tab.click(label) }
+  expect headline(tab) == "Every set is complete."
+  expect total(tab) == "1 found + 0 missing = 1 off the wall"
+  expect tab.is_visible("Tusk is no longer listed as off the wall.")
+}
