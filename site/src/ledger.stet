@@ -207,17 +207,16 @@ pub fn Ledger.undo(edit self, hold: Hold) {
   @finds.retain((other, _) => other != hold)
 }
 
-// Undoing straight after confirming leaves no trace, except that a stray stays on the list. This
-// isn't a lemma only because a claim can't make a call that edits.
+// Undoing straight after confirming leaves no trace. This isn't a lemma only because a claim can't
+// make a call that edits.
 pub fn undo_reverses_crating(before: Ledger, hold: Hold, questions: u8) -> Bool {
   require before.status(hold) != :found
   claim result
 
-  var after = copy before, listed = copy before.stripped
+  var after = copy before
   _ = after.crate(hold, questions)
   after.undo(hold)
-  listed.add(hold)
-  after.finds == before.finds and after.stripped == listed
+  after == before
 }
 
 // Corrects the list of what came off the wall. A hold that's been found can't be struck off it.
