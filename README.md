@@ -40,7 +40,7 @@ and don't say that nothing can panic.
   hold. A set is incomplete just when one of its holds came off the wall and hasn't been found. (`ledger`)
 - **Confirming changes one hold, and undoing returns only that hold.** One from the pile goes from
   missing to found, a stray adds one to found and leaves missing alone, and one that's already crated
-  changes nothing. (`ledger`)
+  changes nothing. Undoing straight away leaves the ledger exactly as it was. (`ledger`)
 - **The key never gets longer as the pile shrinks.** If you answer every question, a hold takes no
   more than the longest route, and no order of questions could promise fewer. A particular hold may
   still take more than the one before it. Between questions with equal routes, the more even split
@@ -84,7 +84,7 @@ The print styles have been looked at on a screen, but not on paper. No screen re
 - When nothing fits, the page offers up to three near holds and says how each differs. An easy slip,
   such as small for medium, counts half as much as another.
 - You can then search the whole gym. Confirming a stray adds it to what came off the wall. Undoing
-  that leaves it in the pool like any other hold, and Wall can strike it off.
+  that takes it off the list again, unless you've since ticked its whole set on Wall.
 - A hold counts as missing until it's confirmed.
 - The pile is saved in the browser and shared by its tabs. Holds that the page hands you count like
   any others. Answers about the hold in hand don't outlast a reload.

@@ -20,8 +20,8 @@ import ./verdict
 claim before pile.start_over(_, _) { dialog.confirm returned true }
 claim never uses Ledger.start_over except [pile.start_over]
 claim never uses Ledger.new except [pile.saved, Ledger.start_over, Ledger.restart]
-claim never uses Ledger.undo except [pile.return_to_pool]
-claim never uses pile.return_to_pool except [pile.undo, pile.offer_undo]
+claim never uses Ledger.undo except [pile.uncrate]
+claim never uses pile.uncrate except [pile.undo, pile.offer_undo]
 claim never uses pile.undo except [progress.Find]
 
 // A hold is crated only from the verdict, by its button or its key.
@@ -30,7 +30,7 @@ claim never uses pile.confirm except [hand.confirm]
 claim never uses hand.confirm except [verdict.Decision, keyboard.press]
 
 // The list of what came off the wall is otherwise changed only on the Wall screen.
-claim never uses Ledger.set_stripped except [pile.set_stripped, Ledger.crate]
+claim never uses Ledger.set_stripped except [pile.set_stripped]
 claim never uses pile.set_stripped except [stripping.SetPicker]
 claim never uses Ledger.restart except [pile.restart]
 claim never uses pile.restart except [stripping.NewPile]
@@ -39,7 +39,7 @@ claim never uses pile.start_over except [stripping.NewPile]
 // Nothing else saves.
 claim never uses Storage.set except [
   pile.confirm,
-  pile.return_to_pool,
+  pile.uncrate,
   pile.set_stripped,
   pile.restart,
   pile.start_over,

@@ -7,8 +7,11 @@ pub type Ledger {
   stripped: Set<Hold>,
   // The confirmed holds, oldest first, each with the number of questions that it took.
   pub readonly finds: Map<Hold, u8>,
+  // The holds that are listed as off the wall only because they were confirmed.
+  strays: Set<Hold> = Set(),
 }
   claim every hold, _ in @finds { @stripped.has(hold) }
+  claim every hold in @strays { @finds.has(hold) }
   // Only undoing or starting over loses or alters a confirmation.
   claim every method except [undo, start_over] {
     every hold, questions in old @finds { @finds.get(hold) == questions }
@@ -160,6 +163,11 @@ pub fn Ledger.crate(edit self, hold: Hold, questions: u8) -> Bool {
         and @finds.get(other) == (old @finds).get(other))
   }
 
+  claim every other: Hold {
+    @strays.has(other)
+      == ((old @strays).has(other) or (other == hold and old @status(hold) == :elsewhere))
+  }
+
   // Seen from the pool, the hold goes and nothing else comes or goes.
   claim every other: Hold {
     @pool().has(other) == (other != hold and (old self).pool().has(other))
@@ -170,8 +178,9 @@ pub fn Ledger.crate(edit self, hold: Hold, questions: u8) -> Bool {
   claim @tally(Hold.all).found == was.found + Int(old @status(hold) != :found)
   claim @tally(Hold.all).missing == was.missing - Int(old @status(hold) == :missing)
 
-  @set_stripped(hold, true)
+  is_stray = @stripped.add(hold)
   is_new = @confirm(hold, questions)
+  if is_stray { @strays.add(hold) }
   proof tally_follows_one_hold(old self, self, hold)
   is_new
 }
@@ -180,7 +189,7 @@ pub fn Ledger.crate(edit self, hold: Hold, questions: u8) -> Bool {
 fn Ledger.confirm(edit self, hold: Hold, questions: u8) -> Bool {
   claim result == (old @status(hold) == :missing)
   claim if result { @finds.get(hold) == questions } else { identical(self, old self) }
-  claim @stripped == old @stripped
+  claim @stripped == old @stripped and @strays == old @strays
   claim every other: Hold {
     other == hold or @finds.get(other) == (old @finds).get(other)
   }
@@ -190,21 +199,31 @@ fn Ledger.confirm(edit self, hold: Hold, questions: u8) -> Bool {
   true
 }
 
+// Puts a hold back where it was confirmed from: in the pool, or for a stray, off the list.
 pub fn Ledger.undo(edit self, hold: Hold) {
   claim not @finds.has(hold)
   claim @finds.keys() == (old @finds).keys().filter(other => other != hold)
-  claim @stripped == old @stripped
+  claim every other: Hold {
+    @stripped.has(other)
+      == ((old @stripped).has(other) and not (other == hold and (old @strays).has(hold)))
+  }
+
+  claim every other: Hold {
+    @strays.has(other) == (other != hold and (old @strays).has(other))
+  }
+
   claim every other: Hold {
     other == hold or @finds.get(other) == (old @finds).get(other)
   }
 
-  // Seen from the pool, the hold comes back and nothing else comes or goes.
-  claim if (old @finds).has(hold) { @pool().has(hold) }
+  // Seen from the pool, a hold that left it comes back and nothing else comes or goes.
+  claim if (old @finds).has(hold) { @pool().has(hold) == not (old @strays).has(hold) }
   claim every other: Hold {
     other == hold or @pool().has(other) == (old self).pool().has(other)
   }
 
   @finds.retain((other, _) => other != hold)
+  if @strays.swap_remove(hold) { @stripped.swap_remove(hold) }
 }
 
 // Undoing straight after confirming leaves no trace. This isn't a lemma only because a claim can't
@@ -227,8 +246,14 @@ pub fn Ledger.set_stripped(edit self, hold: Hold, is_stripped: Bool) {
     other == hold or @stripped.has(other) == (old @stripped).has(other)
   }
 
+  // Once the setter says that a stray came off the wall, it's a hold like any other.
+  claim every other: Hold {
+    @strays.has(other) == ((old @strays).has(other) and not (other == hold and is_stripped))
+  }
+
   if is_stripped {
     @stripped.add(hold)
+    @strays.swap_remove(hold)
   } else if not @finds.has(hold) {
     @stripped.swap_remove(hold)
   }

@@ -42,3 +42,11 @@ test "a pile can be restarted only while nothing is crated or ticked by hand" {
   expect ledger.crate(:wren, 1)
   expect not ledger.restart([:tusk]) and ledger.pool() == [:pip]
 }
+
+test "a stray that has since been listed goes to the pool when it's undone, and another doesn't" {
+  var ledger = Ledger([:bagel])
+  expect ledger.crate(:tusk, 1) and ledger.crate(:wren, 1)
+  ledger.set_stripped(:tusk, true)
+  for hold in [Hold.tusk, Hold.wren] { ledger.undo(hold) }
+  expect ledger.pool() == [:bagel, :tusk]
+}

@@ -18,7 +18,12 @@ fn Remark.caption(self) -> Text {
   }
 }
 
-type Model { pile: List<Hold>, crated: List<Hold> = [], remarks: List<Remark> = [] }
+type Model {
+  pile: List<Hold>,
+  crated: List<Hold> = [],
+  strays: Set<Hold> = Set(),
+  remarks: List<Remark> = [],
+}
 
 fn Model.searched(self) -> List<Hold> {
   Hold.all.filter(hold => @pile.has(hold) or @remarks.has(:whole_gym))
@@ -204,13 +209,14 @@ fn Model.play(edit self, move: Move) {
     :start_again | :reload => @remarks.clear()
     :leftover => @remarks = [:whole_gym]
     :confirm(hold) => {
+      if not @pile.has(hold) and not @crated.has(hold) { @strays.add(hold) }
       @pile.retain(other => other != hold)
       if not @crated.has(hold) { @crated.push(hold) }
       @remarks.clear()
     }
     :undo(hold) => {
       @crated.retain(other => other != hold)
-      @pile.push(hold)
+      if not @strays.swap_remove(hold) { @pile.push(hold) }
     }
     :tick(hold) => if @pile.has(hold) {
       @pile.retain(other => other != hold)

@@ -33,17 +33,18 @@ pub fn confirm(hold: Hold, questions: u8) {
 
 pub fn undo(hold: Hold) {
   offer_undo.stop()
-  return_to_pool(hold)
+  uncrate(hold)
 }
 
-fn return_to_pool(hold: Hold) {
+fn uncrate(hold: Hold) {
   @saved.change(it => it.undo(hold))
-  toasts.show("{hold.title()} is back in the pile.", duration: 3s)
+  place = if @pool.has(hold) { "back in the pile" } else { "no longer listed as off the wall" }
+  toasts.show("{hold.title()} is {place}.", duration: 3s)
 }
 
 action offer_undo(hold: Hold) {
   restart if running
 
   notice = "{hold.title()} goes in crate {hold.set.crate}."
-  if await toasts.show_with_button(notice, "Undo") { return_to_pool(hold) }
+  if await toasts.show_with_button(notice, "Undo") { uncrate(hold) }
 }

@@ -18,6 +18,7 @@ test "the toast undoes only the latest confirmation" {
   crate(tab, :wren)
   crate(tab, :pip)
   tab.click("Undo")
+  expect tab.is_visible("Pip is back in the pile.")
   expect tab.texts(css(".candidate")) == ["Bagel", "Pip", "Tusk"]
   expect total(tab) == "1 found + 3 missing = 4 off the wall"
 }
