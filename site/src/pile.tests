@@ -99,3 +99,16 @@ test "a hold that two tabs have reached is counted once" {
   expect headline(second) == "Nothing in the pile fits."
   expect total(second) == "1 found + 51 missing = 52 off the wall"
 }
+
+test "every kind of change is saved in the area that outlasts a killed browser, and only there" {
+  tab = open_tab("/")
+  labels = each(
+    "Pip|Yes, crate it",
+    "Pip|Yes, crate it|Undo Pip",
+    "Wall|Tusk",
+    "Wall|The Prow",
+    "Wall|Tusk|The Prow|Start a new pile",
+  )
+  for label in labels.split('|') { tab.click(label) }
+  expect tab.stored_keys(:local) == [] and tab.stored_keys(:unsent) == ["ledger"]
+}
