@@ -69,6 +69,7 @@ These are only tested.
   damaged, and a tab that has missed another's changes.
 - The whole gym's longest route is five questions. Of two equally good questions, the earlier is asked.
 - How closeness is scored, apart from its being zero just when every answer fits.
+- Confirmations outlast a browser that's killed. `stet test --scripts` tries that, and needs Python.
 - The paper key leads to each hold exactly once.
 
 A browser has no lock on its storage, so if two tabs save within a few milliseconds, one change may be

@@ -19,7 +19,7 @@ import ./verdict
 // Work is cleared only after a yes. Short of that, a hold leaves its crate only by an Undo.
 claim before pile.start_over(_, _) { dialog.confirm returned true }
 claim never uses Ledger.start_over except [pile.start_over]
-claim never uses Ledger.new except [pile.saved, Ledger.start_over, Ledger.restart]
+claim never uses Ledger.new except [pile.legacy, Ledger.start_over, Ledger.restart]
 claim never uses Ledger.undo except [pile.uncrate]
 claim never uses pile.uncrate except [pile.undo, pile.offer_undo]
 claim never uses pile.undo except [progress.Find]
@@ -63,7 +63,8 @@ view Page() {
     <main>
       if pile.is_unreadable {
         <p class="alert warning" role="alert">
-          "The saved pile couldn't be read, so this is a fresh one from The Cave."
+          "The saved pile couldn't be read, so this is "
+          if pile.has_legacy_pile { "an older one." } else { "a fresh one from The Cave." }
         </p>
       }
       <tabs.Panel id="screens">

@@ -6,7 +6,7 @@ import ./ledger { Ledger }
 
 pub fn open_pile(holds: [Hold]) -> BrowserTab {
   tab = open_tab("/")
-  tab.store(:local, "ledger", json.encode(Ledger(holds)))
+  tab.store(:unsent, "ledger", json.encode(Ledger(holds)))
   tab.reload()
   tab
 }

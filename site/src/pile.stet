@@ -5,10 +5,15 @@ import ./collection { Hold }
 import ./ledger { Ledger }
 import ./walls { Wall }
 
-live saved = storage.slot("ledger", Ledger(Wall.cave.holds()), on.outside_change: offer_undo.stop())
+// Earlier versions of the page saved here. It's only read, and stands in until the first save.
+live legacy = storage.slot("ledger", Ledger(Wall.cave.holds()))
+
+live saved =
+  storage.slot("ledger", @legacy.value, area: :unsent, on.outside_change: offer_undo.stop())
 
 pub live ledger = @saved.value
-pub live is_unreadable = @saved.is_unreadable
+pub live is_unreadable = @saved.is_unreadable or (@saved.found is none and @legacy.is_unreadable)
+pub live has_legacy_pile = @legacy.found is not none
 pub live pool = @ledger.pool()
 pub live tally = @ledger.tally(Hold.all)
 

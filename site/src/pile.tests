@@ -38,7 +38,7 @@ test "a tab that slept keeps the other's holds when it crates, undoes or ticks o
   tab = open_pile([:bagel, :wren, :pip])
   crate(tab, :bagel)
   newer = `{"stripped":["bagel","wren","pip"],"finds":[["bagel",1],["wren",1]]}`
-  tab.store(:local, "ledger", newer, is_heard: false)
+  tab.store(:unsent, "ledger", newer, is_heard: false)
   (labels, expected) = each(
     ("Pip|Yes, crate it", "3 found + 0 missing = 3 off the wall"),
     ("Undo Bagel", "1 found + 2 missing = 3 off the wall"),
@@ -77,7 +77,7 @@ test "the verdict marks the features that were felt, and lists the rest to check
 
 test "a damaged save is reported, and sorting can go on" {
   tab = open_tab("/")
-  tab.store(:local, "ledger", `{"stripped":[],"finds":[["bagel",2]]}`)
+  tab.store(:unsent, "ledger", `{"stripped":[],"finds":[["bagel",2]]}`)
   tab.reload()
   expect tab.has_text(css(".alert"), "couldn't be read")
   crate(tab, :bagel)
@@ -111,4 +111,27 @@ test "every kind of change is saved in the area that outlasts a killed browser, 
   )
   for label in labels.split('|') { tab.click(label) }
   expect tab.stored_keys(:local) == [] and tab.stored_keys(:unsent) == ["ledger"]
+}
+
+test "a pile that an earlier version saved is carried on with, and left for that version" {
+  tab = open_tab("/")
+  earlier = `{"stripped":["bagel","wren","pip"],"finds":[["bagel",1]]}`
+  tab.store(:local, "ledger", earlier)
+  tab.reload()
+  for label in ["Wall", "The Prow", "Cancel", "Sort"] { tab.click(label) }
+  crate(tab, :wren)
+  tab.reload()
+  expect total(tab) == "2 found + 1 missing = 3 off the wall"
+  expect tab.stored(:local, "ledger") == earlier
+
+  tab.store(:unsent, "ledger", "damaged")
+  expect tab.texts(css(".alert")) == ["The saved pile couldn't be read, so this is an older one."]
+}
+
+test "an earlier version's damaged save is reported until there's a new one" {
+  tab = open_tab("/")
+  tab.store(:local, "ledger", "damaged")
+  expect tab.has_text(css(".alert"), "so this is a fresh one from The Cave.")
+  crate(tab, :bagel)
+  expect tab.count(css(".alert")) == 0
 }

@@ -45,9 +45,9 @@ test "a new pile asks even if this tab slept while another crated a hold" {
   tab = open_tab("/")
   tab.click("Wall")
   saved = `{"stripped":["bagel","wren"],"finds":[["wren",2]]}`
-  tab.store(:local, "ledger", saved, is_heard: false)
+  tab.store(:unsent, "ledger", saved, is_heard: false)
   tab.click("The Prow")
-  expect tab.stored(:local, "ledger") == saved
+  expect tab.stored(:unsent, "ledger") == saved
   expect tab.has_text(css("dialog"), "The record of 1 crated hold,")
   tab.click("Cancel")
   expect total(tab) == "1 found + 1 missing = 2 off the wall"
@@ -66,7 +66,7 @@ test "a new pile asks about crated holds that couldn't be saved, and Escape is a
 
 test "with nothing crated, a new pile replaces a damaged save and drops the hold in hand" {
   tab = open_tab("/")
-  tab.store(:local, "ledger", "damaged")
+  tab.store(:unsent, "ledger", "damaged")
   expect tab.count(css(".alert")) == 1
   for label in ["Can't tell", "Wall", "The Prow", "Sort 22 holds"] { tab.click(label) }
   expect tab.count(css(".alert")) == 0 and tab.count(css(".reply")) == 0
