@@ -1,17 +1,23 @@
-import test_tabs { css }
+import test_tabs { BrowserTab, css, open_tab }
 import ./features { Feature }
 import ./helpers { crate, headline, open_pile }
 
 with test_tabs
 
+// Works out which hold has been handed over, from how the page says that it feels.
+fn in_hand(tab: BrowserTab) -> Hold? {
+  feel = try tab.texts(css(".feel")).first()
+  phrases = feel.split_text(", ").list()
+  felt = Feature.all.filter(feature => phrases.has(feature.phrase))
+  expect felt.size == 8
+  Hold.all.filter(hold => felt.all(feature => hold.has(feature)))[0]
+}
+
 test "each hold of the pile is handed over once, with a true account of how it feels" {
   tab = open_pile([:bagel, :wren, :tusk])
   tab.click("No pile nearby? Hand me a hold")
   for _ in 0..3 {
-    phrases = tab.texts(css(".feel"))[0].split_text(", ").list()
-    felt = Feature.all.filter(feature => phrases.has(feature.phrase))
-    expect felt.size == 8
-    crate(tab, Hold.all.filter(hold => felt.all(feature => hold.has(feature)))[0])
+    crate(tab, in_hand(tab) else panic("no hold was handed over"))
   }
 
   expect headline(tab) == "Every hold is home." and tab.count(css(".feel")) == 0
@@ -21,4 +27,26 @@ test "the hold can be put down" {
   tab = open_pile([:bagel, :wren])
   for label in ["No pile nearby? Hand me a hold", "Put it down"] { tab.click(label) }
   expect tab.count(css(".feel")) == 0
+}
+
+test "an undo doesn't swap the hold in hand partway through its answers" {
+  tab = open_tab("/")
+  tab.click("No pile nearby? Hand me a hold")
+  first = in_hand(tab) else panic("no hold was handed over")
+  crate(tab, first)
+  second = in_hand(tab)
+  for label in ["Can't tell", "Undo {first.title()}"] { tab.click(label) }
+  expect in_hand(tab) == second
+}
+
+test "the answers about a hold are put down with it" {
+  tab = open_tab("/")
+  for label in ["No pile nearby? Hand me a hold", "Both hands", "Put it down"] { tab.click(label) }
+  expect tab.count(css(".candidate")) == 52
+}
+
+test "practice doesn't carry over into a new pile" {
+  tab = open_tab("/")
+  for label in ["No pile nearby? Hand me a hold", "Wall", "The Prow", "Sort"] { tab.click(label) }
+  expect in_hand(tab) is none
 }
