@@ -50,3 +50,24 @@ test "practice doesn't carry over into a new pile" {
   for label in ["No pile nearby? Hand me a hold", "Wall", "The Prow", "Sort"] { tab.click(label) }
   expect in_hand(tab) is none
 }
+
+test "no change to the pile, from either tab, changes the hold in hand or its answers" {
+  tabs = [open_pile([:bagel, :wren, :tusk]), open_tab("/")]
+  tabs[0].click("No pile nearby? Hand me a hold")
+  first = in_hand(tabs[0]) else panic("no hold was handed over")
+  crate(tabs[0], first)
+  held = in_hand(tabs[0]) else panic("no hold was handed over")
+  tabs[0].click("Can't tell")
+  changes: List<(Int, Text)> = [
+    (0, "Undo {first.title()}"),
+    (0, "Wall|{held.title()}|Sort"),
+    (0, "Wall|All of Moons|All of Desert|Sort"),
+    (1, "Undo {first.title()}"),
+    (1, "Wall|{held.title()}"),
+    (1, "{held.title()}|Yes, crate it"),
+    (1, "Wall|The Cave|Start a new pile"),
+  ]
+  (at, labels) = changes[each(0..changes.size)]
+  for label in labels.split('|') { tabs[at].click(label) }
+  expect in_hand(tabs[0]) == held and tabs[0].count(css(".reply")) == 1
+}
