@@ -1,11 +1,14 @@
-// The state of the one hold that the setter has picked up. Only his steps are stored. The rest
-// follows from them and from the pile, so it stays right when the pile changes partway through.
+// The state of the one hold that the setter has picked up. Where the key has got to follows from
+// his steps and from the pile, so it stays right when the pile changes partway through.
 import ./collection { Hold }
 import ./key { Reply }
 import ./pile
 import ./trail { Step, Trail }
 
 var trail = Trail()
+
+// The hold that the page has handed him. Like a real one, it stays in hand if the pile changes.
+pub var practice_hold: Hold? = none
 
 pub live steps = @trail.steps
 pub live replies = @trail.replies()
@@ -20,7 +23,7 @@ pub fn widen() { take_step(:widened) }
 
 // The pool may have been emptied from elsewhere, partway through the answers for another hold.
 pub fn pick_up_leftover() {
-  put_down()
+  start_again()
   widen()
 }
 
@@ -42,11 +45,21 @@ pub fn back() {
   show_next()
 }
 
-pub fn put_down() { rewind(0) }
+pub fn start_again() { rewind(0) }
+
+pub fn put_down() {
+  @practice_hold = none
+  start_again()
+}
+
+pub fn take_practice_hold() {
+  put_down()
+  if not pile.pool.is_empty() { @practice_hold = pile.pool[Random.below(pile.pool.size)] }
+}
 
 pub fn confirm(hold: Hold) {
   pile.confirm(hold, u8(key.questions_asked(@replies)))
-  put_down()
+  if @practice_hold == hold { take_practice_hold() } else { start_again() }
 }
 
 // The button that was pressed has usually gone, and a screen reader should read what came next.

@@ -1,4 +1,5 @@
 import test_tabs { BrowserTab, css, open_tab }
+import ./collection { Hold }
 import ./features { Feature }
 import ./helpers { crate, headline, open_pile }
 
@@ -70,4 +71,13 @@ test "no change to the pile, from either tab, changes the hold in hand or its an
   (at, labels) = changes[each(0..changes.size)]
   for label in labels.split('|') { tabs[at].click(label) }
   expect in_hand(tabs[0]) == held and tabs[0].count(css(".reply")) == 1
+}
+
+test "a hold stays in hand after Start again, or if another is confirmed by mistake" {
+  tab = open_pile([:bagel, :wren])
+  tab.click("No pile nearby? Hand me a hold")
+  held = in_hand(tab) else panic("no hold was handed over")
+  other = if held == :bagel { "Wren" } else { "Bagel" }
+  for label in ["Can't tell", "Start again", other, "Yes, crate it"] { tab.click(label) }
+  expect in_hand(tab) == held
 }

@@ -77,7 +77,7 @@ view Trail() {
           {describe(step)}
         </button>
       }
-      <button class="ghost small" on.click={hand.put_down()}>"Start again"</button>
+      <button class="ghost small" on.click={hand.start_again()}>"Start again"</button>
     }
   </div>
 }
