@@ -1,5 +1,5 @@
-import test_tabs { css, open_tab }
-import ./helpers { headline, total }
+import test_tabs { css, open_tab, wait }
+import ./helpers { headline, open_pile, total }
 
 with test_tabs
 
@@ -24,4 +24,13 @@ test "a held key answers once, and keys do nothing on other screens" {
   tab.press("1")
   tab.click("Sort")
   expect tab.texts(css(".reply")) == ["fingers: can't tell"]
+}
+
+test "a double press of Y doesn't confirm the last hold too, but a later press does" {
+  tab = open_pile([:bagel, :wren])
+  for pressed in ["3", "y", "y"] { tab.press(pressed) }
+  expect headline(tab) == "It's Wren."
+  wait(600ms)
+  tab.press("y")
+  expect headline(tab) == "Every hold is home."
 }
