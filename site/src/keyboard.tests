@@ -34,3 +34,23 @@ test "a double press of Y doesn't confirm the last hold too, but a later press d
   tab.press("y")
   expect headline(tab) == "Every hold is home."
 }
+
+test "no burst of any key crates more than the hold that was showing" {
+  tab = open_pile([:bagel, :wren])
+  tab.click("Bagel")
+  tab.focus("Yes, crate it")
+  pressed = each("y", "enter", "space")
+  gap = each(20ms, 400ms)
+  for _ in 0..4 {
+    tab.press(pressed)
+    wait(gap)
+  }
+
+  expect tab.texts(css(".crated .piece-name")) == ["Bagel"]
+}
+
+test "a hold that has been keyed out can be crated however soon after the last" {
+  tab = open_pile([:bagel, :wren, :tusk])
+  for pressed in ["3", "y", "1", "y"] { tab.press(pressed) }
+  expect tab.texts(css(".crated .piece-name")) == ["Wren", "Bagel"]
+}
