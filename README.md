@@ -86,6 +86,7 @@ The print styles have been looked at on a screen, but not on paper. No screen re
   such as small for medium, counts half as much as another.
 - You can then search the whole gym. Confirming a stray adds it to what came off the wall. Undoing
   that takes it off the list again, unless you've since ticked its whole set on Wall.
+- The last hold is named without a question, so a second Y within half a second doesn't confirm it.
 - A hold counts as missing until it's confirmed.
 - The pile is saved in the browser and shared by its tabs. Holds that the page hands you count like
   any others. Answers about the hold in hand don't outlast a reload.

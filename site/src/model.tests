@@ -1,7 +1,7 @@
 // A plain model of the Sort screen. It shares only the gym's tables with the page, and none of its
 // rules, so that one slip can't change both.
 import random
-import test_tabs { BrowserTab, css, open_tab }
+import test_tabs { BrowserTab, css, open_tab, wait }
 import ./collection { Hold }
 import ./features { Feature, Question }
 import ./helpers { headline, open_pile, total }
@@ -246,6 +246,7 @@ test "two tabs that share a pile each agree with the model, after every move" wi
     group = groups[rng.below(groups.size)]
     move = group[rng.below(group.size)]
     if key_for(move) is some(pressed) and rng.below(2) == 0 {
+      if move is :confirm(_) { wait(600ms) }  // Any sooner, and it may be a double press.
       tabs[at].press(pressed)
     } else {
       models[at].play_on_page(tabs[at], move)
