@@ -1,5 +1,5 @@
 import test_tabs { css, open_tab, wait }
-import ./helpers { crate, headline, open_pile, total }
+import ./helpers { answer_for, crate, headline, open_pile, total }
 import ./model { expect_screens_agree }
 import ./walls { Wall }
 
@@ -54,4 +54,14 @@ test "after any use at all, the total, the question and the candidates agree wit
     missing = tab.count(css("[data-status=missing]"))
     expect total(tab) == "{found} found + {missing} missing = {found + missing} off the wall"
   }
+}
+
+test "on a phone, the last hold's Undo doesn't lie over the next one's verdict" {
+  set_time_limit(120s)
+  tab = open_tab("/")
+  tab.resize(375, 740)
+  crate(tab, :titan)
+  answer_for(tab, :pip)
+  wait(1s)
+  expect not tab.bounding_box(css(".toast")).overlaps(tab.bounding_box("Not this one"))
 }
