@@ -136,6 +136,11 @@ button.big:not(.primary, :hover) { background: var(--sheet); }
   }
 }
 
+/* With no sidebar, the foot of the window has the answers, so a toast's Undo mustn't land there. */
+@media (max-width: 64rem) {
+  .toasts { --toasts-inset: 0.25rem 1rem auto auto; }
+}
+
 @media print {
   :root { --paper: #fff; }
   button.big, [role=tablist] { display: none; }

@@ -66,17 +66,22 @@ test "on a phone, the last hold's Undo doesn't lie over the next one's verdict" 
   expect not tab.bounding_box(css(".toast")).overlaps(tab.bounding_box("Not this one"))
 }
 
-test "at no size does the toast cover a question, an answer or a verdict" {
+test "at no size does the toast cover a question, an answer, a verdict or the way back" {
   set_time_limit(120s)
   tab = open_tab("/")
   (width, height) = each((340, 560), (375, 667), (390, 720), (740, 360), (1024, 560), (1280, 600))
   tab.resize(width, height)
-  for pressed in ["3", "4", "2", "1"] { tab.press(pressed) }
+  if each(true, false) {
+    tab.click("Dowel")  // This one has to be scrolled to.
+  } else {
+    for pressed in ["3", "4", "2", "1"] { tab.press(pressed) }
+  }
+
   for pressed in ["y", "1", "2"] {
     tab.press(pressed)
     wait(1s)
     toast = tab.bounding_box(css(".toast"))
-    for box in tab.bounding_boxes(css("h2, .answer, .verdict button")) {
+    for box in tab.bounding_boxes(css("h2, .answer, .verdict button, .trail button")) {
       expect not toast.overlaps(box)
     }
   }

@@ -20,4 +20,5 @@
 
 @media (max-width: 64rem) {
   .sorting { grid-template-columns: minmax(0, 1fr); }
+  .trail { scroll-margin-top: 5rem; } /* This leaves room for a toast of two lines. */
 }
