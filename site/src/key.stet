@@ -48,6 +48,15 @@ pub fn next_question(pool: [Hold], replies: [Reply]) -> Question? {
     }
   }
 
+  // So what's proved of the best question holds of the one that's asked, after "can't tell" too.
+  claim result == question_order.best(
+    Question.all.filter(
+      question => can_narrow(question, candidates(pool, replies))
+        and not was_asked(question, replies)
+    ),
+    candidates(pool, replies),
+  )
+
   field = candidates(pool, replies)
   useful = Question.all.filter(
     question => can_narrow(question, field) and not was_asked(question, replies)

@@ -37,10 +37,14 @@ pub fn Ledger.new(stripped: [Hold]) -> Ledger {
   Ledger { stripped: Set.of(stripped), finds: Map() }
 }
 
-// Whether the setter has crated a hold, or made a list of his own.
-fn Ledger.has_work(self) -> Bool {
-  is_ready_made = @lists([]) or @lists(Hold.all) or Wall.all.any(wall => @lists(wall.holds()))
-  not @finds.is_empty() or not is_ready_made
+// Whether one press would bring this list back: Blank list, Whole gym or a wall.
+fn Ledger.is_ready_made(self) -> Bool {
+  claim result
+    == ((every hold: Hold { not @stripped.has(hold) })
+      or (every hold: Hold { @stripped.has(hold) })
+      or any wall: Wall { @lists(wall.holds()) })
+
+  @lists([]) or @lists(Hold.all) or Wall.all.any(wall => @lists(wall.holds()))
 }
 
 fn Ledger.lists(self, holds: [Hold]) -> Bool {
@@ -50,25 +54,17 @@ fn Ledger.lists(self, holds: [Hold]) -> Bool {
   Hold.all.all(hold => @stripped.has(hold) == holds.has(hold))
 }
 
-// Starts a new pile. Returns false, and changes nothing, if that would lose any work.
+// Starts a new pile. Returns false, and changes nothing, if that would lose a confirmation or a
+// list that was ticked by hand.
 pub fn Ledger.restart(edit self, stripped: [Hold]) -> Bool {
-  claim result == not (old self).has_work()
+  claim result == ((old @finds).is_empty() and (old self).is_ready_made())
   claim if result {
     @finds.is_empty() and every hold: Hold { @stripped.has(hold) == stripped.has(hold) }
   } else {
     identical(self, old self)
   }
 
-  // One press would bring back the list that's replaced: Blank list, Whole gym or a wall.
-  claim if result {
-    (every hold: Hold { not (old @stripped).has(hold) })
-      or (every hold: Hold { (old @stripped).has(hold) })
-      or any wall: Wall {
-        every hold: Hold { (old @stripped).has(hold) == wall.holds().has(hold) }
-      }
-  }
-
-  if @has_work() { return false }
+  if not @finds.is_empty() or not @is_ready_made() { return false }
   self = Ledger(stripped)
   true
 }
