@@ -11,6 +11,17 @@ tried only in Chromium.
     stet prove          # proves the claims
     stet test           # runs the tests, some of them in Chromium
 
+## Questions for the owner
+
+- **Should undoing a stray put it in the pool?** The brief says that undoing returns a hold to the
+  pool, and also that the totals match what came off the wall. A stray was never in the pool, so it
+  goes off the list again. Otherwise one that was confirmed by mistake would be reported missing.
+- **Should practice have a pile of its own?** "Hand me a hold" draws from the real one. So practicing
+  in the middle of a job marks real holds as found, until each is undone.
+- **Will two tabs ever confirm at the same instant?** A browser has no lock on its storage, so if
+  they save within a few milliseconds, one change is lost. One person can't press that fast. Saving
+  each hold as its own record would mend it, but the ledger would no longer be one proved value.
+
 ## Using it
 
 - **Sort.** Pick up a hold, and answer until the page names the piece, its set and its crate. Then
@@ -32,19 +43,20 @@ and don't say that nothing can panic.
 - **Every question can narrow the field.** Two candidates differ on it, and any answer to it but
   "can't tell" leaves fewer. None is asked twice. Unless you press a picture, the key stops only when
   no unasked one helps. (`key`, `trail`)
-- **True answers never mislead.** For a hold in the pile, they never end on another hold or on
-  "Nothing fits". No two holds feel the same, so only a "can't tell" can leave you to pick by eye.
-  (`trail`, `collection`)
+- **True answers never mislead.** For a hold in the pile, they never end on "Nothing fits", or on
+  another hold unless you press its picture. A stray can pass for a hold in the pile, so the verdict
+  lists every feature to check. No two holds feel the same, so only a "can't tell" can leave you to
+  pick by eye. (`trail`, `collection`)
 - **Found and missing add up to what came off the wall,** in all and for each set. The two totals are
   the sizes of the crated list and of the pool. Correcting what came off the wall never drops a found
   hold. A set is incomplete just when one of its holds came off the wall and hasn't been found. (`ledger`)
 - **Confirming changes one hold, and undoing returns only that hold.** One from the pile goes from
   missing to found, a stray adds one to found and leaves missing alone, and one that's already crated
   changes nothing. Undoing straight away leaves the ledger exactly as it was. (`ledger`)
-- **The key never gets longer as the pile shrinks.** If you answer every question, a hold takes no
-  more than the longest route, and no order of questions could promise fewer. A particular hold may
-  still take more than the one before it. Between questions with equal routes, the more even split
-  is asked. (`question_order`, `key`)
+- **The key never gets longer as the pile shrinks.** If you answer every question, and don't search
+  the whole gym, a hold takes no more than the pile's longest route, and no order of questions could
+  promise fewer. A particular hold may still take more than the one before it. Between questions with
+  equal routes, the more even split is asked. (`question_order`, `key`)
 - **No hold is listed twice** in the pool, the candidates or the near matches. Near matches come
   nearest first, and no hold that's left out is closer than one that's offered, unless you refused it.
   (`ledger`, `key`, `trail`, `nearness`)
@@ -52,13 +64,13 @@ and don't say that nothing can panic.
 The claims in `app.stet` cover every handler, including any that's added later. They rely on Stet's
 experimental model of a page.
 
-- **Your work is cleared only after a yes.** It's proved that `pile.start_over` is called only after
-  a yes in a dialog, and that the ledger then clears only the pile that it's told you agreed to.
-  That this is the pile that the dialog described is only tested. The other way to start a pile
-  refuses if any hold is crated, or if the list isn't just a wall, the whole gym or blank.
+- **A new pile clears your work only after a yes.** It's proved that `pile.start_over` is called only
+  after a yes in a dialog, and that the ledger refuses if it's no longer the pile that was agreed to.
+  Passing it the pile that the dialog described is only tested. The other way to start a pile refuses
+  just when a hold is crated, or the list is something other than a wall, the whole gym or blank.
 - **Only five functions save the pile,** and the compiler checks what can reach each. Crating comes
   only from the verdict or the keyboard, undoing only from the Crated list or the toast, and a new or
-  corrected list only from Wall.
+  corrected list only from Wall. What each of the five does to the ledger is only tested.
 
 These are only tested.
 
@@ -71,9 +83,6 @@ These are only tested.
 - How closeness is scored, apart from its being zero just when every answer fits.
 - Confirmations outlast a browser that's killed. `stet test --scripts` tries that, and needs Python.
 - The paper key leads to each hold exactly once.
-
-A browser has no lock on its storage, so if two tabs save within a few milliseconds, one change may be
-lost. No proof or test covers that. A save that can't be read counts as having nothing crated.
 
 The print styles have been looked at on a screen, but not on paper. No screen reader has been tried.
 
@@ -88,8 +97,11 @@ The print styles have been looked at on a screen, but not on paper. No screen re
   that takes it off the list again, unless you've since ticked its whole set on Wall.
 - The last hold is named without a question, so a second Y within half a second doesn't confirm it.
 - A hold counts as missing until it's confirmed.
-- The pile is saved in the browser and shared by its tabs. Holds that the page hands you count like
-  any others. Answers about the hold in hand don't outlast a reload.
+- The pile is saved in the browser and shared by its tabs. Answers about the hold in hand don't
+  outlast a reload. If storage is full, the page says so, and what's sorted then doesn't either.
+- A save that can't be read is reported. The page goes on with the pile that an earlier version
+  saved, if there is one, or else with The Cave.
+- A practice hold stays in hand until you confirm it, put it down or start a new pile.
 - The page is always light, since the brief asks for black type.
 
 ## The code

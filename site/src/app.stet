@@ -16,7 +16,7 @@ import ./verdict
 
 // These claims cover every handler, including any that's added later.
 
-// Work is cleared only after a yes. Short of that, a hold leaves its crate only by an Undo.
+// A new pile clears work only after a yes. Short of that, a hold leaves its crate only by an Undo.
 claim before pile.start_over(_, _) { dialog.confirm returned true }
 claim never uses Ledger.start_over except [pile.start_over]
 claim never uses Ledger.new except [pile.legacy, Ledger.start_over, Ledger.restart]
