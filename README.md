@@ -11,17 +11,6 @@ tried only in Chromium.
     stet prove          # proves the claims
     stet test           # runs the tests, some of them in Chromium
 
-## Questions for the owner
-
-- **Should undoing a stray put it in the pool?** The brief says that undoing returns a hold to the
-  pool, and also that the totals match what came off the wall. A stray was never in the pool, so it
-  goes off the list again. Otherwise one that was confirmed by mistake would be reported missing.
-- **Should practice have a pile of its own?** "Hand me a hold" draws from the real one. So practicing
-  in the middle of a job marks real holds as found, until each is undone.
-- **Will two tabs ever confirm at the same instant?** A browser has no lock on its storage, so if
-  they save within a few milliseconds, one change is lost. One person can't press that fast. Saving
-  each hold as its own record would mend it, but the ledger would no longer be one proved value.
-
 ## Using it
 
 - **Sort.** Pick up a hold, and answer until the page names the piece, its set and its crate. Then
@@ -31,6 +20,26 @@ tried only in Chromium.
 - **Crates** shows which sets are incomplete, with an outline for each missing piece.
 - **Paper key** writes out the whole key to what's left, for printing.
 - **Wall** is where you say what came off the wall, or start a new pile.
+
+## The owner's rules
+
+These add to the brief in SPEC.md.
+
+- **Undoing a stray takes it off the list again.** It doesn't join the pool.
+- **Two tabs that save at the same instant may lose one change.** That's an accepted limit, since a
+  browser has no lock on its storage.
+- **Practice has a pile of its own.** Nothing that's done in it changes the real pile, or anything
+  that's saved. In either pile, found and missing add up to what came off the wall, and an Undo
+  changes only its own hold, in the pile where it was confirmed.
+  - "Hand me a hold" starts afresh, with the holds that the real pile is missing, and none found.
+  - The totals, Sort, Crates and Paper key then show that pile, marked "Practice", also in print. The
+    usual rules apply to it.
+  - A hold stays in hand until it's confirmed. If an Undo refills a used-up pile, that hold is handed
+    over again.
+  - Practice ends by "Stop practicing", opening Wall or reloading, and not by using up the pile. The
+    real pile then shows as it stands, with no answers given.
+  - Starting or ending practice withdraws the toast's offer of Undo.
+  - Other tabs don't see practice, and what they do doesn't change it.
 
 ## The rules, and what's proved
 
@@ -101,7 +110,6 @@ The print styles have been looked at on a screen, but not on paper. No screen re
   outlast a reload. If storage is full, the page says so, and what's sorted then doesn't either.
 - A save that can't be read is reported. The page goes on with the pile that an earlier version
   saved, if there is one, or else with The Cave.
-- A practice hold stays in hand until you confirm it, put it down or start a new pile.
 - The page is always light, since the brief asks for black type.
 
 ## The code
