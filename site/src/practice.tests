@@ -1,7 +1,7 @@
 import test_tabs { BrowserTab, css, open_tab }
 import ./collection { Hold }
 import ./features { Feature }
-import ./helpers { crate, headline, open_pile }
+import ./helpers { crate, headline, open_pile, total }
 
 with test_tabs
 
@@ -80,4 +80,16 @@ test "a hold stays in hand after Start again, or if another is confirmed by mist
   other = if held == :bagel { "Wren" } else { "Bagel" }
   for label in ["Can't tell", "Start again", other, "Yes, crate it"] { tab.click(label) }
   expect in_hand(tab) == held
+}
+
+test "a lost hold that's confirmed in practice is still missing after a reload" {
+  tab = open_pile([:bagel, :wren, :tusk])
+  for hold in [Hold.bagel, Hold.tusk] { crate(tab, hold) }
+  tab.click("No pile nearby? Hand me a hold")
+  crate(tab, :wren)
+  tab.reload()
+  tab.click("Crates")
+  expect headline(tab) == "1 set is incomplete."
+  expect tab.texts(css("[data-set=beaks] .short")) == ["1 missing: Wren"]
+  expect total(tab) == "2 found + 1 missing = 3 off the wall"
 }
