@@ -1,4 +1,5 @@
-import test_tabs { BrowserTab, css, open_tab }
+import random
+import test_tabs { BrowserTab, TabStorageArea, css, open_tab, role, wait }
 import ./collection { Hold }
 import ./features { Feature }
 import ./helpers { crate, headline, open_pile, total }
@@ -92,4 +93,50 @@ test "a lost hold that's confirmed in practice is still missing after a reload" 
   expect headline(tab) == "1 set is incomplete."
   expect tab.texts(css("[data-set=beaks] .short")) == ["1 missing: Wren"]
   expect total(tab) == "2 found + 1 missing = 3 off the wall"
+}
+
+fn all_saved(tab: BrowserTab) -> List<(Text, Text?)> {
+  TabStorageArea.all.flat_map(
+    area => tab.stored_keys(area).map(name => ("{area.name}/{name}", tab.stored(area, name)))
+  )
+}
+
+// Presses any key or button that doesn't end practice.
+fn press_something(tab: BrowserTab, edit rng: random.Rng) {
+  var labels: List<Text> = [
+    "Yes, crate it", "I've swapped them", "Not this one", "Search the whole gym",
+    "I have one left over", "Bagel", "Wren", "Tusk", "Undo", "Undo Bagel", "Undo Wren", "Undo Tusk",
+  ]
+  labels.retain(label => tab.is_visible(role(:button, label)))
+  keys: List<Text> = ["y", "n", "0", "1", "backspace"]
+  if labels.is_empty() or rng.below(4) == 0 {
+    tab.press(keys[rng.below(keys.size)])
+  } else {
+    tab.click(labels[rng.below(labels.size)])
+  }
+
+  wait(600ms)  // Any sooner, and the next may be a double press.
+}
+
+test "whatever is saved, nothing that's done in practice changes it, or what another tab shows" {
+  set_time_limit(120s)
+  var rng = random.new(each(0..3))
+  (tab, other) = (open_tab("/"), open_tab("/"))
+  begun = `{"stripped":["bagel","wren","pip"],"finds":[["bagel",1]]}`
+  match each(0..4) {
+    0 => tab.store(:unsent, "ledger", begun)
+    1 => tab.store(:local, "ledger", begun)
+    2 => tab.store(:unsent, "ledger", "junk")
+    else => {}
+  }
+
+  other.reload()
+  (saved, shown) = (all_saved(tab), other.screen())
+  tab.click("No pile nearby? Hand me a hold")
+  for _ in 0..20 {
+    press_something(tab, edit rng)
+    expect all_saved(tab) == saved
+  }
+
+  expect other.screen() == shown
 }
