@@ -110,6 +110,8 @@ The print styles have been looked at on a screen, but not on paper. No screen re
   outlast a reload. If storage is full, the page says so, and what's sorted then doesn't either.
 - A save that can't be read is reported. The page goes on with the pile that an earlier version
   saved, if there is one, or else with The Cave.
+- A missing list that's copied in practice begins with the line "Practice".
+- A practice hold that an Undo hands over starts with no answers, since any so far were about another.
 - The page is always light, since the brief asks for black type.
 
 ## The code

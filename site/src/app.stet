@@ -8,6 +8,8 @@ import ./ledger { Ledger }
 import ./paper_key { PaperKey }
 import ./picture { Paints }
 import ./pile
+import ./practice { PracticeMark }
+import ./practice_pile { PracticePile }
 import ./progress
 import ./screens { Screen }
 import ./sorting { Sorting }
@@ -19,7 +21,14 @@ import ./verdict
 // A new pile clears work only after a yes. Short of that, a hold leaves its crate only by an Undo.
 claim before pile.start_over(_, _) { dialog.confirm returned true }
 claim never uses Ledger.start_over except [pile.start_over]
-claim never uses Ledger.new except [pile.legacy, Ledger.start_over, Ledger.restart]
+
+claim never uses Ledger.new except [
+  pile.legacy,
+  Ledger.start_over,
+  Ledger.restart,
+  PracticePile.new,
+]
+
 claim never uses Ledger.undo except [pile.uncrate]
 claim never uses pile.uncrate except [pile.undo, pile.offer_undo]
 claim never uses pile.undo except [progress.Find]
@@ -45,6 +54,9 @@ claim never uses Storage.set except [
   pile.start_over,
 ]
 
+// Every save goes through the function that refuses during practice.
+claim never uses Storage.set except [pile.change_saved]
+
 view Page() {
   <div class="page light" on.keydown={keyboard.press(event)}>
     <header>
@@ -59,6 +71,7 @@ view Page() {
         view label(screen) { {screen.title} }
       </tabs.Tabs>
       <Total/>
+      if pile.is_practicing { <PracticeMark/> }
     </header>
     <main>
       if pile.is_unreadable {

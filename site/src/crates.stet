@@ -66,7 +66,9 @@ view Crate(set: HoldSet) {
 action copy_note() {
   skip if running
 
-  if await Clipboard.write(report.note(pile.ledger)) {
+  // Whoever is sent the note can't see the page's own mark.
+  mark = if pile.is_practicing { "Practice\n" } else { "" }
+  if await Clipboard.write(mark + report.note(pile.ledger)) {
     toasts.show("The list is copied.", kind: :success)
   } else {
     toasts.show("This browser wouldn't copy the list.", kind: :error)

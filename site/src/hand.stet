@@ -7,9 +7,6 @@ import ./trail { Step, Trail }
 
 var trail = Trail()
 
-// The hold that the page has handed him. Like a real one, it stays in hand if the pile changes.
-pub var practice_hold: Hold? = none
-
 pub live steps = @trail.steps
 pub live replies = @trail.replies()
 pub live is_widened = @trail.is_widened()
@@ -47,19 +44,22 @@ pub fn back() {
 
 pub fn start_again() { rewind(0) }
 
-pub fn put_down() {
-  @practice_hold = none
+// An Undo can hand over a practice hold partway through the answers for a leftover.
+task take_practice_hold {
+  run while pile.practice_hold is not none
+  restart on pile.practice_hold
+
   start_again()
 }
 
-pub fn take_practice_hold() {
-  put_down()
-  if not pile.pool.is_empty() { @practice_hold = pile.pool[Random.below(pile.pool.size)] }
+pub fn stop_practicing() {
+  pile.stop_practice()
+  @trail = Trail()
 }
 
 pub fn confirm(hold: Hold) {
   pile.confirm(hold, u8(key.questions_asked(@replies)))
-  if @practice_hold == hold { take_practice_hold() } else { start_again() }
+  start_again()
 }
 
 // The button that was pressed has usually gone, and a screen reader should read what came next.

@@ -1,7 +1,7 @@
 import json
 import test_tabs { BrowserTab, css, open_tab }
 import ./collection { Hold }
-import ./features { Question }
+import ./features { Feature, Question }
 import ./ledger { Ledger }
 
 pub fn open_pile(holds: [Hold]) -> BrowserTab {
@@ -26,4 +26,13 @@ pub fn crate(tab: BrowserTab, hold: Hold) {
   answer_for(tab, hold)
   expect headline(tab) == "It's {hold.title()}."
   tab.click("Yes, crate it")
+}
+
+// Works out which hold has been handed over, from how the page says that it feels.
+pub fn in_hand(tab: BrowserTab) -> Hold? {
+  feel = try tab.texts(css(".feel")).first()
+  phrases = feel.split_text(", ").list()
+  felt = Feature.all.filter(feature => phrases.has(feature.phrase))
+  expect felt.size == 8
+  Hold.all.filter(hold => felt.all(feature => hold.has(feature)))[0]
 }

@@ -1,38 +1,73 @@
-// The state of the pile, which is saved in the browser and shared by its tabs.
+// The state of the pile. The real one is saved in the browser and shared by its tabs. During
+// practice, one that only this tab has stands in for it.
 import storage
 import widgets/toasts
 import ./collection { Hold }
 import ./ledger { Ledger }
+import ./practice_pile { PracticePile }
 import ./walls { Wall }
 
 // Earlier versions of the page saved here. It's only read, and stands in until the first save.
 live legacy = storage.slot("ledger", Ledger(Wall.cave.holds()))
 
-live saved =
-  storage.slot("ledger", @legacy.value, area: :unsent, on.outside_change: offer_undo.stop())
+live saved = storage.slot(
+  "ledger",
+  @legacy.value,
+  area: :unsent,
+  on.outside_change: if not @is_practicing { offer_undo.stop() },
+)
 
-pub live ledger = @saved.value
+var practice: PracticePile? = none
+
+pub live is_practicing = @practice is not none
+pub live practice_hold = @practice?.in_hand
+pub live ledger = @practice?.ledger else @saved.value
 pub live is_unreadable = @saved.is_unreadable or (@saved.found is none and @legacy.is_unreadable)
 pub live has_legacy_pile = @legacy.found is not none
 pub live pool = @ledger.pool()
 pub live tally = @ledger.tally(Hold.all)
 
+// These two read the save again, since this tab may not have heard yet of another's changes.
+pub fn start_practice() {
+  offer_undo.stop()
+  @saved.read_again()
+  @practice = PracticePile(@saved.value, draw())
+}
+
+pub fn stop_practice() {
+  offer_undo.stop()
+  @saved.read_again()
+  @practice = none
+}
+
+fn draw() -> Size { Random.below(1_000_000) }
+
+fn change_saved<R: Owned>(make_change: pure fn(edit Ledger) -> R) -> R {
+  if @is_practicing { panic("practice mustn't change the real pile") }
+  @saved.change(make_change)
+}
+
 // Starts a new pile unless that would lose work. It goes by what's saved and not by what's showing,
 // since this tab may not have heard yet of a hold that another has crated.
-pub fn restart(holds: [Hold]) -> Bool { @saved.change(it => it.restart(holds)) }
+pub fn restart(holds: [Hold]) -> Bool { change_saved(it => it.restart(holds)) }
 
 // Starts a new pile, whatever is crated, unless the saved one has changed since it was `agreed` to.
 pub fn start_over(agreed: Ledger, holds: [Hold]) -> Bool {
   offer_undo.stop()
-  @saved.change(it => it.start_over(agreed, holds))
+  change_saved(it => it.start_over(agreed, holds))
 }
 
 pub fn set_stripped(holds: [Hold], is_stripped: Bool) {
-  @saved.change(it => for hold in holds { it.set_stripped(hold, is_stripped) })
+  change_saved(it => for hold in holds { it.set_stripped(hold, is_stripped) })
 }
 
 pub fn confirm(hold: Hold, questions: u8) {
-  is_new = @saved.change(it => it.crate(hold, questions))
+  is_new = if edit @practice is some(practice) {
+    practice.crate(hold, questions, draw())
+  } else {
+    change_saved(it => it.crate(hold, questions))
+  }
+
   if is_new { offer_undo(hold) }
 }
 
@@ -42,7 +77,12 @@ pub fn undo(hold: Hold) {
 }
 
 fn uncrate(hold: Hold) {
-  @saved.change(it => it.undo(hold))
+  if edit @practice is some(practice) {
+    practice.undo(hold)
+  } else {
+    change_saved(it => it.undo(hold))
+  }
+
   place = if @pool.has(hold) { "back in the pile" } else { "no longer listed as off the wall" }
   toasts.show("{hold.title()} is {place}.", duration: 3s)
 }

@@ -2,17 +2,30 @@
 import ./features { Question }
 import ./hand
 import ./picture { Picture }
+import ./pile
 
 pub view PracticeOffer() {
-  if hand.practice_hold is none {
-    <button class="link offer" on.click={hand.take_practice_hold()}>
+  if not pile.is_practicing {
+    <button class="link offer" on.click={pile.start_practice()}>
       "No pile nearby? Hand me a hold"
     </button>
   }
 }
 
+pub view PracticeMark() {
+  fn stop() {
+    hand.stop_practicing()
+    Window.focus("headline")
+  }
+
+  <div class="practice-mark">
+    <strong>"Practice"</strong>
+    <button class="small" on.click={stop()}>"Stop practicing"</button>
+  </div>
+}
+
 pub view PracticeHold() {
-  hold = hand.practice_hold else return
+  hold = pile.practice_hold else return
 
   <div class="practice">
     <Picture hold={hold}/>
@@ -20,6 +33,5 @@ pub view PracticeHold() {
       <p class="caption">"In your hand"</p>
       <p class="feel">{Question.all.map(question => hold.answer(question).phrase).join(", ")}</p>
     </div>
-    <button class="ghost small" on.click={hand.put_down()}>"Put it down"</button>
   </div>
 }

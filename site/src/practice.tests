@@ -1,19 +1,9 @@
 import random
 import test_tabs { BrowserTab, TabStorageArea, css, open_tab, role, wait }
 import ./collection { Hold }
-import ./features { Feature }
-import ./helpers { crate, headline, open_pile, total }
+import ./helpers { answer_for, crate, headline, in_hand, open_pile, total }
 
 with test_tabs
-
-// Works out which hold has been handed over, from how the page says that it feels.
-fn in_hand(tab: BrowserTab) -> Hold? {
-  feel = try tab.texts(css(".feel")).first()
-  phrases = feel.split_text(", ").list()
-  felt = Feature.all.filter(feature => phrases.has(feature.phrase))
-  expect felt.size == 8
-  Hold.all.filter(hold => felt.all(feature => hold.has(feature)))[0]
-}
 
 test "each hold of the pile is handed over once, with a true account of how it feels" {
   tab = open_pile([:bagel, :wren, :tusk])
@@ -25,9 +15,9 @@ test "each hold of the pile is handed over once, with a true account of how it f
   expect headline(tab) == "Every hold is home." and tab.count(css(".feel")) == 0
 }
 
-test "the hold can be put down" {
+test "stopping puts the hold down" {
   tab = open_pile([:bagel, :wren])
-  for label in ["No pile nearby? Hand me a hold", "Put it down"] { tab.click(label) }
+  for label in ["No pile nearby? Hand me a hold", "Stop practicing"] { tab.click(label) }
   expect tab.count(css(".feel")) == 0
 }
 
@@ -43,7 +33,10 @@ test "an undo doesn't swap the hold in hand partway through its answers" {
 
 test "the answers about a hold are put down with it" {
   tab = open_tab("/")
-  for label in ["No pile nearby? Hand me a hold", "Both hands", "Put it down"] { tab.click(label) }
+  for label in ["No pile nearby? Hand me a hold", "Both hands", "Stop practicing"] {
+    tab.click(label)
+  }
+
   expect tab.count(css(".candidate")) == 52
 }
 
@@ -62,9 +55,8 @@ test "no change to the pile, from either tab, changes the hold in hand or its an
   tabs[0].click("Can't tell")
   changes: List<(Int, Text)> = [
     (0, "Undo {first.title()}"),
-    (0, "Wall|{held.title()}|Sort"),
-    (0, "Wall|All of Moons|All of Desert|Sort"),
-    (1, "Undo {first.title()}"),
+    (1, "Wall|All of Moons|All of Desert"),
+    (1, "{first.title()}|Yes, crate it|Undo {first.title()}"),
     (1, "Wall|{held.title()}"),
     (1, "{held.title()}|Yes, crate it"),
     (1, "Wall|The Cave|Start a new pile"),
@@ -72,6 +64,12 @@ test "no change to the pile, from either tab, changes the hold in hand or its an
   (at, labels) = changes[each(0..changes.size)]
   for label in labels.split('|') { tabs[at].click(label) }
   expect in_hand(tabs[0]) == held and tabs[0].count(css(".reply")) == 1
+  expect total(tabs[0])
+    == if at == 0 {
+      "0 found + 3 missing = 3 off the wall"
+    } else {
+      "1 found + 2 missing = 3 off the wall"
+    }
 }
 
 test "a hold stays in hand after Start again, or if another is confirmed by mistake" {
@@ -83,16 +81,156 @@ test "a hold stays in hand after Start again, or if another is confirmed by mist
   expect in_hand(tab) == held
 }
 
-test "a lost hold that's confirmed in practice is still missing after a reload" {
+test "a lost hold that's confirmed in practice is still missing after stopping or a reload" {
   tab = open_pile([:bagel, :wren, :tusk])
   for hold in [Hold.bagel, Hold.tusk] { crate(tab, hold) }
   tab.click("No pile nearby? Hand me a hold")
+  expect in_hand(tab) == Hold.wren and total(tab) == "0 found + 1 missing = 1 off the wall"
   crate(tab, :wren)
-  tab.reload()
+  wait(1s)
+  tab.press("y")
+  expect total(tab) == "1 found + 0 missing = 1 off the wall" and tab.is_visible("Practice")
+  if each(true, false) { tab.reload() } else { tab.click("Stop practicing") }
   tab.click("Crates")
   expect headline(tab) == "1 set is incomplete."
   expect tab.texts(css("[data-set=beaks] .short")) == ["1 missing: Wren"]
   expect total(tab) == "2 found + 1 missing = 3 off the wall"
+}
+
+fn crate_in_hand(tab: BrowserTab) -> Hold {
+  hold = in_hand(tab) else panic("no hold was handed over")
+  crate(tab, hold)
+  hold
+}
+
+test "each practice starts afresh from the missing holds, and opening Wall ends it" {
+  tab = open_tab("/")
+  crate(tab, :bagel)
+  expect tab.is_visible("Bagel goes in crate 3.")
+  tab.click("No pile nearby? Hand me a hold")
+  expect not tab.is_visible("Undo") and tab.count(css(".crated li")) == 0
+  expect total(tab) == "0 found + 51 missing = 51 off the wall" and tab.is_visible("Practice")
+  (first, _) = (crate_in_hand(tab), crate_in_hand(tab))
+  tab.click("Undo {first.title()}")
+  expect total(tab) == "1 found + 50 missing = 51 off the wall"
+
+  for label in ["Can't tell", "Wall"] { tab.click(label) }
+  expect total(tab) == "1 found + 51 missing = 52 off the wall" and not tab.is_visible("Practice")
+  for label in ["Sort", "No pile nearby? Hand me a hold"] { tab.click(label) }
+  expect total(tab) == "0 found + 51 missing = 51 off the wall"
+}
+
+test "a stray and an Undo stay in the practice pile, and a refilled pile hands its hold over" {
+  tab = open_pile([:bagel])
+  tab.click("No pile nearby? Hand me a hold")
+  crate(tab, :bagel)
+  tab.click("I have one left over")
+  crate(tab, :tusk)
+  expect total(tab) == "2 found + 0 missing = 2 off the wall"
+  tab.click("Undo Bagel")
+  expect total(tab) == "1 found + 1 missing = 2 off the wall" and in_hand(tab) == Hold.bagel
+
+  crate(tab, :bagel)
+  expect tab.is_visible("Undo")
+  tab.click("Stop practicing")
+  expect total(tab) == "0 found + 1 missing = 1 off the wall" and not tab.is_visible("Undo")
+  tab.click("Wall")
+  expect not tab.is_checked("Tusk")
+}
+
+test "a hold that an Undo hands over doesn't inherit the answers about a leftover" {
+  tab = open_pile([:bagel])
+  tab.click("No pile nearby? Hand me a hold")
+  crate(tab, :bagel)
+  for label in ["I have one left over", "Can't tell", each("Undo", "Undo Bagel")] {
+    tab.click(label)
+  }
+
+  expect in_hand(tab) == Hold.bagel and headline(tab) == "It's Bagel."
+  expect tab.count(css(".reply")) == 0
+}
+
+test "one tab practices while another sorts, and sees that work only when it stops" {
+  (first, second) = (open_pile([:bagel, :wren, :tusk]), open_tab("/"))
+  first.click("No pile nearby? Hand me a hold")
+  confirmed = crate_in_hand(first)
+  held = in_hand(first)
+  first.click("Can't tell")
+  expect total(second) == "0 found + 3 missing = 3 off the wall"
+  for hold in [Hold.bagel, Hold.wren] { crate(second, hold) }
+  expect total(first) == "1 found + 2 missing = 3 off the wall"
+  expect in_hand(first) == held and first.count(css(".reply")) == 1
+  expect first.is_visible("{confirmed.title()} goes in crate {confirmed.set.crate}.")
+
+  first.click("Stop practicing")
+  expect total(first) == "2 found + 1 missing = 3 off the wall" and headline(first) == "It's Tusk."
+  expect first.count(css(".reply")) == 0 and first.is_focused(css("h2"))
+}
+
+test "each screen shows the practice pile, is marked even in print, and offers to stop" {
+  tab = open_pile([:bagel, :wren, :tusk])
+  tab.click("No pile nearby? Hand me a hold")
+  crate(tab, :wren)
+  (screen, in_practice, for_real) = each(
+    ("Sort", "2 it could be", "3 it could be"),
+    ("Crates", "2 sets are incomplete.", "3 sets are incomplete."),
+    ("Paper key", "2 holds, 1 fork.", "3 holds, 1 fork."),
+  )
+  tab.click(screen)
+  for is_printing in [true, false] {
+    tab.set_printing(is_printing)
+    expect tab.is_visible(in_practice) and tab.is_visible("Practice")
+  }
+
+  tab.click("Stop practicing")
+  expect tab.is_visible(for_real) and not tab.is_visible("Practice")
+}
+
+test "a missing list that's copied in practice says so" {
+  tab = open_pile([:wren])
+  for label in ["No pile nearby? Hand me a hold", "Crates", "Copy the missing list"] {
+    tab.click(label)
+  }
+
+  expect tab.copied() == """
+    Practice
+    1 set is incomplete.
+    0 found + 1 missing = 1 off the wall
+    Crate 4, Beaks, is missing Wren
+    """
+}
+
+test "an arrow key that opens Wall ends practice, and leaves the focus on the tabs" {
+  tab = open_pile([:bagel, :wren])
+  for label in ["No pile nearby? Hand me a hold", "Paper key"] { tab.click(label) }
+  tab.press("right")
+  expect not tab.is_visible("Practice") and tab.is_focused("Wall")
+}
+
+test "outside practice, opening Wall keeps the answers" {
+  tab = open_pile([:bagel, :wren])
+  answer_for(tab, :wren)
+  for label in ["Wall", "Sort"] { tab.click(label) }
+  expect headline(tab) == "It's Wren."
+}
+
+test "practice starts and ends with the real pile as it stands, even if this tab slept" {
+  tab = open_pile([:bagel, :wren])
+  newer = `{"stripped":["bagel","wren"],"finds":[["bagel",1]]}`
+  tab.store(:unsent, "ledger", newer, is_heard: false)
+  tab.click("No pile nearby? Hand me a hold")
+  expect total(tab) == "0 found + 1 missing = 1 off the wall"
+  tab.store(:unsent, "ledger", `{"stripped":["bagel","wren"],"finds":[]}`, is_heard: false)
+  tab.click("Stop practicing")
+  expect total(tab) == "0 found + 2 missing = 2 off the wall"
+}
+
+test "practice doesn't lose real work that couldn't be saved" {
+  tab = open_pile([:bagel, :wren])
+  tab.set_storage_full(true)
+  crate(tab, :bagel)
+  for label in ["No pile nearby? Hand me a hold", "Stop practicing"] { tab.click(label) }
+  expect total(tab) == "1 found + 1 missing = 2 off the wall"
 }
 
 fn all_saved(tab: BrowserTab) -> List<(Text, Text?)> {

@@ -1,4 +1,6 @@
 // Which of the page's screens is showing.
+import ./hand
+import ./pile
 
 pub table Screen | title: Str {
   sorting        | "Sort"
@@ -9,7 +11,10 @@ pub table Screen | title: Str {
 
 pub var current = Screen.sorting
 
-pub fn select(screen: Screen) { @current = screen }
+pub fn select(screen: Screen) {
+  if screen == :stripping and pile.is_practicing { hand.stop_practicing() }
+  @current = screen
+}
 
 // This is for a button that leads off its own screen, and so can't keep the focus.
 pub fn go_to(screen: Screen) {

@@ -61,7 +61,7 @@ action start_over(holds: List<Hold>) {
     }
   }
 
-  hand.put_down()
+  hand.start_again()
 }
 
 fn describe_loss(tally: Tally) -> Text {
