@@ -4,7 +4,7 @@ import random
 import test_tabs { BrowserTab, css, open_tab, wait }
 import ./collection { Hold }
 import ./features { Feature, Question }
-import ./helpers { headline, open_pile, total }
+import ./helpers { headline, in_hand, open_pile, total }
 
 type Remark = felt(Feature) | cant_tell(Question) | refused(Hold) | whole_gym | looks_like(Hold)
 
@@ -23,6 +23,8 @@ type Model {
   crated: List<Hold> = [],
   strays: Set<Hold> = Set(),
   remarks: List<Remark> = [],
+  is_practice: Bool = false,
+  held: Hold? = none,
 }
 
 fn Model.searched(self) -> List<Hold> {
@@ -60,6 +62,11 @@ fn Model.expect_screen(self, tab: BrowserTab) {
   (found, missing) = (@crated.size, @pile.size)
   expect total(tab) == "{found} found + {missing} missing = {found + missing} off the wall"
   expect tab.texts(css(".crated .piece-name")) == titles(@crated.reversed())
+  expect tab.is_visible("Practice") == @is_practice and in_hand(tab) == @held
+  expect match @held {
+    some(hold) => @is_practice and @pile.has(hold)
+    none => not @is_practice or @pile.is_empty()
+  }
 
   if @verdict() is some(hold) {
     expect headline(tab) == "It's {hold.title()}."
@@ -114,7 +121,8 @@ pub fn expect_screens_agree(tab: BrowserTab) {
   crated = holds_shown(tab, ".crated .piece-name").reversed()
   expect titles(crated).sorted() == titles(found).sorted()
   remarks = tab.texts(css(".reply")).map(caption => remark_for(caption))
-  Model { pile, crated, remarks }.expect_screen(tab)
+  is_practice = tab.is_visible("Stop practicing")
+  Model { pile, crated, remarks, is_practice, held: in_hand(tab) }.expect_screen(tab)
 }
 
 fn remark_for(caption: Str) -> Remark {
@@ -135,10 +143,12 @@ type Move =
   | undo(Hold)
   | tick(Hold)
   | leftover
+  | start_practice
+  | stop_practice
 
 // What the screen offers, in groups by kind, so that a long list of pictures doesn't crowd out the
 // rest.
-fn Model.moves(self, tab: BrowserTab) -> List<List<Move>> {
+fn Model.moves(self, tab: BrowserTab, real: Model) -> List<List<Move>> {
   var onward = List<Move>(), backward: List<Move> = [:reload]
   if question_shown(tab) is some(question) {
     onward =
@@ -159,8 +169,15 @@ fn Model.moves(self, tab: BrowserTab) -> List<List<Move>> {
   pictures =
     holds_shown(tab, ".candidate, .near-match .piece-name").map(hold => Move.say(:looks_like(hold)))
   corrections = @crated.map(hold => Move.undo(hold))
-    + [Hold.cobble, Hold.kettle].filter(hold => not @crated.has(hold)).map(hold => Move.tick(hold))
+    + [Hold.cobble, Hold.kettle]
+      .filter(hold => not real.crated.has(hold))
+      .map(hold => Move.tick(hold))
   [onward, onward, onward, backward, pictures, corrections].filter(group => not group.is_empty())
+}
+
+fn Model.practice_move(self) -> Move? {
+  if @is_practice { return :stop_practice }
+  if @remarks.is_empty() and not @pile.is_empty() { :start_practice } else { none }
 }
 
 fn holds_shown(tab: BrowserTab, selector: Str) -> List<Hold> {
@@ -184,6 +201,8 @@ fn Model.play_on_page(self, tab: BrowserTab, move: Move) {
     :undo(hold) => tab.click("Undo {hold.title()}")
     :tick(hold) => for label in ["Wall", hold.title(), "Sort"] { tab.click(label) }
     :leftover => tab.click("I have one left over")
+    :start_practice => tab.click("No pile nearby? Hand me a hold")
+    :stop_practice => tab.click("Stop practicing")
   }
 }
 
@@ -198,7 +217,8 @@ fn key_for(move: Move) -> Text? {
   }
 }
 
-fn Model.play(edit self, move: Move) {
+fn Model.play(edit self, move: Move, real: Model) {
+  if @is_practice and move is :stop_practice | :reload | :tick(_) { self = copy real }
   match move {
     :say(remark) => {
       if @remarks.last() is some(:looks_like(_)) { _ = @remarks.pop() }
@@ -206,17 +226,23 @@ fn Model.play(edit self, move: Move) {
     }
     :back => _ = @remarks.pop()
     :change(at) => @remarks.truncate(at)
-    :start_again | :reload => @remarks.clear()
+    :start_again | :reload | :stop_practice => @remarks.clear()
+    :start_practice => self = Model { pile: real.pile, is_practice: true }
     :leftover => @remarks = [:whole_gym]
     :confirm(hold) => {
       if not @pile.has(hold) and not @crated.has(hold) { @strays.add(hold) }
       @pile.retain(other => other != hold)
       if not @crated.has(hold) { @crated.push(hold) }
+      if @held == hold { @held = none }
       @remarks.clear()
     }
     :undo(hold) => {
       @crated.retain(other => other != hold)
       if not @strays.swap_remove(hold) { @pile.push(hold) }
+      if @is_practice and @pile == [hold] {
+        @held = hold
+        @remarks.clear()
+      }
     }
     :tick(hold) => if @pile.has(hold) {
       @pile.retain(other => other != hold)
@@ -235,14 +261,21 @@ const piles: List<List<Hold>> = [
 
 test "two tabs that share a pile each agree with the model, after every move" with test_tabs {
   set_time_limit(120s)
-  seed = each(0..12)  // A session takes seconds, so a generated seed's 200 would take too long.
+  seed = each(0..18)  // A session takes seconds, so a generated seed's 200 would take too long.
   var rng = random.new(seed)
   pile = piles[seed % piles.size]
   tabs = [open_pile(pile), open_tab("/")]
-  var models = [Model { pile }, Model { pile }]
+  var real = Model { pile }, models = [Model { pile }, Model { pile }]
   for _ in 0..40 {
     at = Int(rng.below(4) == 0)
-    groups = models[at].moves(tabs[at])
+    var groups = models[at].moves(tabs[at], real)
+
+    // The first twelve sessions keep both tabs on the real pile, where they get in each other's
+    // way.
+    if seed >= 12 and models[at].practice_move() is some(switch) {
+      if rng.below(if switch == :start_practice { 2 } else { 12 }) == 0 { groups = [[switch]] }
+    }
+
     group = groups[rng.below(groups.size)]
     move = group[rng.below(group.size)]
     if key_for(move) is some(pressed) and rng.below(2) == 0 {
@@ -252,8 +285,17 @@ test "two tabs that share a pile each agree with the model, after every move" wi
       models[at].play_on_page(tabs[at], move)
     }
 
-    models[at].play(move)
-    models[1 - at] = Model { ..models[at], remarks: models[1 - at].remarks }
+    models[at].play(move, real)
+    if not models[at].is_practice {
+      real = Model { ..models[at], remarks: [] }
+    } else if models[at].held is none {
+      models[at].held = in_hand(tabs[at])  // The page may hand over any hold of the pile.
+    }
+
+    if not models[1 - at].is_practice {
+      models[1 - at] = Model { ..real, remarks: models[1 - at].remarks }
+    }
+
     for index, model in models { model.expect_screen(tabs[index]) }
   }
 }
