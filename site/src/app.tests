@@ -1,7 +1,8 @@
-import test_tabs { css, open_tab, wait }
+import test_tabs { BrowserTab, css, open_tab, wait }
 import ./helpers { answer_for, crate, headline, open_pile, total }
 import ./model { expect_screens_agree }
 import ./walls { Wall }
+import ./collection
 
 with test_tabs
 
@@ -85,4 +86,30 @@ test "at no size does the toast cover a question, an answer, a verdict or the wa
       expect not toast.overlaps(box)
     }
   }
+}
+
+// Expects a toast to be showing, and each to be wholly in the window and clear of `selector`.
+fn expect_toasts_clear(tab: BrowserTab, window: (Int, Int), selector: Str) {
+  shown = tab.bounding_boxes(css(".toast"))
+  expect not shown.is_empty()
+  for toast in shown {
+    expect toast.x >= 0.0 and toast.x + toast.width <= F64(window.0)
+    expect toast.y >= 0.0 and toast.y + toast.height <= F64(window.1)
+    for box in tab.bounding_boxes(css(selector)) { expect not toast.overlaps(box) }
+  }
+}
+
+test "on a phone or a tablet, the toast covers no tab or total, and leaves the verdict in place" {
+  set_time_limit(120s)
+  tab = open_pile([:bagel, :wren, :tusk])
+  window = each((375, 667), (340, 560), (390, 740), (820, 1100))
+  tab.resize(window.0, window.1)
+  for hold in [collection.Hold.bagel, collection.Hold.tusk] { crate(tab, hold) }
+  wait(1s)
+  expect tab.is_visible("Tusk goes in crate 10.") and tab.is_visible("Undo")
+  expect_toasts_clear(tab, window, "[role=tab], .total, .verdict button")
+
+  buttons = tab.bounding_boxes(css(".verdict button"))
+  wait(10s)
+  expect tab.count(css(".toast")) == 0 and tab.bounding_boxes(css(".verdict button")) == buttons
 }
