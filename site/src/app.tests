@@ -113,3 +113,55 @@ test "on a phone or a tablet, the toast covers no tab or total, and leaves the v
   wait(10s)
   expect tab.count(css(".toast")) == 0 and tab.bounding_boxes(css(".verdict button")) == buttons
 }
+
+// These are the narrowest and widest windows of each layout, and a few between.
+const windows: List<(Int, Int)> = [
+  (340, 560), (390, 740), (704, 560), (705, 560), (1024, 1366), (1025, 560), (1400, 560),
+  (1920, 1080),
+]
+
+const in_header = "[role=tab], .total, .practice-mark"
+const in_key = "h2, .answer, .verdict button, .trail button"
+
+test "at any size, toasts keep clear of the header and the key, and move no button as they go" {
+  set_time_limit(120s)
+  tab = open_tab("/")
+  window = windows[each(0..windows.size)]
+  tab.resize(window.0, window.1)
+  if each(false, true) { tab.click("No pile nearby? Hand me a hold") }
+
+  // This leaves an Undo between an older toast and a newer one, which both go before it does.
+  for label in [
+    "Focaccia", "Yes, crate it", "Undo", "Focaccia", "Yes, crate it", "The pile has run out",
+    "Copy the missing list", "Sort",
+  ] {
+    tab.click(label)
+    wait(600ms)
+    if tab.count(css(".toast")) > 0 { expect_toasts_clear(tab, window, "{in_header}, {in_key}") }
+  }
+
+  for distance in [-5000.0, 25.0, 25.0, 50.0, 5000.0] {
+    tab.scroll_by(css("html"), 0.0, distance)
+    expect_toasts_clear(tab, window, in_header)
+  }
+
+  buttons = tab.bounding_boxes(css("button:not(.toast *)"))
+  undo = tab.bounding_boxes(css(".toast button", text: "Undo"))
+  wait(5s)
+  expect_toasts_clear(tab, window, in_header)
+  expect undo.all(box => box == tab.bounding_box("Undo")) and tab.is_visible("Undo")
+  wait(10s)
+  expect tab.count(css(".toast")) == 0 and tab.bounding_boxes(css("button")) == buttons
+}
+
+test "the longest toast keeps clear of the header too" {
+  set_time_limit(120s)
+  tab = open_pile([:bagel])
+  window = windows[each(0..windows.size)]
+  tab.resize(window.0, window.1)
+  for label in ["Wall", "The Prow"] { tab.click(label) }
+  tab.store(:unsent, "ledger", `{"stripped":["wren"],"finds":[]}`)
+  tab.click("Start a new pile")
+  wait(600ms)
+  expect_toasts_clear(tab, window, in_header)
+}
