@@ -40,6 +40,8 @@ These add to the brief in SPEC.md.
     real pile then shows as it stands, with no answers given.
   - Starting or ending practice withdraws the toast's offer of Undo.
   - Other tabs don't see practice, and what they do doesn't change it.
+- **The toast keeps clear of the tabs, the totals and the key,** at any size from 340 by 560 up. It
+  names the hold and its crate, offers Undo in one press, and moves no button when it goes.
 
 ## The rules, and what's proved
 
@@ -112,6 +114,9 @@ The print styles have been looked at on a screen, but not on paper. No screen re
   saved, if there is one, or else with The Cave.
 - A missing list that's copied in practice begins with the line "Practice".
 - A practice hold that an Undo hands over starts with no answers, since any so far were about another.
+- In a window with no sidebar, the toast covers the page's title, and the header stays at the top
+  while the rest scrolls under it. Each screen opens at its top.
+- Only the newest toast shows. "The list is copied." goes under its button, so that it hides no Undo.
 - The page is always light, since the brief asks for black type.
 
 ## The code

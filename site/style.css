@@ -14,6 +14,10 @@
   --complete: #1f6b3d;
   --background: var(--paper);
   --radius: 6px;
+  --page-margin: clamp(1rem, 3vw, 2.5rem);
+  --toast-top: 0.25rem;
+  --toast-width: 22rem;
+  --toast-height: 2.5rem;
   --font-size: 16px;
   --font-sans: "Helvetica Neue", Helvetica, Arial, sans-serif;
   --font-heading: var(--font-sans);
@@ -136,9 +140,28 @@ button.big:not(.primary, :hover) { background: var(--sheet); }
   }
 }
 
-/* With no sidebar, the foot of the window has the answers, so a toast's Undo mustn't land there. */
+/* Only the newest toast shows. A stack would outgrow its place, and move an Undo as it shrank. */
+.toast ~ .toast { display: none; }
+
+.toast {
+  gap: 0.4rem;
+  min-height: var(--toast-height);
+  padding: 0.15rem 0.4rem 0.15rem 0.7rem;
+  font-size: 0.9rem;
+  line-height: 1.1;
+}
+
+/* It keeps to the width of the sidebar. */
+.toasts { width: 17.5rem; }
+
+/* With no sidebar, it covers the page's title, where app.css keeps room for it. */
 @media (max-width: 64rem) {
-  .toasts { --toasts-inset: 0.25rem 1rem auto auto; }
+  .toasts {
+    --toasts-inset: var(--toast-top) auto auto var(--page-margin);
+    width: min(var(--toast-width), 100% - 2 * var(--page-margin));
+  }
+
+  .toast { margin: 0; box-shadow: none; border-color: var(--ink); animation: none; }
 }
 
 @media print {

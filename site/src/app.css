@@ -1,4 +1,4 @@
-.page { max-width: 82rem; margin: 0 auto; padding: 0 clamp(1rem, 3vw, 2.5rem) 5rem; }
+.page { max-width: 82rem; margin: 0 auto; padding: 0 var(--page-margin) 5rem; }
 
 header {
   display: flex;
@@ -28,11 +28,33 @@ header :global([role=tab][aria-selected=true]) { background: var(--ink); color: 
 .total { margin: 0 0 0 auto; color: var(--pencil); font-variant-numeric: tabular-nums; }
 .total b { color: var(--ink); font-size: 1.25em; }
 main :global([role=tabpanel]) { margin: 0; padding: 1rem 0 0; outline: none; }
+main :global(*) { scroll-margin-top: 0.75rem; }
+
+/* The toast covers the title. The header stays put, so that no tab can scroll under the toast. */
+@media screen and (max-width: 64rem) {
+  header {
+    position: sticky;
+    top: 0;
+    z-index: 1;
+    gap: 0.15rem 1rem;
+    margin-inline: calc(-1 * var(--page-margin));
+    padding: var(--toast-top) var(--page-margin) 0.25rem;
+    background: var(--paper);
+  }
+
+  h1 { flex: 0 1 var(--toast-width); line-height: var(--toast-height); }
+  header :global([role=tablist]) { order: 1; width: 100%; }
+  main :global(*) { scroll-margin-top: 12rem; } /* This clears the header at its tallest. */
+}
+
+/* In a window that's zoomed far in, it would leave no room for the key. */
+@media (max-height: 300px) {
+  header { position: static; }
+}
 
 @media (max-width: 44rem) {
-  header { gap: 0.15rem 1rem; padding-top: 0.5rem; }
   h1 { font-size: 1.3rem; }
   .total { margin: 0; font-size: 0.85rem; }
-  header :global([role=tablist]) { order: 1; width: 100%; }
+  main :global([role=tabpanel]) { padding-top: 0.5rem; }
   header :global([role=tab]) { flex: auto; padding: 0 0.4rem; }
 }

@@ -1,5 +1,5 @@
-import test_tabs { BrowserTab, css, open_tab, wait }
-import ./helpers { answer_for, crate, headline, open_pile, total }
+import test_tabs { BrowserTab, css, open_blank_tab, open_tab, wait }
+import ./helpers { answer_for, crate, headline, in_hand, open_pile, total }
 import ./model { expect_screens_agree }
 import ./walls { Wall }
 import ./collection
@@ -125,12 +125,14 @@ const in_key = "h2, .answer, .verdict button, .trail button"
 
 test "at any size, toasts keep clear of the header and the key, and move no button as they go" {
   set_time_limit(120s)
-  tab = open_tab("/")
+  tab = open_blank_tab()
   window = windows[each(0..windows.size)]
   tab.resize(window.0, window.1)
+  if window.0 <= 1024 { tab.add_touch_screen() }  // That makes the header taller.
+  tab.visit("/")
   if each(false, true) { tab.click("No pile nearby? Hand me a hold") }
 
-  // This leaves an Undo between an older toast and a newer one, which both go before it does.
+  // This leaves an Undo between an older notice and a newer one, which both go before it does.
   for label in [
     "Focaccia", "Yes, crate it", "Undo", "Focaccia", "Yes, crate it", "The pile has run out",
     "Copy the missing list", "Sort",
@@ -146,10 +148,10 @@ test "at any size, toasts keep clear of the header and the key, and move no butt
   }
 
   buttons = tab.bounding_boxes(css("button:not(.toast *)"))
-  undo = tab.bounding_boxes(css(".toast button", text: "Undo"))
+  undo = tab.bounding_box("Undo")
   wait(5s)
   expect_toasts_clear(tab, window, in_header)
-  expect undo.all(box => box == tab.bounding_box("Undo")) and tab.is_visible("Undo")
+  expect tab.bounding_box("Undo") == undo
   wait(10s)
   expect tab.count(css(".toast")) == 0 and tab.bounding_boxes(css("button")) == buttons
 }
@@ -164,4 +166,22 @@ test "the longest toast keeps clear of the header too" {
   tab.click("Start a new pile")
   wait(600ms)
   expect_toasts_clear(tab, window, in_header)
+}
+
+test "on a phone, the header hides neither the next practice hold nor a new screen's headline" {
+  set_time_limit(120s)
+  tab = open_blank_tab()
+  tab.resize(340, 560)
+  tab.add_touch_screen()
+  tab.visit("/")
+  for label in ["No pile nearby? Hand me a hold", "Crates"] { tab.click(label) }
+  tab.scroll_by(css("html"), 0.0, 1000.0)
+  tab.click("Paper key")
+  header = tab.bounding_box(css(".page > header"))
+  expect tab.bounding_box(css("h2")).y >= header.height
+
+  tab.click("Sort")
+  crate(tab, in_hand(tab) else panic("no hold was handed over"))
+  wait(1s)
+  expect tab.bounding_box(css(".practice")).y >= header.height
 }

@@ -17,3 +17,6 @@ footer p { margin: 0; }
 }
 
 [data-status=missing] { color: var(--missing); }
+
+.copy { position: relative; }
+.copy p { position: absolute; margin: 0; font-size: 0.85rem; font-weight: 700; white-space: nowrap; }

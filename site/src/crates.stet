@@ -1,10 +1,12 @@
 // The screen that the job ends on: each set in its crate, with a gap for each missing piece.
 import icons { Icon }
-import widgets/toasts
 import ./collection { HoldSet }
 import ./picture { Picture }
 import ./pile
 import ./report
+
+// This isn't a toast, since only one shows at a time, and it would hide the last hold's Undo.
+var copy_notice = ""
 
 pub view Crates() {
   live incomplete = pile.ledger.incomplete_sets()
@@ -17,9 +19,12 @@ pub view Crates() {
         <p class="lede">
           "An empty outline is a hold that hasn't turned up. If the pile has run out, try the wash tub and under the mats."
         </p>
-        <button class="big" on.click={copy_note()}>
-          <Icon name={icons.clipboard}/>"Copy the missing list"
-        </button>
+        <div class="copy">
+          <button class="big" on.click={copy_note()}>
+            <Icon name={icons.clipboard}/>"Copy the missing list"
+          </button>
+          <p role="status">{@copy_notice}</p>
+        </div>
       </div>
     }
     <div class="sets">
@@ -64,13 +69,17 @@ view Crate(set: HoldSet) {
 }
 
 action copy_note() {
-  skip if running
+  restart if running
 
   // Whoever is sent the note can't see the page's own mark.
   mark = if pile.is_practicing { "Practice\n" } else { "" }
-  if await Clipboard.write(mark + report.note(pile.ledger)) {
-    toasts.show("The list is copied.", kind: :success)
+  is_copied = await Clipboard.write(mark + report.note(pile.ledger))
+  @copy_notice = if is_copied {
+    "The list is copied."
   } else {
-    toasts.show("This browser wouldn't copy the list.", kind: :error)
+    "This browser wouldn't copy the list."
   }
+
+  await sleep(5s)
+  @copy_notice = ""
 }

@@ -1,4 +1,4 @@
-import test_tabs { css }
+import test_tabs { css, wait }
 import ./collection { Hold }
 import ./helpers { crate, headline, open_pile }
 
@@ -26,6 +26,9 @@ test "the job ends on the incomplete sets, ahead of the complete ones" {
     Crate 3, Bakery, is missing Bagel, Crumb
     Crate 10, Dentist, is missing Tusk
     """
+  expect tab.is_visible("The list is copied.") and tab.is_visible("Undo")
+  wait(6s)
+  expect not tab.is_visible("The list is copied.")
 }
 
 test "a set is complete with its last hold, and incomplete again after an undo" {

@@ -50,6 +50,7 @@ task take_practice_hold {
   restart on pile.practice_hold
 
   start_again()
+  Window.scroll_into_view("practice-hold")
 }
 
 pub fn stop_practicing() {

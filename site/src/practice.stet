@@ -27,7 +27,7 @@ pub view PracticeMark() {
 pub view PracticeHold() {
   hold = pile.practice_hold else return
 
-  <div class="practice">
+  <div id="practice-hold" class="practice">
     <Picture hold={hold}/>
     <div role="status">
       <p class="caption">"In your hand"</p>

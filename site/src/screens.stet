@@ -14,6 +14,7 @@ pub var current = Screen.sorting
 pub fn select(screen: Screen) {
   if screen == :stripping and pile.is_practicing { hand.stop_practicing() }
   @current = screen
+  Window.scroll("html", 0, 0)  // On a phone, the tabs can be pressed from far down a screen.
 }
 
 // This is for a button that leads off its own screen, and so can't keep the focus.

@@ -4,7 +4,6 @@
   align-items: center;
   gap: 0.4rem;
   min-height: 2.25rem;
-  scroll-margin-top: 0.75rem;
 }
 
 .reply {
@@ -20,5 +19,8 @@
 
 @media (max-width: 64rem) {
   .sorting { grid-template-columns: minmax(0, 1fr); }
-  .trail { scroll-margin-top: 5rem; } /* This leaves room for a toast of two lines. */
+}
+
+@media (max-width: 44rem) {
+  .sorting :global(.spaced:not(aside)) { gap: 0.75rem; }
 }

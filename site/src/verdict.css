@@ -45,5 +45,5 @@
 @media (max-width: 44rem) {
   .verdict { grid-template-columns: minmax(0, 1fr); gap: 1rem; }
   button.big { flex: 1; padding-inline: 0.6rem; }
-  .specimen :global(svg.picture) { max-width: 10rem; }
+  .specimen :global(svg.picture) { max-width: min(10rem, 16vh); }
 }
