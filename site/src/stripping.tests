@@ -1,5 +1,5 @@
 import test_tabs { css, open_tab }
-import ./helpers { crate, headline, total }
+import ./helpers { crate, headline, in_hand, total }
 
 with test_tabs
 
@@ -122,4 +122,20 @@ test "one yes is enough to clear a pile that couldn't be saved" {
   crate(tab, :bagel)
   for label in ["Wall", "The Prow", "Start a new pile"] { tab.click(label) }
   expect total(tab) == "0 found + 22 missing = 22 off the wall"
+}
+
+test "the warning of a damaged save outlasts practice, but not choosing The Cave" {
+  tab = open_tab("/")
+  tab.store(:unsent, "ledger", "junk")
+  tab.reload()
+  tab.click("No pile nearby? Hand me a hold")
+  crate(tab, in_hand(tab) else panic("no hold was handed over"))
+  tab.click("Stop practicing")
+  expect tab.count(css(".alert")) == 1 and tab.stored(:unsent, "ledger") == "junk"
+
+  for label in ["Wall", "The Cave"] { tab.click(label) }
+  expect tab.count(css(".alert")) == 0
+  expect total(tab) == "0 found + 52 missing = 52 off the wall"
+  tab.reload()
+  expect tab.count(css(".alert")) == 0
 }
