@@ -1,5 +1,7 @@
+import json
 import test_tabs { css, open_tab }
 import ./helpers { crate, headline, in_hand, total }
+import ./ledger { Ledger }
 
 with test_tabs
 
@@ -138,4 +140,28 @@ test "the warning of a damaged save outlasts practice, but not choosing The Cave
   expect total(tab) == "0 found + 52 missing = 52 off the wall"
   tab.reload()
   expect tab.count(css(".alert")) == 0
+}
+
+test "whichever save is damaged and whatever stands in for it, any new pile is saved" {
+  (tab, other) = (open_tab("/"), open_tab("/"))
+  piles: List<(Text, List<Hold>)> = [
+    ("The Cave", Wall.cave.holds()),
+    ("The Prow", Wall.prow.holds()),
+    ("The Slab", Wall.slab.holds()),
+    ("Whole gym", Hold.all.list()),
+    ("Blank list", []),
+  ]
+  (label, holds) = piles[each(0..piles.size)]
+  chosen = json.encode(Ledger(holds))
+  saves: List<(Text?, Text?)> = [(none, "junk"), ("junk", none), ("junk", "junk"), (chosen, "junk")]
+  (earlier, latest) = saves[each(0..saves.size)]
+  tab.store(:local, "ledger", earlier)
+  tab.store(:unsent, "ledger", latest)
+  other.reload()
+  expect tab.count(css(".alert")) == 1 and other.count(css(".alert")) == 1
+
+  tab.click("Wall")
+  tab.click(label)
+  expect tab.stored(:unsent, "ledger") == chosen
+  expect tab.count(css(".alert")) == 0 and other.count(css(".alert")) == 0
 }
