@@ -42,6 +42,8 @@ These add to the brief in SPEC.md.
   - Other tabs don't see practice, and what they do doesn't change it.
 - **The toast keeps clear of the tabs, the totals and the key,** at any size from 340 by 560 up. It
   names the hold and its crate, offers Undo in one press, and moves no button when it goes.
+- **Starting any new pile clears the warning about a damaged save,** even a pile that's the same as
+  the one showing. Practice doesn't clear it.
 
 ## The rules, and what's proved
 

@@ -119,6 +119,7 @@ test "a pile that an earlier version saved is carried on with, and left for that
   tab.store(:local, "ledger", earlier)
   tab.reload()
   for label in ["Wall", "The Prow", "Cancel", "Sort"] { tab.click(label) }
+  expect tab.stored_keys(:unsent) == []
   crate(tab, :wren)
   tab.reload()
   expect total(tab) == "2 found + 1 missing = 3 off the wall"

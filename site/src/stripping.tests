@@ -153,7 +153,13 @@ test "whichever save is damaged and whatever stands in for it, any new pile is s
   ]
   (label, holds) = piles[each(0..piles.size)]
   chosen = json.encode(Ledger(holds))
-  saves: List<(Text?, Text?)> = [(none, "junk"), ("junk", none), ("junk", "junk"), (chosen, "junk")]
+  saves: List<(Text?, Text?)> = [
+    (none, "junk"),
+    ("junk", none),
+    ("junk", "junk"),
+    (none, "null"),
+    (chosen, "junk"),
+  ]
   (earlier, latest) = saves[each(0..saves.size)]
   tab.store(:local, "ledger", earlier)
   tab.store(:unsent, "ledger", latest)
@@ -164,4 +170,14 @@ test "whichever save is damaged and whatever stands in for it, any new pile is s
   tab.click(label)
   expect tab.stored(:unsent, "ledger") == chosen
   expect tab.count(css(".alert")) == 0 and other.count(css(".alert")) == 0
+}
+
+test "a new pile that's canceled leaves the damaged save and its warning" {
+  tab = open_tab("/")
+  tab.store(:local, "ledger", `{"stripped":["bagel","wren"],"finds":[["wren",2]]}`)
+  tab.store(:unsent, "ledger", "junk")
+  for label in ["Wall", "The Cave", "Cancel"] { tab.click(label) }
+  expect tab.count(css(".alert")) == 1 and tab.stored(:unsent, "ledger") == "junk"
+  for label in ["The Cave", "Start a new pile"] { tab.click(label) }
+  expect tab.count(css(".alert")) == 0
 }
