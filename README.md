@@ -16,7 +16,7 @@ tried only in Chromium.
 - **Sort.** Pick up a hold, and answer until the page names the piece, its set and its crate. Then
   confirm it. If you spot it sooner, press its picture. Any confirmation can be undone. The keys are
   1 to 4 for an answer, 0 for "can't tell", Y and N for the result, and Backspace to go back. With no
-  holds to feel, press "Hand me a hold".
+  holds to feel, press "Hand me a hold" to practice.
 - **Crates** shows which sets are incomplete, with an outline for each missing piece.
 - **Paper key** writes out the whole key to what's left, for printing.
 - **Wall** is where you say what came off the wall, or start a new pile.
@@ -73,6 +73,9 @@ and don't say that nothing can panic.
 - **No hold is listed twice** in the pool, the candidates or the near matches. Near matches come
   nearest first, and no hold that's left out is closer than one that's offered, unless you refused it.
   (`ledger`, `key`, `trail`, `nearness`)
+- **A practice pile starts with just the holds that the real one is missing,** and none found.
+  Confirming or undoing there changes no other hold. One of its missing holds is in hand for as long
+  as any is missing, and stays there until it's confirmed. (`practice_pile`)
 
 The claims in `app.stet` cover every handler, including any that's added later. They rely on Stet's
 experimental model of a page.
@@ -84,14 +87,18 @@ experimental model of a page.
 - **Only five functions save the pile,** and the compiler checks what can reach each. Crating comes
   only from the verdict or the keyboard, undoing only from the Crated list or the toast, and a new or
   corrected list only from Wall. What each of the five does to the ledger is only tested.
+- **Practice saves nothing, which is checked on every call.** The compiler checks that every save goes
+  through `pile.change_saved`, and that panics during practice. Sending each press to the right pile,
+  and starting and ending practice, are only tested.
 
 These are only tested.
 
 - All that the page shows, and that its buttons and keys pass the right hold or answer to those
-  functions and save the result. In `model.tests`, two tabs make random moves, and after each one
-  their questions, candidates, verdicts, crated lists and totals are compared with a plain model.
-  Examples cover the other screens, the pictures, the toast, double clicks, storage that's full or
-  damaged, and a tab that has missed another's changes.
+  functions and save the result. In `model.tests`, two tabs make random moves, in practice and out of
+  it, and after each one their questions, candidates, verdicts, crated lists and totals are compared
+  with a plain model. Examples cover the other screens, the pictures, the toast, double clicks,
+  storage that's full or damaged, and a tab that has missed another's changes.
+- Where the toast lies. That's measured in Chromium, at the edges of each layout and while scrolling.
 - The whole gym's longest route is five questions. Of two equally good questions, the earlier is asked.
 - How closeness is scored, apart from its being zero just when every answer fits.
 - Confirmations outlast a browser that's killed. `stet test --scripts` tries that, and needs Python.
@@ -129,7 +136,7 @@ It's all in site/src, with each file's tests and styles beside it. The lemmas be
 | Part | Files |
 |-|-|
 | The gym | `features`, `collection`, `walls` |
-| Rules, with no vars or views | `key`, `trail`, `question_order`, `ledger`, `nearness`, `couplets`, `report`, `sketch` |
+| Rules, with no vars or views | `key`, `trail`, `question_order`, `ledger`, `practice_pile`, `nearness`, `couplets`, `report`, `sketch` |
 | State | `pile`, `hand`, `screens`, `keyboard` |
 | Screens | `app`, `sorting`, `crates`, `paper_key`, `stripping`, and the views that they import |
 
