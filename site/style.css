@@ -127,7 +127,7 @@ button.big {
 
 button.big:not(.primary, :hover) { background: var(--sheet); }
 
-/* Where there's likely to be a keyboard, a button shows its key. */
+/* Where there's likely to be a keyboard, a button shows its key. A toast shows its own. */
 @media (min-width: 44rem) and (not (pointer: coarse)) {
   [aria-keyshortcuts]::after {
     content: attr(aria-keyshortcuts) / "";
@@ -138,6 +138,8 @@ button.big:not(.primary, :hover) { background: var(--sheet); }
     text-align: center;
     opacity: 0.65;
   }
+
+  .toast [aria-keyshortcuts]::after { content: none; }
 }
 
 /* Only the newest toast shows. A stack would outgrow its place, and move an Undo as it shrank. */
