@@ -44,6 +44,29 @@ These add to the brief in SPEC.md.
   names the hold and its crate, offers Undo in one press, and moves no button when it goes.
 - **Starting any new pile clears the warning about a damaged save,** even a pile that's the same as
   the one showing. Practice doesn't clear it.
+- **A setter can enter his own gym,** of up to 60 sets and 500 holds. Even then, each question appears
+  within a second.
+  - A set has a name, a crate from 1 to 999, a color, a surface and perhaps a wall. Wall offers each
+    wall that a set names. A hold has a name, a set and seven answers.
+  - "How many", from 1 to 50, adds several alike, with the lowest free numbers. A single one gets none.
+  - Names are trimmed, have 1 to 24 characters, and are compared ignoring case. No two sets share one,
+    nor two holds of a set. Lists keep the order of entry.
+  - A bad entry is refused whole, says why, and keeps what was typed.
+  - The gym is saved, and shared by tabs. Earlier saves open with the invented gym. An unreadable gym
+    is reported.
+- **Short of replacing it after a yes, no change to the gym changes which holds are found or missing.**
+  - A new hold isn't off the wall yet. One that's changed shows everywhere as it is now.
+  - Removing a hold or a set asks first, and is refused while any of its holds is off the wall.
+  - Practice keeps the gym that it started with.
+- **Holds of one set that feel the same are twins,** and any will do for another.
+  - When only one set's twins are left, the key names the first that's missing, else the first that
+    isn't off the wall, else the first. Near matches offer only that one. A picture names its own hold.
+  - Confirming and undoing affect one twin. "Not this one" refuses them all.
+  - If holds of different sets feel the same, the page says so, and shows each one's set and crate.
+  - The paper key lists every hold that a line ends on.
+- **A saved copy loads as exactly the same gym,** without the pile. Loading one, starting an empty gym
+  and using the invented one each ask first, and start a blank pile. A file that's damaged, or breaks
+  a rule, is refused with the reason, and changes nothing.
 
 ## The rules, and what's proved
 
