@@ -100,6 +100,15 @@ button { touch-action: manipulation; }
 .set h3 { flex: 1; margin: 0; font-size: 1.1rem; font-weight: 800; }
 .set .count { color: var(--pencil); font-size: 0.85rem; }
 
+.set .traits {
+  display: flex;
+  flex-wrap: wrap;
+  gap: 0 1rem;
+  margin: 0;
+  padding: 0.6rem 0.9rem 0;
+  font-size: 0.9rem;
+}
+
 .crate-number {
   padding: 0.65rem 0.7rem;
   background: var(--ink);

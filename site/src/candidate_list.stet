@@ -7,7 +7,7 @@ pub view Candidates() {
 
   <section class.some={@count <= 24} class.few={@count <= 6}>
     <header>
-      <h3 class="caption">"{@count} it could be"</h3>
+      <h3 class="caption">"It could be any of these {@count}"</h3>
       <small class="muted">"See it already? Press it."</small>
     </header>
     <ul class="bare">

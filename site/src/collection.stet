@@ -2,7 +2,14 @@
 import json { Json }
 import ./features { Feature, Question }
 
-pub type Color = blue | yellow | red | violet | green | timber
+pub table Color | label: Str {
+  blue | "Blue"
+  yellow | "Yellow"
+  red | "Red"
+  violet | "Violet"
+  green | "Green"
+  timber | "Timber"
+}
 
 pub table HoldSet | crate: Int | color: Color | surface: Feature {
   moraine         | 1          | :blue        | :gritty

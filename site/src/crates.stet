@@ -1,7 +1,7 @@
 // The screen that the job ends on: each set in its crate, with a gap for each missing piece.
 import icons { Icon }
 import ./collection { HoldSet }
-import ./picture { Picture }
+import ./picture { Picture, Swatch }
 import ./pile
 import ./report
 
@@ -43,6 +43,7 @@ view Crate(set: HoldSet) {
       <h3>{set.title()}</h3>
       <span class="count">"{@tally.found} of {@tally.off_the_wall} found"</span>
     </header>
+    <p class="traits"><Swatch color={set.color}/></p>
     <ul class="pieces bare">
       for hold in set.pieces() {
         status = pile.ledger.status(hold)

@@ -45,3 +45,10 @@ test "a look at the crates doesn't lose the hold in hand" {
   for label in ["A pocket", "Crates", "Sort"] { tab.click(label) }
   expect headline(tab) == "It's Kettle."
 }
+
+test "each set shows its color, even if none of its holds has turned up" {
+  tab = open_pile([:horn, :bagel, :tusk])
+  tab.click("Crates")
+  expect tab.texts(css(".swatch")) == ["Blue", "Yellow", "Green"]
+  expect tab.count(css("[data-set=bakery] .swatch.color-yellow")) == 1
+}

@@ -14,6 +14,19 @@
 .color-green { --resin: #35ae66; }
 .color-timber { --resin: #ddb07a; }
 
+.swatch { display: inline-flex; align-items: center; gap: 0.4em; }
+
+.swatch::before {
+  content: "";
+  flex: none;
+  width: 1.1em;
+  height: 1.1em;
+  border: 1px solid var(--pencil);
+  border-radius: 50%;
+  background: var(--resin);
+  print-color-adjust: exact;
+}
+
 .shadow { fill: #3a2a1022; }
 .flank { fill: var(--shaded); }
 .face { fill: var(--resin); }

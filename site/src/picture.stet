@@ -1,5 +1,5 @@
 // Draws a hold, so that each of its features can be seen.
-import ./collection { Hold }
+import ./collection { Color, Hold }
 import ./features { Feature }
 import ./sketch
 
@@ -16,6 +16,10 @@ pub view Picture(hold: Hold, is_absent: Bool = false) {
       }
     </g>
   </svg>
+}
+
+pub view Swatch(color: Color) {
+  <span class="swatch color-{color.name}">{color.label}</span>
 }
 
 view Body(hold: Hold, shape: sketch.Sketch) {

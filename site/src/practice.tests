@@ -172,7 +172,7 @@ test "each screen shows the practice pile, is marked even in print, and offers t
   tab.click("No pile nearby? Hand me a hold")
   crate(tab, :wren)
   (screen, in_practice, for_real) = each(
-    ("Sort", "2 it could be", "3 it could be"),
+    ("Sort", "It could be any of these 2", "It could be any of these 3"),
     ("Crates", "2 sets are incomplete.", "3 sets are incomplete."),
     ("Paper key", "2 holds, 1 fork.", "3 holds, 1 fork."),
   )

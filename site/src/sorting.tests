@@ -7,7 +7,7 @@ test "the candidates thin out, and the key ends on the piece, its set and its cr
   expect tab.texts(css("h2")) == ["How many fingers fit?"]
   expect tab.count(css(".candidate")) == 52
   tab.click("Three or four")
-  expect tab.is_visible("20 it could be")
+  expect tab.is_visible("It could be any of these 20")
   tab.click("A pocket")
   expect tab.texts(css(".candidate")) == ["Kettle", "Bagel", "Mimas", "Yucca"]
   tab.click("Hollow")
