@@ -11,6 +11,7 @@ import ./pile
 import ./practice { PracticeMark }
 import ./practice_pile { PracticePile }
 import ./progress
+import ./save { Save }
 import ./screens { Screen }
 import ./sorting { Sorting }
 import ./stripping { Stripping }
@@ -23,7 +24,8 @@ claim before pile.start_over(_, _) { dialog.confirm returned true }
 claim never uses Ledger.start_over except [pile.start_over]
 
 claim never uses Ledger.new except [
-  pile.legacy,
+  save.stand_in,
+  Save.stock,
   Ledger.start_over,
   Ledger.restart,
   PracticePile.new,
@@ -74,11 +76,8 @@ view Page() {
       if pile.is_practicing { <PracticeMark/> }
     </header>
     <main>
-      if pile.is_unreadable {
-        <p class="alert warning" role="alert">
-          "The saved pile couldn't be read, so this is "
-          if pile.has_legacy_pile { "an older one." } else { "a fresh one from The Cave." }
-        </p>
+      if pile.damage_warning is some(warning) {
+        <p class="alert warning" role="alert">{warning}</p>
       }
       <tabs.Panel id="screens">
         match screens.current {

@@ -1,8 +1,7 @@
 import test_tabs { BrowserTab, css, open_blank_tab, open_tab, wait }
-import ./helpers { answer_for, crate, headline, in_hand, open_pile, total }
+import ./helpers { answer_for, crate, headline, in_hand, open_pile, pile_text, total }
 import ./model { expect_screens_agree }
-import ./walls { Wall }
-import ./collection
+import ./invented { Piece }
 
 with test_tabs
 
@@ -28,7 +27,7 @@ test "a hold that's picked from far down a phone's screen is brought into view" 
 test "a whole wall is sorted but for two lost holds, and the later holds take fewer questions" {
   set_time_limit(120s)
   tab = open_tab("/")
-  for hold in Wall.cave.holds() {
+  for hold in Piece.all.filter(row => row.set.wall == "The Cave") {
     if hold is not :limpet | :pip { crate(tab, hold) }
   }
 
@@ -104,7 +103,7 @@ test "on a phone or a tablet, the toast covers no tab or total, and leaves the v
   tab = open_pile([:bagel, :wren, :tusk])
   window = each((375, 667), (340, 560), (390, 740), (820, 1100))
   tab.resize(window.0, window.1)
-  for hold in [collection.Hold.bagel, collection.Hold.tusk] { crate(tab, hold) }
+  for hold in [Piece.bagel, Piece.tusk] { crate(tab, hold) }
   wait(1s)
   expect tab.is_visible("Tusk goes in crate 10.") and tab.is_visible("Undo")
   expect_toasts_clear(tab, window, "[role=tab], .total, .verdict button")
@@ -162,7 +161,7 @@ test "the longest toast keeps clear of the header too" {
   window = windows[each(0..windows.size)]
   tab.resize(window.0, window.1)
   for label in ["Wall", "The Prow"] { tab.click(label) }
-  tab.store(:unsent, "ledger", `{"stripped":["wren"],"finds":[]}`)
+  tab.store(:unsent, "gym", pile_text([:wren]))
   tab.click("Start a new pile")
   wait(600ms)
   expect_toasts_clear(tab, window, in_header)

@@ -15,11 +15,11 @@ pub view Candidates() {
       for hold in hand.pool {
         <li
           class={if hand.candidates.has(hold) { "candidate" } else { "ruled-out" }}
-          data-hold={hold.name}
+          data-hold={hold.id}
         >
           <button class="plain" on.click={hand.point_at(hold)}>
             <Picture hold={hold}/>
-            <span class="piece-name">{hold.title()}</span>
+            <span class="piece-name">{hold.name}</span>
           </button>
         </li>
       }

@@ -1,3 +1,6 @@
+import ./helpers { pieces }
+import ./invented { Piece, invented_gym }
+
 fn follow(couplets: [Couplet], hold: Hold) -> Hold? {
   var number = 1
   loop {
@@ -10,16 +13,17 @@ fn follow(couplets: [Couplet], hold: Hold) -> Hold? {
   }
 }
 
-expect write_out([]) == [] and write_out([:bagel]) == []
+expect write_out([]) == [] and write_out(pieces([:bagel])) == []
 
 test "the key to the whole gym leads each hold to itself" {
-  couplets = write_out(Hold.all)
-  for hold in Hold.all { expect follow(couplets, hold) == hold }
+  couplets = write_out(invented_gym.holds)
+  for hold in invented_gym.holds { expect follow(couplets, hold) == hold }
 }
 
-test "the key to any pile has one ending for each hold, and no idle question" (holds: Set<Hold>) {
+test "the key to any pile has one ending for each hold, and no idle question" (rows: Set<Piece>) {
+  holds = pieces(rows.keys())
   if holds.size < 2 { return }
-  couplets = write_out(holds.keys())
+  couplets = write_out(holds)
   for hold in holds { expect follow(couplets, hold) == hold }
   expect couplets.sum(it => it.leads.count(lead => lead.destination is :hold(_))) == holds.size
   expect couplets.all(it => it.leads.size >= 2)

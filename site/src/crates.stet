@@ -9,11 +9,11 @@ import ./report
 var copy_notice = ""
 
 pub view Crates() {
-  live incomplete = pile.ledger.incomplete_sets()
-  live complete = pile.ledger.stripped_sets().filter(set => not @incomplete.has(set))
+  live incomplete = pile.ledger.incomplete_sets(pile.gym)
+  live complete = pile.ledger.stripped_sets(pile.gym).filter(set => not @incomplete.has(set))
 
   <div class="spaced screen">
-    <h2 id="headline" class="headline" tabindex="-1">{report.headline(pile.ledger)}</h2>
+    <h2 id="headline" class="headline" tabindex="-1">{report.headline(pile.stock)}</h2>
     if not @incomplete.is_empty() {
       <div class="intro">
         <p class="lede">
@@ -34,23 +34,23 @@ pub view Crates() {
 }
 
 view Crate(set: HoldSet) {
-  live tally = pile.ledger.tally(set.pieces())
-  live elsewhere = set.pieces().size - @tally.off_the_wall
+  live tally = pile.ledger.tally(pile.gym.pieces(set.id))
+  live elsewhere = pile.gym.pieces(set.id).size - @tally.off_the_wall
 
-  <article class="set" data-set={set.name}>
+  <article class="set" data-set={set.id}>
     <header>
       <span class="crate-number">"Crate {set.crate}"</span>
-      <h3>{set.title()}</h3>
+      <h3>{set.name}</h3>
       <span class="count">"{@tally.found} of {@tally.off_the_wall} found"</span>
     </header>
     <p class="traits"><Swatch color={set.color}/></p>
     <ul class="pieces bare">
-      for hold in set.pieces() {
-        status = pile.ledger.status(hold)
+      for hold in pile.gym.pieces(set.id) {
+        status = pile.ledger.status(hold.id)
         if status == :elsewhere { continue }
         <li data-status={status.name}>
           <Picture hold={hold} is_absent={status == :missing}/>
-          <span class="piece-name">{hold.title()}</span>
+          <span class="piece-name">{hold.name}</span>
         </li>
       }
     </ul>
@@ -59,7 +59,7 @@ view Crate(set: HoldSet) {
         <p class="complete"><Icon name={icons.check}/>"Complete"</p>
       } else {
         <p class="short">
-          <b>"{@tally.missing} missing: "</b>{report.missing_from(set, pile.ledger)}
+          <b>"{@tally.missing} missing: "</b>{report.missing_from(set, pile.stock)}
         </p>
       }
       if @elsewhere > 0 {
@@ -74,7 +74,7 @@ action copy_note() {
 
   // Whoever is sent the note can't see the page's own mark.
   mark = if pile.is_practicing { "Practice\n" } else { "" }
-  is_copied = await Clipboard.write(mark + report.note(pile.ledger))
+  is_copied = await Clipboard.write(mark + report.note(pile.stock))
   @copy_notice = if is_copied {
     "The list is copied."
   } else {

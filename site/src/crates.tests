@@ -1,12 +1,12 @@
 import test_tabs { css, wait }
-import ./collection { Hold }
+import ./invented { Piece }
 import ./helpers { crate, headline, open_pile }
 
 with test_tabs
 
 test "the job ends on the incomplete sets, ahead of the complete ones" {
   tab = open_pile([:horn, :bagel, :scone, :crumb, :tusk])
-  for hold in [Hold.scone, Hold.horn] { crate(tab, hold) }
+  for hold in [Piece.scone, Piece.horn] { crate(tab, hold) }
   tab.click("The pile has run out")
 
   expect headline(tab) == "2 sets are incomplete."

@@ -8,7 +8,7 @@ import ./key
 // All of them are listed to check the hold by, since late in the pile the key asks about hardly
 // any.
 pub view FeatureList(hold: Hold) {
-  <ul class="features bare" aria-label="Features of {hold.title()}">
+  <ul class="features bare" aria-label="Features of {hold.name}">
     for question in Question.all {
       actual = hold.answer(question)
       match key.answer_given(question, hand.replies) {

@@ -1,4 +1,5 @@
 // What a pair of hands can find out about a hold: the questions, and the answers to each.
+import json { Json }
 
 // Where two questions are equally good, the key asks the earlier one.
 pub table Question | topic: Str | wording: Str {
@@ -40,6 +41,8 @@ pub table Feature | question: Question | label: Str      | hint: Str            
   slick           | :surface           | "Partly slick"  | "Glassy in places"                | "partly slick"
   wooden          | :surface           | "Wooden"        | "Warm, with a grain"              | "wooden"
 }
+
+pub Feature is Json
 
 pub fn Question.answers(self) -> List<Feature> {
   claim every feature: Feature { result.has(feature) == (feature.question == self) }

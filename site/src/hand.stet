@@ -10,9 +10,9 @@ var trail = Trail()
 pub live steps = @trail.steps
 pub live replies = @trail.replies()
 pub live is_widened = @trail.is_widened()
-pub live pool = @trail.pool(pile.pool)
-pub live candidates = @trail.candidates(pile.pool)
-pub live stage = @trail.stage(pile.pool)
+pub live pool = @trail.pool(pile.stock)
+pub live candidates = @trail.candidates(pile.stock)
+pub live stage = @trail.stage(pile.stock)
 
 pub fn reply(given: Reply) { take_step(:replied(given)) }
 

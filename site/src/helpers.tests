@@ -2,11 +2,35 @@ import json
 import test_tabs { BrowserTab, css, open_tab }
 import ./collection { Hold }
 import ./features { Feature, Question }
-import ./ledger { Ledger }
+import ./invented { Piece, invented_gym }
+import ./save { Save }
+import ./stock { Stock }
 
-pub fn open_pile(holds: [Hold]) -> BrowserTab {
+pub fn piece(row: Piece) -> Hold { row.hold() }
+
+pub fn pieces(rows: [Piece]) -> List<Hold> { rows.map(piece) }
+
+pub fn stock_of(rows: [Piece]) -> Stock {
+  Stock(invented_gym, invented_gym.holds.filter(hold => rows.any(row => row.name == hold.id)))
+}
+
+pub fn save_text(stock: Stock) -> Text { json.encode(Save.of(stock)) }
+
+// What another tab would save for a pile of the invented gym.
+pub fn pile_text(rows: [Piece], crated: [Piece] = []) -> Text {
+  var stock = stock_of(rows)
+  for row in crated { expect stock.crate(row.name, 1) }
+  save_text(stock)
+}
+
+// This saves the pile as the page did while there was only the invented gym.
+pub fn open_pile(rows: [Piece]) -> BrowserTab {
   tab = open_tab("/")
-  tab.store(:unsent, "ledger", json.encode(Ledger(holds)))
+  tab.store(
+    :unsent,
+    "ledger",
+    json.fill(`{"stripped":?,"finds":[]}`, rows.map(row => Text(row.name))),
+  )
   tab.reload()
   tab
 }
@@ -16,23 +40,23 @@ pub fn headline(tab: BrowserTab) -> Text { tab.texts(css("h2")).join("|") }
 pub fn total(tab: BrowserTab) -> Text { tab.texts(css(".total")).join("|") }
 
 // Reads each question off the screen, and answers it truthfully.
-pub fn answer_for(tab: BrowserTab, hold: Hold) {
+pub fn answer_for(tab: BrowserTab, row: Piece) {
   while Question.all.first_where(it => it.wording == headline(tab)) is some(question) {
-    tab.click(hold.answer(question).label)
+    tab.click(row.hold().answer(question).label)
   }
 }
 
-pub fn crate(tab: BrowserTab, hold: Hold) {
-  answer_for(tab, hold)
-  expect headline(tab) == "It's {hold.title()}."
+pub fn crate(tab: BrowserTab, row: Piece) {
+  answer_for(tab, row)
+  expect headline(tab) == "It's {row.hold().name}."
   tab.click("Yes, crate it")
 }
 
 // Works out which hold has been handed over, from how the page says that it feels.
-pub fn in_hand(tab: BrowserTab) -> Hold? {
+pub fn in_hand(tab: BrowserTab) -> Piece? {
   feel = try tab.texts(css(".feel")).first()
   phrases = feel.split_text(", ").list()
   felt = Feature.all.filter(feature => phrases.has(feature.phrase))
   expect felt.size == 8
-  Hold.all.filter(hold => felt.all(feature => hold.has(feature)))[0]
+  Piece.all.filter(row => felt.all(feature => row.hold().has(feature)))[0]
 }

@@ -1,4 +1,6 @@
 import random
+import ./helpers { piece, pieces }
+import ./invented { Piece, invented_gym }
 
 // Replies truthfully about a hold until the questions end, with "can't tell" for the `numb` ones.
 pub fn key_out(hold: Hold, pool: [Hold], numb: [Question] = []) -> List<Reply> {
@@ -13,42 +15,43 @@ pub fn key_out(hold: Hold, pool: [Hold], numb: [Question] = []) -> List<Reply> {
 }
 
 test "each kind of reply leaves the right holds" {
-  beaks: List<Hold> = [:pelican, :toucan, :puffin, :macaw, :finch, :wren]
-  expect candidates(beaks, [:felt(:pinch)]) == [:toucan, :puffin, :finch]
-  expect candidates(beaks, [:felt(:pinch), :not_this(:puffin)]) == [:toucan, :finch]
+  beaks = pieces([:pelican, :toucan, :puffin, :macaw, :finch, :wren])
+  expect candidates(beaks, [:felt(:pinch)]) == pieces([:toucan, :puffin, :finch])
+  expect candidates(beaks, [:felt(:pinch), :not_this(piece(:puffin))]) == pieces([:toucan, :finch])
   expect candidates(beaks, [:cant_tell(:thumb)]) == beaks
   expect candidates(beaks, [:felt(:wooden)]) == []
 }
 
 test "only a question that tells the candidates apart is asked" {
-  expect next_question([:cobble, :kettle], []) == Question.grip
-  expect next_question([:cobble, :kettle], [:cant_tell(:grip)]) is none
-  expect next_question([:cobble], []) is none
+  expect next_question(pieces([:cobble, :kettle]), []) == Question.grip
+  expect next_question(pieces([:cobble, :kettle]), [:cant_tell(:grip)]) is none
+  expect next_question(pieces([:cobble]), []) is none
   expect next_question([], []) is none
 }
 
 test "true answers end on the hold alone" {
-  hold = Hold.all[each(0..86)]
-  expect candidates(Hold.all, key_out(hold, Hold.all)) == [hold]
+  hold = invented_gym.holds[each(0..86)]
+  expect candidates(invented_gym.holds, key_out(hold, invented_gym.holds)) == [hold]
 }
 
 test "a hold survives whichever questions can't be told" (
-  hold: Hold,
-  others: Set<Hold>,
+  row: Piece,
+  others: Set<Piece>,
   numb: List<Question>,
 ) {
-  pool = Hold.all.filter(other => other == hold or others.has(other))
+  hold = row.hold()
+  pool = pieces(Piece.all.filter(other => other == row or others.has(other)))
   expect candidates(pool, key_out(hold, pool, numb)).has(hold)
 }
 
-test "the longest route is what the unluckiest hold really takes" (holds: Set<Hold>) {
-  pool = holds.keys()
+test "the longest route is what the unluckiest hold really takes" (rows: Set<Piece>) {
+  pool = pieces(rows.keys())
   expect question_order.longest_route(pool)
     == (pool.map(hold => key_out(hold, pool).size).max() else 0)
 }
 
 test "the longest route never grows as the pile shrinks" {
-  var rng = random.new(each(0..5)), pool = Hold.all.list()
+  var rng = random.new(each(0..5)), pool = copy invented_gym.holds
   rng.shuffle(edit pool)
   var before = question_order.longest_route(pool)
   expect before == 5  // A separate search of every order found none shorter.

@@ -1,14 +1,16 @@
-// The record of what came off the wall, and which of those holds have been confirmed.
+// The record of what came off the wall, and which of those holds have been confirmed. It knows a
+// hold only by its id, so it stays true when one is renamed, corrected or moved.
 import json { Json }
-import ./collection { Hold, HoldSet }
-import ./walls { Wall }
+import ./collection { Hold, HoldId, HoldSet }
+import ./gym { Gym }
+import ./invented { Piece }
 
 pub type Ledger {
-  stripped: Set<Hold>,
+  pub readonly stripped: Set<HoldId>,
   // The confirmed holds, oldest first, each with the number of questions that it took.
-  pub readonly finds: Map<Hold, u8>,
+  pub readonly finds: Map<HoldId, u8>,
   // The holds that are listed as off the wall only because they were confirmed.
-  strays: Set<Hold> = Set(),
+  strays: Set<HoldId> = Set(),
 }
   claim every hold, _ in @finds { @stripped.has(hold) }
   claim every hold in @strays { @finds.has(hold) }
@@ -18,6 +20,25 @@ pub type Ledger {
   }
 
 pub Ledger is Json
+
+// This is how a pile was saved while there was only the invented gym.
+pub type EarlierLedger { stripped: Set<Piece>, finds: Map<Piece, u8>, strays: Set<Piece> = Set() }
+  claim every hold, _ in @finds { @stripped.has(hold) }
+  claim every hold in @strays { @finds.has(hold) }
+
+pub EarlierLedger is Json
+
+pub fn EarlierLedger.new() -> EarlierLedger { EarlierLedger { stripped: Set(), finds: Map() } }
+
+pub fn EarlierLedger.by_id(self) -> Ledger {
+  var ledger = Ledger { stripped: Set.of(@stripped.map(piece => Text(piece.name))), finds: Map() }
+  for piece, questions in @finds { ledger.restore(piece.name, questions, @strays.has(piece)) }
+  ledger
+}
+
+fn Ledger.restore(edit self, hold: HoldId, questions: u8, is_stray: Bool) {
+  if @confirm(hold, questions) and is_stray { @strays.add(hold) }
+}
 
 // A hold is `elsewhere` if it isn't listed as having come off the wall.
 pub type Status = missing | found | elsewhere
@@ -30,41 +51,37 @@ pub type Tally {
   claim @found + @missing == @off_the_wall
 
 pub fn Ledger.new(stripped: [Hold]) -> Ledger {
-  claim every hold: Hold {
-    result.status(hold) == if stripped.has(hold) { Status.missing } else { Status.elsewhere }
+  claim every id: HoldId {
+    result.status(id)
+      == if stripped.any(hold => hold.id == id) { Status.missing } else { Status.elsewhere }
   }
 
-  Ledger { stripped: Set.of(stripped), finds: Map() }
+  Ledger { stripped: Set.of(stripped.map(hold => hold.id)), finds: Map() }
 }
 
 // Whether one press would bring this list back: Blank list, Whole gym or a wall.
-fn Ledger.is_ready_made(self) -> Bool {
+fn Ledger.is_ready_made(self, gym: Gym) -> Bool {
   claim result
-    == ((every hold: Hold { not @stripped.has(hold) })
-      or (every hold: Hold { @stripped.has(hold) })
-      or any wall: Wall { @lists(wall.holds()) })
+    == ((every id: HoldId { not @stripped.has(id) })
+      or @lists(gym.holds)
+      or any wall in gym.walls() { @lists(gym.holds_on(wall)) })
 
-  @lists([]) or @lists(Hold.all) or Wall.all.any(wall => @lists(wall.holds()))
+  @lists([]) or @lists(gym.holds) or gym.walls().any(wall => @lists(gym.holds_on(wall)))
 }
 
 fn Ledger.lists(self, holds: [Hold]) -> Bool {
-  claim result == every hold: Hold { @stripped.has(hold) == holds.has(hold) }
+  claim result == every id: HoldId { @stripped.has(id) == holds.any(hold => hold.id == id) }
 
-  prove every hold: Hold { Hold.all.has(hold) }
-  Hold.all.all(hold => @stripped.has(hold) == holds.has(hold))
+  @stripped == Set.of(holds.map(hold => hold.id))
 }
 
 // Starts a new pile. Returns false, and changes nothing, if that would lose a confirmation or a
 // list that was ticked by hand.
-pub fn Ledger.restart(edit self, stripped: [Hold]) -> Bool {
-  claim result == ((old @finds).is_empty() and (old self).is_ready_made())
-  claim if result {
-    @finds.is_empty() and every hold: Hold { @stripped.has(hold) == stripped.has(hold) }
-  } else {
-    identical(self, old self)
-  }
+pub fn Ledger.restart(edit self, gym: Gym, stripped: [Hold]) -> Bool {
+  claim result == ((old @finds).is_empty() and (old self).is_ready_made(gym))
+  claim if result { @finds.is_empty() and @lists(stripped) } else { identical(self, old self) }
 
-  if not @finds.is_empty() or not @is_ready_made() { return false }
+  if not @finds.is_empty() or not @is_ready_made(gym) { return false }
   self = Ledger(stripped)
   true
 }
@@ -80,7 +97,7 @@ pub fn Ledger.start_over(edit self, agreed: Ledger, stripped: [Hold]) -> Bool {
   true
 }
 
-pub fn Ledger.status(self, hold: Hold) -> Status {
+pub fn Ledger.status(self, hold: HoldId) -> Status {
   claim (result == :found) == @finds.has(hold)
   claim (result == :elsewhere) == not @stripped.has(hold)
 
@@ -88,105 +105,111 @@ pub fn Ledger.status(self, hold: Hold) -> Status {
 }
 
 // The holds that the key chooses among.
-pub fn Ledger.pool(self) -> List<Hold> {
+pub fn Ledger.pool(self, gym: Gym) -> List<Hold> {
   claim every hold: Hold {
-    result.has(hold) == (@stripped.has(hold) and not @finds.has(hold))
+    result.has(hold) == (gym.holds.has(hold) and @stripped.has(hold.id) and not @finds.has(hold.id))
   }
 
   claim result.all_distinct(it => it)
 
-  prove every hold: Hold { Hold.all.has(hold) }
-  proof collection.no_hold_is_repeated()
-  proof collection.filter_repeats_nothing(Hold.all, hold => @status(hold) == :missing)
-  Hold.all.filter(hold => @status(hold) == :missing)
+  proof collection.filter_repeats_nothing(gym.holds, hold => @status(hold.id) == :missing)
+  gym.holds.filter(hold => @status(hold.id) == :missing)
 }
 
-// Counts some part of the collection, such as one set. Each figure is counted by itself.
+// Counts some part of the gym, such as one set. Each figure is counted by itself.
 pub fn Ledger.tally(self, holds: [Hold]) -> Tally {
-  claim result.found == holds.count(hold => @finds.has(hold))
-  claim result.missing == holds.count(hold => @stripped.has(hold) and not @finds.has(hold))
-  claim result.off_the_wall == holds.count(hold => @status(hold) != :elsewhere)
+  claim result.found == holds.count(hold => @finds.has(hold.id))
+  claim result.missing == holds.count(hold => @stripped.has(hold.id) and not @finds.has(hold.id))
+  claim result.off_the_wall == holds.count(hold => @status(hold.id) != :elsewhere)
 
   Tally {
-    found: holds.count(hold => @status(hold) == :found),
-    missing: holds.count(hold => @status(hold) == :missing),
-    off_the_wall: holds.count(hold => @stripped.has(hold)),
+    found: holds.count(hold => @status(hold.id) == :found),
+    missing: holds.count(hold => @status(hold.id) == :missing),
+    off_the_wall: holds.count(hold => @stripped.has(hold.id)),
   }
 }
 
-// The page's total agrees with the lists beside it: the crated holds, and those that the key
-// offers.
-pub proof fn total_matches_the_lists(ledger: Ledger) {
-  claim ledger.tally(Hold.all).found == ledger.finds.size
-  claim ledger.tally(Hold.all).missing == ledger.pool().size
-
-  collection.count_in_collection(ledger.finds.keys(), hold => ledger.finds.has(hold))
-}
-
-pub fn Ledger.stripped_sets(self) -> List<HoldSet> {
+pub fn Ledger.stripped_sets(self, gym: Gym) -> List<HoldSet> {
   claim every set: HoldSet {
-    result.has(set) == any hold: Hold { hold.set == set and @stripped.has(hold) }
+    result.has(set) == any hold in gym.holds { hold.set == set and @stripped.has(hold.id) }
   }
 
   claim result.all_distinct(it => it)
 
-  HoldSet.all.filter(set => @stripped.any(hold => hold.set == set))
+  gym.sets.filter(set => gym.holds.any(hold => hold.set == set and @stripped.has(hold.id)))
 }
 
-pub fn Ledger.incomplete_sets(self) -> List<HoldSet> {
+pub fn Ledger.incomplete_sets(self, gym: Gym) -> List<HoldSet> {
   claim every set: HoldSet {
-    result.has(set) == any hold: Hold {
-      hold.set == set and @stripped.has(hold) and not @finds.has(hold)
+    result.has(set) == any hold in gym.holds {
+      hold.set == set and @stripped.has(hold.id) and not @finds.has(hold.id)
     }
   }
 
   claim result.all_distinct(it => it)
 
-  missing = @pool()
-  HoldSet.all.filter(set => missing.any(hold => hold.set == set))
+  missing = @pool(gym)
+  gym.sets.filter(set => missing.any(hold => hold.set == set))
 }
 
 // Records a hold that the setter has confirmed. Returns false if it was crated already.
 // A stray joins the list of what came off the wall, since there it was in the pile.
-pub fn Ledger.crate(edit self, hold: Hold, questions: u8) -> Bool {
+pub fn Ledger.crate(edit self, hold: HoldId, questions: u8) -> Bool {
   claim result == (old @status(hold) != :found)
   claim @status(hold) == :found
   claim if result { @finds.get(hold) == questions } else { identical(self, old self) }
   claim if result { @finds.keys() == (old @finds).keys() + [hold] }
-  claim every other: Hold {
+  claim every other: HoldId {
     other == hold
       or (@status(other) == (old self).status(other)
         and @finds.get(other) == (old @finds).get(other))
   }
 
-  claim every other: Hold {
+  claim every other: HoldId {
     @strays.has(other)
       == ((old @strays).has(other) or (other == hold and old @status(hold) == :elsewhere))
   }
 
   // Seen from the pool, the hold goes and nothing else comes or goes.
-  claim every other: Hold {
-    @pool().has(other) == (other != hold and (old self).pool().has(other))
+  claim every gym: Gym {
+    every other: Hold {
+      @pool(gym).has(other) == (other.id != hold and (old self).pool(gym).has(other))
+    }
   }
 
   // No hold is counted twice, and a stray never passes for one that's missing.
-  spec was = (old self).tally(Hold.all)
-  claim @tally(Hold.all).found == was.found + Int(old @status(hold) != :found)
-  claim @tally(Hold.all).missing == was.missing - Int(old @status(hold) == :missing)
+  claim every gym: Gym {
+    if gym.holds.any(it => it.id == hold) {
+      @tally(gym.holds).found
+          == (old self).tally(gym.holds).found + Int(old @status(hold) != :found)
+        and @tally(gym.holds).missing
+          == (old self).tally(gym.holds).missing - Int(old @status(hold) == :missing)
+    }
+  }
 
   is_stray = @stripped.add(hold)
   is_new = @confirm(hold, questions)
   if is_stray { @strays.add(hold) }
-  proof tally_follows_one_hold(old self, self, hold)
+  prove every gym: Gym {
+    if gym.holds.any(it => it.id == hold) {
+      @tally(gym.holds).found
+          == (old self).tally(gym.holds).found + Int(old @status(hold) != :found)
+        and @tally(gym.holds).missing
+          == (old self).tally(gym.holds).missing - Int(old @status(hold) == :missing)
+    }
+  } by {
+    tally_follows_one_hold(old self, self, gym, hold)
+  }
+
   is_new
 }
 
 // Takes a hold out of the pool. Returns false, and changes nothing, if it wasn't there.
-fn Ledger.confirm(edit self, hold: Hold, questions: u8) -> Bool {
+fn Ledger.confirm(edit self, hold: HoldId, questions: u8) -> Bool {
   claim result == (old @status(hold) == :missing)
   claim if result { @finds.get(hold) == questions } else { identical(self, old self) }
   claim @stripped == old @stripped and @strays == old @strays
-  claim every other: Hold {
+  claim every other: HoldId {
     other == hold or @finds.get(other) == (old @finds).get(other)
   }
 
@@ -196,26 +219,28 @@ fn Ledger.confirm(edit self, hold: Hold, questions: u8) -> Bool {
 }
 
 // Puts a hold back where it was confirmed from: in the pool, or for a stray, off the list.
-pub fn Ledger.undo(edit self, hold: Hold) {
+pub fn Ledger.undo(edit self, hold: HoldId) {
   claim not @finds.has(hold)
   claim @finds.keys() == (old @finds).keys().filter(other => other != hold)
-  claim every other: Hold {
+  claim every other: HoldId {
     @stripped.has(other)
       == ((old @stripped).has(other) and not (other == hold and (old @strays).has(hold)))
   }
 
-  claim every other: Hold {
+  claim every other: HoldId {
     @strays.has(other) == (other != hold and (old @strays).has(other))
   }
 
-  claim every other: Hold {
+  claim every other: HoldId {
     other == hold or @finds.get(other) == (old @finds).get(other)
   }
 
   // Seen from the pool, a hold that left it comes back and nothing else comes or goes.
-  claim if (old @finds).has(hold) { @pool().has(hold) == not (old @strays).has(hold) }
-  claim every other: Hold {
-    other == hold or @pool().has(other) == (old self).pool().has(other)
+  claim if (old @finds).has(hold) { (@status(hold) == :missing) == not (old @strays).has(hold) }
+  claim every gym: Gym {
+    every other: Hold {
+      other.id == hold or @pool(gym).has(other) == (old self).pool(gym).has(other)
+    }
   }
 
   @finds.retain((other, _) => other != hold)
@@ -224,7 +249,7 @@ pub fn Ledger.undo(edit self, hold: Hold) {
 
 // Undoing straight after confirming leaves no trace. This isn't a lemma only because a claim can't
 // make a call that edits.
-pub fn undo_reverses_crating(before: Ledger, hold: Hold, questions: u8) -> Bool {
+pub fn undo_reverses_crating(before: Ledger, hold: HoldId, questions: u8) -> Bool {
   require before.status(hold) != :found
   claim result
 
@@ -235,15 +260,15 @@ pub fn undo_reverses_crating(before: Ledger, hold: Hold, questions: u8) -> Bool 
 }
 
 // Corrects the list of what came off the wall. A hold that's been found can't be struck off it.
-pub fn Ledger.set_stripped(edit self, hold: Hold, is_stripped: Bool) {
+pub fn Ledger.set_stripped(edit self, hold: HoldId, is_stripped: Bool) {
   claim identical(@finds, old @finds)
   claim @stripped.has(hold) == (is_stripped or @finds.has(hold))
-  claim every other: Hold {
+  claim every other: HoldId {
     other == hold or @stripped.has(other) == (old @stripped).has(other)
   }
 
   // Once the setter says that a stray came off the wall, it's a hold like any other.
-  claim every other: Hold {
+  claim every other: HoldId {
     @strays.has(other) == ((old @strays).has(other) and not (other == hold and is_stripped))
   }
 
@@ -255,20 +280,20 @@ pub fn Ledger.set_stripped(edit self, hold: Hold, is_stripped: Bool) {
   }
 }
 
-proof fn tally_follows_one_hold(before: Ledger, after: Ledger, hold: Hold) {
-  require every other: Hold { other == hold or after.status(other) == before.status(other) }
-  claim after.tally(Hold.all).found - Int(after.status(hold) == :found)
-    == before.tally(Hold.all).found - Int(before.status(hold) == :found)
-  claim after.tally(Hold.all).missing - Int(after.status(hold) == :missing)
-    == before.tally(Hold.all).missing - Int(before.status(hold) == :missing)
+proof fn tally_follows_one_hold(before: Ledger, after: Ledger, gym: Gym, hold: HoldId) {
+  require gym.holds.any(it => it.id == hold)
+  require every other: HoldId { other == hold or after.status(other) == before.status(other) }
+  claim after.tally(gym.holds).found - Int(after.status(hold) == :found)
+    == before.tally(gym.holds).found - Int(before.status(hold) == :found)
+  claim after.tally(gym.holds).missing - Int(after.status(hold) == :missing)
+    == before.tally(gym.holds).missing - Int(before.status(hold) == :missing)
 
-  collection.listed_once(hold)
-
-  count_differs_at(Hold.all, Int(hold), it => before.finds.has(it), it => after.finds.has(it))
+  at = gym.holds.find_where(it => it.id == hold) else return
+  count_differs_at(gym.holds, at, it => before.finds.has(it.id), it => after.finds.has(it.id))
   count_differs_at(
-    Hold.all,
-    Int(hold),
-    it => before.stripped.has(it) and not before.finds.has(it),
-    it => after.stripped.has(it) and not after.finds.has(it),
+    gym.holds,
+    at,
+    it => before.stripped.has(it.id) and not before.finds.has(it.id),
+    it => after.stripped.has(it.id) and not after.finds.has(it.id),
   )
 }

@@ -2,56 +2,56 @@
 // rules, so that one slip can't change both.
 import random
 import test_tabs { BrowserTab, css, open_tab, wait }
-import ./collection { Hold }
+import ./invented { Piece }
 import ./features { Feature, Question }
 import ./helpers { headline, in_hand, open_pile, total }
 
-type Remark = felt(Feature) | cant_tell(Question) | refused(Hold) | whole_gym | looks_like(Hold)
+type Remark = felt(Feature) | cant_tell(Question) | refused(Piece) | whole_gym | looks_like(Piece)
 
 fn Remark.caption(self) -> Text {
   match self {
     :felt(feature) => feature.phrase
     :cant_tell(question) => "{question.topic.lower_ascii()}: can't tell"
-    :refused(hold) => "not {hold.title()}"
+    :refused(piece) => "not {piece.hold().name}"
     :whole_gym => "whole gym"
-    :looks_like(hold) => "looks like {hold.title()}"
+    :looks_like(piece) => "looks like {piece.hold().name}"
   }
 }
 
 type Model {
-  pile: List<Hold>,
-  crated: List<Hold> = [],
-  strays: Set<Hold> = Set(),
+  pile: List<Piece>,
+  crated: List<Piece> = [],
+  strays: Set<Piece> = Set(),
   remarks: List<Remark> = [],
   is_practice: Bool = false,
-  held: Hold? = none,
+  held: Piece? = none,
 }
 
-fn Model.searched(self) -> List<Hold> {
-  Hold.all.filter(hold => @pile.has(hold) or @remarks.has(:whole_gym))
+fn Model.searched(self) -> List<Piece> {
+  Piece.all.filter(piece => @pile.has(piece) or @remarks.has(:whole_gym))
 }
 
-fn Model.fitting(self, take holds: List<Hold>) -> List<Hold> {
+fn Model.fitting(self, take holds: List<Piece>) -> List<Piece> {
   for remark in @remarks {
     if remark is :felt(feature) {
-      holds.retain(hold => hold.answer(feature.question) == feature)
+      holds.retain(piece => piece.hold().answer(feature.question) == feature)
     }
 
-    if remark is :refused(refused) { holds.retain(hold => hold != refused) }
+    if remark is :refused(refused) { holds.retain(piece => piece != refused) }
   }
 
   holds
 }
 
-fn Model.candidates(self) -> List<Hold> { @fitting(@searched()) }
+fn Model.candidates(self) -> List<Piece> { @fitting(@searched()) }
 
-fn Model.verdict(self) -> Hold? {
-  if @remarks.last() is some(:looks_like(hold)) { return hold }
+fn Model.verdict(self) -> Piece? {
+  if @remarks.last() is some(:looks_like(piece)) { return piece }
   [only] = @candidates() else return none
   only
 }
 
-fn titles(holds: [Hold]) -> List<Text> { holds.map(hold => hold.title()) }
+fn titles(holds: [Piece]) -> List<Text> { holds.map(piece => piece.hold().name) }
 
 fn question_shown(tab: BrowserTab) -> Question? {
   shown = headline(tab)
@@ -64,14 +64,14 @@ fn Model.expect_screen(self, tab: BrowserTab) {
   expect tab.texts(css(".crated .piece-name")) == titles(@crated.reversed())
   expect tab.is_visible("Practice") == @is_practice and in_hand(tab) == @held
   expect match @held {
-    some(hold) => @is_practice and @pile.has(hold)
+    some(piece) => @is_practice and @pile.has(piece)
     none => not @is_practice or @pile.is_empty()
   }
 
-  if @verdict() is some(hold) {
-    expect headline(tab) == "It's {hold.title()}."
-    expect tab.texts(css(".address dd")) == [hold.set.title(), "{hold.set.crate}"]
-    expect tab.count(css(".notice")) == Int(not @pile.has(hold))
+  if @verdict() is some(piece) {
+    expect headline(tab) == "It's {piece.hold().name}."
+    expect tab.texts(css(".address dd")) == [piece.hold().set.name, "{piece.set.crate}"]
+    expect tab.count(css(".notice")) == Int(not @pile.has(piece))
   } else if @searched().is_empty() {
     expect headline(tab) == if found == 0 { "There's no pile yet." } else { "Every hold is home." }
     return
@@ -88,10 +88,10 @@ fn Model.expect_near_matches(self, tab: BrowserTab) {
   place = if @remarks.has(:whole_gym) { "gym" } else { "pile" }
   expect headline(tab) == "Nothing in the {place} fits."
   offered = tab.texts(css(".near-match .piece-name"))
-  allowed = titles(@searched().filter(hold => not @remarks.has(:refused(hold))))
+  allowed = titles(@searched().filter(piece => not @remarks.has(:refused(piece))))
   expect offered.size == min(3, allowed.size)
   expect allowed.count(title => offered.has(title)) == offered.size
-  expect tab.is_visible("Search the whole gym") == not @fitting(Hold.all).is_empty()
+  expect tab.is_visible("Search the whole gym") == not @fitting(Piece.all).is_empty()
 }
 
 // Any question will do that narrows the field and hasn't been passed over.
@@ -100,11 +100,12 @@ fn Model.expect_question(self, tab: BrowserTab) {
   expect tab.texts(css(".candidate")) == titles(field)
   useful = Question.all.filter(
     question => not @remarks.has(:cant_tell(question))
-      and field.any(hold => hold.answer(question) != field[0].answer(question))
+      and field.any(piece => piece.hold().answer(question) != field[0].hold().answer(question))
   )
   if question_shown(tab) is some(question) {
     expect useful.has(question)
-    counts = question.answers().map(answer => field.count(hold => hold.answer(question) == answer))
+    counts = question.answers()
+      .map(answer => field.count(piece => piece.hold().answer(question) == answer))
     expect tab.texts(css(".leaves")) == (counts + [field.size]).map(count => "{count} left")
   } else {
     expect useful.is_empty() and headline(tab) == "It's one of these {field.size}."
@@ -129,7 +130,7 @@ fn remark_for(caption: Str) -> Remark {
   var remarks: List<Remark> = [:whole_gym]
   for feature in Feature.all { remarks.push(:felt(feature)) }
   for question in Question.all { remarks.push(:cant_tell(question)) }
-  for hold in Hold.all { remarks += [:refused(hold), :looks_like(hold)] }
+  for piece in Piece.all { remarks += [:refused(piece), :looks_like(piece)] }
   remarks.first_where(remark => remark.caption() == caption) else panic("not a remark")
 }
 
@@ -139,9 +140,9 @@ type Move =
   | change(Int)
   | start_again
   | reload
-  | confirm(Hold)
-  | undo(Hold)
-  | tick(Hold)
+  | confirm(Piece)
+  | undo(Piece)
+  | tick(Piece)
   | leftover
   | start_practice
   | stop_practice
@@ -153,8 +154,8 @@ fn Model.moves(self, tab: BrowserTab, real: Model) -> List<List<Move>> {
   if question_shown(tab) is some(question) {
     onward =
       question.answers().map(answer => Move.say(:felt(answer))) + [:say(:cant_tell(question))]
-  } else if @verdict() is some(hold) {
-    onward = [:confirm(hold), :confirm(hold), :say(:refused(hold))]
+  } else if @verdict() is some(piece) {
+    onward = [:confirm(piece), :confirm(piece), :say(:refused(piece))]
   } else if @searched().is_empty() and not @crated.is_empty() {
     onward = [:leftover]
   } else if tab.is_visible("Search the whole gym") {
@@ -166,12 +167,12 @@ fn Model.moves(self, tab: BrowserTab, real: Model) -> List<List<Move>> {
     for at in 0..@remarks.size { backward.push(:change(at)) }
   }
 
-  pictures =
-    holds_shown(tab, ".candidate, .near-match .piece-name").map(hold => Move.say(:looks_like(hold)))
-  corrections = @crated.map(hold => Move.undo(hold))
-    + [Hold.cobble, Hold.kettle]
-      .filter(hold => not real.crated.has(hold))
-      .map(hold => Move.tick(hold))
+  pictures = holds_shown(tab, ".candidate, .near-match .piece-name")
+    .map(piece => Move.say(:looks_like(piece)))
+  corrections = @crated.map(piece => Move.undo(piece))
+    + [Piece.cobble, Piece.kettle]
+      .filter(piece => not real.crated.has(piece))
+      .map(piece => Move.tick(piece))
   [onward, onward, onward, backward, pictures, corrections].filter(group => not group.is_empty())
 }
 
@@ -180,9 +181,9 @@ fn Model.practice_move(self) -> Move? {
   if @remarks.is_empty() and not @pile.is_empty() { :start_practice } else { none }
 }
 
-fn holds_shown(tab: BrowserTab, selector: Str) -> List<Hold> {
+fn holds_shown(tab: BrowserTab, selector: Str) -> List<Piece> {
   tab.texts(css(selector))
-    .map(title => Hold.from_name(title.lower_ascii()) else panic("not a hold"))
+    .map(title => Piece.from_name(title.lower_ascii()) else panic("not a hold"))
 }
 
 fn Model.play_on_page(self, tab: BrowserTab, move: Move) {
@@ -191,15 +192,15 @@ fn Model.play_on_page(self, tab: BrowserTab, move: Move) {
     :say(:cant_tell(_)) => tab.click("Can't tell")
     :say(:refused(_)) => tab.click("Not this one")
     :say(:whole_gym) => tab.click("Search the whole gym")
-    :say(:looks_like(hold)) => tab.click(css("button .piece-name", text: hold.title()))
+    :say(:looks_like(piece)) => tab.click(css("button .piece-name", text: piece.hold().name))
     :back => tab.click("Back")
     :change(at) => tab.click("Change “{@remarks[at].caption()}”")
     :start_again => tab.click("Start again")
     :reload => tab.reload()
-    :confirm(hold) =>
-      tab.click(if @crated.has(hold) { "I've swapped them" } else { "Yes, crate it" })
-    :undo(hold) => tab.click("Undo {hold.title()}")
-    :tick(hold) => for label in ["Wall", hold.title(), "Sort"] { tab.click(label) }
+    :confirm(piece) =>
+      tab.click(if @crated.has(piece) { "I've swapped them" } else { "Yes, crate it" })
+    :undo(piece) => tab.click("Undo {piece.hold().name}")
+    :tick(piece) => for label in ["Wall", piece.hold().name, "Sort"] { tab.click(label) }
     :leftover => tab.click("I have one left over")
     :start_practice => tab.click("No pile nearby? Hand me a hold")
     :stop_practice => tab.click("Stop practicing")
@@ -229,31 +230,31 @@ fn Model.play(edit self, move: Move, real: Model) {
     :start_again | :reload | :stop_practice => @remarks.clear()
     :start_practice => self = Model { pile: real.pile, is_practice: true }
     :leftover => @remarks = [:whole_gym]
-    :confirm(hold) => {
-      if not @pile.has(hold) and not @crated.has(hold) { @strays.add(hold) }
-      @pile.retain(other => other != hold)
-      if not @crated.has(hold) { @crated.push(hold) }
-      if @held == hold { @held = none }
+    :confirm(piece) => {
+      if not @pile.has(piece) and not @crated.has(piece) { @strays.add(piece) }
+      @pile.retain(other => other != piece)
+      if not @crated.has(piece) { @crated.push(piece) }
+      if @held == piece { @held = none }
       @remarks.clear()
     }
-    :undo(hold) => {
-      @crated.retain(other => other != hold)
-      if not @strays.swap_remove(hold) { @pile.push(hold) }
-      if @is_practice and @pile == [hold] {
-        @held = hold
+    :undo(piece) => {
+      @crated.retain(other => other != piece)
+      if not @strays.swap_remove(piece) { @pile.push(piece) }
+      if @is_practice and @pile == [piece] {
+        @held = piece
         @remarks.clear()
       }
     }
-    :tick(hold) => if @pile.has(hold) {
-      @pile.retain(other => other != hold)
+    :tick(piece) => if @pile.has(piece) {
+      @pile.retain(other => other != piece)
     } else {
-      @pile.push(hold)
+      @pile.push(piece)
     }
   }
 }
 
 // Cobble and Kettle differ in one answer, so "can't tell" often leaves them undecided.
-const piles: List<List<Hold>> = [
+const piles: List<List<Piece>> = [
   [:cobble],
   [:cobble, :kettle],
   [:erratic, :cobble, :kettle, :horn, :bagel, :scone, :wren, :russet, :pip, :mimas, :tusk, :buoy],

@@ -1,18 +1,23 @@
+import ./helpers { piece, pieces }
+
 test "an easy slip ranks ahead of a plain difference, in either direction" {
-  expect nearest([:erratic, :cobble], [:felt(:small)]) == [:cobble, :erratic]
-  expect nearest([:pebble, :cobble], [:felt(:large)]) == [:cobble, :pebble]
+  expect nearest(pieces([:erratic, :cobble]), [:felt(:small)]) == pieces([:cobble, :erratic])
+  expect nearest(pieces([:pebble, :cobble]), [:felt(:large)]) == pieces([:cobble, :pebble])
 }
 
 test "differences add up, can't tell adds nothing, and a refused hold isn't offered" {
-  replies: List<Reply> = [:felt(:toe), :felt(:pocket), :cant_tell(:thumb), :not_this(:urchin)]
-  pool: List<Hold> = [:erratic, :cobble, :pebble, :scree, :urchin, :waffle]
+  replies: List<Reply> = [
+    :felt(:toe), :felt(:pocket), :cant_tell(:thumb), :not_this(piece(:urchin)),
+  ]
+  pool = pieces([:erratic, :cobble, :pebble, :scree, :urchin, :waffle])
   expect pool.map(hold => distance(hold, replies)) == [4, 4, 3, 2, 1, 1]
-  expect nearest(pool, replies) == [:waffle, :scree, :pebble]
+  expect nearest(pool, replies) == pieces([:waffle, :scree, :pebble])
   expect nearest([], replies) == []
 }
 
 test "holds that are equally near keep the pool's order" {
-  expect nearest([:wren, :erratic, :pip, :scree, :bung], [:felt(:two)]) == [:wren, :pip, :scree]
+  expect nearest(pieces([:wren, :erratic, :pip, :scree, :bung]), [:felt(:two)])
+    == pieces([:wren, :pip, :scree])
 }
 
 test "only neighbors on a scale count as an easy slip" {

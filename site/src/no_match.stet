@@ -5,10 +5,11 @@ import ./hand
 import ./key
 import ./nearness
 import ./picture { Picture }
+import ./pile
 
 pub view NoMatch() {
   live nearest = nearness.nearest(hand.pool, hand.replies)
-  live outside = key.candidates(Hold.all, hand.replies).size
+  live outside = key.candidates(pile.gym.holds, hand.replies).size
 
   <section class="spaced">
     <h2 id="headline" class="headline" tabindex="-1">
@@ -35,8 +36,8 @@ view NearMatch(hold: Hold) {
   <button class="near-match plain" on.click={hand.point_at(hold)}>
     <Picture hold={hold}/>
     <span class="about">
-      <span class="piece-name">{hold.title()}</span>
-      <small>"{hold.set.title()}, crate {hold.set.crate}"</small>
+      <span class="piece-name">{hold.name}</span>
+      <small>"{hold.set.name}, crate {hold.set.crate}"</small>
       <Differences hold={hold}/>
     </span>
   </button>

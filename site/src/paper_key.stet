@@ -48,7 +48,7 @@ view Target(destination: Destination) {
     :hold(hold) => {
       <span class="thumbnail"><Picture hold={hold}/></span>
       <span class="target">
-        <i>{hold.title()}</i> ", {hold.set.title()}, crate {hold.set.crate}"
+        <i>{hold.name}</i> ", {hold.set.name}, crate {hold.set.crate}"
       </span>
     }
   }

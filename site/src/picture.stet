@@ -28,7 +28,7 @@ view Body(hold: Hold, shape: sketch.Sketch) {
   <path class="face" d={shape.rim}/>
   <path d={shape.rim} fill="url(#light)"/>
   <g transform="translate(0 {shape.grip_y})">
-    <Grip grip={hold.grip} reach={shape.grip_reach}/>
+    <Grip grip={hold.feel.grip} reach={shape.grip_reach}/>
   </g>
   match hold.set.surface {
     :slick => <path d={shape.rim} fill="url(#gloss)"/>

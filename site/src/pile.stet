@@ -1,19 +1,21 @@
-// The state of the pile. The real one is saved in the browser and shared by its tabs. During
-// practice, one that only this tab has stands in for it.
-import json
+// The state of the gym and its pile. The real ones are saved in the browser and shared by its tabs.
+// During practice, a copy that only this tab has stands in for them.
 import storage
 import widgets/toasts
 import ./collection { Hold }
-import ./ledger { Ledger }
+import ./ledger { EarlierLedger, Ledger }
 import ./practice_pile { PracticePile }
-import ./walls { Wall }
+import ./save { Save }
+import ./stock { Source, Stock }
 
-// Earlier versions of the page saved here. It's only read, and stands in until the first save.
-live legacy = storage.slot("ledger", Ledger(Wall.cave.holds()))
+// Two earlier versions of the page saved here. These are only read, and stand in until the first
+// save.
+live earliest = storage.slot("ledger", EarlierLedger())
+live earlier = storage.slot("ledger", EarlierLedger(), area: :unsent)
 
-// The default isn't a pile, since a slot won't write its default over a damaged save.
-live saved = storage.slot<Ledger?>(
-  "ledger",
+// The default isn't a gym, since a slot won't write its default over a damaged save.
+live saved = storage.slot<Save?>(
+  "gym",
   none,
   from_text: read_save,
   area: :unsent,
@@ -21,29 +23,57 @@ live saved = storage.slot<Ledger?>(
 )
 
 // A save of "null" is damaged, though JSON would read it as none.
-fn read_save(text: Str) -> Ledger?? { some(some(try json.try_decode<Ledger>(text))) }
+fn read_save(text: Str) -> Save?? { some(some(try Save.read(text))) }
 
-live real = @saved.value else @legacy.value
+live earlier_pile = if @earlier.found is none { @earliest.found } else { @earlier.found }
+live real = @saved.value.map(it => it.stock()) else save.stand_in(@earlier_pile)
 var practice: PracticePile? = none
 
 pub live is_practicing = @practice is not none
 pub live practice_hold = @practice?.in_hand
-pub live ledger = @practice?.ledger else @real
-pub live is_unreadable = @saved.is_unreadable or (@saved.value is none and @legacy.is_unreadable)
-pub live has_legacy_pile = @legacy.found is not none
-pub live pool = @ledger.pool()
-pub live tally = @ledger.tally(Hold.all)
+pub live stock = @practice?.stock else @real
+pub live gym = @stock.gym
+pub live ledger = @stock.ledger
+pub live pool = @stock.pool()
+pub live tally = @ledger.tally(@gym.holds)
+pub live crated = @ledger.finds.keys().filter_map(id => @gym.hold(id))
 
-// These two read the save again, since this tab may not have heard yet of another's changes.
+pub live damage_warning: Text? = warn_of_damage()
+
+fn warn_of_damage() -> Text? {
+  if @saved.value is some(it) {
+    return if it.pile is none {
+      "The saved pile couldn't be read, so this is a blank one."
+    } else {
+      none
+    }
+  }
+
+  pile = if @earlier_pile is none { "a fresh one from The Cave" } else { "an older one" }
+  if @saved.is_unreadable {
+    "The saved gym couldn't be read, so this is the invented gym, and its pile is {pile}."
+  } else if @earlier.is_unreadable or (@earlier.found is none and @earliest.is_unreadable) {
+    "The saved pile couldn't be read, so this is {pile}."
+  } else {
+    none
+  }
+}
+
+// This tab may not have heard yet of another's changes.
+pub fn catch_up() {
+  @earlier.read_again()
+  @saved.read_again()
+}
+
 pub fn start_practice() {
   offer_undo.stop()
-  @saved.read_again()
+  catch_up()
   @practice = PracticePile(@real, draw())
 }
 
 pub fn stop_practice() {
   offer_undo.stop()
-  @saved.read_again()
+  catch_up()
   @practice = none
 }
 
@@ -52,13 +82,14 @@ fn draw() -> Size { Random.below(1_000_000) }
 type Refused {}
 
 // If `make_change` returns false, so does this, and nothing is saved.
-fn change_saved(make_change: pure fn(edit Ledger) -> Bool) -> ignorable Bool {
+fn change_saved(make_change: pure fn(edit Stock) -> Bool) -> ignorable Bool {
   if @is_practicing { panic("practice mustn't change the real pile") }
-  stand_in = @legacy.value
+  @earlier.read_again()
+  earlier_ledger = @earlier_pile
   @saved.change(it => {
-    var changed = it else stand_in
+    var changed = it.map(latest => latest.stock()) else save.stand_in(earlier_ledger)
     if not make_change(edit changed) { fail Refused {} }  // Failing keeps the slot from saving.
-    it = changed
+    it = Save.of(changed)
   }) catch Refused(_) {
     return false
   }
@@ -68,17 +99,17 @@ fn change_saved(make_change: pure fn(edit Ledger) -> Bool) -> ignorable Bool {
 
 // Starts a new pile unless that would lose work. It goes by what's saved and not by what's showing,
 // since this tab may not have heard yet of a hold that another has crated.
-pub fn restart(holds: [Hold]) -> Bool { change_saved(it => it.restart(holds)) }
+pub fn restart(source: Source) -> Bool { change_saved(it => it.restart(source)) }
 
 // Starts a new pile, whatever is crated, unless the saved one has changed since it was `agreed` to.
-pub fn start_over(agreed: Ledger, holds: [Hold]) -> Bool {
+pub fn start_over(agreed: Ledger, source: Source) -> Bool {
   offer_undo.stop()
-  change_saved(it => it.start_over(agreed, holds))
+  change_saved(it => it.start_over(agreed, source))
 }
 
 pub fn set_stripped(holds: [Hold], is_stripped: Bool) {
   change_saved(it => {
-    for hold in holds { it.set_stripped(hold, is_stripped) }
+    for hold in holds { it.set_stripped(hold.id, is_stripped) }
     true
   })
 }
@@ -87,7 +118,7 @@ pub fn confirm(hold: Hold, questions: u8) {
   is_new = if edit @practice is some(practice) {
     practice.crate(hold, questions, draw())
   } else {
-    change_saved(it => it.crate(hold, questions))
+    change_saved(it => it.crate(hold.id, questions))
   }
 
   if is_new { offer_undo(hold) }
@@ -103,18 +134,23 @@ fn uncrate(hold: Hold) {
     practice.undo(hold)
   } else {
     change_saved(it => {
-      it.undo(hold)
+      it.undo(hold.id)
       true
     })
   }
 
-  place = if @pool.has(hold) { "back in the pile" } else { "no longer listed as off the wall" }
-  toasts.show("{hold.title()} is {place}.", duration: 3s)
+  place = if @ledger.status(hold.id) == :missing {
+    "back in the pile"
+  } else {
+    "no longer listed as off the wall"
+  }
+
+  toasts.show("{hold.name} is {place}.", duration: 3s)
 }
 
 action offer_undo(hold: Hold) {
   restart if running
 
-  notice = "{hold.title()} goes in crate {hold.set.crate}."
+  notice = "{hold.name} goes in crate {hold.set.crate}."
   if await toasts.show_with_button(notice, "Undo") { uncrate(hold) }
 }

@@ -1,5 +1,5 @@
 import test_tabs { css, open_tab, wait }
-import ./helpers { answer_for, crate, headline, open_pile, total }
+import ./helpers { answer_for, crate, headline, open_pile, pile_text, total }
 
 with test_tabs
 
@@ -37,8 +37,8 @@ test "a toast that's dismissed or runs out undoes nothing" {
 test "a tab that slept keeps the other's holds when it crates, undoes or ticks one" {
   tab = open_pile([:bagel, :wren, :pip])
   crate(tab, :bagel)
-  newer = `{"stripped":["bagel","wren","pip"],"finds":[["bagel",1],["wren",1]]}`
-  tab.store(:unsent, "ledger", newer, is_heard: false)
+  newer = pile_text([:bagel, :wren, :pip], crated: [:bagel, :wren])
+  tab.store(:unsent, "gym", newer, is_heard: false)
   (labels, expected) = each(
     ("Pip|Yes, crate it", "3 found + 0 missing = 3 off the wall"),
     ("Undo Bagel", "1 found + 2 missing = 3 off the wall"),
@@ -110,21 +110,22 @@ test "every kind of change is saved in the area that outlasts a killed browser, 
     "Wall|Tusk|The Prow|Start a new pile",
   )
   for label in labels.split('|') { tab.click(label) }
-  expect tab.stored_keys(:local) == [] and tab.stored_keys(:unsent) == ["ledger"]
+  expect tab.stored_keys(:local) == [] and tab.stored_keys(:unsent) == ["gym"]
 }
 
 test "a pile that an earlier version saved is carried on with, and left for that version" {
   tab = open_tab("/")
-  earlier = `{"stripped":["bagel","wren","pip"],"finds":[["bagel",1]]}`
-  tab.store(:local, "ledger", earlier)
+  old_save = `{"stripped":["bagel","wren","pip"],"finds":[["bagel",1]]}`
+  tab.store(:local, "ledger", old_save)
   tab.reload()
   for label in ["Wall", "The Prow", "Cancel", "Sort"] { tab.click(label) }
   expect tab.stored_keys(:unsent) == []
   crate(tab, :wren)
   tab.reload()
   expect total(tab) == "2 found + 1 missing = 3 off the wall"
-  expect tab.stored(:local, "ledger") == earlier
+  expect tab.stored(:local, "ledger") == old_save
 
+  tab.store(:unsent, "gym", none)
   tab.store(:unsent, "ledger", "damaged")
   expect tab.texts(css(".alert")) == ["The saved pile couldn't be read, so this is an older one."]
 }
@@ -135,4 +136,33 @@ test "an earlier version's damaged save is reported until there's a new one" {
   expect tab.has_text(css(".alert"), "so this is a fresh one from The Cave.")
   crate(tab, :bagel)
   expect tab.count(css(".alert")) == 0
+}
+
+test "an unreadable gym is reported until a new pile replaces it" {
+  tab = open_tab("/")
+  whole = pile_text([:bagel])
+  damaged: List<Text> = [
+    "junk",
+    "null",
+    whole[..whole.size / 2],
+    whole.replace(`"id":"wren"`, `"id":"pip"`),
+  ]
+  tab.store(:unsent, "gym", damaged[each(0..damaged.size)])
+  tab.reload()
+  expect tab.texts(css(".alert")) == [
+    "The saved gym couldn't be read, so this is the invented gym, and its pile is a fresh one from The Cave.",
+  ]
+  for label in ["Wall", "The Cave"] { tab.click(label) }
+  expect tab.count(css(".alert")) == 0
+}
+
+test "a damaged pile is reported, and leaves its gym" {
+  tab = open_tab("/")
+  whole = pile_text([:bagel]).replace("Bagel", "Ring")
+  tab.store(:unsent, "gym", whole.replace(`["bagel"]`, each(`["donut"]`, "7")))
+  expect tab.texts(css(".alert")) == ["The saved pile couldn't be read, so this is a blank one."]
+  for label in ["Wall", "Blank list"] { tab.click(label) }
+  tab.reload()
+  tab.click("Wall")
+  expect tab.count(css(".alert")) == 0 and tab.is_visible("Ring")
 }

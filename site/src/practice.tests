@@ -1,7 +1,7 @@
 import random
 import test_tabs { BrowserTab, TabStorageArea, css, open_tab, role, wait }
-import ./collection { Hold }
-import ./helpers { answer_for, crate, headline, in_hand, open_pile, total }
+import ./invented { Piece }
+import ./helpers { answer_for, crate, headline, in_hand, open_pile, pile_text, total }
 
 with test_tabs
 
@@ -27,7 +27,7 @@ test "an undo doesn't swap the hold in hand partway through its answers" {
   first = in_hand(tab) else panic("no hold was handed over")
   crate(tab, first)
   second = in_hand(tab)
-  for label in ["Can't tell", "Undo {first.title()}"] { tab.click(label) }
+  for label in ["Can't tell", "Undo {first.hold().name}"] { tab.click(label) }
   expect in_hand(tab) == second
 }
 
@@ -54,11 +54,11 @@ test "no change to the pile, from either tab, changes the hold in hand or its an
   held = in_hand(tabs[0]) else panic("no hold was handed over")
   tabs[0].click("Can't tell")
   changes: List<(Int, Text)> = [
-    (0, "Undo {first.title()}"),
+    (0, "Undo {first.hold().name}"),
     (1, "Wall|All of Moons|All of Desert"),
-    (1, "{first.title()}|Yes, crate it|Undo {first.title()}"),
-    (1, "Wall|{held.title()}"),
-    (1, "{held.title()}|Yes, crate it"),
+    (1, "{first.hold().name}|Yes, crate it|Undo {first.hold().name}"),
+    (1, "Wall|{held.hold().name}"),
+    (1, "{held.hold().name}|Yes, crate it"),
     (1, "Wall|The Cave|Start a new pile"),
   ]
   (at, labels) = changes[each(0..changes.size)]
@@ -83,9 +83,9 @@ test "a hold stays in hand after Start again, or if another is confirmed by mist
 
 test "a lost hold that's confirmed in practice is still missing after stopping or a reload" {
   tab = open_pile([:bagel, :wren, :tusk])
-  for hold in [Hold.bagel, Hold.tusk] { crate(tab, hold) }
+  for hold in [Piece.bagel, Piece.tusk] { crate(tab, hold) }
   tab.click("No pile nearby? Hand me a hold")
-  expect in_hand(tab) == Hold.wren and total(tab) == "0 found + 1 missing = 1 off the wall"
+  expect in_hand(tab) == Piece.wren and total(tab) == "0 found + 1 missing = 1 off the wall"
   crate(tab, :wren)
   wait(1s)
   tab.press("y")
@@ -97,7 +97,7 @@ test "a lost hold that's confirmed in practice is still missing after stopping o
   expect total(tab) == "2 found + 1 missing = 3 off the wall"
 }
 
-fn crate_in_hand(tab: BrowserTab) -> Hold {
+fn crate_in_hand(tab: BrowserTab) -> Piece {
   hold = in_hand(tab) else panic("no hold was handed over")
   crate(tab, hold)
   hold
@@ -111,7 +111,7 @@ test "each practice starts afresh from the missing holds, and opening Wall ends 
   expect not tab.is_visible("Undo") and tab.count(css(".crated li")) == 0
   expect total(tab) == "0 found + 51 missing = 51 off the wall" and tab.is_visible("Practice")
   (first, _) = (crate_in_hand(tab), crate_in_hand(tab))
-  tab.click("Undo {first.title()}")
+  tab.click("Undo {first.hold().name}")
   expect total(tab) == "1 found + 50 missing = 51 off the wall"
 
   for label in ["Can't tell", "Wall"] { tab.click(label) }
@@ -128,7 +128,7 @@ test "a stray and an Undo stay in the practice pile, and a refilled pile hands i
   crate(tab, :tusk)
   expect total(tab) == "2 found + 0 missing = 2 off the wall"
   tab.click("Undo Bagel")
-  expect total(tab) == "1 found + 1 missing = 2 off the wall" and in_hand(tab) == Hold.bagel
+  expect total(tab) == "1 found + 1 missing = 2 off the wall" and in_hand(tab) == Piece.bagel
 
   crate(tab, :bagel)
   expect tab.is_visible("Undo")
@@ -146,7 +146,7 @@ test "a hold that an Undo hands over doesn't inherit the answers about a leftove
     tab.click(label)
   }
 
-  expect in_hand(tab) == Hold.bagel and headline(tab) == "It's Bagel."
+  expect in_hand(tab) == Piece.bagel and headline(tab) == "It's Bagel."
   expect tab.count(css(".reply")) == 0
 }
 
@@ -157,10 +157,10 @@ test "one tab practices while another sorts, and sees that work only when it sto
   held = in_hand(first)
   first.click("Can't tell")
   expect total(second) == "0 found + 3 missing = 3 off the wall"
-  for hold in [Hold.bagel, Hold.wren] { crate(second, hold) }
+  for hold in [Piece.bagel, Piece.wren] { crate(second, hold) }
   expect total(first) == "1 found + 2 missing = 3 off the wall"
   expect in_hand(first) == held and first.count(css(".reply")) == 1
-  expect first.is_visible("{confirmed.title()} goes in crate {confirmed.set.crate}.")
+  expect first.is_visible("{confirmed.hold().name} goes in crate {confirmed.set.crate}.")
 
   first.click("Stop practicing")
   expect total(first) == "2 found + 1 missing = 3 off the wall" and headline(first) == "It's Tusk."
@@ -216,11 +216,11 @@ test "outside practice, opening Wall keeps the answers" {
 
 test "practice starts and ends with the real pile as it stands, even if this tab slept" {
   tab = open_pile([:bagel, :wren])
-  newer = `{"stripped":["bagel","wren"],"finds":[["bagel",1]]}`
-  tab.store(:unsent, "ledger", newer, is_heard: false)
+  newer = pile_text([:bagel, :wren], crated: [:bagel])
+  tab.store(:unsent, "gym", newer, is_heard: false)
   tab.click("No pile nearby? Hand me a hold")
   expect total(tab) == "0 found + 1 missing = 1 off the wall"
-  tab.store(:unsent, "ledger", `{"stripped":["bagel","wren"],"finds":[]}`, is_heard: false)
+  tab.store(:unsent, "gym", pile_text([:bagel, :wren]), is_heard: false)
   tab.click("Stop practicing")
   expect total(tab) == "0 found + 2 missing = 2 off the wall"
 }
@@ -261,10 +261,12 @@ test "whatever is saved, nothing that's done in practice changes it, or what ano
   var rng = random.new(each(0..3))
   (tab, other) = (open_tab("/"), open_tab("/"))
   begun = `{"stripped":["bagel","wren","pip"],"finds":[["bagel",1]]}`
-  match each(0..4) {
+  match each(0..6) {
     0 => tab.store(:unsent, "ledger", begun)
     1 => tab.store(:local, "ledger", begun)
     2 => tab.store(:unsent, "ledger", "junk")
+    3 => tab.store(:unsent, "gym", pile_text([:bagel, :wren, :pip], crated: [:bagel]))
+    4 => tab.store(:unsent, "gym", "junk")
     else => {}
   }
 

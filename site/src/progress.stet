@@ -38,10 +38,11 @@ view Chart() {
 
   <figure>
     <div class="chart" role="img" aria-label={@counts.map(count => "{count}").join(", ")}>
-      for hold, count in pile.ledger.finds {
+      for hold in pile.crated {
+        count = pile.ledger.finds.get(hold.id) else continue
         <span
           class="bar"
-          title="{hold.title()}: {questions(count)}"
+          title="{hold.name}: {questions(count)}"
           style.height="{Int(count) * 100 / @tallest}%"
         ></span>
       }
@@ -59,21 +60,21 @@ view Crated() {
       </small>
     }
     <ul class="crated bare" tabindex="-1">
-      for hold in pile.ledger.finds.keys().reversed() { <Find hold={hold}/> }
+      for hold in pile.crated.reversed() { <Find hold={hold}/> }
     </ul>
   </section>
 }
 
 view Find(hold: Hold) {
-  count = pile.ledger.finds.get(hold) else return
+  count = pile.ledger.finds.get(hold.id) else return
 
   <li>
     <Picture hold={hold}/>
     <div>
-      <span class="piece-name">{hold.title()}</span>
+      <span class="piece-name">{hold.name}</span>
       <small class="muted">"Crate {hold.set.crate}, {questions(count)}"</small>
     </div>
-    <button class="ghost small" aria-label="Undo {hold.title()}" on.click={pile.undo(hold)}>
+    <button class="ghost small" aria-label="Undo {hold.name}" on.click={pile.undo(hold)}>
       "Undo"
     </button>
   </li>

@@ -1,5 +1,6 @@
 import test_tabs { css }
 import ./helpers { crate, headline, open_pile, total }
+import ./invented { Piece }
 
 with test_tabs
 
@@ -9,7 +10,8 @@ test "the key shortens as holds are crated, and the chart shows what each took" 
   expect tab.texts(css(".length")) == ["2 questions"]
   crate(tab, :kettle)
   expect tab.texts(css(".length")) == ["1 question"]
-  for hold in [Hold.cobble, Hold.scree, Hold.erratic] { crate(tab, hold) }
+  for hold in [Piece.cobble, Piece.scree, Piece.erratic] { crate(tab, hold) }
+
   expect tab.texts(css(".length")) == ["0 questions"]
   crate(tab, :pebble)
 
@@ -26,7 +28,7 @@ test "can't tell counts as a question, and refusing a hold doesn't" {
 
 test "undoing a hold from the middle of the list returns it alone, even by a double click" {
   tab = open_pile([:bagel, :wren, :pip, :tusk])
-  for hold in [Hold.wren, Hold.tusk, Hold.bagel] { crate(tab, hold) }
+  for hold in [Piece.wren, Piece.tusk, Piece.bagel] { crate(tab, hold) }
   tab.double_click("Undo Tusk")
   expect tab.texts(css(".crated .piece-name")) == ["Bagel", "Wren"]
   expect tab.texts(css(".candidate")) == ["Pip", "Tusk"]

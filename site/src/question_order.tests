@@ -1,6 +1,8 @@
+import ./helpers { pieces }
+
 test "a shorter route beats a more even split" {
   // The outline splits these 3, 1, 1, but no one question then settles Kettle, Bagel and Pan.
-  field: List<Hold> = [:kettle, :bagel, :waffle, :phobos, :pan]
+  field = pieces([:kettle, :bagel, :waffle, :phobos, :pan])
   expect unevenness(:outline, field) == 11 and unevenness(:fingers, field) == 13
   expect best([:outline, :fingers, :thumb], field) == Question.fingers
   expect longest_route(field) == 2
@@ -8,7 +10,7 @@ test "a shorter route beats a more even split" {
 
 test "a tie goes to the most even split, wherever that question is listed" {
   // Either order takes two questions. Fingers splits these 1, 3, and the grip 2, 1, 1.
-  field: List<Hold> = [:erratic, :cobble, :kettle, :horn]
+  field = pieces([:erratic, :cobble, :kettle, :horn])
   for question in [Question.fingers, Question.grip] {
     expect most_needed_after(question, [:fingers, :grip], field) == 1
   }
@@ -18,7 +20,7 @@ test "a tie goes to the most even split, wherever that question is listed" {
 }
 
 test "of two questions that are equally good, the earlier is asked" {
-  field: List<Hold> = [:erratic, :drumlin, :esker, :cobble]
+  field = pieces([:erratic, :drumlin, :esker, :cobble])
   expect best([:fingers, :thumb], field) == Question.fingers
   expect best([:thumb, :fingers], field) == Question.thumb
 }

@@ -29,19 +29,18 @@ data Frame {
 }
 
 pub fn of(hold: Hold) -> Sketch {
-  // The seed gives each hold its own lumps, which are the same every time that it's drawn.
-  var rng = random.new(Int(hold))
-  frame = frame_for(hold.outline)
+  var rng = random.new(Int(hold.seed))
+  frame = frame_for(hold.feel.outline)
   corners = frame.corners.map(((x, y)) => (x * wobble(edit rng), y * wobble(edit rng)))
   Sketch {
     rim: rounded_path(corners, frame.rounding),
-    scale: scale_for(hold.bulk),
+    scale: scale_for(hold.feel.bulk),
     tilt: rng.float() * 36.0 - 18.0,
     grip_y: frame.grip_y,
-    grip_reach: frame.grip_reach * share_of_width(hold.fingers),
+    grip_reach: frame.grip_reach * share_of_width(hold.feel.fingers),
     thumb: if hold.has(:pinch) { frame.thumb } else { none },
     bolt: if hold.has(:screws) { none } else { frame.bolt },
-    screws: frame.screws.first_items(screw_count(hold.fixing)),
+    screws: frame.screws.first_items(screw_count(hold.feel.fixing)),
   }
 }
 

@@ -24,7 +24,7 @@ view HoldInHand() {
     if hand.stage != :empty_pool { <Trail/> }
     match hand.stage {
       :asking(question) => <Asking key={question} question={question}/>
-      :identified(hold) => <Verdict key={hold} hold={hold}/>
+      :identified(hold) => <Verdict key={hold.id} hold={hold}/>
       :undecided => <Undecided/>
       :nothing_fits => <NoMatch/>
       :empty_pool => if pile.tally.off_the_wall == 0 { <NoPile/> } else { <AllFound/> }
@@ -86,8 +86,8 @@ fn describe(step: Step) -> Text {
   match step {
     :replied(:felt(feature)) => feature.phrase
     :replied(:cant_tell(question)) => "{question.topic.lower_ascii()}: can't tell"
-    :replied(:not_this(hold)) => "not {hold.title()}"
+    :replied(:not_this(hold)) => "not {hold.name}"
     :widened => "whole gym"
-    :pointed(hold) => "looks like {hold.title()}"
+    :pointed(hold) => "looks like {hold.name}"
   }
 }

@@ -7,7 +7,7 @@ import ./ledger { Tally }
 import ./picture { Picture }
 import ./pile
 import ./screens
-import ./walls { Wall }
+import ./stock { Source }
 
 pub view Stripping() {
   <div class="spaced screen">
@@ -17,9 +17,9 @@ pub view Stripping() {
     </p>
     <div class="intro">
       <div class="buttons" role="group" aria-label="Start a new pile">
-        for wall in Wall.all { <NewPile title={wall.title} holds={wall.holds()}/> }
-        <NewPile title="Whole gym" holds={Hold.all}/>
-        <NewPile title="Blank list" holds={[]}/>
+        for wall in pile.gym.walls() { <NewPile title={wall} source={:wall(wall)}/> }
+        <NewPile title="Whole gym" source={:whole_gym}/>
+        <NewPile title="Blank list" source={:blank}/>
       </div>
       <button
         class="big primary"
@@ -30,32 +30,32 @@ pub view Stripping() {
       </button>
     </div>
     <div class="sets">
-      for set in HoldSet.all { <SetPicker set={set}/> }
+      for set in pile.gym.sets { <SetPicker set={set}/> }
     </div>
   </div>
 }
 
-view NewPile(title: Str, holds: [Hold]) {
-  <button class="big" aria-label={title} on.click={start_over(holds.list())}>
-    {title} <small>"{holds.size}"</small>
+view NewPile(title: Str, source: Source) {
+  <button class="big" aria-label={title} on.click={start_over(source)}>
+    {title} <small>"{source.holds(pile.gym).size}"</small>
   </button>
 }
 
-action start_over(holds: List<Hold>) {
+action start_over(source: Source) {
   skip if running
 
-  if not pile.restart(holds) {
+  if not pile.restart(source) {
     described = pile.ledger
     if not await dialog.confirm(
       "Start a new pile?",
-      detail: describe_loss(described.tally(Hold.all)),
+      detail: describe_loss(described.tally(pile.gym.holds)),
       accept: "Start a new pile",
       is_destructive: true,
     ) {
       return
     }
 
-    if not pile.start_over(described, holds) {
+    if not pile.start_over(described, source) {
       toasts.show("The pile has changed in another tab, so nothing was cleared.", kind: :warning)
       return
     }
@@ -73,17 +73,17 @@ fn describe_loss(tally: Tally) -> Text {
 }
 
 view SetPicker(set: HoldSet) {
-  live pieces = set.pieces()
+  live pieces = pile.gym.pieces(set.id)
   live tally = pile.ledger.tally(@pieces)
 
-  <article class="set" data-set={set.name}>
+  <article class="set" data-set={set.id}>
     <header>
       <span class="crate-number">"Crate {set.crate}"</span>
-      <h3>{set.title()}</h3>
+      <h3>{set.name}</h3>
       <span class="count">"{@tally.off_the_wall} of {@pieces.size}"</span>
       <input
         type="checkbox"
-        aria-label="All of {set.title()}"
+        aria-label="All of {set.name}"
         checked={@tally.off_the_wall == @pieces.size}
         disabled={@tally.found == @pieces.size}
         on.change={pile.set_stripped(@pieces, checked)}
@@ -96,7 +96,7 @@ view SetPicker(set: HoldSet) {
 }
 
 view HoldPicker(hold: Hold) {
-  live status = pile.ledger.status(hold)
+  live status = pile.ledger.status(hold.id)
 
   <label class.elsewhere={@status == :elsewhere}>
     <input
@@ -106,6 +106,6 @@ view HoldPicker(hold: Hold) {
       on.change={pile.set_stripped([hold], checked)}
     />
     <Picture hold={hold}/>
-    <span class="piece-name">{hold.title()}</span>
+    <span class="piece-name">{hold.name}</span>
   </label>
 }

@@ -1,7 +1,8 @@
 import json
 import test_tabs { css, open_tab }
-import ./helpers { crate, headline, in_hand, total }
-import ./ledger { Ledger }
+import ./helpers { crate, headline, in_hand, pile_text, save_text, total }
+import ./invented { Piece, invented_gym }
+import ./stock { Stock }
 
 with test_tabs
 
@@ -46,10 +47,10 @@ test "with a blank list, no screen claims that the job is done" {
 test "a new pile asks even if this tab slept while another crated a hold" {
   tab = open_tab("/")
   tab.click("Wall")
-  saved = `{"stripped":["bagel","wren"],"finds":[["wren",2]]}`
-  tab.store(:unsent, "ledger", saved, is_heard: false)
+  saved = pile_text([:bagel, :wren], crated: [:wren])
+  tab.store(:unsent, "gym", saved, is_heard: false)
   tab.click("The Prow")
-  expect tab.stored(:unsent, "ledger") == saved
+  expect tab.stored(:unsent, "gym") == saved
   expect tab.has_text(css("dialog"), "The record of 1 crated hold,")
   tab.click("Cancel")
   expect total(tab) == "1 found + 1 missing = 2 off the wall"
@@ -87,7 +88,7 @@ test "a yes to clearing one crated hold doesn't clear those that were crated sin
   (asking, sorting) = (open_tab("/"), open_tab("/"))
   crate(asking, :bagel)
   for label in ["Wall", "The Prow"] { asking.click(label) }
-  for hold in [Hold.titan, Hold.pip] { crate(sorting, hold) }
+  for hold in [Piece.titan, Piece.pip] { crate(sorting, hold) }
   asking.click("Start a new pile")
   expect total(sorting) == "3 found + 49 missing = 52 off the wall"
   expect asking.is_visible("The pile has changed in another tab, so nothing was cleared.")
@@ -144,31 +145,34 @@ test "the warning of a damaged save outlasts practice, but not choosing The Cave
 
 test "whichever save is damaged and whatever stands in for it, any new pile is saved" {
   (tab, other) = (open_tab("/"), open_tab("/"))
-  piles: List<(Text, List<Hold>)> = [
-    ("The Cave", Wall.cave.holds()),
-    ("The Prow", Wall.prow.holds()),
-    ("The Slab", Wall.slab.holds()),
-    ("Whole gym", Hold.all.list()),
-    ("Blank list", []),
+  piles: List<(Text, Source)> = [
+    ("The Cave", :wall("The Cave")),
+    ("The Prow", :wall("The Prow")),
+    ("The Slab", :wall("The Slab")),
+    ("Whole gym", :whole_gym),
+    ("Blank list", :blank),
   ]
-  (label, holds) = piles[each(0..piles.size)]
-  chosen = json.encode(Ledger(holds))
-  saves: List<(Text?, Text?)> = [
-    (none, "junk"),
-    ("junk", none),
-    ("junk", "junk"),
-    (none, "null"),
-    (chosen, "junk"),
+  (label, source) = piles[each(0..piles.size)]
+  holds = source.holds(invented_gym)
+  chosen = json.fill(`{"stripped":?,"finds":[]}`, holds.map(hold => hold.id))
+  saves: List<(Text?, Text?, Text?)> = [
+    (none, "junk", none),
+    ("junk", none, none),
+    ("junk", "junk", none),
+    (none, "null", none),
+    (chosen, "junk", none),
+    (none, chosen, "junk"),
   ]
-  (earlier, latest) = saves[each(0..saves.size)]
-  tab.store(:local, "ledger", earlier)
-  tab.store(:unsent, "ledger", latest)
+  (earliest, earlier, latest) = saves[each(0..saves.size)]
+  tab.store(:local, "ledger", earliest)
+  tab.store(:unsent, "ledger", earlier)
+  tab.store(:unsent, "gym", latest)
   other.reload()
   expect tab.count(css(".alert")) == 1 and other.count(css(".alert")) == 1
 
   tab.click("Wall")
   tab.click(label)
-  expect tab.stored(:unsent, "ledger") == chosen
+  expect tab.stored(:unsent, "gym") == save_text(Stock(invented_gym, holds))
   expect tab.count(css(".alert")) == 0 and other.count(css(".alert")) == 0
 }
 

@@ -1,8 +1,9 @@
-// The steps that the setter has taken with one hold, and where they lead. Each `pile` here is the
-// holds that are still missing, which may change between one step and the next.
+// The steps that the setter has taken with one hold, and where they lead. The gym and the pile
+// may change between one step and the next.
 import ./collection { Hold }
 import ./features { Feature, Question }
 import ./key { Reply }
+import ./stock { Stock }
 
 // `widened` opens the search to the whole collection, and `pointed` picks a hold out by eye.
 pub type Step = replied(Reply) | widened | pointed(Hold)
@@ -28,12 +29,15 @@ pub fn Trail.replies(self) -> List<Reply> {
 
 pub fn Trail.is_widened(self) -> Bool { @steps.has(:widened) }
 
-pub fn Trail.pool(self, pile: [Hold]) -> List<Hold> {
-  claim every hold: Hold { result.has(hold) == (pile.has(hold) or @steps.has(:widened)) }
-  claim if pile.all_distinct(it => it) { result.all_distinct(it => it) }
+pub fn Trail.pool(self, stock: Stock) -> List<Hold> {
+  claim every hold: Hold {
+    result.has(hold)
+      == (stock.pool().has(hold) or (@steps.has(:widened) and stock.gym.holds.has(hold)))
+  }
 
-  prove every hold: Hold { Hold.all.has(hold) }
-  if @is_widened() { Hold.all.list() } else { pile.list() }
+  claim result.all_distinct(it => it)
+
+  if @is_widened() { stock.gym.holds } else { stock.pool() }
 }
 
 // Nothing that the setter has said is untrue of this hold.
@@ -43,18 +47,20 @@ spec fn fits(hold: Hold, steps: [Step]) -> Bool {
   }
 }
 
-pub fn Trail.candidates(self, pile: [Hold]) -> List<Hold> {
+pub fn Trail.candidates(self, stock: Stock) -> List<Hold> {
   claim every hold: Hold {
-    result.has(hold) == ((pile.has(hold) or @steps.has(:widened)) and fits(hold, @steps))
+    result.has(hold)
+      == ((stock.pool().has(hold) or (@steps.has(:widened) and stock.gym.holds.has(hold)))
+        and fits(hold, @steps))
   }
 
-  claim if pile.all_distinct(it => it) { result.all_distinct(it => it) }
+  claim result.all_distinct(it => it)
 
-  key.candidates(@pool(pile), @replies())
+  key.candidates(@pool(stock), @replies())
 }
 
-pub fn Trail.stage(self, pile: [Hold]) -> Stage {
-  spec field = @candidates(pile)
+pub fn Trail.stage(self, stock: Stock) -> Stage {
+  spec field = @candidates(stock)
   claim if @steps.last() is some(:pointed(hold)) {
     result == :identified(hold)
   } else {
@@ -65,17 +71,17 @@ pub fn Trail.stage(self, pile: [Hold]) -> Stage {
       :undecided => field.size > 1 and every question: Question {
         if key.can_narrow(question, field) { @steps.has(:replied(:cant_tell(question))) }
       }
-      :nothing_fits => field.is_empty() and not @pool(pile).is_empty()
-      :empty_pool => @pool(pile).is_empty()
+      :nothing_fits => field.is_empty() and not @pool(stock).is_empty()
+      :empty_pool => @pool(stock).is_empty()
     }
   }
 
-  claim if result is :asking(question) { key.next_question(@pool(pile), @replies()) == question }
+  claim if result is :asking(question) { key.next_question(@pool(stock), @replies()) == question }
 
   if @steps.last() is some(:pointed(hold)) { return :identified(hold) }
-  pool = @pool(pile)
+  pool = @pool(stock)
   if key.next_question(pool, @replies()) is some(question) { return :asking(question) }
-  match @candidates(pile) {
+  match @candidates(stock) {
     [] => if pool.is_empty() { :empty_pool } else { :nothing_fits }
     [hold] => :identified(hold)
     else => :undecided
@@ -95,8 +101,10 @@ pub fn Trail.rewind(edit self, count: Size) {
   claim @steps == (old @steps)[..min(count, old @steps.size)]
 
   // Going back never rules out a hold of the pile.
-  claim every pile: List<Hold> {
-    every hold in (old self).candidates(pile) { not pile.has(hold) or @candidates(pile).has(hold) }
+  claim every stock: Stock {
+    every hold in (old self).candidates(stock) {
+      not stock.pool().has(hold) or @candidates(stock).has(hold)
+    }
   }
 
   @steps.truncate(count)
@@ -124,32 +132,32 @@ fn after_back(trail: Trail) -> Trail {
 pub proof fn each_step_rules_out_just_what_it_should(
   trail: Trail,
   step: Step,
-  pile: [Hold],
+  stock: Stock,
   hold: Hold,
 ) {
-  spec was_candidate = trail.candidates(pile).has(hold)
-  claim after(trail, step).candidates(pile).has(hold) == match step {
+  spec was_candidate = trail.candidates(stock).has(hold)
+  claim after(trail, step).candidates(stock).has(hold) == match step {
     :replied(:cant_tell(_)) | :pointed(_) => was_candidate
     :replied(:felt(feature)) => was_candidate and hold.has(feature)
     :replied(:not_this(refused)) => was_candidate and hold != refused
-    :widened => was_candidate or fits(hold, trail.steps)
+    :widened => was_candidate or (stock.gym.holds.has(hold) and fits(hold, trail.steps))
   }
 }
 
-pub proof fn every_answer_narrows(trail: Trail, feature: Feature, pile: [Hold]) {
-  require trail.stage(pile) == :asking(feature.question)
-  claim after(trail, :replied(:felt(feature))).candidates(pile).size < trail.candidates(pile).size
+pub proof fn every_answer_narrows(trail: Trail, feature: Feature, stock: Stock) {
+  require trail.stage(stock) == :asking(feature.question)
+  claim after(trail, :replied(:felt(feature))).candidates(stock).size < trail.candidates(stock).size
 
   next = after(trail, :replied(:felt(feature)))
-  (field, left) = (trail.candidates(pile), next.candidates(pile))
+  (field, left) = (trail.candidates(stock), next.candidates(stock))
   prove every hold: Hold { left.has(hold) == (field.has(hold) and hold.has(feature)) } by {
-    each_step_rules_out_just_what_it_should(trail, :replied(:felt(feature)), pile, hold)
+    each_step_rules_out_just_what_it_should(trail, :replied(:felt(feature)), stock, hold)
   }
 
-  prove next.pool(pile) == trail.pool(pile)
+  prove next.pool(stock) == trail.pool(stock)
   prove any hold in field { not hold.has(feature) }
   collection.stricter_filter_keeps_fewer(
-    trail.pool(pile),
+    trail.pool(stock),
     hold => field.has(hold),
     hold => left.has(hold),
   )
@@ -162,19 +170,18 @@ pub proof fn back_reverses_a_step(trail: Trail, step: Step) {
 }
 
 // The harm to rule out: a setter who says nothing untrue is sent to the wrong crate, or to none.
-pub proof fn truth_never_misleads(trail: Trail, pile: [Hold], held: Hold) {
-  require (pile.has(held) or trail.is_widened()) and fits(held, trail.steps)
-  claim match trail.stage(pile) {
-    :asking(_) | :undecided => trail.candidates(pile).has(held)
+pub proof fn truth_never_misleads(trail: Trail, stock: Stock, held: Hold) {
+  require (stock.pool().has(held) or (trail.is_widened() and stock.gym.holds.has(held)))
+    and fits(held, trail.steps)
+  claim match trail.stage(stock) {
+    :asking(_) | :undecided => trail.candidates(stock).has(held)
     :identified(named) => named == held or trail.steps.last() == some(Step.pointed(named))
     :nothing_fits | :empty_pool => false
   }
 }
 
-pub proof fn only_cant_tell_leaves_it_undecided(trail: Trail, pile: [Hold]) {
-  require pile.all_distinct(it => it) and trail.stage(pile) == :undecided
-  claim any question: Question { trail.steps.has(:replied(:cant_tell(question))) }
-
-  field = trail.candidates(pile)
-  collection.no_two_feel_the_same(field[0], field[1])
+pub proof fn only_cant_tell_leaves_it_undecided(trail: Trail, stock: Stock) {
+  require trail.stage(stock) == :undecided
+  require every question: Question { not trail.steps.has(:replied(:cant_tell(question))) }
+  claim every question: Question { not key.can_narrow(question, trail.candidates(stock)) }
 }

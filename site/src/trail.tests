@@ -1,4 +1,6 @@
-const pile: List<Hold> = [:cobble, :kettle]
+import ./helpers { piece, pieces, stock_of }
+
+const pile: Stock = stock_of([:cobble, :kettle])
 
 fn trail_of(steps: [Step]) -> Trail {
   var trail = Trail()
@@ -8,25 +10,25 @@ fn trail_of(steps: [Step]) -> Trail {
 
 test "each stage is reached" {
   expect Trail().stage(pile) == :asking(:grip)
-  expect trail_of([:replied(:felt(:pocket))]).stage(pile) == :identified(:kettle)
-  expect trail_of([:pointed(:cobble)]).stage(pile) == :identified(:cobble)
+  expect trail_of([:replied(:felt(:pocket))]).stage(pile) == :identified(piece(:kettle))
+  expect trail_of([:pointed(piece(:cobble))]).stage(pile) == :identified(piece(:cobble))
   expect trail_of([:replied(:cant_tell(:grip))]).stage(pile) == :undecided
   expect trail_of([:replied(:felt(:lip))]).stage(pile) == :nothing_fits
-  expect Trail().stage([]) == :empty_pool
+  expect Trail().stage(stock_of([])) == :empty_pool
 }
 
 test "searching the whole gym keeps the replies, and Back returns to the pile" {
   var trail = trail_of([
-    :replied(:felt(:wooden)), :replied(:felt(:lip)), :replied(:not_this(:newel)), :widened,
+    :replied(:felt(:wooden)), :replied(:felt(:lip)), :replied(:not_this(piece(:newel))), :widened,
   ])
-  expect trail.candidates(pile) == [:cleat]
+  expect trail.candidates(pile) == pieces([:cleat])
   trail.back()
   expect trail.stage(pile) == :nothing_fits
 }
 
 test "Back passes over a hold that was refused, and does nothing at the start" {
-  var trail = trail_of([:pointed(:cobble), :replied(:not_this(:cobble))])
-  expect trail.stage(pile) == :identified(:kettle)
+  var trail = trail_of([:pointed(piece(:cobble)), :replied(:not_this(piece(:cobble)))])
+  expect trail.stage(pile) == :identified(piece(:kettle))
   for _ in 0..2 {
     trail.back()
     expect trail == Trail()

@@ -9,9 +9,9 @@ pub view Verdict(hold: Hold) {
   <section class="verdict">
     <div class="specimen"><Picture hold={hold}/></div>
     <div class="spaced">
-      <h2 id="headline" class="headline" tabindex="-1">"It's {hold.title()}."</h2>
+      <h2 id="headline" class="headline" tabindex="-1">"It's {hold.name}."</h2>
       <dl class="address">
-        <div><dt class="caption">"Set"</dt><dd>{hold.set.title()}</dd></div>
+        <div><dt class="caption">"Set"</dt><dd>{hold.set.name}</dd></div>
         <div><dt class="caption">"Crate"</dt><dd>"{hold.set.crate}"</dd></div>
       </dl>
       <FeatureList hold={hold}/>
@@ -21,15 +21,15 @@ pub view Verdict(hold: Hold) {
 }
 
 view Decision(hold: Hold) {
-  live status = pile.ledger.status(hold)
+  live status = pile.ledger.status(hold.id)
 
   if @status == :elsewhere {
     <p class="notice">
-      "{hold.title()} isn't listed as off the wall. Crating it adds it to the list."
+      "{hold.name} isn't listed as off the wall. Crating it adds it to the list."
     </p>
   } else if @status == :found {
     <p class="notice">
-      "You've already confirmed {hold.title()}. If this is the real one, the hold in crate {hold.set.crate} is something else. Swap them, and key that one out."
+      "You've already confirmed {hold.name}. If this is the real one, the hold in crate {hold.set.crate} is something else. Swap them, and key that one out."
     </p>
   }
   <div class="buttons">

@@ -1,0 +1,65 @@
+// A gym together with its pile. They change as one value, so that the pile never lists a hold that
+// the gym doesn't have, even if a tab that has missed a change asks for it.
+import ./collection { Hold, HoldId }
+import ./gym { Gym }
+import ./ledger { Ledger, Status }
+
+pub type Stock { pub readonly gym: Gym, pub readonly ledger: Ledger }
+  claim every id in @ledger.stripped { @gym.has(id) }
+
+// What a new pile can start from.
+pub type Source = wall(Text) | whole_gym | blank
+
+pub fn Source.holds(self, gym: Gym) -> List<Hold> {
+  claim every hold in result { gym.holds.has(hold) }
+
+  match self {
+    :wall(name) => gym.holds_on(name)
+    :whole_gym => gym.holds
+    :blank => []
+  }
+}
+
+pub fn Stock.new(gym: Gym, stripped: [Hold]) -> Stock {
+  proved require every hold in stripped { gym.holds.has(hold) }
+  claim result.gym == gym and result.ledger == Ledger(stripped)
+
+  Stock { gym, ledger: Ledger(stripped) }
+}
+
+// This is none if the ledger lists a hold that the gym doesn't have.
+pub fn Stock.of(gym: Gym, ledger: Ledger) -> Stock? {
+  if ledger.stripped.all(id => gym.has(id)) { Stock { gym, ledger } } else { none }
+}
+
+pub fn Stock.pool(self) -> List<Hold> { @ledger.pool(@gym) }
+
+pub fn Stock.restart(edit self, source: Source) -> Bool {
+  @ledger.restart(@gym, source.holds(@gym))
+}
+
+pub fn Stock.start_over(edit self, agreed: Ledger, source: Source) -> Bool {
+  @ledger.start_over(agreed, source.holds(@gym))
+}
+
+pub fn Stock.set_stripped(edit self, hold: HoldId, is_stripped: Bool) {
+  if @gym.has(hold) { @ledger.set_stripped(hold, is_stripped) }
+}
+
+// Returns false if the hold was crated already, or is no longer in the gym.
+pub fn Stock.crate(edit self, hold: HoldId, questions: u8) -> Bool {
+  @gym.has(hold) and @ledger.crate(hold, questions)
+}
+
+pub fn Stock.undo(edit self, hold: HoldId) { @ledger.undo(hold) }
+
+// The page's total agrees with the lists beside it: the crated holds, and those that the key
+// offers.
+pub proof fn total_matches_the_lists(stock: Stock) {
+  claim stock.ledger.tally(stock.gym.holds).found == stock.ledger.finds.size
+  claim stock.ledger.tally(stock.gym.holds).missing == stock.pool().size
+
+  found = stock.gym.holds.filter(hold => stock.ledger.finds.has(hold.id))
+  pigeonhole(found, hold => hold.id, stock.ledger.finds.keys())
+  pigeonhole(stock.ledger.finds.keys(), id => id, found.map(hold => hold.id))
+}
