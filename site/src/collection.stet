@@ -9,6 +9,10 @@ pub table Color | label: Str {
   violet        | "Violet"
   green         | "Green"
   timber        | "Timber"
+  black         | "Black"
+  white         | "White"
+  orange        | "Orange"
+  pink          | "Pink"
 }
 
 pub Color is Json

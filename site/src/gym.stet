@@ -1,8 +1,11 @@
 // A gym: its sets and holds, each in the order of entry, and the walls that they hang on.
 import unicode
 import ./collection { Hold, HoldId, HoldSet, SetId }
+import ./refusal { Refusal }
 
-pub type Refusal = repeated_id | no_such_set
+const most_sets = 60
+const most_holds = 500
+const longest_name = 24
 
 pub type Gym {
   pub readonly sets: List<HoldSet>,
@@ -10,23 +13,75 @@ pub type Gym {
   // This only puts the walls in order. The sets say which there are.
   pub readonly wall_order: List<Text>,
 }
-  claim @sets.all_distinct(set => set.id) and @holds.all_distinct(hold => hold.id)
-  claim every hold in @holds { @sets.has(hold.set) }
+  claim is_linked(@sets, @holds)
+  claim keeps_the_rules(@sets, @holds)
 
-// Every gym is made here, so this is the one place that checks the rules.
+pub spec fn is_linked(sets: [HoldSet], holds: [Hold]) -> Bool {
+  sets.all_distinct(set => set.id)
+    and holds.all_distinct(hold => hold.id)
+    and every hold in holds { sets.has(hold.set) }
+}
+
+pub spec fn keeps_the_rules(sets: [HoldSet], holds: [Hold]) -> Bool {
+  sets.size <= 60
+    and holds.size <= 500
+    and (every set in sets {
+      is_name(set.name) and if set.wall is some(wall) { is_name(wall) }
+    })
+    and (every hold in holds { is_name(hold.name) })
+    and sets.all_distinct(set => unicode.name_key(set.name))
+    and holds.all_distinct(hold => (hold.set.id, unicode.name_key(hold.name)))
+}
+
+pub fn Gym.empty() -> Gym { Gym { sets: [], holds: [], wall_order: [] } }
+
+// Every other gym is made here, so entries and files are held to the same rules.
 pub fn Gym.of(
   take sets: List<HoldSet>,
   take holds: List<Hold>,
   take wall_order: List<Text>,
 ) -> Gym {
+  claim succeeds == (is_linked(sets, holds) and keeps_the_rules(sets, holds))
   claim if succeeds {
     result.sets == sets and result.holds == holds and result.wall_order == wall_order
+  }
+
+  if sets.size > most_sets { fail Refusal.too_many_sets }
+  if holds.size > most_holds { fail Refusal.too_many_holds(holds.size) }
+  for set in sets {
+    check_name(set.name)
+    if set.wall is some(wall) { check_name(wall) }
+  }
+
+  for hold in holds { check_name(hold.name) }
+  if first_repeat(sets, set => unicode.name_key(set.name)) is some(set) {
+    fail Refusal.set_name_taken(set.name)
+  }
+
+  if first_repeat(holds, hold => (hold.set.id, unicode.name_key(hold.name))) is some(hold) {
+    fail Refusal.hold_name_taken(hold.name, hold.set.name)
   }
 
   if first_repeat(sets, set => set.id) is not none { fail Refusal.repeated_id }
   if first_repeat(holds, hold => hold.id) is not none { fail Refusal.repeated_id }
   if not holds.all(hold => sets.has(hold.set)) { fail Refusal.no_such_set }
   Gym { sets, holds, wall_order }
+}
+
+// A character is what a reader would count as one, such as a letter with its accent.
+fn is_name(text: Str) -> Bool {
+  unicode.trim(text) == text
+    and not text.is_empty()
+    and unicode.grapheme_count(text) <= longest_name
+}
+
+pub fn check_name(text: Str) {
+  claim succeeds == is_name(text)
+
+  if is_name(text) { return }
+  if unicode.trim(text).is_empty() { fail Refusal.no_name }
+  if unicode.trim(text) != text { fail Refusal.untrimmed_name(text) }
+  fail Refusal.long_name(text)
 }
 
 // The first item whose key an earlier one has too.
@@ -38,6 +93,8 @@ fn first_repeat<T: Copy, K: Key + Copy>(items: [T], key_of: pure fn(T) -> K) -> 
 
   none
 }
+
+pub fn Gym.set(self, id: SetId) -> HoldSet? { @sets.first_where(set => set.id == id) }
 
 pub fn Gym.has(self, id: HoldId) -> Bool { @holds.any(hold => hold.id == id) }
 

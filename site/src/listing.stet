@@ -1,7 +1,8 @@
 // A gym as it's written down, where each hold gives only the id of its set.
 import json { Json }
 import ./collection { Feel, Hold, HoldId, HoldSet, SetId }
-import ./gym { Gym, Refusal }
+import ./gym { Gym }
+import ./refusal { Refusal }
 
 pub data Listing { sets: List<HoldSet>, holds: List<ListedHold>, wall_order: List<Text> }
 pub data ListedHold { id: HoldId, name: Text, set: SetId, feel: Feel, seed: u16 }

@@ -13,6 +13,13 @@
 .color-violet { --resin: #9a63dd; }
 .color-green { --resin: #35ae66; }
 .color-timber { --resin: #ddb07a; }
+.color-black { --resin: #3a3a3e; }
+.color-white { --resin: #fbfbfd; }
+.color-orange { --resin: #f7861c; }
+.color-pink { --resin: #f58fc0; }
+
+/* White would otherwise be lost against the page. */
+.color-white .face { stroke: var(--shaded); stroke-width: 1; }
 
 .swatch { display: inline-flex; align-items: center; gap: 0.4em; }
 

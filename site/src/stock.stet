@@ -3,9 +3,13 @@
 import ./collection { Hold, HoldId }
 import ./gym { Gym }
 import ./ledger { Ledger, Status }
+import ./refusal { Refusal }
+import ./revision { Revision }
 
 pub type Stock { pub readonly gym: Gym, pub readonly ledger: Ledger }
   claim every id in @ledger.stripped { @gym.has(id) }
+  // Sorting never changes the gym.
+  claim every method except [revise] { @gym == old @gym }
 
 // What a new pile can start from.
 pub type Source = wall(Text) | whole_gym | blank
@@ -52,6 +56,22 @@ pub fn Stock.crate(edit self, hold: HoldId, questions: u8) -> Bool {
 }
 
 pub fn Stock.undo(edit self, hold: HoldId) { @ledger.undo(hold) }
+
+pub fn Stock.revise(edit self, revision: Revision) {
+  claim identical(@ledger, old @ledger)
+  claim if fails { identical(self, old self) }
+
+  // No hold that's found or missing goes from the gym, and a new one is neither.
+  claim every hold in old @gym.holds { @gym.has(hold.id) or @ledger.status(hold.id) == :elsewhere }
+  claim every hold in @gym.holds {
+    (old @gym).has(hold.id) or @ledger.status(hold.id) == :elsewhere
+  }
+
+  revised = revision.apply(@gym)
+  lost = @gym.holds.filter(hold => @ledger.stripped.has(hold.id) and not revised.has(hold.id))
+  if not lost.is_empty() { fail Refusal.off_the_wall(lost.map(hold => hold.name)) }
+  @gym = revised
+}
 
 // The page's total agrees with the lists beside it: the crated holds, and those that the key
 // offers.
