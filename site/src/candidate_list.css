@@ -6,6 +6,7 @@ section {
 }
 
 section.some { --tile: min(5.75rem, 25%); font-size: 1rem; }
+section.addressed { --tile: min(7.5rem, 33.3%); }
 section.few { --tile: min(9.5rem, 33.3%); font-size: 1.2rem; }
 
 ul { display: flex; flex-wrap: wrap; align-items: start; }
@@ -19,6 +20,8 @@ li {
 }
 
 .ruled-out { width: 0; opacity: 0; visibility: hidden; pointer-events: none; }
+
+li small { display: block; font-size: 0.8rem; line-height: 1.2; white-space: normal; }
 
 li button {
   display: block;

@@ -4,23 +4,28 @@ import ./picture { Picture }
 
 pub view Candidates() {
   live count = hand.candidates.size
+  live ids = Set.of(hand.candidates.map(hold => hold.id))
 
-  <section class.some={@count <= 24} class.few={@count <= 6}>
+  <section class.some={@count <= 24} class.few={@count <= 6} class.addressed={hand.sets_feel_alike}>
     <header>
       <h3 class="caption">"It could be any of these {@count}"</h3>
       <small class="muted">"See it already? Press it."</small>
     </header>
     <ul class="bare">
       // A hold that's ruled out stays in the list, so that the style sheet can shrink it away.
-      for hold in hand.pool {
-        <li
-          class={if hand.candidates.has(hold) { "candidate" } else { "ruled-out" }}
-          data-hold={hold.id}
-        >
-          <button class="plain" on.click={hand.point_at(hold)}>
+      for at, hold in hand.pool {
+        <li class={if @ids.has(hold.id) { "candidate" } else { "ruled-out" }} data-hold={hold.id}>
+          <button
+            class="plain"
+            aria-describedby={if hand.sets_feel_alike { "home-{at}" } else { none }}
+            on.click={hand.point_at(hold)}
+          >
             <Picture hold={hold}/>
             <span class="piece-name">{hold.name}</span>
           </button>
+          if hand.sets_feel_alike {
+            <small id="home-{at}">"{hold.set.name}, crate {hold.set.crate}"</small>
+          }
         </li>
       }
     </ul>

@@ -81,6 +81,15 @@ pub fn Hold.has(self, feature: Feature) -> Bool {
   @answer(feature.question) == feature
 }
 
+pub fn Hold.feels_like(self, other: Hold) -> Bool {
+  claim result == every question: Question { @answer(question) == other.answer(question) }
+
+  @feel == other.feel and @set.surface == other.set.surface
+}
+
+// Any twin will do for another. A hold counts as its own twin.
+pub fn Hold.is_twin_of(self, other: Hold) -> Bool { @set.id == other.set.id and @feels_like(other) }
+
 // The rest are lemmas for other modules' proofs.
 
 pub proof fn filter_repeats_nothing(holds: [Hold], is_kept: fn(Hold) -> Bool) {

@@ -12,7 +12,9 @@ pub live replies = @trail.replies()
 pub live is_widened = @trail.is_widened()
 pub live pool = @trail.pool(pile.stock)
 pub live candidates = @trail.candidates(pile.stock)
+pub live near_matches = @trail.near_matches(pile.stock)
 pub live stage = @trail.stage(pile.stock)
+pub live sets_feel_alike = @stage == :undecided and key.sets_feel_alike(@candidates)
 
 pub fn reply(given: Reply) { take_step(:replied(given)) }
 

@@ -35,6 +35,13 @@ pub fn open_pile(rows: [Piece]) -> BrowserTab {
   tab
 }
 
+pub fn open_stock(stock: Stock) -> BrowserTab {
+  tab = open_tab("/")
+  tab.store(:unsent, "gym", save_text(stock))
+  tab.reload()
+  tab
+}
+
 pub fn headline(tab: BrowserTab) -> Text { tab.texts(css("h2")).join("|") }
 
 pub fn total(tab: BrowserTab) -> Text { tab.texts(css(".total")).join("|") }

@@ -18,15 +18,22 @@ fn Reply.allows(self, hold: Hold) -> Bool {
   match self {
     :felt(feature) => hold.has(feature)
     :cant_tell(_) => true
-    :not_this(refused) => hold != refused
+    :not_this(refused) => not hold.is_twin_of(refused)
   }
 }
 
+// "Not this one" refuses a hold's twins with it.
+pub fn is_refused(hold: Hold, replies: [Reply]) -> Bool {
+  claim result == any twin: Hold { replies.has(:not_this(twin)) and hold.is_twin_of(twin) }
+
+  replies.any(reply => reply is :not_this(_) and not reply.allows(hold))
+}
+
 pub fn candidates(pool: [Hold], replies: [Reply]) -> List<Hold> {
-  // A hold is ruled out only by a feature that it lacks, or by being refused by name.
+  // A hold is ruled out only by a feature that it lacks, or by being refused.
   claim every hold: Hold {
     result.has(hold)
-      == (pool.has(hold) and not replies.has(:not_this(hold)) and every feature: Feature {
+      == (pool.has(hold) and not is_refused(hold, replies) and every feature: Feature {
         if replies.has(:felt(feature)) { hold.has(feature) }
       })
   }
@@ -71,6 +78,11 @@ pub fn can_narrow(question: Question, field: [Hold]) -> Bool {
 
   first = field.first() else return false
   field.any(hold => hold.answer(question) != first.answer(question))
+}
+
+// Whether holds of different sets feel the same, so that only eyes can tell them apart.
+pub fn sets_feel_alike(field: [Hold]) -> Bool {
+  field.any(hold => field.any(other => other.feels_like(hold) and other.set.id != hold.set.id))
 }
 
 fn was_asked(question: Question, replies: [Reply]) -> Bool {

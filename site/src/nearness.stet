@@ -1,7 +1,7 @@
 // When nothing fits, finds the holds that the setter most likely misjudged.
 import ./collection { Hold }
 import ./features { Feature }
-import ./key { Reply }
+import ./key { Reply, is_refused }
 
 // Hands mix these up easily, so such a difference counts for half of any other.
 const easily_confused: List<(Feature, Feature)> = [
@@ -11,11 +11,11 @@ const easily_confused: List<(Feature, Feature)> = [
 
 // Up to three holds, the nearest first.
 pub fn nearest(pool: [Hold], replies: [Reply]) -> List<Hold> {
-  claim result.size == min(3, pool.count(hold => not replies.has(:not_this(hold))))
-  claim every hold in result { pool.has(hold) and not replies.has(:not_this(hold)) }
+  claim result.size == min(3, pool.count(hold => not is_refused(hold, replies)))
+  claim every hold in result { pool.has(hold) and not is_refused(hold, replies) }
   claim every other in pool {
     result.has(other)
-      or replies.has(:not_this(other))
+      or is_refused(other, replies)
       or every hold in result { distance(hold, replies) <= distance(other, replies) }
   }
 
@@ -24,7 +24,7 @@ pub fn nearest(pool: [Hold], replies: [Reply]) -> List<Hold> {
     distance(result[at - 1], replies) <= distance(result[at], replies)
   }
 
-  var holds = pool.filter(hold => not replies.has(:not_this(hold)))
+  var holds = pool.filter(hold => not is_refused(hold, replies))
   holds.sort_by(hold => distance(hold, replies))
   holds.truncate(3)
   holds

@@ -3,22 +3,20 @@ import ./collection { Hold }
 import ./feature_list { Differences }
 import ./hand
 import ./key
-import ./nearness
 import ./picture { Picture }
 import ./pile
 
 pub view NoMatch() {
-  live nearest = nearness.nearest(hand.pool, hand.replies)
   live outside = key.candidates(pile.gym.holds, hand.replies).size
 
   <section class="spaced">
     <h2 id="headline" class="headline" tabindex="-1">
       if hand.is_widened { "Nothing in the gym fits." } else { "Nothing in the pile fits." }
     </h2>
-    if not @nearest.is_empty() {
+    if not hand.near_matches.is_empty() {
       <p class="lede">"Hands can be fooled. Here's what comes closest."</p>
       <div class="near-matches">
-        for hold in @nearest { <NearMatch hold={hold}/> }
+        for hold in hand.near_matches { <NearMatch hold={hold}/> }
       </div>
     }
     if @outside > 0 {

@@ -10,14 +10,16 @@ h3 { margin: 0 0 0.15rem; font-size: 1em; font-weight: 800; }
 
 .lead {
   display: flex;
-  align-items: center;
+  align-items: start;
   gap: 0.3em;
   min-height: 1.75em;
   margin: 0;
   padding-left: 1em;
 }
 
-.target { text-align: end; line-height: 1.2; }
+.label, .lead > .target { line-height: 1.75; }
+.ending { display: flex; align-items: center; gap: 0.3em; line-height: 1.2; break-inside: avoid; }
+.lead .ending { justify-content: end; text-align: end; }
 .label { display: flex; flex: 1; align-items: baseline; gap: 0.3em; white-space: nowrap; }
 .label::after { content: ""; flex: 1; border-bottom: 1px dotted var(--pencil); }
 .thumbnail { flex: none; width: 1.75em; }

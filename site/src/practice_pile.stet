@@ -34,10 +34,15 @@ pub fn PracticePile.crate(edit self, hold: Hold, questions: u8, draw: Size) -> B
   }
 
   // Like a real hold, the one in hand stays there if another is confirmed by mistake.
-  claim old @in_hand == hold or @in_hand == old @in_hand
+  claim ((old @in_hand) is some(held) and held.is_twin_of(hold)) or @in_hand == old @in_hand
 
   is_new = @stock.crate(hold.id, questions)
-  if @in_hand == hold { @in_hand = pick(@stock.pool(), draw) }
+
+  // The key may name a twin of the hold in hand, which does as well.
+  if is_new and @in_hand is some(held) and held.is_twin_of(hold) {
+    @in_hand = pick(@stock.pool(), draw)
+  }
+
   is_new
 }
 

@@ -1,3 +1,4 @@
+import ./gyms { named, small_gym }
 import ./helpers { piece, pieces, stock_of }
 
 test "any missing hold can be handed over, and no crated one" {
@@ -14,4 +15,12 @@ test "a used-up pile is refilled by undoing one of its holds, but not a stray" {
   expect practice.in_hand is none
   practice.undo(piece(:bagel))
   expect practice.in_hand == piece(:bagel) and practice.stock == stock_of([:bagel])
+}
+
+test "confirming a twin of the hold in hand hands over another" {
+  small = small_gym()
+  var practice = PracticePile(Stock(small, small.holds), 2)
+  expect practice.in_hand == named(small, "Chip 3")
+  expect practice.crate(named(small, "Chip 1"), 1, 2)
+  expect practice.in_hand == named(small, "Bucket")
 }

@@ -36,7 +36,14 @@ view HoldInHand() {
 view Undecided() {
   <h2 id="headline" class="headline" tabindex="-1">"It's one of these {hand.candidates.size}."</h2>
   <p class="lede">
-    "They differ only in what you couldn't tell. Use your eyes, and press the one that you're holding."
+    if hand.candidates.all(hold => hold.feels_like(hand.candidates[0])) {
+      "They feel the same, but belong to different sets."
+    } else if hand.sets_feel_alike {
+      "Some from different sets feel the same, and the rest differ only in what you couldn't tell."
+    } else {
+      "They differ only in what you couldn't tell."
+    }
+    " Use your eyes, and press the one that you're holding."
   </p>
 }
 

@@ -38,6 +38,28 @@ pub fn Stock.of(gym: Gym, ledger: Ledger) -> Stock? {
 
 pub fn Stock.pool(self) -> List<Hold> { @ledger.pool(@gym) }
 
+// Which of this hold's twins the key names.
+pub fn Stock.twin_to_name(self, hold: Hold) -> Hold {
+  proved require @gym.holds.has(hold)
+  claim result.is_twin_of(hold)
+  claim any at, named in @gym.holds {
+    named == result and every other_at, other in @gym.holds {
+      if other.is_twin_of(hold) { (@rank(named), at) <= (@rank(other), other_at) }
+    }
+  }
+
+  @gym.holds.min_by(other => if other.is_twin_of(hold) { @rank(other) } else { 3 })
+    else panic("a hold is its own twin")
+}
+
+fn Stock.rank(self, hold: Hold) -> Int {
+  match @ledger.status(hold.id) {
+    :missing => 0
+    :elsewhere => 1
+    :found => 2
+  }
+}
+
 pub fn Stock.restart(edit self, source: Source) -> Bool {
   @ledger.restart(@gym, source.holds(@gym))
 }

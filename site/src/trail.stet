@@ -3,6 +3,7 @@
 import ./collection { Hold }
 import ./features { Feature, Question }
 import ./key { Reply }
+import ./nearness
 import ./stock { Stock }
 
 // `widened` opens the search to the whole collection, and `pointed` picks a hold out by eye.
@@ -42,9 +43,12 @@ pub fn Trail.pool(self, stock: Stock) -> List<Hold> {
 
 // Nothing that the setter has said is untrue of this hold.
 spec fn fits(hold: Hold, steps: [Step]) -> Bool {
-  not steps.has(:replied(:not_this(hold))) and every feature: Feature {
-    if steps.has(:replied(:felt(feature))) { hold.has(feature) }
-  }
+  (every twin: Hold {
+    not (steps.has(:replied(:not_this(twin))) and hold.is_twin_of(twin))
+  })
+    and every feature: Feature {
+      if steps.has(:replied(:felt(feature))) { hold.has(feature) }
+    }
 }
 
 pub fn Trail.candidates(self, stock: Stock) -> List<Hold> {
@@ -67,10 +71,13 @@ pub fn Trail.stage(self, stock: Stock) -> Stage {
     match result {
       :asking(question) =>
         key.can_narrow(question, field) and not @steps.has(:replied(:cant_tell(question)))
-      :identified(hold) => field == [hold]
-      :undecided => field.size > 1 and every question: Question {
-        if key.can_narrow(question, field) { @steps.has(:replied(:cant_tell(question))) }
-      }
+      :identified(hold) => field.has(hold)
+        and hold == stock.twin_to_name(field[0])
+        and every other in field { other.is_twin_of(hold) }
+      :undecided => (any other in field { not other.is_twin_of(field[0]) })
+        and every question: Question {
+          if key.can_narrow(question, field) { @steps.has(:replied(:cant_tell(question))) }
+        }
       :nothing_fits => field.is_empty() and not @pool(stock).is_empty()
       :empty_pool => @pool(stock).is_empty()
     }
@@ -81,11 +88,21 @@ pub fn Trail.stage(self, stock: Stock) -> Stage {
   if @steps.last() is some(:pointed(hold)) { return :identified(hold) }
   pool = @pool(stock)
   if key.next_question(pool, @replies()) is some(question) { return :asking(question) }
-  match @candidates(stock) {
-    [] => if pool.is_empty() { :empty_pool } else { :nothing_fits }
-    [hold] => :identified(hold)
-    else => :undecided
+  left = @candidates(stock)
+  first = left.first() else return if pool.is_empty() { :empty_pool } else { :nothing_fits }
+  if left.all(hold => hold.is_twin_of(first)) {
+    :identified(stock.twin_to_name(first))
+  } else {
+    :undecided
   }
+}
+
+// Of any twins, only the one that the key would name is offered.
+pub fn Trail.near_matches(self, stock: Stock) -> List<Hold> {
+  claim every hold in result { @pool(stock).has(hold) and stock.twin_to_name(hold) == hold }
+  claim result.all_distinct(it => it)
+
+  nearness.nearest(@pool(stock).filter(hold => stock.twin_to_name(hold) == hold), @replies())
 }
 
 pub fn Trail.add(edit self, step: Step) {
@@ -175,13 +192,18 @@ pub proof fn truth_never_misleads(trail: Trail, stock: Stock, held: Hold) {
     and fits(held, trail.steps)
   claim match trail.stage(stock) {
     :asking(_) | :undecided => trail.candidates(stock).has(held)
-    :identified(named) => named == held or trail.steps.last() == some(Step.pointed(named))
+    :identified(named) => named.is_twin_of(held) or trail.steps.last() == some(Step.pointed(named))
     :nothing_fits | :empty_pool => false
   }
 }
 
-pub proof fn only_cant_tell_leaves_it_undecided(trail: Trail, stock: Stock) {
+// Short of a "can't tell", he picks by eye only among holds of different sets that feel the same.
+pub proof fn only_cant_tell_or_a_shared_feel_leaves_it_undecided(trail: Trail, stock: Stock) {
+  spec field = trail.candidates(stock)
+
   require trail.stage(stock) == :undecided
   require every question: Question { not trail.steps.has(:replied(:cant_tell(question))) }
-  claim every question: Question { not key.can_narrow(question, trail.candidates(stock)) }
+
+  claim every hold in field { hold.feels_like(field[0]) }
+  claim any hold in field { hold.set.id != field[0].set.id }
 }

@@ -1,0 +1,109 @@
+import test_tabs { BrowserTab, css, wait }
+import ./gym { Gym }
+import ./gyms { chip, named, small_gym, with_holds }
+import ./helpers { headline, open_stock, total }
+import ./stock { Stock }
+
+with test_tabs
+
+fn open_whole(gym: Gym) -> BrowserTab { open_stock(Stock(gym, gym.holds)) }
+
+test "twins are named in order, and confirming or undoing affects one" {
+  tab = open_whole(small_gym())
+  for name in ["Chip 1", "Chip 2"] {
+    tab.click("None")
+    expect headline(tab) == "It's {name}."
+    tab.click("Yes, crate it")
+  }
+
+  for label in ["Undo Chip 1", "None"] { tab.click(label) }
+  expect headline(tab) == "It's Chip 1." and total(tab) == "1 found + 3 missing = 4 off the wall"
+}
+
+test "a refusal takes every twin, and near matches offer one" {
+  tab = open_whole(small_gym())
+  for label in [each("None", "Chip 3"), "Not this one"] { tab.click(label) }
+  if tab.is_visible("Change “toe only”") {
+    expect headline(tab) == "Nothing in the pile fits."
+    expect tab.texts(css(".near-match .piece-name")) == ["Bucket"]
+  } else {
+    expect headline(tab) == "It's Bucket."
+  }
+
+  for label in ["Start again", "One or two"] { tab.click(label) }
+  expect headline(tab) == "Nothing in the pile fits."
+  expect tab.texts(css(".near-match .piece-name")) == ["Chip 1", "Bucket"]
+}
+
+test "a leftover is the first twin that isn't off the wall, and failing that the first" {
+  small = small_gym()
+  tab = open_stock(Stock(small, [named(small, "Chip 1")]))
+  for count in 2..=3 {
+    for label in ["Yes, crate it", "I have one left over", "None"] { tab.click(label) }
+    expect headline(tab) == "It's Chip {count}." and tab.has_text(css(".notice"), "isn't listed")
+    expect total(tab) == "{count - 1} found + 0 missing = {count - 1} off the wall"
+  }
+
+  for label in ["Yes, crate it", "I have one left over", "None"] { tab.click(label) }
+  expect headline(tab) == "It's Chip 1." and tab.is_visible("I've swapped them")
+}
+
+test "in a search of the whole gym, a missing twin comes before an earlier one" {
+  small = small_gym()
+  tab = open_stock(Stock(small, [named(small, "Chip 3"), named(small, "Bucket")]))
+  for label in ["Chip 3", "Yes, crate it"] { tab.click(label) }
+  wait(1s)
+  for label in ["Yes, crate it", "I have one left over", "Undo Chip 3", "One or two"] {
+    tab.click(label)
+  }
+
+  expect tab.texts(css(".near-match .piece-name")) == ["Chip 3", "Bucket"]
+  for label in ["Back", "None"] { tab.click(label) }
+  expect headline(tab) == "It's Chip 3."
+}
+
+test "a double click or a double Y crates one twin, though the next needs no question" {
+  small = small_gym()
+  tab = open_stock(Stock(small, small.pieces("Feet")))
+  if each(true, false) {
+    tab.double_click("Yes, crate it")
+  } else {
+    for _ in 0..2 { tab.press("y") }
+  }
+
+  expect headline(tab) == "It's Chip 2."
+}
+
+test "holds of different sets that feel the same are picked by eye, with their sets and crates" {
+  tab = open_whole(with_holds(small_gym(), "Jugs", "Nub", chip))
+  tab.click("None")
+  expect headline(tab) == "It's one of these 4."
+  expect tab.screen().contains("They feel the same") and not tab.screen().contains("couldn't tell")
+  expect tab.texts(css(".candidate small"))
+    == ["Feet, crate 20", "Feet, crate 20", "Feet, crate 20", "Jugs, crate 21"]
+  tab.click("Chip 3")
+  expect headline(tab) == "It's Chip 3."
+
+  tab.click("Start again")
+  for _ in 0..6 { tab.click("Can't tell") }
+  expect tab.screen().contains("feel the same, and the rest differ only in what you couldn't tell")
+  expect tab.count(css(".candidate small")) == 5
+}
+
+test "the paper key lists every hold that a line ends on, even with no fork" {
+  tab = open_whole(with_holds(small_gym(), "Jugs", "Nub", chip))
+  alike: List<Text> = [
+    "Chip 1, Feet, crate 20",
+    "Chip 2, Feet, crate 20",
+    "Chip 3, Feet, crate 20",
+    "Nub, Jugs, crate 21",
+  ]
+  tab.click("Paper key")
+  expect headline(tab) == "5 holds, 1 fork."
+  expect tab.texts(css(".lead .label")) == ["None", "Both hands"]
+  expect tab.texts(css(".lead:first-of-type .target")) == alike
+
+  for label in ["Sort", "Both hands", "Yes, crate it", "Paper key"] { tab.click(label) }
+  expect headline(tab) == "4 holds, 0 forks." and tab.count(css(".couplet")) == 0
+  expect tab.texts(css(".target")) == alike
+}
