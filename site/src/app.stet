@@ -2,6 +2,7 @@ import widgets/dialog
 import widgets/tabs
 import widgets/toasts
 import ./crates { Crates }
+import ./gym_editor { GymEditor }
 import ./hand
 import ./keyboard
 import ./ledger { Ledger }
@@ -47,6 +48,9 @@ claim never uses Ledger.restart except [pile.restart]
 claim never uses pile.restart except [stripping.NewPile]
 claim never uses pile.start_over except [stripping.NewPile]
 
+// A set or a hold is removed only after a yes.
+claim before pile.revise(revision) { not revision.is_removal() or dialog.confirm returned true }
+
 // Nothing else saves.
 claim never uses Storage.set except [
   pile.confirm,
@@ -54,6 +58,7 @@ claim never uses Storage.set except [
   pile.set_stripped,
   pile.restart,
   pile.start_over,
+  pile.revise,
 ]
 
 // Every save goes through the function that refuses during practice.
@@ -84,7 +89,7 @@ view Page() {
           :sorting => <Sorting/>
           :crates => <Crates/>
           :paper_key => <PaperKey/>
-          :stripping => <Stripping/>
+          :stripping => if screens.is_editing_gym { <GymEditor/> } else { <Stripping/> }
         }
       </tabs.Panel>
     </main>

@@ -135,3 +135,7 @@ pub fn Gym.holds_on(self, wall: Str) -> List<Hold> {
     @sets.filter(set => set.wall is some(own) and unicode.name_key(own) == unicode.name_key(wall))
   @holds.filter(hold => sets.has(hold.set))
 }
+
+pub fn Gym.contents(self) -> Text {
+  "{@holds.size.with_noun("hold", "holds")} in {@sets.size.with_noun("set", "sets")}"
+}

@@ -1,11 +1,12 @@
 // The state of the one hold that the setter has picked up. Where the key has got to follows from
-// his steps and from the pile, so it stays right when the pile changes partway through.
+// his steps and from the gym and its pile, so it stays right when those change partway through.
 import ./collection { Hold }
 import ./key { Reply }
 import ./pile
 import ./trail { Step, Trail }
 
-var trail = Trail()
+var taken = Trail()
+live trail = @taken.as_of(pile.gym)
 
 pub live steps = @trail.steps
 pub live replies = @trail.replies()
@@ -29,18 +30,21 @@ pub fn pick_up_leftover() {
 pub fn point_at(hold: Hold) { take_step(:pointed(hold)) }
 
 fn take_step(step: Step) {
-  @trail.add(step)
+  @taken = @trail
+  @taken.add(step)
   show_next()
 }
 
 // Takes back every step after the first `count`.
 pub fn rewind(count: Int) {
-  @trail.rewind(count)
+  @taken = @trail
+  @taken.rewind(count)
   show_next()
 }
 
 pub fn back() {
-  @trail.back()
+  @taken = @trail
+  @taken.back()
   show_next()
 }
 
@@ -57,7 +61,7 @@ task take_practice_hold {
 
 pub fn stop_practicing() {
   pile.stop_practice()
-  @trail = Trail()
+  @taken = Trail()
 }
 
 pub fn confirm(hold: Hold) {

@@ -42,6 +42,17 @@ pub fn open_stock(stock: Stock) -> BrowserTab {
   tab
 }
 
+pub fn click_each(tab: BrowserTab, labels: [Str]) {
+  for label in labels { tab.click(label) }
+}
+
+pub fn alert(tab: BrowserTab) -> Text { tab.texts(css(".alert")).join("|") }
+
+// The piles that Wall offers, each with its size.
+pub fn piles_offered(tab: BrowserTab) -> List<Text> {
+  tab.texts(css("[aria-label='Start a new pile'] button"))
+}
+
 pub fn headline(tab: BrowserTab) -> Text { tab.texts(css("h2")).join("|") }
 
 pub fn total(tab: BrowserTab) -> Text { tab.texts(css(".total")).join("|") }

@@ -5,6 +5,7 @@ import widgets/toasts
 import ./collection { Hold }
 import ./ledger { EarlierLedger, Ledger }
 import ./practice_pile { PracticePile }
+import ./revision { Revision }
 import ./save { Save }
 import ./stock { Source, Stock }
 
@@ -81,8 +82,8 @@ fn draw() -> Size { Random.below(1_000_000) }
 
 type Refused {}
 
-// If `make_change` returns false, so does this, and nothing is saved.
-fn change_saved(make_change: pure fn(edit Stock) -> Bool) -> ignorable Bool {
+// If `make_change` returns false or fails, so does this, and nothing is saved.
+fn change_saved<E>(make_change: pure fn(edit Stock) -> Bool fails E) -> ignorable Bool fails E {
   if @is_practicing { panic("practice mustn't change the real pile") }
   @earlier.read_again()
   earlier_ledger = @earlier_pile
@@ -114,6 +115,22 @@ pub fn set_stripped(holds: [Hold], is_stripped: Bool) {
   })
 }
 
+// Fails as `revise` would, but changes nothing.
+pub fn rehearse(revision: Revision) {
+  catch_up()
+  var trial = copy @real
+  trial.revise(revision)
+}
+
+pub fn revise(revision: Revision) {
+  change_saved(it => {
+    it.revise(revision)
+    true
+  })
+
+  offer_undo.stop()  // It names a hold and a crate, which may just have changed.
+}
+
 pub fn confirm(hold: Hold, questions: u8) {
   is_new = if edit @practice is some(practice) {
     practice.crate(hold, questions, draw())
@@ -121,7 +138,11 @@ pub fn confirm(hold: Hold, questions: u8) {
     change_saved(it => it.crate(hold.id, questions))
   }
 
-  if is_new { offer_undo(hold) }
+  if is_new {
+    offer_undo(@gym.hold(hold.id) else panic("a crated hold is in the gym"))
+  } else if not @gym.has(hold.id) {
+    toasts.show("{hold.name} is no longer in the gym.", kind: :warning)
+  }
 }
 
 pub fn undo(hold: Hold) {

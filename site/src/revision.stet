@@ -23,6 +23,8 @@ pub type Revision =
   | change_hold(id: HoldId, opened: Details, typed: Details)
   | remove_hold(HoldId)
 
+pub fn Revision.is_removal(self) -> Bool { self is :remove_set(_, _) | :remove_hold(_) }
+
 pub fn Revision.apply(self, gym: Gym) -> Gym {
   match self {
     :add_set(set) => Gym.of(gym.sets + [set], gym.holds, gym.walls())

@@ -11,9 +11,13 @@ pub table Screen | title: Str {
 
 pub var current = Screen.sorting
 
+// The editor takes the place of the Wall screen.
+pub var is_editing_gym = false
+
 pub fn select(screen: Screen) {
   if screen == :stripping and pile.is_practicing { hand.stop_practicing() }
   @current = screen
+  @is_editing_gym = false
   Window.scroll("html", 0, 0)  // On a phone, the tabs can be pressed from far down a screen.
 }
 
@@ -21,4 +25,9 @@ pub fn select(screen: Screen) {
 pub fn go_to(screen: Screen) {
   select(screen)
   Window.focus("headline")
+}
+
+pub fn edit_gym() {
+  go_to(:stripping)
+  @is_editing_gym = true
 }

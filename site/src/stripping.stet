@@ -21,13 +21,16 @@ pub view Stripping() {
         <NewPile title="Whole gym" source={:whole_gym}/>
         <NewPile title="Blank list" source={:blank}/>
       </div>
-      <button
-        class="big primary"
-        disabled={pile.pool.is_empty()}
-        on.click={screens.go_to(:sorting)}
-      >
-        "Sort {pile.pool.size.with_noun("hold", "holds")}"
-      </button>
+      <div class="buttons">
+        <button class="big" on.click={screens.edit_gym()}>"Edit the gym"</button>
+        <button
+          class="big primary"
+          disabled={pile.pool.is_empty()}
+          on.click={screens.go_to(:sorting)}
+        >
+          "Sort {pile.pool.size.with_noun("hold", "holds")}"
+        </button>
+      </div>
     </div>
     <div class="sets">
       for set in pile.gym.sets { <SetPicker set={set}/> }

@@ -2,6 +2,7 @@
 // may change between one step and the next.
 import ./collection { Hold }
 import ./features { Feature, Question }
+import ./gym { Gym }
 import ./key { Reply }
 import ./nearness
 import ./stock { Stock }
@@ -20,6 +21,20 @@ pub fn Trail.new() -> Trail {
   claim result.steps.is_empty()
 
   Trail { steps: [] }
+}
+
+// The same steps, with each hold as the gym has it now. A step goes if its hold has gone.
+pub fn Trail.as_of(self, gym: Gym) -> Trail {
+  var current = Trail()
+  for step in @steps {
+    current.add(match step {
+      :pointed(hold) => :pointed(gym.hold(hold.id) else continue)
+      :replied(:not_this(hold)) => :replied(:not_this(gym.hold(hold.id) else continue))
+      else => step
+    })
+  }
+
+  current
 }
 
 pub fn Trail.replies(self) -> List<Reply> {
