@@ -15,6 +15,7 @@ import ./progress
 import ./save { Save }
 import ./screens { Screen }
 import ./sorting { Sorting }
+import ./stock { Stock }
 import ./stripping { Stripping }
 import ./verdict
 
@@ -29,6 +30,7 @@ claim never uses Ledger.new except [
   Save.stock,
   Ledger.start_over,
   Ledger.restart,
+  Stock.replace_gym,
   PracticePile.new,
 ]
 
@@ -51,6 +53,10 @@ claim never uses pile.start_over except [stripping.NewPile]
 // A set or a hold is removed only after a yes.
 claim before pile.revise(revision) { not revision.is_removal() or dialog.confirm returned true }
 
+// The gym is replaced only after a yes.
+claim before pile.replace_gym(_, _) { dialog.confirm returned true }
+claim never uses Stock.replace_gym except [pile.replace_gym]
+
 // Nothing else saves.
 claim never uses Storage.set except [
   pile.confirm,
@@ -59,6 +65,7 @@ claim never uses Storage.set except [
   pile.restart,
   pile.start_over,
   pile.revise,
+  pile.replace_gym,
 ]
 
 // Every save goes through the function that refuses during practice.

@@ -2,6 +2,7 @@
 import icons { Icon }
 import ./collection { Hold, HoldSet }
 import ./gym_forms { Form, OpenForm }
+import ./keeping { Keeping }
 import ./picture { Picture, Swatch }
 import ./pile
 import ./screens
@@ -24,6 +25,7 @@ pub view GymEditor() {
       </button>
       <button class="big primary" on.click={screens.go_to(:stripping)}>"Done"</button>
     </div>
+    <Keeping/>
     <div class="sets">
       for set in pile.gym.sets { <SetCard set={set} on.open={@open_form = value}/> }
     </div>

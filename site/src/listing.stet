@@ -1,4 +1,4 @@
-// A gym as it's written down, where each hold gives only the id of its set.
+// A gym as it's written in a save or in a copy, where each hold gives only the id of its set.
 import json { Json }
 import ./collection { Feel, Hold, HoldId, HoldSet, SetId }
 import ./gym { Gym }
@@ -24,9 +24,22 @@ pub fn Listing.of(gym: Gym) -> Listing {
 pub fn Listing.gym(self) -> Gym {
   var holds = List<Hold>()
   for listed in @holds {
-    set = @sets.first_where(it => it.id == listed.set) else fail Refusal.no_such_set
+    set = @sets.first_where(it => it.id == listed.set)
+      else fail Refusal.hold_without_set(listed.name)
     holds.push(Hold { id: listed.id, name: listed.name, set, feel: listed.feel, seed: listed.seed })
   }
 
   Gym.of(@sets, holds, @wall_order)
 }
+
+pub fn write_copy(gym: Gym) -> Text { json.encode(Listing.of(gym)) }
+
+pub fn read_copy(text: Str) -> Gym {
+  listed = json.decode_strict<Listing>(text) catch problem {
+    fail Refusal.damaged_file("{problem}")
+  }
+
+  listed.gym()
+}
+
+pub proof fn a_copy_loads_as_the_same_gym(gym: Gym) { claim read_copy(write_copy(gym)) == gym }

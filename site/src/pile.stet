@@ -3,6 +3,7 @@
 import storage
 import widgets/toasts
 import ./collection { Hold }
+import ./gym { Gym }
 import ./ledger { EarlierLedger, Ledger }
 import ./practice_pile { PracticePile }
 import ./revision { Revision }
@@ -129,6 +130,12 @@ pub fn revise(revision: Revision) {
   })
 
   offer_undo.stop()  // It names a hold and a crate, which may just have changed.
+}
+
+// Replaces the gym and its pile, unless either has changed since they were `agreed` to.
+pub fn replace_gym(agreed: Stock, replacement: Gym) -> Bool {
+  offer_undo.stop()
+  change_saved(it => it.replace_gym(agreed, replacement))
 }
 
 pub fn confirm(hold: Hold, questions: u8) {

@@ -16,8 +16,10 @@ pub type Refusal =
   | off_the_wall(names: List<Text>)
   | no_such_set
   | no_such_hold
+  | hold_without_set(name: Text)
   | set_has_changed
   | repeated_id
+  | damaged_file(detail: Text)
 
 pub fn Refusal.reason(self) -> Text {
   match self {
@@ -33,10 +35,12 @@ pub fn Refusal.reason(self) -> Text {
     :no_color => "The set needs a color."
     :unanswered(question) => "“{question.wording}” needs an answer."
     :off_the_wall(names) => "{subject(names)} listed as off the wall, and so can't be removed."
-    :no_such_set => "A set that's needed is no longer in the gym."
+    :no_such_set => "That set is no longer in the gym."
     :no_such_hold => "That hold is no longer in the gym."
+    :hold_without_set(name) => "“{name}” belongs to a set that the gym doesn't have."
     :set_has_changed => "The set's holds have changed in another tab, so nothing was removed."
     :repeated_id => "Two sets, or two holds, have the same id."
+    :damaged_file(detail) => "It's damaged, or isn't a copy of a gym ({detail})."
   }
 }
 

@@ -9,7 +9,7 @@ import ./revision { Revision }
 pub type Stock { pub readonly gym: Gym, pub readonly ledger: Ledger }
   claim every id in @ledger.stripped { @gym.has(id) }
   // Sorting never changes the gym.
-  claim every method except [revise] { @gym == old @gym }
+  claim every method except [revise, replace_gym] { @gym == old @gym }
 
 // What a new pile can start from.
 pub type Source = wall(Text) | whole_gym | blank
@@ -93,6 +93,16 @@ pub fn Stock.revise(edit self, revision: Revision) {
   lost = @gym.holds.filter(hold => @ledger.stripped.has(hold.id) and not revised.has(hold.id))
   if not lost.is_empty() { fail Refusal.off_the_wall(lost.map(hold => hold.name)) }
   @gym = revised
+}
+
+// Returns false, and changes nothing, if this is no longer what the setter agreed to lose.
+pub fn Stock.replace_gym(edit self, agreed: Stock, gym: Gym) -> Bool {
+  claim result == (old self == agreed)
+  claim if result { @gym == gym and @ledger.stripped.is_empty() } else { identical(self, old self) }
+
+  if self != agreed { return false }
+  self = Stock(gym, [])
+  true
 }
 
 // The page's total agrees with the lists beside it: the crated holds, and those that the key
