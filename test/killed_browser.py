@@ -3,78 +3,12 @@
 
 A page test can't do that, so this drives its own Chromium over the DevTools pipe.
 """
-import functools
-import http.server
-import json
-import os
-import shutil
-import signal
-import subprocess
-import sys
 import tempfile
-import threading
 import time
 
-CHROMIUM = os.environ.get("CHROME_PATH") or shutil.which("chromium")
+from support.chromium import Browser, serve_site
 
-
-class Browser:
-    """One tab at `address`. Leaving the `with` block kills the browser."""
-
-    def __init__(self, profile, address):
-        # DevTools reads commands from descriptor 3, and writes replies to 4.
-        self.process = subprocess.Popen(
-            ["sh", "-c", 'exec "$@" 3<&0 4>&1 </dev/null >/dev/null 2>&1', "sh", CHROMIUM,
-             "--headless", "--no-sandbox", "--disable-gpu", "--disable-background-networking",
-             "--remote-debugging-pipe", f"--user-data-dir={profile}"],
-            stdin=subprocess.PIPE, stdout=subprocess.PIPE, start_new_session=True)
-        self.session = {}
-        target = self.call("Target.createTarget", url=address)
-        self.session = self.call("Target.attachToTarget", flatten=True, **target)
-
-    def __enter__(self):
-        return self
-
-    def __exit__(self, *_):
-        os.killpg(self.process.pid, signal.SIGKILL)
-        self.process.wait()
-
-    def call(self, method, **params):
-        command = {"id": 1, "method": method, "params": params, **self.session}
-        self.process.stdin.write(json.dumps(command).encode() + b"\0")
-        self.process.stdin.flush()
-        while True:
-            message = b""
-            while (byte := self.process.stdout.read(1)) != b"\0":
-                assert byte, "Chromium has gone"
-                message += byte
-            if "id" in (reply := json.loads(message)):
-                return reply.get("result", {})
-
-    def wait_for(self, expression, expected):
-        for _ in range(200):
-            reply = self.call("Runtime.evaluate", expression=expression)
-            if (value := reply.get("result", {}).get("value")) == expected:
-                return
-            time.sleep(0.1)
-        sys.exit(f"expected {expected!r}, but got {value!r} from {expression}")
-
-    def click(self, selector):
-        self.wait_for(f"document.querySelector('{selector}').click(), true", True)
-
-    def expect_total(self, text):
-        self.wait_for("document.querySelector('.total').textContent", text)
-
-
-if not CHROMIUM:
-    with open(os.environ["SKIP_FILE"], "w") as reason:
-        reason.write("needs Chromium")
-    sys.exit()
-
-files = functools.partial(http.server.SimpleHTTPRequestHandler, directory=os.environ["SITE"])
-server = http.server.ThreadingHTTPServer(("127.0.0.1", 0), files)
-threading.Thread(target=server.serve_forever, daemon=True).start()
-address = f"http://127.0.0.1:{server.server_port}/"
+address = serve_site()
 
 with tempfile.TemporaryDirectory(ignore_cleanup_errors=True) as profile:
     with Browser(profile, address) as browser:

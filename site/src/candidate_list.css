@@ -21,6 +21,11 @@ li {
 
 .ruled-out { width: 0; opacity: 0; visibility: hidden; pointer-events: none; }
 
+/* Hundreds of pictures would hold up the next question, so only those in sight are drawn. */
+.crowd li { transition: none; }
+.crowd .ruled-out { display: none; }
+.crowd :global(.picture) { content-visibility: auto; aspect-ratio: 1; }
+
 li small { display: block; font-size: 0.8rem; line-height: 1.2; white-space: normal; }
 
 li button {

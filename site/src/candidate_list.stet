@@ -6,7 +6,12 @@ pub view Candidates() {
   live count = hand.candidates.size
   live ids = Set.of(hand.candidates.map(hold => hold.id))
 
-  <section class.some={@count <= 24} class.few={@count <= 6} class.addressed={hand.sets_feel_alike}>
+  <section
+    class.crowd={hand.pool.size > 100}
+    class.some={@count <= 24}
+    class.few={@count <= 6}
+    class.addressed={hand.sets_feel_alike}
+  >
     <header>
       <h3 class="caption">"It could be any of these {@count}"</h3>
       <small class="muted">"See it already? Press it."</small>

@@ -106,12 +106,27 @@ pub proof fn best_shortens_the_route(
   )
 }
 
+// The same answers in another order leave the same holds, so a search remembers what it has
+// learned.
+data Finding { limit: Int, field: List<Hold>, is_enough: Bool }
+
+// One bit for each answer that led to a field. It only says where to look among the findings.
+type Route = u32
+
+type Findings = Map<Route, Finding>
+
+spec fn are_true(findings: Findings, questions: [Question]) -> Bool {
+  every _, finding in findings {
+    finding.is_enough == can_settle(finding.limit, questions, finding.field)
+  }
+}
+
 fn most_needed(questions: [Question], field: [Hold]) -> Int {
   claim result >= 0 and can_settle(result, questions, field)
   claim every limit in 0..result { not can_settle(limit, questions, field) }
 
-  var limit = 0
-  while not ends_within(limit, questions, field) { limit += 1 }
+  var limit = 0, findings: Findings = Map()
+  while not ends_within(limit, questions, field, 0, edit findings) { limit += 1 }
 
   limit
 }
@@ -122,33 +137,29 @@ fn most_needed_after(first: Question, questions: [Question], field: [Hold]) -> I
     limit < 0 or settles_after(first, limit, questions, field) == (limit >= result)
   }
 
-  groups = split(field, first)
-  needs = groups.map(group => most_needed(questions, group))
-  most = needs.max() else 0
-  prove every limit: Int {
-    if limit >= most {
-      every group in groups { can_settle(limit, questions, group) }
-    }
-  } by {
-    prove every at, group in groups { can_settle(limit, questions, group) } by {
-      plan_carries_over(needs[at], questions, group, limit, questions, group)
-    }
-  }
+  var most = 0, findings: Findings = Map()
+  while not ends_after(first, most, questions, field, 0, edit findings) { most += 1 }
 
   prove every limit: Int {
-    settles_after(first, limit, questions, field)
-      == every group in groups { can_settle(limit, questions, group) }
+    if limit >= most { settles_after(first, limit, questions, field) }
   } by {
-    groups_stand_for_answers(groups, first, limit, questions, field)
+    a_higher_limit_is_met_too(first, most, limit, questions, field)
   }
 
   most
 }
 
 // Whether `limit` of these questions are always enough to learn all that they can tell.
-fn ends_within(limit: Int, questions: [Question], field: [Hold]) -> Bool {
-  proved require limit >= 0
+fn ends_within(
+  limit: Int,
+  questions: [Question],
+  field: [Hold],
+  route: Route,
+  edit findings: Findings,
+) -> Bool {
+  proved require limit >= 0 and are_true(findings, questions)
   claim result == can_settle(limit, questions, field)
+  claim are_true(findings, questions)
 
   // Each question that's worth asking rules out at least one hold.
   if field.size <= limit + 1 {
@@ -156,24 +167,52 @@ fn ends_within(limit: Int, questions: [Question], field: [Hold]) -> Bool {
     return true
   }
 
-  var is_settled = true
-  for at, question in questions {
-    invariant is_settled == none_helps(questions[..at], field)
-    invariant every first in questions[..at] {
-      not (limit > 0
-        and tells_apart(first, field)
-        and settles_after(first, limit - 1, questions, field))
-    }
-
-    groups = split(field, question)
-    proof groups_stand_for_answers(groups, question, limit - 1, questions, field)
-    if groups.size == 1 { continue }
-    if limit == 0 { return false }
-    if groups.all(group => ends_within(limit - 1, questions, group)) { return true }
-    is_settled = false
+  if findings.get(route) is some(found) and found.limit == limit and found.field == field {
+    return found.is_enough
   }
 
-  is_settled
+  // Nor is any worth asking twice.
+  useful = questions.filter(
+    question => field.any(hold => hold.answer(question) != field[0].answer(question))
+  )
+  if useful.size <= limit {
+    proof few_questions_settle(limit, questions, field)
+    return true
+  }
+
+  if limit == 0 { return false }
+
+  var is_enough = false
+  for first in useful {
+    is_enough = ends_after(first, limit - 1, questions, field, route, edit findings)
+    if is_enough { break }
+  }
+
+  findings[route] = Finding { limit, field, is_enough }
+  is_enough
+}
+
+fn ends_after(
+  first: Question,
+  limit: Int,
+  questions: [Question],
+  field: [Hold],
+  route: Route,
+  edit findings: Findings,
+) -> Bool {
+  proved require limit >= 0 and are_true(findings, questions)
+  claim result == settles_after(first, limit, questions, field)
+  claim are_true(findings, questions)
+
+  for answer in Feature.all {
+    if answer.question != first { continue }
+    left = field.filter(hold => hold.answer(first) == answer)
+    if not ends_within(limit, questions, left, route | (u32(1) << Int(answer)), edit findings) {
+      return false
+    }
+  }
+
+  true
 }
 
 // This is in proportion to the number of holds that an answer leaves, on average.

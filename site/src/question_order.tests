@@ -1,4 +1,5 @@
-import ./helpers { pieces }
+import ./collection { Feel }
+import ./helpers { piece, pieces }
 
 test "a shorter route beats a more even split" {
   // The outline splits these 3, 1, 1, but no one question then settles Kettle, Bagel and Pan.
@@ -23,4 +24,34 @@ test "of two questions that are equally good, the earlier is asked" {
   field = pieces([:erratic, :drumlin, :esker, :cobble])
   expect best([:fingers, :thumb], field) == Question.fingers
   expect best([:thumb, :fingers], field) == Question.thumb
+}
+
+// Tries every order, with no shortcut and no memory.
+fn plain_route(field: [Hold]) -> Int {
+  Question.all
+      .filter_map(question => {
+        groups = field.group_by(hold => hold.answer(question)).values()
+        if groups.size < 2 { return none }
+        some(1 + (try groups.map(group => plain_route(group)).max()))
+      })
+      .min()
+    else 0
+}
+
+test "with twins and near twins, the longest route is what a plain search finds" (masks: [u8; 12]) {
+  base = piece(:bagel)
+  field = masks.map(mask => {
+    feel = Feel {
+      ..base.feel,
+      fingers: Question.fingers.answers()[mask % 2],
+      thumb: Question.thumb.answers()[mask / 2 % 2],
+      fixing: Question.fixing.answers()[mask / 4 % 2],
+      grip: Question.grip.answers()[mask / 8 % 2],
+      bulk: Question.bulk.answers()[mask / 16 % 3],
+    }
+
+    Hold { ..base, feel }
+  })
+
+  expect longest_route(field) == plain_route(field)
 }

@@ -71,17 +71,55 @@ proof fn small_field_settles(limit: Int, questions: [Question], field: [Hold]) {
   }
 }
 
-// An answer that has no group leaves no holds, and so needs no more questions.
-proof fn groups_stand_for_answers(
-  groups: [List<Hold>],
+proof fn few_questions_settle(limit: Int, questions: [Question], field: [Hold]) {
+  require questions.count(question => tells_apart(question, field)) <= limit
+  decreases limit
+  claim can_settle(limit, questions, field)
+
+  prove every first in questions {
+    if tells_apart(first, field) {
+      limit > 0 and settles_after(first, limit - 1, questions, field)
+    }
+  } by {
+    prove every answer: Feature {
+      can_settle(limit - 1, questions, left_by(first, answer, field))
+    } by {
+      // Once it's answered, the first question no longer helps, and no other has begun to.
+      left = left_by(first, answer, field)
+      fewer_help(
+        questions,
+        question => tells_apart(question, field),
+        question => tells_apart(question, left),
+      )
+      few_questions_settle(limit - 1, questions, left)
+    }
+  }
+}
+
+proof fn fewer_help(
+  questions: [Question],
+  helped: fn(Question) -> Bool,
+  helps: fn(Question) -> Bool,
+) {
+  require every question in questions { helped(question) or not helps(question) }
+  require any question in questions { helped(question) and not helps(question) }
+  claim questions.count(helps) < questions.count(helped)
+}
+
+proof fn a_higher_limit_is_met_too(
   first: Question,
   limit: Int,
+  higher: Int,
   questions: [Question],
   field: [Hold],
 ) {
-  require is_split(groups, first, field)
-  claim settles_after(first, limit, questions, field)
-    == every group in groups { can_settle(limit, questions, group) }
+  require 0 <= limit <= higher and settles_after(first, limit, questions, field)
+  claim settles_after(first, higher, questions, field)
+
+  prove every answer: Feature { can_settle(higher, questions, left_by(first, answer, field)) } by {
+    left = left_by(first, answer, field)
+    plan_carries_over(limit, questions, left, higher, questions, left)
+  }
 }
 
 proof fn about_groups(field: [Hold], question: Question, groups: Map<Feature, List<Hold>>) {

@@ -1,0 +1,105 @@
+#!/usr/bin/env python3
+"""In a gym of 60 sets and 500 holds, each question appears within a second.
+
+A page test's clock is simulated, so this times the built page in Chromium.
+"""
+import itertools
+import json
+import random
+import tempfile
+
+from support.chromium import Browser, serve_site
+
+ANSWERS = {
+    "fingers": ["toe", "two", "four", "eight"],
+    "thumb": ["pinch", "open"],
+    "fixing": ["bolt", "screws", "both"],
+    "grip": ["lip", "edge", "slope", "pocket"],
+    "bulk": ["small", "medium", "large"],
+    "outline": ["round", "long", "wedge", "block"],
+    "back": ["solid", "hollow"],
+}
+SURFACES = ["gritty", "slick", "wooden"]
+CHOICES = [*ANSWERS.values(), SURFACES]
+
+
+def drawn(skew):
+    """Each answer is `skew` times as likely as the next."""
+    rng = random.Random(1)
+    return [[rng.choices(answers, [skew ** -at for at in range(len(answers))])[0]
+             for answers in CHOICES] for _ in range(480)]
+
+
+# Where every question is needed, no order is better than another, and a search can't stop early.
+FEELS = {
+    "evenly drawn": drawn(1),
+    "mostly alike": drawn(3),
+    "every question needed": list(itertools.product(*[answers[:2] for answers in CHOICES])),
+    "a hard corner last": [feel for feel in drawn(1) if feel[0] in ("four", "eight")][:244]
+    + list(itertools.product(*[answers[:2] for answers in CHOICES])),
+}
+
+
+def save_of(feels):
+    """The whole gym is off the wall. Once the feels run out, they begin again as twins."""
+    sets = [{"id": f"s{at}", "name": f"Set {at}", "crate": at + 1, "color": "pink",
+             "surface": SURFACES[at % 3]} for at in range(60)]
+    holds = []
+    for at, (number, feel) in zip(range(500), itertools.cycle(enumerate(feels))):
+        holds.append({"id": f"h{at}", "name": f"Hold {at}", "seed": at,
+                      "set": f"s{number % 20 * 3 + SURFACES.index(feel[-1])}",
+                      "feel": dict(zip(ANSWERS, feel))})
+    return json.dumps({"gym": {"sets": sets, "holds": holds, "wall_order": []},
+                       "pile": {"stripped": [hold["id"] for hold in holds], "finds": {}}})
+
+
+def seconds_to_draw(browser, selector):
+    """Counts the page's own processor time, so that a busy machine doesn't fail the test."""
+    def clock():
+        metrics = browser.call("Performance.getMetrics")["metrics"]
+        return next(metric["value"] for metric in metrics if metric["name"] == "ThreadTime")
+
+    start = clock()
+    browser.evaluate(f"""document.querySelector('{selector}').click(),
+        new Promise(done => requestAnimationFrame(() => setTimeout(done)))""")
+    return clock() - start
+
+
+def presses(browser):
+    """Keys out and confirms holds, with more "Can't tell" each time."""
+    def shows(selector):
+        return browser.evaluate(f"document.querySelector('{selector}') !== null")
+
+    yield "[role=tab]"  # Sort, for the first question.
+    for unsure in [0, 1, 3, 8]:
+        for _ in range(unsure):
+            yield ".unsure"
+        while shows(".answer"):
+            yield ".answer:not(.unlikely)"
+        if shows(".candidate"):
+            yield ".candidate button"
+        yield ".verdict .primary"
+    yield ".crated button"
+
+
+address = serve_site()
+for name, feels in FEELS.items():
+    with tempfile.TemporaryDirectory(ignore_cleanup_errors=True) as profile:
+        with Browser(profile, address) as browser:
+            browser.expect_total("0 found + 52 missing = 52 off the wall")
+            browser.click("[data-hold=bagel] button")
+            browser.click(".verdict .primary")
+            browser.evaluate(f"""localStorage.setItem(
+                Object.keys(localStorage).find(key => key.endsWith("gym")),
+                {json.dumps(save_of(feels))}), location.reload()""")
+            browser.expect_total("0 found + 500 missing = 500 off the wall")
+            browser.click("[role=tab]:nth-child(3)")  # Paper key.
+            listed = browser.evaluate(
+                "[...document.querySelectorAll('.target i')].map(it => it.textContent).join()")
+            assert sorted(listed.split(",")) == sorted(f"Hold {at}" for at in range(500))
+
+            browser.call("Performance.enable")
+            seconds, press = max((seconds_to_draw(browser, it), it) for it in presses(browser))
+            print(f"{name}: the slowest press was {press}, at {seconds:.2f} s")
+            assert seconds < 1
+            browser.expect_total("3 found + 497 missing = 500 off the wall")
