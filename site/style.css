@@ -25,6 +25,10 @@
 }
 
 body { background: var(--paper); color: var(--ink); }
+
+/* A name can be one word of 24 wide letters. */
+main, dialog, .toast { overflow-wrap: anywhere; }
+
 button { touch-action: manipulation; }
 
 .headline {
@@ -97,7 +101,7 @@ button { touch-action: manipulation; }
   white-space: nowrap;
 }
 
-.set h3 { flex: 1; margin: 0; font-size: 1.1rem; font-weight: 800; }
+.set h3 { flex: 1; margin: 0; font-size: 1.1rem; font-weight: 800; white-space: normal; }
 .set .count { color: var(--pencil); font-size: 0.85rem; }
 
 .set .traits {
@@ -110,6 +114,8 @@ button { touch-action: manipulation; }
 }
 
 .crate-number {
+  align-self: stretch;
+  align-content: center;
   padding: 0.65rem 0.7rem;
   background: var(--ink);
   color: var(--sheet);
@@ -173,6 +179,9 @@ button.big:not(.primary, :hover) { background: var(--sheet); }
   }
 
   .toast { margin: 0; box-shadow: none; border-color: var(--ink); animation: none; }
+
+  /* Three lines of this fit where two of the usual size do. */
+  .long-names .toast { padding-block: 0; font-size: 0.75rem; line-height: 1; }
 }
 
 @media print {

@@ -72,7 +72,9 @@ claim never uses Storage.set except [
 claim never uses Storage.set except [pile.change_saved]
 
 view Page() {
-  <div class="page light" on.keydown={keyboard.press(event)}>
+  live has_long_names = pile.gym.holds.any(hold => hold.name.char_count() > 10)
+
+  <div class="page light" class.long-names={@has_long_names} on.keydown={keyboard.press(event)}>
     <header>
       <h1>"Key to Washed Holds"</h1>
       <tabs.Tabs

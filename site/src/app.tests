@@ -1,5 +1,8 @@
 import test_tabs { BrowserTab, css, open_blank_tab, open_tab, wait }
-import ./helpers { answer_for, crate, headline, in_hand, open_pile, pile_text, total }
+import ./gyms { drawn_gym, widest_name }
+import ./helpers {
+  answer_for, crate, headline, in_hand, open_pile, open_stock, pile_text, save_text, total,
+}
 import ./model { expect_screens_agree }
 import ./invented { Piece }
 
@@ -183,4 +186,59 @@ test "on a phone, the header hides neither the next practice hold nor a new scre
   crate(tab, in_hand(tab) else panic("no hold was handed over"))
   wait(1s)
   expect tab.bounding_box(css(".practice")).y >= header.height
+}
+
+test "with the largest gym and the widest names, every screen fits a small phone" {
+  set_time_limit(480s)
+  largest = drawn_gym(60, 500)
+  tab = open_stock(Stock(largest, largest.holds))
+  tab.resize(340, 560)
+  for target in [
+    css("[data-hold=h1] button"),
+    "Not this one",
+    css("[data-hold=h0] button"),
+    "Yes, crate it",
+    "Crates",
+    "Paper key",
+    "Wall",
+    "Edit the gym",
+  ] {
+    tab.click(target)
+    expect not tab.overflows_horizontally(css("html"))
+  }
+
+  for labels in [
+    "Change {widest_name(0)}|Remove this hold",
+    "Change the set {widest_name(0)}|Remove this set",
+    "Start an empty gym",
+  ] {
+    for label in labels.split('|') { tab.click(label) }
+    for box in tab.bounding_boxes(css("dialog, dialog :is(h3, label, select, button, .alert)")) {
+      expect box.x >= 0.0 and box.x + box.width <= 340.0
+    }
+
+    for box in tab.bounding_boxes(css("dialog :is(footer, .alert, .confirm-buttons)")) {
+      expect box.y + box.height <= 560.0
+    }
+
+    tab.click("Cancel")
+  }
+}
+
+test "with the widest names, the toast keeps clear and the key fits, at any size" {
+  set_time_limit(120s)
+  tab = open_blank_tab()
+  window = windows[each(0..windows.size)]
+  tab.resize(window.0, window.1)
+  if window.0 <= 1024 { tab.add_touch_screen() }
+  tab.visit("/")
+  wide = drawn_gym(2, 3)
+  tab.store(:unsent, "gym", save_text(Stock(wide, wide.holds[..1])))
+  for target in ["Yes, crate it", "I have one left over", widest_name(1), "Yes, crate it", "Undo"] {
+    tab.click(target)
+    wait(600ms)
+    expect_toasts_clear(tab, window, "{in_header}, {in_key}")
+    expect not tab.overflows_horizontally(css("html"))
+      and not tab.overflows_horizontally(css(".toast"))
+  }
 }

@@ -15,26 +15,26 @@ li {
   width: var(--tile);
   overflow: hidden;
   text-align: center;
-  white-space: nowrap;
   transition: width 0.4s 0.15s, opacity 0.2s, visibility 0.55s;
 }
 
-.ruled-out { width: 0; opacity: 0; visibility: hidden; pointer-events: none; }
+.ruled-out { width: 0; opacity: 0; white-space: nowrap; visibility: hidden; pointer-events: none; }
 
 /* Hundreds of pictures would hold up the next question, so only those in sight are drawn. */
 .crowd li { transition: none; }
 .crowd .ruled-out { display: none; }
 .crowd :global(.picture) { content-visibility: auto; aspect-ratio: 1; }
 
-li small { display: block; font-size: 0.8rem; line-height: 1.2; white-space: normal; }
+li small { display: block; font-size: 0.8rem; line-height: 1.2; }
 
 li button {
   display: block;
   width: 100%;
-  padding: 0;
+  padding: 0 0.1rem;
   border-radius: 10px;
   font-size: inherit;
   text-align: center;
+  white-space: inherit;
   outline-offset: -2px;
 }
 

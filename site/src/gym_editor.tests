@@ -181,7 +181,7 @@ test "a tab that slept can't tick or crate a hold that has been removed" {
   tab.store(:unsent, "gym", save_text(without), is_heard: false)
   tab.click(if is_ticking { "Scone" } else { "Yes, crate it" })
   expect tab.stored(:unsent, "gym") == save_text(without)
-  expect is_ticking or tab.is_visible("Scone is no longer in the gym.")
+  expect is_ticking or tab.is_visible("That hold is no longer in the gym.")
 }
 
 test "a hold that was pressed or refused follows another tab's changes to it" {

@@ -1,7 +1,8 @@
 // Gyms for tests, entered as a setter would enter them.
-import ./collection { Hold }
-import ./entry { HoldEntry, SetEntry }
-import ./features { Feature }
+import random
+import ./collection { Color, Hold }
+import ./entry { HoldEntry, SetEntry, hold_questions }
+import ./features { Feature, Question }
 import ./gym { Gym }
 import ./revision { Revision }
 
@@ -30,6 +31,37 @@ pub fn small_gym() -> Gym {
   var small = with_set(Gym.empty(), set_entry("Feet", "20", "Kids' Corner"))
   small = with_set(small, SetEntry { ..set_entry("Jugs", "21", "Kids' Corner"), color: :orange })
   with_holds(with_holds(small, "Feet", "Chip", chip, "3"), "Jugs", "Bucket", bucket)
+}
+
+// A name of 24 of the widest letters, with nowhere to break.
+pub fn widest_name(number: Int) -> Text {
+  "W".repeat(15)
+    + List.filled_by(9, bit => Text(if (number >> bit) % 2 == 0 { "W" } else { "M" })).join("")
+}
+
+// Its answers are drawn, and every tenth hold is a twin of the one before.
+pub fn drawn_gym(set_count: Int, hold_count: Int) -> Gym {
+  var rng = random.new(1), holds = List<Hold>()
+  sets = List.filled_by(
+    set_count,
+    at => SetEntry {
+      ..set_entry(widest_name(at), "{999 - at}", widest_name(at % 3)),
+      color: Color.all[at % Color.all.size],
+      surface: Question.surface.answers()[at % 3],
+    }.hold_set("{at}"),
+  )
+  for at in 0..hold_count {
+    felt = hold_questions.map(question => question.answers()[rng.below(question.answers().size)])
+    (set, feel) = if at % 10 == 9 {
+      (holds[at - 1].set, holds[at - 1].feel)
+    } else {
+      (sets[at % set_count], hold_entry("", "", felt).details().feel)
+    }
+
+    holds.push(Hold { id: "h{at}", name: widest_name(at), set, feel, seed: u16(at) })
+  }
+
+  Gym.of(sets, holds, [])
 }
 
 pub fn named(gym: Gym, name: Str) -> Hold {

@@ -148,7 +148,7 @@ pub fn confirm(hold: Hold, questions: u8) {
   if is_new {
     offer_undo(@gym.hold(hold.id) else panic("a crated hold is in the gym"))
   } else if not @gym.has(hold.id) {
-    toasts.show("{hold.name} is no longer in the gym.", kind: :warning)
+    toasts.show("That hold is no longer in the gym.", kind: :warning)
   }
 }
 

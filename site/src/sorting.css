@@ -7,12 +7,14 @@
 }
 
 .reply {
+  max-width: 100%;
   border: 1px solid var(--pencil);
   border-radius: 2rem;
   background: var(--sheet);
   box-shadow: none;
 }
 
+.reply span { overflow: hidden; text-overflow: ellipsis; }
 .reply:hover { text-decoration: line-through; }
 
 .sorting { display: grid; grid-template-columns: minmax(0, 1fr) 17rem; gap: 1.75rem; }

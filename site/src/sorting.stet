@@ -81,7 +81,7 @@ view Trail() {
           aria-label="Change “{describe(step)}”"
           on.click={hand.rewind(index)}
         >
-          {describe(step)}
+          <span>{describe(step)}</span>
         </button>
       }
       <button class="ghost small" on.click={hand.start_again()}>"Start again"</button>

@@ -10,4 +10,5 @@ label {
 label:hover { background: var(--paper); }
 label input { position: absolute; top: 0.15rem; left: 0.15rem; z-index: 1; margin: 0; }
 .elsewhere :global(svg) { filter: grayscale(0.7); opacity: 0.35; }
-button small { color: var(--pencil); font-weight: 400; }
+button { max-width: 100%; }
+button small { flex: none; color: var(--pencil); font-weight: 400; }

@@ -23,9 +23,10 @@
 }
 
 .address div { padding: 0.7rem 1.2rem; }
-.address div:first-child { flex: 1; background: var(--sheet); }
+.address div:first-child { flex: 1; min-width: 0; background: var(--sheet); }
 
 .address div:last-child {
+  flex: none;
   min-width: 30%;
   background: var(--ink);
   color: var(--sheet);
@@ -39,6 +40,8 @@
   letter-spacing: -0.03em;
   line-height: 1.1;
 }
+
+.wordy :is(.headline, dd) { font-size: clamp(1.5rem, 3vw, 2.25rem); }
 
 .notice { margin: 0; padding: 0.6rem 0.9rem; border-radius: 6px; background: #fbe9b7; }
 

@@ -6,7 +6,10 @@ import ./picture { Picture }
 import ./pile
 
 pub view Verdict(hold: Hold) {
-  <section class="verdict">
+  <section
+    class="verdict"
+    class.wordy={max(hold.name.char_count(), hold.set.name.char_count()) > 10}
+  >
     <div class="specimen"><Picture hold={hold}/></div>
     <div class="spaced">
       <h2 id="headline" class="headline" tabindex="-1">"It's {hold.name}."</h2>
