@@ -83,6 +83,7 @@ view Page() {
         items={Screen.all}
         selected={screens.current}
         on.select={screens.select(value)}
+        on.pointerup={screens.leave_editor()}
       >
         view label(screen) { {screen.title} }
       </tabs.Tabs>

@@ -2,6 +2,7 @@
 import unicode
 import ./collection { Color, Crate, Feel, Hold, HoldSet, SetId }
 import ./features { Feature, Question }
+import ./gym { check_name }
 import ./refusal { Refusal }
 import ./revision { Count, Details }
 
@@ -24,18 +25,12 @@ pub fn SetEntry.of(set: HoldSet) -> SetEntry {
 }
 
 pub fn SetEntry.hold_set(self, id: SetId) -> HoldSet {
+  name = name_from(@name)
   crate = Crate.of(whole_number(@crate) else fail Refusal.bad_crate) else fail Refusal.bad_crate
   color = @color else fail Refusal.no_color
   surface = @surface else fail Refusal.unanswered(:surface)
   wall = unicode.trim(@wall)
-  HoldSet {
-    id,
-    name: unicode.trim(@name),
-    crate,
-    color,
-    surface,
-    wall: if wall.is_empty() { none } else { wall },
-  }
+  HoldSet { id, name, crate, color, surface, wall: if wall.is_empty() { none } else { wall } }
 }
 
 pub data HoldEntry {
@@ -53,6 +48,7 @@ pub fn HoldEntry.of(hold: Hold) -> HoldEntry {
 }
 
 pub fn HoldEntry.details(self) -> Details {
+  name = name_from(@name)
   feel = Feel {
     fingers: @answer(:fingers),
     thumb: @answer(:thumb),
@@ -63,7 +59,7 @@ pub fn HoldEntry.details(self) -> Details {
     back: @answer(:back),
   }
 
-  Details { name: unicode.trim(@name), set: @set, feel }
+  Details { name, set: @set, feel }
 }
 
 pub fn HoldEntry.count(self) -> Count {
@@ -72,6 +68,13 @@ pub fn HoldEntry.count(self) -> Count {
 
 fn HoldEntry.answer(self, question: Question) -> Feature {
   @answers.get(question) else fail Refusal.unanswered(question)
+}
+
+// Gym.of checks names too, but by then a blank one may have been given a number.
+fn name_from(typed: Str) -> Text {
+  name = unicode.trim(typed)
+  check_name(name)
+  name
 }
 
 fn whole_number(typed: Str) -> Int? { unicode.trim(typed).to_int() }

@@ -215,3 +215,11 @@ test "a change to the gym withdraws a toast that may name the wrong crate" {
   tab.click("Save")
   expect not tab.is_visible("Bagel goes in crate 3.")
 }
+
+test "the Wall tab leaves the editor, from there or from another screen" {
+  tab = open_tab("/")
+  click_each(tab, ["Wall", "Edit the gym"])
+  expect headline(tab) == "What does the gym own?"
+  click_each(tab, [each("Wall", "Crates"), "Wall"])
+  expect headline(tab) == "What came off the wall?"
+}

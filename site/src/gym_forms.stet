@@ -85,15 +85,17 @@ view SetForm(opened: HoldSet?, on.close) {
       }
     </fieldset>
     <Answers question={:surface} chosen={@typed.surface} on.choose={@typed.surface = value}/>
-    if opened is some(set) {
-      holds = pile.gym.pieces(set.id)
-      <Remove
-        label="Remove this set"
-        what="{pile.gym.set(set.id)?.name else set.name} and its {holds.size.with_noun("hold", "holds")}"
-        removal={:remove_set(set.id, holds.map(hold => hold.id))}
-        reason={edit @reason}
-        on.removed={on.close()}
-      />
+    view removal() {
+      if opened is some(set) {
+        holds = pile.gym.pieces(set.id)
+        <Remove
+          label="Remove this set"
+          what="{pile.gym.set(set.id)?.name else set.name} and its {holds.size.with_noun("hold", "holds")}"
+          removal={:remove_set(set.id, holds.map(hold => hold.id))}
+          reason={edit @reason}
+          on.removed={on.close()}
+        />
+      }
     }
   </FormDialog>
 }
@@ -138,23 +140,28 @@ view HoldForm(opened: Hold?, first_entry: HoldEntry, on.close) {
         on.choose={@typed.answers[question] = value}
       />
     }
-    if opened is some(hold) {
-      <Remove
-        label="Remove this hold"
-        what={pile.gym.hold(hold.id)?.name else hold.name}
-        removal={:remove_hold(hold.id)}
-        reason={edit @reason}
-        on.removed={on.close()}
-      />
+    view removal() {
+      if opened is some(hold) {
+        <Remove
+          label="Remove this hold"
+          what={pile.gym.hold(hold.id)?.name else hold.name}
+          removal={:remove_hold(hold.id)}
+          reason={edit @reason}
+          on.removed={on.close()}
+        />
+      }
     }
   </FormDialog>
 }
 
 // A press outside this kind of dialog doesn't close it, so a stray thumb loses no typing.
-view FormDialog(title: Str, reason: Str, children: view(), on.save, on.close) {
+view FormDialog(title: Str, reason: Str, children: view(), removal: view(), on.save, on.close) {
   <dialog.AlertDialog class="entry" aria-label={title} on.close={on.close()}>
     <form on.submit={on.save()}>
-      <h3>{title}</h3>
+      <header>
+        <h3>{title}</h3>
+        removal()
+      </header>
       <div class="fields">children()</div>
       if not reason.is_empty() { <p class="alert danger" role="alert">{reason}</p> }
       <footer>
@@ -199,7 +206,7 @@ view Remove(label: Str, what: Str, removal: Revision, edit reason: Text, on.remo
 
   <button
     type="button"
-    class="danger"
+    class="small"
     on.click={await ask(removal) catch Refusal(refusal) { @reason = refusal.reason() }}
   >
     {label}

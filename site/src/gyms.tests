@@ -55,7 +55,7 @@ pub fn drawn_gym(set_count: Int, hold_count: Int) -> Gym {
     (set, feel) = if at % 10 == 9 {
       (holds[at - 1].set, holds[at - 1].feel)
     } else {
-      (sets[at % set_count], hold_entry("", "", felt).details().feel)
+      (sets[at % set_count], hold_entry("any", "Any", felt).details().feel)
     }
 
     holds.push(Hold { id: "h{at}", name: widest_name(at), set, feel, seed: u16(at) })

@@ -29,7 +29,7 @@
   width: 1.1em;
   height: 1.1em;
   border: 1px solid var(--pencil);
-  border-radius: 50%;
+  border-radius: 3px;
   background: var(--resin);
   print-color-adjust: exact;
 }

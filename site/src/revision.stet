@@ -2,7 +2,7 @@
 // another tab may have changed since he began it.
 import unicode
 import ./collection { Feel, Hold, HoldId, HoldSet, SetId }
-import ./gym { Gym, check_name }
+import ./gym { Gym }
 import ./refusal { Refusal }
 
 pub type Count = Int where 1 <= it <= 50
@@ -73,7 +73,6 @@ fn remove_set(gym: Gym, id: SetId, agreed: [HoldId]) -> Gym {
 
 fn add_holds(gym: Gym, new_id: HoldId, typed: Details, count: Count) -> Gym {
   set = gym.set(typed.set) else fail Refusal.no_such_set
-  check_name(typed.name)
   var holds = copy gym.holds
   for at, name in names_for(typed.name, count, gym.pieces(set.id)) {
     holds.push(Hold { id: "{new_id}-{at}", name, set, feel: typed.feel, seed: u16(holds.size) })

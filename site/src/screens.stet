@@ -31,3 +31,8 @@ pub fn edit_gym() {
   go_to(:stripping)
   @is_editing_gym = true
 }
+
+// Pressing the Wall tab leaves the editor too, though that tab is selected already.
+pub fn leave_editor() {
+  if @is_editing_gym { select(:stripping) }
+}

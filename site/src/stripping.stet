@@ -12,25 +12,25 @@ import ./stock { Source }
 pub view Stripping() {
   <div class="spaced screen">
     <h2 id="headline" class="headline" tabindex="-1">"What came off the wall?"</h2>
-    <p class="lede">
-      "Start a new pile from a wall, or tick sets and single holds to correct this one. A crated hold stays ticked until you undo it."
-    </p>
+    <div class="intro">
+      <p class="lede">
+        "Start a new pile from a wall, or tick sets and single holds to correct this one. A crated hold stays ticked until you undo it."
+      </p>
+      <button class="big" on.click={screens.edit_gym()}>"Edit the gym"</button>
+    </div>
     <div class="intro">
       <div class="buttons" role="group" aria-label="Start a new pile">
         for wall in pile.gym.walls() { <NewPile title={wall} source={:wall(wall)}/> }
         <NewPile title="Whole gym" source={:whole_gym}/>
         <NewPile title="Blank list" source={:blank}/>
       </div>
-      <div class="buttons">
-        <button class="big" on.click={screens.edit_gym()}>"Edit the gym"</button>
-        <button
-          class="big primary"
-          disabled={pile.pool.is_empty()}
-          on.click={screens.go_to(:sorting)}
-        >
-          "Sort {pile.pool.size.with_noun("hold", "holds")}"
-        </button>
-      </div>
+      <button
+        class="big primary"
+        disabled={pile.pool.is_empty()}
+        on.click={screens.go_to(:sorting)}
+      >
+        "Sort {pile.pool.size.with_noun("hold", "holds")}"
+      </button>
     </div>
     <div class="sets">
       for set in pile.gym.sets { <SetPicker set={set}/> }
