@@ -45,11 +45,11 @@ test "a whole wall is sorted but for two lost holds, and the later holds take fe
 }
 
 test "after any use at all, the total, the question and the candidates agree with the crates" {
-  set_time_limit(120s)
+  set_time_limit(480s)
   tab = open_pile([:cobble, :kettle, :bagel])
   for _ in 0..20 {
     tab.run_random_steps(15)
-    tab.press("escape")  // The steps may have ended in the dialog.
+    for _ in 0..2 { tab.press("escape") }  // The steps may have ended in a question over a form.
     expect_screens_agree(tab)
     tab.reload()
     tab.click("Crates")

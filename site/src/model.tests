@@ -1,57 +1,75 @@
-// A plain model of the Sort screen. It shares only the gym's tables with the page, and none of its
+// A plain model of the Sort screen. It shares only the gym's data with the page, and none of its
 // rules, so that one slip can't change both.
 import random
 import test_tabs { BrowserTab, css, open_tab, wait }
-import ./invented { Piece }
+import ./collection { Hold }
 import ./features { Feature, Question }
-import ./helpers { headline, in_hand, open_pile, total }
+import ./gyms { bucket, chip, named, small_gym, with_holds }
+import ./helpers { click_each, headline, in_hand, open_pile, open_stock, pieces, total }
+import ./invented { Piece, invented_gym }
+import ./save { Save }
+import ./stock { Stock }
 
-type Remark = felt(Feature) | cant_tell(Question) | refused(Piece) | whole_gym | looks_like(Piece)
+type Remark = felt(Feature) | cant_tell(Question) | refused(Hold) | whole_gym | looks_like(Hold)
 
 fn Remark.caption(self) -> Text {
   match self {
     :felt(feature) => feature.phrase
     :cant_tell(question) => "{question.topic.lower_ascii()}: can't tell"
-    :refused(piece) => "not {piece.hold().name}"
+    :refused(hold) => "not {hold.name}"
     :whole_gym => "whole gym"
-    :looks_like(piece) => "looks like {piece.hold().name}"
+    :looks_like(hold) => "looks like {hold.name}"
   }
 }
 
 type Model {
-  pile: List<Piece>,
-  crated: List<Piece> = [],
-  strays: Set<Piece> = Set(),
+  gym: List<Hold>,
+  pile: List<Hold>,
+  crated: List<Hold> = [],
+  strays: Set<Hold> = Set(),
   remarks: List<Remark> = [],
   is_practice: Bool = false,
-  held: Piece? = none,
+  held: Hold? = none,
 }
 
-fn Model.searched(self) -> List<Piece> {
-  Piece.all.filter(piece => @pile.has(piece) or @remarks.has(:whole_gym))
+fn Model.searched(self) -> List<Hold> {
+  @gym.filter(hold => @pile.has(hold) or @remarks.has(:whole_gym))
 }
 
-fn Model.fitting(self, take holds: List<Piece>) -> List<Piece> {
+fn Model.fitting(self, take holds: List<Hold>) -> List<Hold> {
   for remark in @remarks {
     if remark is :felt(feature) {
-      holds.retain(piece => piece.hold().answer(feature.question) == feature)
+      holds.retain(hold => hold.answer(feature.question) == feature)
     }
 
-    if remark is :refused(refused) { holds.retain(piece => piece != refused) }
+    if remark is :refused(refused) { holds.retain(hold => not are_twins(hold, refused)) }
   }
 
   holds
 }
 
-fn Model.candidates(self) -> List<Piece> { @fitting(@searched()) }
+fn Model.candidates(self) -> List<Hold> { @fitting(@searched()) }
 
-fn Model.verdict(self) -> Piece? {
-  if @remarks.last() is some(:looks_like(piece)) { return piece }
-  [only] = @candidates() else return none
-  only
+fn Model.verdict(self) -> Hold? {
+  if @remarks.last() is some(:looks_like(hold)) { return hold }
+  field = @candidates()
+  first = try field.first()
+  if field.all(hold => are_twins(hold, first)) { @twin_named(first) } else { none }
 }
 
-fn titles(holds: [Piece]) -> List<Text> { holds.map(piece => piece.hold().name) }
+fn are_twins(a: Hold, b: Hold) -> Bool {
+  a.set.name == b.set.name
+    and Question.all.all(question => a.answer(question) == b.answer(question))
+}
+
+fn Model.twin_named(self, hold: Hold) -> Hold {
+  twins = @gym.filter(other => are_twins(hold, other))
+  (twins.filter(twin => @pile.has(twin)) + twins.filter(twin => not @crated.has(twin)) + twins)[0]
+}
+
+fn titles(holds: [Hold]) -> List<Text> { holds.map(hold => hold.name) }
+
+fn held_in(tab: BrowserTab) -> Hold? { in_hand(tab).map(piece => piece.hold()) }
 
 fn question_shown(tab: BrowserTab) -> Question? {
   shown = headline(tab)
@@ -62,16 +80,16 @@ fn Model.expect_screen(self, tab: BrowserTab) {
   (found, missing) = (@crated.size, @pile.size)
   expect total(tab) == "{found} found + {missing} missing = {found + missing} off the wall"
   expect tab.texts(css(".crated .piece-name")) == titles(@crated.reversed())
-  expect tab.is_visible("Practice") == @is_practice and in_hand(tab) == @held
+  expect tab.is_visible("Practice") == @is_practice and held_in(tab) == @held
   expect match @held {
-    some(piece) => @is_practice and @pile.has(piece)
+    some(hold) => @is_practice and @pile.has(hold)
     none => not @is_practice or @pile.is_empty()
   }
 
-  if @verdict() is some(piece) {
-    expect headline(tab) == "It's {piece.hold().name}."
-    expect tab.texts(css(".address dd")) == [piece.hold().set.name, "{piece.set.crate}"]
-    expect tab.count(css(".notice")) == Int(not @pile.has(piece))
+  if @verdict() is some(hold) {
+    expect headline(tab) == "It's {hold.name}."
+    expect tab.texts(css(".address dd")) == [hold.set.name, "{hold.set.crate}"]
+    expect tab.count(css(".notice")) == Int(not @pile.has(hold))
   } else if @searched().is_empty() {
     expect headline(tab) == if found == 0 { "There's no pile yet." } else { "Every hold is home." }
     return
@@ -88,49 +106,64 @@ fn Model.expect_near_matches(self, tab: BrowserTab) {
   place = if @remarks.has(:whole_gym) { "gym" } else { "pile" }
   expect headline(tab) == "Nothing in the {place} fits."
   offered = tab.texts(css(".near-match .piece-name"))
-  allowed = titles(@searched().filter(piece => not @remarks.has(:refused(piece))))
+  allowed = titles(
+    @searched().filter(
+      hold => @twin_named(hold) == hold
+        and not @remarks.any(remark => remark is :refused(other) and are_twins(hold, other))
+    )
+  )
   expect offered.size == min(3, allowed.size)
   expect allowed.count(title => offered.has(title)) == offered.size
-  expect tab.is_visible("Search the whole gym") == not @fitting(Piece.all).is_empty()
+  expect tab.is_visible("Search the whole gym") == not @fitting(@gym).is_empty()
 }
 
 // Any question will do that narrows the field and hasn't been passed over.
 fn Model.expect_question(self, tab: BrowserTab) {
   field = @candidates()
-  expect tab.texts(css(".candidate")) == titles(field)
+  expect tab.texts(css(".candidate .piece-name")) == titles(field)
   useful = Question.all.filter(
     question => not @remarks.has(:cant_tell(question))
-      and field.any(piece => piece.hold().answer(question) != field[0].hold().answer(question))
+      and field.any(hold => hold.answer(question) != field[0].answer(question))
   )
   if question_shown(tab) is some(question) {
     expect useful.has(question)
-    counts = question.answers()
-      .map(answer => field.count(piece => piece.hold().answer(question) == answer))
+    counts = question.answers().map(answer => field.count(hold => hold.answer(question) == answer))
     expect tab.texts(css(".leaves")) == (counts + [field.size]).map(count => "{count} left")
   } else {
     expect useful.is_empty() and headline(tab) == "It's one of these {field.size}."
+    feel_alike = field.any(
+      a => field.any(b => a.set != b.set and Question.all.all(it => a.answer(it) == b.answer(it)))
+    )
+    expect tab.screen().contains("feel the same") == feel_alike
+    expect tab.texts(css(".candidate small"))
+      == field.filter(_ => feel_alike).map(hold => "{hold.set.name}, crate {hold.set.crate}")
   }
 }
 
 // For use that no model has followed: takes the pile from Crates and the remarks from the trail,
 // and expects the rest of the Sort screen to follow from those.
 pub fn expect_screens_agree(tab: BrowserTab) {
+  gym = match tab.stored(:unsent, "gym") {
+    some(text) => (Save.read(text) else panic("the save is damaged")).stock().gym.holds
+    none => invented_gym.holds
+  }
+
   tab.click("Crates")
-  pile = holds_shown(tab, "[data-status=missing]")
-  found = holds_shown(tab, "[data-status=found]")
+  pile = holds_shown(tab, gym, "[data-status=missing]")
+  found = holds_shown(tab, gym, "[data-status=found]")
   tab.click("Sort")
-  crated = holds_shown(tab, ".crated .piece-name").reversed()
+  crated = holds_shown(tab, gym, ".crated .piece-name").reversed()
   expect titles(crated).sorted() == titles(found).sorted()
-  remarks = tab.texts(css(".reply")).map(caption => remark_for(caption))
+  remarks = tab.texts(css(".reply")).map(caption => remark_for(caption, gym))
   is_practice = tab.is_visible("Stop practicing")
-  Model { pile, crated, remarks, is_practice, held: in_hand(tab) }.expect_screen(tab)
+  Model { gym, pile, crated, remarks, is_practice, held: held_in(tab) }.expect_screen(tab)
 }
 
-fn remark_for(caption: Str) -> Remark {
+fn remark_for(caption: Str, gym: [Hold]) -> Remark {
   var remarks: List<Remark> = [:whole_gym]
   for feature in Feature.all { remarks.push(:felt(feature)) }
   for question in Question.all { remarks.push(:cant_tell(question)) }
-  for piece in Piece.all { remarks += [:refused(piece), :looks_like(piece)] }
+  for hold in gym { remarks += [:refused(hold), :looks_like(hold)] }
   remarks.first_where(remark => remark.caption() == caption) else panic("not a remark")
 }
 
@@ -140,9 +173,10 @@ type Move =
   | change(Int)
   | start_again
   | reload
-  | confirm(Piece)
-  | undo(Piece)
-  | tick(Piece)
+  | confirm(Hold)
+  | undo(Hold)
+  | tick(Hold)
+  | correct(was: Hold, now: Hold)
   | leftover
   | start_practice
   | stop_practice
@@ -154,8 +188,8 @@ fn Model.moves(self, tab: BrowserTab, real: Model) -> List<List<Move>> {
   if question_shown(tab) is some(question) {
     onward =
       question.answers().map(answer => Move.say(:felt(answer))) + [:say(:cant_tell(question))]
-  } else if @verdict() is some(piece) {
-    onward = [:confirm(piece), :confirm(piece), :say(:refused(piece))]
+  } else if @verdict() is some(hold) {
+    onward = [:confirm(hold), :confirm(hold), :say(:refused(hold))]
   } else if @searched().is_empty() and not @crated.is_empty() {
     onward = [:leftover]
   } else if tab.is_visible("Search the whole gym") {
@@ -167,13 +201,25 @@ fn Model.moves(self, tab: BrowserTab, real: Model) -> List<List<Move>> {
     for at in 0..@remarks.size { backward.push(:change(at)) }
   }
 
-  pictures = holds_shown(tab, ".candidate, .near-match .piece-name")
-    .map(piece => Move.say(:looks_like(piece)))
-  corrections = @crated.map(piece => Move.undo(piece))
-    + [Piece.cobble, Piece.kettle]
-      .filter(piece => not real.crated.has(piece))
-      .map(piece => Move.tick(piece))
-  [onward, onward, onward, backward, pictures, corrections].filter(group => not group.is_empty())
+  pictures = holds_shown(tab, @gym, ".candidate .piece-name, .near-match .piece-name")
+    .map(hold => Move.say(:looks_like(hold)))
+  corrections = @crated.map(hold => Move.undo(hold))
+    + @gym
+      .filter(
+        hold => hold.name is "Cobble" | "Kettle" | "Chip 1" | "Nub" and not real.crated.has(hold)
+      )
+      .map(hold => Move.tick(hold))
+
+  // Moving a hold between Feet and Jugs makes and breaks twins.
+  edits = @gym.filter_map(hold => {
+    if hold.set.name is not "Feet" | "Jugs" { return none }
+    other = try @gym.first_where(it => it.set != hold.set)
+    some(Move.correct(hold, Hold { ..hold, set: other.set }))
+  })
+
+  [onward, onward, onward, backward, pictures, corrections, edits].filter(
+    group => not group.is_empty()
+  )
 }
 
 fn Model.practice_move(self) -> Move? {
@@ -181,9 +227,9 @@ fn Model.practice_move(self) -> Move? {
   if @remarks.is_empty() and not @pile.is_empty() { :start_practice } else { none }
 }
 
-fn holds_shown(tab: BrowserTab, selector: Str) -> List<Piece> {
+fn holds_shown(tab: BrowserTab, gym: [Hold], selector: Str) -> List<Hold> {
   tab.texts(css(selector))
-    .map(title => Piece.from_name(title.lower_ascii()) else panic("not a hold"))
+    .map(title => gym.first_where(hold => hold.name == title) else panic("not a hold"))
 }
 
 fn Model.play_on_page(self, tab: BrowserTab, move: Move) {
@@ -192,15 +238,21 @@ fn Model.play_on_page(self, tab: BrowserTab, move: Move) {
     :say(:cant_tell(_)) => tab.click("Can't tell")
     :say(:refused(_)) => tab.click("Not this one")
     :say(:whole_gym) => tab.click("Search the whole gym")
-    :say(:looks_like(piece)) => tab.click(css("button .piece-name", text: piece.hold().name))
+    :say(:looks_like(hold)) => tab.click(css("button .piece-name", text: hold.name))
     :back => tab.click("Back")
     :change(at) => tab.click("Change “{@remarks[at].caption()}”")
     :start_again => tab.click("Start again")
     :reload => tab.reload()
-    :confirm(piece) =>
-      tab.click(if @crated.has(piece) { "I've swapped them" } else { "Yes, crate it" })
-    :undo(piece) => tab.click("Undo {piece.hold().name}")
-    :tick(piece) => for label in ["Wall", piece.hold().name, "Sort"] { tab.click(label) }
+    :confirm(hold) =>
+      tab.click(if @crated.has(hold) { "I've swapped them" } else { "Yes, crate it" })
+    :undo(hold) => tab.click("Undo {hold.name}")
+    :tick(hold) => for label in ["Wall", hold.name, "Sort"] { tab.click(label) }
+    :correct(was, now) => {
+      click_each(tab, ["Wall", "Edit the gym"])
+      tab.click("Change {was.name}")
+      tab.type("Set", now.set.name)
+      click_each(tab, ["Save", "Sort"])
+    }
     :leftover => tab.click("I have one left over")
     :start_practice => tab.click("No pile nearby? Hand me a hold")
     :stop_practice => tab.click("Stop practicing")
@@ -228,29 +280,43 @@ fn Model.play(edit self, move: Move, real: Model) {
     :back => _ = @remarks.pop()
     :change(at) => @remarks.truncate(at)
     :start_again | :reload | :stop_practice => @remarks.clear()
-    :start_practice => self = Model { pile: real.pile, is_practice: true }
+    :start_practice => self = Model { gym: real.gym, pile: real.pile, is_practice: true }
+    :correct(was, now) => {
+      @gym = swapped(@gym, was, now)
+      @pile = swapped(@pile, was, now)
+      @crated = swapped(@crated, was, now)
+      if @strays.swap_remove(was) { @strays.add(now) }
+      for edit remark in @remarks {
+        if remark == :refused(was) { remark = :refused(now) }
+        if remark == :looks_like(was) { remark = :looks_like(now) }
+      }
+    }
     :leftover => @remarks = [:whole_gym]
-    :confirm(piece) => {
-      if not @pile.has(piece) and not @crated.has(piece) { @strays.add(piece) }
-      @pile.retain(other => other != piece)
-      if not @crated.has(piece) { @crated.push(piece) }
-      if @held == piece { @held = none }
+    :confirm(hold) => {
+      if not @pile.has(hold) and not @crated.has(hold) { @strays.add(hold) }
+      @pile.retain(other => other != hold)
+      if not @crated.has(hold) { @crated.push(hold) }
+      if @held == hold { @held = none }
       @remarks.clear()
     }
-    :undo(piece) => {
-      @crated.retain(other => other != piece)
-      if not @strays.swap_remove(piece) { @pile.push(piece) }
-      if @is_practice and @pile == [piece] {
-        @held = piece
+    :undo(hold) => {
+      @crated.retain(other => other != hold)
+      if not @strays.swap_remove(hold) { @pile.push(hold) }
+      if @is_practice and @pile == [hold] {
+        @held = hold
         @remarks.clear()
       }
     }
-    :tick(piece) => if @pile.has(piece) {
-      @pile.retain(other => other != piece)
+    :tick(hold) => if @pile.has(hold) {
+      @pile.retain(other => other != hold)
     } else {
-      @pile.push(piece)
+      @pile.push(hold)
     }
   }
+}
+
+fn swapped(holds: [Hold], was: Hold, now: Hold) -> List<Hold> {
+  holds.map(hold => if hold == was { now } else { hold })
 }
 
 // Cobble and Kettle differ in one answer, so "can't tell" often leaves them undecided.
@@ -263,17 +329,33 @@ const piles: List<List<Piece>> = [
 test "two tabs that share a pile each agree with the model, after every move" with test_tabs {
   set_time_limit(120s)
   seed = each(0..18)  // A session takes seconds, so a generated seed's 200 would take too long.
-  var rng = random.new(seed)
   pile = piles[seed % piles.size]
-  tabs = [open_pile(pile), open_tab("/")]
-  var real = Model { pile }, models = [Model { pile }, Model { pile }]
+
+  // The first twelve sessions keep both tabs on the real pile, where they get in each other's way.
+  play_session(
+    open_pile(pile),
+    Model { gym: invented_gym.holds, pile: pieces(pile) },
+    seed,
+    may_practice: seed >= 12,
+  )
+}
+
+test "they agree with it among twins too, while holds move from set to set" with test_tabs {
+  set_time_limit(120s)
+  seed = each(0..6)
+  gym = with_holds(with_holds(small_gym(), "Jugs", "Nub", chip), "Jugs", "Tub", bucket)
+  pile = if seed % 2 == 0 { gym.holds } else { [named(gym, "Chip 2"), named(gym, "Tub")] }
+  play_session(open_stock(Stock(gym, pile)), Model { gym: gym.holds, pile }, seed)
+}
+
+fn play_session(first_tab: BrowserTab, start: Model, seed: Int, may_practice: Bool = false) {
+  var rng = random.new(seed)
+  tabs = [first_tab, open_tab("/")]
+  var real = start, models = [start, start]
   for _ in 0..40 {
     at = Int(rng.below(4) == 0)
     var groups = models[at].moves(tabs[at], real)
-
-    // The first twelve sessions keep both tabs on the real pile, where they get in each other's
-    // way.
-    if seed >= 12 and models[at].practice_move() is some(switch) {
+    if may_practice and models[at].practice_move() is some(switch) {
       if rng.below(if switch == :start_practice { 2 } else { 12 }) == 0 { groups = [[switch]] }
     }
 
@@ -287,10 +369,11 @@ test "two tabs that share a pile each agree with the model, after every move" wi
     }
 
     models[at].play(move, real)
+    if move is :correct(_, _) { models[1 - at].play(move, real) }
     if not models[at].is_practice {
       real = Model { ..models[at], remarks: [] }
     } else if models[at].held is none {
-      models[at].held = in_hand(tabs[at])  // The page may hand over any hold of the pile.
+      models[at].held = held_in(tabs[at])  // The page may hand over any hold of the pile.
     }
 
     if not models[1 - at].is_practice {
