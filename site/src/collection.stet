@@ -88,7 +88,12 @@ pub fn Hold.feels_like(self, other: Hold) -> Bool {
 }
 
 // Any twin will do for another. A hold counts as its own twin.
-pub fn Hold.is_twin_of(self, other: Hold) -> Bool { @set.id == other.set.id and @feels_like(other) }
+pub fn Hold.is_twin_of(self, other: Hold) -> Bool {
+  claim result
+    == (@set.id == other.set.id and every feature: Feature { @has(feature) == other.has(feature) })
+
+  @set.id == other.set.id and @feels_like(other)
+}
 
 // The rest are lemmas for other modules' proofs.
 

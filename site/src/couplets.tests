@@ -16,8 +16,8 @@ fn follow(couplets: [Couplet], hold: Hold) -> List<Hold>? {
 expect write_out([]) == [] and write_out(pieces([:bagel])) == []
 
 test "the key to the whole gym leads each hold to itself" {
-  couplets = write_out(invented_gym.holds)
-  for hold in invented_gym.holds { expect follow(couplets, hold) == some([hold]) }
+  couplets = write_out(invented_gym().holds)
+  for hold in invented_gym().holds { expect follow(couplets, hold) == some([hold]) }
 }
 
 test "the key to any pile has one ending for each hold, and no idle question" (rows: Set<Piece>) {

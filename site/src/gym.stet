@@ -86,8 +86,15 @@ pub fn check_name(text: Str) {
 
 // The first item whose key an earlier one has too.
 fn first_repeat<T: Copy, K: Key + Copy>(items: [T], key_of: pure fn(T) -> K) -> T? {
+  claim (result is none) == items.all_distinct(key_of)
+
   var seen = Set<K>()
-  for item in items {
+  for at, item in items {
+    invariant items[..at].all_distinct(key_of)
+    invariant every key: K {
+      seen.has(key) == any earlier in items[..at] { key_of(earlier) == key }
+    }
+
     if not seen.add(key_of(item)) { return item }
   }
 

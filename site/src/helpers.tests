@@ -11,7 +11,7 @@ pub fn piece(row: Piece) -> Hold { row.hold() }
 pub fn pieces(rows: [Piece]) -> List<Hold> { rows.map(piece) }
 
 pub fn stock_of(rows: [Piece]) -> Stock {
-  Stock(invented_gym, invented_gym.holds.filter(hold => rows.any(row => row.name == hold.id)))
+  Stock(invented_gym(), invented_gym().holds.filter(hold => rows.any(row => row.name == hold.id)))
 }
 
 pub fn save_text(stock: Stock) -> Text { json.encode(Save.of(stock)) }

@@ -120,11 +120,9 @@ pub table Piece | set: InventedSet | fingers: Feature | thumb: Feature | fixing:
   bung     | :boatyard  | :toe   | :open  | :screws | :edge   | :small  | :round | :solid
 }
 
-pub const invented_gym: Gym = build()
-
 pub const first_wall = "The Cave"
 
-fn build() -> Gym {
+pub fn invented_gym() -> Gym {
   Gym.of(InventedSet.all.map(row => row.hold_set()), Piece.all.map(piece => piece.hold()), [
     first_wall,
     "The Prow",

@@ -59,7 +59,7 @@ pub view Keeping() {
     <button on.click={ask_to_replace("Start an empty gym?", Gym.empty())}>
       "Start an empty gym"
     </button>
-    <button on.click={ask_to_replace("Use the invented gym?", invented_gym)}>
+    <button on.click={ask_to_replace("Use the invented gym?", invented_gym())}>
       "Use the invented gym"
     </button>
   </div>

@@ -30,8 +30,8 @@ test "only a question that tells the candidates apart is asked" {
 }
 
 test "true answers end on the hold alone" {
-  hold = invented_gym.holds[each(0..86)]
-  expect candidates(invented_gym.holds, key_out(hold, invented_gym.holds)) == [hold]
+  hold = invented_gym().holds[each(0..86)]
+  expect candidates(invented_gym().holds, key_out(hold, invented_gym().holds)) == [hold]
 }
 
 test "a hold survives whichever questions can't be told" (
@@ -51,7 +51,7 @@ test "the longest route is what the unluckiest hold really takes" (rows: Set<Pie
 }
 
 test "the longest route never grows as the pile shrinks" {
-  var rng = random.new(each(0..5)), pool = copy invented_gym.holds
+  var rng = random.new(each(0..5)), pool = copy invented_gym().holds
   rng.shuffle(edit pool)
   var before = question_order.longest_route(pool)
   expect before == 5  // A separate search of every order found none shorter.

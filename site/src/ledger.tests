@@ -4,19 +4,19 @@ import ./invented { invented_gym }
 test "undoing an earlier confirmation returns that hold alone, and keeps the rest in order" {
   var ledger = Ledger(pieces([:bagel, :scone, :wren, :pip, :tusk]))
   expect ledger.confirm("wren", 3) and ledger.confirm("pip", 2) and ledger.confirm("bagel", 1)
-  expect ledger.pool(invented_gym) == pieces([:scone, :tusk])
+  expect ledger.pool(invented_gym()) == pieces([:scone, :tusk])
 
   ledger.undo("wren")
-  expect ledger.pool(invented_gym) == pieces([:scone, :wren, :tusk])
+  expect ledger.pool(invented_gym()) == pieces([:scone, :wren, :tusk])
   expect ledger.finds.keys() == ["pip", "bagel"]
-  expect ledger.tally(invented_gym.holds) == Tally { found: 2, missing: 3, off_the_wall: 5 }
+  expect ledger.tally(invented_gym().holds) == Tally { found: 2, missing: 3, off_the_wall: 5 }
 }
 
 test "a hold can't be confirmed twice, or if it never came off the wall" {
   var ledger = Ledger(pieces([:bagel, :bagel]))
   expect ledger.confirm("bagel", 2)
   expect not ledger.confirm("bagel", 1) and not ledger.confirm("wren", 1)
-  expect ledger.tally(invented_gym.holds) == Tally { found: 1, missing: 0, off_the_wall: 1 }
+  expect ledger.tally(invented_gym().holds) == Tally { found: 1, missing: 0, off_the_wall: 1 }
 }
 
 test "saved text that wouldn't add up isn't read" {
@@ -29,26 +29,26 @@ test "saved text that wouldn't add up isn't read" {
 test "crating counts a hold from the pile, adds a stray, and ignores a hold that's crated" {
   var ledger = Ledger(pieces([:bagel, :wren]))
   expect ledger.crate("bagel", 2)
-  expect ledger.tally(invented_gym.holds) == Tally { found: 1, missing: 1, off_the_wall: 2 }
+  expect ledger.tally(invented_gym().holds) == Tally { found: 1, missing: 1, off_the_wall: 2 }
   expect ledger.crate("tusk", 5)
-  expect ledger.tally(invented_gym.holds) == Tally { found: 2, missing: 1, off_the_wall: 3 }
+  expect ledger.tally(invented_gym().holds) == Tally { found: 2, missing: 1, off_the_wall: 3 }
   expect not ledger.crate("bagel", 4)
   expect ledger.finds.keys() == ["bagel", "tusk"] and ledger.finds.values() == [2, 5]
-  expect ledger.pool(invented_gym) == pieces([:wren])
+  expect ledger.pool(invented_gym()) == pieces([:wren])
 }
 
 test "a pile can be restarted only while nothing is crated or ticked by hand" {
   var ledger = Ledger([])
-  expect ledger.restart(invented_gym, invented_gym.holds)
-    and ledger.restart(invented_gym, invented_gym.holds_on("The Slab"))
-  expect ledger.crate("wren", 1) and not ledger.restart(invented_gym, pieces([:tusk]))
+  expect ledger.restart(invented_gym(), invented_gym().holds)
+    and ledger.restart(invented_gym(), invented_gym().holds_on("The Slab"))
+  expect ledger.crate("wren", 1) and not ledger.restart(invented_gym(), pieces([:tusk]))
   ledger.undo("wren")
-  expect ledger.restart(invented_gym, pieces([:wren, :pip]))
-    and ledger.pool(invented_gym) == pieces([:wren, :pip])
-  expect not ledger.restart(invented_gym, pieces([:tusk]))
+  expect ledger.restart(invented_gym(), pieces([:wren, :pip]))
+    and ledger.pool(invented_gym()) == pieces([:wren, :pip])
+  expect not ledger.restart(invented_gym(), pieces([:tusk]))
   expect ledger.crate("wren", 1)
-  expect not ledger.restart(invented_gym, pieces([:tusk]))
-    and ledger.pool(invented_gym) == pieces([:pip])
+  expect not ledger.restart(invented_gym(), pieces([:tusk]))
+    and ledger.pool(invented_gym()) == pieces([:pip])
 }
 
 test "a stray that has since been listed goes to the pool when it's undone, and another doesn't" {
@@ -56,7 +56,7 @@ test "a stray that has since been listed goes to the pool when it's undone, and 
   expect ledger.crate("tusk", 1) and ledger.crate("wren", 1)
   ledger.set_stripped("tusk", true)
   for hold in ["tusk", "wren"] { ledger.undo(hold) }
-  expect ledger.pool(invented_gym) == pieces([:bagel, :tusk])
+  expect ledger.pool(invented_gym()) == pieces([:bagel, :tusk])
 }
 
 test "a pile that was saved by the invented holds' names keeps its order, counts and strays" {
@@ -64,5 +64,5 @@ test "a pile that was saved by the invented holds' names keeps its order, counts
   var ledger = json.decode<EarlierLedger>(saved).by_id()
   expect ledger.finds.keys() == ["tusk", "bagel"] and ledger.finds.values() == [4, 2]
   for hold in ["tusk", "bagel"] { ledger.undo(hold) }
-  expect ledger.pool(invented_gym) == pieces([:bagel, :wren])
+  expect ledger.pool(invented_gym()) == pieces([:bagel, :wren])
 }

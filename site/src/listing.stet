@@ -9,21 +9,35 @@ pub data ListedHold { id: HoldId, name: Text, set: SetId, feel: Feel, seed: u16 
 
 pub Listing is Json { is_saved = true }
 
-pub fn Listing.of(gym: Gym) -> Listing {
-  holds = gym.holds.map(hold => ListedHold {
-    id: hold.id,
-    name: hold.name,
-    set: hold.set.id,
-    feel: hold.feel,
-    seed: hold.seed,
-  })
+spec fn describes(listing: Listing, gym: Gym) -> Bool {
+  listing.sets == gym.sets
+    and listing.wall_order == gym.wall_order
+    and listing.holds.size == gym.holds.size
+    and every at, hold in gym.holds { listing.holds[at] == ListedHold.of(hold) }
+}
 
-  Listing { sets: gym.sets, holds, wall_order: gym.wall_order }
+fn ListedHold.of(hold: Hold) -> ListedHold {
+  ListedHold { id: hold.id, name: hold.name, set: hold.set.id, feel: hold.feel, seed: hold.seed }
+}
+
+pub fn Listing.of(gym: Gym) -> Listing {
+  claim describes(result, gym)
+
+  Listing { sets: gym.sets, holds: gym.holds.map(ListedHold.of), wall_order: gym.wall_order }
 }
 
 pub fn Listing.gym(self) -> Gym {
+  claim every described: Gym {
+    if describes(self, described) { succeeds and result == described }
+  }
+
   var holds = List<Hold>()
-  for listed in @holds {
+  for at, listed in @holds {
+    invariant holds.size == at
+    invariant every described: Gym {
+      if describes(self, described) { holds == described.holds[..at] }
+    }
+
     set = @sets.first_where(it => it.id == listed.set)
       else fail Refusal.hold_without_set(listed.name)
     holds.push(Hold { id: listed.id, name: listed.name, set, feel: listed.feel, seed: listed.seed })

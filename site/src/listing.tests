@@ -9,7 +9,7 @@ test "a copy loads as the same gym, whatever its names are" (name: Text) {
   expect read_copy(write_copy(odd)) == odd
 }
 
-expect read_copy(write_copy(invented_gym)) == invented_gym
+expect read_copy(write_copy(invented_gym())) == invented_gym()
 expect read_copy(write_copy(Gym.empty())) == Gym.empty()
 
 test "a copy that's cut short anywhere is refused" {

@@ -145,7 +145,7 @@ fn Model.expect_question(self, tab: BrowserTab) {
 pub fn expect_screens_agree(tab: BrowserTab) {
   gym = match tab.stored(:unsent, "gym") {
     some(text) => (Save.read(text) else panic("the save is damaged")).stock().gym.holds
-    none => invented_gym.holds
+    none => invented_gym().holds
   }
 
   tab.click("Crates")
@@ -334,7 +334,7 @@ test "two tabs that share a pile each agree with the model, after every move" wi
   // The first twelve sessions keep both tabs on the real pile, where they get in each other's way.
   play_session(
     open_pile(pile),
-    Model { gym: invented_gym.holds, pile: pieces(pile) },
+    Model { gym: invented_gym().holds, pile: pieces(pile) },
     seed,
     may_practice: seed >= 12,
   )

@@ -4,7 +4,7 @@ import ./invented { invented_gym }
 
 test "each picture shows its own hold's grip, holes, thumb catch and back" with test_tabs {
   tab = open_tab("/")
-  for hold in invented_gym.holds_on("The Cave") {
+  for hold in invented_gym().holds_on("The Cave") {
     tile = ".candidate[data-hold={hold.id}]"
     screws = if hold.has(:screws) { 2 } else if hold.has(:both) { 1 } else { 0 }
     expect tab.count(css("{tile} .{hold.feel.grip.name}")) == 1

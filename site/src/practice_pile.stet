@@ -55,7 +55,7 @@ pub fn PracticePile.undo(edit self, hold: Hold) {
   claim old @in_hand is none or @in_hand == old @in_hand
 
   @stock.undo(hold.id)
-  if @in_hand is none and @stock.pool().has(hold) { @in_hand = hold }
+  if @in_hand is none { @in_hand = @stock.pool().first() }
 }
 
 fn pick(pool: [Hold], draw: Size) -> Hold? {

@@ -183,7 +183,10 @@ fn ends_within(
   if limit == 0 { return false }
 
   var is_enough = false
-  for first in useful {
+  for at, first in useful {
+    invariant are_true(findings, questions) and not is_enough
+    invariant every tried in useful[..at] { not settles_after(tried, limit - 1, questions, field) }
+
     is_enough = ends_after(first, limit - 1, questions, field, route, edit findings)
     if is_enough { break }
   }

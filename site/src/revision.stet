@@ -26,6 +26,17 @@ pub type Revision =
 pub fn Revision.is_removal(self) -> Bool { self is :remove_set(_, _) | :remove_hold(_) }
 
 pub fn Revision.apply(self, gym: Gym) -> Gym {
+  // No hold goes but those that he said yes to losing.
+  claim if succeeds {
+    every hold in gym.holds {
+      result.has(hold.id) or match self {
+        :remove_hold(id) => id == hold.id
+        :remove_set(id, agreed) => id == hold.set.id and agreed.has(hold.id)
+        else => false
+      }
+    }
+  }
+
   match self {
     :add_set(set) => Gym.of(gym.sets + [set], gym.holds, gym.walls())
     :change_set(opened, typed) => change_set(gym, opened, typed)
@@ -59,10 +70,6 @@ fn change_set(gym: Gym, opened: HoldSet, typed: HoldSet) -> Gym {
 }
 
 fn remove_set(gym: Gym, id: SetId, agreed: [HoldId]) -> Gym {
-  claim if succeeds {
-    every hold in gym.holds { result.holds.has(hold) or agreed.has(hold.id) }
-  }
-
   if not gym.pieces(id).all(hold => agreed.has(hold.id)) { fail Refusal.set_has_changed }
   Gym.of(
     gym.sets.filter(set => set.id != id),

@@ -66,12 +66,12 @@ test "a gym fills up to 500 holds and 60 sets, and no further" {
 }
 
 test "walls keep the order of entry, ignore case, and go with their last set" {
-  var walled = with_set(invented_gym, set_entry("Feet", wall: "Arch"))
+  var walled = with_set(invented_gym(), set_entry("Feet", wall: "Arch"))
   walled =
     with_holds(with_set(walled, set_entry("Jugs", wall: "the prow")), "Jugs", "Bucket", bucket)
   expect walled.walls() == ["The Cave", "The Prow", "The Slab", "Arch"]
   expect walled.holds_on("The Prow").size == 23
-  expect Revision.remove_set("Feet", []).apply(walled).walls() == invented_gym.walls()
+  expect Revision.remove_set("Feet", []).apply(walled).walls() == invented_gym().walls()
 }
 
 test "a hold can't be renamed or moved onto another's name, but can change its own case" {

@@ -12,7 +12,13 @@ pub Save is Json
 
 data GymAlone is Json { gym: Listing }
 
-pub fn Save.of(stock: Stock) -> Save { Save { gym: Listing.of(stock.gym), pile: stock.ledger } }
+pub fn Save.of(stock: Stock) -> Save {
+  claim if result.stock() returns restored { restored == stock }
+
+  listed = Listing.of(stock.gym)
+  prove listed.gym() == stock.gym
+  Save { gym: listed, pile: stock.ledger }
+}
 
 // A gym takes hours to type, so a damaged pile doesn't take it along.
 pub fn Save.read(text: Str) -> Save? {
@@ -31,6 +37,6 @@ pub fn Save.stock(self) -> Stock {
 
 // What the page goes on with while it has no save of its own that it can read.
 pub fn stand_in(earlier: EarlierLedger?) -> Stock {
-  pile = earlier else return Stock(invented_gym, invented_gym.holds_on(first_wall))
-  Stock.of(invented_gym, pile.by_id()) else panic("an earlier pile has only invented holds")
+  pile = earlier else return Stock(invented_gym(), invented_gym().holds_on(first_wall))
+  Stock.of(invented_gym(), pile.by_id()) else panic("an earlier pile has only invented holds")
 }

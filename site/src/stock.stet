@@ -40,19 +40,33 @@ pub fn Stock.pool(self) -> List<Hold> { @ledger.pool(@gym) }
 
 // Which of this hold's twins the key names.
 pub fn Stock.twin_to_name(self, hold: Hold) -> Hold {
-  proved require @gym.holds.has(hold)
   claim result.is_twin_of(hold)
-  claim any at, named in @gym.holds {
-    named == result and every other_at, other in @gym.holds {
-      if other.is_twin_of(hold) { (@rank(named), at) <= (@rank(other), other_at) }
+
+  // While a twin is missing, confirming the one that's named never adds a stray or counts for
+  // nothing.
+  claim every twin in @pool() {
+    if twin.is_twin_of(hold) { @pool().has(result) }
+  }
+
+  claim if @gym.holds.has(hold) {
+    any at, named in @gym.holds {
+      named == result and every other_at, other in @gym.holds {
+        if other.is_twin_of(hold) { (@rank(named), at) <= (@rank(other), other_at) }
+      }
     }
   }
 
-  @gym.holds.min_by(other => if other.is_twin_of(hold) { @rank(other) } else { 3 })
-    else panic("a hold is its own twin")
+  @first_twin(hold, :missing)
+    else @first_twin(hold, :elsewhere)
+    else @first_twin(hold, :found)
+    else hold
 }
 
-fn Stock.rank(self, hold: Hold) -> Int {
+fn Stock.first_twin(self, hold: Hold, status: Status) -> Hold? {
+  @gym.holds.first_where(other => other.is_twin_of(hold) and @ledger.status(other.id) == status)
+}
+
+spec fn Stock.rank(self, hold: Hold) -> Int {
   match @ledger.status(hold.id) {
     :missing => 0
     :elsewhere => 1
@@ -74,6 +88,9 @@ pub fn Stock.set_stripped(edit self, hold: HoldId, is_stripped: Bool) {
 
 // Returns false if the hold was crated already, or is no longer in the gym.
 pub fn Stock.crate(edit self, hold: HoldId, questions: u8) -> Bool {
+  claim result == (@gym.has(hold) and (old @ledger).status(hold) != :found)
+  claim if result { @ledger.status(hold) == :found } else { identical(self, old self) }
+
   @gym.has(hold) and @ledger.crate(hold, questions)
 }
 
@@ -113,5 +130,11 @@ pub proof fn total_matches_the_lists(stock: Stock) {
 
   found = stock.gym.holds.filter(hold => stock.ledger.finds.has(hold.id))
   pigeonhole(found, hold => hold.id, stock.ledger.finds.keys())
-  pigeonhole(stock.ledger.finds.keys(), id => id, found.map(hold => hold.id))
+  ids = found.map(hold => hold.id)
+  prove every id in stock.ledger.finds.keys() {
+    any hold in found { hold.id == id }
+  }
+
+  prove every hold in found { ids.has(hold.id) }
+  pigeonhole(stock.ledger.finds.keys(), id => id, ids)
 }

@@ -153,7 +153,7 @@ test "whichever save is damaged and whatever stands in for it, any new pile is s
     ("Blank list", :blank),
   ]
   (label, source) = piles[each(0..piles.size)]
-  holds = source.holds(invented_gym)
+  holds = source.holds(invented_gym())
   chosen = json.fill(`{"stripped":?,"finds":[]}`, holds.map(hold => hold.id))
   saves: List<(Text?, Text?, Text?)> = [
     (none, "junk", none),
@@ -172,7 +172,7 @@ test "whichever save is damaged and whatever stands in for it, any new pile is s
 
   tab.click("Wall")
   tab.click(label)
-  expect tab.stored(:unsent, "gym") == save_text(Stock(invented_gym, holds))
+  expect tab.stored(:unsent, "gym") == save_text(Stock(invented_gym(), holds))
   expect tab.count(css(".alert")) == 0 and other.count(css(".alert")) == 0
 }
 

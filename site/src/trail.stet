@@ -117,7 +117,10 @@ pub fn Trail.near_matches(self, stock: Stock) -> List<Hold> {
   claim every hold in result { @pool(stock).has(hold) and stock.twin_to_name(hold) == hold }
   claim result.all_distinct(it => it)
 
-  nearness.nearest(@pool(stock).filter(hold => stock.twin_to_name(hold) == hold), @replies())
+  pool = @pool(stock)
+  offered = pool.filter(hold => stock.twin_to_name(hold) == hold)
+  proof collection.filter_repeats_nothing(pool, hold => stock.twin_to_name(hold) == hold)
+  nearness.nearest(offered, @replies())
 }
 
 pub fn Trail.add(edit self, step: Step) {
@@ -171,7 +174,7 @@ pub proof fn each_step_rules_out_just_what_it_should(
   claim after(trail, step).candidates(stock).has(hold) == match step {
     :replied(:cant_tell(_)) | :pointed(_) => was_candidate
     :replied(:felt(feature)) => was_candidate and hold.has(feature)
-    :replied(:not_this(refused)) => was_candidate and hold != refused
+    :replied(:not_this(refused)) => was_candidate and not hold.is_twin_of(refused)
     :widened => was_candidate or (stock.gym.holds.has(hold) and fits(hold, trail.steps))
   }
 }
@@ -207,9 +210,13 @@ pub proof fn truth_never_misleads(trail: Trail, stock: Stock, held: Hold) {
     and fits(held, trail.steps)
   claim match trail.stage(stock) {
     :asking(_) | :undecided => trail.candidates(stock).has(held)
-    :identified(named) => named.is_twin_of(held) or trail.steps.last() == some(Step.pointed(named))
+    :identified(named) => (named.is_twin_of(held)
+        and (stock.pool().has(named) or not stock.pool().has(held)))
+      or trail.steps.last() == some(Step.pointed(named))
     :nothing_fits | :empty_pool => false
   }
+
+  prove trail.candidates(stock).has(held)
 }
 
 // Short of a "can't tell", he picks by eye only among holds of different sets that feel the same.
