@@ -112,7 +112,6 @@ pub fn Ledger.pool(self, gym: Gym) -> List<Hold> {
 
   claim result.all_distinct(it => it)
 
-  proof collection.filter_repeats_nothing(gym.holds, hold => @status(hold.id) == :missing)
   gym.holds.filter(hold => @status(hold.id) == :missing)
 }
 

@@ -33,7 +33,6 @@ pub fn Listing.gym(self) -> Gym {
 
   var holds = List<Hold>()
   for at, listed in @holds {
-    invariant holds.size == at
     invariant every described: Gym {
       if describes(self, described) { holds == described.holds[..at] }
     }

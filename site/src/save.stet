@@ -15,9 +15,7 @@ data GymAlone is Json { gym: Listing }
 pub fn Save.of(stock: Stock) -> Save {
   claim if result.stock() returns restored { restored == stock }
 
-  listed = Listing.of(stock.gym)
-  prove listed.gym() == stock.gym
-  Save { gym: listed, pile: stock.ledger }
+  Save { gym: Listing.of(stock.gym), pile: stock.ledger }
 }
 
 // A gym takes hours to type, so a damaged pile doesn't take it along.

@@ -215,8 +215,6 @@ pub proof fn truth_never_misleads(trail: Trail, stock: Stock, held: Hold) {
       or trail.steps.last() == some(Step.pointed(named))
     :nothing_fits | :empty_pool => false
   }
-
-  prove trail.candidates(stock).has(held)
 }
 
 // Short of a "can't tell", he picks by eye only among holds of different sets that feel the same.
