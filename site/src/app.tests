@@ -3,6 +3,7 @@ import ./gyms { drawn_gym, widest_name }
 import ./helpers {
   answer_for, crate, headline, in_hand, open_pile, open_stock, pile_text, save_text, total,
 }
+import ./revision { Details }
 import ./model { expect_screens_agree }
 import ./invented { Piece }
 
@@ -241,4 +242,24 @@ test "with the widest names, the toast keeps clear and the key fits, at any size
     expect not tab.overflows_horizontally(css("html"))
       and not tab.overflows_horizontally(css(".toast"))
   }
+}
+
+test "late in the largest pile, the chart, the near matches and a pick by eye fit a small phone" {
+  set_time_limit(480s)
+  largest = drawn_gym(60, 500)
+  var late = Stock(largest, largest.holds)
+  for hold in largest.holds[..498] { expect late.crate(hold.id, 5) }
+
+  // The last two are twins, until one moves to another set with the same surface.
+  twin = Details.of(largest.holds[499])
+  late.revise(:change_hold("h499", twin, Details { ..twin, set: "0" }))
+  late.undo("h0")
+  tab = open_stock(late)
+  tab.resize(340, 560)
+  expect tab.bounding_box(css(".bar:last-child")).width > 0.0
+  tab.click(css(":nth-child(1 of .unlikely)"))
+  expect tab.count(css(".near-match")) == 3 and not tab.overflows_horizontally(css("html"))
+  tab.click("Back")
+  while tab.is_visible("Can't tell") { tab.click("Can't tell") }
+  expect tab.count(css(".candidate small")) == 3 and not tab.overflows_horizontally(css("html"))
 }

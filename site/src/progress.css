@@ -20,6 +20,7 @@ figcaption { margin-top: 0.2rem; color: var(--pencil); font-size: 0.75rem; }
   border-bottom: 1px solid var(--rule);
 }
 
+.chart.dense { gap: 0; } /* Gaps would leave no room for the bars. */
 .bar { flex: 0 1 0.8rem; min-height: 2px; background: var(--ink); }
 .bar:last-child { background: #cf6f48; }
 

@@ -37,7 +37,12 @@ view Chart() {
   live tallest = max(Int(@counts.max() else 0), 4)
 
   <figure>
-    <div class="chart" role="img" aria-label={@counts.map(count => "{count}").join(", ")}>
+    <div
+      class="chart"
+      class.dense={@counts.size > 100}
+      role="img"
+      aria-label={@counts.map(count => "{count}").join(", ")}
+    >
       for hold in pile.crated {
         count = pile.ledger.finds.get(hold.id) else continue
         <span
