@@ -1,8 +1,8 @@
 # Key to Washed Holds
 
 A key that tells a route setter which set a loose climbing hold belongs to. It asks one question at
-a time that hands can settle, and gets shorter as the pile shrinks. The gym is invented, and has 86
-holds in 12 sets.
+a time that hands can settle, and gets shorter as the pile shrinks. It starts with an invented gym of
+86 holds in 12 sets, which he can change, or replace with his own.
 
 It's a page with no server, written in Stet. Stet's pages are experimental, and this one has been
 tried only in Chromium.
@@ -20,6 +20,8 @@ tried only in Chromium.
 - **Crates** shows which sets are incomplete, with an outline for each missing piece.
 - **Paper key** writes out the whole key to what's left, for printing.
 - **Wall** is where you say what came off the wall, or start a new pile.
+- **Edit the gym,** on Wall, adds, changes and removes sets and holds. It also saves the gym as a file,
+  and loads one.
 
 ## The owner's rules
 
@@ -70,19 +72,22 @@ These add to the brief in SPEC.md.
 
 ## The rules, and what's proved
 
-These are proved of the rule functions, for any pile and any steps. They cover the calls that return,
+These are proved of the rule functions, for any gym, pile and steps. They cover the calls that return,
 and don't say that nothing can panic.
 
 - **"Can't tell" never rules a hold out.** A hold in the pile is ruled out only by an answer that's
-  untrue of it, or by "Not this one", and never by Back, pressing a picture or "Search the whole gym".
-  Back reverses the latest step, along with a picture that was pressed just before it. (`key`, `trail`)
+  untrue of it, or by "Not this one" to it or its twin, and never by Back, pressing a picture or
+  "Search the whole gym". Back reverses the latest step, along with a picture that was pressed just
+  before it. (`key`, `trail`)
 - **Every question can narrow the field.** Two candidates differ on it, and any answer to it but
   "can't tell" leaves fewer. None is asked twice. Unless you press a picture, the key stops only when
   no unasked one helps. (`key`, `trail`)
-- **True answers never mislead.** For a hold in the pile, they never end on "Nothing fits", or on
-  another hold unless you press its picture. A stray can pass for a hold in the pile, so the verdict
-  lists every feature to check. No two holds feel the same, so only a "can't tell" can leave you to
-  pick by eye. (`trail`, `collection`)
+- **True answers never mislead.** For a hold in the pile, they never end on "Nothing fits". Unless you
+  press a picture, they name only that hold or a twin that's missing too. A stray can pass for a hold
+  in the pile, so the verdict lists every feature to check. Short of a "can't tell", you pick by eye
+  only when holds of different sets feel the same. (`trail`)
+- **Of twins, the key names the first that's missing,** else the first that isn't off the wall, else
+  the first. Near matches offer no other. (`stock`, `trail`)
 - **Found and missing add up to what came off the wall,** in all and for each set. The two totals are
   the sizes of the crated list and of the pool. Correcting what came off the wall never drops a found
   hold. A set is incomplete just when one of its holds came off the wall and hasn't been found. (`ledger`)
@@ -94,11 +99,19 @@ and don't say that nothing can panic.
   promise fewer. A particular hold may still take more than the one before it. Between questions with
   equal routes, the more even split is asked. (`question_order`, `key`)
 - **No hold is listed twice** in the pool, the candidates or the near matches. Near matches come
-  nearest first, and no hold that's left out is closer than one that's offered, unless you refused it.
-  (`ledger`, `key`, `trail`, `nearness`)
-- **A practice pile starts with just the holds that the real one is missing,** and none found.
-  Confirming or undoing there changes no other hold. One of its missing holds is in hand for as long
-  as any is missing, and stays there until it's confirmed. (`practice_pile`)
+  nearest first, and of the holds that they're chosen from, none that's left out is closer, unless you
+  refused it. (`ledger`, `key`, `trail`, `nearness`)
+- **A practice pile starts with just the holds that the real one is missing,** and none found, and keeps
+  its gym. Confirming or undoing there changes no other hold. One of its missing holds is in hand for as
+  long as any is missing, and stays there until it or a twin is confirmed. (`practice_pile`)
+- **Every gym keeps the limits and the rules for names,** whether it was typed or loaded, and the check
+  refuses no gym that keeps them. Trimming, counting characters and ignoring case are Stet's. (`gym`)
+- **Adding, changing and removing leave found and missing as they were.** The pile never lists a hold
+  that the gym lacks, no hold that's off the wall is removed, and a new one isn't off the wall. A hold
+  goes only by a removal that names it. A change that's refused changes nothing. That the others do
+  just what was typed is only tested. (`stock`, `revision`)
+- **A copy's text loads as exactly the same gym.** The download and the file chooser are only tested.
+  (`listing`)
 
 The claims in `app.stet` cover every handler, including any that's added later. They rely on Stet's
 experimental model of a page.
@@ -107,9 +120,13 @@ experimental model of a page.
   after a yes in a dialog, and that the ledger refuses if it's no longer the pile that was agreed to.
   Passing it the pile that the dialog described is only tested. The other way to start a pile refuses
   just when a hold is crated, or the list is something other than a wall, the whole gym or blank.
-- **Only five functions save the pile,** and the compiler checks what can reach each. Crating comes
-  only from the verdict or the keyboard, undoing only from the Crated list or the toast, and a new or
-  corrected list only from Wall. What each of the five does to the ledger is only tested.
+- **A set or a hold is removed, and the gym is replaced, only after a yes.** Replacing leaves a blank
+  pile, and refuses if the gym or the pile is no longer the one agreed to. What the dialogs say is only
+  tested.
+- **Only seven functions save.** Two of them change or replace the gym. The compiler checks what can
+  reach the other five: crating comes only from the verdict or the keyboard, undoing only from the
+  Crated list or the toast, and a new or corrected list only from Wall. That each of the seven calls
+  the right rule is only tested.
 - **Practice saves nothing, which is checked on every call.** The compiler checks that every save goes
   through `pile.change_saved`, and that panics during practice. Sending each press to the right pile,
   and starting and ending practice, are only tested.
@@ -119,10 +136,15 @@ These are only tested.
 - All that the page shows, and that its buttons and keys pass the right hold or answer to those
   functions and save the result. In `model.tests`, two tabs make random moves, in practice and out of
   it, and after each one their questions, candidates, verdicts, crated lists and totals are compared
-  with a plain model. Examples cover the other screens, the pictures, the toast, double clicks,
-  storage that's full or damaged, and a tab that has missed another's changes.
+  with a plain model. Some sessions have twins, and move holds between sets. Examples cover the other
+  screens, the forms, the pictures, the toast, double clicks, earlier versions' saves, storage that's
+  full or damaged, and a tab that has missed another's changes.
+- The numbers that "How many" gives, which walls are offered, and the reason for each refusal.
+- That a hold you've pressed or refused follows later changes to it.
+- The largest gym. `stet test --scripts` times four of them in Chromium, where the slowest question
+  took about 0.4 s of processor time. No real phone has been timed.
 - Where the toast lies. That's measured in Chromium, at the edges of each layout and while scrolling.
-- The whole gym's longest route is five questions. Of two equally good questions, the earlier is asked.
+- The invented gym's longest route is five questions. Of two equally good questions, the earlier is asked.
 - How closeness is scored, apart from its being zero just when every answer fits.
 - Confirmations outlast a browser that's killed. `stet test --scripts` tries that, and needs Python.
 - The paper key leads to each hold exactly once.
@@ -142,8 +164,18 @@ The print styles have been looked at on a screen, but not on paper. No screen re
 - A hold counts as missing until it's confirmed.
 - The pile is saved in the browser and shared by its tabs. Answers about the hold in hand don't
   outlast a reload. If storage is full, the page says so, and what's sorted then doesn't either.
-- A save that can't be read is reported. The page goes on with the pile that an earlier version
-  saved, if there is one, or else with The Cave.
+- The gym and the pile are saved as one, and what earlier versions saved is left alone. If the gym
+  can't be read, the page says so, and goes on with the invented gym, and with an earlier version's
+  pile or else The Cave. The next change saves over it. If only the pile can't be read, the gym is
+  kept, with a blank pile.
+- A letter with its accent, or an emoji, is one character. A number from "How many" counts toward the 24.
+- A wall's name follows the rules for names. Walls that differ only in case are one, spelled as their
+  first set has it. A hold that's moved keeps its place in the order of entry.
+- If two tabs change one set or hold, each saves only the fields that it changed. A yes to removing a
+  set is refused if another tab has since added a hold to it.
+- A change to the gym withdraws the toast's Undo, which may name the wrong crate. The Crated list
+  still has it.
+- In practice, confirming a twin of the hold in hand puts that hold down.
 - A missing list that's copied in practice begins with the line "Practice".
 - A practice hold that an Undo hands over starts with no answers, since any so far were about another.
 - In a window with no sidebar, the toast covers the page's title, and the header stays at the top
@@ -158,11 +190,12 @@ It's all in site/src, with each file's tests and styles beside it. The lemmas be
 
 | Part | Files |
 |-|-|
-| The gym | `features`, `collection`, `walls` |
-| Rules, with no vars or views | `key`, `trail`, `question_order`, `ledger`, `practice_pile`, `nearness`, `couplets`, `report`, `sketch` |
+| The gym, and changes to it | `features`, `collection`, `gym`, `invented`, `entry`, `revision`, `refusal` |
+| What's saved | `save`, `listing` |
+| Other rules, with no vars or views | `key`, `trail`, `question_order`, `ledger`, `stock`, `practice_pile`, `nearness`, `couplets`, `report`, `sketch` |
 | State | `pile`, `hand`, `screens`, `keyboard` |
-| Screens | `app`, `sorting`, `crates`, `paper_key`, `stripping`, and the views that they import |
+| Screens | `app`, `sorting`, `crates`, `paper_key`, `stripping`, `gym_editor`, and the views that they import |
 
-It uses Stet's look, icons, tabs, dialog, toasts and shortcuts. It leaves extra/data_table, since the
-crates are pictures with gaps and not rows to sort, and extra/tree_view, since the paper key has to
-be flat and numbered to work in print.
+It uses Stet's look, icons, tabs, dialog, toasts, shortcuts, combobox and the file button of uploads.
+It leaves extra/data_table, since the crates and the editor show pictures in their order of entry and
+not rows to sort, and extra/tree_view, since the paper key has to be flat and numbered to work in print.
