@@ -29,7 +29,7 @@ These add to the brief in SPEC.md.
 
 - **Undoing a stray takes it off the list again.** It doesn't join the pool.
 - **Two tabs that save at the same instant may lose one change.** That's an accepted limit, since a
-  browser has no lock on its storage.
+  browser has no lock on its storage. It covers edits to the gym too.
 - **Practice has a pile of its own.** Nothing that's done in it changes the real pile, or anything
   that's saved. In either pile, found and missing add up to what came off the wall, and an Undo
   changes only its own hold, in the pile where it was confirmed.
@@ -69,6 +69,18 @@ These add to the brief in SPEC.md.
 - **A saved copy loads as exactly the same gym,** without the pile. Loading one, starting an empty gym
   and using the invented one each ask first, and start a blank pile. A file that's damaged, or breaks
   a rule, is refused with the reason, and changes nothing.
+- **"Ask color first", on Wall, makes "What color is it?" the first question,** in practice too. The
+  questions after it are chosen as usual, and the paper key never asks it.
+  - The box starts unticked, and this browser remembers it, whatever the gym. Other open tabs may wait
+    for a reload. Changing it clears the answers so far, and never changes the gym or the pile.
+  - The answers are the colors of the gym's sets, in the order of the set form, and "Can't tell". Each
+    color shows its swatch, its name and how many it leaves. The keys 1 to 9 press the first nine.
+  - The answer is listed, taken back and counted like any other, and holds during "Search the whole
+    gym". In near matches, a wrong color is a full difference. A hold's true color never rules it out.
+  - "A hold now takes" counts the question, even where that makes the number larger.
+  - With the box unticked, color plays no part in what the key asks or names.
+- **The forms show each answer's hint,** as Sort does.
+- **"It's one of these 8." isn't followed by a second count.**
 
 ## The rules, and what's proved
 
@@ -153,6 +165,9 @@ The print styles have been looked at on a screen, but not on paper. No screen re
 
 ## Where the brief was silent
 
+- **The color isn't asked while every candidate is the same color,** even with the box ticked. The
+  ticket asks it of each hold, but the brief says that every question must be able to narrow the
+  field, and the brief wins. It's asked as soon as it can narrow, as after "Search the whole gym".
 - The next question is the one whose longest route to a single hold is shortest. A tie goes to the
   most even split.
 - If the candidates differ only in what you couldn't tell, you pick one by eye.
