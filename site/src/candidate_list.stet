@@ -13,7 +13,8 @@ pub view Candidates() {
     class.addressed={hand.sets_feel_alike}
   >
     <header>
-      <h3 class="caption">"It could be any of these {@count}"</h3>
+      // Once the questions have run out, the headline gives the count.
+      if hand.stage != :undecided { <h3 class="caption">"It could be any of these {@count}"</h3> }
       <small class="muted">"See it already? Press it."</small>
     </header>
     <ul class="bare">

@@ -28,12 +28,13 @@ test "can't tell moves on to a new question, and keeps every candidate" {
   tab = open_tab("/")
   var asked = Set<Text>()
   for _ in 0..8 {
-    expect asked.add(tab.texts(css("h2"))[0])
+    expect asked.add(tab.texts(css("h2"))[0]) and tab.is_visible("It could be any of these 52")
     tab.click("Can't tell")
     expect tab.count(css(".candidate")) == 52
   }
 
   expect tab.texts(css("h2")) == ["It's one of these 52."]
+  expect not tab.is_visible("It could be any of these 52")
 }
 
 test "replies can be taken back one at a time, from a point, or all at once" {
