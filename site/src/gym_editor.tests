@@ -223,3 +223,21 @@ test "the Wall tab leaves the editor, from there or from another screen" {
   click_each(tab, [each("Wall", "Crates"), "Wall"])
   expect headline(tab) == "What came off the wall?"
 }
+
+test "the forms show each answer's hint, and fit a small phone" {
+  set_time_limit(120s)
+  tab = open_stock(Stock(small_gym(), []))
+  tab.resize(340, 560)
+  click_each(tab, ["Wall", "Edit the gym"])
+  for opener in ["Add holds to Feet", "Change Bucket", "Add a set", "Change the set Feet"] {
+    tab.click(opener)
+    asked = Feature.all.filter(it => (it.question == :surface) == opener.contains("set"))
+    expect tab.texts(css("dialog label small")) == asked.map(it => Text(it.hint))
+    expect tab.is_visible("It fills your palm") == tab.is_visible("Medium")
+    for selector in ["html", "dialog", ".fields"] {
+      expect not tab.overflows_horizontally(css(selector))
+    }
+
+    tab.click("Cancel")
+  }
+}

@@ -54,3 +54,7 @@ fieldset label {
 
 fieldset label:has(:checked) { border-color: var(--ink); background: var(--paper); }
 fieldset input { margin: 0; }
+
+.hinted { display: grid; grid-template-columns: repeat(2, minmax(0, 1fr)); }
+.hinted label { line-height: 1.2; }
+.hinted small { display: block; color: var(--pencil); font-size: 0.8rem; font-weight: 400; }

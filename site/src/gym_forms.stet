@@ -173,17 +173,19 @@ view FormDialog(title: Str, reason: Str, children: view(), removal: view(), on.s
 }
 
 view Answers(question: Question, chosen: Feature?, on.choose: Feature) {
-  <fieldset>
+  <fieldset class="hinted">
     <legend>{question.wording}</legend>
     for feature in question.answers() {
-      <label title={feature.hint}>
+      <label>
         <input
           type="radio"
           name="answer-{question.name}"
+          aria-label={feature.label}
+          aria-describedby="form-hint-{feature.name}"
           checked={chosen == feature}
           on.change={on.choose(feature)}
         />
-        {feature.label}
+        <span>{feature.label} <small id="form-hint-{feature.name}">{feature.hint}</small></span>
       </label>
     }
   </fieldset>
