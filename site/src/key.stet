@@ -1,23 +1,25 @@
 // The key itself: which holds are still possible after some replies, and what to ask next.
-import ./collection { Hold }
+import ./collection { Color, Hold }
 import ./features { Feature, Question }
 import ./question_order
 
 // Something that the setter says about the hold in his hand.
-pub type Reply = felt(Feature) | cant_tell(Question) | not_this(Hold)
+pub type Reply = felt(Feature) | cant_tell(Question) | saw(Color) | cant_tell_color | not_this(Hold)
 
+// The color is for the eyes, so it isn't among these questions.
 pub fn Reply.question(self) -> Question? {
   match self {
     :felt(feature) => feature.question
     :cant_tell(question) => question
-    :not_this(_) => none
+    :saw(_) | :cant_tell_color | :not_this(_) => none
   }
 }
 
 fn Reply.allows(self, hold: Hold) -> Bool {
   match self {
     :felt(feature) => hold.has(feature)
-    :cant_tell(_) => true
+    :saw(color) => hold.set.color == color
+    :cant_tell(_) | :cant_tell_color => true
     :not_this(refused) => not hold.is_twin_of(refused)
   }
 }
@@ -30,12 +32,17 @@ pub fn is_refused(hold: Hold, replies: [Reply]) -> Bool {
 }
 
 pub fn candidates(pool: [Hold], replies: [Reply]) -> List<Hold> {
-  // A hold is ruled out only by a feature that it lacks, or by being refused.
+  // A hold is ruled out only by a color or a feature that it lacks, or by being refused.
   claim every hold: Hold {
     result.has(hold)
-      == (pool.has(hold) and not is_refused(hold, replies) and every feature: Feature {
-        if replies.has(:felt(feature)) { hold.has(feature) }
-      })
+      == (pool.has(hold)
+        and not is_refused(hold, replies)
+        and (every color: Color {
+          if replies.has(:saw(color)) { hold.set.color == color }
+        })
+        and every feature: Feature {
+          if replies.has(:felt(feature)) { hold.has(feature) }
+        })
   }
 
   // They keep the pool's order, and none is listed more often than it is there.
@@ -98,11 +105,11 @@ pub fn answer_given(question: Question, replies: [Reply]) -> Feature? {
 }
 
 pub fn questions_asked(replies: [Reply]) -> Int {
-  replies.count(reply => reply.question() is not none)
+  replies.count(reply => reply is not :not_this(_))
 }
 
 pub proof fn cant_tell_rules_nothing_out(pool: [Hold], replies: [Reply]) {
-  require replies.last() is some(:cant_tell(_))
+  require replies.last() is some(:cant_tell(_) | :cant_tell_color)
   claim candidates(pool, replies) == candidates(pool, replies[..replies.size - 1])
 
   earlier = replies[..replies.size - 1]

@@ -22,6 +22,15 @@ test "each kind of reply leaves the right holds" {
   expect candidates(beaks, [:felt(:wooden)]) == []
 }
 
+test "a color leaves the holds of every set that has it, and counts as a question" {
+  pool = pieces([:bagel, :wren, :tusk])
+  expect candidates(pool, [:saw(:yellow)]) == pieces([:bagel, :wren])
+  expect candidates(pool, [:saw(:yellow), :felt(:toe)]) == pieces([:wren])
+  expect candidates(pool, [:saw(:red)]) == []
+  expect candidates(pool, [:cant_tell_color]) == pool
+  expect questions_asked([each(Reply.saw(:red), Reply.cant_tell_color), :felt(:toe)]) == 2
+}
+
 test "only a question that tells the candidates apart is asked" {
   expect next_question(pieces([:cobble, :kettle]), []) == Question.grip
   expect next_question(pieces([:cobble, :kettle]), [:cant_tell(:grip)]) is none

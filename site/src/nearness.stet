@@ -1,7 +1,9 @@
 // When nothing fits, finds the holds that the setter most likely misjudged.
-import ./collection { Hold }
+import ./collection { Color, Hold }
 import ./features { Feature }
 import ./key { Reply, is_refused }
+
+const full_difference = 2
 
 // Hands mix these up easily, so such a difference counts for half of any other.
 const easily_confused: List<(Feature, Feature)> = [
@@ -33,14 +35,26 @@ pub fn nearest(pool: [Hold], replies: [Reply]) -> List<Hold> {
 fn distance(hold: Hold, replies: [Reply]) -> Int {
   // A hold that fits every answer is nearer than any that doesn't.
   claim result >= 0
-  claim (result == 0) == every feature: Feature {
-    if replies.has(:felt(feature)) { hold.has(feature) }
-  }
+  claim (result == 0)
+    == ((every color: Color {
+      if replies.has(:saw(color)) { hold.set.color == color }
+    })
+      and every feature: Feature {
+        if replies.has(:felt(feature)) { hold.has(feature) }
+      })
 
-  replies.sum(reply => if reply is :felt(felt) { gap(felt, hold.answer(felt.question)) } else { 0 })
+  replies.sum(reply => match reply {
+    :felt(felt) => gap(felt, hold.answer(felt.question))
+    :saw(color) => if color == hold.set.color { 0 } else { full_difference }
+    :cant_tell(_) | :cant_tell_color | :not_this(_) => 0
+  })
 }
 
 fn gap(felt: Feature, actual: Feature) -> Int {
   if felt == actual { return 0 }
-  if easily_confused.has((felt, actual)) or easily_confused.has((actual, felt)) { 1 } else { 2 }
+  if easily_confused.has((felt, actual)) or easily_confused.has((actual, felt)) {
+    1
+  } else {
+    full_difference
+  }
 }

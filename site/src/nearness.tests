@@ -39,3 +39,9 @@ test "only neighbors on a scale count as an easy slip" {
     }
   }
 }
+
+test "any wrong color is a full difference, and never an easy slip" {
+  (said, bagel) = (Color.all[each(0..10)], piece(:bagel))
+  expect distance(bagel, [:saw(said)]) == if said == :yellow { 0 } else { 2 }
+  expect distance(bagel, [:cant_tell_color]) == 0
+}

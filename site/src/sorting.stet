@@ -93,6 +93,8 @@ fn describe(step: Step) -> Text {
   match step {
     :replied(:felt(feature)) => feature.phrase
     :replied(:cant_tell(question)) => "{question.topic.lower_ascii()}: can't tell"
+    :replied(:saw(color)) => color.name
+    :replied(:cant_tell_color) => "color: can't tell"
     :replied(:not_this(hold)) => "not {hold.name}"
     :widened => "whole gym"
     :pointed(hold) => "looks like {hold.name}"

@@ -1,6 +1,6 @@
 // The steps that the setter has taken with one hold, and where they lead. The gym and the pile
 // may change between one step and the next.
-import ./collection { Hold }
+import ./collection { Color, Hold }
 import ./features { Feature, Question }
 import ./gym { Gym }
 import ./key { Reply }
@@ -61,6 +61,9 @@ spec fn fits(hold: Hold, steps: [Step]) -> Bool {
   (every twin: Hold {
     not (steps.has(:replied(:not_this(twin))) and hold.is_twin_of(twin))
   })
+    and (every color: Color {
+      if steps.has(:replied(:saw(color))) { hold.set.color == color }
+    })
     and every feature: Feature {
       if steps.has(:replied(:felt(feature))) { hold.has(feature) }
     }
@@ -172,7 +175,8 @@ pub proof fn each_step_rules_out_just_what_it_should(
 ) {
   spec was_candidate = trail.candidates(stock).has(hold)
   claim after(trail, step).candidates(stock).has(hold) == match step {
-    :replied(:cant_tell(_)) | :pointed(_) => was_candidate
+    :replied(:cant_tell(_) | :cant_tell_color) | :pointed(_) => was_candidate
+    :replied(:saw(color)) => was_candidate and hold.set.color == color
     :replied(:felt(feature)) => was_candidate and hold.has(feature)
     :replied(:not_this(refused)) => was_candidate and not hold.is_twin_of(refused)
     :widened => was_candidate or (stock.gym.holds.has(hold) and fits(hold, trail.steps))
