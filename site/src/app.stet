@@ -66,10 +66,14 @@ claim never uses Storage.set except [
   pile.start_over,
   pile.revise,
   pile.replace_gym,
+  hand.set_color_first,
 ]
 
-// Every save goes through the function that refuses during practice.
-claim never uses Storage.set except [pile.change_saved]
+// Every save goes through one of the two functions that refuse during practice.
+claim never uses Storage.set except [pile.change_saved, hand.set_color_first]
+
+// "Ask color first" is changed only by its box.
+claim never uses hand.set_color_first except [stripping.ColorFirst]
 
 view Page() {
   live has_long_names = pile.gym.holds.any(hold => hold.name.char_count() > 10)

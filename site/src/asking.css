@@ -50,3 +50,14 @@ small { grid-area: hint; color: var(--pencil); font-size: 0.85rem; }
     padding: 0.4rem 0.8rem;
   }
 }
+
+/* There can be eleven of these, so they're smaller, and wrap. */
+.colors { grid-auto-flow: row; grid-template-columns: repeat(auto-fill, minmax(10rem, 1fr)); }
+.colors .answer { grid-template: "label key" auto "leaves leaves" auto / 1fr auto; }
+.colors strong { display: flex; font-size: 1.15rem; white-space: nowrap; }
+.colors :is(small, :global(svg)) { display: none; }
+
+@media (max-width: 44rem) {
+  .colors { grid-template-columns: repeat(auto-fill, minmax(8.5rem, 1fr)); }
+  .colors .answer { column-gap: 0; }
+}

@@ -1,6 +1,6 @@
 // A gym: its sets and holds, each in the order of entry, and the walls that they hang on.
 import unicode
-import ./collection { Hold, HoldId, HoldSet, SetId }
+import ./collection { Color, Hold, HoldId, HoldSet, SetId }
 import ./refusal { Refusal }
 
 const most_sets = 60
@@ -123,6 +123,16 @@ pub fn Gym.pieces(self, set: SetId) -> List<Hold> {
   claim result.all_distinct(it => it)
 
   @holds.filter(hold => hold.set.id == set)
+}
+
+// In the order of the set form.
+pub fn Gym.colors(self) -> List<Color> {
+  claim every color: Color { result.has(color) == any set in @sets { set.color == color } }
+
+  // Whichever hold is in hand, its true color is among them.
+  claim every hold in @holds { result.has(hold.set.color) }
+
+  Color.all.filter(color => @sets.any(set => set.color == color))
 }
 
 // Each wall that a set names, spelled as the first such set has it.

@@ -71,7 +71,7 @@ view SetForm(opened: HoldSet?, on.close) {
       </combobox.Combobox>
     </label>
     <fieldset>
-      <legend>"What color is it?"</legend>
+      <legend>{collection.color_wording}</legend>
       for color in Color.all {
         <label>
           <input

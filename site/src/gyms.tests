@@ -33,6 +33,17 @@ pub fn small_gym() -> Gym {
   with_holds(with_holds(small, "Feet", "Chip", chip, "3"), "Jugs", "Bucket", bucket)
 }
 
+// A set of each color, entered last color first. Each has one hold, which is named for its color.
+pub fn rainbow_gym() -> Gym {
+  var rainbow = Gym.empty()
+  for color in Color.all.reversed() {
+    rainbow = with_set(rainbow, SetEntry { ..set_entry(color.label), color })
+    rainbow = with_holds(rainbow, color.label, "{color.label} chip", chip)
+  }
+
+  rainbow
+}
+
 // A name of 24 of the widest letters, with nowhere to break.
 pub fn widest_name(number: Int) -> Text {
   "W".repeat(15)

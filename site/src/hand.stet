@@ -1,13 +1,18 @@
 // The state of the one hold that the setter has picked up. Where the key has got to follows from
 // his steps and from the gym and its pile, so it stays right when those change partway through.
+import storage
 import ./collection { Hold }
 import ./key { Reply }
 import ./pile
 import ./trail { Step, Trail }
 
-var taken = Trail()
+// This is read only as the page opens, so that no other tab can change a hold or practice partway.
+live saved_color_first = storage.slot("color-first", false)
+
+var taken = Trail(@saved_color_first.value)
 live trail = @taken.as_of(pile.gym)
 
+pub live is_color_first = @taken.is_color_first
 pub live steps = @trail.steps
 pub live replies = @trail.replies()
 pub live is_widened = @trail.is_widened()
@@ -61,7 +66,13 @@ task take_practice_hold {
 
 pub fn stop_practicing() {
   pile.stop_practice()
-  @taken = Trail()
+  @taken = Trail(@is_color_first)
+}
+
+pub fn set_color_first(is_color_first: Bool) {
+  if pile.is_practicing { panic("practice mustn't save anything") }
+  @saved_color_first.set(is_color_first)
+  @taken = Trail(is_color_first)
 }
 
 pub fn confirm(hold: Hold) {

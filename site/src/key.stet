@@ -87,6 +87,14 @@ pub fn can_narrow(question: Question, field: [Hold]) -> Bool {
   field.any(hold => hold.answer(question) != first.answer(question))
 }
 
+pub fn colors_differ(field: [Hold]) -> Bool {
+  claim result == any a in field {
+    any b in field { a.set.color != b.set.color }
+  }
+
+  field.any(hold => hold.set.color != field[0].set.color)
+}
+
 // Whether holds of different sets feel the same, so that only eyes can tell them apart.
 pub fn sets_feel_alike(field: [Hold]) -> Bool {
   field.any(hold => field.any(other => other.feels_like(hold) and other.set.id != hold.set.id))

@@ -1,14 +1,15 @@
 // The keys that work while sorting, so that one hand can stay on the hold.
 import widgets/shortcuts { Command, Keys }
-import ./collection { Hold }
+import ./collection { Color, Hold }
 import ./features { Feature }
 import ./hand
 import ./key { Reply }
+import ./pile
 import ./screens
 
 type Move = reply(Reply) | confirm(Hold) | back
 
-const digits: List<Keys> = ["1", "2", "3", "4"]
+const digits: List<Keys> = ["1", "2", "3", "4", "5", "6", "7", "8", "9"]
 const double_press_ms = 500.0  // As long as Stet allows for a double click.
 
 var listener = shortcuts.Listener()
@@ -34,9 +35,19 @@ pub fn key_for(feature: Feature) -> Keys {
   digits[feature.question.answers().find(feature) else panic("a feature answers its own question")]
 }
 
+// A tenth color has no key, since 0 is "Can't tell".
+pub fn key_for_color(color: Color) -> Keys? { digits.get(try pile.gym.colors().find(color)) }
+
 fn commands() -> List<Command<Move>> {
   var list: List<Command<Move>> = [Command { id: Move.back, label: "Back", keys: "backspace" }]
-  if hand.stage is :asking(question) {
+  if hand.stage == :asking_color {
+    for color in pile.gym.colors() {
+      keys = key_for_color(color) else continue
+      list.push(Command { id: Move.reply(:saw(color)), label: color.label, keys })
+    }
+
+    list.push(Command { id: Move.reply(:cant_tell_color), label: "Can't tell", keys: "0" })
+  } else if hand.stage is :asking(question) {
     for feature in question.answers() {
       list.push(Command {
         id: Move.reply(:felt(feature)),

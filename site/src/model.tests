@@ -2,20 +2,31 @@
 // rules, so that one slip can't change both.
 import random
 import test_tabs { BrowserTab, css, open_tab, wait }
-import ./collection { Hold }
+import ./collection { Color, Hold, HoldSet }
 import ./features { Feature, Question }
 import ./gyms { bucket, chip, named, small_gym, with_holds }
-import ./helpers { click_each, headline, in_hand, open_pile, open_stock, pieces, total }
+import ./helpers {
+  click_each, headline, in_hand, open_pile, open_stock, pieces, toggle_color_first, total,
+}
 import ./invented { Piece, invented_gym }
 import ./save { Save }
 import ./stock { Stock }
 
-type Remark = felt(Feature) | cant_tell(Question) | refused(Hold) | whole_gym | looks_like(Hold)
+type Remark =
+  | felt(Feature)
+  | cant_tell(Question)
+  | saw(Color)
+  | cant_tell_color
+  | refused(Hold)
+  | whole_gym
+  | looks_like(Hold)
 
 fn Remark.caption(self) -> Text {
   match self {
     :felt(feature) => feature.phrase
     :cant_tell(question) => "{question.topic.lower_ascii()}: can't tell"
+    :saw(color) => color.label.lower_ascii()
+    :cant_tell_color => "color: can't tell"
     :refused(hold) => "not {hold.name}"
     :whole_gym => "whole gym"
     :looks_like(hold) => "looks like {hold.name}"
@@ -24,12 +35,16 @@ fn Remark.caption(self) -> Text {
 
 type Model {
   gym: List<Hold>,
+  sets: List<HoldSet>,
   pile: List<Hold>,
   crated: List<Hold> = [],
   strays: Set<Hold> = Set(),
   remarks: List<Remark> = [],
   is_practice: Bool = false,
   held: Hold? = none,
+  // "Ask color first", as this tab has it and as the browser has saved it.
+  is_ticked: Bool = false,
+  is_saved_ticked: Bool = false,
 }
 
 fn Model.searched(self) -> List<Hold> {
@@ -42,6 +57,7 @@ fn Model.fitting(self, take holds: List<Hold>) -> List<Hold> {
       holds.retain(hold => hold.answer(feature.question) == feature)
     }
 
+    if remark is :saw(color) { holds.retain(hold => hold.set.color == color) }
     if remark is :refused(refused) { holds.retain(hold => not are_twins(hold, refused)) }
   }
 
@@ -49,6 +65,17 @@ fn Model.fitting(self, take holds: List<Hold>) -> List<Hold> {
 }
 
 fn Model.candidates(self) -> List<Hold> { @fitting(@searched()) }
+
+fn Model.colors(self) -> List<Color> {
+  Set.of(@sets.map(set => set.color)).keys().sorted_by(color => Int(color))
+}
+
+fn Model.asks_color(self) -> Bool {
+  @is_ticked
+    and @verdict() is none
+    and not @remarks.any(remark => remark is :saw(_) | :cant_tell_color)
+    and Set.of(@candidates().map(hold => hold.set.color)).size > 1
+}
 
 fn Model.verdict(self) -> Hold? {
   if @remarks.last() is some(:looks_like(hold)) { return hold }
@@ -125,7 +152,12 @@ fn Model.expect_question(self, tab: BrowserTab) {
     question => not @remarks.has(:cant_tell(question))
       and field.any(hold => hold.answer(question) != field[0].answer(question))
   )
-  if question_shown(tab) is some(question) {
+  if @asks_color() {
+    expect headline(tab) == "What color is it?"
+    expect tab.texts(css(".answer .swatch")) == @colors().map(color => Text(color.label))
+    counts = @colors().map(color => field.count(hold => hold.set.color == color))
+    expect tab.texts(css(".leaves")) == (counts + [field.size]).map(count => "{count} left")
+  } else if question_shown(tab) is some(question) {
     expect useful.has(question)
     counts = question.answers().map(answer => field.count(hold => hold.answer(question) == answer))
     expect tab.texts(css(".leaves")) == (counts + [field.size]).map(count => "{count} left")
@@ -143,11 +175,13 @@ fn Model.expect_question(self, tab: BrowserTab) {
 // For use that no model has followed: takes the pile from Crates and the remarks from the trail,
 // and expects the rest of the Sort screen to follow from those.
 pub fn expect_screens_agree(tab: BrowserTab) {
-  gym = match tab.stored(:unsent, "gym") {
-    some(text) => (Save.read(text) else panic("the save is damaged")).stock().gym.holds
-    none => invented_gym().holds
+  saved = match tab.stored(:unsent, "gym") {
+    some(text) => (Save.read(text) else panic("the save is damaged")).stock().gym
+    none => invented_gym()
   }
 
+  (gym, sets) = (saved.holds, saved.sets)
+  is_ticked = tab.stored(:local, "color-first") == "true"
   tab.click("Crates")
   pile = holds_shown(tab, gym, "[data-status=missing]")
   found = holds_shown(tab, gym, "[data-status=found]")
@@ -156,11 +190,21 @@ pub fn expect_screens_agree(tab: BrowserTab) {
   expect titles(crated).sorted() == titles(found).sorted()
   remarks = tab.texts(css(".reply")).map(caption => remark_for(caption, gym))
   is_practice = tab.is_visible("Stop practicing")
-  Model { gym, pile, crated, remarks, is_practice, held: held_in(tab) }.expect_screen(tab)
+  Model {
+    gym,
+    sets,
+    pile,
+    crated,
+    remarks,
+    is_practice,
+    held: held_in(tab),
+    is_ticked,
+  }.expect_screen(tab)
 }
 
 fn remark_for(caption: Str, gym: [Hold]) -> Remark {
-  var remarks: List<Remark> = [:whole_gym]
+  var remarks: List<Remark> = [:whole_gym, :cant_tell_color]
+  for color in Color.all { remarks.push(:saw(color)) }
   for feature in Feature.all { remarks.push(:felt(feature)) }
   for question in Question.all { remarks.push(:cant_tell(question)) }
   for hold in gym { remarks += [:refused(hold), :looks_like(hold)] }
@@ -180,12 +224,15 @@ type Move =
   | leftover
   | start_practice
   | stop_practice
+  | toggle_color_first
 
 // What the screen offers, in groups by kind, so that a long list of pictures doesn't crowd out the
 // rest.
 fn Model.moves(self, tab: BrowserTab, real: Model) -> List<List<Move>> {
   var onward = List<Move>(), backward: List<Move> = [:reload]
-  if question_shown(tab) is some(question) {
+  if @asks_color() {
+    onward = @colors().map(color => Move.say(:saw(color))) + [:say(:cant_tell_color)]
+  } else if question_shown(tab) is some(question) {
     onward =
       question.answers().map(answer => Move.say(:felt(answer))) + [:say(:cant_tell(question))]
   } else if @verdict() is some(hold) {
@@ -235,7 +282,8 @@ fn holds_shown(tab: BrowserTab, gym: [Hold], selector: Str) -> List<Hold> {
 fn Model.play_on_page(self, tab: BrowserTab, move: Move) {
   match move {
     :say(:felt(feature)) => tab.click(feature.label)
-    :say(:cant_tell(_)) => tab.click("Can't tell")
+    :say(:saw(color)) => tab.click(color.label)
+    :say(:cant_tell(_) | :cant_tell_color) => tab.click("Can't tell")
     :say(:refused(_)) => tab.click("Not this one")
     :say(:whole_gym) => tab.click("Search the whole gym")
     :say(:looks_like(hold)) => tab.click(css("button .piece-name", text: hold.name))
@@ -256,13 +304,15 @@ fn Model.play_on_page(self, tab: BrowserTab, move: Move) {
     :leftover => tab.click("I have one left over")
     :start_practice => tab.click("No pile nearby? Hand me a hold")
     :stop_practice => tab.click("Stop practicing")
+    :toggle_color_first => toggle_color_first(tab)
   }
 }
 
-fn key_for(move: Move) -> Text? {
+fn Model.key_for(self, move: Move) -> Text? {
   match move {
     :say(:felt(feature)) => "{(try feature.question.answers().find(feature)) + 1}"
-    :say(:cant_tell(_)) => "0"
+    :say(:saw(color)) => "{(try @colors().first_items(9).find(color)) + 1}"
+    :say(:cant_tell(_) | :cant_tell_color) => "0"
     :say(:refused(_)) => "n"
     :confirm(_) => "y"
     :back => "backspace"
@@ -271,7 +321,10 @@ fn key_for(move: Move) -> Text? {
 }
 
 fn Model.play(edit self, move: Move, real: Model) {
-  if @is_practice and move is :stop_practice | :reload | :tick(_) { self = copy real }
+  if @is_practice and move is :stop_practice | :reload | :tick(_) | :toggle_color_first {
+    self = Model { ..real, is_ticked: @is_ticked }
+  }
+
   match move {
     :say(remark) => {
       if @remarks.last() is some(:looks_like(_)) { _ = @remarks.pop() }
@@ -279,8 +332,21 @@ fn Model.play(edit self, move: Move, real: Model) {
     }
     :back => _ = @remarks.pop()
     :change(at) => @remarks.truncate(at)
-    :start_again | :reload | :stop_practice => @remarks.clear()
-    :start_practice => self = Model { gym: real.gym, pile: real.pile, is_practice: true }
+    :start_again | :stop_practice => @remarks.clear()
+    :reload => self = Model { ..self, remarks: [], is_ticked: @is_saved_ticked }
+    :toggle_color_first => self = Model {
+      ..self,
+      remarks: [],
+      is_ticked: not @is_ticked,
+      is_saved_ticked: not @is_ticked,
+    }
+    :start_practice => self = Model {
+      gym: real.gym,
+      sets: real.sets,
+      pile: real.pile,
+      is_practice: true,
+      is_ticked: @is_ticked,
+    }
     :correct(was, now) => {
       @gym = swapped(@gym, was, now)
       @pile = swapped(@pile, was, now)
@@ -334,7 +400,7 @@ test "two tabs that share a pile each agree with the model, after every move" wi
   // The first twelve sessions keep both tabs on the real pile, where they get in each other's way.
   play_session(
     open_pile(pile),
-    Model { gym: invented_gym().holds, pile: pieces(pile) },
+    Model { gym: invented_gym().holds, sets: invented_gym().sets, pile: pieces(pile) },
     seed,
     may_practice: seed >= 12,
   )
@@ -345,7 +411,19 @@ test "they agree with it among twins too, while holds move from set to set" with
   seed = each(0..6)
   gym = with_holds(with_holds(small_gym(), "Jugs", "Nub", chip), "Jugs", "Tub", bucket)
   pile = if seed % 2 == 0 { gym.holds } else { [named(gym, "Chip 2"), named(gym, "Tub")] }
-  play_session(open_stock(Stock(gym, pile)), Model { gym: gym.holds, pile }, seed)
+  play_session(open_stock(Stock(gym, pile)), Model { gym: gym.holds, sets: gym.sets, pile }, seed)
+}
+
+test "they agree with it with the color asked first, while either changes the box" with test_tabs {
+  set_time_limit(120s)
+  seed = each(0..6)
+  has_twins = seed % 2 == 0
+  gym = if has_twins { with_holds(small_gym(), "Jugs", "Nub", chip) } else { invented_gym() }
+  pile = if has_twins { gym.holds } else { pieces([:cobble, :kettle, :bagel, :wren, :tusk]) }
+  tab = open_stock(Stock(gym, pile))
+  toggle_color_first(tab)
+  start = Model { gym: gym.holds, sets: gym.sets, pile, is_ticked: true, is_saved_ticked: true }
+  play_session(tab, start, seed, may_practice: not has_twins)
 }
 
 fn play_session(first_tab: BrowserTab, start: Model, seed: Int, may_practice: Bool = false) {
@@ -359,9 +437,13 @@ fn play_session(first_tab: BrowserTab, start: Model, seed: Int, may_practice: Bo
       if rng.below(if switch == :start_practice { 2 } else { 12 }) == 0 { groups = [[switch]] }
     }
 
+    if start.is_ticked and rng.below(if models[at].is_ticked { 12 } else { 3 }) == 0 {
+      groups = [[:toggle_color_first]]
+    }
+
     group = groups[rng.below(groups.size)]
     move = group[rng.below(group.size)]
-    if key_for(move) is some(pressed) and rng.below(2) == 0 {
+    if models[at].key_for(move) is some(pressed) and rng.below(2) == 0 {
       if move is :confirm(_) { wait(600ms) }  // Any sooner, and it may be a double press.
       tabs[at].press(pressed)
     } else {
@@ -377,7 +459,8 @@ fn play_session(first_tab: BrowserTab, start: Model, seed: Int, may_practice: Bo
     }
 
     if not models[1 - at].is_practice {
-      models[1 - at] = Model { ..real, remarks: models[1 - at].remarks }
+      other = models[1 - at]
+      models[1 - at] = Model { ..real, remarks: other.remarks, is_ticked: other.is_ticked }
     }
 
     for index, model in models { model.expect_screen(tabs[index]) }

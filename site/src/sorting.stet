@@ -1,6 +1,6 @@
 // The screen where holds are keyed out, one at a time.
 import icons { Icon }
-import ./asking { Asking }
+import ./asking { Asking, AskingColor }
 import ./candidate_list { Candidates }
 import ./hand
 import ./no_match { NoMatch }
@@ -23,13 +23,14 @@ view HoldInHand() {
     <PracticeHold/>
     if hand.stage != :empty_pool { <Trail/> }
     match hand.stage {
+      :asking_color => <AskingColor/>
       :asking(question) => <Asking key={question} question={question}/>
       :identified(hold) => <Verdict key={hold.id} hold={hold}/>
       :undecided => <Undecided/>
       :nothing_fits => <NoMatch/>
       :empty_pool => if pile.tally.off_the_wall == 0 { <NoPile/> } else { <AllFound/> }
     }
-    if hand.stage is :asking(_) | :undecided { <Candidates/> }
+    if hand.stage is :asking_color | :asking(_) | :undecided { <Candidates/> }
   </div>
 }
 

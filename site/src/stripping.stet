@@ -32,10 +32,21 @@ pub view Stripping() {
         "Sort {pile.pool.size.with_noun("hold", "holds")}"
       </button>
     </div>
+    <ColorFirst/>
     <div class="sets">
       for set in pile.gym.sets { <SetPicker set={set}/> }
     </div>
   </div>
+}
+
+view ColorFirst() {
+  // Ticking or unticking the box never changes the gym or the pile.
+  claim never uses pile.change_saved
+
+  <label class="color-first">
+    <input type="checkbox" checked={hand.is_color_first} on.change={hand.set_color_first(checked)}/>
+    "Ask color first"
+  </label>
 }
 
 view NewPile(title: Str, source: Source) {
@@ -101,7 +112,7 @@ view SetPicker(set: HoldSet) {
 view HoldPicker(hold: Hold) {
   live status = pile.ledger.status(hold.id)
 
-  <label class.elsewhere={@status == :elsewhere}>
+  <label class="piece" class.elsewhere={@status == :elsewhere}>
     <input
       type="checkbox"
       checked={@status != :elsewhere}

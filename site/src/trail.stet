@@ -10,22 +10,32 @@ import ./stock { Stock }
 // `widened` opens the search to the whole collection, and `pointed` picks a hold out by eye.
 pub type Step = replied(Reply) | widened | pointed(Hold)
 
-pub type Stage = asking(Question) | identified(Hold) | undecided | nothing_fits | empty_pool
+pub type Stage =
+  | asking_color
+  | asking(Question)
+  | identified(Hold)
+  | undecided
+  | nothing_fits
+  | empty_pool
 
-pub type Trail { pub readonly steps: List<Step> }
+pub type Trail { pub readonly is_color_first: Bool, pub readonly steps: List<Step> }
   // Only the latest step can point at a hold, so going back never lands on one that was passed
   // over.
   claim every at, step in @steps { step is not :pointed(_) or at == @steps.size - 1 }
+  // Changing whether the color is asked takes a new trail, and so clears the answers.
+  claim every method { @is_color_first == old @is_color_first }
 
-pub fn Trail.new() -> Trail {
-  claim result.steps.is_empty()
+pub fn Trail.new(is_color_first: Bool) -> Trail {
+  claim result.is_color_first == is_color_first and result.steps.is_empty()
 
-  Trail { steps: [] }
+  Trail { is_color_first, steps: [] }
 }
 
 // The same steps, with each hold as the gym has it now. A step goes if its hold has gone.
 pub fn Trail.as_of(self, gym: Gym) -> Trail {
-  var current = Trail()
+  claim result.is_color_first == @is_color_first
+
+  var current = Trail(@is_color_first)
   for step in @steps {
     current.add(match step {
       :pointed(hold) => :pointed(gym.hold(hold.id) else continue)
@@ -87,6 +97,7 @@ pub fn Trail.stage(self, stock: Stock) -> Stage {
     result == :identified(hold)
   } else {
     match result {
+      :asking_color => key.colors_differ(field) and not @steps.has(:replied(:cant_tell_color))
       :asking(question) =>
         key.can_narrow(question, field) and not @steps.has(:replied(:cant_tell(question)))
       :identified(hold) => field.has(hold)
@@ -101,12 +112,22 @@ pub fn Trail.stage(self, stock: Stock) -> Stage {
     }
   }
 
+  // The color comes before any other question, whenever it's wanted and can narrow the field.
+  claim (result == :asking_color)
+    == (@is_color_first
+      and @steps.last() is not some(:pointed(_))
+      and key.colors_differ(field)
+      and not @steps.has(:replied(:cant_tell_color)))
+
   claim if result is :asking(question) { key.next_question(@pool(stock), @replies()) == question }
 
   if @steps.last() is some(:pointed(hold)) { return :identified(hold) }
-  pool = @pool(stock)
+  (pool, left) = (@pool(stock), @candidates(stock))
+  if @is_color_first and key.colors_differ(left) and not @steps.has(:replied(:cant_tell_color)) {
+    return :asking_color
+  }
+
   if key.next_question(pool, @replies()) is some(question) { return :asking(question) }
-  left = @candidates(stock)
   first = left.first() else return if pool.is_empty() { :empty_pool } else { :nothing_fits }
   if left.all(hold => hold.is_twin_of(first)) {
     :identified(stock.twin_to_name(first))
@@ -202,6 +223,27 @@ pub proof fn every_answer_narrows(trail: Trail, feature: Feature, stock: Stock) 
   )
 }
 
+pub proof fn every_color_narrows(trail: Trail, color: Color, stock: Stock) {
+  require trail.stage(stock) == :asking_color
+  claim after(trail, :replied(:saw(color))).candidates(stock).size < trail.candidates(stock).size
+
+  next = after(trail, :replied(:saw(color)))
+  (field, left) = (trail.candidates(stock), next.candidates(stock))
+  prove every hold: Hold {
+    left.has(hold) == (field.has(hold) and hold.set.color == color)
+  } by {
+    each_step_rules_out_just_what_it_should(trail, :replied(:saw(color)), stock, hold)
+  }
+
+  prove next.pool(stock) == trail.pool(stock)
+  prove any hold in field { hold.set.color != color }
+  collection.stricter_filter_keeps_fewer(
+    trail.pool(stock),
+    hold => field.has(hold),
+    hold => left.has(hold),
+  )
+}
+
 // If the step went on from a hold that was pointed at, Back takes back the pointing too.
 pub proof fn back_reverses_a_step(trail: Trail, step: Step) {
   claim after_back(after(trail, step))
@@ -213,7 +255,7 @@ pub proof fn truth_never_misleads(trail: Trail, stock: Stock, held: Hold) {
   require (stock.pool().has(held) or (trail.is_widened() and stock.gym.holds.has(held)))
     and fits(held, trail.steps)
   claim match trail.stage(stock) {
-    :asking(_) | :undecided => trail.candidates(stock).has(held)
+    :asking_color | :asking(_) | :undecided => trail.candidates(stock).has(held)
     :identified(named) => (named.is_twin_of(held)
         and (stock.pool().has(named) or not stock.pool().has(held)))
       or trail.steps.last() == some(Step.pointed(named))

@@ -2,19 +2,19 @@ import ./helpers { piece, pieces, stock_of }
 
 const pile: Stock = stock_of([:cobble, :kettle])
 
-fn trail_of(steps: [Step]) -> Trail {
-  var trail = Trail()
+fn trail_of(steps: [Step], is_color_first: Bool = false) -> Trail {
+  var trail = Trail(is_color_first)
   for step in steps { trail.add(step) }
   trail
 }
 
 test "each stage is reached" {
-  expect Trail().stage(pile) == :asking(:grip)
+  expect Trail(false).stage(pile) == :asking(:grip)
   expect trail_of([:replied(:felt(:pocket))]).stage(pile) == :identified(piece(:kettle))
   expect trail_of([:pointed(piece(:cobble))]).stage(pile) == :identified(piece(:cobble))
   expect trail_of([:replied(:cant_tell(:grip))]).stage(pile) == :undecided
   expect trail_of([:replied(:felt(:lip))]).stage(pile) == :nothing_fits
-  expect Trail().stage(stock_of([])) == :empty_pool
+  expect Trail(false).stage(stock_of([])) == :empty_pool
 }
 
 test "searching the whole gym keeps the replies, and Back returns to the pile" {
@@ -31,6 +31,6 @@ test "Back passes over a hold that was refused, and does nothing at the start" {
   expect trail.stage(pile) == :identified(piece(:kettle))
   for _ in 0..2 {
     trail.back()
-    expect trail == Trail()
+    expect trail == Trail(false)
   }
 }
