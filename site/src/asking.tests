@@ -75,6 +75,34 @@ test "a color that nothing in the pile has is offered, and holds in a search of 
   expect tab.count(css(".candidate")) == 16 and tab.count(css(".candidate .color-red")) == 16
   for label in ["Start again", "Yellow", "Both hands"] { tab.click(label) }
   expect tab.texts(css(".near-match .piece-name")) == ["Bagel", "Wren", "Tusk"]
+  expect tab.texts(css(".differs")) == [
+    "three or four fingers (you said both hands)",
+    "toe only (you said both hands)",
+    "green (you said yellow)",
+  ]
+  tab.click(css(".near-match:last-child"))
+  expect tab.texts(css(".differs")) == ["green (you said yellow)"]
+}
+
+test "the verdict lists the color to check, asked or not, but only while the box is ticked" {
+  tab = open_pile([:bagel, :tusk])
+  tab.click("Tusk")
+  expect tab.count(css(".features li")) == 8 and not tab.is_visible("green")
+  toggle_color_first(tab)
+  tab.click("Green")
+  expect tab.count(css(".features li")) == 9 and tab.texts(css(".agrees")) == ["green"]
+  tab.click("Yes, crate it")
+  expect headline(tab) == "It's Bagel." and tab.texts(css(".unchecked"))[0] == "yellow"
+}
+
+test "a practice hold's color is given in words, but only while the box is ticked" {
+  tab = open_pile([:tusk])
+  tab.click("No pile nearby? Hand me a hold")
+  feel = tab.texts(css(".feel"))[0]
+  expect feel.starts_with("both hands")
+  toggle_color_first(tab)
+  tab.click("No pile nearby? Hand me a hold")
+  expect tab.texts(css(".feel")) == ["green, {feel}"]
 }
 
 test "the color tells apart sets that feel the same, and stays out of the paper key" {

@@ -1,7 +1,7 @@
-// A hold's features, set against what the setter said that he felt.
+// A hold's features, set against what the setter said of them.
 import icons { Icon }
 import ./collection { Hold }
-import ./features { Feature, Question }
+import ./features { Question }
 import ./hand
 import ./key
 
@@ -9,26 +9,43 @@ import ./key
 // any.
 pub view FeatureList(hold: Hold) {
   <ul class="features bare" aria-label="Features of {hold.name}">
-    for question in Question.all {
-      actual = hold.answer(question)
-      match key.answer_given(question, hand.replies) {
-        none => <li class="unchecked"><Icon name={icons.dot}/>{actual.phrase}</li>
-        some(felt) if felt == actual => <li class="agrees">
-          <Icon name={icons.check}/>{actual.phrase}
+    for comparison in compare(hold) key comparison.actual {
+      match comparison.said {
+        none => <li class="unchecked"><Icon name={icons.dot}/>{comparison.actual}</li>
+        some(said) if said == comparison.actual => <li class="agrees">
+          <Icon name={icons.check}/>{comparison.actual}
         </li>
-        some(felt) => <li><Icon name={icons.x}/><Difference actual={actual} felt={felt}/></li>
+        some(said) => <li><Icon name={icons.x}/><Difference actual={comparison.actual} said={said}/></li>
       }
     }
   </ul>
 }
 
 pub view Differences(hold: Hold) {
-  for question in Question.all {
-    felt = key.answer_given(question, hand.replies) else continue
-    if not hold.has(felt) { <Difference actual={hold.answer(question)} felt={felt}/> }
+  for comparison in compare(hold) key comparison.actual {
+    said = comparison.said else continue
+    if said != comparison.actual { <Difference actual={comparison.actual} said={said}/> }
   }
 }
 
-view Difference(actual: Feature, felt: Feature) {
-  <span class="differs"><b>{actual.phrase}</b> " (you said {felt.phrase})"</span>
+view Difference(actual: Str, said: Str) {
+  <span class="differs"><b>{actual}</b> " (you said {said})"</span>
+}
+
+// The hold's answer to one question, and the setter's if he gave one, each as a phrase.
+data Comparison { actual: Text, said: Text? }
+
+fn compare(hold: Hold) -> List<Comparison> {
+  var comparisons = List<Comparison>()
+  if hand.is_color_first {
+    said = key.color_given(hand.replies).map(color => Text(color.name))
+    comparisons.push(Comparison { actual: hold.set.color.name, said })
+  }
+
+  for question in Question.all {
+    said = key.answer_given(question, hand.replies).map(felt => Text(felt.phrase))
+    comparisons.push(Comparison { actual: hold.answer(question).phrase, said })
+  }
+
+  comparisons
 }

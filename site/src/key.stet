@@ -112,6 +112,10 @@ pub fn answer_given(question: Question, replies: [Reply]) -> Feature? {
   question.answers().first_where(feature => replies.has(:felt(feature)))
 }
 
+pub fn color_given(replies: [Reply]) -> Color? {
+  Color.all.first_where(color => replies.has(:saw(color)))
+}
+
 pub fn questions_asked(replies: [Reply]) -> Int {
   replies.count(reply => reply is not :not_this(_))
 }

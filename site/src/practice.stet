@@ -31,7 +31,10 @@ pub view PracticeHold() {
     <Picture hold={hold}/>
     <div role="status">
       <p class="caption">"In your hand"</p>
-      <p class="feel">{Question.all.map(question => hold.answer(question).phrase).join(", ")}</p>
+      <p class="feel">
+        if hand.is_color_first { "{hold.set.color.name}, " }
+        {Question.all.map(question => hold.answer(question).phrase).join(", ")}
+      </p>
     </div>
   </div>
 }
