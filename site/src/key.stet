@@ -78,6 +78,23 @@ pub fn next_question(pool: [Hold], replies: [Reply]) -> Question? {
   question_order.best(useful, field)
 }
 
+// The most questions that any hold of the pool takes, if each gets an answer.
+pub fn longest_route(pool: [Hold], is_color_first: Bool) -> Int {
+  claim if is_color_first and colors_differ(pool) {
+    (every color: Color { route_after(color, pool) < result })
+      and any color: Color { route_after(color, pool) == result - 1 }
+  } else {
+    result == question_order.longest_route(pool)
+  }
+
+  if not (is_color_first and colors_differ(pool)) { return question_order.longest_route(pool) }
+  1 + (Color.all.map(color => route_after(color, pool)).max() else panic("there are colors"))
+}
+
+fn route_after(color: Color, pool: [Hold]) -> Int {
+  question_order.longest_route(candidates(pool, [:saw(color)]))
+}
+
 pub fn can_narrow(question: Question, field: [Hold]) -> Bool {
   claim result == any a in field {
     any b in field { a.answer(question) != b.answer(question) }
@@ -169,4 +186,23 @@ pub proof fn every_answer_shortens_the_route(pool: [Hold], replies: [Reply], fea
   }
 
   question_order.best_shortens_the_route(useful, field, feature, candidates(pool, replies))
+}
+
+pub proof fn longest_route_never_grows(pool: [Hold], fewer: [Hold], is_color_first: Bool) {
+  require every hold in fewer { pool.has(hold) }
+  claim longest_route(fewer, is_color_first) <= longest_route(pool, is_color_first)
+
+  question_order.longest_route_never_grows(pool, fewer)
+  prove every color: Color { route_after(color, fewer) <= route_after(color, pool) } by {
+    question_order.longest_route_never_grows(
+      candidates(pool, [:saw(color)]),
+      candidates(fewer, [:saw(color)]),
+    )
+  }
+
+  // Once a single color is left, the key is no longer than it was after that answer.
+  if not colors_differ(fewer) {
+    color = fewer.first()?.set.color else Color.blue
+    question_order.longest_route_never_grows(candidates(pool, [:saw(color)]), fewer)
+  }
 }

@@ -1,8 +1,9 @@
 // Beside the key: how short it has become, and the holds that are back in their crates.
 import ./collection { Hold }
+import ./hand
+import ./key
 import ./picture { Picture }
 import ./pile
-import ./question_order
 import ./screens
 
 pub view Progress() {
@@ -16,7 +17,7 @@ pub view Progress() {
 }
 
 view KeyLength() {
-  live longest = question_order.longest_route(pile.pool)
+  live longest = key.longest_route(pile.pool, hand.is_color_first)
 
   <section>
     <h3 class="caption">"A hold now takes"</h3>

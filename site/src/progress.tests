@@ -1,5 +1,5 @@
 import test_tabs { css }
-import ./helpers { crate, headline, open_pile, total }
+import ./helpers { click_each, crate, headline, open_pile, toggle_color_first, total }
 import ./invented { Piece }
 
 with test_tabs
@@ -42,4 +42,19 @@ test "an undo partway through a hold keeps the answers, and applies them to the 
   expect headline(tab) == "It's Cobble."
   tab.click("Undo Kettle")
   expect tab.texts(css(".candidate")) == ["Cobble", "Kettle"]
+}
+
+test "the key's length counts the color while it's asked, even where that makes it longer" {
+  tab = open_pile([:bagel, :wren, :tusk])
+  expect tab.texts(css(".length")) == ["1 question"]
+  toggle_color_first(tab)
+  expect tab.texts(css(".length")) == ["2 questions"]
+  tab.click("Green")
+  expect headline(tab) == "It's Tusk."
+  click_each(tab, ["Start again", "Yellow", "None"])
+  expect headline(tab) == "It's Wren." and total(tab) == "0 found + 3 missing = 3 off the wall"
+
+  // With only yellow holds left, it isn't asked.
+  click_each(tab, ["Start again", "Green", "Yes, crate it"])
+  expect tab.texts(css(".length")) == ["1 question"]
 }

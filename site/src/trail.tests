@@ -1,9 +1,10 @@
 import ./helpers { piece, pieces, stock_of }
+import ./invented { Piece }
 
 const pile: Stock = stock_of([:cobble, :kettle])
 
-fn trail_of(steps: [Step], is_color_first: Bool = false) -> Trail {
-  var trail = Trail(is_color_first)
+fn trail_of(steps: [Step]) -> Trail {
+  var trail = Trail(false)
   for step in steps { trail.add(step) }
   trail
 }
@@ -33,4 +34,27 @@ test "Back passes over a hold that was refused, and does nothing at the start" {
     trail.back()
     expect trail == Trail(false)
   }
+}
+
+test "true answers name each hold, and the unluckiest takes just the longest route" (
+  rows: Set<Piece>,
+  is_color_first: Bool,
+) {
+  stock = stock_of(rows.keys())
+  var most = 0
+  for hold in stock.pool() {
+    var trail = Trail(is_color_first)
+    loop {
+      match trail.stage(stock) {
+        :asking_color => trail.add(:replied(:saw(hold.set.color)))
+        :asking(question) => trail.add(:replied(:felt(hold.answer(question))))
+        else => break
+      }
+    }
+
+    expect trail.stage(stock) == :identified(hold)
+    most = max(most, trail.steps.size)
+  }
+
+  expect most == key.longest_route(stock.pool(), is_color_first)
 }
