@@ -39,10 +39,18 @@ FEELS = {
     + list(itertools.product(*[answers[:2] for answers in CHOICES])),
 }
 
+# Each run has the colors of its 60 sets, and whether the color is asked first. With one odd set,
+# the color's answer leaves nearly all of the search still to do.
+COLORS = ["blue", "yellow", "red", "violet", "green", "timber", "black", "white", "orange", "pink"]
+RUNS = [(name, feels, ["pink"] * 60, False) for name, feels in FEELS.items()] + [
+    ("ten colors", FEELS["evenly drawn"], COLORS * 6, True),
+    ("one set of another color", FEELS["a hard corner last"], ["pink"] + ["blue"] * 59, True),
+]
 
-def save_of(feels):
+
+def save_of(feels, colors):
     """The whole gym is off the wall. Once the feels run out, they begin again as twins."""
-    sets = [{"id": f"s{at}", "name": f"Set {at}", "crate": at + 1, "color": "pink",
+    sets = [{"id": f"s{at}", "name": f"Set {at}", "crate": at + 1, "color": colors[at],
              "surface": SURFACES[at % 3]} for at in range(60)]
     holds = []
     for at, (number, feel) in zip(range(500), itertools.cycle(enumerate(feels))):
@@ -83,7 +91,7 @@ def presses(browser):
 
 
 address = serve_site()
-for name, feels in FEELS.items():
+for name, feels, colors, is_color_first in RUNS:
     with tempfile.TemporaryDirectory(ignore_cleanup_errors=True) as profile:
         with Browser(profile, address) as browser:
             browser.expect_total("0 found + 52 missing = 52 off the wall")
@@ -91,8 +99,11 @@ for name, feels in FEELS.items():
             browser.click(".verdict .primary")
             browser.evaluate(f"""localStorage.setItem(
                 Object.keys(localStorage).find(key => key.endsWith("gym")),
-                {json.dumps(save_of(feels))}), location.reload()""")
+                {json.dumps(save_of(feels, colors))}), location.reload()""")
             browser.expect_total("0 found + 500 missing = 500 off the wall")
+            if is_color_first:
+                browser.click("[role=tab]:nth-child(4)")  # Wall.
+                browser.click(".color-first input")
             browser.click("[role=tab]:nth-child(3)")  # Paper key.
             listed = browser.evaluate(
                 "[...document.querySelectorAll('.target i')].map(it => it.textContent).join()")
@@ -103,3 +114,4 @@ for name, feels in FEELS.items():
             print(f"{name}: the slowest press was {press}, at {seconds:.2f} s")
             assert seconds < 1
             browser.expect_total("3 found + 497 missing = 500 off the wall")
+            browser.wait_for("document.querySelector('.colors') !== null", is_color_first)

@@ -1,7 +1,8 @@
 import test_tabs { BrowserTab, css, open_blank_tab, open_tab, wait }
-import ./gyms { drawn_gym, widest_name }
+import ./gyms { drawn_gym, rainbow_gym, widest_name }
 import ./helpers {
-  answer_for, crate, headline, in_hand, open_pile, open_stock, pile_text, save_text, total,
+  answer_for, crate, headline, in_hand, open_pile, open_stock, pile_text, save_text,
+  toggle_color_first, total,
 }
 import ./revision { Details }
 import ./model { expect_screens_agree }
@@ -157,6 +158,18 @@ test "at any size, toasts keep clear of the header and the key, and move no butt
   expect tab.bounding_box("Undo") == undo
   wait(10s)
   expect tab.count(css(".toast")) == 0 and tab.bounding_boxes(css("button")) == buttons
+}
+
+test "at any size, ten colors fit, and the toast keeps clear of them" {
+  set_time_limit(120s)
+  tab = open_stock(Stock(rainbow_gym(), rainbow_gym().holds))
+  window = windows[each(0..windows.size)]
+  tab.resize(window.0, window.1)
+  toggle_color_first(tab)
+  for label in ["Pink", "Yes, crate it"] { tab.click(label) }
+  wait(1s)
+  expect tab.count(css(".answer")) == 11 and not tab.overflows_horizontally(css("html"))
+  expect_toasts_clear(tab, window, "{in_header}, {in_key}")
 }
 
 test "the longest toast keeps clear of the header too" {
