@@ -15,7 +15,9 @@ pub view FeatureList(hold: Hold) {
         some(said) if said == comparison.actual => <li class="agrees">
           <Icon name={icons.check}/>{comparison.actual}
         </li>
-        some(said) => <li><Icon name={icons.x}/><Difference actual={comparison.actual} said={said}/></li>
+        some(said) => <li>
+          <Icon name={icons.x}/><Difference actual={comparison.actual} said={said}/>
+        </li>
       }
     }
   </ul>

@@ -127,7 +127,9 @@ pub fn Gym.pieces(self, set: SetId) -> List<Hold> {
 
 // In the order of the set form.
 pub fn Gym.colors(self) -> List<Color> {
-  claim every color: Color { result.has(color) == any set in @sets { set.color == color } }
+  claim every color: Color {
+    result.has(color) == any set in @sets { set.color == color }
+  }
 
   // Whichever hold is in hand, its true color is among them.
   claim every hold in @holds { result.has(hold.set.color) }

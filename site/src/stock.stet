@@ -41,6 +41,7 @@ pub fn Stock.pool(self) -> List<Hold> { @ledger.pool(@gym) }
 // Which of this hold's twins the key names.
 pub fn Stock.twin_to_name(self, hold: Hold) -> Hold {
   claim result.is_twin_of(hold)
+  claim if @gym.holds.has(hold) { result.set.color == hold.set.color }
 
   // While a twin is missing, confirming the one that's named never adds a stray or counts for
   // nothing.

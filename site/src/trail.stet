@@ -130,10 +130,22 @@ pub fn Trail.stage(self, stock: Stock) -> Stage {
   if key.next_question(pool, @replies()) is some(question) { return :asking(question) }
   first = left.first() else return if pool.is_empty() { :empty_pool } else { :nothing_fits }
   if left.all(hold => hold.is_twin_of(first)) {
+    proof named_twin_is_a_candidate(self, stock, first)
     :identified(stock.twin_to_name(first))
   } else {
     :undecided
   }
+}
+
+proof fn named_twin_is_a_candidate(trail: Trail, stock: Stock, hold: Hold) {
+  require trail.candidates(stock).has(hold)
+  claim trail.candidates(stock).has(stock.twin_to_name(hold))
+
+  named = stock.twin_to_name(hold)
+  prove stock.gym.holds.has(hold) and stock.gym.holds.has(named)
+  prove named.set.color == hold.set.color
+  prove every other: Hold { named.is_twin_of(other) == hold.is_twin_of(other) }
+  prove fits(named, trail.steps)
 }
 
 // Of any twins, only the one that the key would name is offered.
@@ -261,6 +273,21 @@ pub proof fn truth_never_misleads(trail: Trail, stock: Stock, held: Hold) {
       or trail.steps.last() == some(Step.pointed(named))
     :nothing_fits | :empty_pool => false
   }
+}
+
+// The harm that asking the color is for: a slip of the fingers sends a blue hold to a yellow crate.
+pub proof fn no_slip_names_another_color(trail: Trail, stock: Stock, color: Color) {
+  require trail.steps.has(:replied(:saw(color)))
+  claim if trail.stage(stock) is :identified(named) {
+    named.set.color == color or trail.steps.last() == some(Step.pointed(named))
+  }
+}
+
+// Apart from putting that one question, the box changes nothing that's asked or named.
+pub proof fn the_box_only_adds_a_question(ticked: Trail, unticked: Trail, stock: Stock) {
+  require ticked.steps == unticked.steps and not unticked.is_color_first
+  claim unticked.stage(stock) != :asking_color
+  claim ticked.stage(stock) == :asking_color or ticked.stage(stock) == unticked.stage(stock)
 }
 
 // Short of a "can't tell", he picks by eye only among holds of different sets that feel the same.
