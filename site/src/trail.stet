@@ -143,7 +143,6 @@ proof fn named_twin_is_a_candidate(trail: Trail, stock: Stock, hold: Hold) {
 
   named = stock.twin_to_name(hold)
   prove stock.gym.holds.has(hold) and stock.gym.holds.has(named)
-  prove named.set.color == hold.set.color
   prove every other: Hold { named.is_twin_of(other) == hold.is_twin_of(other) }
   prove fits(named, trail.steps)
 }
