@@ -15,11 +15,12 @@ tried only in Chromium.
 
 - **Sort.** Pick up a hold, and answer until the page names the piece, its set and its crate. Then
   confirm it. If you spot it sooner, press its picture. Any confirmation can be undone. The keys are
-  1 to 4 for an answer, 0 for "can't tell", Y and N for the result, and Backspace to go back. With no
+  1 to 9 for an answer, 0 for "can't tell", Y and N for the result, and Backspace to go back. With no
   holds to feel, press "Hand me a hold" to practice.
 - **Crates** shows which sets are incomplete, with an outline for each missing piece.
 - **Paper key** writes out the whole key to what's left, for printing.
-- **Wall** is where you say what came off the wall, or start a new pile.
+- **Wall** is where you say what came off the wall, or start a new pile. Tick "Ask color first" there
+  to begin each hold with its color.
 - **Edit the gym,** on Wall, adds, changes and removes sets and holds. It also saves the gym as a file,
   and loads one.
 
@@ -98,6 +99,11 @@ and don't say that nothing can panic.
   press a picture, they name only that hold or a twin that's missing too. A stray can pass for a hold
   in the pile, so the verdict lists every feature to check. Short of a "can't tell", you pick by eye
   only when holds of different sets feel the same. (`trail`)
+- **A hold's true color never rules it out,** and is always among the gym's colors. Once you've given a
+  color, no slip of the fingers names a hold of another, unless you press its picture. (`gym`, `trail`)
+- **With the box ticked, the color comes before any other question,** just when the candidates differ
+  in it and you haven't said "can't tell" to it. Unticked, it's never asked. Given the same answers,
+  the box changes nothing else that's asked or named. (`trail`)
 - **Of twins, the key names the first that's missing,** else the first that isn't off the wall, else
   the first. Near matches offer no other. (`stock`, `trail`)
 - **Found and missing add up to what came off the wall,** in all and for each set. The two totals are
@@ -108,8 +114,9 @@ and don't say that nothing can panic.
   changes nothing. Undoing straight away leaves the ledger exactly as it was. (`ledger`)
 - **The key never gets longer as the pile shrinks.** If you answer every question, and don't search
   the whole gym, a hold takes no more than the pile's longest route, and no order of questions could
-  promise fewer. A particular hold may still take more than the one before it. Between questions with
-  equal routes, the more even split is asked. (`question_order`, `key`)
+  promise fewer. Where the color is asked, that route counts it, and is the shortest that begins with
+  it. A particular hold may still take more than the one before it. Between other questions with equal
+  routes, the more even split is asked. (`question_order`, `key`)
 - **No hold is listed twice** in the pool, the candidates or the near matches. Near matches come
   nearest first, and of the holds that they're chosen from, none that's left out is closer, unless you
   refused it. (`ledger`, `key`, `trail`, `nearness`)
@@ -125,8 +132,8 @@ and don't say that nothing can panic.
 - **A copy's text loads as exactly the same gym.** The download and the file chooser are only tested.
   (`listing`)
 
-The claims in `app.stet` cover every handler, including any that's added later. They rely on Stet's
-experimental model of a page.
+The claims in `app.stet` cover every handler, including any that's added later. They, and the one on
+the box in `stripping.stet`, rely on Stet's experimental model of a page.
 
 - **A new pile clears your work only after a yes.** It's proved that `pile.start_over` is called only
   after a yes in a dialog, and that the ledger refuses if it's no longer the pile that was agreed to.
@@ -135,29 +142,33 @@ experimental model of a page.
 - **A set or a hold is removed, and the gym is replaced, only after a yes.** Replacing leaves a blank
   pile, and refuses if the gym or the pile is no longer the one agreed to. What the dialogs say is only
   tested.
-- **Only seven functions save.** Two of them change or replace the gym. The compiler checks what can
-  reach the other five: crating comes only from the verdict or the keyboard, undoing only from the
-  Crated list or the toast, and a new or corrected list only from Wall. That each of the seven calls
-  the right rule is only tested.
+- **Only eight functions save.** Two of them change or replace the gym. The compiler checks what can
+  reach the other six: crating comes only from the verdict or the keyboard, undoing only from the
+  Crated list or the toast, a new or corrected list only from Wall, and "Ask color first" only from its
+  box. That each of the eight calls the right rule is only tested.
+- **Changing the box never changes the gym or the pile.** The compiler checks that it can't reach the
+  function that saves them. That it's saved under a key of its own, and clears the answers, is only
+  tested.
 - **Practice saves nothing, which is checked on every call.** The compiler checks that every save goes
-  through `pile.change_saved`, and that panics during practice. Sending each press to the right pile,
-  and starting and ending practice, are only tested.
+  through `pile.change_saved` or `hand.set_color_first`, and both panic during practice. Sending each
+  press to the right pile, and starting and ending practice, are only tested.
 
 These are only tested.
 
 - All that the page shows, and that its buttons and keys pass the right hold or answer to those
   functions and save the result. In `model.tests`, two tabs make random moves, in practice and out of
   it, and after each one their questions, candidates, verdicts, crated lists and totals are compared
-  with a plain model. Some sessions have twins, and move holds between sets. Examples cover the other
-  screens, the forms, the pictures, the toast, double clicks, earlier versions' saves, storage that's
-  full or damaged, and a tab that has missed another's changes.
+  with a plain model. Some sessions have twins, move holds between sets, or ask the color and change
+  the box. Examples cover the other screens, the forms, the pictures, the toast, double clicks, earlier
+  versions' saves, storage that's full or damaged, and a tab that has missed another's changes.
 - The numbers that "How many" gives, which walls are offered, and the reason for each refusal.
 - That a hold you've pressed or refused follows later changes to it.
-- The largest gym. `stet test --scripts` times four of them in Chromium, where the slowest question
-  took about 0.4 s of processor time. No real phone has been timed.
+- The largest gym. `stet test --scripts` times six of them in Chromium, two with the color first. The
+  slowest question took about 0.4 s of processor time. No real phone has been timed.
 - Where the toast lies. That's measured in Chromium, at the edges of each layout and while scrolling.
 - The invented gym's longest route is five questions. Of two equally good questions, the earlier is asked.
-- How closeness is scored, apart from its being zero just when every answer fits.
+- How closeness is scored, a wrong color included, apart from its being zero just when every answer fits.
+- The order of the colors, and their keys.
 - Confirmations outlast a browser that's killed. `stet test --scripts` tries that, and needs Python.
 - The paper key leads to each hold exactly once.
 
@@ -168,6 +179,10 @@ The print styles have been looked at on a screen, but not on paper. No screen re
 - **The color isn't asked while every candidate is the same color,** even with the box ticked. The
   ticket asks it of each hold, but the brief says that every question must be able to narrow the
   field, and the brief wins. It's asked as soon as it can narrow, as after "Search the whole gym".
+- While the box is ticked, a verdict lists the color among the features to check, even if it wasn't
+  asked, and a practice hold's description begins with it.
+- Other tabs follow the box only once they're reloaded. If what's saved of it can't be read, it's
+  unticked. A browser that's killed within a minute of a change to it may forget that change.
 - The next question is the one whose longest route to a single hold is shortest. A tie goes to the
   most even split.
 - If the candidates differ only in what you couldn't tell, you pick one by eye.
