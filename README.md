@@ -85,8 +85,9 @@ These add to the brief in SPEC.md.
 
 ## The rules, and what's proved
 
-These are proved of the rule functions, for any gym, pile and steps. They cover the calls that return,
-and don't say that nothing can panic.
+These are proved of the rules, for any gym, pile and answers. The proofs don't say that nothing can
+panic. They also stop short of the page: that it passes your answers to the rules, and shows and saves
+what they return, is only tested.
 
 - **"Can't tell" never rules a hold out.** A hold in the pile is ruled out only by an answer that's
   untrue of it, or by "Not this one" to it or its twin, and never by Back, pressing a picture or
@@ -94,74 +95,79 @@ and don't say that nothing can panic.
   before it. (`key`, `trail`)
 - **Every question can narrow the field.** Two candidates differ on it, and any answer to it but
   "can't tell" leaves fewer. None is asked twice. Unless you press a picture, the key stops only when
-  no unasked one helps. (`key`, `trail`)
-- **True answers never mislead.** For a hold in the pile, they never end on "Nothing fits". Unless you
-  press a picture, they name only that hold or a twin that's missing too. A stray can pass for a hold
-  in the pile, so the verdict lists every feature to check. Short of a "can't tell", you pick by eye
-  only when holds of different sets feel the same. (`trail`)
+  no question is left that would help. (`key`, `trail`)
+- **True answers never mislead about a hold that's in the pile.** They never end on "Nothing fits".
+  Unless you press a picture, they name only that hold or a twin that's missing too. Short of a "can't
+  tell", you pick by eye only when holds of different sets feel the same. A stray, which is a hold
+  that isn't listed as off the wall, can pass for one that is. So check the verdict's features. (`trail`)
+- **With "Ask color first" ticked, the color comes before any other question,** so long as the
+  candidates differ in color and you haven't said "can't tell" to it. Unticked, it's never asked. Given
+  the same answers, the box changes nothing else that's asked or named. (`trail`)
 - **A hold's true color never rules it out,** and is always among the gym's colors. Once you've given a
-  color, no slip of the fingers names a hold of another, unless you press its picture. (`gym`, `trail`)
-- **With the box ticked, the color comes before any other question,** just when the candidates differ
-  in it and you haven't said "can't tell" to it. Unticked, it's never asked. Given the same answers,
-  the box changes nothing else that's asked or named. (`trail`)
+  color, the key names no hold of another, unless you press a picture or a near match. A pile that's
+  all one color isn't asked it, so there a blue stray can still be named as a yellow hold. (`gym`, `trail`)
 - **Of twins, the key names the first that's missing,** else the first that isn't off the wall, else
-  the first. Near matches offer no other. (`stock`, `trail`)
-- **Found and missing add up to what came off the wall,** in all and for each set. The two totals are
-  the sizes of the crated list and of the pool. Correcting what came off the wall never drops a found
-  hold. A set is incomplete just when one of its holds came off the wall and hasn't been found. (`ledger`)
+  the first. Near matches offer no other. A picture still names its own hold. (`stock`, `trail`)
+- **Found and missing add up to what came off the wall,** in all and for each set. Found is the number
+  of holds that are crated, and missing is the number still in the pile. Correcting what came off the
+  wall never drops a found hold. A set is incomplete just when one of its holds came off the wall and
+  hasn't been found. (`ledger`, `stock`)
 - **Confirming changes one hold, and undoing returns only that hold.** One from the pile goes from
-  missing to found, a stray adds one to found and leaves missing alone, and one that's already crated
-  changes nothing. Undoing straight away leaves the ledger exactly as it was. (`ledger`)
-- **The key never gets longer as the pile shrinks.** If you answer every question, and don't search
-  the whole gym, a hold takes no more than the pile's longest route, and no order of questions could
-  promise fewer. Where the color is asked, that route counts it, and is the shortest that begins with
-  it. A particular hold may still take more than the one before it. Between other questions with equal
-  routes, the more even split is asked. (`question_order`, `key`)
-- **No hold is listed twice** in the pool, the candidates or the near matches. Near matches come
-  nearest first, and of the holds that they're chosen from, none that's left out is closer, unless you
-  refused it. (`ledger`, `key`, `trail`, `nearness`)
+  missing to found, and a stray adds one to found and leaves missing alone. Undoing either straight
+  away leaves everything as it was. Confirming one that's already crated changes nothing. (`ledger`)
+- **The key never gets longer as the pile shrinks.** Its length is the number under "A hold now takes".
+  If you answer every question, and don't search the whole gym, no hold takes more, though one may take
+  more than the hold before it. No order of questions could promise fewer, apart from skipping the
+  color or asking it later. Of two other questions that promise the same, the one that splits the
+  candidates more evenly is asked. (`question_order`, `key`)
+- **No hold is listed twice** in the pile, the candidates or the near matches. (`ledger`, `key`, `trail`)
+- **Near matches are the nearest holds that you haven't refused,** up to three, nearest first. The
+  ranking is proved. That it's given your answers, and every hold that could be offered, is only
+  tested. (`nearness`)
 - **A practice pile starts with just the holds that the real one is missing,** and none found, and keeps
   its gym. Confirming or undoing there changes no other hold. One of its missing holds is in hand for as
   long as any is missing, and stays there until it or a twin is confirmed. (`practice_pile`)
-- **Every gym keeps the limits and the rules for names,** whether it was typed or loaded, and the check
-  refuses no gym that keeps them. Trimming, counting characters and ignoring case are Stet's. (`gym`)
+- **Every gym keeps the limits and the rules for names,** whether it was typed or loaded. It's proved
+  that there are at most 60 sets and 500 holds, that no two sets, nor two holds of a set, share a name,
+  and that every name has been checked. That the check allows just trimmed names of 1 to 24 characters
+  is only tested. (`gym`)
 - **Adding, changing and removing leave found and missing as they were.** The pile never lists a hold
   that the gym lacks, no hold that's off the wall is removed, and a new one isn't off the wall. A hold
-  goes only by a removal that names it. A change that's refused changes nothing. That the others do
-  just what was typed is only tested. (`stock`, `revision`)
-- **A copy's text loads as exactly the same gym.** The download and the file chooser are only tested.
-  (`listing`)
+  goes only by a removal that names it. A change that's refused changes nothing. That a good change is
+  accepted, and does just what was typed, is only tested. (`stock`, `revision`)
+- **A saved copy loads as exactly the same gym.** That's proved of its text. The download, the file
+  chooser and refusing a damaged file are only tested. (`listing`)
 
-The claims in `app.stet` cover every handler, including any that's added later. They, and the one on
-the box in `stripping.stet`, rely on Stet's experimental model of a page.
+The next five are about the whole page, including any button that's added later, and rely on Stet's
+experimental model of a page. Their claims are in `app.stet` and `stripping.stet`. They share two gaps.
+It's only tested that a dialog describes what its yes will do, and that each kind of save makes its own
+change and no other.
 
-- **A new pile clears your work only after a yes.** It's proved that `pile.start_over` is called only
-  after a yes in a dialog, and that the ledger refuses if it's no longer the pile that was agreed to.
-  Passing it the pile that the dialog described is only tested. The other way to start a pile refuses
-  just when a hold is crated, or the list is something other than a wall, the whole gym or blank.
+- **A new pile clears your work only after a yes,** and not if the pile has changed since you were
+  asked. Your work is any crated hold, or any list other than a wall, the whole gym or a blank one.
 - **A set or a hold is removed, and the gym is replaced, only after a yes.** Replacing leaves a blank
-  pile, and refuses if the gym or the pile is no longer the one agreed to. What the dialogs say is only
-  tested.
-- **Only eight functions save.** Two of them change or replace the gym. The compiler checks what can
-  reach the other six: crating comes only from the verdict or the keyboard, undoing only from the
-  Crated list or the toast, a new or corrected list only from Wall, and "Ask color first" only from its
-  box. That each of the eight calls the right rule is only tested.
-- **Changing the box never changes the gym or the pile.** The compiler checks that it can't reach the
-  function that saves them. That it's saved under a key of its own, and clears the answers, is only
-  tested.
-- **Practice saves nothing, which is checked on every call.** The compiler checks that every save goes
-  through `pile.change_saved` or `hand.set_color_first`, and both panic during practice. Sending each
-  press to the right pile, and starting and ending practice, are only tested.
+  pile, and is refused if the gym or the pile has changed since you were asked.
+- **There are only eight kinds of save.** Crating comes only from the verdict or the keyboard, and
+  undoing only from the Crated list or the toast. Correcting the list, starting a new pile and starting
+  one after a yes come only from Wall, and "Ask color first" only from its box. The other two are
+  changing the gym and replacing it.
+- **Changing the box never changes the gym or the pile.** It's proved that the box can't reach the code
+  that saves them. That it's saved apart from them, and clears the answers, is only tested.
+- **Practice saves nothing, which is checked on every call.** It's proved that every save goes through
+  one of two functions, and each of those panics during practice. Sending each press to the right pile,
+  and starting and ending practice, are only tested.
 
 These are only tested.
 
-- All that the page shows, and that its buttons and keys pass the right hold or answer to those
-  functions and save the result. In `model.tests`, two tabs make random moves, in practice and out of
+- All that the page shows, and that its buttons and keys pass the right hold or answer to the
+  rules and save the result. In `model.tests`, two tabs make random moves, in practice and out of
   it, and after each one their questions, candidates, verdicts, crated lists and totals are compared
   with a plain model. Some sessions have twins, move holds between sets, or ask the color and change
   the box. Examples cover the other screens, the forms, the pictures, the toast, double clicks, earlier
   versions' saves, storage that's full or damaged, and a tab that has missed another's changes.
-- The numbers that "How many" gives, which walls are offered, and the reason for each refusal.
+- That a reload brings back the gym and the pile.
+- The numbers that "How many" gives, and the reason for each refusal.
+- Which walls are offered, and which holds each one puts in a new pile.
 - That a hold you've pressed or refused follows later changes to it.
 - The largest gym. `stet test --scripts` times six of them in Chromium, two with the color first. The
   slowest question took about 0.4 s of processor time. No real phone has been timed.
