@@ -12,7 +12,7 @@ All of it was on the built page, in Chromium.
   each, the question, the counts, the candidates, the near matches, "A hold now takes" and the totals
   agreed with a model written for this review. So did Crates' headline and the paper key's list of
   holds, at the end of each gym.
-- Eight gyms of 60 sets and 500 holds, with long names in four languages, or made to be hard for the
+- Eight gyms of 60 sets and 500 holds, some with long names in other scripts, some made hard for the
   search. The slowest question took 0.3 s of processor time, and the paper key 0.7 s.
 - Double clicks, double taps and held keys on verdicts, Undo, Save and dialogs. Escape and Enter in
   the forms. Bad and odd names and counts. The toast on touch screens from 340 by 560 up.
