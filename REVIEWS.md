@@ -53,3 +53,53 @@ small gym" is that of the ticket's case 5: black twins Chip 1 to 3, and an orang
 7. **"There's nothing left to tell apart." can be untrue.** In the small gym, with the box unticked,
    crate Bucket. That sentence then stands beside "It's one of these 4.", whose holds go in two crates.
    Only the questions have run out.
+
+## 2027-01-08, a second look, of 2049fa9
+
+**No bug was found.** There are four more things for the owner to decide. The seven above are still open.
+
+### What was tried
+
+This review looked where the first didn't. It was all in Chromium, partly on the release build.
+
+- 2,100 random steps from an empty gym: adding, changing, moving and removing through the forms, mixed
+  with ticks, new piles, crating, Undo and reloads. After each, Wall, the totals, the Crated list and
+  the missing lists agreed with a model written for this review. The paper key was also followed by
+  its numbers for each hold in the pile, 11,413 times in all, and always ended on the right holds.
+- One pile of 500, with twins and the color first, sorted to its end. Each hold reached its own set,
+  and "A hold now takes" never grew and was never exceeded. The slowest press took 0.35 s.
+- Printing to PDF: the paper key on A4 and Letter, with 100 twins and long names, and Crates.
+- Piles saved by builds of three earlier commits, and then opened by this one.
+- Five kills of the browser in a row, with edits between, three tabs opening at once and the clock set
+  back. Blocked storage, storage that fills and is then freed, and plain HTTP.
+- Copies with a byte order mark, other encodings, repeated keys, huge numbers or 60 MB of junk. Ids and
+  names such as "10", "\_\_proto\_\_" and "\</script>".
+- The keys after a change of focus, with Caps Lock, the number pad and other layouts. The wall's
+  suggestions by key, mouse and touch. A phone on its side, dark mode and high contrast.
+
+Not tried: a real phone, a printer, a screen reader or another browser.
+
+### For the owner to decide
+
+Each was seen. The worst is first.
+
+1. **Once it's dismissed, the warning that nothing is being saved doesn't come back.** Block the site's
+   storage, crate a hold, and dismiss "Your changes couldn't be saved on this device." On a phone it
+   covers part of the key, so he will. Two minutes later, add a set and three holds. Each Save looks as
+   if it worked, and nothing warns. A reload loses them all. Full storage is just as quiet. README.md
+   promises only that the page says so, which it did once. Should a mark stay for as long as work is
+   unsaved, since a gym takes hours to type? "Save a copy" does still get it out.
+2. **Counting off twins quickly leaves most of them uncounted.** List only Chip 1 to Chip 50, all
+   twins, so that each is named without a question. Press Y six times, 0.45 s apart. One is crated,
+   and the other five presses are dropped without a word, so Crates would call five crated chips
+   missing. At 0.7 s apart, all six count. README.md gives the half-second guard for "the last hold",
+   but it covers any run of twins, and each dropped press starts it again. Should it, or should there be
+   a way to crate several twins at once?
+3. **On A4, the paper key for The Cave starts on its second sheet.** Print it as the page first opens.
+   The first sheet has only the heading and the instructions, and all 32 forks are on the second. In
+   practice, that leaves "Practice" on the sheet that he'd throw away, and the key itself unmarked.
+   Letter paper, The Prow and the whole gym all start on the first sheet. Other fonts may break
+   differently. Should every sheet be marked?
+4. **Two things fade when backgrounds are left out.** Crates prints "Crate 3" in pale gray. In a
+   high-contrast mode, every swatch under "What color is it?" is an empty square, like a checkbox,
+   though the names remain.
