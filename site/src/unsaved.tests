@@ -1,5 +1,8 @@
-import test_tabs { BrowserTab, open_tab, wait }
-import ./helpers { crate, total }
+import random
+import test_tabs { BrowserTab, Role, css, open_tab, role, wait }
+import ./gyms { small_gym }
+import ./helpers { crate, open_pile, open_stock, total }
+import ./stock { Stock }
 
 with test_tabs
 
@@ -34,4 +37,67 @@ test "with storage full, every screen says so until a save succeeds" {
   expect not is_warning(tab)
   tab.reload()
   expect total(tab) == "3 found + 49 missing = 52 off the wall"
+}
+
+// The real pile as Wall shows it, and the gym as "Save a copy" gives it.
+fn work_shown(tab: BrowserTab) -> List<Text> {
+  tab.click("Wall")
+  listed = tab.texts(css(".piece:not(.elsewhere)"))
+  crated = tab.texts(css(".piece:has(:disabled)"))
+  for label in ["Edit the gym", "Save a copy"] { tab.click(label) }
+  saved_copy = tab.downloads().last()?.text() else panic("no copy was saved")
+  [listed.join("|"), crated.join("|"), saved_copy]
+}
+
+// Between them, these make every kind of save, and do things that save nothing.
+const errands: List<Text> = [
+  "Sort|None|Yes, crate it",
+  "Sort|Undo Chip 1",
+  "Wall|Bucket",
+  "Wall|Whole gym|Start a new pile",
+  "Wall|Edit the gym|Change Bucket|Small|Save",
+  "Wall|Edit the gym|Change Bucket|Large|Save",
+  "Wall|Edit the gym|Change the set Jugs|Remove this set|Remove|Cancel",
+  "Wall|Ask color first",
+  "Sort|No pile nearby? Hand me a hold|None|Yes, crate it|Crates",
+  "Dismiss",
+]
+
+test "whatever is done, the page warns while a reload would lose something, until it saves" {
+  set_time_limit(120s)
+  var rng = random.new(each(0..6)), is_full = false
+  (tab, reloaded) = (open_stock(Stock(small_gym(), small_gym().holds)), open_tab("/"))
+  for turn in 0..=16 {
+    if rng.below(3) == 0 { is_full = not is_full }
+    tab.set_storage_full(is_full)
+    errand = if turn < 16 {
+      errands[rng.below(errands.size)]
+    } else {
+      "Wall|Edit the gym|Start an empty gym|Replace the gym"
+    }
+
+    saved = tab.stored(:unsent, "gym")
+    for label in errand.split('|') {
+      for kind in [Role.tab, Role.button, Role.checkbox, Role.radio] {
+        if tab.is_visible(role(kind, label)) { tab.click(role(kind, label)) }
+      }
+    }
+
+    wait(1m)
+    reloaded.reload()
+    expect is_warning(tab) or work_shown(tab) == work_shown(reloaded)
+    expect not is_warning(tab) or tab.stored(:unsent, "gym") == saved
+  }
+}
+
+test "a tab with unsaved work goes on warning after another tab has saved" {
+  (tab, other) = (open_pile([:bagel, :wren, :tusk, :pip]), open_tab("/"))
+  tab.set_storage_full(true)
+  crate(tab, :bagel)
+  tab.set_storage_full(false)
+  crate(other, :wren)
+  expect is_warning(tab) and not is_warning(other)
+  crate(tab, :tusk)
+  expect is_warning(tab) and total(tab) == "2 found + 2 missing = 4 off the wall"
+  expect total(other) == "1 found + 3 missing = 4 off the wall"
 }
