@@ -82,6 +82,10 @@ These add to the brief in SPEC.md.
   - With the box unticked, color plays no part in what the key asks or names.
 - **The forms show each answer's hint,** as Sort does.
 - **"It's one of these 8." isn't followed by a second count.**
+- **Whenever a reload would lose a change to the gym or the real pile because it couldn't be saved,
+  the page says so.** With storage full or blocked, every screen says "Not saved on this device", and
+  that "Save a copy" keeps the gym. The warning can't be dismissed, covers nothing and isn't printed.
+  It goes when a save succeeds.
 
 ## The rules, and what's proved
 
@@ -165,7 +169,8 @@ These are only tested.
   with a plain model. Some sessions have twins, move holds between sets, or ask the color and change
   the box. Examples cover the other screens, the forms, the pictures, the toast, double clicks, earlier
   versions' saves, storage that's full or damaged, and a tab that has missed another's changes.
-- That a reload brings back the gym and the pile.
+- That a reload brings back the gym and the pile, or else that the page was warning. Drawn sessions
+  try that with full storage, and `stet test --scripts` with blocked storage.
 - The numbers that "How many" gives, and the reason for each refusal.
 - Which walls are offered, and which holds each one puts in a new pile.
 - That a hold you've pressed or refused follows later changes to it.
@@ -188,7 +193,8 @@ The print styles have been looked at on a screen, but not on paper. No screen re
 - While the box is ticked, a verdict lists the color among the features to check, even if it wasn't
   asked, and a practice hold's description begins with it.
 - Other tabs follow the box only once they're reloaded. If what's saved of it can't be read, it's
-  unticked. A browser that's killed within a minute of a change to it may forget that change.
+  unticked. A browser that's killed within a minute of a change to it may forget that change. If it
+  can't be saved, a line under the box says so.
 - The next question is the one whose longest route to a single hold is shortest. A tie goes to the
   most even split.
 - If the candidates differ only in what you couldn't tell, you pick one by eye.
@@ -199,7 +205,10 @@ The print styles have been looked at on a screen, but not on paper. No screen re
 - The last hold is named without a question, so a second Y within half a second doesn't confirm it.
 - A hold counts as missing until it's confirmed.
 - The pile is saved in the browser and shared by its tabs. Answers about the hold in hand don't
-  outlast a reload. If storage is full, the page says so, and what's sorted then doesn't either.
+  outlast a reload.
+- "Not saved on this device" is in the header, which then stays at the top in a wide window too.
+  Saving is tried again with each change. If another tab has saved meanwhile, this one doesn't save
+  over that, and goes on warning until it's reloaded.
 - The gym and the pile are saved as one, and what earlier versions saved is left alone. If the gym
   can't be read, the page says so, and goes on with the invented gym, and with an earlier version's
   pile or else The Cave. The next change saves over it. If only the pile can't be read, the gym is

@@ -30,6 +30,20 @@ header :global([role=tab][aria-selected=true]) { background: var(--ink); color: 
 main :global([role=tabpanel]) { margin: 0; padding: 1rem 0 0; outline: none; }
 main :global(*) { scroll-margin-top: 0.75rem; }
 
+.unsaved {
+  flex: 100%;
+  order: 3;
+  margin: 0.25rem 0 0;
+  padding: 0.3rem 0.7rem;
+  border-radius: 6px;
+  background: var(--missing);
+  color: var(--sheet);
+}
+
+/* The header stays put while it warns, since a change can be made far down a screen. */
+header:has(.unsaved) { position: sticky; top: 0; z-index: 1; background: var(--paper); }
+header:has(.unsaved) + main :global(*) { scroll-margin-top: 15rem; }
+
 /* The toast covers the title. The header stays put, so that no tab can scroll under the toast. */
 @media screen and (max-width: 64rem) {
   header {
@@ -49,7 +63,7 @@ main :global(*) { scroll-margin-top: 0.75rem; }
 
 /* In a window that's zoomed far in, it would leave no room for the key. */
 @media (max-height: 300px) {
-  header { position: static; }
+  header, header:has(.unsaved) { position: static; }
 }
 
 @media (max-width: 44rem) {
@@ -57,4 +71,18 @@ main :global(*) { scroll-margin-top: 0.75rem; }
   .total { margin: 0; font-size: 0.85rem; }
   main :global([role=tabpanel]) { padding-top: 0.5rem; }
   header :global([role=tab]) { flex: auto; padding: 0 0.4rem; }
+
+  /* On one line, it leaves "Can't tell" in sight. */
+  .unsaved {
+    margin: 0 calc(-1 * var(--page-margin)) -0.25rem;
+    padding: 0.15rem 0;
+    border-radius: 0;
+    font-size: 0.8rem;
+    line-height: 1.2;
+    text-align: center;
+  }
+}
+
+@media print {
+  .unsaved { display: none; }
 }

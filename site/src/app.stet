@@ -93,6 +93,7 @@ view Page() {
       </tabs.Tabs>
       <Total/>
       if pile.is_practicing { <PracticeMark/> }
+      if pile.has_unsaved_work { <Unsaved/> }
     </header>
     <main>
       if pile.damage_warning is some(warning) {
@@ -118,5 +119,13 @@ view Total() {
     <b>"{pile.tally.found}"</b> " found + "
     <b>"{pile.tally.missing}"</b> " missing = "
     <b>"{pile.tally.off_the_wall}"</b> " off the wall"
+  </p>
+}
+
+view Unsaved() {
+  <p class="unsaved" role="alert">
+    <strong>"Not saved on this device."</strong>
+    " “Save a copy” keeps the gym."
+    <span class="wide-only">" It's on Wall, under “Edit the gym”."</span>
   </p>
 }

@@ -208,5 +208,7 @@ test "if the box can't be saved it still works, and if it can't be read it's unt
   expect headline(tab) == "How many fingers fit?"
   tab.set_storage_full(true)
   toggle_color_first(tab)
-  expect headline(tab) == color_question
+  expect headline(tab) == color_question and not tab.is_visible("Dismiss")
+  tab.click("Wall")
+  expect tab.has_text(css("main"), "a reload will forget it")
 }

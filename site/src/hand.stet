@@ -7,12 +7,13 @@ import ./pile
 import ./trail { Step, Trail }
 
 // This is read only as the page opens, so that no other tab can change a hold or practice partway.
-live saved_color_first = storage.slot("color-first", false)
+live saved_color_first = storage.slot("color-first", false, shows_notice: false)
 
 var taken = Trail(@saved_color_first.value)
 live trail = @taken.as_of(pile.gym)
 
 pub live is_color_first = @taken.is_color_first
+pub live is_color_first_unsaved = @saved_color_first.has_failed
 pub live steps = @trail.steps
 pub live replies = @trail.replies()
 pub live is_widened = @trail.is_widened()

@@ -21,6 +21,7 @@ live saved = storage.slot<Save?>(
   none,
   from_text: read_save,
   area: :unsent,
+  shows_notice: false,
   on.outside_change: if not @is_practicing { offer_undo.stop() },
 )
 
@@ -39,6 +40,9 @@ pub live ledger = @stock.ledger
 pub live pool = @stock.pool()
 pub live tally = @ledger.tally(@gym.holds)
 pub live crated = @ledger.finds.keys().filter_map(id => @gym.hold(id))
+
+// Each save writes the whole gym and pile, so one that succeeds makes up for all that failed.
+pub live has_unsaved_work = @saved.has_failed
 
 pub live damage_warning: Text? = warn_of_damage()
 

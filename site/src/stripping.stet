@@ -47,6 +47,9 @@ view ColorFirst() {
     <input type="checkbox" checked={hand.is_color_first} on.change={hand.set_color_first(checked)}/>
     "Ask color first"
   </label>
+  if hand.is_color_first_unsaved {
+    <small role="status">"This browser couldn't keep that choice, so a reload will forget it."</small>
+  }
 }
 
 view NewPile(title: Str, source: Source) {

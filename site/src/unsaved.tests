@@ -1,7 +1,7 @@
 import random
-import test_tabs { BrowserTab, Role, css, open_tab, role, wait }
+import test_tabs { BrowserTab, Role, css, open_blank_tab, open_tab, role, wait }
 import ./gyms { small_gym }
-import ./helpers { crate, open_pile, open_stock, total }
+import ./helpers { click_each, crate, open_pile, open_stock, total }
 import ./stock { Stock }
 
 with test_tabs
@@ -100,4 +100,31 @@ test "a tab with unsaved work goes on warning after another tab has saved" {
   crate(tab, :tusk)
   expect is_warning(tab) and total(tab) == "2 found + 2 missing = 4 off the wall"
   expect total(other) == "1 found + 3 missing = 4 off the wall"
+}
+
+test "at any size, the warning is in sight, covers nothing and isn't printed" {
+  set_time_limit(120s)
+  tab = open_blank_tab()
+  (width, height) = each((340, 560), (375, 667), (820, 1100), (1280, 600))
+  tab.resize(width, height)
+  if width <= 1024 { tab.add_touch_screen() }
+  tab.visit("/")
+  tab.set_storage_full(true)
+  if each(false, true) {
+    crate(tab, :bagel)
+    tab.click("No pile nearby? Hand me a hold")
+  }
+
+  for label in ["Dowel", "Yes, crate it"] { tab.click(label) }
+  wait(1s)
+  expect tab.count(css(".unsaved button")) == 0 and not tab.overflows_horizontally(css("html"))
+  warning = tab.bounding_box(css(".unsaved"))
+  others = "h2, .answer, .trail, [role=tab], .total, .practice-mark, .toast"
+  for box in tab.bounding_boxes(css(others)) { expect not warning.overlaps(box) }
+
+  click_each(tab, ["Wall", "Edit the gym", "Change Dowel", "Large", "Save"])
+  expect tab.bounding_box(css("h2")).y < 0.0
+  expect 0.0 <= tab.bounding_box(css(".unsaved")).y < 200.0
+  tab.set_printing(true)
+  expect not is_warning(tab)
 }
