@@ -1,7 +1,7 @@
 import test_tabs { BrowserTab, css, wait }
 import ./gym { Gym }
 import ./gyms { chip, named, small_gym, with_holds }
-import ./helpers { headline, open_stock, total }
+import ./helpers { click_each, headline, open_stock, save_text, total }
 import ./stock { Stock }
 
 with test_tabs
@@ -106,4 +106,56 @@ test "the paper key lists every hold that a line ends on, even with no fork" {
   for label in ["Sort", "Both hands", "Yes, crate it", "Paper key"] { tab.click(label) }
   expect headline(tab) == "4 holds, 0 forks." and tab.count(css(".couplet")) == 0
   expect tab.texts(css(".target")) == alike
+}
+
+// Nub feels like a Chip, so "None" ends on their four pictures.
+fn stock_with_nub(pile: [Str], crated: [Str] = []) -> Stock {
+  gym = with_holds(small_gym(), "Jugs", "Nub", chip)
+  var stock = Stock(gym, gym.holds.filter(hold => pile.has(hold.name)))
+  for name in crated { expect stock.crate(named(gym, name).id, 0) }
+  stock
+}
+
+test "a crated twin's picture names one that isn't off the wall, whose own picture names itself" {
+  tab = open_stock(stock_with_nub(["Chip 1"]))
+  (pressed, name) = each(("Chip 1", "Chip 2"), ("Chip 3", "Chip 3"))
+  click_each(tab, ["Yes, crate it", "I have one left over", "None", pressed])
+  expect headline(tab) == "It's {name}."
+  expect tab.has_text(css(".notice"), "{name} isn't listed as off the wall")
+  tab.click("Yes, crate it")
+  expect total(tab) == "2 found + 0 missing = 2 off the wall"
+  tab.click("Undo")
+  expect total(tab) == "1 found + 0 missing = 1 off the wall"
+  expect tab.texts(css(".crated .piece-name")) == ["Chip 1"]
+}
+
+test "while one twin is missing, every twin's picture names it" {
+  tab = open_stock(stock_with_nub(["Chip 1", "Chip 2"], crated: ["Chip 1", "Chip 2"]))
+  click_each(tab, ["I have one left over", "Undo Chip 2", "None", "Chip {each(1..=3)}"])
+  expect headline(tab) == "It's Chip 2."
+  tab.click("Yes, crate it")
+  expect total(tab) == "2 found + 0 missing = 2 off the wall"
+}
+
+test "a picture names its own hold if no twin comes before it, and follows an Undo" {
+  tab = open_stock(stock_with_nub(["Chip 1", "Chip 3", "Bucket"]))
+  tab.click("Chip 3")
+  expect headline(tab) == "It's Chip 3."
+
+  chips: List<Str> = ["Chip 1", "Chip 2", "Chip 3"]
+  full = open_stock(stock_with_nub(chips, crated: chips))
+  click_each(full, ["I have one left over", "None", "Chip 2"])
+  expect headline(full) == "It's Chip 2." and full.has_text(css(".notice"), "Swap them")
+  full.click("Undo Chip 3")
+  expect headline(full) == "It's Chip 3." and full.count(css(".notice")) == 0
+}
+
+test "a tab that slept makes no stray of a twin while another is missing" {
+  tab = open_stock(stock_with_nub(["Chip 1"], crated: ["Chip 1"]))
+  click_each(tab, ["I have one left over", "None", "Chip 3"])
+  newer = stock_with_nub(["Chip 1", "Chip 2"], crated: ["Chip 1"])
+  tab.store(:unsent, "gym", save_text(newer), is_heard: false)
+  tab.click("Yes, crate it")
+  expect total(tab) == "2 found + 0 missing = 2 off the wall"
+  expect tab.is_visible("Chip 2 goes in crate 20.")
 }
