@@ -10,6 +10,14 @@ pub type Stock { pub readonly gym: Gym, pub readonly ledger: Ledger }
   claim every id in @ledger.stripped { @gym.has(id) }
   // Sorting never changes the gym.
   claim every method except [revise, replace_gym] { @gym == old @gym }
+  // No hold is made a stray while one of its twins is missing.
+  claim every method {
+    every hold in old @gym.holds {
+      if (old @ledger).status(hold.id) == :elsewhere and @ledger.status(hold.id) == :found {
+        every missing in (old self).pool() { not missing.is_twin_of(hold) }
+      }
+    }
+  }
 
 // What a new pile can start from.
 pub type Source = wall(Text) | whole_gym | blank

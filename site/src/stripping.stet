@@ -48,7 +48,9 @@ view ColorFirst() {
     "Ask color first"
   </label>
   if hand.is_color_first_unsaved {
-    <small role="status">"This browser couldn't keep that choice, so a reload will forget it."</small>
+    <small role="status">
+      "This browser couldn't keep that choice, so a reload will forget it."
+    </small>
   }
 }
 

@@ -274,6 +274,15 @@ pub proof fn truth_never_misleads(trail: Trail, stock: Stock, held: Hold) {
   }
 }
 
+// The harm to rule out among twins, however the verdict was reached: he's told to swap a hold while
+// a twin isn't crated, or is offered a stray while one is missing.
+pub proof fn no_verdict_miscounts_a_twin(trail: Trail, stock: Stock, named: Hold, twin: Hold) {
+  require trail.stage(stock) == :identified(named)
+  require stock.gym.holds.has(twin) and twin.is_twin_of(named)
+  claim if stock.ledger.status(named.id) == :found { stock.ledger.status(twin.id) == :found }
+  claim if stock.ledger.status(twin.id) == :missing { stock.ledger.status(named.id) == :missing }
+}
+
 // The harm that asking the color is for: a slip of the fingers sends a blue hold to a yellow crate.
 pub proof fn no_slip_names_another_color(trail: Trail, stock: Stock, color: Color) {
   require trail.steps.has(:replied(:saw(color)))
