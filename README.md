@@ -63,7 +63,11 @@ These add to the brief in SPEC.md.
   - Practice keeps the gym that it started with.
 - **Holds of one set that feel the same are twins,** and any will do for another.
   - When only one set's twins are left, the key names the first that's missing, else the first that
-    isn't off the wall, else the first. Near matches offer only that one. A picture names its own hold.
+    isn't off the wall, else the first. Near matches offer only that one.
+  - Missing comes before not off the wall, and that before crated. A picture names its own hold, unless
+    a twin comes before it in that order. Then it names the twin that the key would.
+  - The page never says to swap a hold while one of its twins isn't crated, and never makes a stray of
+    one while a twin is missing.
   - Confirming and undoing affect one twin. "Not this one" refuses them all.
   - If holds of different sets feel the same, the page says so, and shows each one's set and crate.
   - The paper key lists every hold that a line ends on.
@@ -111,7 +115,12 @@ what they return, is only tested.
   color, the key names no hold of another, unless you press a picture or a near match. A pile that's
   all one color isn't asked it, so there a blue stray can still be named as a yellow hold. (`gym`, `trail`)
 - **Of twins, the key names the first that's missing,** else the first that isn't off the wall, else
-  the first. Near matches offer no other. A picture still names its own hold. (`stock`, `trail`)
+  the first. Near matches offer no other. A picture names its own hold, or the key's choice if a twin
+  comes before it. (`stock`, `trail`)
+- **No verdict miscounts a twin,** however it's reached. It names a crated hold only if every twin is
+  crated, and a stray only if none is missing. No confirmation makes a stray while a twin is missing,
+  even from a tab that's out of date. That the advice to swap goes just with a crated hold is only
+  tested. (`trail`, `stock`)
 - **Found and missing add up to what came off the wall,** in all and for each set. Found is the number
   of holds that are crated, and missing is the number still in the pile. Correcting what came off the
   wall never drops a found hold. A set is incomplete just when one of its holds came off the wall and
@@ -129,7 +138,7 @@ what they return, is only tested.
   ranking is proved. That it's given your answers, and every hold that could be offered, is only
   tested. (`nearness`)
 - **A practice pile starts with just the holds that the real one is missing,** and none found, and keeps
-  its gym. Confirming or undoing there changes no other hold. One of its missing holds is in hand for as
+  its gym. Confirming or undoing there changes just one hold. One of its missing holds is in hand for as
   long as any is missing, and stays there until it or a twin is confirmed. (`practice_pile`)
 - **Every gym keeps the limits and the rules for names,** whether it was typed or loaded. It's proved
   that there are at most 60 sets and 500 holds, that no two sets, nor two holds of a set, share a name,
@@ -220,6 +229,7 @@ The print styles have been looked at on a screen, but not on paper. No screen re
   set is refused if another tab has since added a hold to it.
 - A change to the gym withdraws the toast's Undo, which may name the wrong crate. The Crated list
   still has it.
+- If a tab offers a stray because it hasn't heard yet that a twin is missing, confirming crates that twin.
 - In practice, confirming a twin of the hold in hand puts that hold down.
 - A missing list that's copied in practice begins with the line "Practice".
 - A practice hold that an Undo hands over starts with no answers, since any so far were about another.

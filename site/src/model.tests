@@ -78,10 +78,19 @@ fn Model.asks_color(self) -> Bool {
 }
 
 fn Model.verdict(self) -> Hold? {
-  if @remarks.last() is some(:looks_like(hold)) { return hold }
+  if @remarks.last() is some(:looks_like(hold)) {
+    is_behind_a_twin = @gym.any(twin => are_twins(twin, hold) and @place(twin) < @place(hold))
+    return if is_behind_a_twin { @twin_named(hold) } else { hold }
+  }
+
   field = @candidates()
   first = try field.first()
   if field.all(hold => are_twins(hold, first)) { @twin_named(first) } else { none }
+}
+
+// Missing comes before not off the wall, and that before crated.
+fn Model.place(self, hold: Hold) -> Int {
+  if @pile.has(hold) { 1 } else if @crated.has(hold) { 3 } else { 2 }
 }
 
 fn are_twins(a: Hold, b: Hold) -> Bool {

@@ -150,7 +150,7 @@ pub fn confirm(hold: Hold, questions: u8) {
   }
 
   if is_new {
-    offer_undo(@gym.hold(hold.id) else panic("a crated hold is in the gym"))
+    offer_undo(@crated.last() else panic("a hold has just been crated"))
   } else if not @gym.has(hold.id) {
     toasts.show("That hold is no longer in the gym.", kind: :warning)
   }

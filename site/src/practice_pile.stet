@@ -26,16 +26,19 @@ pub fn PracticePile.new(real: Stock, draw: Size) -> PracticePile {
 
 // Returns false if the hold was crated already.
 pub fn PracticePile.crate(edit self, hold: Hold, questions: u8, draw: Size) -> Bool {
+  spec counted = (old @stock).counted_for(hold)
+
   require @stock.gym.holds.has(hold)
   claim result == ((old @stock.ledger).status(hold.id) != :found)
   claim every other: HoldId {
     @stock.ledger.status(other)
-      == if other == hold.id { Status.found } else { (old @stock.ledger).status(other) }
+      == if other == counted.id { Status.found } else { (old @stock.ledger).status(other) }
   }
 
   // Like a real hold, the one in hand stays there if another is confirmed by mistake.
   claim ((old @in_hand) is some(held) and held.is_twin_of(hold)) or @in_hand == old @in_hand
 
+  prove @stock.gym.hold(hold.id) == hold
   is_new = @stock.crate(hold.id, questions)
 
   // The key may name a twin of the hold in hand, which does as well.

@@ -71,6 +71,31 @@ pub fn Stock.twin_to_name(self, hold: Hold) -> Hold {
     else hold
 }
 
+// Which hold is named when this one's picture is pressed.
+pub fn Stock.named_by_picture(self, hold: Hold) -> Hold {
+  claim result.is_twin_of(hold)
+  claim if @gym.holds.has(hold) {
+    result
+      == if any twin in @gym.holds { twin.is_twin_of(hold) and @rank(twin) < @rank(hold) } {
+        @twin_to_name(hold)
+      } else {
+        hold
+      }
+  }
+
+  named = @twin_to_name(hold)
+  if @ledger.status(named.id) == @ledger.status(hold.id) { hold } else { named }
+}
+
+// Which hold a confirmation of this one crates. A verdict offers no stray while a twin is missing,
+// but its tab may not have heard yet that one is.
+pub fn Stock.counted_for(self, hold: Hold) -> Hold {
+  claim result == hold
+    or (@ledger.status(hold.id) == :elsewhere and result.is_twin_of(hold) and @pool().has(result))
+
+  if @ledger.status(hold.id) == :elsewhere { @first_twin(hold, :missing) else hold } else { hold }
+}
+
 fn Stock.first_twin(self, hold: Hold, status: Status) -> Hold? {
   @gym.holds.first_where(other => other.is_twin_of(hold) and @ledger.status(other.id) == status)
 }
@@ -96,11 +121,19 @@ pub fn Stock.set_stripped(edit self, hold: HoldId, is_stripped: Bool) {
 }
 
 // Returns false if the hold was crated already, or is no longer in the gym.
-pub fn Stock.crate(edit self, hold: HoldId, questions: u8) -> Bool {
-  claim result == (@gym.has(hold) and (old @ledger).status(hold) != :found)
-  claim if result { @ledger.status(hold) == :found } else { identical(self, old self) }
+pub fn Stock.crate(edit self, id: HoldId, questions: u8) -> Bool {
+  claim result == (@gym.has(id) and (old @ledger).status(id) != :found)
+  claim if not result { identical(self, old self) }
+  claim if result and @gym.hold(id) is some(hold) {
+    counted = (old self).counted_for(hold).id
+    @ledger.finds.keys() == (old @ledger).finds.keys() + [counted] and every other: HoldId {
+      @ledger.status(other)
+        == if other == counted { Status.found } else { (old @ledger).status(other) }
+    }
+  }
 
-  @gym.has(hold) and @ledger.crate(hold, questions)
+  hold = @gym.hold(id) else return false
+  @ledger.crate(@counted_for(hold).id, questions)
 }
 
 pub fn Stock.undo(edit self, hold: HoldId) { @ledger.undo(hold) }

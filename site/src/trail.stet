@@ -94,7 +94,7 @@ pub fn Trail.candidates(self, stock: Stock) -> List<Hold> {
 pub fn Trail.stage(self, stock: Stock) -> Stage {
   spec field = @candidates(stock)
   claim if @steps.last() is some(:pointed(hold)) {
-    result == :identified(hold)
+    result == :identified(stock.named_by_picture(hold))
   } else {
     match result {
       :asking_color => key.colors_differ(field) and not @steps.has(:replied(:cant_tell_color))
@@ -121,7 +121,7 @@ pub fn Trail.stage(self, stock: Stock) -> Stage {
 
   claim if result is :asking(question) { key.next_question(@pool(stock), @replies()) == question }
 
-  if @steps.last() is some(:pointed(hold)) { return :identified(hold) }
+  if @steps.last() is some(:pointed(hold)) { return :identified(stock.named_by_picture(hold)) }
   (pool, left) = (@pool(stock), @candidates(stock))
   if @is_color_first and key.colors_differ(left) and not @steps.has(:replied(:cant_tell_color)) {
     return :asking_color
@@ -261,6 +261,10 @@ pub proof fn back_reverses_a_step(trail: Trail, step: Step) {
     == if trail.steps.last() is some(:pointed(_)) { after_back(trail) } else { trail }
 }
 
+spec fn is_picked_by_eye(named: Hold, trail: Trail) -> Bool {
+  trail.steps.last() is some(:pointed(hold)) and named.is_twin_of(hold)
+}
+
 // The harm to rule out: a setter who says nothing untrue is sent to the wrong crate, or to none.
 pub proof fn truth_never_misleads(trail: Trail, stock: Stock, held: Hold) {
   require (stock.pool().has(held) or (trail.is_widened() and stock.gym.holds.has(held)))
@@ -269,7 +273,7 @@ pub proof fn truth_never_misleads(trail: Trail, stock: Stock, held: Hold) {
     :asking_color | :asking(_) | :undecided => trail.candidates(stock).has(held)
     :identified(named) => (named.is_twin_of(held)
         and (stock.pool().has(named) or not stock.pool().has(held)))
-      or trail.steps.last() == some(Step.pointed(named))
+      or is_picked_by_eye(named, trail)
     :nothing_fits | :empty_pool => false
   }
 }
@@ -287,7 +291,7 @@ pub proof fn no_verdict_miscounts_a_twin(trail: Trail, stock: Stock, named: Hold
 pub proof fn no_slip_names_another_color(trail: Trail, stock: Stock, color: Color) {
   require trail.steps.has(:replied(:saw(color)))
   claim if trail.stage(stock) is :identified(named) {
-    named.set.color == color or trail.steps.last() == some(Step.pointed(named))
+    named.set.color == color or is_picked_by_eye(named, trail)
   }
 }
 
