@@ -1,0 +1,65 @@
+import test_tabs { BrowserTab, css, wait }
+import ./gym { Gym }
+import ./gyms { chip, set_entry, with_holds, with_set }
+import ./helpers { headline, open_stock, total }
+import ./stock { Stock }
+
+with test_tabs
+
+const too_quick = "Too quick. That press wasn't counted."
+
+type Press = key | click | tap
+
+fn open_fifty_twins() -> BrowserTab {
+  gym = with_holds(with_set(Gym.empty(), set_entry("Feet")), "Feet", "Chip", chip, "50")
+  open_stock(Stock(gym, gym.holds))
+}
+
+fn confirm(tab: BrowserTab, press: Press) {
+  match press {
+    :key => tab.press("y")
+    :click => tab.click("Yes, crate it")
+    :tap => tab.tap("Yes, crate it")
+  }
+}
+
+fn expect_found(tab: BrowserTab, found: Int) {
+  expect total(tab) == "{found} found + {50 - found} missing = 50 off the wall"
+  expect headline(tab) == "It's Chip {found + 1}."
+}
+
+test "of six quick presses one counts, and the verdict says so without moving its buttons" {
+  set_time_limit(120s)
+  tab = open_fifty_twins()
+  (width, height) = each((1280, 800), (375, 740))
+  tab.resize(width, height)
+  press = Press.all[each(0..3)]
+  confirm(tab, press)
+  buttons = tab.bounding_boxes(css(".verdict button"))
+  for _ in 0..5 {
+    wait(450ms)
+    confirm(tab, press)
+  }
+
+  wait(1s)
+  expect_found(tab, 1)
+  expect tab.is_visible(too_quick) and tab.bounding_boxes(css(".verdict button")) == buttons
+  for box in tab.bounding_boxes(css(".verdict :is(button, li)")) {
+    expect not box.overlaps(tab.bounding_box(css("p", text: too_quick)))
+  }
+
+  confirm(tab, press)
+  expect_found(tab, 2)
+  expect not tab.is_visible(too_quick)
+}
+
+test "six presses 0.7 seconds apart all count" {
+  tab = open_fifty_twins()
+  press = Press.all[each(0..3)]
+  for found in 1..=6 {
+    confirm(tab, press)
+    expect_found(tab, found)
+    expect not tab.is_visible(too_quick)
+    wait(700ms)
+  }
+}
