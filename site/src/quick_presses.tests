@@ -1,3 +1,4 @@
+import random
 import test_tabs { BrowserTab, css, wait }
 import ./gym { Gym }
 import ./gyms { chip, set_entry, with_holds, with_set }
@@ -62,4 +63,39 @@ test "six presses 0.7 seconds apart all count" {
     expect not tab.is_visible(too_quick)
     wait(700ms)
   }
+}
+
+test "in any run of keys, clicks and taps, each one is either counted or said not to be" {
+  set_time_limit(120s)
+  var rng = random.new(each(0..4)), found = 0
+  tab = open_fifty_twins()
+  gaps = [20ms, 250ms, 450ms, 550ms, 700ms, 3s]
+  for turn in 0..30 {
+    gap = gaps[rng.below(gaps.size)]
+    wait(gap)
+    confirm(tab, Press.all[rng.below(3)])
+    is_counted = turn == 0 or gap > 500ms
+    found += Int(is_counted)
+    expect_found(tab, found)
+    expect tab.is_visible(too_quick) == not is_counted
+  }
+}
+
+// Each of these takes the verdict away, and brings one back.
+const detours: List<Text> = [
+  "Crates|Sort",
+  "Not this one|Back",
+  "No pile nearby? Hand me a hold|Stop practicing",
+]
+
+test "the words go with their verdict" {
+  tab = open_fifty_twins()
+  for _ in 0..2 { tab.press("y") }
+  expect tab.is_visible(too_quick)
+  for label in detours[each(0..detours.size)].split('|') {
+    tab.click(label)
+    expect not tab.is_visible(too_quick)
+  }
+
+  expect_found(tab, 1)
 }
