@@ -90,6 +90,11 @@ These add to the brief in SPEC.md.
   the page says so.** With storage full or blocked, every screen says "Not saved on this device", and
   that "Save a copy" keeps the gym. The warning can't be dismissed, covers nothing and isn't printed.
   It goes when a save succeeds.
+- **Confirmations that follow straight on have to be over half a second apart.** That's a limit, since
+  the page can't tell a quicker one from a double press. When confirming one hold leads straight to the
+  next verdict, as among twins or for the last hold, a further key, click or tap within half a second of
+  the previous one, counted or not, is refused. The verdict then says "Too quick. That press wasn't
+  counted.", without moving its buttons, until a confirmation counts or the verdict goes.
 
 ## The rules, and what's proved
 
@@ -180,6 +185,7 @@ These are only tested.
   versions' saves, storage that's full or damaged, and a tab that has missed another's changes.
 - That a reload brings back the gym and the pile, or else that the page was warning. Drawn sessions
   try that with full storage, and `stet test --scripts` with blocked storage.
+- The half second between confirmations, in drawn runs of keys, clicks and taps.
 - The numbers that "How many" gives, and the reason for each refusal.
 - Which walls are offered, and which holds each one puts in a new pile.
 - That a hold you've pressed or refused follows later changes to it.
@@ -211,7 +217,7 @@ The print styles have been looked at on a screen, but not on paper. No screen re
   such as small for medium, counts half as much as another.
 - You can then search the whole gym. Confirming a stray adds it to what came off the wall. Undoing
   that takes it off the list again, unless you've since ticked its whole set on Wall.
-- The last hold is named without a question, so a second Y within half a second doesn't confirm it.
+- Between two verdicts that took no questions, the page doesn't scroll, so the button stays in place.
 - A hold counts as missing until it's confirmed.
 - The pile is saved in the browser and shared by its tabs. Answers about the hold in hand don't
   outlast a reload.

@@ -1,9 +1,10 @@
 // The state of the one hold that the setter has picked up. Where the key has got to follows from
 // his steps and from the gym and its pile, so it stays right when those change partway through.
 import storage
-import ./collection { Hold }
+import ./collection { Hold, HoldId }
 import ./key { Reply }
 import ./pile
+import ./screens
 import ./trail { Step, Trail }
 
 // This is read only as the page opens, so that no other tab can change a hold or practice partway.
@@ -76,9 +77,41 @@ pub fn set_color_first(is_color_first: Bool) {
   @taken = Trail(is_color_first)
 }
 
-pub fn confirm(hold: Hold) {
+const double_press_ms = 500.0
+
+// The verdict that's showing, as its hold and whether that's in the practice pile.
+live verdict: (HoldId, Bool)? = if screens.current == :sorting and @stage is :identified(hold) {
+  (hold.id, pile.is_practicing)
+} else {
+  none
+}
+
+// A verdict that a confirmation led straight to, so that a double press would crate it unseen.
+data Sequel { verdict: (HoldId, Bool), pressed_at: F64, was_too_quick: Bool = false }
+
+var sequel: Sequel? = none
+
+pub live follows_a_confirmation = @sequel is not none
+pub live was_too_quick = @sequel?.was_too_quick else false
+
+task forget_sequel {
+  run while @sequel is some(it) and @verdict != it.verdict
+
+  @sequel = none
+}
+
+// `pressed_at` is the event's own time, since a busy page may hear a double press late.
+pub fn confirm(hold: Hold, pressed_at: F64) {
+  if @sequel is some(last) and pressed_at - last.pressed_at <= double_press_ms {
+    @sequel = Sequel { ..last, pressed_at, was_too_quick: true }
+    return
+  }
+
   pile.confirm(hold, u8(key.questions_asked(@replies)))
-  start_again()
+
+  // While he counts off twins, scrolling would take the button from under his finger.
+  if @steps.is_empty() and @verdict is not none { Window.focus("headline") } else { start_again() }
+  @sequel = @verdict.map(next => Sequel { verdict: next, pressed_at })
 }
 
 // The button that was pressed has usually gone, and a screen reader should read what came next.

@@ -1,5 +1,5 @@
 import json
-import test_tabs { BrowserTab, css, open_tab }
+import test_tabs { BrowserTab, css, open_tab, wait }
 import ./collection { Hold }
 import ./features { Feature, Question }
 import ./invented { Piece, invented_gym }
@@ -69,6 +69,7 @@ pub fn answer_for(tab: BrowserTab, row: Piece) {
 pub fn crate(tab: BrowserTab, row: Piece) {
   answer_for(tab, row)
   expect headline(tab) == "It's {row.hold().name}."
+  if tab.count(css(".reply")) == 0 { wait(600ms) }  // Any sooner, and it may be too quick.
   tab.click("Yes, crate it")
 }
 

@@ -10,10 +10,8 @@ import ./screens
 type Move = reply(Reply) | confirm(Hold) | back
 
 const digits: List<Keys> = ["1", "2", "3", "4", "5", "6", "7", "8", "9"]
-const double_press_ms = 500.0  // As long as Stet allows for a double click.
 
 var listener = shortcuts.Listener()
-var last_yes_at: F64? = none
 
 pub fn press(event: KeyEvent) {
   // A key that's held down would answer questions that nobody has read.
@@ -21,12 +19,7 @@ pub fn press(event: KeyEvent) {
   move = @listener.press(event, commands()) else return
   match move {
     :reply(reply) => hand.reply(reply)
-    :confirm(hold) => {
-      // The pool's last hold is named without a question, so a double press would crate it unseen.
-      is_double = @last_yes_at is some(time) and event.time_stamp - time < double_press_ms
-      @last_yes_at = event.time_stamp
-      if not (is_double and hand.steps.is_empty()) { hand.confirm(hold) }
-    }
+    :confirm(hold) => hand.confirm(hold, event.time_stamp)
     :back => hand.back()
   }
 }

@@ -452,8 +452,10 @@ fn play_session(first_tab: BrowserTab, start: Model, seed: Int, may_practice: Bo
 
     group = groups[rng.below(groups.size)]
     move = group[rng.below(group.size)]
+
+    // Any sooner, and it may be too quick.
+    if move is :confirm(_) and models[at].remarks.is_empty() { wait(600ms) }
     if models[at].key_for(move) is some(pressed) and rng.below(2) == 0 {
-      if move is :confirm(_) { wait(600ms) }  // Any sooner, and it may be a double press.
       tabs[at].press(pressed)
     } else {
       models[at].play_on_page(tabs[at], move)

@@ -2,7 +2,7 @@ import random
 import test_tabs { BrowserTab, css, wait }
 import ./gym { Gym }
 import ./gyms { chip, set_entry, with_holds, with_set }
-import ./helpers { headline, open_stock, total }
+import ./helpers { headline, open_pile, open_stock, total }
 import ./stock { Stock }
 
 with test_tabs
@@ -29,6 +29,12 @@ fn expect_found(tab: BrowserTab, found: Int) {
   expect headline(tab) == "It's Chip {found + 1}."
 }
 
+// A button shrinks a little around its middle while it's pressed, which outlasts a tap.
+fn button_middles(tab: BrowserTab) -> List<(F64, F64)> {
+  tab.bounding_boxes(css(".verdict button"))
+    .map(box => ((box.x + box.width / 2.0).round(), (box.y + box.height / 2.0).round()))
+}
+
 test "of six quick presses one counts, and the verdict says so without moving its buttons" {
   set_time_limit(120s)
   tab = open_fifty_twins()
@@ -36,7 +42,7 @@ test "of six quick presses one counts, and the verdict says so without moving it
   tab.resize(width, height)
   press = Press.all[each(0..3)]
   confirm(tab, press)
-  buttons = tab.bounding_boxes(css(".verdict button"))
+  buttons = button_middles(tab)
   for _ in 0..5 {
     wait(450ms)
     confirm(tab, press)
@@ -44,7 +50,7 @@ test "of six quick presses one counts, and the verdict says so without moving it
 
   wait(1s)
   expect_found(tab, 1)
-  expect tab.is_visible(too_quick) and tab.bounding_boxes(css(".verdict button")) == buttons
+  expect tab.is_visible(too_quick) and button_middles(tab) == buttons
   for box in tab.bounding_boxes(css(".verdict :is(button, li)")) {
     expect not box.overlaps(tab.bounding_box(css("p", text: too_quick)))
   }
@@ -98,4 +104,33 @@ test "the words go with their verdict" {
   }
 
   expect_found(tab, 1)
+}
+
+test "on a short phone, the button stays under the finger that's counting off twins" {
+  set_time_limit(120s)
+  tab = open_fifty_twins()
+  tab.resize(340, 560)
+  tab.scroll_by(css("html"), 0.0, 120.0)
+  wait(1s)
+  buttons = button_middles(tab)
+  tab.tap("Yes, crate it")
+  wait(1s)
+  expect_found(tab, 1)
+  expect button_middles(tab) == buttons and tab.is_focused(css("h2"))
+}
+
+test "a double click on an answer doesn't confirm the verdict that it leads to" {
+  set_time_limit(120s)
+  tab = open_pile([:bagel, :titan])
+  tab.resize(375, 600)
+  tab.click("Both hands")
+  button = tab.bounding_box("Yes, crate it")
+  tab.click("Back")
+  answer = tab.bounding_box("Both hands")
+  y = max(button.y, answer.y) + 4.0 - answer.y
+  expect answer.overlaps(button)
+  wait(1s)
+  tab.point_at("Both hands", 50.0, y)
+  tab.double_click("Both hands")
+  expect headline(tab) == "It's Titan." and total(tab) == "0 found + 2 missing = 2 off the wall"
 }

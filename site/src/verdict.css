@@ -45,7 +45,22 @@
 
 .notice { margin: 0; padding: 0.6rem 0.9rem; border-radius: 6px; background: #fbe9b7; }
 
+/* It lies in the gap above the buttons, so that it moves none, and no finger hides it. */
+.buttons { position: relative; }
+
+.too-quick {
+  position: absolute;
+  bottom: calc(100% + 0.15rem);
+  margin: 0;
+  color: var(--missing);
+  font-size: 0.95rem;
+  font-weight: 700;
+  line-height: 1;
+  white-space: nowrap;
+}
+
 @media (max-width: 44rem) {
+  .buttons { margin-top: 0.35rem; }
   .verdict { grid-template-columns: minmax(0, 1fr); gap: 1rem; }
   button.big { flex: 1; padding-inline: 0.6rem; }
   .specimen :global(svg.picture) { max-width: min(10rem, 16vh); }

@@ -36,7 +36,16 @@ view Decision(hold: Hold) {
     </p>
   }
   <div class="buttons">
-    <button class="big primary" aria-keyshortcuts="Y" on.click={hand.confirm(hold)}>
+    <p class="too-quick" role="status">
+      if hand.was_too_quick { "Too quick. That press wasn't counted." }
+    </p>
+    // Stet would drop a second click without a word. It still does after an answer or a picture.
+    <button
+      class="big primary"
+      aria-keyshortcuts="Y"
+      data-allow-double-press={if hand.follows_a_confirmation { "" } else { none }}
+      on.click={hand.confirm(hold, event.time_stamp)}
+    >
       if @status == :found { "I've swapped them" } else { "Yes, crate it" }
     </button>
     <button class="big" aria-keyshortcuts="N" on.click={hand.reply(:not_this(hold))}>
