@@ -1,0 +1,59 @@
+#!/usr/bin/env python3
+"""The paper key's forks begin on its first sheet, and in practice every sheet says so.
+
+A page test isn't split into sheets, so this prints the built page to PDF, and reads that.
+"""
+import base64
+import re
+import tempfile
+
+from support import pdf
+from support.chromium import Browser, serve_site
+
+PAPERS = {"A4": (8.27, 11.69), "Letter": (8.5, 11)}
+CRATES, PAPER_KEY = 2, 3
+
+
+def printed(browser, screen, paper):
+    browser.click(f"[role=tab]:nth-child({screen})")
+    width, height = PAPERS[paper]
+    reply = browser.call("Page.printToPDF", paperWidth=width, paperHeight=height)
+    return pdf.sheets(base64.b64decode(reply["data"]))
+
+
+def check_mark(sheet, is_practice, where):
+    marks = [line for line in sheet if "Practice" in line.text]
+    assert len(marks) == is_practice, f"{where}: a sheet has {len(marks)} marks"
+    for mark in marks:
+        level = [line.text for line in sheet
+                 if line.y - line.size / 4 < mark.y + mark.size
+                 and mark.y - mark.size / 4 < line.y + line.size]
+        assert level == ["Practice"], f"{where}: the mark runs into {level}"
+
+
+def forks_on(sheet):
+    return [int(fork[1]) for line in sheet if (fork := re.match(r"(\d+)\. ", line.text))]
+
+
+def check_pile(browser, name):
+    """Prints both screens on both papers, for real and then in practice."""
+    for is_practice in [False, True]:
+        browser.click("[role=tab]")  # Sort.
+        if is_practice:
+            browser.click(".offer")
+        for paper in PAPERS:
+            where = f"{name}, on {paper}{', in practice' * is_practice}"
+            key = printed(browser, PAPER_KEY, paper)
+            count = browser.evaluate("document.querySelectorAll('.couplet').length")
+            assert 1 in forks_on(key[0]), f"{where}: fork 1 isn't on the first sheet"
+            assert sum(map(forks_on, key), []) == list(range(1, count + 1)), where
+            for sheet in key + printed(browser, CRATES, paper):
+                check_mark(sheet, is_practice, where)
+    browser.click(".practice-mark button")
+    return count
+
+
+address = serve_site()
+with tempfile.TemporaryDirectory(ignore_cleanup_errors=True) as profile:
+    with Browser(profile, address) as browser:
+        assert check_pile(browser, "The Cave") == 32
