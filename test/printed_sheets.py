@@ -4,6 +4,8 @@
 A page test isn't split into sheets, so this prints the built page to PDF, and reads that.
 """
 import base64
+import json
+import random
 import re
 import tempfile
 
@@ -53,7 +55,36 @@ def check_pile(browser, name):
     return count
 
 
+def piles(invented):
+    """Where a sheet ends depends on the pile, so these run from part of one sheet to many."""
+    rng = random.Random(1)
+    for size in [20, 44, 48, 50, 54, 56, 60, 86]:
+        yield f"{size} drawn holds", invented, rng.sample(invented["holds"], size)
+
+    def copies(holds, count):
+        return [{**holds[at % len(holds)], "id": f"h{at}", "name": "W" * 21 + str(at)}
+                for at in range(count)]
+
+    others = [hold for hold in invented["holds"] if hold["feel"]["fingers"] != "toe"]
+    chip = next(hold for hold in invented["holds"] if hold not in others)
+    for name, holds in [("a first fork that's taller than a sheet", copies([chip], 200) + others),
+                        ("the largest pile", copies(invented["holds"], 500))]:
+        yield name, {**invented, "holds": holds}, holds
+
+
+SAVE_KEY = "Object.keys(localStorage).find(key => key.endsWith('gym'))"
+
 address = serve_site()
 with tempfile.TemporaryDirectory(ignore_cleanup_errors=True) as profile:
     with Browser(profile, address) as browser:
         assert check_pile(browser, "The Cave") == 32
+        browser.click("[role=tab]")  # Sort.
+        browser.click("[data-hold=bagel] button")
+        browser.click(".verdict .primary")
+        invented = json.loads(browser.evaluate(f"localStorage[{SAVE_KEY}]"))["gym"]
+        for name, gym, holds in piles(invented):
+            save = {"gym": gym, "pile": {"stripped": [hold["id"] for hold in holds], "finds": {}}}
+            browser.evaluate(
+                f"localStorage[{SAVE_KEY}] = {json.dumps(json.dumps(save))}, location.reload()")
+            browser.expect_total(f"0 found + {len(holds)} missing = {len(holds)} off the wall")
+            check_pile(browser, name)
