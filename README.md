@@ -35,8 +35,8 @@ These add to the brief in SPEC.md.
   that's saved. In either pile, found and missing add up to what came off the wall, and an Undo
   changes only its own hold, in the pile where it was confirmed.
   - "Hand me a hold" starts afresh, with the holds that the real pile is missing, and none found.
-  - The totals, Sort, Crates and Paper key then show that pile, marked "Practice", also in print. The
-    usual rules apply to it.
+  - The totals, Sort, Crates and Paper key then show that pile, marked "Practice". So is every printed
+    sheet, clear of the other print. The usual rules apply to it.
   - A hold stays in hand until it's confirmed. If an Undo refills a used-up pile, that hold is handed
     over again.
   - Practice ends by "Stop practicing", opening Wall or reloading, and not by using up the pile. The
@@ -95,6 +95,7 @@ These add to the brief in SPEC.md.
   next verdict, as among twins or for the last hold, a further key, click or tap within half a second of
   the previous one, counted or not, is refused. The verdict then says "Too quick. That press wasn't
   counted.", without moving its buttons, until a confirmation counts or the verdict goes.
+- **The paper key's forks begin on its first sheet,** on A4 and on Letter.
 
 ## The rules, and what's proved
 
@@ -197,8 +198,10 @@ These are only tested.
 - The order of the colors, and their keys.
 - Confirmations outlast a browser that's killed. `stet test --scripts` tries that, and needs Python.
 - The paper key leads to each hold exactly once.
+- Where the forks begin, and the mark on each sheet. `stet test --scripts` prints piles of 20 to 500
+  holds to PDF, and reads them.
 
-The print styles have been looked at on a screen, but not on paper. No screen reader has been tried.
+Printing has been tried to PDF, but not on paper. No screen reader has been tried.
 
 ## Where the brief was silent
 

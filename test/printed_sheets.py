@@ -27,10 +27,8 @@ def check_mark(sheet, is_practice, where):
     marks = [line for line in sheet if "Practice" in line.text]
     assert len(marks) == is_practice, f"{where}: a sheet has {len(marks)} marks"
     for mark in marks:
-        level = [line.text for line in sheet
-                 if line.y - line.size / 4 < mark.y + mark.size
-                 and mark.y - mark.size / 4 < line.y + line.size]
-        assert level == ["Practice"], f"{where}: the mark runs into {level}"
+        near = [line.text for line in sheet if line.left < mark.right]
+        assert near == ["Practice"], f"{where}: the mark shares its margin with {near}"
 
 
 def forks_on(sheet):

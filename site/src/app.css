@@ -84,5 +84,13 @@ header:has(.unsaved) + main :global(*) { scroll-margin-top: 15rem; }
 }
 
 @media print {
+  /* Room at the foot that doesn't fit would take a whole paper key with it to the next sheet. */
+  .page { padding-bottom: 0; }
+
+  /* This is for the mark in practice.css. Room at each sheet's top wouldn't do, since Chromium
+     lets a tall crate spill into it. */
+  .page.practicing { padding-inline: 6rem 0; }
+
+  header:has(.unsaved) { position: static; }
   .unsaved { display: none; }
 }

@@ -78,7 +78,12 @@ claim never uses hand.set_color_first except [stripping.ColorFirst]
 view Page() {
   live has_long_names = pile.gym.holds.any(hold => hold.name.char_count() > 10)
 
-  <div class="page light" class.long-names={@has_long_names} on.keydown={keyboard.press(event)}>
+  <div
+    class="page light"
+    class.long-names={@has_long_names}
+    class.practicing={pile.is_practicing}
+    on.keydown={keyboard.press(event)}
+  >
     <header>
       <h1>"Key to Washed Holds"</h1>
       <tabs.Tabs

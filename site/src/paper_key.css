@@ -29,4 +29,7 @@ i { font-weight: 700; }
   .spaced { display: block; }
   .couplets { columns: 3; column-gap: 1.2rem; margin-top: 1rem; font-size: 8pt; }
   .couplet { padding-bottom: 0.5rem; }
+
+  /* One that ends on many twins may not fit under the heading, but still has to begin there. */
+  .couplet:first-child { break-inside: auto; }
 }

@@ -35,5 +35,7 @@
 }
 
 @media print {
+  /* What's fixed is printed on every sheet. */
+  .practice-mark { position: fixed; top: 0.5rem; left: 0; padding: 0.15rem 0.3rem; }
   .practice-mark button { display: none; }
 }

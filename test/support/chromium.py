@@ -39,7 +39,7 @@ class Browser:
         self.process.stdin.write(json.dumps(command).encode() + b"\0")
         self.process.stdin.flush()
         while True:
-            message = b""
+            message = bytearray()
             while (byte := self.process.stdout.read(1)) != b"\0":
                 assert byte, "Chromium has gone"
                 message += byte

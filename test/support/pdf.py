@@ -5,14 +5,14 @@ import zlib
 from typing import NamedTuple
 
 NUMBERS = rb"((?:-?[\d.]+ )+)"
-OPERATOR = re.compile(rb"(?m)^(q|Q)$|" + NUMBERS + rb"(cm|Tm)|/(F\d+) ([\d.]+) Tf|<(\w+)> Tj")
+OPERATOR = re.compile(rb"(?m)^(q|Q)$|" + NUMBERS + rb"(cm|Tm|Td)|/(F\d+) ([\d.]+) Tf|<(\w+)> Tj")
 
 
 class Line(NamedTuple):
-    """Its baseline is `y` points above the foot of the sheet, and its type `size` points high."""
+    """Its ends are in points from the sheet's left edge. `right` allows for the widest letter."""
     text: str
-    y: float
-    size: float
+    left: float
+    right: float
 
 
 def sheets(pdf):
@@ -29,10 +29,11 @@ def sheets(pdf):
         fonts = {name: letters(stream(referred(objects[number], b"/ToUnicode")))
                  for name, number in re.findall(rb"/(F\d+) (\d+) 0 R", page)}
         pieces = pieces_in(stream(referred(page, b"/Contents")), fonts)
-        return [Line("".join(piece.text for piece in line), y, size)
-                for (y, size), line in itertools.groupby(pieces, lambda it: (it.y, it.size))]
+        for _, group in itertools.groupby(pieces, lambda it: it[0]):
+            line = [piece for _, piece in group]
+            yield Line("".join(piece.text for piece in line), line[0].left, line[-1].right)
 
-    return [lines(body) for body in objects.values() if re.match(rb"<</Type /Page\n", body)]
+    return [list(lines(body)) for body in objects.values() if re.match(rb"<</Type /Page\n", body)]
 
 
 def letters(table):
@@ -47,7 +48,7 @@ def letters(table):
 
 
 def pieces_in(drawing, fonts):
-    """Nothing is turned, so a transform is just a vertical scale and shift."""
+    """Nothing is turned, so a transform is just a scale, and a shift across."""
     scale, shift, saved = 1, 0, []
     for word, numbers, move, name, points, glyphs in OPERATOR.findall(drawing):
         numbers = [float(number) for number in numbers.split()]
@@ -56,12 +57,14 @@ def pieces_in(drawing, fonts):
         elif word == b"Q":
             scale, shift = saved.pop()
         elif move == b"cm":
-            scale, shift = scale * numbers[3], shift + scale * numbers[5]
+            scale, shift = scale * numbers[0], shift + scale * numbers[4]
         elif move == b"Tm":
-            baseline = numbers[5]
+            x, baseline = numbers[4:]
+        elif move == b"Td":
+            x += numbers[0]
         elif name:
             font, size = fonts[name], float(points)
         elif glyphs:
-            codes = re.findall(rb".{4}", glyphs)
-            text = "".join(font[int(code, 16)] for code in codes)
-            yield Line(text, shift + scale * baseline, abs(scale) * size)
+            text = "".join(font[int(code, 16)] for code in re.findall(rb".{4}", glyphs))
+            left = shift + scale * x
+            yield (baseline, size), Line(text, left, left + scale * size * len(text))
