@@ -1,11 +1,13 @@
 import test_tabs { BrowserTab, css, open_tab }
 import ./features { Feature }
 import ./gym { Gym }
-import ./gyms { bucket, chip, small_gym }
+import ./gyms { bucket, chip, names_of, small_gym }
 import ./helpers {
   alert, click_each, crate, headline, open_pile, open_stock, pile_text, piles_offered, save_text,
   stock_of, total,
 }
+import ./listing
+import ./save { Save }
 import ./stock { Stock }
 
 with test_tabs
@@ -240,4 +242,48 @@ test "the forms show each answer's hint, and fit a small phone" {
 
     tab.click("Cancel")
   }
+}
+
+test "a name that differs only in its spaces is taken, and one that can't be seen is blank" {
+  set_time_limit(120s)
+  tab = open_stock(Stock(small_gym(), []))
+  click_each(tab, ["Wall", "Edit the gym"])
+  for (name, why) in [
+    ("Chip  1", "Two holds of Feet can't both be named “Chip 1”."),
+    ("Chip\u{a0}2", "Two holds of Feet can't both be named “Chip 2”."),
+    ("Chip 3\u{200b}", "Two holds of Feet can't both be named “Chip 3”."),
+    ("\u{200b}", "A name can't be blank."),
+  ] {
+    enter_holds(tab, "Feet", name, chip)
+    expect alert(tab) == why and tab.value("Name") == name
+    tab.click("Cancel")
+  }
+
+  enter_holds(tab, "Feet", "Chip1", chip)
+  enter_set(tab, "Big  Feet", "3")
+  expect names_of(saved_gym(tab).pieces("Feet")) == ["Chip 1", "Chip 2", "Chip 3", "Chip1"]
+  expect saved_gym(tab).sets[2].name == "Big Feet"
+}
+
+fn saved_gym(tab: BrowserTab) -> Gym {
+  saved = tab.stored(:unsent, "gym") else panic("nothing is saved")
+  (Save.read(saved) else panic("the save is damaged")).stock().gym
+}
+
+// The small gym, with names that the forms used to accept.
+fn with_untidy_names(text: Str) -> Text {
+  text.replace("Chip 2", "Chip  1").replace("Chip 3", "\u{200b}").replace("Kids' ", "Kids'  ")
+}
+
+test "a gym with untidy names still opens, loads and can be added to" {
+  set_time_limit(120s)
+  tab = open_tab("/")
+  tab.store(:unsent, "gym", with_untidy_names(save_text(Stock(small_gym(), small_gym().holds))))
+  tab.reload()
+  expect alert(tab) == "" and total(tab) == "0 found + 4 missing = 4 off the wall"
+  click_each(tab, ["Wall", "Edit the gym", "Save a copy"])
+  names: List<Text> = ["Chip 1", "Chip  1", "\u{200b}", "Bucket"]
+  expect names_of(listing.read_copy(tab.downloads()[0].text()).holds) == names
+  enter_holds(tab, "Feet", "Ear", chip)
+  expect names_of(saved_gym(tab).holds) == names + ["Ear"]
 }
