@@ -52,11 +52,17 @@ These add to the brief in SPEC.md.
   - A set has a name, a crate from 1 to 999, a color, a surface and perhaps a wall. Wall offers each
     wall that a set names. A hold has a name, a set and seven answers.
   - "How many", from 1 to 50, adds several alike, with the lowest free numbers. A single one gets none.
+  - The forms first drop zero-width spaces from a set's, hold's or wall's name, and turn each run of
+    white space into one space. A name with nothing visible counts as blank.
+  - Other look-alikes are a limit. Names can still look the same if they differ by another invisible
+    character, such as a soft hyphen, or by letters of different scripts, such as Latin and Cyrillic "o".
   - Names are trimmed, have 1 to 24 characters, and are compared ignoring case. No two sets share one,
     nor two holds of a set. Lists keep the order of entry.
   - A bad entry is refused whole, says why, and keeps what was typed.
   - The gym is saved, and shared by tabs. Earlier saves open with the invented gym. An unreadable gym
     is reported.
+- **Every gym, pile and copy that an earlier version opened still opens, unchanged.** So a saved or
+  loaded gym can have untidy names, and a new name can look like one of those.
 - **Short of replacing it after a yes, no change to the gym changes which holds are found or missing.**
   - A new hold isn't off the wall yet. One that's changed shows everywhere as it is now.
   - Removing a hold or a set asks first, and is refused while any of its holds is off the wall.
@@ -148,8 +154,8 @@ what they return, is only tested.
   long as any is missing, and stays there until it or a twin is confirmed. (`practice_pile`)
 - **Every gym keeps the limits and the rules for names,** whether it was typed or loaded. It's proved
   that there are at most 60 sets and 500 holds, that no two sets, nor two holds of a set, share a name,
-  and that every name has been checked. That the check allows just trimmed names of 1 to 24 characters
-  is only tested. (`gym`)
+  and that every name has been checked. That the check allows just trimmed names of 1 to 24 characters,
+  and that the forms tidy a name first, are only tested. (`gym`)
 - **Adding, changing and removing leave found and missing as they were.** The pile never lists a hold
   that the gym lacks, no hold that's off the wall is removed, and a new one isn't off the wall. A hold
   goes only by a removal that names it. A change that's refused changes nothing. That a good change is
@@ -232,6 +238,8 @@ Printing has been tried to PDF, but not on paper. No screen reader has been trie
   pile or else The Cave. The next change saves over it. If only the pile can't be read, the gym is
   kept, with a blank pile.
 - A letter with its accent, or an emoji, is one character. A number from "How many" counts toward the 24.
+- The zero-width spaces are U+200B, U+2060 and U+FEFF. Joiners stay, since emoji and some scripts need
+  them. A saved name is tidied only if you edit it, and picking a suggested wall keeps its spelling.
 - A wall's name follows the rules for names. Walls that differ only in case are one, spelled as their
   first set has it. A hold that's moved keeps its place in the order of entry.
 - If two tabs change one set or hold, each saves only the fields that it changed. A yes to removing a

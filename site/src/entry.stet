@@ -12,6 +12,9 @@ pub data SetEntry {
   color: Color? = none,
   surface: Feature? = none,
   wall: Text = "",
+  // What the form itself put in those fields, from the saved gym.
+  given_name: Text = "",
+  given_wall: Text = "",
 }
 
 pub fn SetEntry.of(set: HoldSet) -> SetEntry {
@@ -21,15 +24,22 @@ pub fn SetEntry.of(set: HoldSet) -> SetEntry {
     color: set.color,
     surface: set.surface,
     wall: set.wall else "",
+    given_name: set.name,
+    given_wall: set.wall else "",
   }
 }
 
+pub fn SetEntry.pick_wall(edit self, wall: Str) {
+  @wall = wall
+  @given_wall = wall
+}
+
 pub fn SetEntry.hold_set(self, id: SetId) -> HoldSet {
-  name = name_from(@name)
+  name = name_from(@name, @given_name)
   crate = Crate.of(whole_number(@crate) else fail Refusal.bad_crate) else fail Refusal.bad_crate
   color = @color else fail Refusal.no_color
   surface = @surface else fail Refusal.unanswered(:surface)
-  wall = unicode.trim(@wall)
+  wall = tidy(@wall, @given_wall)
   HoldSet { id, name, crate, color, surface, wall: if wall.is_empty() { none } else { wall } }
 }
 
@@ -38,17 +48,18 @@ pub data HoldEntry {
   name: Text = "",
   answers: Map<Question, Feature> = Map(),
   how_many: Text = "1",
+  given_name: Text = "",
 }
 
 pub const hold_questions: List<Question> = Question.all.filter(question => question != :surface)
 
 pub fn HoldEntry.of(hold: Hold) -> HoldEntry {
   answers = Map.of(hold_questions, question => (question, hold.answer(question)))
-  HoldEntry { set: hold.set.id, name: hold.name, answers }
+  HoldEntry { set: hold.set.id, name: hold.name, answers, given_name: hold.name }
 }
 
 pub fn HoldEntry.details(self) -> Details {
-  name = name_from(@name)
+  name = name_from(@name, @given_name)
   feel = Feel {
     fingers: @answer(:fingers),
     thumb: @answer(:thumb),
@@ -71,10 +82,34 @@ fn HoldEntry.answer(self, question: Question) -> Feature {
 }
 
 // Gym.of checks names too, but by then a blank one may have been given a number.
-fn name_from(typed: Str) -> Text {
-  name = unicode.trim(typed)
+fn name_from(typed: Str, given: Str) -> Text {
+  name = tidy(typed, given)
   check_name(name)
   name
+}
+
+// A saved gym may have an untidy name. Tidying one that he has left alone would rename it unasked,
+// or split its wall in two.
+fn tidy(typed: Str, given: Str) -> Text {
+  if typed == given { return typed }
+  var kept = ""
+  for character in typed.chars {
+    if not is_zero_width_space(character) { kept.push_char(character) }
+  }
+
+  if kept.chars.any(is_visible) { unicode.words(kept).join(" ") } else { "" }
+}
+
+// The joiners aren't among these, since emoji and some scripts are spelled with them.
+fn is_zero_width_space(character: Char) -> Bool {
+  character is '\u{200b}' | '\u{2060}' | '\u{feff}'
+}
+
+fn is_visible(character: Char) -> Bool {
+  not character.is_space()
+    and not unicode.is_default_ignorable(character)
+    and unicode.category(character) is not :control | :format
+    and character != '\u{2800}'  // This is a braille cell with no dots.
 }
 
 fn whole_number(typed: Str) -> Int? { unicode.trim(typed).to_int() }

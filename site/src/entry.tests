@@ -46,3 +46,9 @@ test "whatever is typed, each name is saved with single spaces, or else is blank
     expect hold_entry("id", typed, chip).details() fails Refusal.no_name
   }
 }
+
+test "an emoji keeps its joiner, and a name's length is counted once it's tidy" {
+  climber = "\u{1f9d7}\u{200d}\u{2640}\u{fe0f}"
+  expect set_entry(climber).hold_set("id").name == climber
+  expect set_entry("{"x".repeat(22)} \u{200b} y").hold_set("id").name == "{"x".repeat(22)} y"
+}

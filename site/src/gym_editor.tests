@@ -1,4 +1,4 @@
-import test_tabs { BrowserTab, css, open_tab }
+import test_tabs { BrowserTab, css, open_tab, role }
 import ./features { Feature }
 import ./gym { Gym }
 import ./gyms { bucket, chip, names_of, small_gym }
@@ -286,4 +286,28 @@ test "a gym with untidy names still opens, loads and can be added to" {
   expect names_of(listing.read_copy(tab.downloads()[0].text()).holds) == names
   enter_holds(tab, "Feet", "Ear", chip)
   expect names_of(saved_gym(tab).holds) == names + ["Ear"]
+}
+
+test "an untidy name that's left alone, or a wall that's picked, stays as it was saved" {
+  set_time_limit(120s)
+  tab = open_tab("/")
+  untidy = with_untidy_names(save_text(Stock(small_gym(), []))).replace("Jugs", "Big  Jugs")
+  tab.store(:unsent, "gym", untidy)
+  before = saved_gym(tab)
+  click_each(tab, ["Wall", "Edit the gym"])
+  for at in 2..=3 {
+    click_each(tab, [css("[data-set=Feet] .pieces :nth-child({at}).plain"), "Large", "Save"])
+  }
+
+  click_each(tab, [css(".set:last-child .ghost"), "Pink", "Save", "Add a set"])
+  for (field, text) in [("Name", "Ears"), ("Crate", "3"), ("Wall (optional)", "Kid")] {
+    tab.type(field, text)
+  }
+
+  click_each(tab, [role(:option), "Pink", "Gritty", "Save"])
+  after = saved_gym(tab)
+  expect names_of(after.holds) == names_of(before.holds)
+  expect after.holds.count(hold => hold.has(:large)) == 3
+  expect after.sets.map(set => set.name) == ["Feet", "Big  Jugs", "Ears"]
+  expect after.sets[1].color == :pink and after.sets.all(set => set.wall == "Kids'  Corner")
 }

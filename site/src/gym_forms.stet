@@ -65,7 +65,7 @@ view SetForm(opened: HoldSet?, on.close) {
         text={@typed.wall}
         options={@walls}
         on.input={@typed.wall = value}
-        on.pick={@typed.wall = value}
+        on.pick={@typed.pick_wall(value)}
       >
         view row(wall) { {wall} }
       </combobox.Combobox>
