@@ -150,8 +150,8 @@ what they return, is only tested.
   ranking is proved. That it's given your answers, and every hold that could be offered, is only
   tested. (`nearness`)
 - **A practice pile starts with just the holds that the real one is missing,** and none found, and keeps
-  its gym. Confirming or undoing there changes just one hold. One of its missing holds is in hand for as
-  long as any is missing, and stays there until it or a twin is confirmed. (`practice_pile`)
+  its gym. Confirming or undoing there changes at most one hold. One of its missing holds is in hand for
+  as long as any is missing, and stays there until it or a twin is confirmed. (`practice_pile`)
 - **Every gym keeps the limits and the rules for names,** whether it was typed or loaded. It's proved
   that there are at most 60 sets and 500 holds, that no two sets, nor two holds of a set, share a name,
   and that every name has been checked. That the check allows just trimmed names of 1 to 24 characters,
@@ -227,6 +227,7 @@ Printing has been tried to PDF, but not on paper. No screen reader has been trie
 - You can then search the whole gym. Confirming a stray adds it to what came off the wall. Undoing
   that takes it off the list again, unless you've since ticked its whole set on Wall.
 - Between two verdicts that took no questions, the page doesn't scroll, so the button stays in place.
+  In practice, it still scrolls to the next hold in hand.
 - A hold counts as missing until it's confirmed.
 - The pile is saved in the browser and shared by its tabs. Answers about the hold in hand don't
   outlast a reload.
