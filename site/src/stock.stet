@@ -92,6 +92,9 @@ pub fn Stock.named_by_picture(self, hold: Hold) -> Hold {
 pub fn Stock.counted_for(self, hold: Hold) -> Hold {
   claim result == hold
     or (@ledger.status(hold.id) == :elsewhere and result.is_twin_of(hold) and @pool().has(result))
+  claim every missing in @pool() {
+    if missing.is_twin_of(hold) { @ledger.status(result.id) != :elsewhere }
+  }
 
   if @ledger.status(hold.id) == :elsewhere { @first_twin(hold, :missing) else hold } else { hold }
 }
@@ -133,6 +136,7 @@ pub fn Stock.crate(edit self, id: HoldId, questions: u8) -> Bool {
   }
 
   hold = @gym.hold(id) else return false
+  prove every other in @gym.holds { other.id != id or other == hold }
   @ledger.crate(@counted_for(hold).id, questions)
 }
 
