@@ -1,8 +1,8 @@
 import test_tabs { BrowserTab, css, open_blank_tab, open_tab, wait }
 import ./gyms { drawn_gym, rainbow_gym, widest_name }
 import ./helpers {
-  answer_for, crate, headline, in_hand, open_pile, open_stock, pile_text, save_text,
-  toggle_color_first, total,
+  answer_for, click_each, crate, headline, in_hand, open_pile, open_stock, pile_text, press_each,
+  save_text, toggle_color_first, total,
 }
 import ./revision { Details }
 import ./model { expect_screens_agree }
@@ -51,7 +51,7 @@ test "after any use at all, the total, the question and the candidates agree wit
   tab = open_pile([:cobble, :kettle, :bagel])
   for _ in 0..20 {
     tab.run_random_steps(15)
-    for _ in 0..2 { tab.press("escape") }  // The steps may have ended in a question over a form.
+    press_each(tab, ["escape", "escape"])  // The steps may have ended in a question over a form.
     expect_screens_agree(tab)
     tab.reload()
     tab.click("Crates")
@@ -79,7 +79,7 @@ test "at no size does the toast cover a question, an answer, a verdict or the wa
   if each(true, false) {
     tab.click("Dowel")  // This one has to be scrolled to.
   } else {
-    for pressed in ["3", "4", "2", "1"] { tab.press(pressed) }
+    press_each(tab, ["3", "4", "2", "1"])
   }
 
   for pressed in ["y", "1", "2"] {
@@ -166,7 +166,7 @@ test "at any size, ten colors fit, and the toast keeps clear of them" {
   window = windows[each(0..windows.size)]
   tab.resize(window.0, window.1)
   toggle_color_first(tab)
-  for label in ["Pink", "Yes, crate it"] { tab.click(label) }
+  click_each(tab, ["Pink", "Yes, crate it"])
   wait(1s)
   expect tab.count(css(".answer")) == 11 and not tab.overflows_horizontally(css("html"))
   expect_toasts_clear(tab, window, "{in_header}, {in_key}")
@@ -177,7 +177,7 @@ test "the longest toast keeps clear of the header too" {
   tab = open_pile([:bagel])
   window = windows[each(0..windows.size)]
   tab.resize(window.0, window.1)
-  for label in ["Wall", "The Prow"] { tab.click(label) }
+  click_each(tab, ["Wall", "The Prow"])
   tab.store(:unsent, "gym", pile_text([:wren]))
   tab.click("Start a new pile")
   wait(600ms)
@@ -190,7 +190,7 @@ test "on a phone, the header hides neither the next practice hold nor a new scre
   tab.resize(340, 560)
   tab.add_touch_screen()
   tab.visit("/")
-  for label in ["No pile nearby? Hand me a hold", "Crates"] { tab.click(label) }
+  click_each(tab, ["No pile nearby? Hand me a hold", "Crates"])
   tab.scroll_by(css("html"), 0.0, 1000.0)
   tab.click("Paper key")
   header = tab.bounding_box(css(".page > header"))
@@ -221,12 +221,13 @@ test "with the largest gym and the widest names, every screen fits a small phone
     expect not tab.overflows_horizontally(css("html"))
   }
 
-  for labels in [
-    "Change {widest_name(0)}|Remove this hold",
-    "Change the set {widest_name(0)}|Remove this set",
-    "Start an empty gym",
-  ] {
-    for label in labels.split('|') { tab.click(label) }
+  dialogs: List<List<Text>> = [
+    ["Change {widest_name(0)}", "Remove this hold"],
+    ["Change the set {widest_name(0)}", "Remove this set"],
+    ["Start an empty gym"],
+  ]
+  for labels in dialogs {
+    click_each(tab, labels)
     for box in tab.bounding_boxes(css("dialog, dialog :is(h3, label, select, button, .alert)")) {
       expect box.x >= 0.0 and box.x + box.width <= 340.0
     }

@@ -1,7 +1,9 @@
 import test_tabs { BrowserTab, css, open_tab, wait }
 import ./gyms { chip, rainbow_gym, set_entry, small_gym, with_holds, with_set }
 import ./entry { SetEntry }
-import ./helpers { click_each, headline, open_pile, open_stock, toggle_color_first, total }
+import ./helpers {
+  click_each, headline, open_pile, open_stock, press_each, toggle_color_first, total,
+}
 import ./stock { Stock }
 
 with test_tabs
@@ -53,7 +55,7 @@ test "the color has keys and can be taken back, and changing the box clears the 
     == ["Bloomer", "Focaccia", "Bagel", "Scone", "Waffle", "Eclair", "Crouton", "Crumb"]
   tab.click("Back")
   expect headline(tab) == color_question and tab.count(css(".candidate")) == 52
-  for pressed in ["7", "0"] { tab.press(pressed) }  // There's no seventh color.
+  press_each(tab, ["7", "0"])  // There's no seventh color.
   expect headline(tab) == "How many fingers fit?" and tab.count(css(".candidate")) == 52
   expect tab.texts(css(".reply")) == ["color: can't tell"]
 
@@ -73,7 +75,7 @@ test "a color that nothing in the pile has is offered, and holds in a search of 
   expect headline(tab) == "Nothing in the pile fits."
   tab.click("Search the whole gym")
   expect tab.count(css(".candidate")) == 16 and tab.count(css(".candidate .color-red")) == 16
-  for label in ["Start again", "Yellow", "Both hands"] { tab.click(label) }
+  click_each(tab, ["Start again", "Yellow", "Both hands"])
   expect tab.texts(css(".near-match .piece-name")) == ["Bagel", "Wren", "Tusk"]
   expect tab.texts(css(".differs")) == [
     "three or four fingers (you said both hands)",

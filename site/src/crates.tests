@@ -1,6 +1,6 @@
 import test_tabs { css, wait }
 import ./invented { Piece }
-import ./helpers { crate, headline, open_pile }
+import ./helpers { click_each, crate, headline, open_pile }
 
 with test_tabs
 
@@ -42,7 +42,7 @@ test "a set is complete with its last hold, and incomplete again after an undo" 
 
 test "a look at the crates doesn't lose the hold in hand" {
   tab = open_pile([:cobble, :kettle])
-  for label in ["A pocket", "Crates", "Sort"] { tab.click(label) }
+  click_each(tab, ["A pocket", "Crates", "Sort"])
   expect headline(tab) == "It's Kettle."
 }
 

@@ -46,6 +46,10 @@ pub fn click_each(tab: BrowserTab, labels: [Str]) {
   for label in labels { tab.click(label) }
 }
 
+pub fn press_each(tab: BrowserTab, keys: [Str]) {
+  for pressed in keys { tab.press(pressed) }
+}
+
 pub fn toggle_color_first(tab: BrowserTab) { click_each(tab, ["Wall", "Ask color first", "Sort"]) }
 
 pub fn alert(tab: BrowserTab) -> Text { tab.texts(css(".alert")).join("|") }

@@ -69,10 +69,11 @@ test "a yes replaces nothing if the gym or the pile has changed since the questi
   set_time_limit(120s)
   (asking, other) = (open_stock(Stock(small_gym(), [])), open_tab("/"))
   click_each(asking, ["Wall", "Edit the gym", "Start an empty gym"])
-  for label in each("Wall|Bucket", "Wall|Edit the gym|Change Bucket|Small|Save").split('|') {
-    other.click(label)
-  }
-
+  changes: List<List<Text>> = [
+    ["Wall", "Bucket"],
+    ["Wall", "Edit the gym", "Change Bucket", "Small", "Save"],
+  ]
+  click_each(other, each(changes))
   saved = other.stored(:unsent, "gym")
   asking.click("Replace the gym")
   expect alert(asking).contains("nothing was replaced") and other.stored(:unsent, "gym") == saved

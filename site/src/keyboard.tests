@@ -1,14 +1,12 @@
 import test_tabs { css, open_tab, wait }
-import ./helpers { headline, open_pile, total }
+import ./helpers { headline, open_pile, press_each, total }
 
 with test_tabs
 
 test "a hold can be keyed out and crated from the keyboard" {
   tab = open_tab("/")
   expect tab.attribute("Three or four", "aria-keyshortcuts") == "3"
-  for pressed in ["y", "3", "4", "0", "backspace", "2", "1", "n", "backspace"] {
-    tab.press(pressed)
-  }
+  press_each(tab, ["y", "3", "4", "0", "backspace", "2", "1", "n", "backspace"])
 
   expect headline(tab) == "It's Bagel." and tab.is_focused(css("h2"))
   tab.press("y")
@@ -28,7 +26,7 @@ test "a held key answers once, and keys do nothing on other screens" {
 
 test "a double press of Y doesn't confirm the last hold too, but a later press does" {
   tab = open_pile([:bagel, :wren])
-  for pressed in ["3", "y", "y"] { tab.press(pressed) }
+  press_each(tab, ["3", "y", "y"])
   expect headline(tab) == "It's Wren."
   wait(600ms)
   tab.press("y")
@@ -51,6 +49,6 @@ test "no burst of any key crates more than the hold that was showing" {
 
 test "a hold that has been keyed out can be crated however soon after the last" {
   tab = open_pile([:bagel, :wren, :tusk])
-  for pressed in ["3", "y", "1", "y"] { tab.press(pressed) }
+  press_each(tab, ["3", "y", "1", "y"])
   expect tab.texts(css(".crated .piece-name")) == ["Wren", "Bagel"]
 }

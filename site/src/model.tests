@@ -303,7 +303,7 @@ fn Model.play_on_page(self, tab: BrowserTab, move: Move) {
     :confirm(hold) =>
       tab.click(if @crated.has(hold) { "I've swapped them" } else { "Yes, crate it" })
     :undo(hold) => tab.click("Undo {hold.name}")
-    :tick(hold) => for label in ["Wall", hold.name, "Sort"] { tab.click(label) }
+    :tick(hold) => click_each(tab, ["Wall", hold.name, "Sort"])
     :correct(was, now) => {
       click_each(tab, ["Wall", "Edit the gym"])
       tab.click("Change {was.name}")

@@ -1,5 +1,5 @@
 import test_tabs { css, open_tab }
-import ./helpers { answer_for, crate, headline, open_pile, total }
+import ./helpers { answer_for, click_each, crate, headline, open_pile, total }
 
 with test_tabs
 
@@ -59,9 +59,9 @@ test "refusing a hold that was picked by eye goes back to the questions without 
 test "a stray that's confirmed by mistake and undone isn't reported missing" {
   tab = open_pile([:bagel])
   crate(tab, :bagel)
-  for label in ["I have one left over", "Tusk", "Yes, crate it"] { tab.click(label) }
+  click_each(tab, ["I have one left over", "Tusk", "Yes, crate it"])
   tab.reload()
-  for label in ["Undo Tusk", "Crates"] { tab.click(label) }
+  click_each(tab, ["Undo Tusk", "Crates"])
   expect headline(tab) == "Every set is complete."
   expect total(tab) == "1 found + 0 missing = 1 off the wall"
   expect tab.is_visible("Tusk is no longer listed as off the wall.")

@@ -1,5 +1,5 @@
 import test_tabs { css, open_tab, wait }
-import ./helpers { answer_for, crate, headline, open_pile, pile_text, total }
+import ./helpers { answer_for, click_each, crate, headline, open_pile, pile_text, total }
 
 with test_tabs
 
@@ -39,13 +39,14 @@ test "a tab that slept keeps the other's holds when it crates, undoes or ticks o
   crate(tab, :bagel)
   newer = pile_text([:bagel, :wren, :pip], crated: [:bagel, :wren])
   tab.store(:unsent, "gym", newer, is_heard: false)
-  (labels, expected) = each(
-    ("Pip|Yes, crate it", "3 found + 0 missing = 3 off the wall"),
-    ("Undo Bagel", "1 found + 2 missing = 3 off the wall"),
-    ("Wall|Tusk", "2 found + 2 missing = 4 off the wall"),
-    ("Wall|Wren", "2 found + 1 missing = 3 off the wall"),
-  )
-  for label in labels.split('|') { tab.click(label) }
+  changes: List<(List<Text>, Text)> = [
+    (["Pip", "Yes, crate it"], "3 found + 0 missing = 3 off the wall"),
+    (["Undo Bagel"], "1 found + 2 missing = 3 off the wall"),
+    (["Wall", "Tusk"], "2 found + 2 missing = 4 off the wall"),
+    (["Wall", "Wren"], "2 found + 1 missing = 3 off the wall"),
+  ]
+  (labels, expected) = each(changes)
+  click_each(tab, labels)
   expect total(tab) == expected
 }
 
@@ -102,14 +103,14 @@ test "a hold that two tabs have reached is counted once" {
 
 test "every kind of change is saved in the area that outlasts a killed browser, and only there" {
   tab = open_tab("/")
-  labels = each(
-    "Pip|Yes, crate it",
-    "Pip|Yes, crate it|Undo Pip",
-    "Wall|Tusk",
-    "Wall|The Prow",
-    "Wall|Tusk|The Prow|Start a new pile",
-  )
-  for label in labels.split('|') { tab.click(label) }
+  changes: List<List<Text>> = [
+    ["Pip", "Yes, crate it"],
+    ["Pip", "Yes, crate it", "Undo Pip"],
+    ["Wall", "Tusk"],
+    ["Wall", "The Prow"],
+    ["Wall", "Tusk", "The Prow", "Start a new pile"],
+  ]
+  click_each(tab, each(changes))
   expect tab.stored_keys(:local) == [] and tab.stored_keys(:unsent) == ["gym"]
 }
 
@@ -118,7 +119,7 @@ test "a pile that an earlier version saved is carried on with, and left for that
   old_save = `{"stripped":["bagel","wren","pip"],"finds":[["bagel",1]]}`
   tab.store(:local, "ledger", old_save)
   tab.reload()
-  for label in ["Wall", "The Prow", "Cancel", "Sort"] { tab.click(label) }
+  click_each(tab, ["Wall", "The Prow", "Cancel", "Sort"])
   expect tab.stored_keys(:unsent) == []
   crate(tab, :wren)
   tab.reload()
@@ -152,7 +153,7 @@ test "an unreadable gym is reported until a new pile replaces it" {
   expect tab.texts(css(".alert")) == [
     "The saved gym couldn't be read, so this is the invented gym, and its pile is a fresh one from The Cave.",
   ]
-  for label in ["Wall", "The Cave"] { tab.click(label) }
+  click_each(tab, ["Wall", "The Cave"])
   expect tab.count(css(".alert")) == 0
 }
 
@@ -161,7 +162,7 @@ test "a damaged pile is reported, and leaves its gym" {
   whole = pile_text([:bagel]).replace("Bagel", "Ring")
   tab.store(:unsent, "gym", whole.replace(`["bagel"]`, each(`["donut"]`, "7")))
   expect tab.texts(css(".alert")) == ["The saved pile couldn't be read, so this is a blank one."]
-  for label in ["Wall", "Blank list"] { tab.click(label) }
+  click_each(tab, ["Wall", "Blank list"])
   tab.reload()
   tab.click("Wall")
   expect tab.count(css(".alert")) == 0 and tab.is_visible("Ring")

@@ -1,7 +1,7 @@
 import random
 import test_tabs { BrowserTab, TabStorageArea, css, open_tab, role, wait }
 import ./invented { Piece }
-import ./helpers { answer_for, crate, headline, in_hand, open_pile, pile_text, total }
+import ./helpers { answer_for, click_each, crate, headline, in_hand, open_pile, pile_text, total }
 
 with test_tabs
 
@@ -17,7 +17,7 @@ test "each hold of the pile is handed over once, with a true account of how it f
 
 test "stopping puts the hold down" {
   tab = open_pile([:bagel, :wren])
-  for label in ["No pile nearby? Hand me a hold", "Stop practicing"] { tab.click(label) }
+  click_each(tab, ["No pile nearby? Hand me a hold", "Stop practicing"])
   expect tab.count(css(".feel")) == 0
 }
 
@@ -27,22 +27,20 @@ test "an undo doesn't swap the hold in hand partway through its answers" {
   first = in_hand(tab) else panic("no hold was handed over")
   crate(tab, first)
   second = in_hand(tab)
-  for label in ["Can't tell", "Undo {first.hold().name}"] { tab.click(label) }
+  click_each(tab, ["Can't tell", "Undo {first.hold().name}"])
   expect in_hand(tab) == second
 }
 
 test "the answers about a hold are put down with it" {
   tab = open_tab("/")
-  for label in ["No pile nearby? Hand me a hold", "Both hands", "Stop practicing"] {
-    tab.click(label)
-  }
+  click_each(tab, ["No pile nearby? Hand me a hold", "Both hands", "Stop practicing"])
 
   expect tab.count(css(".candidate")) == 52
 }
 
 test "practice doesn't carry over into a new pile" {
   tab = open_tab("/")
-  for label in ["No pile nearby? Hand me a hold", "Wall", "The Prow", "Sort"] { tab.click(label) }
+  click_each(tab, ["No pile nearby? Hand me a hold", "Wall", "The Prow", "Sort"])
   expect in_hand(tab) is none
 }
 
@@ -53,16 +51,16 @@ test "no change to the pile, from either tab, changes the hold in hand or its an
   crate(tabs[0], first)
   held = in_hand(tabs[0]) else panic("no hold was handed over")
   tabs[0].click("Can't tell")
-  changes: List<(Int, Text)> = [
-    (0, "Undo {first.hold().name}"),
-    (1, "Wall|All of Moons|All of Desert"),
-    (1, "{first.hold().name}|Yes, crate it|Undo {first.hold().name}"),
-    (1, "Wall|{held.hold().name}"),
-    (1, "{held.hold().name}|Yes, crate it"),
-    (1, "Wall|The Cave|Start a new pile"),
+  changes: List<(Int, List<Text>)> = [
+    (0, ["Undo {first.hold().name}"]),
+    (1, ["Wall", "All of Moons", "All of Desert"]),
+    (1, ["{first.hold().name}", "Yes, crate it", "Undo {first.hold().name}"]),
+    (1, ["Wall", "{held.hold().name}"]),
+    (1, ["{held.hold().name}", "Yes, crate it"]),
+    (1, ["Wall", "The Cave", "Start a new pile"]),
   ]
   (at, labels) = changes[each(0..changes.size)]
-  for label in labels.split('|') { tabs[at].click(label) }
+  click_each(tabs[at], labels)
   expect in_hand(tabs[0]) == held and tabs[0].count(css(".reply")) == 1
   expect total(tabs[0])
     == if at == 0 {
@@ -77,7 +75,7 @@ test "a hold stays in hand after Start again, or if another is confirmed by mist
   tab.click("No pile nearby? Hand me a hold")
   held = in_hand(tab) else panic("no hold was handed over")
   other = if held == :bagel { "Wren" } else { "Bagel" }
-  for label in ["Can't tell", "Start again", other, "Yes, crate it"] { tab.click(label) }
+  click_each(tab, ["Can't tell", "Start again", other, "Yes, crate it"])
   expect in_hand(tab) == held
 }
 
@@ -114,9 +112,9 @@ test "each practice starts afresh from the missing holds, and opening Wall ends 
   tab.click("Undo {first.hold().name}")
   expect total(tab) == "1 found + 50 missing = 51 off the wall"
 
-  for label in ["Can't tell", "Wall"] { tab.click(label) }
+  click_each(tab, ["Can't tell", "Wall"])
   expect total(tab) == "1 found + 51 missing = 52 off the wall" and not tab.is_visible("Practice")
-  for label in ["Sort", "No pile nearby? Hand me a hold"] { tab.click(label) }
+  click_each(tab, ["Sort", "No pile nearby? Hand me a hold"])
   expect total(tab) == "0 found + 51 missing = 51 off the wall"
 }
 
@@ -142,9 +140,7 @@ test "a hold that an Undo hands over doesn't inherit the answers about a leftove
   tab = open_pile([:bagel])
   tab.click("No pile nearby? Hand me a hold")
   crate(tab, :bagel)
-  for label in ["I have one left over", "Can't tell", each("Undo", "Undo Bagel")] {
-    tab.click(label)
-  }
+  click_each(tab, ["I have one left over", "Can't tell", each("Undo", "Undo Bagel")])
 
   expect in_hand(tab) == Piece.bagel and headline(tab) == "It's Bagel."
   expect tab.count(css(".reply")) == 0
@@ -188,9 +184,7 @@ test "each screen shows the practice pile, is marked even in print, and offers t
 
 test "a missing list that's copied in practice says so" {
   tab = open_pile([:wren])
-  for label in ["No pile nearby? Hand me a hold", "Crates", "Copy the missing list"] {
-    tab.click(label)
-  }
+  click_each(tab, ["No pile nearby? Hand me a hold", "Crates", "Copy the missing list"])
 
   expect tab.copied() == """
     Practice
@@ -202,7 +196,7 @@ test "a missing list that's copied in practice says so" {
 
 test "an arrow key that opens Wall ends practice, and leaves the focus on the tabs" {
   tab = open_pile([:bagel, :wren])
-  for label in ["No pile nearby? Hand me a hold", "Paper key"] { tab.click(label) }
+  click_each(tab, ["No pile nearby? Hand me a hold", "Paper key"])
   tab.press("right")
   expect not tab.is_visible("Practice") and tab.is_focused("Wall")
 }
@@ -210,7 +204,7 @@ test "an arrow key that opens Wall ends practice, and leaves the focus on the ta
 test "outside practice, opening Wall keeps the answers" {
   tab = open_pile([:bagel, :wren])
   answer_for(tab, :wren)
-  for label in ["Wall", "Sort"] { tab.click(label) }
+  click_each(tab, ["Wall", "Sort"])
   expect headline(tab) == "It's Wren."
 }
 
@@ -229,7 +223,7 @@ test "practice doesn't lose real work that couldn't be saved" {
   tab = open_pile([:bagel, :wren])
   tab.set_storage_full(true)
   crate(tab, :bagel)
-  for label in ["No pile nearby? Hand me a hold", "Stop practicing"] { tab.click(label) }
+  click_each(tab, ["No pile nearby? Hand me a hold", "Stop practicing"])
   expect total(tab) == "1 found + 1 missing = 2 off the wall"
 }
 

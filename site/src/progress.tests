@@ -22,7 +22,7 @@ test "the key shortens as holds are crated, and the chart shows what each took" 
 
 test "can't tell counts as a question, and refusing a hold doesn't" {
   tab = open_pile([:cobble, :kettle])
-  for label in ["Can't tell", "Cobble", "Not this one", "Yes, crate it"] { tab.click(label) }
+  click_each(tab, ["Can't tell", "Cobble", "Not this one", "Yes, crate it"])
   expect tab.texts(css(".crated small")) == ["Crate 1, 1 question"]
 }
 

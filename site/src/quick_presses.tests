@@ -2,7 +2,7 @@ import random
 import test_tabs { BrowserTab, css, wait }
 import ./gym { Gym }
 import ./gyms { chip, set_entry, with_holds, with_set }
-import ./helpers { headline, open_pile, open_stock, total }
+import ./helpers { headline, open_pile, open_stock, press_each, total }
 import ./stock { Stock }
 
 with test_tabs
@@ -88,17 +88,17 @@ test "in any run of keys, clicks and taps, each one is either counted or said no
 }
 
 // Each of these takes the verdict away, and brings one back.
-const detours: List<Text> = [
-  "Crates|Sort",
-  "Not this one|Back",
-  "No pile nearby? Hand me a hold|Stop practicing",
+const detours: List<List<Text>> = [
+  ["Crates", "Sort"],
+  ["Not this one", "Back"],
+  ["No pile nearby? Hand me a hold", "Stop practicing"],
 ]
 
 test "the words go with their verdict" {
   tab = open_fifty_twins()
-  for _ in 0..2 { tab.press("y") }
+  press_each(tab, ["y", "y"])
   expect tab.is_visible(too_quick)
-  for label in detours[each(0..detours.size)].split('|') {
+  for label in each(detours) {
     tab.click(label)
     expect not tab.is_visible(too_quick)
   }

@@ -1,4 +1,5 @@
 import test_tabs { css, open_tab }
+import ./helpers { click_each }
 
 with test_tabs
 
@@ -39,7 +40,7 @@ test "can't tell moves on to a new question, and keeps every candidate" {
 
 test "replies can be taken back one at a time, from a point, or all at once" {
   tab = open_tab("/")
-  for label in ["Three or four", "A pocket", "Can't tell"] { tab.click(label) }
+  click_each(tab, ["Three or four", "A pocket", "Can't tell"])
   expect tab.texts(css(".reply")) == ["three or four fingers", "a pocket", "back: can't tell"]
   tab.click("Back")
   expect tab.texts(css("h2")) == ["A solid back, or hollow?"]

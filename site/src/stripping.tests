@@ -1,6 +1,6 @@
 import json
 import test_tabs { css, open_tab }
-import ./helpers { crate, headline, in_hand, pile_text, save_text, total }
+import ./helpers { click_each, crate, headline, in_hand, pile_text, save_text, total }
 import ./invented { Piece, invented_gym }
 import ./stock { Stock }
 
@@ -8,7 +8,7 @@ with test_tabs
 
 test "a pile is made of a wall, with sets and single holds added or left out" {
   tab = open_tab("/")
-  for label in ["Wall", "The Slab", "All of Boatyard", "Macaw", "Horn"] { tab.click(label) }
+  click_each(tab, ["Wall", "The Slab", "All of Boatyard", "Macaw", "Horn"])
   expect tab.texts(css("[data-set=beaks] .count")) == ["5 of 6"]
   expect not tab.is_checked("All of Beaks") and tab.is_checked("Wren")
   tab.click("Sort 6 holds")
@@ -18,7 +18,7 @@ test "a pile is made of a wall, with sets and single holds added or left out" {
 test "unticking a set keeps its crated holds in the total" {
   tab = open_tab("/")
   crate(tab, :bagel)
-  for label in ["Wall", "All of Bakery"] { tab.click(label) }
+  click_each(tab, ["Wall", "All of Bakery"])
   expect tab.is_checked("Bagel") and tab.is_disabled("Bagel")
   expect total(tab) == "1 found + 44 missing = 45 off the wall"
 }
@@ -26,18 +26,18 @@ test "unticking a set keeps its crated holds in the total" {
 test "a new pile asks before it clears any work, and drops the hold in hand" {
   tab = open_tab("/")
   crate(tab, :bagel)
-  for label in ["Can't tell", "Wall", "The Prow", "Cancel"] { tab.click(label) }
+  click_each(tab, ["Can't tell", "Wall", "The Prow", "Cancel"])
   expect total(tab) == "1 found + 51 missing = 52 off the wall"
   expect tab.is_visible("Undo") and tab.is_visible("Bagel goes in crate 3.")
 
-  for label in ["The Prow", "Start a new pile", "Sort 22 holds"] { tab.click(label) }
+  click_each(tab, ["The Prow", "Start a new pile", "Sort 22 holds"])
   expect total(tab) == "0 found + 22 missing = 22 off the wall"
   expect tab.count(css(".reply")) == 0 and not tab.is_visible("Undo")
 }
 
 test "with a blank list, no screen claims that the job is done" {
   tab = open_tab("/")
-  for label in ["Wall", "Blank list", "Crates"] { tab.click(label) }
+  click_each(tab, ["Wall", "Blank list", "Crates"])
   expect headline(tab) == "Nothing came off the wall."
   tab.click("Sort")
   tab.click("Say what came off the wall")
@@ -60,7 +60,7 @@ test "a new pile asks about crated holds that couldn't be saved, and Escape is a
   tab = open_tab("/")
   tab.set_storage_full(true)
   crate(tab, :bagel)
-  for label in ["Wall", "The Prow"] { tab.click(label) }
+  click_each(tab, ["Wall", "The Prow"])
   expect tab.is_visible("Start a new pile?")
   tab.press("escape")
   expect not tab.is_visible("Start a new pile?")
@@ -71,13 +71,13 @@ test "with nothing crated, a new pile replaces a damaged save and drops the hold
   tab = open_tab("/")
   tab.store(:unsent, "ledger", "damaged")
   expect tab.count(css(".alert")) == 1
-  for label in ["Can't tell", "Wall", "The Prow", "Sort 22 holds"] { tab.click(label) }
+  click_each(tab, ["Can't tell", "Wall", "The Prow", "Sort 22 holds"])
   expect tab.count(css(".alert")) == 0 and tab.count(css(".reply")) == 0
 }
 
 test "a new pile asks before it clears a list that was ticked by hand" {
   tab = open_tab("/")
-  for label in ["Wall", "Blank list", "Tusk", "All of Moons", "The Prow"] { tab.click(label) }
+  click_each(tab, ["Wall", "Blank list", "Tusk", "All of Moons", "The Prow"])
   expect total(tab) == "0 found + 8 missing = 8 off the wall"
   expect tab.has_text(css("dialog"), "Your list of 8 holds will be cleared.")
   tab.click("Start a new pile")
@@ -87,7 +87,7 @@ test "a new pile asks before it clears a list that was ticked by hand" {
 test "a yes to clearing one crated hold doesn't clear those that were crated since" {
   (asking, sorting) = (open_tab("/"), open_tab("/"))
   crate(asking, :bagel)
-  for label in ["Wall", "The Prow"] { asking.click(label) }
+  click_each(asking, ["Wall", "The Prow"])
   for hold in [Piece.titan, Piece.pip] { crate(sorting, hold) }
   asking.click("Start a new pile")
   expect total(sorting) == "3 found + 49 missing = 52 off the wall"
@@ -101,20 +101,20 @@ test "a yes to clearing one crated hold doesn't clear those that were crated sin
 test "whatever changes while the dialog is open, a yes clears nothing" {
   (asking, other) = (open_tab("/"), open_tab("/"))
   crate(asking, :bagel)
-  for label in ["Wall", "The Prow"] { asking.click(label) }
-  labels = each(
-    "Titan|Yes, crate it",
-    "Undo Bagel|Titan|Yes, crate it",
-    "Wall|Tusk",
-    "Wall|Tusk|Pip",
-    "Wall|The Slab|Start a new pile|Sort|Wren|Yes, crate it",
-  )
-  for label in labels.split('|') { other.click(label) }
+  click_each(asking, ["Wall", "The Prow"])
+  changes: List<List<Text>> = [
+    ["Titan", "Yes, crate it"],
+    ["Undo Bagel", "Titan", "Yes, crate it"],
+    ["Wall", "Tusk"],
+    ["Wall", "Tusk", "Pip"],
+    ["Wall", "The Slab", "Start a new pile", "Sort", "Wren", "Yes, crate it"],
+  ]
+  click_each(other, each(changes))
   other.click("Crates")
   crates = other.texts(css(".set"))
   asking.click("Start a new pile")
   expect other.texts(css(".set")) == crates
-  for label in ["The Prow", "Cancel"] { asking.click(label) }
+  click_each(asking, ["The Prow", "Cancel"])
   expect other.texts(css(".set")) == crates
 }
 
@@ -123,7 +123,7 @@ test "one yes is enough to clear a pile that couldn't be saved" {
   crate(tab, :titan)
   tab.set_storage_full(true)
   crate(tab, :bagel)
-  for label in ["Wall", "The Prow", "Start a new pile"] { tab.click(label) }
+  click_each(tab, ["Wall", "The Prow", "Start a new pile"])
   expect total(tab) == "0 found + 22 missing = 22 off the wall"
 }
 
@@ -136,7 +136,7 @@ test "the warning of a damaged save outlasts practice, but not choosing The Cave
   tab.click("Stop practicing")
   expect tab.count(css(".alert")) == 1 and tab.stored(:unsent, "ledger") == "junk"
 
-  for label in ["Wall", "The Cave"] { tab.click(label) }
+  click_each(tab, ["Wall", "The Cave"])
   expect tab.count(css(".alert")) == 0
   expect total(tab) == "0 found + 52 missing = 52 off the wall"
   tab.reload()
@@ -180,8 +180,8 @@ test "a new pile that's canceled leaves the damaged save and its warning" {
   tab = open_tab("/")
   tab.store(:local, "ledger", `{"stripped":["bagel","wren"],"finds":[["wren",2]]}`)
   tab.store(:unsent, "ledger", "junk")
-  for label in ["Wall", "The Cave", "Cancel"] { tab.click(label) }
+  click_each(tab, ["Wall", "The Cave", "Cancel"])
   expect tab.count(css(".alert")) == 1 and tab.stored(:unsent, "ledger") == "junk"
-  for label in ["The Cave", "Start a new pile"] { tab.click(label) }
+  click_each(tab, ["The Cave", "Start a new pile"])
   expect tab.count(css(".alert")) == 0
 }

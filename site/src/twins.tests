@@ -1,7 +1,7 @@
 import test_tabs { BrowserTab, css, wait }
 import ./gym { Gym }
 import ./gyms { chip, named, small_gym, with_holds }
-import ./helpers { click_each, headline, open_stock, save_text, total }
+import ./helpers { click_each, headline, open_stock, press_each, save_text, total }
 import ./stock { Stock }
 
 with test_tabs
@@ -16,13 +16,13 @@ test "twins are named in order, and confirming or undoing affects one" {
     tab.click("Yes, crate it")
   }
 
-  for label in ["Undo Chip 1", "None"] { tab.click(label) }
+  click_each(tab, ["Undo Chip 1", "None"])
   expect headline(tab) == "It's Chip 1." and total(tab) == "1 found + 3 missing = 4 off the wall"
 }
 
 test "a refusal takes every twin, and near matches offer one" {
   tab = open_whole(small_gym())
-  for label in [each("None", "Chip 3"), "Not this one"] { tab.click(label) }
+  click_each(tab, [each("None", "Chip 3"), "Not this one"])
   if tab.is_visible("Change “toe only”") {
     expect headline(tab) == "Nothing in the pile fits."
     expect tab.texts(css(".near-match .piece-name")) == ["Bucket"]
@@ -30,7 +30,7 @@ test "a refusal takes every twin, and near matches offer one" {
     expect headline(tab) == "It's Bucket."
   }
 
-  for label in ["Start again", "One or two"] { tab.click(label) }
+  click_each(tab, ["Start again", "One or two"])
   expect headline(tab) == "Nothing in the pile fits."
   expect tab.texts(css(".near-match .piece-name")) == ["Chip 1", "Bucket"]
 }
@@ -39,37 +39,31 @@ test "a leftover is the first twin that isn't off the wall, and failing that the
   small = small_gym()
   tab = open_stock(Stock(small, [named(small, "Chip 1")]))
   for count in 2..=3 {
-    for label in ["Yes, crate it", "I have one left over", "None"] { tab.click(label) }
+    click_each(tab, ["Yes, crate it", "I have one left over", "None"])
     expect headline(tab) == "It's Chip {count}." and tab.has_text(css(".notice"), "isn't listed")
     expect total(tab) == "{count - 1} found + 0 missing = {count - 1} off the wall"
   }
 
-  for label in ["Yes, crate it", "I have one left over", "None"] { tab.click(label) }
+  click_each(tab, ["Yes, crate it", "I have one left over", "None"])
   expect headline(tab) == "It's Chip 1." and tab.is_visible("I've swapped them")
 }
 
 test "in a search of the whole gym, a missing twin comes before an earlier one" {
   small = small_gym()
   tab = open_stock(Stock(small, [named(small, "Chip 3"), named(small, "Bucket")]))
-  for label in ["Chip 3", "Yes, crate it"] { tab.click(label) }
+  click_each(tab, ["Chip 3", "Yes, crate it"])
   wait(1s)
-  for label in ["Yes, crate it", "I have one left over", "Undo Chip 3", "One or two"] {
-    tab.click(label)
-  }
+  click_each(tab, ["Yes, crate it", "I have one left over", "Undo Chip 3", "One or two"])
 
   expect tab.texts(css(".near-match .piece-name")) == ["Chip 3", "Bucket"]
-  for label in ["Back", "None"] { tab.click(label) }
+  click_each(tab, ["Back", "None"])
   expect headline(tab) == "It's Chip 3."
 }
 
 test "a double click or a double Y crates one twin, though the next needs no question" {
   small = small_gym()
   tab = open_stock(Stock(small, small.pieces("Feet")))
-  if each(true, false) {
-    tab.double_click("Yes, crate it")
-  } else {
-    for _ in 0..2 { tab.press("y") }
-  }
+  if each(true, false) { tab.double_click("Yes, crate it") } else { press_each(tab, ["y", "y"]) }
 
   expect headline(tab) == "It's Chip 2."
 }
@@ -103,7 +97,7 @@ test "the paper key lists every hold that a line ends on, even with no fork" {
   expect tab.texts(css(".lead .label")) == ["None", "Both hands"]
   expect tab.texts(css(".lead:first-of-type .target")) == alike
 
-  for label in ["Sort", "Both hands", "Yes, crate it", "Paper key"] { tab.click(label) }
+  click_each(tab, ["Sort", "Both hands", "Yes, crate it", "Paper key"])
   expect headline(tab) == "4 holds, 0 forks." and tab.count(css(".couplet")) == 0
   expect tab.texts(css(".target")) == alike
 }

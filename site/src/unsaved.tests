@@ -44,23 +44,23 @@ fn work_shown(tab: BrowserTab) -> List<Text> {
   tab.click("Wall")
   listed = tab.texts(css(".piece:not(.elsewhere)"))
   crated = tab.texts(css(".piece:has(:disabled)"))
-  for label in ["Edit the gym", "Save a copy"] { tab.click(label) }
+  click_each(tab, ["Edit the gym", "Save a copy"])
   saved_copy = tab.downloads().last()?.text() else panic("no copy was saved")
   [listed.join("|"), crated.join("|"), saved_copy]
 }
 
 // Between them, these make every kind of save, and do things that save nothing.
-const errands: List<Text> = [
-  "Sort|None|Yes, crate it",
-  "Sort|Undo Chip 1",
-  "Wall|Bucket",
-  "Wall|Whole gym|Start a new pile",
-  "Wall|Edit the gym|Change Bucket|Small|Save",
-  "Wall|Edit the gym|Change Bucket|Large|Save",
-  "Wall|Edit the gym|Change the set Jugs|Remove this set|Remove|Cancel",
-  "Wall|Ask color first",
-  "Sort|No pile nearby? Hand me a hold|None|Yes, crate it|Crates",
-  "Dismiss",
+const errands: List<List<Text>> = [
+  ["Sort", "None", "Yes, crate it"],
+  ["Sort", "Undo Chip 1"],
+  ["Wall", "Bucket"],
+  ["Wall", "Whole gym", "Start a new pile"],
+  ["Wall", "Edit the gym", "Change Bucket", "Small", "Save"],
+  ["Wall", "Edit the gym", "Change Bucket", "Large", "Save"],
+  ["Wall", "Edit the gym", "Change the set Jugs", "Remove this set", "Remove", "Cancel"],
+  ["Wall", "Ask color first"],
+  ["Sort", "No pile nearby? Hand me a hold", "None", "Yes, crate it", "Crates"],
+  ["Dismiss"],
 ]
 
 test "whatever is done, the page warns while a reload would lose something, until it saves" {
@@ -73,11 +73,13 @@ test "whatever is done, the page warns while a reload would lose something, unti
     errand = if turn < 16 {
       errands[rng.below(errands.size)]
     } else {
-      "Wall|Edit the gym|Start an empty gym|Replace the gym"
+      ["Wall", "Edit the gym", "Start an empty gym", "Replace the gym"]
     }
 
     saved = tab.stored(:unsent, "gym")
-    for label in errand.split('|') {
+
+    // What was done before may have taken a control away, so any that's missing is passed over.
+    for label in errand {
       for kind in [Role.tab, Role.button, Role.checkbox, Role.radio] {
         if tab.is_visible(role(kind, label)) { tab.click(role(kind, label)) }
       }
@@ -115,7 +117,7 @@ test "at any size, the warning is in sight, covers nothing and isn't printed" {
     tab.click("No pile nearby? Hand me a hold")
   }
 
-  for label in ["Dowel", "Yes, crate it"] { tab.click(label) }
+  click_each(tab, ["Dowel", "Yes, crate it"])
   wait(1s)
   expect tab.count(css(".unsaved button")) == 0 and not tab.overflows_horizontally(css("html"))
   warning = tab.bounding_box(css(".unsaved"))
