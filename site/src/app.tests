@@ -1,8 +1,8 @@
 import test_tabs { BrowserTab, css, open_blank_tab, open_tab, wait }
 import ./gyms { drawn_gym, rainbow_gym, widest_name }
 import ./helpers {
-  answer_for, click_each, crate, headline, in_hand, open_pile, open_stock, pile_text, press_each,
-  save_text, toggle_color_first, total,
+  answer_for, click_each, crate, crate_in_hand, headline, open_pile, open_stock, open_whole,
+  pile_text, press_each, save_text, toggle_color_first, total,
 }
 import ./revision { Details }
 import ./model { expect_screens_agree }
@@ -61,6 +61,20 @@ test "after any use at all, the total, the question and the candidates agree wit
   }
 }
 
+const in_header = "[role=tab], .total, .practice-mark"
+const in_key = "h2, .answer, .verdict button, .trail button"
+
+// Expects a toast to be showing, and each to be wholly in the window and clear of `selector`.
+fn expect_toasts_clear(tab: BrowserTab, window: (Int, Int), selector: Str) {
+  (shown, others) = (tab.bounding_boxes(css(".toast")), tab.bounding_boxes(css(selector)))
+  expect not shown.is_empty() and not others.is_empty()
+  for toast in shown {
+    expect toast.x >= 0.0 and toast.x + toast.width <= F64(window.0)
+    expect toast.y >= 0.0 and toast.y + toast.height <= F64(window.1)
+    for box in others { expect not toast.overlaps(box) }
+  }
+}
+
 test "on a phone, the last hold's Undo doesn't lie over the next one's verdict" {
   set_time_limit(120s)
   tab = open_tab("/")
@@ -68,14 +82,15 @@ test "on a phone, the last hold's Undo doesn't lie over the next one's verdict" 
   crate(tab, :titan)
   answer_for(tab, :pip)
   wait(1s)
-  expect not tab.bounding_box(css(".toast")).overlaps(tab.bounding_box("Not this one"))
+  expect tab.count(css(".toast")) == 1 and tab.is_visible("Not this one")
+  expect_toasts_clear(tab, (375, 740), ".verdict button")
 }
 
 test "at no size does the toast cover a question, an answer, a verdict or the way back" {
   set_time_limit(120s)
   tab = open_tab("/")
-  (width, height) = each((340, 560), (375, 667), (390, 720), (740, 360), (1024, 560), (1280, 600))
-  tab.resize(width, height)
+  window = each((340, 560), (375, 667), (390, 720), (740, 360), (1024, 560), (1280, 600))
+  tab.resize(window.0, window.1)
   if each(true, false) {
     tab.click("Dowel")  // This one has to be scrolled to.
   } else {
@@ -85,21 +100,8 @@ test "at no size does the toast cover a question, an answer, a verdict or the wa
   for pressed in ["y", "1", "2"] {
     tab.press(pressed)
     wait(1s)
-    toast = tab.bounding_box(css(".toast"))
-    for box in tab.bounding_boxes(css("h2, .answer, .verdict button, .trail button")) {
-      expect not toast.overlaps(box)
-    }
-  }
-}
-
-// Expects a toast to be showing, and each to be wholly in the window and clear of `selector`.
-fn expect_toasts_clear(tab: BrowserTab, window: (Int, Int), selector: Str) {
-  shown = tab.bounding_boxes(css(".toast"))
-  expect not shown.is_empty()
-  for toast in shown {
-    expect toast.x >= 0.0 and toast.x + toast.width <= F64(window.0)
-    expect toast.y >= 0.0 and toast.y + toast.height <= F64(window.1)
-    for box in tab.bounding_boxes(css(selector)) { expect not toast.overlaps(box) }
+    expect tab.count(css(".toast")) == 1
+    expect_toasts_clear(tab, window, in_key)
   }
 }
 
@@ -123,9 +125,6 @@ const windows: List<(Int, Int)> = [
   (340, 560), (390, 740), (704, 560), (705, 560), (1024, 1366), (1025, 560), (1400, 560),
   (1920, 1080),
 ]
-
-const in_header = "[role=tab], .total, .practice-mark"
-const in_key = "h2, .answer, .verdict button, .trail button"
 
 test "at any size, toasts keep clear of the header and the key, and move no button as they go" {
   set_time_limit(120s)
@@ -162,7 +161,7 @@ test "at any size, toasts keep clear of the header and the key, and move no butt
 
 test "at any size, ten colors fit, and the toast keeps clear of them" {
   set_time_limit(120s)
-  tab = open_stock(Stock(rainbow_gym(), rainbow_gym().holds))
+  tab = open_whole(rainbow_gym())
   window = windows[each(0..windows.size)]
   tab.resize(window.0, window.1)
   toggle_color_first(tab)
@@ -197,15 +196,14 @@ test "on a phone, the header hides neither the next practice hold nor a new scre
   expect tab.bounding_box(css("h2")).y >= header.height
 
   tab.click("Sort")
-  crate(tab, in_hand(tab) else panic("no hold was handed over"))
+  crate_in_hand(tab)
   wait(1s)
   expect tab.bounding_box(css(".practice")).y >= header.height
 }
 
 test "with the largest gym and the widest names, every screen fits a small phone" {
   set_time_limit(480s)
-  largest = drawn_gym(60, 500)
-  tab = open_stock(Stock(largest, largest.holds))
+  tab = open_whole(drawn_gym(60, 500))
   tab.resize(340, 560)
   for target in [
     css("[data-hold=h1] button"),

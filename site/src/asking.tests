@@ -2,9 +2,8 @@ import test_tabs { BrowserTab, css, open_tab, wait }
 import ./gyms { chip, rainbow_gym, set_entry, small_gym, with_holds, with_set }
 import ./entry { SetEntry }
 import ./helpers {
-  click_each, headline, open_pile, open_stock, press_each, toggle_color_first, total,
+  click_each, headline, open_pile, open_whole, press_each, toggle_color_first, total,
 }
-import ./stock { Stock }
 
 with test_tabs
 
@@ -108,8 +107,7 @@ test "a practice hold's color is given in words, but only while the box is ticke
 }
 
 test "the color tells apart sets that feel the same, and stays out of the paper key" {
-  gym = with_holds(small_gym(), "Jugs", "Nub", chip)
-  tab = open_stock(Stock(gym, gym.holds))
+  tab = open_whole(with_holds(small_gym(), "Jugs", "Nub", chip))
   toggle_color_first(tab)
   expect offered(tab) == ["Black 3", "Orange 2", "Can't tell 5"]
   tab.click("Black")
@@ -123,8 +121,7 @@ test "the color tells apart sets that feel the same, and stays out of the paper 
 }
 
 test "a set with no holds lends its color, and the keys go by what's offered" {
-  gym = with_set(small_gym(), SetEntry { ..set_entry("Slopers"), color: :white })
-  tab = open_stock(Stock(gym, gym.holds))
+  tab = open_whole(with_set(small_gym(), SetEntry { ..set_entry("Slopers"), color: :white }))
   toggle_color_first(tab)
   expect offered(tab) == ["Black 3", "White 0", "Orange 1", "Can't tell 4"]
   tab.press("3")
@@ -133,7 +130,7 @@ test "a set with no holds lends its color, and the keys go by what's offered" {
 
 test "of ten colors, nine have keys, and all fit a small phone" {
   set_time_limit(120s)
-  tab = open_stock(Stock(rainbow_gym(), rainbow_gym().holds))
+  tab = open_whole(rainbow_gym())
   tab.resize(340, 560)
   tab.click("Wall")
   expect not tab.overflows_horizontally(css("html"))

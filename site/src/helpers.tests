@@ -2,6 +2,7 @@ import json
 import test_tabs { BrowserTab, css, open_tab, wait }
 import ./collection { Hold }
 import ./features { Feature, Question }
+import ./gym { Gym }
 import ./invented { Piece, invented_gym }
 import ./save { Save }
 import ./stock { Stock }
@@ -41,6 +42,9 @@ pub fn open_stock(stock: Stock) -> BrowserTab {
   tab.reload()
   tab
 }
+
+// The whole gym is off the wall.
+pub fn open_whole(gym: Gym) -> BrowserTab { open_stock(Stock(gym, gym.holds)) }
 
 pub fn click_each(tab: BrowserTab, labels: [Str]) {
   for label in labels { tab.click(label) }
@@ -84,4 +88,15 @@ pub fn in_hand(tab: BrowserTab) -> Piece? {
   felt = Feature.all.filter(feature => phrases.has(feature.phrase))
   expect felt.size == 8
   Piece.all.filter(row => felt.all(feature => row.hold().has(feature)))[0]
+}
+
+pub fn expect_in_hand(tab: BrowserTab) -> Piece {
+  in_hand(tab) else panic("no hold was handed over")
+}
+
+// Keys out and crates the practice hold, and returns which it was.
+pub fn crate_in_hand(tab: BrowserTab) -> ignorable Piece {
+  row = expect_in_hand(tab)
+  crate(tab, row)
+  row
 }

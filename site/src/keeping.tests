@@ -1,8 +1,8 @@
 import test_tabs { BrowserTab, css, open_tab }
 import ./gyms { small_gym }
 import ./helpers {
-  alert, click_each, crate, headline, in_hand, open_pile, open_stock, piles_offered, save_text,
-  total,
+  alert, click_each, crate, crate_in_hand, headline, open_pile, open_stock, open_whole,
+  piles_offered, save_text, total,
 }
 
 with test_tabs
@@ -14,8 +14,7 @@ fn choose_file(tab: BrowserTab, contents: [u8]) {
 
 test "a copy is carried to another browser, where only a yes to a sound one changes anything" {
   set_time_limit(120s)
-  small = small_gym()
-  desk = open_stock(Stock(small, small.holds))
+  desk = open_whole(small_gym())
   click_each(desk, ["Wall", "Edit the gym", "Save a copy"])
   [file] = desk.downloads() else panic("one file is saved")
 
@@ -59,7 +58,7 @@ test "practice keeps its gym while another tab starts an empty one" {
   first.click("No pile nearby? Hand me a hold")
   click_each(second, ["Wall", "Edit the gym", "Start an empty gym", "Replace the gym", "Done"])
   expect piles_offered(second) == ["Whole gym 0", "Blank list 0"]
-  crate(first, in_hand(first) else panic("no hold was handed over"))
+  crate_in_hand(first)
   expect total(first) == "1 found + 3 missing = 4 off the wall"
   first.click("Stop practicing")
   expect headline(first) == "There's no pile yet."

@@ -1,17 +1,17 @@
 import random
 import test_tabs { BrowserTab, TabStorageArea, css, open_tab, role, wait }
 import ./invented { Piece }
-import ./helpers { answer_for, click_each, crate, headline, in_hand, open_pile, pile_text, total }
+import ./helpers {
+  answer_for, click_each, crate, crate_in_hand, expect_in_hand, headline, in_hand, open_pile,
+  pile_text, total,
+}
 
 with test_tabs
 
 test "each hold of the pile is handed over once, with a true account of how it feels" {
   tab = open_pile([:bagel, :wren, :tusk])
   tab.click("No pile nearby? Hand me a hold")
-  for _ in 0..3 {
-    crate(tab, in_hand(tab) else panic("no hold was handed over"))
-  }
-
+  for _ in 0..3 { crate_in_hand(tab) }
   expect headline(tab) == "Every hold is home." and tab.count(css(".feel")) == 0
 }
 
@@ -24,8 +24,7 @@ test "stopping puts the hold down" {
 test "an undo doesn't swap the hold in hand partway through its answers" {
   tab = open_tab("/")
   tab.click("No pile nearby? Hand me a hold")
-  first = in_hand(tab) else panic("no hold was handed over")
-  crate(tab, first)
+  first = crate_in_hand(tab)
   second = in_hand(tab)
   click_each(tab, ["Can't tell", "Undo {first.hold().name}"])
   expect in_hand(tab) == second
@@ -47,9 +46,8 @@ test "practice doesn't carry over into a new pile" {
 test "no change to the pile, from either tab, changes the hold in hand or its answers" {
   tabs = [open_pile([:bagel, :wren, :tusk]), open_tab("/")]
   tabs[0].click("No pile nearby? Hand me a hold")
-  first = in_hand(tabs[0]) else panic("no hold was handed over")
-  crate(tabs[0], first)
-  held = in_hand(tabs[0]) else panic("no hold was handed over")
+  first = crate_in_hand(tabs[0])
+  held = expect_in_hand(tabs[0])
   tabs[0].click("Can't tell")
   changes: List<(Int, List<Text>)> = [
     (0, ["Undo {first.hold().name}"]),
@@ -73,7 +71,7 @@ test "no change to the pile, from either tab, changes the hold in hand or its an
 test "a hold stays in hand after Start again, or if another is confirmed by mistake" {
   tab = open_pile([:bagel, :wren])
   tab.click("No pile nearby? Hand me a hold")
-  held = in_hand(tab) else panic("no hold was handed over")
+  held = expect_in_hand(tab)
   other = if held == :bagel { "Wren" } else { "Bagel" }
   click_each(tab, ["Can't tell", "Start again", other, "Yes, crate it"])
   expect in_hand(tab) == held
@@ -93,12 +91,6 @@ test "a lost hold that's confirmed in practice is still missing after stopping o
   expect headline(tab) == "1 set is incomplete."
   expect tab.texts(css("[data-set=beaks] .short")) == ["1 missing: Wren"]
   expect total(tab) == "2 found + 1 missing = 3 off the wall"
-}
-
-fn crate_in_hand(tab: BrowserTab) -> Piece {
-  hold = in_hand(tab) else panic("no hold was handed over")
-  crate(tab, hold)
-  hold
 }
 
 test "each practice starts afresh from the missing holds, and opening Wall ends it" {

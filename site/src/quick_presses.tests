@@ -2,8 +2,7 @@ import random
 import test_tabs { BrowserTab, css, wait }
 import ./gym { Gym }
 import ./gyms { chip, set_entry, with_holds, with_set }
-import ./helpers { headline, open_pile, open_stock, press_each, total }
-import ./stock { Stock }
+import ./helpers { headline, open_pile, open_whole, press_each, total }
 
 with test_tabs
 
@@ -12,8 +11,7 @@ const too_quick = "Too quick. That press wasn't counted."
 type Press = key | click | tap
 
 fn open_fifty_twins() -> BrowserTab {
-  gym = with_holds(with_set(Gym.empty(), set_entry("Feet")), "Feet", "Chip", chip, "50")
-  open_stock(Stock(gym, gym.holds))
+  open_whole(with_holds(with_set(Gym.empty(), set_entry("Feet")), "Feet", "Chip", chip, "50"))
 }
 
 fn confirm(tab: BrowserTab, press: Press) {

@@ -1,6 +1,6 @@
 import json
 import test_tabs { css, open_tab }
-import ./helpers { click_each, crate, headline, in_hand, pile_text, save_text, total }
+import ./helpers { click_each, crate, crate_in_hand, headline, pile_text, save_text, total }
 import ./invented { Piece, invented_gym }
 import ./stock { Stock }
 
@@ -132,7 +132,7 @@ test "the warning of a damaged save outlasts practice, but not choosing The Cave
   tab.store(:unsent, "ledger", "junk")
   tab.reload()
   tab.click("No pile nearby? Hand me a hold")
-  crate(tab, in_hand(tab) else panic("no hold was handed over"))
+  crate_in_hand(tab)
   tab.click("Stop practicing")
   expect tab.count(css(".alert")) == 1 and tab.stored(:unsent, "ledger") == "junk"
 

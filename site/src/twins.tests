@@ -1,12 +1,9 @@
 import test_tabs { BrowserTab, css, wait }
-import ./gym { Gym }
 import ./gyms { chip, named, small_gym, with_holds }
-import ./helpers { click_each, headline, open_stock, press_each, save_text, total }
+import ./helpers { click_each, headline, open_stock, open_whole, press_each, save_text, total }
 import ./stock { Stock }
 
 with test_tabs
-
-fn open_whole(gym: Gym) -> BrowserTab { open_stock(Stock(gym, gym.holds)) }
 
 test "twins are named in order, and confirming or undoing affects one" {
   tab = open_whole(small_gym())

@@ -1,8 +1,7 @@
 import random
 import test_tabs { BrowserTab, Role, css, open_blank_tab, open_tab, role, wait }
 import ./gyms { small_gym }
-import ./helpers { click_each, crate, open_pile, open_stock, total }
-import ./stock { Stock }
+import ./helpers { click_each, crate, open_pile, open_whole, total }
 
 with test_tabs
 
@@ -66,7 +65,7 @@ const errands: List<List<Text>> = [
 test "whatever is done, the page warns while a reload would lose something, until it saves" {
   set_time_limit(120s)
   var rng = random.new(each(0..6)), is_full = false
-  (tab, reloaded) = (open_stock(Stock(small_gym(), small_gym().holds)), open_tab("/"))
+  (tab, reloaded) = (open_whole(small_gym()), open_tab("/"))
   for turn in 0..=16 {
     if rng.below(3) == 0 { is_full = not is_full }
     tab.set_storage_full(is_full)
