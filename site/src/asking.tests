@@ -1,8 +1,10 @@
 import test_tabs { BrowserTab, css, open_tab, wait }
 import ./gyms { chip, rainbow_gym, set_entry, small_gym, with_holds, with_set }
+import ./invented { Piece }
 import ./entry { SetEntry }
 import ./helpers {
-  click_each, headline, open_pile, open_whole, press_each, toggle_color_first, total,
+  click_each, headline, open_earlier_pile, open_pile, open_whole, press_each, toggle_color_first,
+  total,
 }
 
 with test_tabs
@@ -175,7 +177,8 @@ test "the color isn't asked while it can't narrow the field, and is as soon as i
 }
 
 test "the box leaves the saved gym and pile as they were, even if they're damaged" {
-  tab = open_pile([:bagel, :wren, :tusk])
+  rows: List<Piece> = [:bagel, :wren, :tusk]
+  tab = if each(true, false) { open_pile(rows) } else { open_earlier_pile(rows) }
   match each(0..3) {
     0 => click_each(tab, ["Tusk", "Yes, crate it"])
     1 => tab.store(:unsent, "gym", "damaged")

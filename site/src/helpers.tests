@@ -1,5 +1,5 @@
 import json
-import test_tabs { BrowserTab, css, open_tab, wait }
+import test_tabs { BrowserTab, TabStorageArea, css, open_tab, wait }
 import ./collection { Hold }
 import ./features { Feature, Question }
 import ./gym { Gym }
@@ -24,18 +24,6 @@ pub fn pile_text(rows: [Piece], crated: [Piece] = []) -> Text {
   save_text(stock)
 }
 
-// This saves the pile as the page did while there was only the invented gym.
-pub fn open_pile(rows: [Piece]) -> BrowserTab {
-  tab = open_tab("/")
-  tab.store(
-    :unsent,
-    "ledger",
-    json.fill(`{"stripped":?,"finds":[]}`, rows.map(row => Text(row.name))),
-  )
-  tab.reload()
-  tab
-}
-
 pub fn open_stock(stock: Stock) -> BrowserTab {
   tab = open_tab("/")
   tab.store(:unsent, "gym", save_text(stock))
@@ -43,8 +31,19 @@ pub fn open_stock(stock: Stock) -> BrowserTab {
   tab
 }
 
+// These holds of the invented gym are off the wall.
+pub fn open_pile(rows: [Piece]) -> BrowserTab { open_stock(stock_of(rows)) }
+
 // The whole gym is off the wall.
 pub fn open_whole(gym: Gym) -> BrowserTab { open_stock(Stock(gym, gym.holds)) }
+
+// Only for tests of earlier versions' saves. The first saved in `:local`, the second in `:unsent`.
+pub fn open_earlier_pile(rows: [Piece], area: TabStorageArea = :unsent) -> BrowserTab {
+  tab = open_tab("/")
+  tab.store(area, "ledger", json.fill(`{"stripped":?,"finds":[]}`, rows.map(row => Text(row.name))))
+  tab.reload()
+  tab
+}
 
 pub fn click_each(tab: BrowserTab, labels: [Str]) {
   for label in labels { tab.click(label) }

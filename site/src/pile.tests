@@ -76,15 +76,6 @@ test "the verdict marks the features that were felt, and lists the rest to check
   expect tab.texts(css(".unchecked")) == ["a bolt", "medium", "round", "gritty"]
 }
 
-test "a damaged save is reported, and sorting can go on" {
-  tab = open_tab("/")
-  tab.store(:unsent, "ledger", `{"stripped":[],"finds":[["bagel",2]]}`)
-  tab.reload()
-  expect tab.has_text(css(".alert"), "couldn't be read")
-  crate(tab, :bagel)
-  expect total(tab) == "1 found + 51 missing = 52 off the wall" and tab.count(css(".alert")) == 0
-}
-
 test "sorting goes on when the browser's storage is full" {
   tab = open_pile([:bagel, :wren, :pip])
   tab.set_storage_full(true)
@@ -112,31 +103,6 @@ test "every kind of change is saved in the area that outlasts a killed browser, 
   ]
   click_each(tab, each(changes))
   expect tab.stored_keys(:local) == [] and tab.stored_keys(:unsent) == ["gym"]
-}
-
-test "a pile that an earlier version saved is carried on with, and left for that version" {
-  tab = open_tab("/")
-  old_save = `{"stripped":["bagel","wren","pip"],"finds":[["bagel",1]]}`
-  tab.store(:local, "ledger", old_save)
-  tab.reload()
-  click_each(tab, ["Wall", "The Prow", "Cancel", "Sort"])
-  expect tab.stored_keys(:unsent) == []
-  crate(tab, :wren)
-  tab.reload()
-  expect total(tab) == "2 found + 1 missing = 3 off the wall"
-  expect tab.stored(:local, "ledger") == old_save
-
-  tab.store(:unsent, "gym", none)
-  tab.store(:unsent, "ledger", "damaged")
-  expect tab.texts(css(".alert")) == ["The saved pile couldn't be read, so this is an older one."]
-}
-
-test "an earlier version's damaged save is reported until there's a new one" {
-  tab = open_tab("/")
-  tab.store(:local, "ledger", "damaged")
-  expect tab.has_text(css(".alert"), "so this is a fresh one from The Cave.")
-  crate(tab, :bagel)
-  expect tab.count(css(".alert")) == 0
 }
 
 test "an unreadable gym is reported until a new pile replaces it" {

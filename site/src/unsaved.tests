@@ -1,7 +1,8 @@
 import random
 import test_tabs { BrowserTab, Role, css, open_blank_tab, open_tab, role, wait }
+import ./invented { Piece }
 import ./gyms { small_gym }
-import ./helpers { click_each, crate, open_pile, open_whole, total }
+import ./helpers { click_each, crate, open_earlier_pile, open_pile, open_whole, total }
 
 with test_tabs
 
@@ -92,7 +93,9 @@ test "whatever is done, the page warns while a reload would lose something, unti
 }
 
 test "a tab with unsaved work goes on warning after another tab has saved" {
-  (tab, other) = (open_pile([:bagel, :wren, :tusk, :pip]), open_tab("/"))
+  rows: List<Piece> = [:bagel, :wren, :tusk, :pip]
+  tab = if each(true, false) { open_pile(rows) } else { open_earlier_pile(rows) }
+  other = open_tab("/")
   tab.set_storage_full(true)
   crate(tab, :bagel)
   tab.set_storage_full(false)

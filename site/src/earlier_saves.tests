@@ -1,0 +1,90 @@
+import test_tabs { TabStorageArea, css, open_tab }
+import ./helpers { click_each, crate, crate_in_hand, open_earlier_pile, pile_text, total }
+import ./invented { Piece }
+
+with test_tabs
+
+const errands: List<List<Text>> = [
+  ["None", "Wren", "Yes, crate it", "Crates", "Paper key"],
+  ["Tusk", "Yes, crate it", "Undo"],
+  ["One or two", "Search the whole gym", "Pebble", "Yes, crate it"],
+  ["Wall", "All of Moons", "Pip"],
+  ["Wall", "The Prow", "Start a new pile"],
+  ["Wall", "Edit the gym", "Change Wren", "Hollow", "Save"],
+  ["Wall", "Edit the gym", "Change Scone", "Remove this hold", "Remove"],
+  ["Wall", "Edit the gym", "Start an empty gym", "Replace the gym"],
+]
+
+test "whichever version saved a pile, the page shows and saves what it would from today's save" {
+  set_time_limit(120s)
+  rows: List<Piece> = [:bagel, :wren, :pip, :tusk]
+  tab = open_earlier_pile(rows, area: each(TabStorageArea.local, TabStorageArea.unsent))
+  today = open_tab("/", browser: "other")
+  today.store(:unsent, "gym", pile_text(rows))
+  for label in each(errands) {
+    for either in [tab, today] { either.click(label) }
+    expect tab.screen() == today.screen()
+  }
+
+  expect tab.stored(:unsent, "gym") == today.stored(:unsent, "gym")
+}
+
+test "an earlier pile is sorted and practiced on, even if nothing can be saved" {
+  tab = open_earlier_pile([:bagel, :wren, :pip])
+  tab.set_storage_full(true)
+  for hold in [Piece.wren, Piece.pip] { crate(tab, hold) }
+  tab.click("No pile nearby? Hand me a hold")
+  expect crate_in_hand(tab) == :bagel
+  tab.click("Stop practicing")
+  expect total(tab) == "2 found + 1 missing = 3 off the wall"
+}
+
+test "a tab that slept on an earlier pile goes by what either version has saved since" {
+  tab = open_earlier_pile([:bagel, :wren, :pip])
+  (name, newer) = each(
+    ("gym", pile_text([:bagel, :wren, :pip], crated: [:wren])),
+    ("ledger", Text(`{"stripped":["bagel","wren","pip"],"finds":[["wren",1]]}`)),
+  )
+  tab.store(:unsent, name, newer, is_heard: false)
+  if each(true, false) {
+    click_each(tab, ["Pip", "Yes, crate it"])
+    expect total(tab) == "2 found + 1 missing = 3 off the wall"
+  } else {
+    tab.click("No pile nearby? Hand me a hold")
+    expect total(tab) == "0 found + 2 missing = 2 off the wall"
+  }
+}
+
+test "a pile that an earlier version saved is carried on with, and left for that version" {
+  tab = open_tab("/")
+  old_save = `{"stripped":["bagel","wren","pip"],"finds":[["bagel",1]]}`
+  tab.store(:local, "ledger", old_save)
+  tab.reload()
+  click_each(tab, ["Wall", "The Prow", "Cancel", "Sort"])
+  expect tab.stored_keys(:unsent) == []
+  crate(tab, :wren)
+  tab.reload()
+  expect total(tab) == "2 found + 1 missing = 3 off the wall"
+  expect tab.stored(:local, "ledger") == old_save
+
+  tab.store(:unsent, "gym", none)
+  tab.store(:unsent, "ledger", "damaged")
+  expect tab.texts(css(".alert")) == ["The saved pile couldn't be read, so this is an older one."]
+}
+
+test "an earlier version's damaged save is reported until there's a new one" {
+  tab = open_tab("/")
+  tab.store(:local, "ledger", "damaged")
+  expect tab.has_text(css(".alert"), "so this is a fresh one from The Cave.")
+  crate(tab, :bagel)
+  expect tab.count(css(".alert")) == 0
+}
+
+test "a damaged save is reported, and sorting can go on" {
+  tab = open_tab("/")
+  tab.store(:unsent, "ledger", `{"stripped":[],"finds":[["bagel",2]]}`)
+  tab.reload()
+  expect tab.has_text(css(".alert"), "couldn't be read")
+  crate(tab, :bagel)
+  expect total(tab) == "1 found + 51 missing = 52 off the wall" and tab.count(css(".alert")) == 0
+}
