@@ -41,7 +41,7 @@ for is_blocked in [True, False]:
         folder.mkdir()
         (folder / "Preferences").write_text(json.dumps(BLOCKING if is_blocked else {}))
         with Browser(profile, address) as browser:
-            browser.click("[role=tab]:nth-child(4)")  # Wall.
+            browser.open_screen("Wall")
             browser.click(".intro > button")  # Edit the gym.
             assert not browser.evaluate(IS_WARNING)
             add_set(browser)

@@ -13,8 +13,7 @@ address = serve_site()
 with tempfile.TemporaryDirectory(ignore_cleanup_errors=True) as profile:
     with Browser(profile, address) as browser:
         for hold in ["bagel", "titan", "pip"]:
-            browser.click(f"[data-hold={hold}] button")
-            browser.click(".verdict .primary")
+            browser.crate(hold)
         browser.expect_total("3 found + 49 missing = 52 off the wall")
         time.sleep(3)  # Chromium holds plain local storage back for five seconds or more.
     with Browser(profile, address) as browser:

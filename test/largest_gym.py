@@ -4,11 +4,10 @@
 A page test's clock is simulated, so this times the built page in Chromium.
 """
 import itertools
-import json
 import random
 import tempfile
 
-from support.chromium import Browser, serve_site
+from support.chromium import Browser, screen_tab, serve_site
 
 ANSWERS = {
     "fingers": ["toe", "two", "four", "eight"],
@@ -48,8 +47,8 @@ RUNS = [(name, feels, ["pink"] * 60, False) for name, feels in FEELS.items()] + 
 ]
 
 
-def save_of(feels, colors):
-    """The whole gym is off the wall. Once the feels run out, they begin again as twins."""
+def gym_of(feels, colors):
+    """Once the feels run out, they begin again as twins."""
     sets = [{"id": f"s{at}", "name": f"Set {at}", "crate": at + 1, "color": colors[at],
              "surface": SURFACES[at % 3]} for at in range(60)]
     holds = []
@@ -57,37 +56,40 @@ def save_of(feels, colors):
         holds.append({"id": f"h{at}", "name": f"Hold {at}", "seed": at,
                       "set": f"s{number % 20 * 3 + SURFACES.index(feel[-1])}",
                       "feel": dict(zip(ANSWERS, feel))})
-    return json.dumps({"gym": {"sets": sets, "holds": holds, "wall_order": []},
-                       "pile": {"stripped": [hold["id"] for hold in holds], "finds": {}}})
+    return {"sets": sets, "holds": holds, "wall_order": []}
 
 
-def seconds_to_draw(browser, selector):
+def seconds_to_draw(browser, element):
     """Counts the page's own processor time, so that a busy machine doesn't fail the test."""
     def clock():
         metrics = browser.call("Performance.getMetrics")["metrics"]
         return next(metric["value"] for metric in metrics if metric["name"] == "ThreadTime")
 
     start = clock()
-    browser.evaluate(f"""document.querySelector('{selector}').click(),
+    browser.evaluate(f"""{element}.click(),
         new Promise(done => requestAnimationFrame(() => setTimeout(done)))""")
     return clock() - start
 
 
-def presses(browser):
-    """Keys out and confirms holds, with more "Can't tell" each time."""
-    def shows(selector):
-        return browser.evaluate(f"document.querySelector('{selector}') !== null")
+def first(selector):
+    return f"document.querySelector('{selector}')"
 
-    yield "[role=tab]"  # Sort, for the first question.
+
+def presses(browser):
+    """The elements to press, to key out and confirm holds with more "Can't tell" each time."""
+    def shows(selector):
+        return browser.evaluate(f"{first(selector)} !== null")
+
+    yield screen_tab("Sort")
     for unsure in [0, 1, 3, 8]:
         for _ in range(unsure):
-            yield ".unsure"
+            yield first(".unsure")
         while shows(".answer"):
-            yield ".answer:not(.unlikely)"
+            yield first(".answer:not(.unlikely)")
         if shows(".candidate"):
-            yield ".candidate button"
-        yield ".verdict .primary"
-    yield ".crated button"
+            yield first(".candidate button")
+        yield first(".verdict .primary")
+    yield first(".crated button")
 
 
 address = serve_site()
@@ -95,16 +97,13 @@ for name, feels, colors, is_color_first in RUNS:
     with tempfile.TemporaryDirectory(ignore_cleanup_errors=True) as profile:
         with Browser(profile, address) as browser:
             browser.expect_total("0 found + 52 missing = 52 off the wall")
-            browser.click("[data-hold=bagel] button")
-            browser.click(".verdict .primary")
-            browser.evaluate(f"""localStorage.setItem(
-                Object.keys(localStorage).find(key => key.endsWith("gym")),
-                {json.dumps(save_of(feels, colors))}), location.reload()""")
-            browser.expect_total("0 found + 500 missing = 500 off the wall")
+            browser.make_first_save()
+            gym = gym_of(feels, colors)
+            browser.replace_save(gym, gym["holds"])
             if is_color_first:
-                browser.click("[role=tab]:nth-child(4)")  # Wall.
+                browser.open_screen("Wall")
                 browser.click(".color-first input")
-            browser.click("[role=tab]:nth-child(3)")  # Paper key.
+            browser.open_screen("Paper key")
             listed = browser.evaluate(
                 "[...document.querySelectorAll('.target i')].map(it => it.textContent).join()")
             assert sorted(listed.split(",")) == sorted(f"Hold {at}" for at in range(500))

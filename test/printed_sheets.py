@@ -4,7 +4,6 @@
 A page test isn't split into sheets, so this prints the built page to PDF, and reads that.
 """
 import base64
-import json
 import random
 import re
 import tempfile
@@ -13,11 +12,10 @@ from support import pdf
 from support.chromium import Browser, serve_site
 
 PAPERS = {"A4": (8.27, 11.69), "Letter": (8.5, 11)}
-CRATES, PAPER_KEY = 2, 3
 
 
 def printed(browser, screen, paper):
-    browser.click(f"[role=tab]:nth-child({screen})")
+    browser.open_screen(screen)
     width, height = PAPERS[paper]
     reply = browser.call("Page.printToPDF", paperWidth=width, paperHeight=height)
     return pdf.sheets(base64.b64decode(reply["data"]))
@@ -38,16 +36,16 @@ def forks_on(sheet):
 def check_pile(browser, name):
     """Prints both screens on both papers, for real and then in practice."""
     for is_practice in [False, True]:
-        browser.click("[role=tab]")  # Sort.
+        browser.open_screen("Sort")
         if is_practice:
             browser.click(".offer")
         for paper in PAPERS:
             where = f"{name}, on {paper}{', in practice' * is_practice}"
-            key = printed(browser, PAPER_KEY, paper)
+            key = printed(browser, "Paper key", paper)
             count = browser.evaluate("document.querySelectorAll('.couplet').length")
             assert 1 in forks_on(key[0]), f"{where}: fork 1 isn't on the first sheet"
             assert sum(map(forks_on, key), []) == list(range(1, count + 1)), where
-            for sheet in key + printed(browser, CRATES, paper):
+            for sheet in key + printed(browser, "Crates", paper):
                 check_mark(sheet, is_practice, where)
     browser.click(".practice-mark button")
     return count
@@ -70,19 +68,11 @@ def piles(invented):
         yield name, {**invented, "holds": holds}, holds
 
 
-SAVE_KEY = "Object.keys(localStorage).find(key => key.endsWith('gym'))"
-
 address = serve_site()
 with tempfile.TemporaryDirectory(ignore_cleanup_errors=True) as profile:
     with Browser(profile, address) as browser:
         assert check_pile(browser, "The Cave") == 32
-        browser.click("[role=tab]")  # Sort.
-        browser.click("[data-hold=bagel] button")
-        browser.click(".verdict .primary")
-        invented = json.loads(browser.evaluate(f"localStorage[{SAVE_KEY}]"))["gym"]
+        invented = browser.make_first_save()["gym"]
         for name, gym, holds in piles(invented):
-            save = {"gym": gym, "pile": {"stripped": [hold["id"] for hold in holds], "finds": {}}}
-            browser.evaluate(
-                f"localStorage[{SAVE_KEY}] = {json.dumps(json.dumps(save))}, location.reload()")
-            browser.expect_total(f"0 found + {len(holds)} missing = {len(holds)} off the wall")
+            browser.replace_save(gym, holds)
             check_pile(browser, name)

@@ -1,4 +1,4 @@
-"""Drives a Chromium of its own over the DevTools pipe."""
+"""Drives the built page in a Chromium of its own, over the DevTools pipe."""
 import functools
 import http.server
 import json
@@ -11,6 +11,7 @@ import threading
 import time
 
 CHROMIUM = os.environ.get("CHROME_PATH") or shutil.which("chromium")
+SAVE = "localStorage[Object.keys(localStorage).find(key => key.endsWith('gym'))]"
 
 
 class Browser:
@@ -62,8 +63,37 @@ class Browser:
     def click(self, selector):
         self.wait_for(f"document.querySelector('{selector}').click(), true", True)
 
+    def open_screen(self, title):
+        self.wait_for(f"{screen_tab(title)}.click(), true", True)
+
     def expect_total(self, text):
         self.wait_for("document.querySelector('.total').textContent", text)
+
+    def crate(self, hold_id):
+        """Presses a hold's picture on Sort, and confirms it."""
+        self.click(f"[data-hold={hold_id}] button")
+        self.click(".verdict .primary")
+
+    def make_first_save(self):
+        """Has a new page save the invented gym, and returns that save.
+
+        Stet picks the full name that a save is stored under, and the page stores nothing until
+        something changes. So this crates a hold, for `replace_save` to find the name by.
+        """
+        self.open_screen("Sort")
+        self.crate("bagel")
+        return json.loads(self.evaluate(SAVE))
+
+    def replace_save(self, gym, holds):
+        """Reloads with this gym, and these holds off the wall. `make_first_save` comes first."""
+        save = {"gym": gym, "pile": {"stripped": [hold["id"] for hold in holds], "finds": {}}}
+        self.evaluate(f"{SAVE} = {json.dumps(json.dumps(save))}, location.reload()")
+        self.expect_total(f"0 found + {len(holds)} missing = {len(holds)} off the wall")
+
+
+def screen_tab(title):
+    """The JavaScript for the tab with this title."""
+    return f"[...document.querySelectorAll('[role=tab]')].find(it => it.textContent == '{title}')"
 
 
 def serve_site():
