@@ -176,6 +176,33 @@ test "the color isn't asked while it can't narrow the field, and is as soon as i
     and tab.texts(css(".crated small")) == ["Crate 4, 1 question"]
 }
 
+test "a color that's asked late has its keys, and is listed where it was given" {
+  tab = open_pile([:bagel, :wren])
+  toggle_color_first(tab)
+  tab.press("4")
+  expect headline(tab) == "Nothing in the pile fits."
+  tab.click("Search the whole gym")
+  expect headline(tab) == color_question
+  expect offered(tab)
+    == ["Blue 3", "Yellow 3", "Red 3", "Violet 3", "Green 4", "Timber 2", "Can't tell 18"]
+  tab.press("0")
+  expect headline(tab) == "What shape is its rim?"
+  press_each(tab, ["backspace", "6"])
+  expect headline(tab) == "What do your fingers find?"
+  expect tab.texts(css(".candidate")) == ["Batten", "Hull"]
+  expect tab.texts(css(".reply")) == ["both hands", "whole gym", "timber"]
+}
+
+test "a color that couldn't be told is left to check, and counts as a question" {
+  tab = open_pile([:bagel, :tusk])
+  toggle_color_first(tab)
+  click_each(tab, ["Can't tell", "Both hands"])
+  expect headline(tab) == "It's Tusk." and tab.texts(css(".agrees")) == ["both hands"]
+  expect tab.count(css(".unchecked")) == 8 and tab.texts(css(".unchecked"))[0] == "green"
+  tab.click("Yes, crate it")
+  expect tab.texts(css(".crated small")) == ["Crate 10, 2 questions"]
+}
+
 test "the box leaves the saved gym and pile as they were, even if they're damaged" {
   rows: List<Piece> = [:bagel, :wren, :tusk]
   tab = if each(true, false) { open_pile(rows) } else { open_earlier_pile(rows) }

@@ -1,5 +1,5 @@
 import test_tabs { TabStorageArea, css, open_tab }
-import ./helpers { click_each, crate, crate_in_hand, open_earlier_pile, pile_text, total }
+import ./helpers { alert, click_each, crate, crate_in_hand, open_earlier_pile, pile_text, total }
 import ./invented { Piece }
 
 with test_tabs
@@ -87,4 +87,22 @@ test "a damaged save is reported, and sorting can go on" {
   expect tab.has_text(css(".alert"), "couldn't be read")
   crate(tab, :bagel)
   expect total(tab) == "1 found + 51 missing = 52 off the wall" and tab.count(css(".alert")) == 0
+}
+
+test "of two earlier piles the newer opens, with its stray, and stands in for an unreadable gym" {
+  tab = open_earlier_pile([:pip], area: :local)
+  newer = `{"stripped":["bagel","wren","tusk"],"finds":[["tusk",4]],"strays":["tusk"]}`
+  tab.store(:unsent, "ledger", newer)
+  var warning = ""
+  if each(false, true) {
+    tab.store(:unsent, "gym", "junk")
+    warning =
+      "The saved gym couldn't be read, so this is the invented gym, and its pile is an older one."
+  }
+
+  tab.reload()
+  expect total(tab) == "1 found + 2 missing = 3 off the wall" and alert(tab) == warning
+  expect tab.texts(css(".crated :is(.piece-name, small)")) == ["Tusk", "Crate 10, 4 questions"]
+  tab.click("Undo Tusk")
+  expect total(tab) == "0 found + 2 missing = 2 off the wall" and alert(tab) == ""
 }

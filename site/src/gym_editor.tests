@@ -1,10 +1,10 @@
 import test_tabs { BrowserTab, css, open_tab, role }
 import ./features { Feature }
 import ./gym { Gym }
-import ./gyms { bucket, chip, names_of, small_gym }
+import ./gyms { bucket, chip, names_of, set_entry, small_gym, with_holds, with_set }
 import ./helpers {
-  alert, click_each, crate, headline, open_pile, open_stock, pile_text, piles_offered, save_text,
-  stock_of, total,
+  alert, click_each, crate, headline, open_pile, open_stock, open_whole, pile_text, piles_offered,
+  save_text, stock_of, total,
 }
 import ./listing
 import ./save { Save }
@@ -310,4 +310,73 @@ test "an untidy name that's left alone, or a wall that's picked, stays as it was
   expect after.holds.count(hold => hold.has(:large)) == 3
   expect after.sets.map(set => set.name) == ["Feet", "Big  Jugs", "Ears"]
   expect after.sets[1].color == :pink and after.sets.all(set => set.wall == "Kids'  Corner")
+}
+
+test "an untidy name that's typed back as it was stays so, and any other is tidied" {
+  set_time_limit(120s)
+  tab = open_tab("/")
+  tab.store(:unsent, "gym", with_untidy_names(save_text(Stock(small_gym(), []))))
+  second_chip = css("[data-set=Feet] .pieces :nth-child(2).plain")
+  click_each(tab, ["Wall", "Edit the gym", second_chip])
+  for name in ["Ear", "Chip  1"] { tab.type("Name", name) }
+  click_each(tab, ["Large", "Save"])
+  expect saved_gym(tab).holds[1].name == "Chip  1" and saved_gym(tab).holds[1].has(:large)
+  tab.click(second_chip)
+  tab.type("Name", "Chip  9")
+  tab.click("Save")
+  expect saved_gym(tab).holds[1].name == "Chip 9"
+}
+
+test "a wall keeps an untidy spelling only if it's the one that the form last filled in" {
+  set_time_limit(120s)
+  tab = open_tab("/")
+  gym = with_set(small_gym(), set_entry("Ears", wall: "The Arch"))
+  tab.store(:unsent, "gym", with_untidy_names(save_text(Stock(gym, []))))
+  (at, picked, expected) = each(
+    (0, "", "Kids'  Corner"),
+    (0, "Arch", "Kids' Corner"),
+    (2, "", "Kids' Corner"),
+    (2, "Kid", "Kids'  Corner"),
+  )
+  click_each(tab, ["Wall", "Edit the gym", "Change the set {gym.sets[at].name}"])
+  if not picked.is_empty() {
+    tab.type("Wall (optional)", picked)
+    tab.click(role(:option))
+  }
+
+  for wall in ["Slab", "Kids'  Corner"] { tab.type("Wall (optional)", wall) }
+  tab.click("Save")
+  expect saved_gym(tab).sets[at].wall == expected
+}
+
+test "a name that comes to the same once it's tidy doesn't undo another tab's renaming" {
+  (tab, other) = (open_whole(small_gym()), open_tab("/"))
+  for (either, name) in [(tab, " Bucket "), (other, "Tub")] {
+    click_each(either, ["Wall", "Edit the gym", "Change Bucket"])
+    either.type("Name", name)
+  }
+
+  other.click("Save")
+  click_each(tab, ["Small", "Save"])
+  expect saved_gym(tab).holds[3].name == "Tub" and saved_gym(tab).holds[3].has(:small)
+}
+
+test "a full gym refuses more, and each refusal gives its limit" {
+  set_time_limit(240s)
+  var full = with_holds(with_set(Gym.empty(), set_entry("Feet")), "Feet", "Chip", chip, "50")
+  for number in 2..=60 { full = with_set(full, set_entry("Set {number}")) }
+  for number in 2..=10 { full = with_holds(full, "Set {number}", "Nub", chip, "50") }
+  tab = open_stock(Stock(full, full.holds[..4]))
+  click_each(tab, ["Wall", "Edit the gym"])
+  enter_holds(tab, "Feet", "Ear", chip, "51")
+  expect alert(tab) == "“How many” is a whole number from 1 to 50."
+  tab.type("How many", "2")
+  tab.click("Save")
+  expect alert(tab) == "That would make 502 holds, and a gym has at most 500."
+  tab.click("Cancel")
+  enter_set(tab, "Set 61", "61")
+  expect alert(tab) == "A gym has at most 60 sets."
+  click_each(tab, ["Cancel", "Change the set Feet", "Remove this set"])
+  expect alert(tab)
+    == "Chip 1, Chip 2 and 2 more are listed as off the wall, and so can't be removed."
 }

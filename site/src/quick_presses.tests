@@ -1,8 +1,9 @@
 import random
 import test_tabs { BrowserTab, css, wait }
 import ./gym { Gym }
-import ./gyms { chip, set_entry, with_holds, with_set }
-import ./helpers { headline, open_pile, open_whole, press_each, total }
+import ./gyms { chip, set_entry, small_gym, with_holds, with_set }
+import ./helpers { headline, open_pile, open_stock, open_whole, press_each, total }
+import ./stock { Stock }
 
 with test_tabs
 
@@ -102,6 +103,31 @@ test "the words go with their verdict" {
   }
 
   expect_found(tab, 1)
+}
+
+test "an Undo takes the words away, and a hold that's then keyed out counts however soon" {
+  tab = open_pile([:bagel, :wren])
+  press_each(tab, ["3", "y", "y"])
+  expect total(tab) == "1 found + 1 missing = 2 off the wall"
+  expect headline(tab) == "It's Wren." and tab.is_visible(too_quick)
+  tab.click("Undo Bagel")
+  expect headline(tab) == "How many fingers fit?" and not tab.is_visible(too_quick)
+  press_each(tab, ["1", "y"])
+  expect tab.texts(css(".crated .piece-name")) == ["Wren"]
+  expect headline(tab) == "It's Bagel." and not tab.is_visible(too_quick)
+}
+
+test "a press that was too quick in practice isn't held against the real pile" {
+  tab = open_stock(Stock(small_gym(), small_gym().pieces("Feet")))
+  tab.click("No pile nearby? Hand me a hold")
+  press_each(tab, ["y", "y"])
+  expect total(tab) == "1 found + 2 missing = 3 off the wall"
+  expect headline(tab) == "It's Chip 2." and tab.is_visible(too_quick)
+  tab.click("Stop practicing")
+  expect total(tab) == "0 found + 3 missing = 3 off the wall"
+  expect headline(tab) == "It's Chip 1." and not tab.is_visible(too_quick)
+  tab.press("y")
+  expect total(tab) == "1 found + 2 missing = 3 off the wall"
 }
 
 test "on a short phone, the button stays under the finger that's counting off twins" {

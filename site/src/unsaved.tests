@@ -1,6 +1,7 @@
 import random
 import test_tabs { BrowserTab, Role, css, open_blank_tab, open_tab, role, wait }
 import ./invented { Piece }
+import ./listing
 import ./gyms { small_gym }
 import ./helpers { click_each, crate, open_earlier_pile, open_pile, open_whole, total }
 
@@ -104,6 +105,31 @@ test "a tab with unsaved work goes on warning after another tab has saved" {
   crate(tab, :tusk)
   expect is_warning(tab) and total(tab) == "2 found + 2 missing = 4 off the wall"
   expect total(other) == "1 found + 3 missing = 4 off the wall"
+}
+
+fn sets_in_copy(tab: BrowserTab) -> Int {
+  click_each(tab, ["Wall", "Edit the gym", "Save a copy"])
+  listing.read_copy(tab.downloads().last()?.text() else panic("no copy was saved")).sets.size
+}
+
+test "once another tab has saved, unsaved work outlasts a reload only as a copy of the gym" {
+  set_time_limit(120s)
+  tab = open_pile([:bagel, :wren, :tusk, :pip])
+  crate(tab, :pip)
+  tab.set_storage_full(true)
+  crate(tab, :bagel)
+  click_each(tab, ["Wall", "Edit the gym", "Add a set"])
+  for (field, text) in [("Name", "Slopers"), ("Crate", "13")] { tab.type(field, text) }
+  click_each(tab, ["Pink", "Gritty", "Save", "Sort"])
+  tab.set_storage_full(false)
+  crate(open_tab("/"), :wren)
+  crate(tab, :tusk)
+  expect total(tab) == "3 found + 1 missing = 4 off the wall" and is_warning(tab)
+  expect sets_in_copy(tab) == 13
+
+  tab.reload()
+  expect not is_warning(tab) and tab.texts(css(".crated .piece-name")) == ["Wren", "Pip"]
+  expect sets_in_copy(tab) == 12
 }
 
 test "at any size, the warning is in sight, covers nothing and isn't printed" {
