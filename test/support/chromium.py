@@ -40,12 +40,16 @@ class Browser:
         self.process.stdin.write(json.dumps(command).encode() + b"\0")
         self.process.stdin.flush()
         while True:
-            message = bytearray()
-            while (byte := self.process.stdout.read(1)) != b"\0":
-                assert byte, "Chromium has gone"
-                message += byte
-            if "id" in (reply := json.loads(message)):
+            if "id" in (reply := self.next_message()):
                 return reply.get("result", {})
+
+    def next_message(self):
+        """Each ends in a zero byte. One that holds a PDF is too long to read a byte at a time."""
+        message = bytearray()
+        while (end := (waiting := self.process.stdout.peek()).find(b"\0")) < 0:
+            assert waiting, "Chromium has gone"
+            message += self.process.stdout.read(len(waiting))
+        return json.loads(message + self.process.stdout.read(end + 1)[:-1])
 
     def evaluate(self, expression):
         reply = self.call("Runtime.evaluate", expression=expression, awaitPromise=True)

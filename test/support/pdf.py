@@ -4,7 +4,7 @@ import re
 import zlib
 from typing import NamedTuple
 
-NUMBERS = rb"((?:-?[\d.]+ )+)"
+NUMBERS = rb"(?<![-\d.])((?:-?[\d.]+ )+)"  # Trying from the middle of each number would be slow.
 OPERATOR = re.compile(rb"(?m)^(q|Q)$|" + NUMBERS + rb"(cm|Tm|Td)|/(F\d+) ([\d.]+) Tf|<(\w+)> Tj")
 
 
