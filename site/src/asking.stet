@@ -1,39 +1,27 @@
 // One question, with a button for each answer.
-import ./collection { Color }
 import ./diagram { Diagram }
-import ./features { Feature, Question }
 import ./hand
-import ./key { Reply }
 import ./keyboard
 import ./picture { Swatch }
 import ./pile
+import ./prompt { Answer, Prompt }
 
-pub view Asking(question: Question) {
+pub view Asking(prompt: Prompt) {
   <section class="spaced">
-    <h2 id="headline" class="headline" tabindex="-1">{question.wording}</h2>
-    <div class="answers">
-      for feature in question.answers() { <Answer feature={feature}/> }
-      <CantTell reply={:cant_tell(question)}/>
+    <h2 id="headline" class="headline" tabindex="-1">{prompt.wording()}</h2>
+    <div class="answers" class.colors={prompt == :color}>
+      for answer in prompt.answers(pile.gym) key answer { <AnswerButton answer={answer}/> }
+      <CantTell prompt={prompt}/>
     </div>
   </section>
 }
 
-pub view AskingColor() {
-  <section class="spaced">
-    <h2 id="headline" class="headline" tabindex="-1">{collection.color_wording}</h2>
-    <div class="answers colors">
-      for color in pile.gym.colors() { <ColorAnswer color={color}/> }
-      <CantTell reply={:cant_tell_color}/>
-    </div>
-  </section>
-}
-
-view CantTell(reply: Reply) {
+view CantTell(prompt: Prompt) {
   <button
     class="answer unsure plain"
     aria-label="Can't tell"
     aria-keyshortcuts="0"
-    on.click={hand.reply(reply)}
+    on.click={hand.reply(:cant_tell(prompt))}
   >
     <Diagram feature={none}/>
     <strong>"Can't tell"</strong>
@@ -43,35 +31,25 @@ view CantTell(reply: Reply) {
 }
 
 // An answer that fits no candidate is still offered, since it may be the truth.
-view Answer(feature: Feature) {
-  live left = hand.candidates.count(hold => hold.has(feature))
+view AnswerButton(answer: Answer) {
+  live left = hand.candidates.count(hold => answer.is_true_of(hold))
 
   <button
     class="answer plain"
     class.unlikely={@left == 0}
-    aria-label={feature.label}
-    aria-keyshortcuts={keyboard.key_for(feature)}
-    aria-describedby="hint-{feature.name}"
-    on.click={hand.reply(:felt(feature))}
+    aria-label={answer.label()}
+    aria-keyshortcuts={keyboard.key_for(answer)}
+    aria-describedby={if answer is :felt(feature) { "hint-{feature.name}" } else { none }}
+    on.click={hand.reply(:answered(answer))}
   >
-    <Diagram feature={feature}/>
-    <strong>{feature.label}</strong>
-    <small id="hint-{feature.name}">{feature.hint}</small>
-    <span class="leaves">"{@left} left"</span>
-  </button>
-}
-
-view ColorAnswer(color: Color) {
-  live left = hand.candidates.count(hold => hold.set.color == color)
-
-  <button
-    class="answer plain"
-    class.unlikely={@left == 0}
-    aria-label={color.label}
-    aria-keyshortcuts={keyboard.key_for_color(color)}
-    on.click={hand.reply(:saw(color))}
-  >
-    <strong><Swatch color={color}/></strong>
+    match answer {
+      :saw(color) => <strong><Swatch color={color}/></strong>
+      :felt(feature) => {
+        <Diagram feature={feature}/>
+        <strong>{feature.label}</strong>
+        <small id="hint-{feature.name}">{feature.hint}</small>
+      }
+    }
     <span class="leaves">"{@left} left"</span>
   </button>
 }

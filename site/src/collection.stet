@@ -17,8 +17,6 @@ pub table Color | label: Str {
 
 pub Color is Json
 
-pub const color_wording = "What color is it?"
-
 // An id stays with its set or hold through every change to it.
 pub type SetId = Text
 pub type HoldId = Text

@@ -24,7 +24,8 @@ fn add_branch(edit couplets: List<Couplet>, pool: [Hold], replies: [Reply]) -> D
   number = couplets.size + 1
   couplets.push(Couplet { number, question, leads: [] })
   for feature in question.answers() {
-    destination = add_branch(edit couplets, field, replies + [:felt(feature)]) else continue
+    destination =
+      add_branch(edit couplets, field, replies + [:answered(:felt(feature))]) else continue
     couplets[number - 1].leads.push(Lead { feature, destination })
   }
 

@@ -8,6 +8,7 @@ import ./entry { HoldEntry, SetEntry, hold_questions }
 import ./features { Feature, Question }
 import ./picture { Swatch }
 import ./pile
+import ./prompt { Prompt }
 import ./refusal { Refusal }
 import ./revision { Details, Revision }
 
@@ -71,7 +72,7 @@ view SetForm(opened: HoldSet?, on.close) {
       </combobox.Combobox>
     </label>
     <fieldset>
-      <legend>{collection.color_wording}</legend>
+      <legend>{Prompt.color.wording()}</legend>
       for color in Color.all {
         <label>
           <input

@@ -4,6 +4,7 @@ import storage
 import ./collection { Hold, HoldId }
 import ./key { Reply }
 import ./pile
+import ./prompt { Prompt }
 import ./screens
 import ./trail { Step, Trail }
 
@@ -14,6 +15,7 @@ var taken = Trail(@saved_color_first.value)
 live trail = @taken.as_of(pile.gym)
 
 pub live is_color_first = @taken.is_color_first
+pub live prompts = Prompt.list(@is_color_first)
 pub live is_color_first_unsaved = @saved_color_first.has_failed
 pub live steps = @trail.steps
 pub live replies = @trail.replies()

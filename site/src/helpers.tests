@@ -1,15 +1,20 @@
 import json
 import test_tabs { BrowserTab, TabStorageArea, css, open_tab, wait }
-import ./collection { Hold }
+import ./collection { Color, Hold }
 import ./features { Feature, Question }
 import ./gym { Gym }
 import ./invented { Piece, invented_gym }
+import ./key { Reply }
 import ./save { Save }
 import ./stock { Stock }
 
 pub fn piece(row: Piece) -> Hold { row.hold() }
 
 pub fn pieces(rows: [Piece]) -> List<Hold> { rows.map(piece) }
+
+pub fn felt(feature: Feature) -> Reply { :answered(:felt(feature)) }
+
+pub fn saw(color: Color) -> Reply { :answered(:saw(color)) }
 
 pub fn stock_of(rows: [Piece]) -> Stock {
   Stock(invented_gym(), invented_gym().holds.filter(hold => rows.any(row => row.name == hold.id)))
@@ -84,9 +89,9 @@ pub fn crate(tab: BrowserTab, row: Piece) {
 pub fn in_hand(tab: BrowserTab) -> Piece? {
   feel = try tab.texts(css(".feel")).first()
   phrases = feel.split_text(", ").list()
-  felt = Feature.all.filter(feature => phrases.has(feature.phrase))
-  expect felt.size == 8
-  Piece.all.filter(row => felt.all(feature => row.hold().has(feature)))[0]
+  features = Feature.all.filter(feature => phrases.has(feature.phrase))
+  expect features.size == 8
+  Piece.all.filter(row => features.all(feature => row.hold().has(feature)))[0]
 }
 
 pub fn expect_in_hand(tab: BrowserTab) -> Piece {

@@ -1,26 +1,37 @@
 // The key itself: which holds are still possible after some replies, and what to ask next.
 import ./collection { Color, Hold }
 import ./features { Feature, Question }
+import ./prompt { Answer, Prompt }
 import ./question_order
 
 // Something that the setter says about the hold in his hand.
-pub type Reply = felt(Feature) | cant_tell(Question) | saw(Color) | cant_tell_color | not_this(Hold)
+pub type Reply = answered(Answer) | cant_tell(Prompt) | not_this(Hold)
 
-// The color is for the eyes, so it isn't among these questions.
-pub fn Reply.question(self) -> Question? {
+fn Reply.prompt(self) -> Prompt? {
   match self {
-    :felt(feature) => feature.question
-    :cant_tell(question) => question
-    :saw(_) | :cant_tell_color | :not_this(_) => none
+    :answered(answer) => answer.prompt()
+    :cant_tell(prompt) => prompt
+    :not_this(_) => none
   }
 }
 
 fn Reply.allows(self, hold: Hold) -> Bool {
   match self {
-    :felt(feature) => hold.has(feature)
-    :saw(color) => hold.set.color == color
-    :cant_tell(_) | :cant_tell_color => true
+    :answered(answer) => answer.is_true_of(hold)
+    :cant_tell(_) => true
     :not_this(refused) => not hold.is_twin_of(refused)
+  }
+}
+
+// The claims judge `Answer.is_true_of` by this, so it mustn't call that.
+pub spec fn fits_every_answer(hold: Hold, replies: [Reply]) -> Bool {
+  every answer: Answer {
+    if replies.has(:answered(answer)) {
+      match answer {
+        :saw(color) => hold.set.color == color
+        :felt(feature) => hold.has(feature)
+      }
+    }
   }
 }
 
@@ -35,14 +46,7 @@ pub fn candidates(pool: [Hold], replies: [Reply]) -> List<Hold> {
   // A hold is ruled out only by a color or a feature that it lacks, or by being refused.
   claim every hold: Hold {
     result.has(hold)
-      == (pool.has(hold)
-        and not is_refused(hold, replies)
-        and (every color: Color {
-          if replies.has(:saw(color)) { hold.set.color == color }
-        })
-        and every feature: Feature {
-          if replies.has(:felt(feature)) { hold.has(feature) }
-        })
+      == (pool.has(hold) and not is_refused(hold, replies) and fits_every_answer(hold, replies))
   }
 
   // They keep the pool's order, and none is listed more often than it is there.
@@ -52,64 +56,54 @@ pub fn candidates(pool: [Hold], replies: [Reply]) -> List<Hold> {
   pool.filter(hold => replies.all(reply => reply.allows(hold)))
 }
 
-// This is none once no question is left that could tell the candidates apart.
+// This is none once no question for the hands is left that could tell the candidates apart.
 pub fn next_question(pool: [Hold], replies: [Reply]) -> Question? {
+  spec left = candidates(pool, replies)
   claim if result is some(question) {
-    can_narrow(question, candidates(pool, replies)) and not was_asked(question, replies)
+    is_worth_asking(:feel(question), left, replies)
   } else {
-    every question: Question {
-      was_asked(question, replies) or not can_narrow(question, candidates(pool, replies))
-    }
+    every question: Question { not is_worth_asking(:feel(question), left, replies) }
   }
 
   // So what's proved of the best question holds of the one that's asked, after "can't tell" too.
   claim result == question_order.best(
-    Question.all.filter(
-      question => can_narrow(question, candidates(pool, replies))
-        and not was_asked(question, replies)
-    ),
-    candidates(pool, replies),
+    Question.all.filter(question => is_worth_asking(:feel(question), left, replies)),
+    left,
   )
 
   field = candidates(pool, replies)
-  useful = Question.all.filter(
-    question => can_narrow(question, field) and not was_asked(question, replies)
-  )
+  useful = Question.all.filter(question => is_worth_asking(:feel(question), field, replies))
   question_order.best(useful, field)
+}
+
+pub fn is_worth_asking(prompt: Prompt, field: [Hold], replies: [Reply]) -> Bool {
+  not was_asked(prompt, replies) and can_narrow(prompt, field)
 }
 
 // The most questions that any hold of the pool takes, if each gets an answer.
 pub fn longest_route(pool: [Hold], is_color_first: Bool) -> Int {
-  claim if is_color_first and colors_differ(pool) {
+  claim if is_color_first and can_narrow(:color, pool) {
     (every color: Color { route_after(color, pool) < result })
       and any color: Color { route_after(color, pool) == result - 1 }
   } else {
     result == question_order.longest_route(pool)
   }
 
-  if not (is_color_first and colors_differ(pool)) { return question_order.longest_route(pool) }
+  if not (is_color_first and can_narrow(:color, pool)) { return question_order.longest_route(pool) }
   1 + (Color.all.map(color => route_after(color, pool)).max() else panic("there are colors"))
 }
 
 fn route_after(color: Color, pool: [Hold]) -> Int {
-  question_order.longest_route(candidates(pool, [:saw(color)]))
+  question_order.longest_route(candidates(pool, [:answered(:saw(color))]))
 }
 
-pub fn can_narrow(question: Question, field: [Hold]) -> Bool {
+pub fn can_narrow(prompt: Prompt, field: [Hold]) -> Bool {
   claim result == any a in field {
-    any b in field { a.answer(question) != b.answer(question) }
+    any b in field { prompt.true_answer(a) != prompt.true_answer(b) }
   }
 
   first = field.first() else return false
-  field.any(hold => hold.answer(question) != first.answer(question))
-}
-
-pub fn colors_differ(field: [Hold]) -> Bool {
-  claim result == any a in field {
-    any b in field { a.set.color != b.set.color }
-  }
-
-  field.any(hold => hold.set.color != field[0].set.color)
+  field.any(hold => prompt.true_answer(hold) != prompt.true_answer(first))
 }
 
 // Whether holds of different sets feel the same, so that only eyes can tell them apart.
@@ -117,20 +111,20 @@ pub fn sets_feel_alike(field: [Hold]) -> Bool {
   field.any(hold => field.any(other => other.feels_like(hold) and other.set.id != hold.set.id))
 }
 
-fn was_asked(question: Question, replies: [Reply]) -> Bool {
+fn was_asked(prompt: Prompt, replies: [Reply]) -> Bool {
   claim result
-    == (replies.has(:cant_tell(question))
-      or any feature: Feature { feature.question == question and replies.has(:felt(feature)) })
+    == (replies.has(:cant_tell(prompt))
+      or any answer: Answer { answer.prompt() == prompt and replies.has(:answered(answer)) })
 
-  replies.any(reply => reply.question() == question)
+  replies.any(reply => reply.prompt() == prompt)
 }
 
-pub fn answer_given(question: Question, replies: [Reply]) -> Feature? {
-  question.answers().first_where(feature => replies.has(:felt(feature)))
-}
+pub fn answer_given(prompt: Prompt, replies: [Reply]) -> Answer? {
+  for reply in replies {
+    if reply is :answered(answer) and answer.prompt() == prompt { return answer }
+  }
 
-pub fn color_given(replies: [Reply]) -> Color? {
-  Color.all.first_where(color => replies.has(:saw(color)))
+  none
 }
 
 pub fn questions_asked(replies: [Reply]) -> Int {
@@ -138,7 +132,7 @@ pub fn questions_asked(replies: [Reply]) -> Int {
 }
 
 pub proof fn cant_tell_rules_nothing_out(pool: [Hold], replies: [Reply]) {
-  require replies.last() is some(:cant_tell(_) | :cant_tell_color)
+  require replies.last() is some(:cant_tell(_))
   claim candidates(pool, replies) == candidates(pool, replies[..replies.size - 1])
 
   earlier = replies[..replies.size - 1]
@@ -151,7 +145,7 @@ pub proof fn cant_tell_rules_nothing_out(pool: [Hold], replies: [Reply]) {
 
 // No answer is wasted: whichever one is given to the key's question, fewer holds are left.
 pub proof fn every_answer_narrows(pool: [Hold], replies: [Reply], feature: Feature) {
-  require replies.last() == some(Reply.felt(feature))
+  require replies.last() == some(Reply.answered(:felt(feature)))
   require next_question(pool, replies[..replies.size - 1]) == feature.question
   claim candidates(pool, replies).size < candidates(pool, replies[..replies.size - 1]).size
 
@@ -168,7 +162,7 @@ pub proof fn every_answer_narrows(pool: [Hold], replies: [Reply], feature: Featu
 pub proof fn every_answer_shortens_the_route(pool: [Hold], replies: [Reply], feature: Feature) {
   spec earlier = replies[..replies.size - 1]
 
-  require replies.last() == some(Reply.felt(feature))
+  require replies.last() == some(Reply.answered(:felt(feature)))
   require next_question(pool, earlier) == feature.question
   require every reply in earlier { reply is not :cant_tell(_) }
 
@@ -177,12 +171,10 @@ pub proof fn every_answer_shortens_the_route(pool: [Hold], replies: [Reply], fea
     < question_order.longest_route(candidates(pool, earlier))
 
   field = candidates(pool, earlier)
-  useful = Question.all.filter(
-    question => can_narrow(question, field) and not was_asked(question, earlier)
-  )
+  useful = Question.all.filter(question => is_worth_asking(:feel(question), field, earlier))
   prove every question: Question { Question.all.has(question) }
   prove every question: Question {
-    not (can_narrow(question, field) and was_asked(question, earlier))
+    not (can_narrow(:feel(question), field) and was_asked(:feel(question), earlier))
   }
 
   question_order.best_shortens_the_route(useful, field, feature, candidates(pool, replies))
@@ -195,14 +187,14 @@ pub proof fn longest_route_never_grows(pool: [Hold], fewer: [Hold], is_color_fir
   question_order.longest_route_never_grows(pool, fewer)
   prove every color: Color { route_after(color, fewer) <= route_after(color, pool) } by {
     question_order.longest_route_never_grows(
-      candidates(pool, [:saw(color)]),
-      candidates(fewer, [:saw(color)]),
+      candidates(pool, [:answered(:saw(color))]),
+      candidates(fewer, [:answered(:saw(color))]),
     )
   }
 
   // Once a single color is left, the key is no longer than it was after that answer.
-  if not colors_differ(fewer) {
+  if not can_narrow(:color, fewer) {
     color = fewer.first()?.set.color else Color.blue
-    question_order.longest_route_never_grows(candidates(pool, [:saw(color)]), fewer)
+    question_order.longest_route_never_grows(candidates(pool, [:answered(:saw(color))]), fewer)
   }
 }

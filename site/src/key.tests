@@ -1,5 +1,5 @@
 import random
-import ./helpers { piece, pieces }
+import ./helpers { felt, piece, pieces, saw }
 import ./invented { Piece, invented_gym }
 
 // Replies truthfully about a hold until the questions end, with "can't tell" for the `numb` ones.
@@ -7,7 +7,7 @@ pub fn key_out(hold: Hold, pool: [Hold], numb: [Question] = []) -> List<Reply> {
   var replies = List<Reply>()
   while next_question(pool, replies) is some(question) {
     replies.push(
-      if numb.has(question) { :cant_tell(question) } else { :felt(hold.answer(question)) }
+      if numb.has(question) { :cant_tell(:feel(question)) } else { felt(hold.answer(question)) }
     )
   }
 
@@ -16,24 +16,24 @@ pub fn key_out(hold: Hold, pool: [Hold], numb: [Question] = []) -> List<Reply> {
 
 test "each kind of reply leaves the right holds" {
   beaks = pieces([:pelican, :toucan, :puffin, :macaw, :finch, :wren])
-  expect candidates(beaks, [:felt(:pinch)]) == pieces([:toucan, :puffin, :finch])
-  expect candidates(beaks, [:felt(:pinch), :not_this(piece(:puffin))]) == pieces([:toucan, :finch])
-  expect candidates(beaks, [:cant_tell(:thumb)]) == beaks
-  expect candidates(beaks, [:felt(:wooden)]) == []
+  expect candidates(beaks, [felt(:pinch)]) == pieces([:toucan, :puffin, :finch])
+  expect candidates(beaks, [felt(:pinch), :not_this(piece(:puffin))]) == pieces([:toucan, :finch])
+  expect candidates(beaks, [:cant_tell(:feel(:thumb))]) == beaks
+  expect candidates(beaks, [felt(:wooden)]) == []
 }
 
 test "a color leaves the holds of every set that has it, and counts as a question" {
   pool = pieces([:bagel, :wren, :tusk])
-  expect candidates(pool, [:saw(:yellow)]) == pieces([:bagel, :wren])
-  expect candidates(pool, [:saw(:yellow), :felt(:toe)]) == pieces([:wren])
-  expect candidates(pool, [:saw(:red)]) == []
-  expect candidates(pool, [:cant_tell_color]) == pool
-  expect questions_asked([each(Reply.saw(:red), Reply.cant_tell_color), :felt(:toe)]) == 2
+  expect candidates(pool, [saw(:yellow)]) == pieces([:bagel, :wren])
+  expect candidates(pool, [saw(:yellow), felt(:toe)]) == pieces([:wren])
+  expect candidates(pool, [saw(:red)]) == []
+  expect candidates(pool, [:cant_tell(:color)]) == pool
+  expect questions_asked([each(saw(:red), Reply.cant_tell(:color)), felt(:toe)]) == 2
 }
 
 test "only a question that tells the candidates apart is asked" {
   expect next_question(pieces([:cobble, :kettle]), []) == Question.grip
-  expect next_question(pieces([:cobble, :kettle]), [:cant_tell(:grip)]) is none
+  expect next_question(pieces([:cobble, :kettle]), [:cant_tell(:feel(:grip))]) is none
   expect next_question(pieces([:cobble]), []) is none
   expect next_question([], []) is none
 }

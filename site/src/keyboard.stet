@@ -1,10 +1,10 @@
 // The keys that work while sorting, so that one hand can stay on the hold.
 import widgets/shortcuts { Command, Keys }
-import ./collection { Color, Hold }
-import ./features { Feature }
+import ./collection { Hold }
 import ./hand
 import ./key { Reply }
 import ./pile
+import ./prompt { Answer }
 import ./screens
 
 type Move = reply(Reply) | confirm(Hold) | back
@@ -24,32 +24,20 @@ pub fn press(event: KeyEvent) {
   }
 }
 
-pub fn key_for(feature: Feature) -> Keys {
-  digits[feature.question.answers().find(feature) else panic("a feature answers its own question")]
+// A tenth answer has no key, since 0 is "Can't tell".
+pub fn key_for(answer: Answer) -> Keys? {
+  digits.get(try answer.prompt().answers(pile.gym).find(answer))
 }
-
-// A tenth color has no key, since 0 is "Can't tell".
-pub fn key_for_color(color: Color) -> Keys? { digits.get(try pile.gym.colors().find(color)) }
 
 fn commands() -> List<Command<Move>> {
   var list: List<Command<Move>> = [Command { id: Move.back, label: "Back", keys: "backspace" }]
-  if hand.stage == :asking_color {
-    for color in pile.gym.colors() {
-      keys = key_for_color(color) else continue
-      list.push(Command { id: Move.reply(:saw(color)), label: color.label, keys })
+  if hand.stage is :asking(prompt) {
+    for answer in prompt.answers(pile.gym) {
+      keys = key_for(answer) else continue
+      list.push(Command { id: Move.reply(:answered(answer)), label: answer.label(), keys })
     }
 
-    list.push(Command { id: Move.reply(:cant_tell_color), label: "Can't tell", keys: "0" })
-  } else if hand.stage is :asking(question) {
-    for feature in question.answers() {
-      list.push(Command {
-        id: Move.reply(:felt(feature)),
-        label: feature.label,
-        keys: key_for(feature),
-      })
-    }
-
-    list.push(Command { id: Move.reply(:cant_tell(question)), label: "Can't tell", keys: "0" })
+    list.push(Command { id: Move.reply(:cant_tell(prompt)), label: "Can't tell", keys: "0" })
   } else if hand.stage is :identified(hold) {
     list.push(Command { id: Move.confirm(hold), label: "Yes, crate it", keys: "y" })
     list.push(Command { id: Move.reply(:not_this(hold)), label: "Not this one", keys: "n" })

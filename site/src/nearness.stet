@@ -1,7 +1,8 @@
 // When nothing fits, finds the holds that the setter most likely misjudged.
-import ./collection { Color, Hold }
+import ./collection { Hold }
 import ./features { Feature }
 import ./key { Reply, is_refused }
+import ./prompt { Answer }
 
 const full_difference = 2
 
@@ -35,26 +36,17 @@ pub fn nearest(pool: [Hold], replies: [Reply]) -> List<Hold> {
 fn distance(hold: Hold, replies: [Reply]) -> Int {
   // A hold that fits every answer is nearer than any that doesn't.
   claim result >= 0
-  claim (result == 0)
-    == ((every color: Color {
-      if replies.has(:saw(color)) { hold.set.color == color }
-    })
-      and every feature: Feature {
-        if replies.has(:felt(feature)) { hold.has(feature) }
-      })
+  claim (result == 0) == key.fits_every_answer(hold, replies)
 
   replies.sum(reply => match reply {
-    :felt(felt) => gap(felt, hold.answer(felt.question))
-    :saw(color) => if color == hold.set.color { 0 } else { full_difference }
-    :cant_tell(_) | :cant_tell_color | :not_this(_) => 0
+    :answered(said) => gap(said, said.prompt().true_answer(hold))
+    :cant_tell(_) | :not_this(_) => 0
   })
 }
 
-fn gap(felt: Feature, actual: Feature) -> Int {
-  if felt == actual { return 0 }
-  if easily_confused.has((felt, actual)) or easily_confused.has((actual, felt)) {
-    1
-  } else {
-    full_difference
-  }
+fn gap(said: Answer, actual: Answer) -> Int {
+  if said == actual { return 0 }
+  is_easy_slip = (said, actual) is (:felt(a), :felt(b))
+    and (easily_confused.has((a, b)) or easily_confused.has((b, a)))
+  if is_easy_slip { 1 } else { full_difference }
 }

@@ -1,5 +1,4 @@
 // Stands in for a real heap, by handing over its holds one at a time, without their names.
-import ./features { Question }
 import ./hand
 import ./picture { Picture }
 import ./pile
@@ -31,10 +30,7 @@ pub view PracticeHold() {
     <Picture hold={hold}/>
     <div role="status">
       <p class="caption">"In your hand"</p>
-      <p class="feel">
-        if hand.is_color_first { "{hold.set.color.name}, " }
-        {Question.all.map(question => hold.answer(question).phrase).join(", ")}
-      </p>
+      <p class="feel">{hand.prompts.map(prompt => prompt.true_answer(hold).phrase()).join(", ")}</p>
     </div>
   </div>
 }

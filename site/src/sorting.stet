@@ -1,6 +1,6 @@
 // The screen where holds are keyed out, one at a time.
 import icons { Icon }
-import ./asking { Asking, AskingColor }
+import ./asking { Asking }
 import ./candidate_list { Candidates }
 import ./hand
 import ./no_match { NoMatch }
@@ -23,14 +23,13 @@ view HoldInHand() {
     <PracticeHold/>
     if hand.stage != :empty_pool { <Trail/> }
     match hand.stage {
-      :asking_color => <AskingColor/>
-      :asking(question) => <Asking key={question} question={question}/>
+      :asking(prompt) => <Asking key={prompt} prompt={prompt}/>
       :identified(hold) => <Verdict key={hold.id} hold={hold}/>
       :undecided => <Undecided/>
       :nothing_fits => <NoMatch/>
       :empty_pool => if pile.tally.off_the_wall == 0 { <NoPile/> } else { <AllFound/> }
     }
-    if hand.stage is :asking_color | :asking(_) | :undecided { <Candidates/> }
+    if hand.stage is :asking(_) | :undecided { <Candidates/> }
   </div>
 }
 
@@ -92,10 +91,8 @@ view Trail() {
 
 fn describe(step: Step) -> Text {
   match step {
-    :replied(:felt(feature)) => feature.phrase
-    :replied(:cant_tell(question)) => "{question.topic.lower_ascii()}: can't tell"
-    :replied(:saw(color)) => color.name
-    :replied(:cant_tell_color) => "color: can't tell"
+    :replied(:answered(answer)) => answer.phrase()
+    :replied(:cant_tell(prompt)) => "{prompt.topic().lower_ascii()}: can't tell"
     :replied(:not_this(hold)) => "not {hold.name}"
     :widened => "whole gym"
     :pointed(hold) => "looks like {hold.name}"

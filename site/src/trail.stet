@@ -1,22 +1,17 @@
 // The steps that the setter has taken with one hold, and where they lead. The gym and the pile
 // may change between one step and the next.
 import ./collection { Color, Hold }
-import ./features { Feature, Question }
+import ./features { Question }
 import ./gym { Gym }
 import ./key { Reply }
 import ./nearness
+import ./prompt { Answer, Prompt }
 import ./stock { Stock }
 
 // `widened` opens the search to the whole collection, and `pointed` picks a hold out by eye.
 pub type Step = replied(Reply) | widened | pointed(Hold)
 
-pub type Stage =
-  | asking_color
-  | asking(Question)
-  | identified(Hold)
-  | undecided
-  | nothing_fits
-  | empty_pool
+pub type Stage = asking(Prompt) | identified(Hold) | undecided | nothing_fits | empty_pool
 
 pub type Trail { pub readonly is_color_first: Bool, pub readonly steps: List<Step> }
   // Only the latest step can point at a hold, so going back never lands on one that was passed
@@ -67,23 +62,15 @@ pub fn Trail.pool(self, stock: Stock) -> List<Hold> {
 }
 
 // Nothing that the setter has said is untrue of this hold.
-spec fn fits(hold: Hold, steps: [Step]) -> Bool {
-  (every twin: Hold {
-    not (steps.has(:replied(:not_this(twin))) and hold.is_twin_of(twin))
-  })
-    and (every color: Color {
-      if steps.has(:replied(:saw(color))) { hold.set.color == color }
-    })
-    and every feature: Feature {
-      if steps.has(:replied(:felt(feature))) { hold.has(feature) }
-    }
+spec fn fits(hold: Hold, trail: Trail) -> Bool {
+  not key.is_refused(hold, trail.replies()) and key.fits_every_answer(hold, trail.replies())
 }
 
 pub fn Trail.candidates(self, stock: Stock) -> List<Hold> {
   claim every hold: Hold {
     result.has(hold)
       == ((stock.pool().has(hold) or (@steps.has(:widened) and stock.gym.holds.has(hold)))
-        and fits(hold, @steps))
+        and fits(hold, self))
   }
 
   claim result.all_distinct(it => it)
@@ -97,15 +84,16 @@ pub fn Trail.stage(self, stock: Stock) -> Stage {
     result == :identified(stock.named_by_picture(hold))
   } else {
     match result {
-      :asking_color => key.colors_differ(field) and not @steps.has(:replied(:cant_tell_color))
-      :asking(question) =>
-        key.can_narrow(question, field) and not @steps.has(:replied(:cant_tell(question)))
+      :asking(prompt) =>
+        key.can_narrow(prompt, field) and not @steps.has(:replied(:cant_tell(prompt)))
       :identified(hold) => field.has(hold)
         and hold == stock.twin_to_name(field[0])
         and every other in field { other.is_twin_of(hold) }
       :undecided => (any other in field { not other.is_twin_of(field[0]) })
         and every question: Question {
-          if key.can_narrow(question, field) { @steps.has(:replied(:cant_tell(question))) }
+          if key.can_narrow(:feel(question), field) {
+            @steps.has(:replied(:cant_tell(:feel(question))))
+          }
         }
       :nothing_fits => field.is_empty() and not @pool(stock).is_empty()
       :empty_pool => @pool(stock).is_empty()
@@ -113,21 +101,21 @@ pub fn Trail.stage(self, stock: Stock) -> Stage {
   }
 
   // The color comes before any other question, whenever it's wanted and can narrow the field.
-  claim (result == :asking_color)
+  claim (result == :asking(:color))
     == (@is_color_first
       and @steps.last() is not some(:pointed(_))
-      and key.colors_differ(field)
-      and not @steps.has(:replied(:cant_tell_color)))
+      and key.can_narrow(:color, field)
+      and not @steps.has(:replied(:cant_tell(:color))))
 
-  claim if result is :asking(question) { key.next_question(@pool(stock), @replies()) == question }
-
-  if @steps.last() is some(:pointed(hold)) { return :identified(stock.named_by_picture(hold)) }
-  (pool, left) = (@pool(stock), @candidates(stock))
-  if @is_color_first and key.colors_differ(left) and not @steps.has(:replied(:cant_tell_color)) {
-    return :asking_color
+  claim if result is :asking(:feel(question)) {
+    key.next_question(@pool(stock), @replies()) == question
   }
 
-  if key.next_question(pool, @replies()) is some(question) { return :asking(question) }
+  if @steps.last() is some(:pointed(hold)) { return :identified(stock.named_by_picture(hold)) }
+  (pool, left, replies) = (@pool(stock), @candidates(stock), @replies())
+  if @is_color_first and key.is_worth_asking(:color, left, replies) { return :asking(:color) }
+
+  if key.next_question(pool, replies) is some(question) { return :asking(:feel(question)) }
   first = left.first() else return if pool.is_empty() { :empty_pool } else { :nothing_fits }
   if left.all(hold => hold.is_twin_of(first)) {
     proof named_twin_is_a_candidate(self, stock, first)
@@ -144,7 +132,7 @@ proof fn named_twin_is_a_candidate(trail: Trail, stock: Stock, hold: Hold) {
   named = stock.twin_to_name(hold)
   prove stock.gym.holds.has(hold) and stock.gym.holds.has(named)
   prove every other: Hold { named.is_twin_of(other) == hold.is_twin_of(other) }
-  prove fits(named, trail.steps)
+  prove fits(named, trail)
 }
 
 // Of any twins, only the one that the key would name is offered.
@@ -207,47 +195,30 @@ pub proof fn each_step_rules_out_just_what_it_should(
 ) {
   spec was_candidate = trail.candidates(stock).has(hold)
   claim after(trail, step).candidates(stock).has(hold) == match step {
-    :replied(:cant_tell(_) | :cant_tell_color) | :pointed(_) => was_candidate
-    :replied(:saw(color)) => was_candidate and hold.set.color == color
-    :replied(:felt(feature)) => was_candidate and hold.has(feature)
+    :replied(:cant_tell(_)) | :pointed(_) => was_candidate
+    :replied(:answered(:saw(color))) => was_candidate and hold.set.color == color
+    :replied(:answered(:felt(feature))) => was_candidate and hold.has(feature)
     :replied(:not_this(refused)) => was_candidate and not hold.is_twin_of(refused)
-    :widened => was_candidate or (stock.gym.holds.has(hold) and fits(hold, trail.steps))
+    :widened => was_candidate or (stock.gym.holds.has(hold) and fits(hold, trail))
   }
 }
 
-pub proof fn every_answer_narrows(trail: Trail, feature: Feature, stock: Stock) {
-  require trail.stage(stock) == :asking(feature.question)
-  claim after(trail, :replied(:felt(feature))).candidates(stock).size < trail.candidates(stock).size
+pub proof fn every_answer_narrows(trail: Trail, answer: Answer, stock: Stock) {
+  spec next = after(trail, :replied(:answered(answer)))
 
-  next = after(trail, :replied(:felt(feature)))
-  (field, left) = (trail.candidates(stock), next.candidates(stock))
-  prove every hold: Hold { left.has(hold) == (field.has(hold) and hold.has(feature)) } by {
-    each_step_rules_out_just_what_it_should(trail, :replied(:felt(feature)), stock, hold)
-  }
+  require trail.stage(stock) == :asking(answer.prompt())
 
-  prove next.pool(stock) == trail.pool(stock)
-  prove any hold in field { not hold.has(feature) }
-  collection.stricter_filter_keeps_fewer(
-    trail.pool(stock),
-    hold => field.has(hold),
-    hold => left.has(hold),
-  )
-}
+  claim next.candidates(stock).size < trail.candidates(stock).size
 
-pub proof fn every_color_narrows(trail: Trail, color: Color, stock: Stock) {
-  require trail.stage(stock) == :asking_color
-  claim after(trail, :replied(:saw(color))).candidates(stock).size < trail.candidates(stock).size
-
-  next = after(trail, :replied(:saw(color)))
   (field, left) = (trail.candidates(stock), next.candidates(stock))
   prove every hold: Hold {
-    left.has(hold) == (field.has(hold) and hold.set.color == color)
+    left.has(hold) == (field.has(hold) and answer.is_true_of(hold))
   } by {
-    each_step_rules_out_just_what_it_should(trail, :replied(:saw(color)), stock, hold)
+    each_step_rules_out_just_what_it_should(trail, :replied(:answered(answer)), stock, hold)
   }
 
   prove next.pool(stock) == trail.pool(stock)
-  prove any hold in field { hold.set.color != color }
+  prove any hold in field { not answer.is_true_of(hold) }
   collection.stricter_filter_keeps_fewer(
     trail.pool(stock),
     hold => field.has(hold),
@@ -268,9 +239,9 @@ spec fn is_picked_by_eye(named: Hold, trail: Trail) -> Bool {
 // The harm to rule out: a setter who says nothing untrue is sent to the wrong crate, or to none.
 pub proof fn truth_never_misleads(trail: Trail, stock: Stock, held: Hold) {
   require (stock.pool().has(held) or (trail.is_widened() and stock.gym.holds.has(held)))
-    and fits(held, trail.steps)
+    and fits(held, trail)
   claim match trail.stage(stock) {
-    :asking_color | :asking(_) | :undecided => trail.candidates(stock).has(held)
+    :asking(_) | :undecided => trail.candidates(stock).has(held)
     :identified(named) => (named.is_twin_of(held)
         and (stock.pool().has(named) or not stock.pool().has(held)))
       or is_picked_by_eye(named, trail)
@@ -289,7 +260,7 @@ pub proof fn no_verdict_miscounts_a_twin(trail: Trail, stock: Stock, named: Hold
 
 // The harm that asking the color is for: a slip of the fingers sends a blue hold to a yellow crate.
 pub proof fn no_slip_names_another_color(trail: Trail, stock: Stock, color: Color) {
-  require trail.steps.has(:replied(:saw(color)))
+  require trail.steps.has(:replied(:answered(:saw(color))))
   claim if trail.stage(stock) is :identified(named) {
     named.set.color == color or is_picked_by_eye(named, trail)
   }
@@ -298,8 +269,8 @@ pub proof fn no_slip_names_another_color(trail: Trail, stock: Stock, color: Colo
 // Apart from putting that one question, the box changes nothing that's asked or named.
 pub proof fn the_box_only_adds_a_question(ticked: Trail, unticked: Trail, stock: Stock) {
   require ticked.steps == unticked.steps and not unticked.is_color_first
-  claim unticked.stage(stock) != :asking_color
-  claim ticked.stage(stock) == :asking_color or ticked.stage(stock) == unticked.stage(stock)
+  claim unticked.stage(stock) != :asking(:color)
+  claim ticked.stage(stock) == :asking(:color) or ticked.stage(stock) == unticked.stage(stock)
 }
 
 // Short of a "can't tell", he picks by eye only among holds of different sets that feel the same.
@@ -307,7 +278,7 @@ pub proof fn only_cant_tell_or_a_shared_feel_leaves_it_undecided(trail: Trail, s
   spec field = trail.candidates(stock)
 
   require trail.stage(stock) == :undecided
-  require every question: Question { not trail.steps.has(:replied(:cant_tell(question))) }
+  require every question: Question { not trail.steps.has(:replied(:cant_tell(:feel(question)))) }
 
   claim every hold in field { hold.feels_like(field[0]) }
   claim any hold in field { hold.set.id != field[0].set.id }

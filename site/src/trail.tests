@@ -1,4 +1,4 @@
-import ./helpers { piece, pieces, stock_of }
+import ./helpers { felt, piece, pieces, saw, stock_of }
 import ./invented { Piece }
 
 const pile: Stock = stock_of([:cobble, :kettle])
@@ -10,17 +10,17 @@ fn trail_of(steps: [Step]) -> Trail {
 }
 
 test "each stage is reached" {
-  expect Trail(false).stage(pile) == :asking(:grip)
-  expect trail_of([:replied(:felt(:pocket))]).stage(pile) == :identified(piece(:kettle))
+  expect Trail(false).stage(pile) == :asking(:feel(:grip))
+  expect trail_of([:replied(felt(:pocket))]).stage(pile) == :identified(piece(:kettle))
   expect trail_of([:pointed(piece(:cobble))]).stage(pile) == :identified(piece(:cobble))
-  expect trail_of([:replied(:cant_tell(:grip))]).stage(pile) == :undecided
-  expect trail_of([:replied(:felt(:lip))]).stage(pile) == :nothing_fits
+  expect trail_of([:replied(:cant_tell(:feel(:grip)))]).stage(pile) == :undecided
+  expect trail_of([:replied(felt(:lip))]).stage(pile) == :nothing_fits
   expect Trail(false).stage(stock_of([])) == :empty_pool
 }
 
 test "searching the whole gym keeps the replies, and Back returns to the pile" {
   var trail = trail_of([
-    :replied(:felt(:wooden)), :replied(:felt(:lip)), :replied(:not_this(piece(:newel))), :widened,
+    :replied(felt(:wooden)), :replied(felt(:lip)), :replied(:not_this(piece(:newel))), :widened,
   ])
   expect trail.candidates(pile) == pieces([:cleat])
   trail.back()
@@ -44,12 +44,11 @@ test "true answers name each hold, and the unluckiest takes just the longest rou
   var most = 0
   for hold in stock.pool() {
     var trail = Trail(is_color_first)
-    loop {
-      match trail.stage(stock) {
-        :asking_color => trail.add(:replied(:saw(hold.set.color)))
-        :asking(question) => trail.add(:replied(:felt(hold.answer(question))))
-        else => break
-      }
+    while trail.stage(stock) is :asking(prompt) {
+      trail.add(:replied(match prompt {
+        :color => saw(hold.set.color)
+        :feel(question) => felt(hold.answer(question))
+      }))
     }
 
     expect trail.stage(stock) == :identified(hold)
