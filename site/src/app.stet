@@ -22,33 +22,33 @@ import ./verdict
 // These claims cover every handler, including any that's added later.
 
 // A new pile clears work only after a yes. Short of that, a hold leaves its crate only by an Undo.
-claim before pile.start_over(_, _) { dialog.confirm returned true }
-claim never uses Ledger.start_over except [pile.start_over]
+claim before pile.start_pile_as_agreed(_, _) { dialog.confirm returned true }
+claim never uses Ledger.start_pile_as_agreed except [pile.start_pile_as_agreed]
 
 claim never uses Ledger.new except [
   save.stand_in,
   Save.stock,
-  Ledger.start_over,
-  Ledger.restart,
+  Ledger.start_pile_as_agreed,
+  Ledger.start_pile_without_loss,
   Stock.replace_gym,
   PracticePile.new,
 ]
 
-claim never uses Ledger.undo except [pile.uncrate]
-claim never uses pile.uncrate except [pile.undo, pile.offer_undo]
-claim never uses pile.undo except [progress.Find]
+claim never uses Ledger.undo except [pile.undo]
+claim never uses pile.undo except [pile.undo_from_list, pile.offer_undo]
+claim never uses pile.undo_from_list except [progress.Find]
 
 // A hold is crated only from the verdict, by its button or its key.
-claim never uses Ledger.crate except [pile.confirm]
-claim never uses pile.confirm except [hand.confirm]
+claim never uses Ledger.crate except [pile.crate]
+claim never uses pile.crate except [hand.confirm]
 claim never uses hand.confirm except [verdict.Decision, keyboard.press]
 
 // The list of what came off the wall is otherwise changed only on the Wall screen.
 claim never uses Ledger.set_stripped except [pile.set_stripped]
 claim never uses pile.set_stripped except [stripping.SetPicker]
-claim never uses Ledger.restart except [pile.restart]
-claim never uses pile.restart except [stripping.NewPile]
-claim never uses pile.start_over except [stripping.NewPile]
+claim never uses Ledger.start_pile_without_loss except [pile.start_pile_without_loss]
+claim never uses pile.start_pile_without_loss except [stripping.NewPile]
+claim never uses pile.start_pile_as_agreed except [stripping.NewPile]
 
 // A set or a hold is removed only after a yes.
 claim before pile.revise(revision) { not revision.is_removal() or dialog.confirm returned true }
@@ -59,11 +59,11 @@ claim never uses Stock.replace_gym except [pile.replace_gym]
 
 // Nothing else saves.
 claim never uses Storage.set except [
-  pile.confirm,
-  pile.uncrate,
+  pile.crate,
+  pile.undo,
   pile.set_stripped,
-  pile.restart,
-  pile.start_over,
+  pile.start_pile_without_loss,
+  pile.start_pile_as_agreed,
   pile.revise,
   pile.replace_gym,
   hand.set_color_first,

@@ -32,7 +32,7 @@ pub fn widen() { take_step(:widened) }
 
 // The pool may have been emptied from elsewhere, partway through the answers for another hold.
 pub fn pick_up_leftover() {
-  start_again()
+  clear_answers()
   widen()
 }
 
@@ -57,18 +57,18 @@ pub fn back() {
   show_next()
 }
 
-pub fn start_again() { rewind(0) }
+pub fn clear_answers() { rewind(0) }
 
 // An Undo can hand over a practice hold partway through the answers for a leftover.
 task take_practice_hold {
   run while pile.practice_hold is not none
   restart on pile.practice_hold
 
-  start_again()
+  clear_answers()
   Window.scroll_into_view("practice-hold")
 }
 
-pub fn stop_practicing() {
+pub fn stop_practice() {
   pile.stop_practice()
   @taken = Trail(@is_color_first)
 }
@@ -109,10 +109,10 @@ pub fn confirm(hold: Hold, pressed_at: F64) {
     return
   }
 
-  pile.confirm(hold, u8(key.questions_asked(@replies)))
+  pile.crate(hold, u8(key.questions_asked(@replies)))
 
   // While he counts off twins, scrolling would take the button from under his finger.
-  if @steps.is_empty() and @verdict is not none { Window.focus("headline") } else { start_again() }
+  if @steps.is_empty() and @verdict is not none { Window.focus("headline") } else { clear_answers() }
   @sequel = @verdict.map(next => Sequel { verdict: next, pressed_at })
 }
 

@@ -45,7 +45,7 @@ pub view Keeping() {
     }
 
     if pile.replace_gym(described, replacement) {
-      hand.start_again()
+      hand.clear_answers()
     } else {
       @problem = "The gym or its pile has changed in another tab, so nothing was replaced."
     }

@@ -14,8 +14,8 @@ pub type Ledger {
 }
   claim every hold, _ in @finds { @stripped.has(hold) }
   claim every hold in @strays { @finds.has(hold) }
-  // Only undoing or starting over loses or alters a confirmation.
-  claim every method except [undo, start_over] {
+  // Only an Undo, or a new pile that was agreed to, loses or alters a confirmation.
+  claim every method except [undo, start_pile_as_agreed] {
     every hold, questions in old @finds { @finds.get(hold) == questions }
   }
 
@@ -37,7 +37,7 @@ pub fn EarlierLedger.by_id(self) -> Ledger {
 }
 
 fn Ledger.restore(edit self, hold: HoldId, questions: u8, is_stray: Bool) {
-  if @confirm(hold, questions) and is_stray { @strays.add(hold) }
+  if @mark_found(hold, questions) and is_stray { @strays.add(hold) }
 }
 
 // A hold is `elsewhere` if it isn't listed as having come off the wall.
@@ -77,7 +77,7 @@ fn Ledger.lists(self, holds: [Hold]) -> Bool {
 
 // Starts a new pile. Returns false, and changes nothing, if that would lose a confirmation or a
 // list that was ticked by hand.
-pub fn Ledger.restart(edit self, gym: Gym, stripped: [Hold]) -> Bool {
+pub fn Ledger.start_pile_without_loss(edit self, gym: Gym, stripped: [Hold]) -> Bool {
   claim result == ((old @finds).is_empty() and (old self).is_ready_made(gym))
   claim if result { @finds.is_empty() and @lists(stripped) } else { identical(self, old self) }
 
@@ -88,7 +88,7 @@ pub fn Ledger.restart(edit self, gym: Gym, stripped: [Hold]) -> Bool {
 
 // Starts a new pile in place of the one that the setter agreed to lose. Returns false, and changes
 // nothing, if this is no longer that pile.
-pub fn Ledger.start_over(edit self, agreed: Ledger, stripped: [Hold]) -> Bool {
+pub fn Ledger.start_pile_as_agreed(edit self, agreed: Ledger, stripped: [Hold]) -> Bool {
   claim result == (old self == agreed)
   claim if result { self == Ledger(stripped) } else { identical(self, old self) }
 
@@ -187,7 +187,7 @@ pub fn Ledger.crate(edit self, hold: HoldId, questions: u8) -> Bool {
   }
 
   is_stray = @stripped.add(hold)
-  is_new = @confirm(hold, questions)
+  is_new = @mark_found(hold, questions)
   if is_stray { @strays.add(hold) }
   prove every gym: Gym {
     if gym.holds.any(it => it.id == hold) {
@@ -203,8 +203,9 @@ pub fn Ledger.crate(edit self, hold: HoldId, questions: u8) -> Bool {
   is_new
 }
 
-// Takes a hold out of the pool. Returns false, and changes nothing, if it wasn't there.
-fn Ledger.confirm(edit self, hold: HoldId, questions: u8) -> Bool {
+// The part of crating that takes a hold out of the pool. Returns false, and changes nothing, if it
+// wasn't there.
+fn Ledger.mark_found(edit self, hold: HoldId, questions: u8) -> Bool {
   claim result == (old @status(hold) == :missing)
   claim if result { @finds.get(hold) == questions } else { identical(self, old self) }
   claim @stripped == old @stripped and @strays == old @strays

@@ -3,7 +3,9 @@ import ./invented { invented_gym }
 
 test "undoing an earlier confirmation returns that hold alone, and keeps the rest in order" {
   var ledger = Ledger(pieces([:bagel, :scone, :wren, :pip, :tusk]))
-  expect ledger.confirm("wren", 3) and ledger.confirm("pip", 2) and ledger.confirm("bagel", 1)
+  expect ledger.mark_found("wren", 3)
+    and ledger.mark_found("pip", 2)
+    and ledger.mark_found("bagel", 1)
   expect ledger.pool(invented_gym()) == pieces([:scone, :tusk])
 
   ledger.undo("wren")
@@ -12,10 +14,10 @@ test "undoing an earlier confirmation returns that hold alone, and keeps the res
   expect ledger.tally(invented_gym().holds) == Tally { found: 2, missing: 3, off_the_wall: 5 }
 }
 
-test "a hold can't be confirmed twice, or if it never came off the wall" {
+test "a hold can't be marked as found twice, or if it never came off the wall" {
   var ledger = Ledger(pieces([:bagel, :bagel]))
-  expect ledger.confirm("bagel", 2)
-  expect not ledger.confirm("bagel", 1) and not ledger.confirm("wren", 1)
+  expect ledger.mark_found("bagel", 2)
+  expect not ledger.mark_found("bagel", 1) and not ledger.mark_found("wren", 1)
   expect ledger.tally(invented_gym().holds) == Tally { found: 1, missing: 0, off_the_wall: 1 }
 }
 
@@ -37,18 +39,19 @@ test "crating counts a hold from the pile, adds a stray, and ignores a hold that
   expect ledger.pool(invented_gym()) == pieces([:wren])
 }
 
-test "a pile can be restarted only while nothing is crated or ticked by hand" {
+test "a new pile needs no yes only while nothing is crated or ticked by hand" {
   var ledger = Ledger([])
-  expect ledger.restart(invented_gym(), invented_gym().holds)
-    and ledger.restart(invented_gym(), invented_gym().holds_on("The Slab"))
-  expect ledger.crate("wren", 1) and not ledger.restart(invented_gym(), pieces([:tusk]))
+  gym = invented_gym()
+  expect ledger.start_pile_without_loss(gym, gym.holds)
+  expect ledger.start_pile_without_loss(gym, gym.holds_on("The Slab"))
+  expect ledger.crate("wren", 1) and not ledger.start_pile_without_loss(gym, pieces([:tusk]))
   ledger.undo("wren")
-  expect ledger.restart(invented_gym(), pieces([:wren, :pip]))
-    and ledger.pool(invented_gym()) == pieces([:wren, :pip])
-  expect not ledger.restart(invented_gym(), pieces([:tusk]))
+  expect ledger.start_pile_without_loss(gym, pieces([:wren, :pip]))
+  expect ledger.pool(gym) == pieces([:wren, :pip])
+  expect not ledger.start_pile_without_loss(gym, pieces([:tusk]))
   expect ledger.crate("wren", 1)
-  expect not ledger.restart(invented_gym(), pieces([:tusk]))
-    and ledger.pool(invented_gym()) == pieces([:pip])
+  expect not ledger.start_pile_without_loss(gym, pieces([:tusk]))
+  expect ledger.pool(gym) == pieces([:pip])
 }
 
 test "a stray that has since been listed goes to the pool when it's undone, and another doesn't" {

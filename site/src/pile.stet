@@ -105,12 +105,14 @@ fn change_saved<E>(make_change: pure fn(edit Stock) -> Bool fails E) -> ignorabl
 
 // Starts a new pile unless that would lose work. It goes by what's saved and not by what's showing,
 // since this tab may not have heard yet of a hold that another has crated.
-pub fn restart(source: Source) -> Bool { change_saved(it => it.restart(source)) }
+pub fn start_pile_without_loss(source: Source) -> Bool {
+  change_saved(it => it.start_pile_without_loss(source))
+}
 
 // Starts a new pile, whatever is crated, unless the saved one has changed since it was `agreed` to.
-pub fn start_over(agreed: Ledger, source: Source) -> Bool {
+pub fn start_pile_as_agreed(agreed: Ledger, source: Source) -> Bool {
   offer_undo.stop()
-  change_saved(it => it.start_over(agreed, source))
+  change_saved(it => it.start_pile_as_agreed(agreed, source))
 }
 
 pub fn set_stripped(holds: [Hold], is_stripped: Bool) {
@@ -142,7 +144,7 @@ pub fn replace_gym(agreed: Stock, replacement: Gym) -> Bool {
   change_saved(it => it.replace_gym(agreed, replacement))
 }
 
-pub fn confirm(hold: Hold, questions: u8) {
+pub fn crate(hold: Hold, questions: u8) {
   is_new = if edit @practice is some(practice) {
     practice.crate(hold, questions, draw())
   } else {
@@ -156,12 +158,13 @@ pub fn confirm(hold: Hold, questions: u8) {
   }
 }
 
-pub fn undo(hold: Hold) {
+// The toast's own Undo doesn't come this way, since it ends the offer by itself.
+pub fn undo_from_list(hold: Hold) {
   offer_undo.stop()
-  uncrate(hold)
+  undo(hold)
 }
 
-fn uncrate(hold: Hold) {
+fn undo(hold: Hold) {
   if edit @practice is some(practice) {
     practice.undo(hold)
   } else {
@@ -184,5 +187,5 @@ action offer_undo(hold: Hold) {
   restart if running
 
   notice = "{hold.name} goes in crate {hold.set.crate}."
-  if await toasts.show_with_button(notice, "Undo") { uncrate(hold) }
+  if await toasts.show_with_button(notice, "Undo") { undo(hold) }
 }

@@ -1,11 +1,11 @@
 import test_tabs { css, open_tab, wait }
-import ./helpers { answer_for, click_each, crate, headline, open_pile, pile_text, total }
+import ./helpers { answer_for, click_each, headline, open_pile, pile_text, total }
 
 with test_tabs
 
 test "a confirmed hold leaves the pool, and stays out after a reload" {
   tab = open_pile([:bagel, :wren, :pip])
-  crate(tab, :wren)
+  helpers.crate(tab, :wren)
   expect tab.is_visible("Wren goes in crate 4.")
   expect tab.texts(css(".candidate")) == ["Bagel", "Pip"]
   tab.reload()
@@ -15,8 +15,8 @@ test "a confirmed hold leaves the pool, and stays out after a reload" {
 
 test "the toast undoes only the latest confirmation" {
   tab = open_pile([:bagel, :wren, :pip, :tusk])
-  crate(tab, :wren)
-  crate(tab, :pip)
+  helpers.crate(tab, :wren)
+  helpers.crate(tab, :pip)
   tab.click("Undo")
   expect tab.is_visible("Pip is back in the pile.")
   expect tab.texts(css(".candidate")) == ["Bagel", "Pip", "Tusk"]
@@ -25,9 +25,9 @@ test "the toast undoes only the latest confirmation" {
 
 test "a toast that's dismissed or runs out undoes nothing" {
   tab = open_pile([:bagel, :wren, :pip])
-  crate(tab, :wren)
+  helpers.crate(tab, :wren)
   tab.click("Dismiss")
-  crate(tab, :pip)
+  helpers.crate(tab, :pip)
   expect tab.is_visible("Pip goes in crate 5.")
   wait(1m)
   expect not tab.is_visible("Pip goes in crate 5.")
@@ -36,7 +36,7 @@ test "a toast that's dismissed or runs out undoes nothing" {
 
 test "a tab that slept keeps the other's holds when it crates, undoes or ticks one" {
   tab = open_pile([:bagel, :wren, :pip])
-  crate(tab, :bagel)
+  helpers.crate(tab, :bagel)
   newer = pile_text([:bagel, :wren, :pip], crated: [:bagel, :wren])
   tab.store(:unsent, "gym", newer, is_heard: false)
   changes: List<(List<Text>, Text)> = [
@@ -79,15 +79,15 @@ test "the verdict marks the features that were felt, and lists the rest to check
 test "sorting goes on when the browser's storage is full" {
   tab = open_pile([:bagel, :wren, :pip])
   tab.set_storage_full(true)
-  crate(tab, :wren)
-  crate(tab, :pip)
+  helpers.crate(tab, :wren)
+  helpers.crate(tab, :pip)
   expect total(tab) == "2 found + 1 missing = 3 off the wall"
 }
 
 test "a hold that two tabs have reached is counted once" {
   (first, second) = (open_tab("/"), open_tab("/"))
   answer_for(second, :bagel)
-  crate(first, :bagel)
+  helpers.crate(first, :bagel)
   expect headline(second) == "Nothing in the pile fits."
   expect total(second) == "1 found + 51 missing = 52 off the wall"
 }

@@ -13,7 +13,7 @@ pub view PracticeOffer() {
 
 pub view PracticeMark() {
   fn stop() {
-    hand.stop_practicing()
+    hand.stop_practice()
     Window.focus("headline")
   }
 

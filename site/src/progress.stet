@@ -80,7 +80,7 @@ view Find(hold: Hold) {
       <span class="piece-name">{hold.name}</span>
       <small class="muted">"Crate {hold.set.crate}, {questions(count)}"</small>
     </div>
-    <button class="ghost small" aria-label="Undo {hold.name}" on.click={pile.undo(hold)}>
+    <button class="ghost small" aria-label="Undo {hold.name}" on.click={pile.undo_from_list(hold)}>
       "Undo"
     </button>
   </li>

@@ -15,7 +15,7 @@ pub var current = Screen.sorting
 pub var is_editing_gym = false
 
 pub fn select(screen: Screen) {
-  if screen == :stripping and pile.is_practicing { hand.stop_practicing() }
+  if screen == :stripping and pile.is_practicing { hand.stop_practice() }
   @current = screen
   @is_editing_gym = false
   Window.scroll("html", 0, 0)  // On a phone, the tabs can be pressed from far down a screen.

@@ -84,7 +84,7 @@ view Trail() {
           <span>{describe(step)}</span>
         </button>
       }
-      <button class="ghost small" on.click={hand.start_again()}>"Start again"</button>
+      <button class="ghost small" on.click={hand.clear_answers()}>"Start again"</button>
     }
   </div>
 }

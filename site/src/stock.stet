@@ -111,12 +111,12 @@ spec fn Stock.rank(self, hold: Hold) -> Int {
   }
 }
 
-pub fn Stock.restart(edit self, source: Source) -> Bool {
-  @ledger.restart(@gym, source.holds(@gym))
+pub fn Stock.start_pile_without_loss(edit self, source: Source) -> Bool {
+  @ledger.start_pile_without_loss(@gym, source.holds(@gym))
 }
 
-pub fn Stock.start_over(edit self, agreed: Ledger, source: Source) -> Bool {
-  @ledger.start_over(agreed, source.holds(@gym))
+pub fn Stock.start_pile_as_agreed(edit self, agreed: Ledger, source: Source) -> Bool {
+  @ledger.start_pile_as_agreed(agreed, source.holds(@gym))
 }
 
 pub fn Stock.set_stripped(edit self, hold: HoldId, is_stripped: Bool) {

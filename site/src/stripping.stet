@@ -55,15 +55,16 @@ view ColorFirst() {
 }
 
 view NewPile(title: Str, source: Source) {
-  <button class="big" aria-label={title} on.click={start_over(source)}>
+  <button class="big" aria-label={title} on.click={request_new_pile(source)}>
     {title} <small>"{source.holds(pile.gym).size}"</small>
   </button>
 }
 
-action start_over(source: Source) {
+// He's asked only if the new pile would lose some of his work.
+action request_new_pile(source: Source) {
   skip if running
 
-  if not pile.restart(source) {
+  if not pile.start_pile_without_loss(source) {
     described = pile.ledger
     if not await dialog.confirm(
       "Start a new pile?",
@@ -74,13 +75,13 @@ action start_over(source: Source) {
       return
     }
 
-    if not pile.start_over(described, source) {
+    if not pile.start_pile_as_agreed(described, source) {
       toasts.show("The pile has changed in another tab, so nothing was cleared.", kind: :warning)
       return
     }
   }
 
-  hand.start_again()
+  hand.clear_answers()
 }
 
 fn describe_loss(tally: Tally) -> Text {
