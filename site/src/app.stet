@@ -1,6 +1,8 @@
 import widgets/dialog
 import widgets/tabs
 import widgets/toasts
+import ./color_box
+import ./confirmation
 import ./crates { Crates }
 import ./gym_editor { GymEditor }
 import ./hand
@@ -40,8 +42,9 @@ claim never uses pile.undo_from_list except [progress.Find]
 
 // A hold is crated only from the verdict, by its button or its key.
 claim never uses Ledger.crate except [pile.crate]
-claim never uses pile.crate except [hand.confirm]
-claim never uses hand.confirm except [verdict.Decision, keyboard.press]
+claim never uses pile.crate except [hand.crate]
+claim never uses hand.crate except [confirmation.press]
+claim never uses confirmation.press except [verdict.Decision, keyboard.press]
 
 // The list of what came off the wall is otherwise changed only on the Wall screen.
 claim never uses Ledger.set_stripped except [pile.set_stripped]
@@ -70,9 +73,10 @@ claim never uses Storage.set except [
 ]
 
 // Every save goes through one of the two functions that refuse during practice.
-claim never uses Storage.set except [pile.change_saved, hand.set_color_first]
+claim never uses Storage.set except [pile.change_saved, color_box.save]
 
 // "Ask color first" is changed only by its box.
+claim never uses color_box.save except [hand.set_color_first]
 claim never uses hand.set_color_first except [stripping.ColorFirst]
 
 view Page() {

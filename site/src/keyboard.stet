@@ -1,6 +1,7 @@
 // The keys that work while sorting, so that one hand can stay on the hold.
 import widgets/shortcuts { Command, Keys }
 import ./collection { Hold }
+import ./confirmation
 import ./hand
 import ./key { Reply }
 import ./pile
@@ -19,7 +20,7 @@ pub fn press(event: KeyEvent) {
   move = @listener.press(event, commands()) else return
   match move {
     :reply(reply) => hand.reply(reply)
-    :confirm(hold) => hand.confirm(hold, event.time_stamp)
+    :confirm(hold) => confirmation.press(hold, event.time_stamp)
     :back => hand.back()
   }
 }

@@ -2,6 +2,7 @@
 import widgets/dialog
 import widgets/toasts
 import ./collection { Hold, HoldSet }
+import ./color_box
 import ./hand
 import ./ledger { Tally }
 import ./picture { Picture }
@@ -47,7 +48,7 @@ view ColorFirst() {
     <input type="checkbox" checked={hand.is_color_first} on.change={hand.set_color_first(checked)}/>
     "Ask color first"
   </label>
-  if hand.is_color_first_unsaved {
+  if color_box.is_unsaved {
     <small role="status">
       "This browser couldn't keep that choice, so a reload will forget it."
     </small>

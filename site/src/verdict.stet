@@ -1,5 +1,6 @@
 // Where the key ends: the piece, its set and its crate.
 import ./collection { Hold }
+import ./confirmation
 import ./feature_list { FeatureList }
 import ./hand
 import ./picture { Picture }
@@ -37,14 +38,16 @@ view Decision(hold: Hold) {
   }
   <div class="buttons">
     <p class="too-quick" role="status">
-      if hand.was_too_quick { "Too quick. That press wasn't counted." }
+      if confirmation.was_too_quick { "Too quick. That press wasn't counted." }
     </p>
-    // Stet would drop a second click without a word. It still does after an answer or a picture.
+    // Stet silently drops the second half of a double click if the first put a new button under the
+    // pointer. That suits a verdict that an answer or a picture led to. But a guarded verdict has
+    // to hear the click, to say "Too quick", and `data-allow-double-press` lets it through.
     <button
       class="big primary"
       aria-keyshortcuts="Y"
-      data-allow-double-press={if hand.follows_a_confirmation { "" } else { none }}
-      on.click={hand.confirm(hold, event.time_stamp)}
+      data-allow-double-press={if confirmation.is_guarded { "" } else { none }}
+      on.click={confirmation.press(hold, event.time_stamp)}
     >
       if @status == :found { "I've swapped them" } else { "Yes, crate it" }
     </button>
