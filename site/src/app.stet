@@ -4,6 +4,7 @@ import widgets/toasts
 import ./color_box
 import ./confirmation
 import ./crates { Crates }
+import ./earlier_saves { StandIn }
 import ./gym_editor { GymEditor }
 import ./hand
 import ./keyboard
@@ -28,7 +29,7 @@ claim before pile.start_pile_as_agreed(_, _) { dialog.confirm returned true }
 claim never uses Ledger.start_pile_as_agreed except [pile.start_pile_as_agreed]
 
 claim never uses Ledger.new except [
-  save.stand_in,
+  StandIn.stock,
   Save.stock,
   Ledger.start_pile_as_agreed,
   Ledger.start_pile_without_loss,
@@ -36,6 +37,7 @@ claim never uses Ledger.new except [
   PracticePile.new,
 ]
 
+claim never uses Ledger.restored except [StandIn.stock]
 claim never uses Ledger.undo except [pile.undo]
 claim never uses pile.undo except [pile.undo_from_list, pile.offer_undo]
 claim never uses pile.undo_from_list except [progress.Find]

@@ -1,8 +1,22 @@
 import test_tabs { TabStorageArea, css, open_tab }
-import ./helpers { alert, click_each, crate, crate_in_hand, open_earlier_pile, pile_text, total }
-import ./invented { Piece }
+import ./helpers {
+  alert, click_each, crate, crate_in_hand, open_earlier_pile, pieces, pile_text, total,
+}
 
 with test_tabs
+
+test "an earlier pile that wouldn't add up isn't read" {
+  expect json.try_decode<EarlierLedger>(`{"stripped":["wren"],"finds":[["wren",2]]}`) is not none
+  expect json.try_decode<EarlierLedger>(`{"stripped":["wren"],"finds":[["bagel",2]]}`) is none
+}
+
+test "a pile that was saved by the invented holds' names keeps its order, counts and strays" {
+  saved = `{"stripped":["bagel","wren","tusk"],"finds":[["tusk",4],["bagel",2]],"strays":["tusk"]}`
+  var ledger = json.decode<EarlierLedger>(saved).by_id()
+  expect ledger.finds.keys() == ["tusk", "bagel"] and ledger.finds.values() == [4, 2]
+  for hold in ["tusk", "bagel"] { ledger.undo(hold) }
+  expect ledger.pool(invented_gym()) == pieces([:bagel, :wren])
+}
 
 const errands: List<List<Text>> = [
   ["None", "Wren", "Yes, crate it", "Crates", "Paper key"],

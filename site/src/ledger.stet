@@ -3,7 +3,6 @@
 import json { Json }
 import ./collection { Hold, HoldId, HoldSet }
 import ./gym { Gym }
-import ./invented { Piece }
 
 pub type Ledger {
   pub readonly stripped: Set<HoldId>,
@@ -20,25 +19,6 @@ pub type Ledger {
   }
 
 pub Ledger is Json
-
-// This is how a pile was saved while there was only the invented gym.
-pub type EarlierLedger { stripped: Set<Piece>, finds: Map<Piece, u8>, strays: Set<Piece> = Set() }
-  claim every hold, _ in @finds { @stripped.has(hold) }
-  claim every hold in @strays { @finds.has(hold) }
-
-pub EarlierLedger is Json
-
-pub fn EarlierLedger.new() -> EarlierLedger { EarlierLedger { stripped: Set(), finds: Map() } }
-
-pub fn EarlierLedger.by_id(self) -> Ledger {
-  var ledger = Ledger { stripped: Set.of(@stripped.map(piece => Text(piece.name))), finds: Map() }
-  for piece, questions in @finds { ledger.restore(piece.name, questions, @strays.has(piece)) }
-  ledger
-}
-
-fn Ledger.restore(edit self, hold: HoldId, questions: u8, is_stray: Bool) {
-  if @mark_found(hold, questions) and is_stray { @strays.add(hold) }
-}
 
 // A hold is `elsewhere` if it isn't listed as having come off the wall.
 pub type Status = missing | found | elsewhere
@@ -57,6 +37,18 @@ pub fn Ledger.new(stripped: [Hold]) -> Ledger {
   }
 
   Ledger { stripped: Set.of(stripped.map(hold => hold.id)), finds: Map() }
+}
+
+// A ledger that was saved in some other form.
+pub fn Ledger.restored(
+  take stripped: Set<HoldId>,
+  take finds: Map<HoldId, u8>,
+  take strays: Set<HoldId>,
+) -> Ledger {
+  proved require every hold, _ in finds { stripped.has(hold) }
+  proved require every hold in strays { finds.has(hold) }
+
+  Ledger { stripped, finds, strays }
 }
 
 // Whether one press would bring this list back: Blank list, Whole gym or a wall.

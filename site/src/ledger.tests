@@ -22,8 +22,6 @@ test "a hold can't be marked as found twice, or if it never came off the wall" {
 }
 
 test "saved text that wouldn't add up isn't read" {
-  expect json.try_decode<EarlierLedger>(`{"stripped":["wren"],"finds":[["wren",2]]}`) is not none
-  expect json.try_decode<EarlierLedger>(`{"stripped":["wren"],"finds":[["bagel",2]]}`) is none
   expect json.try_decode<Ledger>(`{"stripped":["wren"],"finds":{"wren":2}}`) is not none
   expect json.try_decode<Ledger>(`{"stripped":["wren"],"finds":{"bagel":2}}`) is none
 }
@@ -60,12 +58,4 @@ test "a stray that has since been listed goes to the pool when it's undone, and 
   ledger.set_stripped("tusk", true)
   for hold in ["tusk", "wren"] { ledger.undo(hold) }
   expect ledger.pool(invented_gym()) == pieces([:bagel, :tusk])
-}
-
-test "a pile that was saved by the invented holds' names keeps its order, counts and strays" {
-  saved = `{"stripped":["bagel","wren","tusk"],"finds":[["tusk",4],["bagel",2]],"strays":["tusk"]}`
-  var ledger = json.decode<EarlierLedger>(saved).by_id()
-  expect ledger.finds.keys() == ["tusk", "bagel"] and ledger.finds.values() == [4, 2]
-  for hold in ["tusk", "bagel"] { ledger.undo(hold) }
-  expect ledger.pool(invented_gym()) == pieces([:bagel, :wren])
 }

@@ -3,17 +3,13 @@
 import storage
 import widgets/toasts
 import ./collection { Hold }
+import ./earlier_saves
 import ./gym { Gym }
-import ./ledger { EarlierLedger, Ledger }
+import ./ledger { Ledger }
 import ./practice_pile { PracticePile }
 import ./revision { Revision }
 import ./save { Save }
 import ./stock { Source, Stock }
-
-// Two earlier versions of the page saved here. These are only read, and stand in until the first
-// save.
-live earliest = storage.slot("ledger", EarlierLedger())
-live earlier = storage.slot("ledger", EarlierLedger(), area: :unsent)
 
 // The default isn't a gym, since a slot won't write its default over a damaged save.
 live saved = storage.slot<Save?>(
@@ -28,8 +24,7 @@ live saved = storage.slot<Save?>(
 // A save of "null" is damaged, though JSON would read it as none.
 fn read_save(text: Str) -> Save?? { some(some(try Save.read(text))) }
 
-live earlier_pile = if @earlier.found is none { @earliest.found } else { @earlier.found }
-live real = @saved.value.map(it => it.stock()) else save.stand_in(@earlier_pile)
+live real = @saved.value.map(it => it.stock()) else earlier_saves.stand_in.stock()
 var practice: PracticePile? = none
 
 pub live is_practicing = @practice is not none
@@ -55,10 +50,10 @@ fn warn_of_damage() -> Text? {
     }
   }
 
-  pile = if @earlier_pile is none { "a fresh one from The Cave" } else { "an older one" }
+  pile = earlier_saves.stand_in.description()
   if @saved.is_unreadable {
     "The saved gym couldn't be read, so this is the invented gym, and its pile is {pile}."
-  } else if @earlier.is_unreadable or (@earlier.found is none and @earliest.is_unreadable) {
+  } else if earlier_saves.is_damaged {
     "The saved pile couldn't be read, so this is {pile}."
   } else {
     none
@@ -67,7 +62,7 @@ fn warn_of_damage() -> Text? {
 
 // This tab may not have heard yet of another's changes.
 pub fn catch_up() {
-  @earlier.read_again()
+  earlier_saves.catch_up()
   @saved.read_again()
 }
 
@@ -90,10 +85,10 @@ type Refused {}
 // If `make_change` returns false or fails, so does this, and nothing is saved.
 fn change_saved<E>(make_change: pure fn(edit Stock) -> Bool fails E) -> ignorable Bool fails E {
   if @is_practicing { panic("practice mustn't change the real pile") }
-  @earlier.read_again()
-  earlier_ledger = @earlier_pile
+  earlier_saves.catch_up()
+  stand_in = earlier_saves.stand_in
   @saved.change(it => {
-    var changed = it.map(latest => latest.stock()) else save.stand_in(earlier_ledger)
+    var changed = it.map(latest => latest.stock()) else stand_in.stock()
     if not make_change(edit changed) { fail Refused {} }  // Failing keeps the slot from saving.
     it = Save.of(changed)
   }) catch Refused(_) {

@@ -1,7 +1,6 @@
 // What the browser keeps: the gym and its pile, in one text, so that they can't be saved apart.
 import json { Json }
-import ./invented { first_wall, invented_gym }
-import ./ledger { EarlierLedger, Ledger }
+import ./ledger { Ledger }
 import ./listing { Listing }
 import ./stock { Stock }
 
@@ -31,10 +30,4 @@ pub fn Save.stock(self) -> Stock {
   gym = @gym.gym() catch _ { panic("a save's gym was checked as it was read") }
   pile = @pile else return Stock(gym, [])
   Stock.of(gym, pile) else panic("a save's pile was checked as it was read")
-}
-
-// What the page goes on with while it has no save of its own that it can read.
-pub fn stand_in(earlier: EarlierLedger?) -> Stock {
-  pile = earlier else return Stock(invented_gym(), invented_gym().holds_on(first_wall))
-  Stock.of(invented_gym(), pile.by_id()) else panic("an earlier pile has only invented holds")
 }
