@@ -1,6 +1,7 @@
 // What a gym owns: holds, and the sets that they belong to.
 import json { Json }
 import ./features { Feature, Question }
+import ./limits { last_crate }
 
 pub table Color | label: Str {
   blue          | "Blue"
@@ -21,8 +22,7 @@ pub Color is Json
 pub type SetId = Text
 pub type HoldId = Text
 
-pub const last_crate = 999
-
+// This message, for a loaded file, has to spell the limit out.
 pub type Crate = Int where 1 <= it <= last_crate, "must be from 1 to 999"
 
 pub data HoldSet {

@@ -2,7 +2,7 @@
 import unicode
 import ./collection { Color, Crate, Feel, Hold, HoldSet, SetId }
 import ./features { Feature, Question }
-import ./gym { check_name }
+import ./naming
 import ./refusal { Refusal }
 import ./revision { Count, Details }
 
@@ -35,11 +35,11 @@ pub fn SetEntry.pick_wall(edit self, wall: Str) {
 }
 
 pub fn SetEntry.hold_set(self, id: SetId) -> HoldSet {
-  name = name_from(@name, @given_name)
+  name = naming.tidy_and_check(@name, @given_name)
   crate = Crate.of(whole_number(@crate) else fail Refusal.bad_crate) else fail Refusal.bad_crate
   color = @color else fail Refusal.no_color
   surface = @surface else fail Refusal.unanswered(:surface)
-  wall = tidy(@wall, @given_wall)
+  wall = naming.tidy(@wall, @given_wall)
   HoldSet { id, name, crate, color, surface, wall: if wall.is_empty() { none } else { wall } }
 }
 
@@ -59,7 +59,7 @@ pub fn HoldEntry.of(hold: Hold) -> HoldEntry {
 }
 
 pub fn HoldEntry.details(self) -> Details {
-  name = name_from(@name, @given_name)
+  name = naming.tidy_and_check(@name, @given_name)
   feel = Feel {
     fingers: @answer(:fingers),
     thumb: @answer(:thumb),
@@ -79,37 +79,6 @@ pub fn HoldEntry.count(self) -> Count {
 
 fn HoldEntry.answer(self, question: Question) -> Feature {
   @answers.get(question) else fail Refusal.unanswered(question)
-}
-
-// Gym.of checks names too, but by then a blank one may have been given a number.
-fn name_from(typed: Str, given: Str) -> Text {
-  name = tidy(typed, given)
-  check_name(name)
-  name
-}
-
-// A saved gym may have an untidy name. Tidying one that he has left alone would rename it unasked,
-// or split its wall in two.
-fn tidy(typed: Str, given: Str) -> Text {
-  if typed == given { return typed }
-  var kept = ""
-  for character in typed.chars {
-    if not is_zero_width_space(character) { kept.push_char(character) }
-  }
-
-  if kept.chars.any(is_visible) { unicode.words(kept).join(" ") } else { "" }
-}
-
-// The joiners aren't among these, since emoji and some scripts are spelled with them.
-fn is_zero_width_space(character: Char) -> Bool {
-  character is '\u{200b}' | '\u{2060}' | '\u{feff}'
-}
-
-fn is_visible(character: Char) -> Bool {
-  not character.is_space()
-    and not unicode.is_default_ignorable(character)
-    and unicode.category(character) is not :control | :format
-    and character != '\u{2800}'  // This is a braille cell with no dots.
 }
 
 fn whole_number(typed: Str) -> Int? { unicode.trim(typed).to_int() }

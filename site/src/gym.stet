@@ -1,11 +1,9 @@
 // A gym: its sets and holds, each in the order of entry, and the walls that they hang on.
 import unicode
 import ./collection { Color, Hold, HoldId, HoldSet, SetId }
+import ./limits { most_holds, most_sets }
+import ./naming { check_name, is_name }
 import ./refusal { Refusal }
-
-const most_sets = 60
-const most_holds = 500
-const longest_name = 24
 
 pub type Gym {
   pub readonly sets: List<HoldSet>,
@@ -66,22 +64,6 @@ pub fn Gym.of(
   if first_repeat(holds, hold => hold.id) is not none { fail Refusal.repeated_id }
   if not holds.all(hold => sets.has(hold.set)) { fail Refusal.no_such_set }
   Gym { sets, holds, wall_order }
-}
-
-// A character is what a reader would count as one, such as a letter with its accent.
-fn is_name(text: Str) -> Bool {
-  unicode.trim(text) == text
-    and not text.is_empty()
-    and unicode.grapheme_count(text) <= longest_name
-}
-
-pub fn check_name(text: Str) {
-  claim succeeds == is_name(text)
-
-  if is_name(text) { return }
-  if unicode.trim(text).is_empty() { fail Refusal.no_name }
-  if unicode.trim(text) != text { fail Refusal.untrimmed_name(text) }
-  fail Refusal.long_name(text)
 }
 
 // The first item whose key an earlier one has too.

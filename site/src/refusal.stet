@@ -1,5 +1,6 @@
 // Why an entry, a change or a file is refused, in words for the setter.
 import ./features { Question }
+import ./limits { last_crate, longest_name, most_added_at_once, most_holds, most_sets }
 
 pub type Refusal =
   | no_name
@@ -24,14 +25,14 @@ pub type Refusal =
 pub fn Refusal.reason(self) -> Text {
   match self {
     :no_name => "A name can't be blank."
-    :long_name(name) => "“{name}” is too long. A name has at most 24 characters."
+    :long_name(name) => "“{name}” is too long. A name has at most {longest_name} characters."
     :untrimmed_name(name) => "The name “{name}” begins or ends with a space."
     :set_name_taken(name) => "Two sets can't both be named “{name}”."
     :hold_name_taken(name, set) => "Two holds of {set} can't both be named “{name}”."
-    :too_many_sets => "A gym has at most 60 sets."
-    :too_many_holds(total) => "That would make {total} holds, and a gym has at most 500."
-    :bad_crate => "A crate is a whole number from 1 to 999."
-    :bad_count => "“How many” is a whole number from 1 to 50."
+    :too_many_sets => "A gym has at most {most_sets} sets."
+    :too_many_holds(total) => "That would make {total} holds, and a gym has at most {most_holds}."
+    :bad_crate => "A crate is a whole number from 1 to {last_crate}."
+    :bad_count => "“How many” is a whole number from 1 to {most_added_at_once}."
     :no_color => "The set needs a color."
     :unanswered(question) => "“{question.wording}” needs an answer."
     :off_the_wall(names) => "{subject(names)} listed as off the wall, and so can't be removed."

@@ -3,9 +3,10 @@
 import unicode
 import ./collection { Feel, Hold, HoldId, HoldSet, SetId }
 import ./gym { Gym }
+import ./limits { most_added_at_once }
 import ./refusal { Refusal }
 
-pub type Count = Int where 1 <= it <= 50
+pub type Count = Int where 1 <= it <= most_added_at_once
 
 // What's entered about a hold.
 pub data Details { name: Text, set: SetId, feel: Feel }
