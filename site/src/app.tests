@@ -4,7 +4,7 @@ import ./helpers {
   answer_for, click_each, crate, crate_in_hand, headline, open_pile, open_stock, open_whole,
   pile_text, press_each, save_text, toggle_color_first, total,
 }
-import ./revision { Details }
+import ./revision { HoldChange }
 import ./model { expect_screens_agree }
 import ./invented { Piece }
 
@@ -263,8 +263,7 @@ test "late in the largest pile, the chart, the near matches and a pick by eye fi
   for hold in largest.holds[..498] { expect late.crate(hold.id, 5) }
 
   // The last two are twins, until one moves to another set with the same surface.
-  twin = Details.of(largest.holds[499])
-  late.revise(:change_hold("h499", twin, Details { ..twin, set: "0" }))
+  late.revise(:change_hold("h499", HoldChange { set: "0" }))
   late.undo("h0")
   tab = open_stock(late)
   tab.resize(340, 560)

@@ -56,6 +56,18 @@ pub data Feel {
 
 pub Feel is Json
 
+pub fn Feel.of<E>(answer_to: fn(Question) -> Feature fails E) -> Feel fails E {
+  Feel {
+    fingers: answer_to(:fingers),
+    thumb: answer_to(:thumb),
+    fixing: answer_to(:fixing),
+    grip: answer_to(:grip),
+    bulk: answer_to(:bulk),
+    outline: answer_to(:outline),
+    back: answer_to(:back),
+  }
+}
+
 // `seed` gives its picture lumps of its own, which are the same every time that it's drawn.
 pub data Hold { key id: HoldId, name: Text, set: HoldSet, feel: Feel, seed: u16 }
 

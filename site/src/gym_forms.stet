@@ -10,7 +10,7 @@ import ./picture { Swatch }
 import ./pile
 import ./prompt { Prompt }
 import ./refusal { Refusal }
-import ./revision { Details, Revision }
+import ./revision { Revision }
 
 pub type Form = new_set | set(HoldSet) | new_holds(SetId) | hold(Hold)
 
@@ -41,7 +41,7 @@ view SetForm(opened: HoldSet?, on.close) {
 
   fn save() {
     pile.revise(match opened {
-      some(set) => :change_set(set, @typed.hold_set(set.id))
+      some(set) => :change_set(set.id, @typed.change_to(set))
       none => :add_set(@typed.hold_set(page.uuid()))
     })
 
@@ -66,7 +66,7 @@ view SetForm(opened: HoldSet?, on.close) {
         text={@typed.wall}
         options={@walls}
         on.input={@typed.wall = value}
-        on.pick={@typed.pick_wall(value)}
+        on.pick={@typed = SetEntry { ..@typed, wall: value, picked_wall: value }}
       >
         view row(wall) { {wall} }
       </combobox.Combobox>
@@ -107,7 +107,7 @@ view HoldForm(opened: Hold?, first_entry: HoldEntry, on.close) {
 
   fn save() {
     pile.revise(match opened {
-      some(hold) => :change_hold(hold.id, Details.of(hold), @typed.details())
+      some(hold) => :change_hold(hold.id, @typed.change_to(hold))
       none => :add_holds(page.uuid(), @typed.details(), @typed.count())
     })
 

@@ -1,27 +1,36 @@
 // The changes that a setter can make to his gym. Each is made to the gym as it's saved, which
 // another tab may have changed since he began it.
 import unicode
-import ./collection { Feel, Hold, HoldId, HoldSet, SetId }
+import ./collection { Color, Crate, Feel, Hold, HoldId, HoldSet, SetId }
+import ./features { Feature }
 import ./gym { Gym }
 import ./limits { most_added_at_once }
 import ./refusal { Refusal }
 
 pub type Count = Int where 1 <= it <= most_added_at_once
 
-// What's entered about a hold.
+// What's entered about a new hold.
 pub data Details { name: Text, set: SetId, feel: Feel }
 
-pub fn Details.of(hold: Hold) -> Details {
-  Details { name: hold.name, set: hold.set.id, feel: hold.feel }
+// A change has only the fields that he changed, so the rest keep whatever another tab has made of
+// them. `wall` is `some(none)` if he cleared it.
+pub data SetChange {
+  name: Text? = none,
+  crate: Crate? = none,
+  color: Color? = none,
+  surface: Feature? = none,
+  wall: Text?? = none,
 }
 
-// `opened` is what the form showed at first, and `agreed` has the holds that he said yes to losing.
+pub data HoldChange { name: Text? = none, set: SetId? = none, answers: List<Feature> = [] }
+
+// `agreed` has the holds that he said yes to losing.
 pub type Revision =
   | add_set(HoldSet)
-  | change_set(opened: HoldSet, typed: HoldSet)
+  | change_set(id: SetId, change: SetChange)
   | remove_set(id: SetId, agreed: List<HoldId>)
   | add_holds(new_id: HoldId, typed: Details, count: Count)
-  | change_hold(id: HoldId, opened: Details, typed: Details)
+  | change_hold(id: HoldId, change: HoldChange)
   | remove_hold(HoldId)
 
 pub fn Revision.is_removal(self) -> Bool { self is :remove_set(_, _) | :remove_hold(_) }
@@ -40,32 +49,28 @@ pub fn Revision.apply(self, gym: Gym) -> Gym {
 
   match self {
     :add_set(set) => Gym.of(gym.sets + [set], gym.holds, gym.walls())
-    :change_set(opened, typed) => change_set(gym, opened, typed)
+    :change_set(id, change) => change_set(gym, id, change)
     :remove_set(id, agreed) => remove_set(gym, id, agreed)
     :add_holds(new_id, typed, count) => add_holds(gym, new_id, typed, count)
-    :change_hold(id, opened, typed) => change_hold(gym, id, opened, typed)
+    :change_hold(id, change) => change_hold(gym, id, change)
     :remove_hold(id) => Gym.of(gym.sets, gym.holds.filter(hold => hold.id != id), gym.walls())
   }
 }
 
-fn change_set(gym: Gym, opened: HoldSet, typed: HoldSet) -> Gym {
-  saved = gym.set(opened.id) else fail Refusal.no_such_set
+fn change_set(gym: Gym, id: SetId, change: SetChange) -> Gym {
+  saved = gym.set(id) else fail Refusal.no_such_set
   changed = HoldSet {
-    id: saved.id,
-    name: newest(opened.name, typed.name, saved.name),
-    crate: newest(opened.crate, typed.crate, saved.crate),
-    color: newest(opened.color, typed.color, saved.color),
-    surface: newest(opened.surface, typed.surface, saved.surface),
-    wall: newest(opened.wall, typed.wall, saved.wall),
+    id,
+    name: change.name else saved.name,
+    crate: change.crate else saved.crate,
+    color: change.color else saved.color,
+    surface: change.surface else saved.surface,
+    wall: change.wall else saved.wall,
   }
 
   Gym.of(
-    gym.sets.map(set => if set.id == saved.id { changed } else { set }),
-    gym.holds.map(hold => if hold.set.id == saved.id {
-      Hold { ..hold, set: changed }
-    } else {
-      hold
-    }),
+    gym.sets.map(set => if set.id == id { changed } else { set }),
+    gym.holds.map(hold => if hold.set.id == id { Hold { ..hold, set: changed } } else { hold }),
     gym.walls(),
   )
 }
@@ -103,24 +108,13 @@ fn names_for(name: Str, count: Count, in_set: [Hold]) -> List<Text> {
   names
 }
 
-fn change_hold(gym: Gym, id: HoldId, opened: Details, typed: Details) -> Gym {
+fn change_hold(gym: Gym, id: HoldId, change: HoldChange) -> Gym {
   saved = gym.hold(id) else fail Refusal.no_such_hold
-  set = gym.set(newest(opened.set, typed.set, saved.set.id)) else fail Refusal.no_such_set
-  feel = Feel {
-    fingers: newest(opened.feel.fingers, typed.feel.fingers, saved.feel.fingers),
-    thumb: newest(opened.feel.thumb, typed.feel.thumb, saved.feel.thumb),
-    fixing: newest(opened.feel.fixing, typed.feel.fixing, saved.feel.fixing),
-    grip: newest(opened.feel.grip, typed.feel.grip, saved.feel.grip),
-    bulk: newest(opened.feel.bulk, typed.feel.bulk, saved.feel.bulk),
-    outline: newest(opened.feel.outline, typed.feel.outline, saved.feel.outline),
-    back: newest(opened.feel.back, typed.feel.back, saved.feel.back),
-  }
-
-  changed = Hold { ..saved, name: newest(opened.name, typed.name, saved.name), set, feel }
+  set = gym.set(change.set else saved.set.id) else fail Refusal.no_such_set
+  feel = Feel.of(
+    question => change.answers.first_where(it => it.question == question)
+      else saved.answer(question)
+  )
+  changed = Hold { ..saved, name: change.name else saved.name, set, feel }
   Gym.of(gym.sets, gym.holds.map(hold => if hold.id == id { changed } else { hold }), gym.walls())
-}
-
-// A field that he left alone keeps whatever another tab has made of it.
-fn newest<T: Equal + Copy>(opened: T, typed: T, saved: T) -> T {
-  if typed == opened { saved } else { typed }
 }

@@ -1,3 +1,4 @@
+import ./entry { HoldEntry, SetEntry }
 import ./gyms {
   bucket, chip, hold_entry, named, names_of, set_entry, small_gym, with_holds, with_set,
 }
@@ -74,30 +75,39 @@ test "walls keep the order of entry, ignore case, and go with their last set" {
   expect Revision.remove_set("Feet", []).apply(walled).walls() == invented_gym().walls()
 }
 
+fn save_hold_form(gym: Gym, opened: Hold, typed: HoldEntry) -> Gym {
+  change_hold(gym, opened.id, typed.change_to(opened))
+}
+
+fn save_set_form(gym: Gym, opened: HoldSet, typed: SetEntry) -> Gym {
+  change_set(gym, opened.id, typed.change_to(opened))
+}
+
 test "a hold can't be renamed or moved onto another's name, but can change its own case" {
   small = with_holds(small_gym(), "Jugs", "Chip 2", chip)
   hold = named(small, "Chip 2")
-  opened = Details.of(hold)
-  for typed in [Details { ..opened, name: "CHIP 1" }, Details { ..opened, set: "Jugs" }] {
-    expect change_hold(small, hold.id, opened, typed) fails Refusal.hold_name_taken(_, _)
+  form = HoldEntry.of(hold)
+  for typed in [HoldEntry { ..form, name: "CHIP 1" }, HoldEntry { ..form, set: "Jugs" }] {
+    expect save_hold_form(small, hold, typed) fails Refusal.hold_name_taken(_, _)
   }
 
-  expect change_hold(small, hold.id, opened, Details { ..opened, name: "CHIP 2" }).holds[1].name
-    == "CHIP 2"
+  expect save_hold_form(small, hold, HoldEntry { ..form, name: "CHIP 2" }).holds[1].name == "CHIP 2"
 }
 
 test "two forms that were opened together each keep the other's change" {
   small = small_gym()
   hold = named(small, "Bucket")
-  opened = Details.of(hold)
-  corrected = change_hold(small, hold.id, opened, hold_entry("Feet", "Bucket", chip).details())
-  both = change_hold(corrected, hold.id, opened, Details { ..opened, name: "Nub" })
-  expect Details.of(both.holds[3]) == hold_entry("Feet", "Nub", chip).details()
+  corrected = save_hold_form(small, hold, hold_entry("Feet", "Bucket", chip))
+  both = save_hold_form(corrected, hold, HoldEntry { ..HoldEntry.of(hold), name: "Nub" })
+  expect HoldEntry.of(both.holds[3]) == hold_entry("Feet", "Nub", chip)
 
   jugs = hold.set
-  moved = change_set(small, jugs, HoldSet { ..jugs, crate: 7, wall: none })
-  expect change_set(moved, jugs, HoldSet { ..jugs, name: "Tubs" }).holds[3].set
+  form = SetEntry.of(jugs)
+  moved = save_set_form(small, jugs, SetEntry { ..form, crate: "7", wall: "" })
+  expect save_set_form(moved, jugs, SetEntry { ..form, name: "Tubs" }).holds[3].set
     == HoldSet { ..jugs, name: "Tubs", crate: 7, wall: none }
+  repainted = save_set_form(moved, jugs, SetEntry { ..form, color: :pink, surface: :wooden })
+  expect repainted.sets[1] == HoldSet { ..moved.sets[1], color: :pink, surface: :wooden }
 }
 
 test "a set isn't removed with a hold that's off the wall, or one that wasn't agreed to" {
