@@ -19,7 +19,7 @@ fn EarlierLedger.by_id(self) -> Ledger {
   Ledger.restored(
     Set.of(@stripped.map(piece => Text(piece.name))),
     Map.of(@finds.keys(), piece => (Text(piece.name), @finds[piece])),
-    Set.of(@strays.map(piece => Text(piece.name))),
+    @strays.map(piece => Text(piece.name)),
   )
 }
 

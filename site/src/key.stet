@@ -143,6 +143,19 @@ pub proof fn cant_tell_rules_nothing_out(pool: [Hold], replies: [Reply]) {
   )
 }
 
+// The candidates all agree with an answer, so only "can't tell" passes over a useful question.
+pub proof fn only_cant_tell_passes_over(prompt: Prompt, pool: [Hold], replies: [Reply]) {
+  spec field = candidates(pool, replies)
+  claim is_worth_asking(prompt, field, replies)
+    == (can_narrow(prompt, field) and not replies.has(:cant_tell(prompt)))
+
+  prove every answer: Answer {
+    if replies.has(:answered(answer)) {
+      every hold in field { answer.prompt().true_answer(hold) == answer }
+    }
+  }
+}
+
 // No answer is wasted: whichever one is given to the key's question, fewer holds are left.
 pub proof fn every_answer_narrows(pool: [Hold], replies: [Reply], feature: Feature) {
   require replies.last() == some(Reply.answered(:felt(feature)))
@@ -174,7 +187,10 @@ pub proof fn every_answer_shortens_the_route(pool: [Hold], replies: [Reply], fea
   useful = Question.all.filter(question => is_worth_asking(:feel(question), field, earlier))
   prove every question: Question { Question.all.has(question) }
   prove every question: Question {
-    not (can_narrow(:feel(question), field) and was_asked(:feel(question), earlier))
+    useful.has(question) == question_order.tells_apart(question, field)
+  } by {
+    only_cant_tell_passes_over(:feel(question), pool, earlier)
+    prove can_narrow(:feel(question), field) == question_order.tells_apart(question, field)
   }
 
   question_order.best_shortens_the_route(useful, field, feature, candidates(pool, replies))

@@ -42,13 +42,15 @@ pub fn Ledger.new(stripped: [Hold]) -> Ledger {
 // A ledger that was saved in some other form.
 pub fn Ledger.restored(
   take stripped: Set<HoldId>,
-  take finds: Map<HoldId, u8>,
-  take strays: Set<HoldId>,
+  finds: Map<HoldId, u8>,
+  strays: [HoldId],
 ) -> Ledger {
-  proved require every hold, _ in finds { stripped.has(hold) }
-  proved require every hold in strays { finds.has(hold) }
+  var ledger = Ledger { stripped, finds: Map() }
+  for hold, questions in finds {
+    if ledger.mark_found(hold, questions) and strays.has(hold) { ledger.strays.add(hold) }
+  }
 
-  Ledger { stripped, finds, strays }
+  ledger
 }
 
 // Whether one press would bring this list back: Blank list, Whole gym or a wall.

@@ -113,6 +113,7 @@ pub fn Trail.stage(self, stock: Stock) -> Stage {
 
   if @steps.last() is some(:pointed(hold)) { return :identified(stock.named_by_picture(hold)) }
   (pool, left, replies) = (@pool(stock), @candidates(stock), @replies())
+  proof key.only_cant_tell_passes_over(:color, pool, replies)
   if @is_color_first and key.is_worth_asking(:color, left, replies) { return :asking(:color) }
 
   if key.next_question(pool, replies) is some(question) { return :asking(:feel(question)) }
@@ -201,6 +202,19 @@ pub proof fn each_step_rules_out_just_what_it_should(
     :replied(:not_this(refused)) => was_candidate and not hold.is_twin_of(refused)
     :widened => was_candidate or (stock.gym.holds.has(hold) and fits(hold, trail))
   }
+
+  (earlier, later) = (trail.replies(), after(trail, step).replies())
+  prove every reply: Reply {
+    later.has(reply) == (earlier.has(reply) or step == :replied(reply))
+  }
+
+  prove after(trail, step).steps.has(:widened) == (trail.steps.has(:widened) or step == :widened)
+  prove key.is_refused(hold, later)
+    == (key.is_refused(hold, earlier)
+      or (step is :replied(:not_this(twin)) and hold.is_twin_of(twin)))
+  prove key.fits_every_answer(hold, later)
+    == (key.fits_every_answer(hold, earlier)
+      and if step is :replied(:answered(answer)) { answer.is_true_of(hold) })
 }
 
 pub proof fn every_answer_narrows(trail: Trail, answer: Answer, stock: Stock) {
