@@ -148,12 +148,6 @@ pub proof fn only_cant_tell_passes_over(prompt: Prompt, pool: [Hold], replies: [
   spec field = candidates(pool, replies)
   claim is_worth_asking(prompt, field, replies)
     == (can_narrow(prompt, field) and not replies.has(:cant_tell(prompt)))
-
-  prove every answer: Answer {
-    if replies.has(:answered(answer)) {
-      every hold in field { answer.prompt().true_answer(hold) == answer }
-    }
-  }
 }
 
 // No answer is wasted: whichever one is given to the key's question, fewer holds are left.

@@ -131,7 +131,6 @@ proof fn named_twin_is_a_candidate(trail: Trail, stock: Stock, hold: Hold) {
   claim trail.candidates(stock).has(stock.twin_to_name(hold))
 
   named = stock.twin_to_name(hold)
-  prove stock.gym.holds.has(hold) and stock.gym.holds.has(named)
   prove every other: Hold { named.is_twin_of(other) == hold.is_twin_of(other) }
   prove fits(named, trail)
 }
@@ -208,7 +207,6 @@ pub proof fn each_step_rules_out_just_what_it_should(
     later.has(reply) == (earlier.has(reply) or step == :replied(reply))
   }
 
-  prove after(trail, step).steps.has(:widened) == (trail.steps.has(:widened) or step == :widened)
   prove key.is_refused(hold, later)
     == (key.is_refused(hold, earlier)
       or (step is :replied(:not_this(twin)) and hold.is_twin_of(twin)))
@@ -232,6 +230,8 @@ pub proof fn every_answer_narrows(trail: Trail, answer: Answer, stock: Stock) {
   }
 
   prove next.pool(stock) == trail.pool(stock)
+
+  // Two candidates differ on the question, so this answer is untrue of at least one of them.
   prove any hold in field { not answer.is_true_of(hold) }
   collection.stricter_filter_keeps_fewer(
     trail.pool(stock),
