@@ -1,5 +1,5 @@
 import test_tabs { css, open_tab }
-import ./helpers { click_each }
+import ./helpers { click_each, headline, total }
 
 with test_tabs
 
@@ -16,6 +16,24 @@ test "the candidates thin out, and the key ends on the piece, its set and its cr
   tab.click("Yes")
   expect tab.texts(css("h2")) == ["It's Bagel."]
   expect tab.texts(css(".address dd")) == ["Bakery", "3"]
+}
+
+test "the example in README.md works as shown, by clicks or by keys" {
+  tab = open_tab("/")
+  has_keyboard = each(false, true)
+  for (left, shown, label, pressed) in [
+    (52, "How many fingers fit?", "Three or four", "3"),
+    (20, "What do your fingers find?", "A pocket", "4"),
+    (4, "A solid back, or hollow?", "Hollow", "2"),
+    (2, "Does your thumb oppose?", "Yes", "1"),
+    (0, "It's Bagel.", "Yes, crate it", "y"),  // A verdict lists no candidates.
+  ] {
+    expect headline(tab) == shown and tab.count(css(".candidate")) == left
+    if has_keyboard { tab.press(pressed) } else { tab.click(label) }
+  }
+
+  expect tab.is_visible("Bagel goes in crate 3.") and tab.is_visible("Undo")
+  expect total(tab) == "1 found + 51 missing = 52 off the wall"
 }
 
 test "each answer says how many holds it leaves" {
